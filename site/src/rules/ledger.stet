@@ -1,0 +1,104 @@
+// All the heat in the kitchen, cell by cell. Other modules can only move it by these methods, so
+// the rules here hold whatever the air does and wherever the food is put.
+import ./materials { Cell, allowance, conducted }
+
+// Two cells that share a side.
+pub data Contact { a: Size, b: Size }
+
+// `brought_in` is the heat that things had when they arrived, less what they had when they left.
+pub type Ledger {
+  pub readonly cells: List<Cell>,
+  pub readonly brought_in: Int,
+  pub readonly lost_to_house: Int = 0,
+  pub readonly taken_from_inside: Int = 0,
+  pub readonly motor_work: Int = 0,
+  pub readonly given_at_rear: Int = 0,
+}
+  // No heat is made or lost, apart from what the motor adds and the rest of the house takes.
+  claim @cells.sum(cell => cell.heat) == @brought_in + @motor_work - @lost_to_house
+  claim @given_at_rear == @taken_from_inside + @motor_work
+
+pub fn Ledger.new(take cells: List<Cell>) -> Ledger {
+  brought_in = cells.sum(cell => cell.heat)
+  Ledger { cells, brought_in }
+}
+
+// Takes heat from a cell of the cooling coil. It comes out at a cell of the rear coil, along with
+// the work that the motor did.
+pub fn Ledger.pump(edit self, from: Size, to: Size, taken: Size, work: Size) {
+  require @cells[from].material == :cooling_coil and @cells[to].material == :rear_coil
+  claim @cells[from].heat == old @cells[from].heat - taken
+  claim @cells[to].heat == old @cells[to].heat + taken + work
+  claim every i, cell in old @cells { i == from or i == to or @cells[i] == cell }
+  claim @taken_from_inside == old @taken_from_inside + taken
+  claim @motor_work == old @motor_work + work
+
+  @cells[from].heat -= taken
+  @cells[to].heat += taken + work
+  @taken_from_inside += taken
+  @motor_work += work
+  @given_at_rear += taken + work
+}
+
+// The most that cell `i` may gain or lose through a contact, which is nothing if it's no part of
+// it.
+spec fn allowed_through(contact: Contact, cells: [Cell], i: Int) -> Int {
+  if contact.a == i { return allowance(cells[i], cells[contact.b]) }
+  if contact.b == i { return allowance(cells[i], cells[contact.a]) }
+  0
+}
+
+// Passes one step's heat through each contact. All of them go by the temperatures at the start of
+// the step, so their order doesn't matter.
+pub fn Ledger.conduct(edit self, contacts: [Contact]) {
+  // No cell gains or loses more than its own material allows.
+  claim every i, cell in old @cells {
+    limit = contacts.sum(contact => allowed_through(contact, old @cells, i))
+    cell.heat - limit <= @cells[i].heat <= cell.heat + limit
+  }
+
+  before = copy @cells
+  for contact in contacts {
+    heat = conducted(before[contact.a], before[contact.b])
+    @cells[contact.a].heat -= heat
+    @cells[contact.b].heat += heat
+  }
+}
+
+// Has the wind carry `amounts[i]` from each cell `i` to the one that's `stride` further on.
+// Whatever it asks for, it can only move heat from air to air.
+pub fn Ledger.carry(edit self, amounts: [Int], stride: Size) {
+  claim every i, cell in old @cells { cell.material == :air or @cells[i] == cell }
+
+  for from, heat in amounts {
+    to = from + stride
+    if @cells[from].material == :air and @cells[to].material == :air {
+      @cells[from].heat -= heat
+      @cells[to].heat += heat
+    }
+  }
+}
+
+// Swaps a percentage of the air in these cells for air from the rest of the house.
+pub fn Ledger.air_out(edit self, vents: [Size], percent: Int, house_temperature: Int) {
+  claim every i, cell in old @cells { cell.material == :air or @cells[i] == cell }
+
+  fresh = Cell.at(:air, house_temperature)
+  for vent in vents {
+    if @cells[vent].material != :air { continue }
+    heat = (@cells[vent].heat - fresh.heat) * percent / 100
+    @cells[vent].heat -= heat
+    @lost_to_house += heat
+  }
+}
+
+// Brings in a cell of new food, in place of one that has left the kitchen.
+pub fn Ledger.restock(edit self, at: Size, fresh: Cell) {
+  require @cells[at].material.is_food and fresh.material.is_food
+  claim every i, cell in old @cells {
+    @cells[i] == (if i == at { fresh } else { cell })
+  }
+
+  @brought_in += fresh.heat - @cells[at].heat
+  @cells[at] = fresh
+}
