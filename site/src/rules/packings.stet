@@ -1,0 +1,78 @@
+// Ready-made ways to fill the fridge, for comparing one with another.
+import ./foods { Kind }
+import ./plan { Level, Rect }
+import ./stacking
+
+pub table Packing | label: Str {
+  bare            | "Bare"
+  weekly          | "Weekly shop"
+  bottles         | "Bottles"
+  crammed         | "Crammed"
+}
+
+pub data Packed { kind: Kind, space: Rect }
+
+// Each food stands on the one before it.
+fn pile(level: Level, left: Int, kinds: [Kind]) -> List<Packed> {
+  var packed = List<Packed>(), bottom = level.space.bottom
+  for kind in kinds {
+    packed.push(Packed { kind, space: kind.standing(left, bottom) })
+    bottom -= kind.height
+  }
+
+  packed
+}
+
+const bare = [pile(:top, 34, [:cheese]), pile(:lower, 26, [:milk]), pile(:bottom, 34, [:cheese])]
+
+const weekly = [
+  pile(:top, 19, [:pickles]),
+  pile(:top, 28, [:jam]),
+  pile(:top, 36, [:cheese]),
+  pile(:upper, 19, [:leftovers]),
+  pile(:upper, 33, [:eggs]),
+  pile(:lower, 18, [:pizza, :jam]),
+  pile(:lower, 36, [:milk]),
+  pile(:bottom, 21, [:soup]),
+  pile(:bottom, 35, [:lettuce]),
+]
+
+const crammed = [
+  pile(:top, 17, [:pickles, :jam]),
+  pile(:top, 22, [:leftovers, :leftovers]),
+  pile(:top, 30, [:eggs, :eggs, :cheese]),
+  pile(:top, 39, [:lettuce, :lettuce]),
+  pile(:upper, 17, [:milk]),
+  pile(:upper, 22, [:water]),
+  pile(:upper, 26, [:lettuce, :cheese]),
+  pile(:upper, 32, [:pizza, :pizza, :leftovers]),
+  pile(:lower, 17, [:soup, :leftovers]),
+  pile(:lower, 26, [:pickles, :jam]),
+  pile(:lower, 31, [:water]),
+  pile(:lower, 35, [:milk]),
+  pile(:lower, 40, [:milk]),
+  pile(:bottom, 17, [:pizza, :soup]),
+  pile(:bottom, 31, [:eggs, :leftovers, :cheese]),
+  pile(:bottom, 40, [:lettuce, :lettuce]),
+]
+
+fn bottles(level: Level) -> List<Packed> {
+  [19, 25, 32, 38].flat_map(left => pile(level, left, [:water]))
+}
+
+pub fn Packing.contents(self) -> List<Packed> {
+  match self {
+    :bare => bare.flat_map(foods => foods)
+    :weekly => weekly.flat_map(foods => foods)
+    :bottles => Level.all.flat_map(bottles)
+    :crammed => crammed.flat_map(foods => foods)
+  }
+}
+
+test "each packing fits in the fridge, and nothing in it floats" {
+  spaces = each(Packing.all).contents().map(packed => packed.space)
+  for i, space in spaces {
+    expect plan.interior.holds(space) and not space.has(plan.usual_sensor)
+    expect stacking.is_clear(space, spaces[..i]) and stacking.is_supported(space, spaces[..i])
+  }
+}

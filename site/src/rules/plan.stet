@@ -1,0 +1,97 @@
+// Where everything stands in the slice through the kitchen. Places are counted in cells from the
+// top left corner. The fridge has its back to the left wall, and its door faces right.
+
+pub const columns = 120
+pub const rows = 80
+pub const places = columns * rows
+
+pub data Spot { x: Int, y: Int }
+
+// `right` and `bottom` are just past its last cells.
+pub data Rect { left: Int, top: Int, right: Int, bottom: Int }
+
+pub fn rect(left: Int, top: Int, width: Int, height: Int) -> Rect {
+  Rect { left, top, right: left + width, bottom: top + height }
+}
+
+pub fn Rect.width(self) -> Int { @right - @left }
+pub fn Rect.height(self) -> Int { @bottom - @top }
+pub fn Rect.has(self, spot: Spot) -> Bool { @left <= spot.x < @right and @top <= spot.y < @bottom }
+
+pub fn Rect.holds(self, other: Rect) -> Bool {
+  @left <= other.left and other.right <= @right and @top <= other.top and other.bottom <= @bottom
+}
+
+pub fn Rect.overlaps(self, other: Rect) -> Bool {
+  claim every spot: Spot {
+    if @has(spot) and other.has(spot) { result }
+  }
+
+  @left < other.right and other.left < @right and @top < other.bottom and other.top < @bottom
+}
+
+// The nearest rectangle of the same size that's inside `bounds`.
+pub fn Rect.kept_in(self, bounds: Rect) -> Rect {
+  left = @left.clamp(bounds.left, bounds.right - @width())
+  top = @top.clamp(bounds.top, bounds.bottom - @height())
+  rect(left, top, @width(), @height())
+}
+
+// A place is a spot's position in any list that covers the kitchen row by row.
+pub fn Spot.place(self) -> Size { @y * columns + @x }
+
+pub fn Rect.places(self) -> List<Size> {
+  List.filled_by(
+    @width() * @height(),
+    k => Spot { x: @left + k % @width(), y: @top + k / @width() }.place(),
+  )
+}
+
+pub const room = rect(0, 0, columns, rows)
+pub const floor = rect(0, rows, columns, 1)
+pub const table_top = rect(88, 56, 28, 2)
+
+pub const cabinet = rect(9, 6, 38, 65)
+pub const interior = rect(12, 9, 35, 59)
+pub const walls = [rect(9, 6, 38, 3), rect(9, 6, 3, 65), rect(9, 68, 38, 3)]
+pub const door = rect(47, 6, 3, 65)
+
+// The coils are the same length, so each cell of one is paired with a cell of the other.
+pub const cooling_coil = rect(14, 13, 1, 26)
+pub const rear_coil = rect(5, 38, 1, 26)
+
+// The shelves leave a gap at each end, so chilled air can sink at the back and rise at the front.
+pub const shelves = [rect(17, 23, 27, 1), rect(17, 38, 27, 1), rect(17, 53, 27, 1)]
+
+// Food can't go beside the cooling coil, or behind or under the fridge.
+pub const out_of_reach = [rect(12, 9, 5, 59), rect(0, 0, 9, rows), rect(9, 71, 41, 9)]
+
+pub const usual_sensor = Spot { x: 30, y: 25 }
+
+// The spaces that the shelves divide the fridge into.
+pub table Level | label: Str | space: Rect {
+  top           | "Top"      | rect(17, 9, 30, 14)
+  upper         | "Upper"    | rect(17, 24, 30, 14)
+  lower         | "Lower"    | rect(17, 39, 30, 14)
+  bottom        | "Bottom"   | rect(17, 54, 30, 14)
+}
+
+// The door's angle, in degrees.
+pub type Swing = Int where 0 <= it <= wide_open
+pub const wide_open = 90
+
+// The part of the door that still stands in the air's way. A flat slice has no room for a gap down
+// the door's side, so a door that's ajar leaks at its top and bottom, which is where a real one
+// leaks the most.
+pub fn door_in_the_way(swing: Swing) -> Rect {
+  claim if swing == 0 { result == door }
+  claim if swing == wide_open { result.height() == 0 }
+
+  if swing == 0 { return door }
+  gap = 1 + swing / 2
+  rect(door.left, interior.top + gap, door.width(), max(interior.height() - 2 * gap, 0))
+}
+
+expect rect(2, 1, 2, 2).places() == [122, 123, 242, 243]
+expect rect(118, -4, 5, 5).kept_in(room) == rect(115, 0, 5, 5)
+expect door_in_the_way(10) == rect(47, 15, 3, 47)

@@ -1,0 +1,49 @@
+// Where a food comes to rest when it's let go.
+import ./plan { Rect }
+
+// What food can stand on, besides other food.
+const surfaces: List<Rect> = plan.walls[..] + plan.shelves + [plan.table_top, plan.floor]
+
+const fixtures: List<Rect> = surfaces + plan.out_of_reach + [plan.door]
+
+fn rests_on(food: Rect, support: Rect) -> Bool {
+  food.bottom == support.top and 2 * support.left < food.left + food.right < 2 * support.right
+}
+
+// Whether there's something right under the food's middle.
+pub fn is_supported(food: Rect, others: [Rect]) -> Bool {
+  surfaces.any(surface => rests_on(food, surface)) or others.any(other => rests_on(food, other))
+}
+
+pub fn is_clear(food: Rect, others: [Rect]) -> Bool {
+  plan.room.holds(food)
+    and not fixtures.any(fixture => fixture.overlaps(food))
+    and not others.any(other => other.overlaps(food))
+}
+
+// The resting place that's easiest to reach from where the food is held, if there's room anywhere.
+pub fn landing(held: Rect, others: [Rect]) -> Rect? {
+  claim if result is some(spot) { is_clear(spot, others) and is_supported(spot, others) }
+
+  perches(held, surfaces + others)
+    .sorted_by(spot => effort(held, spot))
+    .first_where(spot => is_clear(spot, others) and is_supported(spot, others))
+}
+
+// Every place where the food would touch the top of one of the supports.
+fn perches(held: Rect, supports: [Rect]) -> List<Rect> {
+  var spots = List<Rect>()
+  for support in supports {
+    for left in support.left - held.width()..support.right {
+      spots.push(plan.rect(left, support.top - held.height(), held.width(), held.height()))
+    }
+  }
+
+  spots
+}
+
+// Food would much rather fall than slide or climb, unless it's only by a cell or two.
+fn effort(from: Rect, to: Rect) -> Int {
+  (slide, fall) = (to.left - from.left, to.top - from.top)
+  slide * slide + (if fall < 0 { fall * fall } else { 3 * fall })
+}
