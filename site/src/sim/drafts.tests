@@ -1,0 +1,42 @@
+import ../rules/materials { Cell }
+import ../rules/plan { Rect, rect }
+
+// Lets go of a block of air at 0 degrees in a room at 20, and gives the temperatures 150 steps
+// later.
+fn drop_cold_air(cold: Rect, solids: [Rect]) -> List<F32> {
+  var cells = List.filled(places, Cell.at(:air, 20 * degree)), is_air = List.filled(places, true)
+  for place in cold.places() { cells[place] = Cell.at(:air, 0) }
+  for place in solids.flat_map(solid => solid.places()) { is_air[place] = false }
+
+  var ledger = Ledger(cells), wind = Wind(is_air)
+  for _ in 0..150 {
+    wind.step(air_degrees(ledger))
+    blow(edit ledger, wind, is_air)
+  }
+
+  air_degrees(ledger)
+}
+
+fn coldest(degrees: [F32], space: Rect) -> F32 {
+  var lowest: F32 = 100
+  for place in space.places() { lowest = min(lowest, degrees[place]) }
+  lowest
+}
+
+test "cold air falls, and spreads along the floor and not the ceiling" {
+  degrees = drop_cold_air(rect(0, 30, 20, 50), [])
+  expect coldest(degrees, rect(45, 74, 10, 6)) < 8
+  expect coldest(degrees, rect(0, 0, 120, 20)) > 19.9
+}
+
+test "the wind makes no air colder or warmer than the air that it began with" {
+  degrees = drop_cold_air(rect(30, 5, 40, 30), [rect(40, 45, 27, 1), rect(20, 70, 5, 10)])
+  expect degrees.all(seen => -0.01 < seen < 20.01)
+}
+
+test "a tray with walls one cell thick holds cold air" {
+  tray = [rect(39, 20, 1, 21), rect(39, 40, 22, 1), rect(60, 20, 1, 21)]
+  degrees = drop_cold_air(rect(40, 30, 20, 10), tray)
+  expect coldest(degrees, rect(40, 30, 20, 10)) < 0.1
+  expect coldest(degrees, rect(0, 41, 120, 39)) > 19.9
+}

@@ -1,0 +1,113 @@
+// How the air moves. Cold air sinks, warm air rises, and moving air keeps going.
+import shading { abs, clamp }
+import ../rules/plan { columns, places }
+import ./stream { Stream, corners }
+
+// The speed that air gains in a step, for each degree that it's warmer than the air around it.
+const lift: F32 = 0.00055
+const viscosity: F32 = 0.012
+
+// A slice has no side walls to slow its eddies, so they lose this much of their speed in each step.
+const drag: F32 = 0.003
+
+// The speeds are in cells a step, through each place's left side and through its top.
+pub type Wind {
+  pub readonly rightward: List<F32>,
+  pub readonly downward: List<F32>,
+  stream: Stream,
+}
+
+pub fn Wind.new(is_air: [Bool]) -> Wind {
+  still = List.filled(corners, F32(0))
+  var wind = Wind { rightward: still, downward: still, stream: Stream() }
+  wind.reshape(is_air)
+  wind
+}
+
+// Sends the air around the solids where they are now.
+pub fn Wind.reshape(edit self, is_air: [Bool]) {
+  @stream.reshape(is_air)
+  @stream.settle(spin_of(@rightward, @downward))
+  @read_stream()
+}
+
+// `degrees` is the temperature at each place.
+pub fn Wind.step(edit self, degrees: [F32]) {
+  // Each speed is carried along by both, so it needs the other's value where it is itself.
+  downward_at_sides = mean_of_four(@downward, -1)
+  rightward_at_tops = mean_of_four(@rightward, -columns)
+  rightward = carried(carried(@rightward, @rightward, 1), downward_at_sides, columns)
+  var downward = carried(carried(@downward, @downward, columns), rightward_at_tops, 1)
+
+  for place in columns..places {
+    downward[place] -= lift * (degrees[place] + degrees[place - columns]) / 2
+  }
+
+  @stream.follow(spin_of(rightward, downward))
+  @read_stream()
+}
+
+pub fn Wind.top_speed(self) -> F32 {
+  var fastest: F32 = 0
+  for speed in @rightward {
+    if abs(speed) > fastest { fastest = abs(speed) }
+  }
+
+  for speed in @downward {
+    if abs(speed) > fastest { fastest = abs(speed) }
+  }
+
+  fastest
+}
+
+fn Wind.read_stream(edit self) {
+  for place in 0..places {
+    @rightward[place] = @stream.rightward(place)
+    @downward[place] = @stream.downward(place)
+  }
+}
+
+// The mean of each square of four speeds whose top left is `offset` from the place.
+fn mean_of_four(speeds: [F32], offset: Int) -> List<F32> {
+  var means = List.filled(corners, F32(0))
+  for place in -offset..places {
+    at = place + offset
+    means[place] =
+      (speeds[at] + speeds[at + 1] + speeds[at + columns] + speeds[at + columns + 1]) / 4
+  }
+
+  means
+}
+
+// Moves the values along one axis for a step, by reading a cubic curve just upwind of each. A
+// straight line between two values would be simpler, but would smear the curls away.
+fn carried(values: [F32], speeds: [F32], stride: Size) -> List<F32> {
+  var moved = List.filled_by(corners, at => values[at])
+  for at in 2 * stride..corners - 2 * stride {
+    speed = clamp(speeds[at], -0.9, 0.9)
+    (before, here, after) = (values[at - stride], values[at], values[at + stride])
+    (slope, bend) = ((after - before) / 2, after - 2 * here + before)
+    twist = if speed > 0 {
+      bend - (here - 2 * before + values[at - 2 * stride])
+    } else {
+      values[at + 2 * stride] - 2 * after + here - bend
+    }
+
+    moved[at] = here * (1 - drag / 2)
+      - slope * speed
+      + bend * (speed * speed / 2 + viscosity)
+      + twist * speed * (1 - speed * speed) / 6
+  }
+
+  moved
+}
+
+// How fast the air turns around each corner. That's all that a stream needs to know of a flow.
+fn spin_of(rightward: [F32], downward: [F32]) -> List<F32> {
+  var spin = List.filled(corners, F32(0))
+  for at in columns..places {
+    spin[at] = rightward[at - columns] - rightward[at] + downward[at] - downward[at - 1]
+  }
+
+  spin
+}
