@@ -4,8 +4,8 @@ import ./plan { Rect }
 
 // `fresh_degrees` is how warm it is when it's taken from the rack.
 pub table Kind | label: Str  | width: Int | height: Int | material: Material | fresh_degrees: Int {
-  milk         | "Milk"      | 5          | 11          | :liquid            | 4
-  water        | "Water"     | 4          | 12          | :liquid            | 21
+  milk         | "Milk"      | 5          | 10          | :liquid            | 4
+  water        | "Water"     | 4          | 11          | :liquid            | 21
   pickles      | "Pickles"   | 5          | 8           | :liquid            | 21
   jam          | "Jam"       | 4          | 5           | :preserve          | 21
   lettuce      | "Lettuce"   | 6          | 6           | :leaves            | 4
@@ -47,5 +47,5 @@ pub fn Halo.pass_step(edit self, temperature: Int) {
 test "a halo counts only the steps spent above eight degrees" {
   var halo = Halo()
   for temperature in [4000, 8000, 8001, 30_000, -2000] { halo.pass_step(temperature) }
-  expect halo.warm_seconds == 4
+  expect halo.warm_seconds == 2
 }

@@ -57,11 +57,10 @@ pub fn Ledger.conduct(edit self, contacts: [Contact]) {
     cell.heat - limit <= @cells[i].heat <= cell.heat + limit
   }
 
-  before = copy @cells
-  for contact in contacts {
-    heat = conducted(before[contact.a], before[contact.b])
-    @cells[contact.a].heat -= heat
-    @cells[contact.b].heat += heat
+  flows = contacts.map(contact => conducted(@cells[contact.a], @cells[contact.b]))
+  for k, contact in contacts {
+    @cells[contact.a].heat -= flows[k]
+    @cells[contact.b].heat += flows[k]
   }
 }
 

@@ -13,9 +13,9 @@ test "heat reaches the middle of a food only by way of its edge" {
   var ledger = Ledger([Cell.at(:air, 20 * degree), Cell.at(:leaves, 0), Cell.at(:leaves, 0)])
   contacts = [Contact { a: 0, b: 1 }, Contact { a: 1, b: 2 }]
   ledger.conduct(contacts)
-  expect ledger.cells[1].heat == 5600 and ledger.cells[2].heat == 0
+  expect ledger.cells[1].heat == 2800 and ledger.cells[2].heat == 0
   ledger.conduct(contacts)
-  expect ledger.cells[2].heat == 17
+  expect ledger.cells[2].heat == 4
 }
 
 test "the wind moves heat between cells of air, but not into food" {

@@ -5,14 +5,14 @@
 pub const degree = 1000
 
 // Each step of the simulation is this long on the kitchen's clock.
-pub const step_seconds = 2
+pub const step_seconds = 1
 
 // `capacity` is the joules that warm one cell by a degree. `conductance` is the most milliwatts
 // that cross one side of a cell, for each degree of difference. The air's is high because it stands
 // for a draft that brushes a surface, so it's the solid that sets the pace.
 pub table Material | capacity: Int | conductance: Int | is_food: Bool {
   air              | 10            | 750              | false
-  foam             | 10            | 25               | false
+  foam             | 10            | 60               | false
   glass            | 60            | 200              | false
   wood             | 80            | 60               | false
   cooling_coil     | 120           | 4000             | false
@@ -59,7 +59,7 @@ pub fn conducted(from: Cell, to: Cell) -> Int {
   conductance * (from.temperature() - to.temperature()) * step_seconds / degree
 }
 
-// Ten degrees across 100 mW a degree is one watt, which is two joules a step.
-expect conducted(Cell.at(:air, 14 * degree), Cell.at(:fat, 4 * degree)) == 2000
-expect conducted(Cell.at(:fat, -6 * degree), Cell.at(:liquid, 4 * degree)) == -2000
+// Ten degrees across 100 mW a degree is one watt, which is a joule a step.
+expect conducted(Cell.at(:air, 14 * degree), Cell.at(:fat, 4 * degree)) == 1000
+expect conducted(Cell.at(:fat, -6 * degree), Cell.at(:liquid, 4 * degree)) == -1000
 expect conducted(Cell.at(:air, 4 * degree), Cell.at(:liquid, 4 * degree)) == 0

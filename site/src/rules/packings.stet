@@ -38,26 +38,26 @@ const weekly = [
 ]
 
 const crammed = [
-  pile(:top, 17, [:pickles, :jam]),
+  pile(:top, 18, [:water]),
   pile(:top, 22, [:leftovers, :leftovers]),
   pile(:top, 30, [:eggs, :eggs, :cheese]),
   pile(:top, 39, [:lettuce, :lettuce]),
   pile(:upper, 17, [:milk]),
   pile(:upper, 22, [:water]),
-  pile(:upper, 26, [:lettuce, :cheese]),
-  pile(:upper, 32, [:pizza, :pizza, :leftovers]),
+  pile(:upper, 26, [:pickles, :jam]),
+  pile(:upper, 31, [:pizza, :pizza, :leftovers]),
   pile(:lower, 17, [:soup, :leftovers]),
   pile(:lower, 26, [:pickles, :jam]),
   pile(:lower, 31, [:water]),
   pile(:lower, 35, [:milk]),
   pile(:lower, 40, [:milk]),
-  pile(:bottom, 17, [:pizza, :soup]),
-  pile(:bottom, 31, [:eggs, :leftovers, :cheese]),
-  pile(:bottom, 40, [:lettuce, :lettuce]),
+  pile(:bottom, 19, [:soup, :cheese]),
+  pile(:bottom, 29, [:eggs, :soup]),
+  pile(:bottom, 38, [:lettuce, :jam]),
 ]
 
 fn bottles(level: Level) -> List<Packed> {
-  [19, 25, 32, 38].flat_map(left => pile(level, left, [:water]))
+  [22, 29, 36].flat_map(left => pile(level, left, [:water]))
 }
 
 pub fn Packing.contents(self) -> List<Packed> {

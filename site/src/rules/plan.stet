@@ -40,33 +40,40 @@ pub fn Rect.kept_in(self, bounds: Rect) -> Rect {
 // A place is a spot's position in any list that covers the kitchen row by row.
 pub fn Spot.place(self) -> Size { @y * columns + @x }
 
-pub fn Rect.places(self) -> List<Size> {
-  List.filled_by(
-    @width() * @height(),
-    k => Spot { x: @left + k % @width(), y: @top + k / @width() }.place(),
-  )
+pub fn Rect.spots(self) -> List<Spot> {
+  List.filled_by(@width() * @height(), k => Spot {
+    x: @left + k % @width(),
+    y: @top + k / @width(),
+  })
 }
+
+pub fn Rect.places(self) -> List<Size> { @spots().map(spot => spot.place()) }
 
 pub const room = rect(0, 0, columns, rows)
 pub const floor = rect(0, rows, columns, 1)
 pub const table_top = rect(88, 56, 28, 2)
 
-pub const cabinet = rect(9, 6, 38, 65)
-pub const interior = rect(12, 9, 35, 59)
-pub const walls = [rect(9, 6, 38, 3), rect(9, 6, 3, 65), rect(9, 68, 38, 3)]
+pub const cabinet = rect(8, 6, 39, 65)
+pub const interior = rect(11, 9, 36, 59)
+pub const walls = [rect(8, 6, 39, 3), rect(8, 6, 3, 65), rect(8, 68, 39, 3)]
 pub const door = rect(47, 6, 3, 65)
 
 // The coils are the same length, so each cell of one is paired with a cell of the other.
-pub const cooling_coil = rect(14, 13, 1, 26)
-pub const rear_coil = rect(5, 38, 1, 26)
+pub const cooling_coil = rect(13, 41, 1, 22)
+pub const rear_coil = rect(4, 41, 1, 22)
 
-// The shelves leave a gap at each end, so chilled air can sink at the back and rise at the front.
-pub const shelves = [rect(17, 23, 27, 1), rect(17, 38, 27, 1), rect(17, 53, 27, 1)]
+// The shelves stop short of the door, so chilled air can sink past them.
+pub const shelves = [rect(17, 23, 26, 1), rect(17, 38, 26, 1), rect(17, 53, 26, 1)]
+
+// A panel parts the cooling coil's duct from the shelves. Air comes in by the gap at its foot, and
+// leaves by those higher up.
+pub const duct = rect(11, 9, 5, 59)
+pub const panels = [rect(16, 13, 1, 11), rect(16, 25, 1, 14), rect(16, 40, 1, 23)]
 
 // Food can't go beside the cooling coil, or behind or under the fridge.
-pub const out_of_reach = [rect(12, 9, 5, 59), rect(0, 0, 9, rows), rect(9, 71, 41, 9)]
+pub const out_of_reach = [rect(11, 9, 6, 59), rect(0, 0, 8, rows), rect(8, 71, 42, 9)]
 
-pub const usual_sensor = Spot { x: 30, y: 25 }
+pub const usual_sensor = Spot { x: 42, y: 42 }
 
 // The spaces that the shelves divide the fridge into.
 pub table Level | label: Str | space: Rect {

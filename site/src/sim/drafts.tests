@@ -10,7 +10,7 @@ fn drop_cold_air(cold: Rect, solids: [Rect]) -> List<F32> {
 
   var ledger = Ledger(cells), wind = Wind(is_air)
   for _ in 0..150 {
-    wind.step(air_degrees(ledger))
+    wind.step(air_degrees(ledger), is_fan_on: false)
     blow(edit ledger, wind, is_air)
   }
 

@@ -4,11 +4,15 @@ import ../rules/plan { columns, places }
 import ./stream { Stream, corners }
 
 // The speed that air gains in a step, for each degree that it's warmer than the air around it.
-const lift: F32 = 0.00055
-const viscosity: F32 = 0.012
+const lift: F32 = 0.0005
+const viscosity: F32 = 0.008
 
 // A slice has no side walls to slow its eddies, so they lose this much of their speed in each step.
-const drag: F32 = 0.003
+const drag: F32 = 0.002
+
+// The fan drives air up past the cooling coil, so that it tumbles back down through the shelves.
+const fan_places = plan.duct.places()
+const fan_push: F32 = 0.016
 
 // The speeds are in cells a step, through each place's left side and through its top.
 pub type Wind {
@@ -32,7 +36,7 @@ pub fn Wind.reshape(edit self, is_air: [Bool]) {
 }
 
 // `degrees` is the temperature at each place.
-pub fn Wind.step(edit self, degrees: [F32]) {
+pub fn Wind.step(edit self, degrees: [F32], is_fan_on: Bool) {
   // Each speed is carried along by both, so it needs the other's value where it is itself.
   downward_at_sides = mean_of_four(@downward, -1)
   rightward_at_tops = mean_of_four(@rightward, -columns)
@@ -41,6 +45,10 @@ pub fn Wind.step(edit self, degrees: [F32]) {
 
   for place in columns..places {
     downward[place] -= lift * (degrees[place] + degrees[place - columns]) / 2
+  }
+
+  if is_fan_on {
+    for place in fan_places { downward[place] -= fan_push }
   }
 
   @stream.follow(spin_of(rightward, downward))

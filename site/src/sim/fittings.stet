@@ -1,0 +1,58 @@
+// The parts of the kitchen that never move: the fridge's body, its motor, and the way to the house.
+import ../rules/foods
+import ../rules/ledger { Ledger }
+import ../rules/materials { Cell, Material, degree, step_seconds }
+import ../rules/plan { Rect, rect }
+import ./food
+
+pub const house_degrees = 21
+
+// The room is open to the house on the right, and its ceiling takes up the rear coil's plume.
+const doorway = rect(plan.columns - 6, 0, 6, plan.rows).places()
+const ceiling = rect(0, 0, plan.columns, 2).places()
+
+// The motor draws 88 watts in all. It takes up to twice that from the cooling coil, and less as the
+// coil nears the coldest that it can be.
+const work_per_cell = 4000 * step_seconds
+const most_taken_per_cell = 2 * work_per_cell
+const coldest_coil = -30 * degree
+
+const coil_pairs = List.filled_by(
+  plan.cooling_coil.height(),
+  k => (plan.cooling_coil.places()[k], plan.rear_coil.places()[k]),
+)
+
+// The cells of a kitchen whose fridge is empty, and already at this temperature.
+pub fn cells(chilled: Int) -> List<Cell> {
+  house = house_degrees * degree
+  foam = Cell.at(:foam, (house + chilled) / 2)
+  var all = List.filled(plan.places, Cell.at(:air, house))
+  fill(edit all, [plan.interior], Cell.at(:air, chilled))
+  fill(edit all, plan.walls, foam)
+  fill(edit all, plan.panels, Cell.at(:foam, chilled))
+  fill(edit all, plan.shelves, Cell.at(:glass, chilled))
+  fill(edit all, [plan.cooling_coil], Cell.at(:cooling_coil, chilled))
+  fill(edit all, [plan.rear_coil], Cell.at(:rear_coil, house))
+  fill(edit all, [plan.table_top], Cell.at(:wood, house))
+  all.grow_by(food.first_food_cell - food.first_door_cell, foam)
+
+  // A slot that has no food touches nothing, so it doesn't matter what's in it.
+  all.grow_by(food.slot_count * foods.most_cells, Cell.at(:liquid, 0))
+  all
+}
+
+fn fill(edit all: [Cell], spaces: [Rect], cell: Cell) {
+  for place in spaces.flat_map(space => space.places()) { all[place] = cell }
+}
+
+pub fn run_motor(edit ledger: Ledger) {
+  for (inside, rear) in coil_pairs {
+    margin = ledger.cells[inside].temperature() - coldest_coil
+    ledger.pump(inside, rear, margin.clamp(0, most_taken_per_cell), work_per_cell)
+  }
+}
+
+pub fn air_the_room(edit ledger: Ledger) {
+  ledger.air_out(doorway, 8, house_degrees * degree)
+  ledger.air_out(ceiling, 2, house_degrees * degree)
+}

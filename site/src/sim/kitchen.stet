@@ -1,0 +1,103 @@
+// The whole simulation: the heat, the wind, the thermostat, the door and the food.
+import ../rules/foods { Kind }
+import ../rules/ledger { Ledger }
+import ../rules/materials { Cell, degree, step_seconds }
+import ../rules/packings { Packing }
+import ../rules/plan { Level, Rect, Spot, Swing }
+import ../rules/thermostat { Dial, Thermostat }
+import ./drafts
+import ./fittings
+import ./food { Food, Slot }
+import ./layout { Layout }
+import ./readings { Gauges }
+import ./wind { Wind }
+
+pub unique type Kitchen {
+  ledger: Ledger,
+  thermostat: Thermostat,
+  layout: Layout,
+  wind: Wind,
+  foods: List<Food> = [],
+  swing: Swing = 0,
+  sensor: Spot = plan.usual_sensor,
+  seconds: Int = 0,
+}
+
+// A kitchen whose fridge is shut, with everything in it at the dial's temperature.
+export fn packed(packing: Packing, dial: Dial) -> Kitchen {
+  ledger = Ledger(fittings.cells(dial * degree))
+  layout = Layout(ledger.cells, 0, [])
+  var kitchen = Kitchen { wind: Wind(layout.is_air), layout, ledger, thermostat: Thermostat(dial) }
+  for slot, item in packing.contents() {
+    kitchen.bring_in(Food { slot, kind: item.kind, space: item.space }, dial * degree)
+  }
+
+  kitchen.rearrange()
+  kitchen
+}
+
+export fn Kitchen.step(edit self) {
+  claim @thermostat.is_on == thermostat.calls_for_cold(old @thermostat, old @sensor_reading())
+
+  @thermostat.sense(@sensor_reading())
+  if @thermostat.is_on { fittings.run_motor(edit @ledger) }
+  @ledger.conduct(@layout.contacts)
+  @wind.step(drafts.air_degrees(@ledger), is_fan_on: @swing == 0)
+  drafts.blow(edit @ledger, @wind, @layout.is_air)
+  fittings.air_the_room(edit @ledger)
+  for edit item in @foods { item.halo.pass_step(item.temperature(@ledger.cells)) }
+  @seconds += step_seconds
+}
+
+// ## Controls
+
+export fn Kitchen.swing_door(edit self, swing: Swing) {
+  if swing == @swing { return }
+  @swing = swing
+  @rearrange()
+}
+
+export fn Kitchen.turn_dial(edit self, dial: Dial) { @thermostat.turn(dial) }
+
+fn Kitchen.bring_in(edit self, item: Food, temperature: Int) {
+  for k in 0..item.kind.cell_count() {
+    @ledger.restock(item.first_cell() + k, Cell.at(item.kind.material, temperature))
+  }
+
+  @foods.push(item)
+}
+
+fn Kitchen.rearrange(edit self) {
+  layout = Layout(@ledger.cells, @swing, @foods)
+  if layout.is_air != @layout.is_air { @wind.reshape(layout.is_air) }
+  @layout = layout
+}
+
+// ## Readings
+
+export fn Kitchen.gauges(self) -> Gauges {
+  Gauges {
+    seconds: @seconds,
+    swing: @swing,
+    is_running: @thermostat.is_on,
+    sensor: @sensor_reading(),
+    levels: Level.all.map(level => @air_temperature(level.space)),
+    taken_from_inside: @ledger.taken_from_inside,
+    motor_work: @ledger.motor_work,
+    given_at_rear: @ledger.given_at_rear,
+  }
+}
+
+fn Kitchen.temperature_at(self, place: Size) -> Int {
+  @ledger.cells[@layout.occupants[place]].temperature()
+}
+
+// The sensor reads whatever it's in, even if that's a pot of soup.
+fn Kitchen.sensor_reading(self) -> Int { @temperature_at(@sensor.place()) }
+
+// The mean over the air in a space, or over all of it if it's so full that there's no air.
+fn Kitchen.air_temperature(self, space: Rect) -> Int {
+  airy = space.places().filter(place => @layout.is_air[place])
+  measured = if airy.is_empty() { space.places() } else { airy }
+  measured.sum(place => @temperature_at(place)) / measured.size
+}

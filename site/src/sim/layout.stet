@@ -1,0 +1,66 @@
+// Which of the ledger's cells is at each place, and which cells touch.
+import ../rules/ledger { Contact }
+import ../rules/materials { Cell }
+import ../rules/plan { Spot, Swing, places }
+import ./food { Food }
+
+// Two cells of air have no contact, since it's the wind that carries heat between them.
+pub type Layout {
+  pub readonly occupants: List<Size>,
+  pub readonly is_air: List<Bool>,
+  pub readonly contacts: List<Contact> = [],
+}
+
+pub fn Layout.new(cells: [Cell], swing: Swing, foods: [Food]) -> Layout {
+  occupants = find_occupants(swing, foods)
+  var layout = Layout { is_air: occupants.map(cell => cells[cell].material == :air), occupants }
+  layout.join_neighbors()
+  for item in foods {
+    if item.is_held { layout.join_held(item) }
+  }
+
+  layout
+}
+
+fn find_occupants(swing: Swing, foods: [Food]) -> List<Size> {
+  var occupants = List<Size>.filled_by(places, place => place)
+  in_the_way = plan.door_in_the_way(swing)
+  for k, spot in plan.door.spots() {
+    if in_the_way.has(spot) { occupants[spot.place()] = food.first_door_cell + k }
+  }
+
+  for item in foods {
+    if item.is_held { continue }
+    for k, place in item.space.places() { occupants[place] = item.first_cell() + k }
+  }
+
+  occupants
+}
+
+fn Layout.join_neighbors(edit self) {
+  for place in 0..places {
+    if place % plan.columns > 0 { @join(place - 1, place) }
+    if place >= plan.columns { @join(place - plan.columns, place) }
+  }
+}
+
+fn Layout.join(edit self, place: Size, neighbor: Size) {
+  if @is_air[place] and @is_air[neighbor] { return }
+  @contacts.push(Contact { a: @occupants[place], b: @occupants[neighbor] })
+}
+
+// A held food's cells touch each other, and any air that's next to them.
+fn Layout.join_held(edit self, item: Food) {
+  for k, spot in item.space.spots() {
+    cell = item.first_cell() + k
+    for (across, down) in [(-1, 0), (1, 0), (0, -1), (0, 1)] {
+      next = Spot { x: spot.x + across, y: spot.y + down }
+      if item.space.has(next) {
+        other = cell + across + down * item.space.width()
+        if cell < other { @contacts.push(Contact { a: cell, b: other }) }
+      } else if plan.room.has(next) and @is_air[next.place()] {
+        @contacts.push(Contact { a: cell, b: next.place() })
+      }
+    }
+  }
+}

@@ -1,0 +1,14 @@
+// What the rest of the page gets to know about the kitchen.
+import ../rules/plan { Swing }
+
+// `levels` has the air's temperature on each shelf, from the top down.
+pub data Gauges {
+  seconds: Int,
+  swing: Swing,
+  is_running: Bool,
+  sensor: Int,
+  levels: List<Int>,
+  taken_from_inside: Int,
+  motor_work: Int,
+  given_at_rear: Int,
+}
