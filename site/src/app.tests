@@ -1,0 +1,55 @@
+import test_tabs { BrowserTab, TestColor, css, open_blank_tab, open_tab, wait }
+
+with test_tabs
+
+// Drawing in software is slow, so the tab has few frames, and only draws when a test looks.
+fn open_kitchen(width: Int = 1000, height: Int = 600) -> BrowserTab {
+  tab = open_blank_tab()
+  tab.add_gpu()
+  tab.resize(width, height)
+  tab.set_frame_rate(10)
+  tab.visit("/")
+  look(tab)
+  tab
+}
+
+fn look(tab: BrowserTab) {
+  tab.set_gpu_drawing(true)
+  wait(300ms)
+}
+
+// A second on the viewer's clock is a minute on the kitchen's.
+fn pass_minutes(tab: BrowserTab, minutes: Int) {
+  tab.set_gpu_drawing(false)
+  wait(1s * minutes - 300ms)
+  look(tab)
+}
+
+// The canvas's pixel for a place in the kitchen, which is given in cells.
+fn pixel_for(tab: BrowserTab, x: F64, y: F64) -> (F64, F64) {
+  bounds = tab.bounding_box(css("canvas"))
+  ((x + 2) / 124 * bounds.width, (y + 2) / 84 * bounds.height)
+}
+
+fn color(tab: BrowserTab, x: F64, y: F64) -> TestColor {
+  (across, down) = pixel_for(tab, x, y)
+  tab.color_at(css("canvas"), across, down)
+}
+
+fn is_foam(seen: TestColor) -> Bool { (seen.r, seen.g, seen.b) == (0xf2, 0xdf, 0xae) }
+
+test "the fridge and the table are drawn, and the door swings" {
+  tab = open_kitchen()
+  expect is_foam(color(tab, 9.7, 30)) and is_foam(color(tab, 48.2, 20))
+  wood = color(tab, 100, 57)
+  expect wood.r > wood.g > wood.b and wood.r > 160
+
+  tab.click("Open the door")
+  pass_minutes(tab, 1)
+  expect is_foam(color(tab, 70.2, 20)) and not is_foam(color(tab, 48.2, 20))
+}
+
+test "a browser without a GPU is told what it lacks" {
+  tab = open_tab("/")
+  expect tab.is_visible("This page needs a browser that has WebGPU.")
+}
