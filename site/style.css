@@ -2,7 +2,7 @@
 @palette { color: #6cc8f0 }
 
 :root { --font-size: 14px; --font-heading: Georgia, "Iowan Old Style", serif; }
-body, main { background: #15141f; }
+:root, body, main { background: #15141f; }
 
 main {
   display: grid;

@@ -39,6 +39,7 @@ fn color(tab: BrowserTab, x: F64, y: F64) -> TestColor {
 fn is_foam(seen: TestColor) -> Bool { (seen.r, seen.g, seen.b) == (0xf2, 0xdf, 0xae) }
 
 test "the fridge and the table are drawn, and the door swings" {
+  set_time_limit(5m)
   tab = open_kitchen()
   expect is_foam(color(tab, 9.7, 30)) and is_foam(color(tab, 48.2, 20))
   wood = color(tab, 100, 57)
@@ -47,6 +48,20 @@ test "the fridge and the table are drawn, and the door swings" {
   tab.click("Open the door")
   pass_minutes(tab, 1)
   expect is_foam(color(tab, 70.2, 20)) and not is_foam(color(tab, 48.2, 20))
+}
+
+fn is_cold_mist(seen: TestColor) -> Bool { seen.b > 150 and seen.b > seen.r + 30 }
+fn is_warm_mist(seen: TestColor) -> Bool { seen.r > 140 and seen.r > seen.b + 30 }
+
+test "cold air shows blue as it crosses the floor, and warm air orange as it comes in above" {
+  set_time_limit(5m)
+  tab = open_kitchen()
+  expect is_cold_mist(color(tab, 30, 11)) and not is_cold_mist(color(tab, 72, 78))
+
+  tab.click("Open the door")
+  pass_minutes(tab, 6)
+  expect is_warm_mist(color(tab, 30, 11)) and is_cold_mist(color(tab, 72, 78))
+  expect not is_cold_mist(color(tab, 82, 44)) and not is_warm_mist(color(tab, 82, 44))
 }
 
 test "a browser without a GPU is told what it lacks" {

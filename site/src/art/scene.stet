@@ -2,24 +2,41 @@
 import browser
 import graphics { Frame }
 import shading { Camera2d, black, vec2 }
+import ../rules/materials { step_seconds }
 import ../world { Snapshot }
+import ./air { Air }
 import ./fridge
+import ./motes { Motes }
 import ./room
-import ./shapes
+import ./shapes { Shape }
 
 // The style sheet gives the canvas these proportions.
 pub const camera = Camera2d { top_left: vec2(-2, -2), size: vec2(124, 84) }
 
-pub fn draw(canvas: HTMLCanvasElement, now: Snapshot) {
-  frame = Frame.new(canvas)
+// `seconds` is the kitchen's clock as it was last drawn.
+pub type Scene { motes: Motes, seconds: Int = 0 }
+
+pub fn Scene.new() -> Scene { Scene { motes: Motes() } }
+
+pub fn Scene.draw(edit self, canvas: HTMLCanvasElement, now: Snapshot) {
+  steps = F32(max(now.gauges.seconds - @seconds, 0) / step_seconds)
+  @seconds = now.gauges.seconds
+
+  var frame = Frame.new(canvas)
   grain = camera.size.y / F32(frame.height)
+  air = Air(edit frame, now.field, steps, @seconds)
+  @motes.drift(air, steps)
   frame.render_to_screen(black, (edit pass) => {
     pass.camera = camera
-    shapes.draw(
-      edit pass,
-      room.backdrop(now.gauges.seconds) + fridge.far_side(now.door_angle),
-      grain,
-    )
-    shapes.draw(edit pass, room.cut_edges + fridge.cut_edges(now.door_angle), grain)
+    shapes.draw(edit pass, behind_the_air(now), grain)
+    air.draw_mist(edit pass)
+    @motes.draw(edit pass, air, grain)
+    shapes.draw(edit pass, in_the_slice(now), grain)
   })
 }
+
+fn behind_the_air(now: Snapshot) -> List<Shape> {
+  room.backdrop(now.gauges.seconds) + fridge.far_side(now.door_angle)
+}
+
+fn in_the_slice(now: Snapshot) -> List<Shape> { room.cut_edges + fridge.cut_edges(now.door_angle) }

@@ -9,7 +9,7 @@ import ./drafts
 import ./fittings
 import ./food { Food, Slot }
 import ./layout { Layout }
-import ./readings { Gauges }
+import ./readings { Field, Gauges }
 import ./wind { Wind }
 
 pub unique type Kitchen {
@@ -85,6 +85,14 @@ export fn Kitchen.gauges(self) -> Gauges {
     taken_from_inside: @ledger.taken_from_inside,
     motor_work: @ledger.motor_work,
     given_at_rear: @ledger.given_at_rear,
+  }
+}
+
+export fn Kitchen.field(self) -> Field {
+  Field {
+    degrees: List.filled_by(plan.places, place => F32(@temperature_at(place)) / degree),
+    rightward: @wind.rightward,
+    downward: @wind.downward,
   }
 }
 

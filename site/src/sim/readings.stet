@@ -12,3 +12,6 @@ pub data Gauges {
   motor_work: Int,
   given_at_rear: Int,
 }
+
+// The temperature at each place, and the wind through its left side and its top.
+pub data Field { degrees: List<F32>, rightward: List<F32>, downward: List<F32> }

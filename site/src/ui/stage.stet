@@ -2,7 +2,7 @@
 import browser
 import gpu
 import graphics
-import ../art/scene
+import ../art/scene { Scene }
 import ./state
 
 var screen: HTMLCanvasElement? = none
@@ -24,10 +24,11 @@ task find_gpu {
 task paint {
   run while @has_gpu == true and @screen is some(canvas)
 
+  var picture = Scene()
   loop {
     _ = await Window.next_frame()
     graphics.resize_to_display(canvas)
-    if state.snapshot is some(now) { scene.draw(canvas, now) }
+    if state.snapshot is some(now) { picture.draw(canvas, now) }
   }
 }
 
