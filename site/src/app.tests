@@ -64,6 +64,16 @@ test "cold air shows blue as it crosses the floor, and warm air orange as it com
   expect not is_cold_mist(color(tab, 82, 44)) and not is_warm_mist(color(tab, 82, 44))
 }
 
+fn is_cheese(seen: TestColor) -> Bool { seen.r > 230 and 170 < seen.g < 215 and seen.b < 90 }
+fn is_green(seen: TestColor) -> Bool { seen.g > 140 and seen.g > max(seen.r, seen.b) + 15 }
+
+test "food stands on the shelves, in green halos while it's fresh" {
+  set_time_limit(5m)
+  tab = open_kitchen()
+  expect is_cheese(color(tab, 39, 21)) and is_green(color(tab, 38, 64.5))
+  expect is_green(color(tab, 42.35, 20.2)) and not is_green(color(tab, 45, 20.2))
+}
+
 test "a browser without a GPU is told what it lacks" {
   tab = open_tab("/")
   expect tab.is_visible("This page needs a browser that has WebGPU.")

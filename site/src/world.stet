@@ -3,13 +3,13 @@ import shading { exp, mix }
 import ./rules/plan
 import ./rules/thermostat
 import ./sim/kitchen { Kitchen }
-import ./sim/readings { Field, Gauges }
+import ./sim/readings { Field, FoodReading, Gauges }
 
 // What a person can do.
 pub type Input = toggle_door
 
 // All that the page shows of one moment. `door_angle` follows the kitchen's door smoothly.
-pub data Snapshot { gauges: Gauges, field: Field, door_angle: F32 }
+pub data Snapshot { gauges: Gauges, field: Field, foods: List<FoodReading>, door_angle: F32 }
 
 pub type World { kitchen: Kitchen, door_angle: F32 = 0 }
 
@@ -27,7 +27,12 @@ pub fn World.animate(edit self, seconds: F32) {
 }
 
 pub fn World.snapshot(self) -> Snapshot {
-  Snapshot { gauges: @kitchen.gauges(), field: @kitchen.field(), door_angle: @door_angle }
+  Snapshot {
+    gauges: @kitchen.gauges(),
+    field: @kitchen.field(),
+    foods: @kitchen.food_readings(),
+    door_angle: @door_angle,
+  }
 }
 
 pub fn World.apply(edit self, input: Input) {

@@ -6,6 +6,8 @@ import ../rules/materials { step_seconds }
 import ../world { Snapshot }
 import ./air { Air }
 import ./fridge
+import ./groceries
+import ./halos
 import ./motes { Motes }
 import ./room
 import ./shapes { Shape }
@@ -39,4 +41,9 @@ fn behind_the_air(now: Snapshot) -> List<Shape> {
   room.backdrop(now.gauges.seconds) + fridge.far_side(now.door_angle)
 }
 
-fn in_the_slice(now: Snapshot) -> List<Shape> { room.cut_edges + fridge.cut_edges(now.door_angle) }
+fn in_the_slice(now: Snapshot) -> List<Shape> {
+  now.foods.flat_map(item => halos.halo(item, shapes.corner_of(item.space)))
+    + room.cut_edges
+    + fridge.cut_edges(now.door_angle)
+    + now.foods.flat_map(item => groceries.picture(item.kind, shapes.corner_of(item.space)))
+}

@@ -9,7 +9,7 @@ import ./drafts
 import ./fittings
 import ./food { Food, Slot }
 import ./layout { Layout }
-import ./readings { Field, Gauges }
+import ./readings { Field, FoodReading, Gauges }
 import ./wind { Wind }
 
 pub unique type Kitchen {
@@ -94,6 +94,17 @@ export fn Kitchen.field(self) -> Field {
     rightward: @wind.rightward,
     downward: @wind.downward,
   }
+}
+
+export fn Kitchen.food_readings(self) -> List<FoodReading> {
+  @foods.map(item => FoodReading {
+    slot: item.slot,
+    kind: item.kind,
+    space: item.space,
+    is_held: item.is_held,
+    temperature: item.temperature(@ledger.cells),
+    warm_seconds: item.halo.warm_seconds,
+  })
 }
 
 fn Kitchen.temperature_at(self, place: Size) -> Int {

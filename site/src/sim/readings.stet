@@ -1,5 +1,7 @@
 // What the rest of the page gets to know about the kitchen.
-import ../rules/plan { Swing }
+import ../rules/foods { Kind }
+import ../rules/plan { Rect, Swing }
+import ./food { Slot }
 
 // `levels` has the air's temperature on each shelf, from the top down.
 pub data Gauges {
@@ -15,3 +17,12 @@ pub data Gauges {
 
 // The temperature at each place, and the wind through its left side and its top.
 pub data Field { degrees: List<F32>, rightward: List<F32>, downward: List<F32> }
+
+pub data FoodReading {
+  key slot: Slot,
+  kind: Kind,
+  space: Rect,
+  is_held: Bool,
+  temperature: Int,
+  warm_seconds: Int,
+}
