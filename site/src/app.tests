@@ -74,6 +74,20 @@ test "food stands on the shelves, in green halos while it's fresh" {
   expect is_green(color(tab, 42.35, 20.2)) and not is_green(color(tab, 45, 20.2))
 }
 
+fn is_lit(seen: TestColor) -> Bool { (seen.r, seen.g, seen.b) == (0xff, 0xb0, 0x40) }
+
+test "once the sensor is warm, the lamps light, one coil frosts and the other glows" {
+  set_time_limit(5m)
+  tab = open_kitchen()
+  expect not is_lit(color(tab, 42.5, 42.5)) and not is_lit(color(tab, 23.5, 75))
+  expect color(tab, 13.5, 51.5).r < 150 and color(tab, 4.5, 51.5).r < 150
+
+  tab.click("Open the door")
+  pass_minutes(tab, 9)
+  expect is_lit(color(tab, 42.5, 42.5)) and is_lit(color(tab, 23.5, 75))
+  expect color(tab, 13.5, 51.5).r > 160 and color(tab, 4.5, 51.5).r > 180
+}
+
 test "a browser without a GPU is told what it lacks" {
   tab = open_tab("/")
   expect tab.is_visible("This page needs a browser that has WebGPU.")

@@ -8,6 +8,7 @@ import ./air { Air }
 import ./fridge
 import ./groceries
 import ./halos
+import ./machinery
 import ./motes { Motes }
 import ./room
 import ./shapes { Shape }
@@ -46,4 +47,6 @@ fn in_the_slice(now: Snapshot) -> List<Shape> {
     + room.cut_edges
     + fridge.cut_edges(now.door_angle)
     + now.foods.flat_map(item => groceries.picture(item.kind, shapes.corner_of(item.space)))
+    + machinery.parts(now.gauges, now.field)
+    + machinery.sensor(now.gauges.sensor, now.gauges.is_running)
 }

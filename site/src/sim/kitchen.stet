@@ -80,7 +80,8 @@ export fn Kitchen.gauges(self) -> Gauges {
     seconds: @seconds,
     swing: @swing,
     is_running: @thermostat.is_on,
-    sensor: @sensor_reading(),
+    sensor: @sensor,
+    sensor_reading: @sensor_reading(),
     levels: Level.all.map(level => @air_temperature(level.space)),
     taken_from_inside: @ledger.taken_from_inside,
     motor_work: @ledger.motor_work,

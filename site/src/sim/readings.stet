@@ -1,6 +1,6 @@
 // What the rest of the page gets to know about the kitchen.
 import ../rules/foods { Kind }
-import ../rules/plan { Rect, Swing }
+import ../rules/plan { Rect, Spot, Swing }
 import ./food { Slot }
 
 // `levels` has the air's temperature on each shelf, from the top down.
@@ -8,7 +8,8 @@ pub data Gauges {
   seconds: Int,
   swing: Swing,
   is_running: Bool,
-  sensor: Int,
+  sensor: Spot,
+  sensor_reading: Int,
   levels: List<Int>,
   taken_from_inside: Int,
   motor_work: Int,
