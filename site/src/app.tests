@@ -79,12 +79,12 @@ fn is_lit(seen: TestColor) -> Bool { (seen.r, seen.g, seen.b) == (0xff, 0xb0, 0x
 test "once the sensor is warm, the lamps light, one coil frosts and the other glows" {
   set_time_limit(5m)
   tab = open_kitchen()
-  expect not is_lit(color(tab, 42.5, 42.5)) and not is_lit(color(tab, 23.5, 75))
+  expect not is_lit(color(tab, 45.5, 46.5)) and not is_lit(color(tab, 23.5, 75))
   expect color(tab, 13.5, 51.5).r < 150 and color(tab, 4.5, 51.5).r < 150
 
   tab.click("Open the door")
   pass_minutes(tab, 9)
-  expect is_lit(color(tab, 42.5, 42.5)) and is_lit(color(tab, 23.5, 75))
+  expect is_lit(color(tab, 45.5, 46.5)) and is_lit(color(tab, 23.5, 75))
   expect color(tab, 13.5, 51.5).r > 160 and color(tab, 4.5, 51.5).r > 180
 }
 

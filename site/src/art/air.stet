@@ -96,9 +96,9 @@ fn cold_mist(degrees: F32, at: Vec2) -> Rgba {
   inside = indoors(at)
   color = rgb(0.03, 0.17, 0.75)
     .mix(rgb(0.1, 0.58, 1), smoothstep(18, 9, degrees + 9 * inside))
-    .mix(rgb(0.6, 0.92, 1.1), smoothstep(10, 0, degrees + 9 * inside))
+    .mix(rgb(0.6, 0.92, 1.1), smoothstep(11, -3, degrees + 10 * inside))
   chill = smoothstep(room_degrees - 6 * inside, 12 - 6 * inside, degrees)
-  color.with_alpha(0.8) * (chill * mix(0.78, 0.3, inside))
+  color.with_alpha(0.8) * (chill * mix(0.78, 0.3, inside * smoothstep(-9, 3, degrees)))
 }
 
 // Air at the room's temperature is clear in the room, but counts as warm inside the fridge.

@@ -15,18 +15,12 @@ const door_span: F32 = 22
 // Where the door's free edge appears, at an angle in degrees. Its hinge is behind the slice.
 pub fn door_edge(angle: F32) -> F32 { F32(plan.door.left) + door_span * sin(angle * tau / 360) }
 
-// The parts that the air passes in front of. The lamp lights as the door opens.
+// The parts that the air passes in front of.
 pub fn far_side(angle: F32) -> List<Shape> {
-  lamp = saturate(angle / 5)
   [
     box(6, 78.4, 44, 1.4, 0x0c0a12).rounded(0.7).blurred(1.2).faded(0.7),
-    box(10.5, 71, 1.2, 8.6, 0x8d93a5).shaded(0x5a6074).tapered(2),
-    box(43, 71, 1.2, 8.6, 0x8d93a5).shaded(0x5a6074).tapered(2),
     block(plan.interior, 0x2c3c55).shaded(0x1d2a42),
     block(plan.duct, 0x141d30),
-    box(35.5, 9, 9, 2.6, 0xffe9b0).rounded(1.3).blurred(2.6).faded(0.3 * lamp),
-    box(37.5, 8, 5, 2.1, 0x9aa7b5).rounded(1),
-    box(37.5, 8, 5, 2.1, 0xfff6d5).rounded(1).faded(lamp),
   ][..]
     + door_face(door_edge(angle) - F32(plan.door.left))
     + swung_door(angle)
@@ -51,8 +45,23 @@ fn door_face(width: F32) -> List<Shape> {
 // The parts that the slice cuts through, with their foam laid bare.
 pub fn cut_edges(angle: F32) -> List<Shape> {
   // As the door swings out of the slice, the air comes to pass in front of it.
-  shelves + body + swung_door(angle).map(shape => shape.faded(saturate(2 - angle / 20)))
+  legs
+    + lamp(saturate(angle / 5))
+    + shelves
+    + body
+    + swung_door(angle).map(shape => shape.faded(saturate(2 - angle / 20)))
 }
+
+fn lamp(brightness: F32) -> List<Shape> {
+  [
+    box(35.5, 9, 9, 2.6, 0xffe9b0).rounded(1.3).blurred(2.6).faded(0.3 * brightness),
+    box(37.5, 8, 5, 2.1, 0x9aa7b5).rounded(1),
+    box(37.5, 8, 5, 2.1, 0xfff6d5).rounded(1).faded(brightness),
+  ]
+}
+
+const legs =
+  box(10.5, 70.5, 1, 9.5, 0x4a5064).shaded(0x8d93a5).tapered(2).repeated(2, vec2(33.5, 0))
 
 fn swung_door(angle: F32) -> List<Shape> {
   door.map(shape => shape.moved(vec2(door_edge(angle) - F32(plan.door.left), 0)))

@@ -1,6 +1,6 @@
 // The things that can be put in the fridge, and the count of each one's time spent warm.
 import ./materials { Material, degree, step_seconds }
-import ./plan { Rect }
+import ./plan { Rect, Spot }
 
 // `fresh_degrees` is how warm it is when it's taken from the rack.
 pub table Kind | label: Str  | width: Int | height: Int | material: Material | fresh_degrees: Int {
@@ -27,6 +27,11 @@ claim every kind: Kind {
 // The space that one takes up when it stands on the row `bottom`.
 pub fn Kind.standing(self, left: Int, bottom: Int) -> Rect {
   plan.rect(left, bottom - @height, @width, @height)
+}
+
+// The space that one takes up when it's held by its top left corner. It can't leave the room.
+pub fn Kind.held_at(self, corner: Spot) -> Rect {
+  plan.rect(corner.x, corner.y, @width, @height).kept_in(plan.room)
 }
 
 // Food counts as warm while the mean of its cells is above this.

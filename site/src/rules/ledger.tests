@@ -15,7 +15,7 @@ test "heat reaches the middle of a food only by way of its edge" {
   ledger.conduct(contacts)
   expect ledger.cells[1].heat == 2800 and ledger.cells[2].heat == 0
   ledger.conduct(contacts)
-  expect ledger.cells[2].heat == 4
+  expect ledger.cells[2].heat == 9
 }
 
 test "the wind moves heat between cells of air, but not into food" {

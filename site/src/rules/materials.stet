@@ -12,17 +12,17 @@ pub const step_seconds = 1
 // for a draft that brushes a surface, so it's the solid that sets the pace.
 pub table Material | capacity: Int | conductance: Int | is_food: Bool {
   air              | 10            | 750              | false
-  foam             | 10            | 60               | false
-  glass            | 60            | 200              | false
+  foam             | 10            | 35               | false
+  glass            | 25            | 200              | false
   wood             | 80            | 60               | false
   cooling_coil     | 120           | 4000             | false
   rear_coil        | 120           | 4000             | false
-  liquid           | 400           | 320              | true
-  stew             | 340           | 230              | true
-  preserve         | 280           | 170              | true
-  fat              | 220           | 100              | true
-  dough            | 140           | 90               | true
-  leaves           | 90            | 140              | true
+  liquid           | 160           | 260              | true
+  stew             | 140           | 200              | true
+  preserve         | 110           | 170              | true
+  fat              | 70            | 100              | true
+  dough            | 50            | 90               | true
+  leaves           | 40            | 140              | true
 }
 
 // In one step, a cell's four neighbors together can't push it past their own temperature.

@@ -58,6 +58,9 @@ pub const interior = rect(11, 9, 36, 59)
 pub const walls = [rect(8, 6, 39, 3), rect(8, 6, 3, 65), rect(8, 68, 39, 3)]
 pub const door = rect(47, 6, 3, 65)
 
+// Without this, the rear coil's chimney would suck most of the spilled air under the fridge.
+pub const kick_plate = rect(44, 71, 1, 8)
+
 // The coils are the same length, so each cell of one is paired with a cell of the other.
 pub const cooling_coil = rect(13, 41, 1, 22)
 pub const rear_coil = rect(4, 41, 1, 22)
@@ -73,7 +76,7 @@ pub const panels = [rect(16, 13, 1, 11), rect(16, 25, 1, 14), rect(16, 40, 1, 23
 // Food can't go beside the cooling coil, or behind or under the fridge.
 pub const out_of_reach = [rect(11, 9, 6, 59), rect(0, 0, 8, rows), rect(8, 71, 42, 9)]
 
-pub const usual_sensor = Spot { x: 42, y: 42 }
+pub const usual_sensor = Spot { x: 45, y: 46 }
 
 // The spaces that the shelves divide the fridge into.
 pub table Level | label: Str | space: Rect {

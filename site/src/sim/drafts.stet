@@ -8,7 +8,7 @@ import ./wind { Wind }
 const heat_per_degree = F32(Material.air.capacity * degree)
 
 // Even still air swaps this share of itself with each neighbor in a step.
-const mixing: F32 = 0.004
+const mixing: F32 = 0.007
 
 // Air that went further than this at once could leave a cell colder or warmer than any around it.
 const longest_move: F32 = 0.7

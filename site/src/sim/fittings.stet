@@ -33,7 +33,7 @@ pub fn cells(chilled: Int) -> List<Cell> {
   fill(edit all, plan.shelves, Cell.at(:glass, chilled))
   fill(edit all, [plan.cooling_coil], Cell.at(:cooling_coil, chilled))
   fill(edit all, [plan.rear_coil], Cell.at(:rear_coil, house))
-  fill(edit all, [plan.table_top], Cell.at(:wood, house))
+  fill(edit all, [plan.table_top, plan.kick_plate], Cell.at(:wood, house))
   all.grow_by(food.first_food_cell - food.first_door_cell, foam)
 
   // A slot that has no food touches nothing, so it doesn't matter what's in it.

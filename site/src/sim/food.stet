@@ -2,6 +2,7 @@
 import ../rules/foods { Halo, Kind }
 import ../rules/materials { Cell }
 import ../rules/plan { Rect }
+import ../rules/stacking
 
 // The ledger has a cell for each place, then the door's cells, and then a slot for each food's. So
 // a food keeps its own cells wherever it goes, and the air that it covers waits until it has left.
@@ -23,4 +24,37 @@ pub fn Food.own_cells(self, cells: [Cell]) -> [Cell] {
 
 pub fn Food.temperature(self, cells: [Cell]) -> Int {
   @own_cells(cells).sum(cell => cell.temperature()) / @kind.cell_count()
+}
+
+pub fn free_slot(all: [Food]) -> Slot? {
+  claim if result is some(slot) { every item in all { item.slot != slot } }
+
+  for slot in 0..slot_count {
+    if not all.any(item => item.slot == slot) { return slot }
+  }
+
+  none
+}
+
+pub fn standing_spaces(all: [Food]) -> List<Rect> {
+  all.filter(item => not item.is_held).map(item => item.space)
+}
+
+// Adds a food where it would land. If there's no room for it anywhere, it leaves the kitchen.
+pub fn let_fall(edit all: List<Food>, item: Food) {
+  space = stacking.landing(item.space, standing_spaces(all)) else return
+  all.push(Food { ..item, space, is_held: false })
+}
+
+// Lets go of each food that has nothing under it. They're set down from the lowest to the highest,
+// so none comes to rest on one that has yet to fall.
+pub fn settle(edit all: List<Food>) {
+  lowest_first = replace(edit all, []).sorted_by(item => -item.space.bottom)
+  var falling = List<Food>()
+  for item in lowest_first {
+    stays = item.is_held or stacking.is_supported(item.space, standing_spaces(all))
+    if stays { all.push(item) } else { falling.push(item) }
+  }
+
+  for item in falling { let_fall(edit all, item) }
 }

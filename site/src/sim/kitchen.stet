@@ -4,6 +4,7 @@ import ../rules/ledger { Ledger }
 import ../rules/materials { Cell, degree, step_seconds }
 import ../rules/packings { Packing }
 import ../rules/plan { Level, Rect, Spot, Swing }
+import ../rules/stacking
 import ../rules/thermostat { Dial, Thermostat }
 import ./drafts
 import ./fittings
@@ -58,6 +59,59 @@ export fn Kitchen.swing_door(edit self, swing: Swing) {
 }
 
 export fn Kitchen.turn_dial(edit self, dial: Dial) { @thermostat.turn(dial) }
+
+// The sensor stays inside the fridge, as near to the spot as it can.
+export fn Kitchen.move_sensor(edit self, spot: Spot) {
+  space = plan.rect(spot.x, spot.y, 1, 1).kept_in(plan.interior)
+  @sensor = Spot { x: space.left, y: space.top }
+}
+
+// ## Moving food
+
+// Brings a new food into the kitchen, held in the hand. Returns false if every slot is in use.
+export fn Kitchen.fetch(edit self, kind: Kind, corner: Spot) -> Bool {
+  slot = food.free_slot(@foods) else return false
+  item = Food { slot, kind, space: kind.held_at(corner), is_held: true }
+  @bring_in(item, kind.fresh_degrees * degree)
+  @rearrange()
+  true
+}
+
+export fn Kitchen.lift(edit self, slot: Slot) {
+  for edit item in @foods {
+    if item.slot == slot { item.is_held = true }
+  }
+
+  food.settle(edit @foods)
+  @rearrange()
+}
+
+export fn Kitchen.carry_to(edit self, corner: Spot) {
+  for edit item in @foods {
+    if item.is_held { item.space = item.kind.held_at(corner) }
+  }
+
+  @rearrange()
+}
+
+export fn Kitchen.put_down(edit self) {
+  held = @foods.find_where(item => item.is_held) else return
+  item = @foods.remove(held)
+  food.let_fall(edit @foods, item)
+  @rearrange()
+}
+
+// Takes the held food out of the kitchen.
+export fn Kitchen.put_away(edit self) {
+  @foods.retain(item => not item.is_held)
+  @rearrange()
+}
+
+// Where the held food would land.
+export fn Kitchen.landing(self) -> Rect? {
+  held = try @foods.first_where(item => item.is_held)
+  stacking.landing(held.space, food.standing_spaces(@foods))
+}
 
 fn Kitchen.bring_in(edit self, item: Food, temperature: Int) {
   for k in 0..item.kind.cell_count() {

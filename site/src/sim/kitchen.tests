@@ -1,3 +1,5 @@
+import random
+
 fn run_for(edit kitchen: Kitchen, minutes: Int) {
   for _ in 0..minutes * 60 / step_seconds { kitchen.step() }
 }
@@ -27,7 +29,9 @@ test "a shut door spills nothing, and one that's ajar spills less than one that'
 }
 
 test "the motor waits for warm air to reach the sensor, and then parts the coils' temperatures" {
-  var kitchen = opened_for(:weekly, 90, 1)
+  var kitchen = opened_for(:weekly, 90, 0)
+  kitchen.move_sensor(Spot { x: 42, y: 42 })
+  run_for(edit kitchen, 1)
   expect not kitchen.gauges().is_running and kitchen.gauges().motor_work == 0
   run_for(edit kitchen, 6)
   expect kitchen.gauges().motor_work > 0
@@ -37,4 +41,112 @@ test "the motor waits for warm air to reach the sensor, and then parts the coils
 
 test "the cooling coil is inside the fridge, and the rear coil is behind it" {
   expect plan.interior.holds(plan.cooling_coil) and plan.rear_coil.right < plan.cabinet.left
+}
+
+test "a shut fridge cycles its motor, and keeps the food from ever getting warm" {
+  set_time_limit(5m)
+  var kitchen = packed(:weekly, 4), switches = 0
+  for _ in 0..150 {
+    was_running = kitchen.gauges().is_running
+    run_for(edit kitchen, 1)
+    if kitchen.gauges().is_running != was_running { switches += 1 }
+  }
+
+  expect 4 <= switches <= 8
+  expect kitchen.food_readings().all(item => item.warm_seconds == 0 and item.temperature > 0)
+}
+
+test "with the door left open, the cheese at the front of the top shelf is the first to be warm" {
+  set_time_limit(2m)
+  warm = opened_for(:weekly, 90, 28).food_readings().filter(item => item.warm_seconds > 0)
+  expect warm.map(item => item.kind) == [:cheese]
+}
+
+fn add_food(edit kitchen: Kitchen, kind: Kind, x: Int, y: Int) {
+  expect kitchen.fetch(kind, Spot { x, y })
+  kitchen.put_down()
+}
+
+fn last_food(kitchen: Kitchen) -> Food { kitchen.foods.last() else panic("there's no food") }
+
+test "hot soup cools from the outside in, and keeps its cells and its halo when it's moved" {
+  var kitchen = packed(:bare, 4)
+  add_food(edit kitchen, :soup, 25, 26)
+  run_for(edit kitchen, 5)
+  soup = last_food(kitchen)
+  before = soup.own_cells(kitchen.ledger.cells).map(cell => cell.temperature())
+  (corner, middle) = (before[0], before[3 * 9 + 4])
+  expect corner < 55 * degree and 69 * degree < middle < 70 * degree
+
+  kitchen.lift(soup.slot)
+  kitchen.carry_to(Spot { x: 95, y: 45 })
+  kitchen.put_down()
+  moved = last_food(kitchen)
+  expect moved.space == plan.rect(95, 49, 9, 7) and moved.halo.warm_seconds == 300
+  expect moved.own_cells(kitchen.ledger.cells).map(cell => cell.temperature()) == before
+}
+
+test "a sensor that's buried in the milk doesn't notice the open door" {
+  var kitchen = packed(:bare, 4)
+  kitchen.move_sensor(Spot { x: 28, y: 48 })
+  kitchen.swing_door(90)
+  run_for(edit kitchen, 6)
+  expect kitchen.gauges().levels[0] > 12 * degree and kitchen.gauges().motor_work == 0
+}
+
+test "the kitchen refuses a 49th food" {
+  set_time_limit(2m)
+  var kitchen = packed(:crammed, 4)
+  while kitchen.foods.size < 48 { add_food(edit kitchen, :jam, 80, 70) }
+  expect not kitchen.fetch(:jam, Spot { x: 80, y: 70 })
+}
+
+type Deed = add(Kind, i8, i8) | shift(u8, i8, i8) | remove(u8) | swing(Swing)
+
+fn perform(edit kitchen: Kitchen, deed: Deed) {
+  match deed {
+    :add(kind, x, y) => add_food(edit kitchen, kind, x, y)
+    :shift(which, x, y) => {
+      kitchen.lift(kitchen.foods[Int(which) % kitchen.foods.size].slot)
+      kitchen.carry_to(Spot { x, y })
+      kitchen.step()
+      kitchen.put_down()
+    }
+    :remove(which) => {
+      kitchen.lift(kitchen.foods[Int(which) % kitchen.foods.size].slot)
+      kitchen.put_away()
+    }
+    :swing(swing) => kitchen.swing_door(swing)
+  }
+}
+
+fn expect_tidy(kitchen: Kitchen) {
+  for item in kitchen.foods {
+    others = food.standing_spaces(kitchen.foods.filter(other => other.slot != item.slot))
+    expect stacking.is_clear(item.space, others) and stacking.is_supported(item.space, others)
+  }
+
+  expect kitchen.wind.top_speed() < 4
+  expect kitchen.field().degrees.all(degrees => -30 < degrees <= 70)
+}
+
+fn random_deed(edit rng: random.Rng) -> Deed {
+  (which, x, y) = (u8(rng.below(256)), i8(rng.below(70) - 5), i8(rng.below(90) - 5))
+  match rng.below(6) {
+    0 => :add(Kind.all[rng.below(Kind.all.size)], x, y)
+    1 => :remove(which)
+    2 => :swing(0)
+    3 => :swing(rng.below(91))
+    else => :shift(which, x, y)
+  }
+}
+
+test "however food and the door are moved, nothing overlaps or floats, and the air stays sane" {
+  set_time_limit(5m)
+  var kitchen = packed(:crammed, 4), rng = random.new(each(1, 2, 3))
+  for _ in 0..60 {
+    perform(edit kitchen, random_deed(edit rng))
+    for _ in 0..rng.below(30) { kitchen.step() }
+    expect_tidy(kitchen)
+  }
 }
