@@ -16,6 +16,12 @@ main {
 .stage { position: relative; aspect-ratio: 124 / 84; container-type: inline-size; user-select: none; }
 .stage canvas { position: absolute; width: 100%; height: 100%; touch-action: none; }
 .stage .alert { position: absolute; inset: 40% 15% auto; }
+.can-grab { cursor: grab; }
+.can-grab:active { cursor: grabbing; }
+
+.pin { position: absolute; translate: -50% -50%; white-space: nowrap; pointer-events: none; font-size: max(9px, 1.3cqw); line-height: 1.25; }
+.tag { display: grid; justify-items: center; margin: 0; padding: 0.3em 0.7em; border-radius: 0.5em; color: #241f30; background: #fbf3df; box-shadow: 0 2px 8px #0008; }
+.tag small { color: #5a5068; font-size: 0.88em; }
 
 aside { display: grid; grid-template-columns: minmax(0, 1fr); gap: 1.2rem; padding: 0.9rem; }
 h1 { font-size: 1.7rem; color: #f6e7c6; }

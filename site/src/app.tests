@@ -88,6 +88,34 @@ test "once the sensor is warm, the lamps light, one coil frosts and the other gl
   expect color(tab, 13.5, 51.5).r > 160 and color(tab, 4.5, 51.5).r > 180
 }
 
+fn point(tab: BrowserTab, x: F64, y: F64) {
+  (across, down) = pixel_for(tab, x, y)
+  tab.point_at(css("canvas"), across, down)
+}
+
+test "cheese is dragged from the rack to the table, where its halo turns from green to yellow" {
+  set_time_limit(5m)
+  tab = open_kitchen()
+  expect is_cheese(color(tab, 112, 27))
+  bare_wall = color(tab, 100, 54)
+  point(tab, 112, 27)
+  tab.pointer_down()
+  point(tab, 100, 44)
+  look(tab)
+  expect is_cheese(color(tab, 100, 44)) and color(tab, 100, 54).g > bare_wall.g + 30
+  expect tab.texts(css(".tag small")) == ["Never been warm"]
+
+  tab.pointer_up()
+  point(tab, 100, 54)
+  pass_minutes(tab, 1)
+  expect is_cheese(color(tab, 100, 54)) and is_green(color(tab, 103.35, 53.2))
+
+  pass_minutes(tab, 32)
+  ring = color(tab, 103.35, 53.2)
+  expect ring.r > 170 and ring.g > 150 and ring.b < 110
+  expect tab.texts(css(".tag > *")) == ["Cheese, 14.3°", "26 min spent warm"]
+}
+
 test "a browser without a GPU is told what it lacks" {
   tab = open_tab("/")
   expect tab.is_visible("This page needs a browser that has WebGPU.")

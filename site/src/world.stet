@@ -1,17 +1,34 @@
 // The kitchen, and all that goes on around it that the simulation doesn't need to know about.
-import shading { exp, mix }
-import ./rules/plan
+import shading { Vec2, exp, mix }
+import ./art/shapes { corner_of }
+import ./hand { Hand, Target }
+import ./rules/plan { Rect }
 import ./rules/thermostat
 import ./sim/kitchen { Kitchen }
 import ./sim/readings { Field, FoodReading, Gauges }
 
-// What a person can do.
-pub type Input = toggle_door
+// What a person can do. The pointer's places are in the kitchen's cells.
+pub type Input = press(Vec2) | move_to(Vec2) | release | toggle_door
 
-// All that the page shows of one moment. `door_angle` follows the kitchen's door smoothly.
-pub data Snapshot { gauges: Gauges, field: Field, foods: List<FoodReading>, door_angle: F32 }
+// A food jumps from cell to cell, and the `corner` of its picture glides after it.
+pub data ShownFood { item: FoodReading, corner: Vec2 }
 
-pub type World { kitchen: Kitchen, door_angle: F32 = 0 }
+// All that the page shows of one moment.
+pub data Snapshot {
+  gauges: Gauges,
+  field: Field,
+  foods: List<ShownFood>,
+  door_angle: F32,
+  target: Target,
+  landing: Rect?,
+}
+
+pub type World {
+  kitchen: Kitchen,
+  hand: Hand = Hand(),
+  foods: List<ShownFood> = [],
+  door_angle: F32 = 0,
+}
 
 pub fn World.new() -> World {
   World { kitchen: kitchen.packed(:weekly, thermostat.usual_dial) }
@@ -22,22 +39,33 @@ pub fn World.step(edit self) { @kitchen.step() }
 
 // Moves whatever goes by the viewer's clock, however fast the kitchen's is running.
 pub fn World.animate(edit self, seconds: F32) {
-  gauges = @kitchen.gauges()
-  @door_angle = mix(F32(gauges.swing), @door_angle, exp(-9 * seconds))
+  @door_angle = mix(F32(@kitchen.gauges().swing), @door_angle, exp(-9 * seconds))
+  @foods = @kitchen.food_readings().map(item => ShownFood { item, corner: @glide(item, seconds) })
+}
+
+fn World.glide(self, item: FoodReading, seconds: F32) -> Vec2 {
+  if item.is_held and @hand.held_corner() is some(corner) { return corner }
+  goal = corner_of(item.space)
+  last = @foods.first_where(shown => shown.item.slot == item.slot) else return goal
+  goal.mix(last.corner, exp(-16 * seconds))
 }
 
 pub fn World.snapshot(self) -> Snapshot {
   Snapshot {
     gauges: @kitchen.gauges(),
     field: @kitchen.field(),
-    foods: @kitchen.food_readings(),
+    foods: @foods,
     door_angle: @door_angle,
+    target: @hand.target(@kitchen),
+    landing: if @hand.is_over_rack() { none } else { @kitchen.landing() },
   }
 }
 
 pub fn World.apply(edit self, input: Input) {
   match input {
-    :toggle_door =>
-      @kitchen.swing_door(if @kitchen.gauges().swing > 0 { 0 } else { plan.wide_open })
+    :press(at) => @hand.press(edit @kitchen, at)
+    :move_to(at) => @hand.move_to(edit @kitchen, at)
+    :release => @hand.release(edit @kitchen)
+    :toggle_door => @kitchen.toggle_door()
   }
 }

@@ -1,7 +1,7 @@
 // The fridge's body and its door.
 import math { tau }
-import shading { saturate, sin, vec2 }
-import ../rules/plan
+import shading { Vec2, saturate, sin, vec2 }
+import ../rules/plan { Swing }
 import ./shapes { Shape, block, box, disc }
 
 const enamel = 0xe8624f
@@ -14,6 +14,18 @@ const door_span: F32 = 22
 
 // Where the door's free edge appears, at an angle in degrees. Its hinge is behind the slice.
 pub fn door_edge(angle: F32) -> F32 { F32(plan.door.left) + door_span * sin(angle * tau / 360) }
+
+// The swing that brings the free edge nearest to `x`.
+pub fn swing_to_reach(x: F32) -> Swing {
+  angle = saturate((x - F32(plan.door.left)) / door_span).asin() * 360 / tau
+  angle.round().to_int_clamped(0, plan.wide_open)
+}
+
+// The door takes a press anywhere from its hinge to just past its handle.
+pub fn is_on_door(at: Vec2, angle: F32) -> Bool {
+  F32(plan.door.left) <= at.x < door_edge(angle) + 7
+    and F32(plan.door.top) <= at.y < F32(plan.door.bottom)
+}
 
 // The parts that the air passes in front of.
 pub fn far_side(angle: F32) -> List<Shape> {

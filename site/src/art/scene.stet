@@ -3,13 +3,14 @@ import browser
 import graphics { Frame }
 import shading { Camera2d, black, vec2 }
 import ../rules/materials { step_seconds }
-import ../world { Snapshot }
+import ../world { ShownFood, Snapshot }
 import ./air { Air }
 import ./fridge
 import ./groceries
 import ./halos
 import ./machinery
 import ./motes { Motes }
+import ./rack
 import ./room
 import ./shapes { Shape }
 
@@ -34,19 +35,31 @@ pub fn Scene.draw(edit self, canvas: HTMLCanvasElement, now: Snapshot) {
     shapes.draw(edit pass, behind_the_air(now), grain)
     air.draw_mist(edit pass)
     @motes.draw(edit pass, air, grain)
-    shapes.draw(edit pass, in_the_slice(now), grain)
+    shapes.draw(edit pass, in_the_slice(now) + in_the_hand(now), grain)
   })
 }
 
 fn behind_the_air(now: Snapshot) -> List<Shape> {
-  room.backdrop(now.gauges.seconds) + fridge.far_side(now.door_angle)
+  room.backdrop(now.gauges.seconds) + rack.picture + fridge.far_side(now.door_angle)
 }
 
 fn in_the_slice(now: Snapshot) -> List<Shape> {
-  now.foods.flat_map(item => halos.halo(item, shapes.corner_of(item.space)))
+  standing = now.foods.filter(shown => not shown.item.is_held)
+  standing.flat_map(halo)
     + room.cut_edges
     + fridge.cut_edges(now.door_angle)
-    + now.foods.flat_map(item => groceries.picture(item.kind, shapes.corner_of(item.space)))
+    + standing.flat_map(picture)
     + machinery.parts(now.gauges, now.field)
     + machinery.sensor(now.gauges.sensor, now.gauges.is_running)
 }
+
+// The held food, and a ghost of it where it would land.
+fn in_the_hand(now: Snapshot) -> List<Shape> {
+  held = now.foods.first_where(shown => shown.item.is_held) else return []
+  space = now.landing else return halo(held) + picture(held)
+  ghost = shapes.block(space, 0xffffff).rounded(1)
+  [ghost.faded(0.15), ghost.outlined(0.2)][..] + halo(held) + picture(held)
+}
+
+fn halo(shown: ShownFood) -> List<Shape> { halos.halo(shown.item, shown.corner) }
+fn picture(shown: ShownFood) -> List<Shape> { groceries.picture(shown.item.kind, shown.corner) }

@@ -27,7 +27,9 @@ pub fn Food.temperature(self, cells: [Cell]) -> Int {
 }
 
 pub fn free_slot(all: [Food]) -> Slot? {
-  claim if result is some(slot) { every item in all { item.slot != slot } }
+  claim if result is some(slot) {
+    every item in all { item.slot != slot }
+  }
 
   for slot in 0..slot_count {
     if not all.any(item => item.slot == slot) { return slot }

@@ -58,6 +58,10 @@ export fn Kitchen.swing_door(edit self, swing: Swing) {
   @rearrange()
 }
 
+export fn Kitchen.toggle_door(edit self) {
+  @swing_door(if @swing > 0 { 0 } else { plan.wide_open })
+}
+
 export fn Kitchen.turn_dial(edit self, dial: Dial) { @thermostat.turn(dial) }
 
 // The sensor stays inside the fridge, as near to the spot as it can.

@@ -9,7 +9,11 @@ const longest_frame = 0.1
 pub var snapshot: Snapshot? = none
 var inputs: List<Input> = []
 
-pub fn send(input: Input) { @inputs.push(input) }
+// A mouse can report many moves in one frame, and only the last of them matters.
+pub fn send(input: Input) {
+  if input is :move_to(_) and @inputs.last() is some(:move_to(_)) { _ = @inputs.pop() }
+  @inputs.push(input)
+}
 
 task run_world {
   var world = World(), steps_due = 0.5

@@ -1,0 +1,59 @@
+// The words that are laid over the picture.
+import ../art/rack
+import ../art/scene { camera }
+import ../hand { Target }
+import ../rules/materials { degree }
+import ../rules/plan { Rect }
+import ../sim/readings { Gauges }
+import ./words
+
+// Pins its children to a place in the kitchen.
+view Pin(x: F32, y: F32, children: view()) {
+  <div
+    class="pin"
+    style.left="{F64((x - camera.top_left.x) / camera.size.x) * 100}%"
+    style.top="{F64((y - camera.top_left.y) / camera.size.y) * 100}%"
+  >
+    children()
+  </div>
+}
+
+// It goes above the thing that it names, unless that's too near the ceiling.
+view Tag(space: Rect, name: Str, temperature: Int, remark: Str) {
+  middle = F32((space.left + space.right).clamp(24, 2 * plan.columns - 24)) / 2
+
+  <Pin x={middle} y={F32(if space.top < 7 { space.bottom + 4 } else { space.top - 4 })}>
+    <p class="tag">
+      <strong>"{name}, {words.degrees(temperature)}"</strong><small>{remark}</small>
+    </p>
+  </Pin>
+}
+
+// Says what the pointer is on.
+pub view TargetTag(target: Target, gauges: Gauges) {
+  match target {
+    :food(item) => <Tag
+      space={item.space}
+      name={item.kind.label}
+      temperature={item.temperature}
+      remark={time_warm(item.warm_seconds)}
+    />
+    :rack(kind) => <Tag
+      space={rack.space_of(kind)}
+      name={kind.label}
+      temperature={kind.fresh_degrees * degree}
+      remark="Drag it onto a shelf"
+    />
+    :sensor => <Tag
+      space={plan.rect(gauges.sensor.x, gauges.sensor.y - 1, 1, 3)}
+      name="Sensor"
+      temperature={gauges.sensor_reading}
+      remark="Move it to fool the thermostat"
+    />
+    :air | :door => {}
+  }
+}
+
+fn time_warm(seconds: Int) -> Text {
+  if seconds == 0 { "Never been warm" } else { "{words.span(seconds)} spent warm" }
+}

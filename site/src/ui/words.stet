@@ -1,0 +1,16 @@
+// How the page writes its numbers.
+import ../rules/materials { degree }
+
+pub fn degrees(temperature: Int) -> Text {
+  tenths = (temperature * 10 + degree / 2).floor_div(degree)
+  "{if tenths < 0 { "−" } else { "" }}{tenths.abs() / 10}.{tenths.abs() % 10}°"
+}
+
+pub fn span(seconds: Int) -> Text {
+  minutes = seconds / 60
+  if minutes == 0 { return "{seconds} s" }
+  if minutes < 60 { "{minutes} min" } else { "{minutes / 60} h {(minutes % 60).zero_pad(2)}" }
+}
+
+expect [3999, -40, -560, 21_049].map(degrees) == ["4.0°", "0.0°", "−0.6°", "21.0°"]
+expect [59, 60, 3599, 3900].map(span) == ["59 s", "1 min", "59 min", "1 h 05"]

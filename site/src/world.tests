@@ -1,0 +1,50 @@
+import shading { vec2 }
+import ./rules/foods { Kind }
+import ./rules/plan { Spot, rect }
+
+fn drag(edit world: World, from: Vec2, to: Vec2) {
+  for input in [Input.press(from), :move_to(to), :release] { world.apply(input) }
+}
+
+fn all_of(world: World, kind: Kind) -> List<FoodReading> {
+  world.kitchen.food_readings().filter(item => item.kind == kind)
+}
+
+test "soup from the rack lands hot on a shelf, and is gone once it's dragged back" {
+  var world = World()
+  drag(edit world, vec2(92, 25), vec2(28, 44))
+  expect all_of(world, :soup).map(it => (it.space, it.temperature))[1..]
+    == [(rect(24, 43, 9, 7), 70_000)]
+  drag(edit world, vec2(28, 46), vec2(100, 20))
+  expect all_of(world, :soup).size == 1
+}
+
+test "a jar falls to the shelf when the box under it is taken away" {
+  var world = World()
+  drag(edit world, vec2(28, 51), vec2(100, 50))
+  expect all_of(world, :pizza)[0].space == rect(90, 53, 14, 3)
+  expect all_of(world, :jam).any(jar => jar.space == rect(18, 48, 4, 5))
+}
+
+test "a tap opens or shuts the door, and a drag leaves it where it's let go" {
+  var world = World()
+  drag(edit world, vec2(52, 35), vec2(52.2, 35))
+  expect world.snapshot().gauges.swing == 90
+  drag(edit world, vec2(74, 35), vec2(63, 35))
+  expect world.snapshot().gauges.swing == 30
+  drag(edit world, vec2(55, 20), vec2(55, 20))
+  expect world.snapshot().gauges.swing == 0
+}
+
+test "the sensor follows the pointer, but stays in the fridge" {
+  var world = World()
+  drag(edit world, vec2(45, 46), vec2(20.5, -50))
+  expect world.snapshot().gauges.sensor == Spot { x: 20, y: 9 }
+}
+
+test "a second press takes nothing more while the hand is full" {
+  var world = World()
+  world.apply(:press(vec2(92, 25)))
+  world.apply(:press(vec2(38, 48)))
+  expect world.kitchen.food_readings().filter(it => it.is_held).map(it => it.kind) == [:soup]
+}
