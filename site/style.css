@@ -23,6 +23,11 @@ main {
 .tag { display: grid; justify-items: center; margin: 0; padding: 0.3em 0.7em; border-radius: 0.5em; color: #241f30; background: #fbf3df; box-shadow: 0 2px 8px #0008; }
 .tag small { color: #5a5068; font-size: 0.88em; }
 
+.controls { display: flex; flex-wrap: wrap; justify-content: space-between; gap: 0.5rem 1rem; padding: 0 1.6%; }
+.controls .row { --gap: 0.4rem; min-height: 2.2rem; }
+.controls .primary { min-width: 7.6rem; }
+.controls input { width: 6.5rem; }
+
 aside { display: grid; grid-template-columns: minmax(0, 1fr); gap: 1.2rem; padding: 0.9rem; }
 h1 { font-size: 1.7rem; color: #f6e7c6; }
 

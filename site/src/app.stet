@@ -1,5 +1,6 @@
 // The page: the kitchen and its controls, with the instruments beside them.
 import site
+import ./ui/controls { Controls }
 import ./ui/stage { Stage }
 import ./ui/state
 
@@ -10,9 +11,7 @@ view Page() {
     <div class="play">
       <Stage/>
       if state.snapshot is some(now) {
-        <button class="primary" on.click={state.send(:toggle_door)}>
-          if now.gauges.swing > 0 { "Shut the door" } else { "Open the door" }
-        </button>
+        <Controls is_open={now.gauges.swing > 0} packing={now.packing} dial={now.gauges.dial}/>
       }
     </div>
     <aside><h1>"Leave the Fridge Open"</h1></aside>

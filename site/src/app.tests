@@ -116,6 +116,24 @@ test "cheese is dragged from the rack to the table, where its halo turns from gr
   expect tab.texts(css(".tag > *")) == ["Cheese, 14.3°", "26 min spent warm"]
 }
 
+test "the controls repack the fridge, turn the dial and pause the air" {
+  set_time_limit(5m)
+  tab = open_kitchen()
+  tab.click("Bottles")
+  tab.type("Thermostat", "1")
+  pass_minutes(tab, 1)
+  expect not is_cheese(color(tab, 39, 21)) and color(tab, 24, 21.5).b > 200
+  expect tab.is_visible("Thermostat, 1°C") and is_lit(color(tab, 23.5, 75))
+
+  tab.click("Pause")
+  tab.click("Open for 10 min")
+  pass_minutes(tab, 4)
+  expect not is_cold_mist(color(tab, 62, 78))
+  tab.click("5×")
+  pass_minutes(tab, 2)
+  expect is_cold_mist(color(tab, 62, 78))
+}
+
 test "a browser without a GPU is told what it lacks" {
   tab = open_tab("/")
   expect tab.is_visible("This page needs a browser that has WebGPU.")

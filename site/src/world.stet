@@ -2,13 +2,21 @@
 import shading { Vec2, exp, mix }
 import ./art/shapes { corner_of }
 import ./hand { Hand, Target }
+import ./rules/packings { Packing }
 import ./rules/plan { Rect }
-import ./rules/thermostat
+import ./rules/thermostat { Dial }
 import ./sim/kitchen { Kitchen }
 import ./sim/readings { Field, FoodReading, Gauges }
 
 // What a person can do. The pointer's places are in the kitchen's cells.
-pub type Input = press(Vec2) | move_to(Vec2) | release | toggle_door
+pub type Input =
+  | press(Vec2)
+  | move_to(Vec2)
+  | release
+  | toggle_door
+  | open_for_a_while
+  | repack(Packing)
+  | turn_dial(Dial)
 
 // A food jumps from cell to cell, and the `corner` of its picture glides after it.
 pub data ShownFood { item: FoodReading, corner: Vec2 }
@@ -21,13 +29,21 @@ pub data Snapshot {
   door_angle: F32,
   target: Target,
   landing: Rect?,
+  packing: Packing?,
 }
 
+// What the door will do by itself, and when, by the kitchen's clock.
+type Timer = off | opens_at(Int) | shuts_at(Int)
+
+const timed_opening_seconds = 600
+
+// The door opens soon after the page does, to show what it's about, unless someone gets in first.
 pub type World {
   kitchen: Kitchen,
   hand: Hand = Hand(),
   foods: List<ShownFood> = [],
   door_angle: F32 = 0,
+  timer: Timer = :opens_at(75),
 }
 
 pub fn World.new() -> World {
@@ -35,7 +51,15 @@ pub fn World.new() -> World {
 }
 
 // Moves the kitchen's clock on by one step.
-pub fn World.step(edit self) { @kitchen.step() }
+pub fn World.step(edit self) {
+  @kitchen.step()
+  gauges = @kitchen.gauges()
+  match @timer {
+    :opens_at(time) if gauges.seconds >= time => @apply(:open_for_a_while)
+    :shuts_at(time) if gauges.seconds >= time => @apply(:toggle_door)
+    else => {}
+  }
+}
 
 // Moves whatever goes by the viewer's clock, however fast the kitchen's is running.
 pub fn World.animate(edit self, seconds: F32) {
@@ -58,14 +82,43 @@ pub fn World.snapshot(self) -> Snapshot {
     door_angle: @door_angle,
     target: @hand.target(@kitchen),
     landing: if @hand.is_over_rack() { none } else { @kitchen.landing() },
+    packing: @packing(),
   }
 }
 
+// The ready-made packing that's in the fridge, unless someone has made it their own.
+fn World.packing(self) -> Packing? {
+  inside = @kitchen.food_readings().filter(item => plan.interior.holds(item.space))
+  packings.recognize(inside.map(item => packings.Packed { kind: item.kind, space: item.space }))
+}
+
 pub fn World.apply(edit self, input: Input) {
+  swing = @kitchen.gauges().swing
+  @carry_out(input)
+
+  // A timed opening goes on while food is moved, and ends if someone takes over the door.
+  gauges = @kitchen.gauges()
+  if input is :open_for_a_while {
+    @timer = :shuts_at(gauges.seconds + timed_opening_seconds)
+  } else if gauges.swing != swing or (@timer is :opens_at(_) and input is not :move_to(_)) {
+    @timer = :off
+  }
+}
+
+fn World.carry_out(edit self, input: Input) {
   match input {
     :press(at) => @hand.press(edit @kitchen, at)
     :move_to(at) => @hand.move_to(edit @kitchen, at)
     :release => @hand.release(edit @kitchen)
     :toggle_door => @kitchen.toggle_door()
+    :open_for_a_while => @kitchen.swing_door(plan.wide_open)
+    :turn_dial(dial) => @kitchen.turn_dial(dial)
+    :repack(packing) => @repack(packing)
   }
+}
+
+// The whole kitchen starts afresh, so that one packing can be fairly compared with another.
+fn World.repack(edit self, packing: Packing) {
+  @kitchen = kitchen.packed(packing, @kitchen.gauges().dial)
+  (@hand, @foods) = (Hand(), [])
 }

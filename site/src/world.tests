@@ -48,3 +48,40 @@ test "a second press takes nothing more while the hand is full" {
   world.apply(:press(vec2(38, 48)))
   expect world.kitchen.food_readings().filter(it => it.is_held).map(it => it.kind) == [:soup]
 }
+
+fn run_for(edit world: World, seconds: Int) {
+  for _ in 0..seconds { world.step() }
+}
+
+fn is_open(world: World) -> Bool { world.snapshot().gauges.swing > 0 }
+
+test "left alone, the door opens by itself and shuts ten minutes later" {
+  set_time_limit(2m)
+  var world = World()
+  world.apply(:move_to(vec2(80, 40)))
+  run_for(edit world, 75)
+  expect is_open(world)
+  drag(edit world, vec2(28, 51), vec2(100, 50))
+  run_for(edit world, 599)
+  expect is_open(world)
+  run_for(edit world, 1)
+  expect not is_open(world) and world.timer is :off
+}
+
+test "the timer leaves the door to someone who has taken over" {
+  var world = World()
+  world.apply(:turn_dial(2))
+  expect world.timer is :off
+  world.apply(:open_for_a_while)
+  world.apply(each(Input.toggle_door, Input.repack(:bare)))
+  expect world.timer is :off and not is_open(world) and world.snapshot().gauges.dial == 2
+}
+
+test "a packing keeps its name until the food inside is changed" {
+  var world = World()
+  world.apply(:repack(:bottles))
+  drag(edit world, vec2(92, 25), vec2(100, 50))
+  expect world.snapshot().packing == Packing.bottles
+  drag(edit world, vec2(23, 18), vec2(70, 70))
+  expect world.snapshot().packing is none
+}

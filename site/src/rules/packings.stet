@@ -69,6 +69,14 @@ pub fn Packing.contents(self) -> List<Packed> {
   }
 }
 
+// The packing that has just these foods in just these places, if there is one.
+pub fn recognize(found: [Packed]) -> Packing? {
+  Packing.all.first_where(packing => {
+    contents = packing.contents()
+    contents.size == found.size and contents.all(item => found.has(item))
+  })
+}
+
 test "each packing fits in the fridge, and nothing in it floats" {
   spaces = each(Packing.all).contents().map(packed => packed.space)
   for i, space in spaces {

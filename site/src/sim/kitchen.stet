@@ -137,6 +137,7 @@ export fn Kitchen.gauges(self) -> Gauges {
   Gauges {
     seconds: @seconds,
     swing: @swing,
+    dial: @thermostat.dial,
     is_running: @thermostat.is_on,
     sensor: @sensor,
     sensor_reading: @sensor_reading(),

@@ -1,12 +1,14 @@
 // What the rest of the page gets to know about the kitchen.
 import ../rules/foods { Kind }
 import ../rules/plan { Rect, Spot, Swing }
+import ../rules/thermostat { Dial }
 import ./food { Slot }
 
 // `levels` has the air's temperature on each shelf, from the top down.
 pub data Gauges {
   seconds: Int,
   swing: Swing,
+  dial: Dial,
   is_running: Bool,
   sensor: Spot,
   sensor_reading: Int,

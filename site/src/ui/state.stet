@@ -1,12 +1,19 @@
 // Runs the world. The views send it inputs, and show its latest snapshot.
 import ../world { Input, Snapshot, World }
 
-const steps_a_second = 60.0
+// At the usual speed, each second is a minute on the kitchen's clock.
+pub table Speed | label: Str | steps_a_second: F64 {
+  paused | "Pause" | 0
+  usual | "1×" | 60
+  fast | "5×" | 300
+}
 
 // A hidden tab gets no frames, and a slow machine shouldn't fall ever further behind.
 const longest_frame = 0.1
+const most_steps_a_frame = 12.5
 
 pub var snapshot: Snapshot? = none
+pub var speed = Speed.usual
 var inputs: List<Input> = []
 
 // A mouse can report many moves in one frame, and only the last of them matters.
@@ -14,6 +21,8 @@ pub fn send(input: Input) {
   if input is :move_to(_) and @inputs.last() is some(:move_to(_)) { _ = @inputs.pop() }
   @inputs.push(input)
 }
+
+pub fn set_speed(chosen: Speed) { @speed = chosen }
 
 task run_world {
   var world = World(), steps_due = 0.5
@@ -24,7 +33,7 @@ task run_world {
     last_frame = now
 
     for input in replace(edit @inputs, []) { world.apply(input) }
-    steps_due += seconds * steps_a_second
+    steps_due = min(steps_due + seconds * @speed.steps_a_second, most_steps_a_frame)
     while steps_due >= 1 {
       world.step()
       steps_due -= 1

@@ -1,0 +1,53 @@
+// The row of controls under the picture.
+import icons { Icon }
+import ../rules/packings { Packing }
+import ../rules/thermostat { Dial }
+import ./state { Speed }
+
+pub view Controls(is_open: Bool, packing: Packing?, dial: Dial) {
+  <div class="controls">
+    <Group label="Door">
+      <button class="primary" on.click={state.send(:toggle_door)}>
+        if is_open { "Shut the door" } else { "Open the door" }
+      </button>
+      <button on.click={state.send(:open_for_a_while)}>
+        <Icon name={icons.timer}/>"Open for 10 min"
+      </button>
+    </Group>
+    <Group label="Start again with">
+      <div class="segmented">
+        for choice in Packing.all {
+          <button aria-pressed={packing == choice} on.click={state.send(:repack(choice))}>
+            {choice.label}
+          </button>
+        }
+      </div>
+    </Group>
+    <Group label="Thermostat, {dial}°C">
+      <input
+        type="range"
+        aria-label="Thermostat"
+        min="1"
+        max="7"
+        value={dial}
+        on.input={state.send(:turn_dial(value))}
+      />
+    </Group>
+    <Group label="Speed">
+      <div class="segmented">
+        for choice in Speed.all {
+          <button aria-pressed={state.speed == choice} on.click={state.set_speed(choice)}>
+            {choice.label}
+          </button>
+        }
+      </div>
+    </Group>
+  </div>
+}
+
+view Group(label: Str, children: view()) {
+  <div role="group" aria-label={label}>
+    <small class="muted">{label}</small>
+    <div class="row">children()</div>
+  </div>
+}
