@@ -30,6 +30,41 @@ main {
 
 aside { display: grid; grid-template-columns: minmax(0, 1fr); gap: 1.2rem; padding: 0.9rem; }
 h1 { font-size: 1.7rem; color: #f6e7c6; }
+h2 { margin: 0 0 0.4rem; font: 600 0.9rem var(--font-sans); }
+
+.level-top { --ink: #ff8fa3; }
+.level-upper { --ink: #f5e58a; }
+.level-lower { --ink: #7fe8c8; }
+.level-bottom { --ink: #86b8ff; }
+.door { --ink: #3a3756; }
+.motor { --ink: #ffb040; }
+.taken { --ink: #6cc8f0; }
+.given { --ink: #ff8266; }
+
+.shelf { padding: 0.1em 0.5em; border-radius: 1em; font-weight: 600; color: var(--ink); background: #11162ac0; }
+.shelf, .tag, .balance { font-variant-numeric: tabular-nums; }
+
+.chart { display: block; width: 100%; fill: none; }
+.chart :is(path, polyline) { stroke: var(--ink); }
+.chart polyline { stroke-width: 1.8; stroke-linejoin: round; }
+.chart line { stroke: #ffffff1c; }
+.chart .warm { stroke: #ffffff55; stroke-dasharray: 2 4; }
+.chart text { fill: var(--muted-foreground); font-size: 10px; text-anchor: end; }
+
+.legend { display: flex; flex-wrap: wrap; justify-content: space-between; margin: 0.2rem 0 0; padding: 0; list-style: none; font-size: 0.75rem; }
+.legend li { margin: 0; }
+.legend li::before { content: ""; display: inline-block; width: 0.7em; height: 0.7em; margin-right: 0.35em; border-radius: 2px; background: var(--ink); }
+
+.balance { display: grid; grid-template-columns: repeat(3, 1fr); gap: 0.9rem; margin: 0; text-align: center; }
+.balance div { position: relative; }
+.balance dt { font-size: 0.75rem; font-weight: 400; color: var(--muted-foreground); }
+.balance dd { margin: 0; font-size: 1.1rem; font-weight: 600; color: var(--ink); }
+.balance div::before { position: absolute; left: -0.75rem; bottom: 0.15rem; }
+.balance .motor::before { content: "+"; }
+.balance .given::before { content: "="; }
+
+.key { display: flex; justify-content: space-between; padding-top: 0.7rem; font-size: 0.75rem; color: var(--muted-foreground); background: var(--colors) top / 100% 0.45rem no-repeat; }
+.key.halos { --colors: linear-gradient(to right in srgb-linear, #3df5a0, #ffe838 16.7%, #ff3030 50%, #d838ff); }
 
 @media (max-width: 900px) {
   main { grid-template-columns: minmax(0, 1fr); padding: 0; }

@@ -1,19 +1,48 @@
 // The page: the kitchen and its controls, with the instruments beside them.
 import site
+import ./ui/chart { Chart }
 import ./ui/controls { Controls }
+import ./ui/instruments { HaloKey, HeatBalance }
 import ./ui/stage { Stage }
 import ./ui/state
+import ./world { Snapshot }
 
+// The ledger's 64-bit sums are far quicker as Wasm than as JavaScript.
 const config = site.Config { wasm: ["site/src/sim/kitchen"] }
 
 view Page() {
   <main class="dark">
-    <div class="play">
+    <div>
       <Stage/>
       if state.snapshot is some(now) {
         <Controls is_open={now.gauges.swing > 0} packing={now.packing} dial={now.gauges.dial}/>
       }
     </div>
-    <aside><h1>"Leave the Fridge Open"</h1></aside>
+    <aside>
+      <hgroup>
+        <h1>"Leave the Fridge Open"</h1>
+        <p>
+          "Drag food from the rack onto the shelves, then pull the door. "
+          "Each second here is a minute."
+        </p>
+      </hgroup>
+      if state.snapshot is some(now) { <Instruments now={now}/> }
+    </aside>
   </main>
+}
+
+view Instruments(now: Snapshot) {
+  <section>
+    <h2>"The air on each shelf, over an hour"</h2>
+    <Chart samples={now.history}/>
+  </section>
+  <section>
+    <h2>"Where the heat goes"</h2>
+    <HeatBalance
+      taken_from_inside={now.gauges.taken_from_inside}
+      motor_work={now.gauges.motor_work}
+      given_at_rear={now.gauges.given_at_rear}
+    />
+  </section>
+  <section><HaloKey/></section>
 }

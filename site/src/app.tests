@@ -134,6 +134,31 @@ test "the controls repack the fridge, turn the dial and pause the air" {
   expect is_cold_mist(color(tab, 62, 78))
 }
 
+// The numbers that the matching elements show, without their unit.
+fn figures(tab: BrowserTab, selector: Str, unit: Str) -> List<F64> {
+  tab.texts(css(selector)).map(text => text.replace(unit, "").to_float() else panic("not a number"))
+}
+
+test "the instruments show each shelf's air, and a heat balance that adds up" {
+  set_time_limit(5m)
+  tab = open_kitchen()
+
+  // A few seconds have passed, and the top shelf has the ceiling to warm it.
+  expect tab.texts(css(".shelf")) == ["4.1°", "4.0°", "4.0°", "4.0°"]
+  expect tab.texts(css(".balance dd")) == ["0.0 Wh", "0.0 Wh", "0.0 Wh"]
+
+  // On the lowest setting the motor starts at once, and 88 watts for six minutes is 8.8 Wh.
+  tab.type("Thermostat", "1")
+  tab.click("Open the door")
+  pass_minutes(tab, 6)
+  [taken, work, given] = figures(tab, ".balance dd", " Wh") else panic("there are three figures")
+  expect work == 8.8 and taken > work and (taken + work - given).abs() < 0.11
+
+  shelves = figures(tab, ".shelf", "°")
+  expect shelves[0] > shelves[1] > shelves[2] > shelves[3]
+  expect (tab.attribute(css("polyline.level-top"), "points") else "").split(' ').list().size == 18
+}
+
 test "a browser without a GPU is told what it lacks" {
   tab = open_tab("/")
   expect tab.is_visible("This page needs a browser that has WebGPU.")

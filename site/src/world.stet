@@ -2,6 +2,7 @@
 import shading { Vec2, exp, mix }
 import ./art/shapes { corner_of }
 import ./hand { Hand, Target }
+import ./history { Sample }
 import ./rules/packings { Packing }
 import ./rules/plan { Rect }
 import ./rules/thermostat { Dial }
@@ -30,6 +31,7 @@ pub data Snapshot {
   target: Target,
   landing: Rect?,
   packing: Packing?,
+  history: List<Sample>,
 }
 
 // What the door will do by itself, and when, by the kitchen's clock.
@@ -43,6 +45,7 @@ pub type World {
   hand: Hand = Hand(),
   foods: List<ShownFood> = [],
   door_angle: F32 = 0,
+  history: List<Sample> = [],
   timer: Timer = :opens_at(75),
 }
 
@@ -54,6 +57,7 @@ pub fn World.new() -> World {
 pub fn World.step(edit self) {
   @kitchen.step()
   gauges = @kitchen.gauges()
+  history.record(edit @history, gauges)
   match @timer {
     :opens_at(time) if gauges.seconds >= time => @apply(:open_for_a_while)
     :shuts_at(time) if gauges.seconds >= time => @apply(:toggle_door)
@@ -83,6 +87,7 @@ pub fn World.snapshot(self) -> Snapshot {
     target: @hand.target(@kitchen),
     landing: if @hand.is_over_rack() { none } else { @kitchen.landing() },
     packing: @packing(),
+    history: @history,
   }
 }
 
@@ -120,5 +125,5 @@ fn World.carry_out(edit self, input: Input) {
 // The whole kitchen starts afresh, so that one packing can be fairly compared with another.
 fn World.repack(edit self, packing: Packing) {
   @kitchen = kitchen.packed(packing, @kitchen.gauges().dial)
-  (@hand, @foods) = (Hand(), [])
+  (@hand, @foods, @history) = (Hand(), [], [])
 }

@@ -5,7 +5,7 @@ import graphics
 import shading { Vec2, vec2 }
 import ../art/scene { Scene }
 import ./state
-import ./tags { TargetTag }
+import ./tags { ShelfTags, TargetTag }
 
 var screen: HTMLCanvasElement? = none
 var has_gpu: Bool? = none
@@ -72,7 +72,10 @@ pub view Stage() {
       on.pointerup={release(event)}
       on.pointercancel={release(event)}
     ></canvas>
-    if state.snapshot is some(now) { <TargetTag target={now.target} gauges={now.gauges}/> }
+    if state.snapshot is some(now) {
+      <ShelfTags levels={now.gauges.levels}/>
+      <TargetTag target={now.target} gauges={now.gauges}/>
+    }
     if @has_gpu == false {
       <p class="alert">"This page needs a browser that has WebGPU."</p>
     }

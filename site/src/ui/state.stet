@@ -3,9 +3,9 @@ import ../world { Input, Snapshot, World }
 
 // At the usual speed, each second is a minute on the kitchen's clock.
 pub table Speed | label: Str | steps_a_second: F64 {
-  paused | "Pause" | 0
-  usual | "1×" | 60
-  fast | "5×" | 300
+  paused        | "Pause"    | 0
+  usual         | "1×"       | 60
+  fast          | "5×"       | 300
 }
 
 // A hidden tab gets no frames, and a slow machine shouldn't fall ever further behind.

@@ -3,7 +3,7 @@ import ../art/rack
 import ../art/scene { camera }
 import ../hand { Target }
 import ../rules/materials { degree }
-import ../rules/plan { Rect }
+import ../rules/plan { Level, Rect }
 import ../sim/readings { Gauges }
 import ./words
 
@@ -16,6 +16,15 @@ view Pin(x: F32, y: F32, children: view()) {
   >
     children()
   </div>
+}
+
+// The temperature of each shelf's air, in the color that it has on the chart.
+pub view ShelfTags(levels: List<Int>) {
+  for level in Level.all {
+    <Pin x={F32(level.space.left + 13)} y={F32(level.space.top) + 1.6}>
+      <span class="shelf level-{level.name}">{words.degrees(levels[Int(level)])}</span>
+    </Pin>
+  }
 }
 
 // It goes above the thing that it names, unless that's too near the ceiling.
