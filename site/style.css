@@ -66,6 +66,10 @@ h2 { margin: 0 0 0.4rem; font: 600 0.9rem var(--font-sans); }
 .key { display: flex; justify-content: space-between; padding-top: 0.7rem; font-size: 0.75rem; color: var(--muted-foreground); background: var(--colors) top / 100% 0.45rem no-repeat; }
 .key.halos { --colors: linear-gradient(to right in srgb-linear, #3df5a0, #ffe838 16.7%, #ff3030 50%, #d838ff); }
 
+.openings { margin-bottom: 0.4rem; --row-background: #15141f; }
+.openings :is(th, td) { height: auto; padding: 0.3rem; font-size: 0.75rem; white-space: nowrap; background: none; }
+.openings th { white-space: normal; line-height: 1.2; }
+
 @media (max-width: 900px) {
   main { grid-template-columns: minmax(0, 1fr); padding: 0; }
 }

@@ -3,6 +3,7 @@ import site
 import ./ui/chart { Chart }
 import ./ui/controls { Controls }
 import ./ui/instruments { HaloKey, HeatBalance }
+import ./ui/openings { Openings }
 import ./ui/stage { Stage }
 import ./ui/state
 import ./world { Snapshot }
@@ -45,4 +46,8 @@ view Instruments(now: Snapshot) {
     />
   </section>
   <section><HaloKey/></section>
+  <section>
+    <h2>"Settle the argument"</h2>
+    <Openings openings={now.openings}/>
+  </section>
 }

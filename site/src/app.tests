@@ -159,6 +159,19 @@ test "the instruments show each shelf's air, and a heat balance that adds up" {
   expect (tab.attribute(css("polyline.level-top"), "points") else "").split(' ').list().size == 18
 }
 
+test "the first opening is written down, and stays there after the fridge is repacked" {
+  set_time_limit(5m)
+  tab = open_kitchen()
+  expect tab.has_text(css(".openings"), "Nobody has opened the door yet.")
+  pass_minutes(tab, 27)
+  tab.click("Bare")
+  tab.click("Open the door")
+  pass_minutes(tab, 3)
+  cells = tab.texts(css(".openings td"))
+  expect cells[..4] == ["Bare", "3 min", "Top", "…"]
+  expect cells[5..9] == ["Weekly shop", "10 min", "Top", "12 min"]
+}
+
 test "a browser without a GPU is told what it lacks" {
   tab = open_tab("/")
   expect tab.is_visible("This page needs a browser that has WebGPU.")

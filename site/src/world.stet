@@ -3,6 +3,7 @@ import shading { Vec2, exp, mix }
 import ./art/shapes { corner_of }
 import ./hand { Hand, Target }
 import ./history { Sample }
+import ./journal { Journal, Opening }
 import ./rules/packings { Packing }
 import ./rules/plan { Rect }
 import ./rules/thermostat { Dial }
@@ -32,6 +33,7 @@ pub data Snapshot {
   landing: Rect?,
   packing: Packing?,
   history: List<Sample>,
+  openings: List<Opening>,
 }
 
 // What the door will do by itself, and when, by the kitchen's clock.
@@ -46,6 +48,7 @@ pub type World {
   foods: List<ShownFood> = [],
   door_angle: F32 = 0,
   history: List<Sample> = [],
+  journal: Journal = Journal(),
   timer: Timer = :opens_at(75),
 }
 
@@ -58,6 +61,7 @@ pub fn World.step(edit self) {
   @kitchen.step()
   gauges = @kitchen.gauges()
   history.record(edit @history, gauges)
+  @journal.record(gauges, () => packing_of(@kitchen))
   match @timer {
     :opens_at(time) if gauges.seconds >= time => @apply(:open_for_a_while)
     :shuts_at(time) if gauges.seconds >= time => @apply(:toggle_door)
@@ -86,14 +90,15 @@ pub fn World.snapshot(self) -> Snapshot {
     door_angle: @door_angle,
     target: @hand.target(@kitchen),
     landing: if @hand.is_over_rack() { none } else { @kitchen.landing() },
-    packing: @packing(),
+    packing: packing_of(@kitchen),
     history: @history,
+    openings: @journal.openings,
   }
 }
 
 // The ready-made packing that's in the fridge, unless someone has made it their own.
-fn World.packing(self) -> Packing? {
-  inside = @kitchen.food_readings().filter(item => plan.interior.holds(item.space))
+fn packing_of(packed: Kitchen) -> Packing? {
+  inside = packed.food_readings().filter(item => plan.interior.holds(item.space))
   packings.recognize(inside.map(item => packings.Packed { kind: item.kind, space: item.space }))
 }
 
@@ -126,4 +131,5 @@ fn World.carry_out(edit self, input: Input) {
 fn World.repack(edit self, packing: Packing) {
   @kitchen = kitchen.packed(packing, @kitchen.gauges().dial)
   (@hand, @foods, @history) = (Hand(), [], [])
+  @journal.cut_short()
 }

@@ -1,6 +1,6 @@
 import shading { vec2 }
 import ./rules/foods { Kind }
-import ./rules/plan { Spot, rect }
+import ./rules/plan { Level, Spot, rect }
 
 fn drag(edit world: World, from: Vec2, to: Vec2) {
   for input in [Input.press(from), :move_to(to), :release] { world.apply(input) }
@@ -84,4 +84,24 @@ test "a packing keeps its name until the food inside is changed" {
   expect world.snapshot().packing == Packing.bottles
   drag(edit world, vec2(23, 18), vec2(70, 70))
   expect world.snapshot().packing is none
+}
+
+fn ten_minute_opening(packing: Packing) -> Opening {
+  var world = World()
+  world.apply(:repack(packing))
+  world.apply(:open_for_a_while)
+  for _ in 0..3600 {
+    world.step()
+    if world.journal.openings[0].stage is :recovered { return world.journal.openings[0] }
+  }
+
+  panic("it didn't recover in an hour")
+}
+
+test "cold bottles speed the recovery, and a fridge that's crammed or bare is slower" {
+  set_time_limit(5m)
+  openings = [Packing.bottles, :weekly, :crammed, :bare].map(ten_minute_opening)
+  expect openings.all(it => it.open_seconds == 600 and it.first_to_warm == Level.top)
+  times = openings.map(it => it.recovery_seconds)
+  expect times[0] < times[1] < times[2] < times[3]
 }
