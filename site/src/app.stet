@@ -39,11 +39,7 @@ view Instruments(now: Snapshot) {
   </section>
   <section>
     <h2>"Where the heat goes"</h2>
-    <HeatBalance
-      taken_from_inside={now.gauges.taken_from_inside}
-      motor_work={now.gauges.motor_work}
-      given_at_rear={now.gauges.given_at_rear}
-    />
+    <HeatBalance motor_work={now.gauges.motor_work} given_at_rear={now.gauges.given_at_rear}/>
   </section>
   <section><HaloKey/></section>
   <section>

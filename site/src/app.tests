@@ -152,7 +152,7 @@ test "the instruments show each shelf's air, and a heat balance that adds up" {
   tab.click("Open the door")
   pass_minutes(tab, 6)
   [taken, work, given] = figures(tab, ".balance dd", " Wh") else panic("there are three figures")
-  expect work == 8.8 and taken > work and (taken + work - given).abs() < 0.11
+  expect work == 8.8 and taken > work and (taken + work - given).abs() < 0.001
 
   shelves = figures(tab, ".shelf", "°")
   expect shelves[0] > shelves[1] > shelves[2] > shelves[3]

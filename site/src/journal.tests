@@ -10,7 +10,6 @@ fn journal_of(moments: [(Int, Int)]) -> Journal {
       sensor: plan.usual_sensor,
       sensor_reading: 0,
       levels: [4000, 4000, degrees * degree, 4000],
-      taken_from_inside: 0,
       motor_work: seconds,
       given_at_rear: seconds,
     }

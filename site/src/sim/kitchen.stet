@@ -142,7 +142,6 @@ export fn Kitchen.gauges(self) -> Gauges {
     sensor: @sensor,
     sensor_reading: @sensor_reading(),
     levels: Level.all.map(level => @air_temperature(level.space)),
-    taken_from_inside: @ledger.taken_from_inside,
     motor_work: @ledger.motor_work,
     given_at_rear: @ledger.given_at_rear,
   }

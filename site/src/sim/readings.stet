@@ -13,7 +13,6 @@ pub data Gauges {
   sensor: Spot,
   sensor_reading: Int,
   levels: List<Int>,
-  taken_from_inside: Int,
   motor_work: Int,
   given_at_rear: Int,
 }

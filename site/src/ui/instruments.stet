@@ -3,9 +3,12 @@ import ../rules/foods
 import ./words
 
 // The rear coil's heat, as the sum of its two parts.
-pub view HeatBalance(taken_from_inside: Int, motor_work: Int, given_at_rear: Int) {
+pub view HeatBalance(motor_work: Int, given_at_rear: Int) {
+  // If all three were rounded separately, they'd sometimes seem not to add up.
+  taken = words.rounded(given_at_rear) - words.rounded(motor_work)
+
   <dl class="balance">
-    <div class="taken"><dt>"From inside"</dt><dd>{words.energy(taken_from_inside)}</dd></div>
+    <div class="taken"><dt>"From inside"</dt><dd>{words.energy(taken)}</dd></div>
     <div class="motor"><dt>"Motor's own"</dt><dd>{words.energy(motor_work)}</dd></div>
     <div class="given"><dt>"At the rear coil"</dt><dd>{words.energy(given_at_rear)}</dd></div>
   </dl>

@@ -12,8 +12,17 @@ pub fn span(seconds: Int) -> Text {
   if minutes < 60 { "{minutes} min" } else { "{minutes / 60} h {(minutes % 60).zero_pad(2)}" }
 }
 
-// In watt-hours, from millijoules.
-pub fn energy(heat: Int) -> Text { "{(F64(heat) / 3_600_000).to_fixed(1)} Wh" }
+const tenth_of_watt_hour = 360_000
+
+// The nearest amount of heat that `energy` writes exactly.
+pub fn rounded(heat: Int) -> Int {
+  (heat + tenth_of_watt_hour / 2) / tenth_of_watt_hour * tenth_of_watt_hour
+}
+
+pub fn energy(heat: Int) -> Text {
+  tenths = rounded(heat) / tenth_of_watt_hour
+  "{tenths / 10}.{tenths % 10} Wh"
+}
 
 expect energy(9_000_000) == "2.5 Wh"
 expect [3999, -40, -560, 21_049].map(degrees) == ["4.0°", "0.0°", "−0.6°", "21.0°"]
