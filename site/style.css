@@ -1,5 +1,5 @@
 @import "stet/look";
-@palette { color: #6cc8f0 }
+@palette { color: #6cc8f0; gray: cool }
 
 :root { --font-size: 14px; --font-heading: Georgia, "Iowan Old Style", serif; }
 :root, body, main { background: #15141f; }
@@ -23,12 +23,15 @@ main {
 .tag { display: grid; justify-items: center; margin: 0; padding: 0.3em 0.7em; border-radius: 0.5em; color: #241f30; background: #fbf3df; box-shadow: 0 2px 8px #0008; }
 .tag small { color: #5a5068; font-size: 0.88em; }
 
-.controls { display: flex; flex-wrap: wrap; justify-content: space-between; gap: 0.5rem 1rem; padding: 0 1.6%; }
+.controls { display: flex; flex-wrap: wrap; justify-content: space-between; gap: 0.5rem 0.6rem; }
+.stage + .controls { padding: 0 max(1.6%, 0.9rem); }
 .controls .row { --gap: 0.4rem; min-height: 2.2rem; }
-.controls .primary { min-width: 7.6rem; }
-.controls input { width: 6.5rem; }
+.controls button { padding-inline: 0.55rem; font-size: 0.8rem; }
+.controls .primary { min-width: 6.6rem; }
+.controls [aria-pressed="true"] { color: #241f30; background: #f6e7c6; }
+.controls input { width: 6rem; }
 
-aside { display: grid; grid-template-columns: minmax(0, 1fr); gap: 1.2rem; padding: 0.9rem; }
+aside { display: grid; grid-template-columns: minmax(0, 1fr); gap: 1rem; padding: 0.9rem; }
 h1 { font-size: 1.7rem; color: #f6e7c6; }
 h2 { margin: 0 0 0.4rem; font: 600 0.9rem var(--font-sans); }
 
@@ -65,6 +68,7 @@ h2 { margin: 0 0 0.4rem; font: 600 0.9rem var(--font-sans); }
 
 .key { display: flex; justify-content: space-between; padding-top: 0.7rem; font-size: 0.75rem; color: var(--muted-foreground); background: var(--colors) top / 100% 0.45rem no-repeat; }
 .key.halos { --colors: linear-gradient(to right in srgb-linear, #3df5a0, #ffe838 16.7%, #ff3030 50%, #d838ff); }
+.key.heat { --colors: linear-gradient(to right in srgb-linear, #f0fcff, #6ce0f5, #2088f0, #4838c8, #2c1028, #e04828, #ffc838, #ffffe0); }
 
 .openings { margin-bottom: 0.4rem; --row-background: #15141f; }
 .openings :is(th, td) { height: auto; padding: 0.3rem; font-size: 0.75rem; white-space: nowrap; background: none; }

@@ -1,8 +1,8 @@
 // The page: the kitchen and its controls, with the instruments beside them.
 import site
 import ./ui/chart { Chart }
-import ./ui/controls { Controls }
-import ./ui/instruments { HaloKey, HeatBalance }
+import ./ui/controls { Controls, ViewControls }
+import ./ui/instruments { HaloKey, HeatBalance, HeatKey }
 import ./ui/openings { Openings }
 import ./ui/stage { Stage }
 import ./ui/state
@@ -27,6 +27,7 @@ view Page() {
           "Each second here is a minute."
         </p>
       </hgroup>
+      <ViewControls/>
       if state.snapshot is some(now) { <Instruments now={now}/> }
     </aside>
   </main>
@@ -42,6 +43,7 @@ view Instruments(now: Snapshot) {
     <HeatBalance motor_work={now.gauges.motor_work} given_at_rear={now.gauges.given_at_rear}/>
   </section>
   <section><HaloKey/></section>
+  if state.lens is :heat { <section><HeatKey/></section> }
   <section>
     <h2>"Settle the argument"</h2>
     <Openings openings={now.openings}/>

@@ -172,6 +172,23 @@ test "the first opening is written down, and stays there after the fridge is rep
   expect cells[5..9] == ["Weekly shop", "10 min", "Top", "12 min"]
 }
 
+test "the heat camera shows hot soup's cells cooling from the outside in" {
+  set_time_limit(5m)
+  tab = open_kitchen()
+  tab.click("Heat")
+  point(tab, 92, 25)
+  tab.pointer_down()
+  point(tab, 100, 50)
+  tab.pointer_up()
+  pass_minutes(tab, 7)
+  (middle, corner) = (color(tab, 100.5, 52.5), color(tab, 96.5, 49.5))
+  expect middle.r > 240 and middle.b > 200 and corner.r > 240 and corner.b < 150
+
+  (room, fridge) = (color(tab, 60, 50), color(tab, 30, 28))
+  expect room.g < 40 and room.r > room.g and fridge.b > 200 and fridge.g > fridge.r
+  expect tab.is_visible("Colors show temperature")
+}
+
 test "a browser without a GPU is told what it lacks" {
   tab = open_tab("/")
   expect tab.is_visible("This page needs a browser that has WebGPU.")

@@ -13,16 +13,22 @@ import ./motes { Motes }
 import ./rack
 import ./room
 import ./shapes { Shape }
+import ./thermal
 
 // The style sheet gives the canvas these proportions.
 pub const camera = Camera2d { top_left: vec2(-2, -2), size: vec2(124, 84) }
+
+pub table Lens | label: Str {
+  kitchen      | "Kitchen"
+  heat         | "Heat"
+}
 
 // `seconds` is the kitchen's clock as it was last drawn.
 pub type Scene { motes: Motes, seconds: Int = 0 }
 
 pub fn Scene.new() -> Scene { Scene { motes: Motes() } }
 
-pub fn Scene.draw(edit self, canvas: HTMLCanvasElement, now: Snapshot) {
+pub fn Scene.draw(edit self, canvas: HTMLCanvasElement, now: Snapshot, lens: Lens) {
   steps = F32(max(now.gauges.seconds - @seconds, 0) / step_seconds)
   @seconds = now.gauges.seconds
 
@@ -33,9 +39,9 @@ pub fn Scene.draw(edit self, canvas: HTMLCanvasElement, now: Snapshot) {
   frame.render_to_screen(black, (edit pass) => {
     pass.camera = camera
     shapes.draw(edit pass, behind_the_air(now), grain)
-    air.draw_mist(edit pass)
+    if lens is :heat { thermal.draw(edit pass, air) } else { air.draw_mist(edit pass) }
     @motes.draw(edit pass, air, grain)
-    shapes.draw(edit pass, in_the_slice(now) + in_the_hand(now), grain)
+    shapes.draw(edit pass, in_the_slice(now, lens) + in_the_hand(now, lens), grain)
   })
 }
 
@@ -43,23 +49,29 @@ fn behind_the_air(now: Snapshot) -> List<Shape> {
   room.backdrop(now.gauges.seconds) + rack.picture + fridge.far_side(now.door_angle)
 }
 
-fn in_the_slice(now: Snapshot) -> List<Shape> {
+fn in_the_slice(now: Snapshot, lens: Lens) -> List<Shape> {
   standing = now.foods.filter(shown => not shown.item.is_held)
   standing.flat_map(halo)
     + room.cut_edges
     + fridge.cut_edges(now.door_angle)
-    + standing.flat_map(picture)
+    + standing.flat_map(shown => picture(shown, lens))
     + machinery.parts(now.gauges, now.field)
     + machinery.sensor(now.gauges.sensor, now.gauges.is_running)
 }
 
 // The held food, and a ghost of it where it would land.
-fn in_the_hand(now: Snapshot) -> List<Shape> {
+fn in_the_hand(now: Snapshot, lens: Lens) -> List<Shape> {
   held = now.foods.first_where(shown => shown.item.is_held) else return []
-  space = now.landing else return halo(held) + picture(held)
+  space = now.landing else return halo(held) + picture(held, lens)
   ghost = shapes.block(space, 0xffffff).rounded(1)
-  [ghost.faded(0.15), ghost.outlined(0.2)][..] + halo(held) + picture(held)
+  [ghost.faded(0.15), ghost.outlined(0.2)][..] + halo(held) + picture(held, lens)
 }
 
 fn halo(shown: ShownFood) -> List<Shape> { halos.halo(shown.item, shown.corner) }
-fn picture(shown: ShownFood) -> List<Shape> { groceries.picture(shown.item.kind, shown.corner) }
+
+fn picture(shown: ShownFood, lens: Lens) -> List<Shape> {
+  match lens {
+    :kitchen => groceries.picture(shown.item.kind, shown.corner)
+    :heat => thermal.cells(shown.item, shown.corner)
+  }
+}

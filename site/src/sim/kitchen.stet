@@ -162,6 +162,7 @@ export fn Kitchen.food_readings(self) -> List<FoodReading> {
     space: item.space,
     is_held: item.is_held,
     temperature: item.temperature(@ledger.cells),
+    cell_degrees: item.own_cells(@ledger.cells).map(cell => F32(cell.temperature()) / degree),
     warm_seconds: item.halo.warm_seconds,
   })
 }

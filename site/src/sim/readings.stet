@@ -26,5 +26,6 @@ pub data FoodReading {
   space: Rect,
   is_held: Bool,
   temperature: Int,
+  cell_degrees: List<F32>,
   warm_seconds: Int,
 }

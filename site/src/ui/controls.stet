@@ -1,5 +1,6 @@
-// The row of controls under the picture.
+// The buttons and the dial.
 import icons { Icon }
+import ../art/scene { Lens }
 import ../rules/packings { Packing }
 import ../rules/thermostat { Dial }
 import ./state { Speed }
@@ -32,6 +33,21 @@ pub view Controls(is_open: Bool, packing: Packing?, dial: Dial) {
         value={dial}
         on.input={state.send(:turn_dial(value))}
       />
+    </Group>
+  </div>
+}
+
+// These change only how the kitchen is watched.
+pub view ViewControls() {
+  <div class="controls">
+    <Group label="View">
+      <div class="segmented">
+        for choice in Lens.all {
+          <button aria-pressed={state.lens == choice} on.click={state.set_lens(choice)}>
+            {choice.label}
+          </button>
+        }
+      </div>
     </Group>
     <Group label="Speed">
       <div class="segmented">

@@ -18,3 +18,10 @@ pub view HaloKey() {
   <h2>"Halos show time spent above {foods.warm_degrees}°C"</h2>
   <div class="key halos"><span>"None"</span><span>"1 hour"</span><span>"2 hours"</span></div>
 }
+
+pub view HeatKey() {
+  <h2>"Colors show temperature"</h2>
+  <div class="key heat">
+    for mark in ["−10°", "0°", "5°", "10°", "21°", "30°", "45°", "70°"] { <span>{mark}</span> }
+  </div>
+}

@@ -33,7 +33,7 @@ task paint {
   loop {
     _ = await Window.next_frame()
     graphics.resize_to_display(canvas)
-    if state.snapshot is some(now) { picture.draw(canvas, now) }
+    if state.snapshot is some(now) { picture.draw(canvas, now, state.lens) }
   }
 }
 

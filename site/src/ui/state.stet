@@ -1,4 +1,5 @@
 // Runs the world. The views send it inputs, and show its latest snapshot.
+import ../art/scene { Lens }
 import ../world { Input, Snapshot, World }
 
 // At the usual speed, each second is a minute on the kitchen's clock.
@@ -14,6 +15,7 @@ const most_steps_a_frame = 12.5
 
 pub var snapshot: Snapshot? = none
 pub var speed = Speed.usual
+pub var lens = Lens.kitchen
 var inputs: List<Input> = []
 
 // A mouse can report many moves in one frame, and only the last of them matters.
@@ -23,6 +25,7 @@ pub fn send(input: Input) {
 }
 
 pub fn set_speed(chosen: Speed) { @speed = chosen }
+pub fn set_lens(chosen: Lens) { @lens = chosen }
 
 task run_world {
   var world = World(), steps_due = 0.5
