@@ -189,6 +189,16 @@ test "the heat camera shows hot soup's cells cooling from the outside in" {
   expect tab.is_visible("Colors show temperature")
 }
 
+fn is_fur(seen: TestColor) -> Bool { seen.r > 180 and seen.r > seen.g + 40 and seen.g > seen.b }
+
+test "the cat leaves her cushion for the stool when the cold reaches her" {
+  set_time_limit(5m)
+  tab = open_kitchen()
+  expect is_fur(color(tab, 104, 75.5)) and not is_fur(color(tab, 81.6, 54.2))
+  pass_minutes(tab, 10)
+  expect is_fur(color(tab, 81.6, 54.2)) and not is_fur(color(tab, 104, 75.5))
+}
+
 test "a browser without a GPU is told what it lacks" {
   tab = open_tab("/")
   expect tab.is_visible("This page needs a browser that has WebGPU.")

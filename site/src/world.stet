@@ -1,6 +1,7 @@
 // The kitchen, and all that goes on around it that the simulation doesn't need to know about.
 import shading { Vec2, exp, mix }
 import ./art/shapes { corner_of }
+import ./cat { Cat }
 import ./hand { Hand, Target }
 import ./history { Sample }
 import ./journal { Journal, Opening }
@@ -29,6 +30,7 @@ pub data Snapshot {
   field: Field,
   foods: List<ShownFood>,
   door_angle: F32,
+  cat: Cat,
   target: Target,
   landing: Rect?,
   packing: Packing?,
@@ -47,6 +49,7 @@ pub type World {
   hand: Hand = Hand(),
   foods: List<ShownFood> = [],
   door_angle: F32 = 0,
+  cat: Cat = Cat {},
   history: List<Sample> = [],
   journal: Journal = Journal(),
   timer: Timer = :opens_at(75),
@@ -72,6 +75,7 @@ pub fn World.step(edit self) {
 // Moves whatever goes by the viewer's clock, however fast the kitchen's is running.
 pub fn World.animate(edit self, seconds: F32) {
   @door_angle = mix(F32(@kitchen.gauges().swing), @door_angle, exp(-9 * seconds))
+  @cat.animate(seconds, @kitchen.field())
   @foods = @kitchen.food_readings().map(item => ShownFood { item, corner: @glide(item, seconds) })
 }
 
@@ -88,6 +92,7 @@ pub fn World.snapshot(self) -> Snapshot {
     field: @kitchen.field(),
     foods: @foods,
     door_angle: @door_angle,
+    cat: @cat,
     target: @hand.target(@kitchen),
     landing: if @hand.is_over_rack() { none } else { @kitchen.landing() },
     packing: packing_of(@kitchen),

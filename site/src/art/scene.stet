@@ -5,6 +5,7 @@ import shading { Camera2d, black, vec2 }
 import ../rules/materials { step_seconds }
 import ../world { ShownFood, Snapshot }
 import ./air { Air }
+import ./cat_poses
 import ./fridge
 import ./groceries
 import ./halos
@@ -46,7 +47,10 @@ pub fn Scene.draw(edit self, canvas: HTMLCanvasElement, now: Snapshot, lens: Len
 }
 
 fn behind_the_air(now: Snapshot) -> List<Shape> {
-  room.backdrop(now.gauges.seconds) + rack.picture + fridge.far_side(now.door_angle)
+  room.backdrop(now.gauges.seconds)
+    + rack.picture
+    + cat_poses.picture(now.cat)
+    + fridge.far_side(now.door_angle)
 }
 
 fn in_the_slice(now: Snapshot, lens: Lens) -> List<Shape> {
