@@ -24,7 +24,7 @@ view Page() {
         <h1>"Leave the Fridge Open"</h1>
         <p>
           "Drag food from the rack onto the shelves, then pull the door. "
-          "Each second here is a minute."
+          "Drag the air to stir it. Each second here is a minute."
         </p>
       </hgroup>
       <ViewControls/>

@@ -11,7 +11,7 @@ import ./sim/readings { FoodReading }
 pub type Target = air | door | sensor | food(FoodReading) | rack(Kind)
 
 // An `offset` is from the thing to the pointer, so that it doesn't jump when it's picked up.
-type Grip = empty | door(offset: F32) | sensor | food(offset: Vec2)
+type Grip = empty | air | door(offset: F32) | sensor | food(offset: Vec2)
 
 pub type Hand {
   at: Vec2 = Vec2.zero(),
@@ -53,7 +53,7 @@ pub fn Hand.press(edit self, edit kitchen: Kitchen, at: Vec2) {
   if @grip is not :empty { return }
   (@at, @pressed_at, @has_dragged) = (at, at, false)
   match @target(kitchen) {
-    :air => {}
+    :air => @grip = :air
     :door => @grip = :door(at.x - fridge.door_edge(F32(kitchen.gauges().swing)))
     :sensor => @grip = :sensor
     :food(item) => {
@@ -71,6 +71,7 @@ pub fn Hand.move_to(edit self, edit kitchen: Kitchen, at: Vec2) {
   if (at - @pressed_at).length() > 0.8 { @has_dragged = true }
   match @grip {
     :empty => {}
+    :air => kitchen.waft(spot_at(at), at.x - @at.x, at.y - @at.y)
     :door(offset) => if @has_dragged { kitchen.swing_door(fridge.swing_to_reach(at.x - offset)) }
     :sensor => kitchen.move_sensor(spot_at(at))
     :food(offset) => kitchen.carry_to(spot_at(at - offset + 0.5))

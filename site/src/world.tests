@@ -105,3 +105,12 @@ test "cold bottles speed the recovery, and a fridge that's crammed or bare is sl
   times = openings.map(it => it.recovery_seconds)
   expect times[0] < times[1] < times[2] < times[3]
 }
+
+test "a drag through the air sets it moving, and a hover doesn't" {
+  var world = World()
+  place = Spot { x: 70, y: 50 }.place()
+  world.apply(:move_to(vec2(70, 50)))
+  expect world.snapshot().field.rightward[place] == 0
+  drag(edit world, vec2(66, 50), vec2(70, 50))
+  expect world.snapshot().field.rightward[place] > 0.1
+}

@@ -1,4 +1,5 @@
 // The whole simulation: the heat, the wind, the thermostat, the door and the food.
+import shading
 import ../rules/foods { Kind }
 import ../rules/ledger { Ledger }
 import ../rules/materials { Cell, degree, step_seconds }
@@ -63,6 +64,10 @@ export fn Kitchen.toggle_door(edit self) {
 }
 
 export fn Kitchen.turn_dial(edit self, dial: Dial) { @thermostat.turn(dial) }
+
+export fn Kitchen.waft(edit self, spot: Spot, across: F32, down: F32) {
+  @wind.waft(spot, shading.vec2(across, down))
+}
 
 // The sensor stays inside the fridge, as near to the spot as it can.
 export fn Kitchen.move_sensor(edit self, spot: Spot) {

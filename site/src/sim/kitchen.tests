@@ -101,7 +101,7 @@ test "the kitchen refuses a 49th food" {
   expect not kitchen.fetch(:jam, Spot { x: 80, y: 70 })
 }
 
-type Deed = add(Kind, i8, i8) | shift(u8, i8, i8) | remove(u8) | swing(Swing)
+type Deed = add(Kind, i8, i8) | shift(u8, i8, i8) | remove(u8) | swing(Swing) | waft(i8, i8)
 
 fn perform(edit kitchen: Kitchen, deed: Deed) {
   match deed {
@@ -116,6 +116,7 @@ fn perform(edit kitchen: Kitchen, deed: Deed) {
       kitchen.lift(kitchen.foods[Int(which) % kitchen.foods.size].slot)
       kitchen.put_away()
     }
+    :waft(x, y) => for _ in 0..3 { kitchen.waft(Spot { x, y }, F32(x) - 30, F32(y) - 40) }
     :swing(swing) => kitchen.swing_door(swing)
   }
 }
@@ -132,11 +133,12 @@ fn expect_tidy(kitchen: Kitchen) {
 
 fn random_deed(edit rng: random.Rng) -> Deed {
   (which, x, y) = (u8(rng.below(256)), i8(rng.below(70) - 5), i8(rng.below(90) - 5))
-  match rng.below(6) {
+  match rng.below(7) {
     0 => :add(Kind.all[rng.below(Kind.all.size)], x, y)
     1 => :remove(which)
     2 => :swing(0)
     3 => :swing(rng.below(91))
+    4 => :waft(x, y)
     else => :shift(which, x, y)
   }
 }

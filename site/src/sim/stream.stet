@@ -92,7 +92,7 @@ pub fn Stream.follow(edit self, spin: [F32]) {
   for _ in 0..8 { @sweep(spin) }
 }
 
-// The same after a solid has moved, when the last step is no guide.
+// The same after a sudden change, when the last step is no guide.
 pub fn Stream.settle(edit self, spin: [F32]) {
   for _ in 0..120 { @sweep(spin) }
   @last_heights = @heights

@@ -1,6 +1,6 @@
 // How the air moves. Cold air sinks, warm air rises, and moving air keeps going.
-import shading { abs, clamp }
-import ../rules/plan { columns, places }
+import shading { Vec2, abs, clamp, mix, smoothstep, vec2 }
+import ../rules/plan { Spot, columns, places }
 import ./stream { Stream, corners }
 
 // The speed that air gains in a step, for each degree that it's warmer than the air around it.
@@ -13,6 +13,9 @@ const drag: F32 = 0.002
 // The fan drives air up past the cooling coil, so that it tumbles back down through the shelves.
 const fan_places = plan.duct.places()
 const fan_push: F32 = 0.016
+
+const waft_reach = 6
+const fastest_waft: F32 = 0.7
 
 // The speeds are in cells a step, through each place's left side and through its top.
 pub type Wind {
@@ -52,6 +55,22 @@ pub fn Wind.step(edit self, degrees: [F32], is_fan_on: Bool) {
   }
 
   @stream.follow(spin_of(rightward, downward))
+  @read_stream()
+}
+
+// Drags the air near a spot along with a hand that has just moved by `sweep`.
+pub fn Wind.waft(edit self, middle: Spot, sweep: Vec2) {
+  speed = sweep.normalize_or_zero() * min(sweep.length() / 2, fastest_waft)
+  near = plan.rect(middle.x - waft_reach, middle.y - waft_reach, 2 * waft_reach, 2 * waft_reach)
+  for spot in near.spots() {
+    if not plan.room.has(spot) { continue }
+    distance = vec2(F32(spot.x - middle.x), F32(spot.y - middle.y)).length()
+    (place, grip) = (spot.place(), smoothstep(waft_reach, 0, distance) / 2)
+    @rightward[place] = mix(@rightward[place], speed.x, grip)
+    @downward[place] = mix(@downward[place], speed.y, grip)
+  }
+
+  @stream.settle(spin_of(@rightward, @downward))
   @read_stream()
 }
 
