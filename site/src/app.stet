@@ -46,6 +46,10 @@ view Instruments(now: Snapshot) {
   if state.lens is :heat { <section><HeatKey/></section> }
   <section>
     <h2>"Settle the argument"</h2>
-    <Openings openings={now.openings}/>
+    if now.openings.is_empty() {
+      <small class="muted">"Nobody has opened the door yet."</small>
+    } else {
+      <Openings openings={now.openings}/>
+    }
   </section>
 }

@@ -162,7 +162,7 @@ test "the instruments show each shelf's air, and a heat balance that adds up" {
 test "the first opening is written down, and stays there after the fridge is repacked" {
   set_time_limit(5m)
   tab = open_kitchen()
-  expect tab.has_text(css(".openings"), "Nobody has opened the door yet.")
+  expect tab.is_visible("Nobody has opened the door yet.")
   pass_minutes(tab, 27)
   tab.click("Bare")
   tab.click("Open the door")

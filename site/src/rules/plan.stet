@@ -58,7 +58,8 @@ pub const interior = rect(11, 9, 36, 59)
 pub const walls = [rect(8, 6, 39, 3), rect(8, 6, 3, 65), rect(8, 68, 39, 3)]
 pub const door = rect(47, 6, 3, 65)
 
-// Without this, the rear coil's chimney would suck most of the spilled air under the fridge.
+// This turns a spill of cold air out into the room. The rear coil breathes through the gap below
+// it.
 pub const kick_plate = rect(44, 71, 1, 8)
 
 // The coils are the same length, so each cell of one is paired with a cell of the other.

@@ -10,10 +10,10 @@ const top = 4.0
 const bottom = 112.0
 const sample_width = (right - left) / F64(most_samples)
 
-// The chart runs from five degrees of frost to 25 above, and anything beyond that stays at its
+// The chart runs from ten degrees of frost to 26 above, and anything beyond that stays at its
 // edge.
 fn y_for(temperature: Int) -> F64 {
-  bottom - ((F64(temperature) / degree + 5) / 30).clamp(0, 1) * (bottom - top)
+  bottom - ((F64(temperature) / degree + 10) / 36).clamp(0, 1) * (bottom - top)
 }
 
 fn x_for(index: Int) -> F64 { left + F64(index) * sample_width }
@@ -76,7 +76,7 @@ pub view Chart(samples: List<Sample>) {
 }
 
 test "a shelf's line is higher where it's warmer, and stays on the chart" {
-  samples = [10_000, -5000, 90_000].map(it => Sample {
+  samples = [8000, -10_000, 90_000].map(it => Sample {
     levels: [0, it, 0, 0],
     is_open: it > 20_000,
     is_running: false,

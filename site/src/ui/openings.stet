@@ -37,13 +37,7 @@ pub view Openings(openings: List<Opening>) {
   ]
   live table = data_table.table(openings.map(row_for), row => row.id, @columns)
 
-  <data_table.Table
-    table={@table}
-    label="Openings"
-    class="openings"
-    cards={false}
-    empty="Nobody has opened the door yet."
-  />
+  <data_table.Table table={@table} label="Openings" class="openings" cards={false}/>
   <small class="muted">
     "Cold again means that no shelf is more than {journal.recovery_degrees}° above the thermostat. "
     "Try the same ten minutes with another packing."
