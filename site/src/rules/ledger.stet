@@ -48,9 +48,18 @@ spec fn allowed_through(contact: Contact, cells: [Cell], i: Int) -> Int {
   0
 }
 
+spec fn gained_through(contact: Contact, cells: [Cell], i: Int) -> Int {
+  heat = conducted(cells[contact.a], cells[contact.b])
+  (if contact.b == i { heat } else { 0 }) - (if contact.a == i { heat } else { 0 })
+}
+
 // Passes one step's heat through each contact. All of them go by the temperatures at the start of
 // the step, so their order doesn't matter.
 pub fn Ledger.conduct(edit self, contacts: [Contact]) {
+  claim every i, cell in old @cells {
+    @cells[i].heat == cell.heat + contacts.sum(contact => gained_through(contact, old @cells, i))
+  }
+
   // No cell gains or loses more than its own material allows.
   claim every i, cell in old @cells {
     limit = contacts.sum(contact => allowed_through(contact, old @cells, i))

@@ -25,6 +25,10 @@ pub unique type Kitchen {
   seconds: Int = 0,
 }
 
+// Nothing but a step gives the thermostat a reading, or runs the motor.
+claim never uses thermostat.Thermostat.sense except [Kitchen.step]
+claim never uses ledger.Ledger.pump except [Kitchen.step]
+
 // A kitchen whose fridge is shut, with everything in it at the dial's temperature.
 export fn packed(packing: Packing, dial: Dial) -> Kitchen {
   ledger = Ledger(fittings.cells(dial * degree))
@@ -40,6 +44,8 @@ export fn packed(packing: Packing, dial: Dial) -> Kitchen {
 
 export fn Kitchen.step(edit self) {
   claim @thermostat.is_on == thermostat.calls_for_cold(old @thermostat, old @sensor_reading())
+  claim fittings.run_motor.calls.size == (if @thermostat.is_on { 1 } else { 0 })
+  claim Ledger.conduct.calls.size == 1
 
   @thermostat.sense(@sensor_reading())
   if @thermostat.is_on { fittings.run_motor(edit @ledger) }
