@@ -199,6 +199,26 @@ test "the cat leaves her cushion for the stool when the cold reaches her" {
   expect is_fur(color(tab, 81.6, 54.2)) and not is_fur(color(tab, 104, 75.5))
 }
 
+test "the rack says how warm its food is, and when the kitchen can take no more" {
+  set_time_limit(5m)
+  tab = open_kitchen()
+  tab.set_gpu_drawing(false)
+  tab.click("Crammed")
+  point(tab, 107, 16)
+  wait(200ms)
+  expect tab.texts(css(".tag > *")) == ["Jam, 21.0°", "Drag it onto a shelf"]
+
+  for _ in 0..20 {
+    tab.pointer_down()
+    point(tab, 80, 70)
+    tab.pointer_up()
+    point(tab, 107, 16)
+  }
+
+  wait(200ms)
+  expect tab.texts(css(".tag small")) == ["Put something back first"]
+}
+
 test "a browser without a GPU is told what it lacks" {
   tab = open_tab("/")
   expect tab.is_visible("This page needs a browser that has WebGPU.")

@@ -4,6 +4,7 @@ import gpu
 import graphics
 import shading { Vec2, vec2 }
 import ../art/scene { Scene }
+import ../sim/food
 import ./state
 import ./tags { ShelfTags, TargetTag }
 
@@ -74,7 +75,11 @@ pub view Stage() {
     ></canvas>
     if state.snapshot is some(now) {
       <ShelfTags levels={now.gauges.levels}/>
-      <TargetTag target={now.target} gauges={now.gauges}/>
+      <TargetTag
+        target={now.target}
+        gauges={now.gauges}
+        is_full={now.foods.size == food.slot_count}
+      />
     }
     if @has_gpu == false {
       <p class="alert">"This page needs a browser that has WebGPU."</p>

@@ -39,7 +39,7 @@ view Tag(space: Rect, name: Str, temperature: Int, remark: Str) {
 }
 
 // Says what the pointer is on.
-pub view TargetTag(target: Target, gauges: Gauges) {
+pub view TargetTag(target: Target, gauges: Gauges, is_full: Bool) {
   match target {
     :food(item) => <Tag
       space={item.space}
@@ -51,7 +51,7 @@ pub view TargetTag(target: Target, gauges: Gauges) {
       space={rack.space_of(kind)}
       name={kind.label}
       temperature={kind.fresh_degrees * degree}
-      remark="Drag it onto a shelf"
+      remark={if is_full { "Put something back first" } else { "Drag it onto a shelf" }}
     />
     :sensor => <Tag
       space={plan.rect(gauges.sensor.x, gauges.sensor.y - 1, 1, 3)}
