@@ -86,6 +86,9 @@ test "once the sensor is warm, the lamps light, one coil frosts and the other gl
   pass_minutes(tab, 9)
   expect is_lit(color(tab, 45.5, 46.5)) and is_lit(color(tab, 23.5, 75))
   expect color(tab, 13.5, 51.5).r > 160 and color(tab, 4.5, 51.5).r > 180
+
+  // The beads of heat move, so this looks along a stretch of the pipe that always has one.
+  expect List.filled_by(8, k => color(tab, 6 + F64(k) * 0.4, 76.4)).any(is_lit)
 }
 
 fn point(tab: BrowserTab, x: F64, y: F64) {
@@ -217,6 +220,35 @@ test "the rack says how warm its food is, and when the kitchen can take no more"
 
   wait(200ms)
   expect tab.texts(css(".tag small")) == ["Put something back first"]
+}
+
+// The room's own air has no mist, so only the motes can change how it looks.
+test "motes show where the air has been stirred" {
+  set_time_limit(5m)
+  tab = open_kitchen()
+  still = colors_across(tab, 44)
+  point(tab, 58, 44)
+  tab.pointer_down()
+  for x in 60..80 by 4 {
+    point(tab, F64(x), 44)
+    wait(100ms)
+  }
+
+  stirred = colors_across(tab, 44)
+  expect stirred.sum(seen => seen.r) > still.sum(seen => seen.r) + 20
+}
+
+fn colors_across(tab: BrowserTab, y: F64) -> List<TestColor> {
+  List.filled_by(40, k => color(tab, 62 + F64(k) / 2, y + F64(k % 5) / 2))
+}
+
+test "the kitchen is just as it was after the GPU is lost and found" {
+  set_time_limit(5m)
+  tab = open_kitchen()
+  tab.click("Bare")
+  tab.lose_gpu(missing_for: 1s)
+  pass_minutes(tab, 4)
+  expect is_cheese(color(tab, 37, 66)) and is_cold_mist(color(tab, 30, 30))
 }
 
 test "a browser without a GPU is told what it lacks" {
