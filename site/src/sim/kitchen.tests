@@ -62,6 +62,37 @@ test "with the door left open, the cheese at the front of the top shelf is the f
   expect warm.map(item => item.kind) == [:cheese]
 }
 
+// On the way, it expects no shelf's air to fall below 3 degrees. It also gives the shelves in the
+// order that they reached 7.
+fn open_for_two_hours(packing: Packing, swing: Swing) -> (Kitchen, List<Level>) {
+  var kitchen = opened_for(packing, swing, 0), warmed = List<Level>()
+  for _ in 0..7200 / step_seconds {
+    kitchen.step()
+    for k, air in kitchen.gauges().levels {
+      expect air >= 3 * degree
+      if air >= 7 * degree and not warmed.has(Level.all[k]) { warmed.push(Level.all[k]) }
+    }
+  }
+
+  (kitchen, warmed)
+}
+
+test "two hours wide open chill nothing, and warm every shelf from the top down" {
+  set_time_limit(20m)
+  (kitchen, warmed) = open_for_two_hours(each(Packing.all), 90)
+  expect warmed == [:top, :upper, :lower, :bottom]
+  expect kitchen.gauges().levels.all(air => air > 8 * degree)
+  expect kitchen.food_readings().all(item => item.temperature >= 3 * degree)
+}
+
+test "two hours ajar chill nothing, and warm every shelf from the top down" {
+  set_time_limit(20m)
+  (kitchen, warmed) = open_for_two_hours(each(Packing.all), 10)
+  expect warmed == [:top, :upper, :lower, :bottom]
+  expect kitchen.gauges().levels.all(air => air > 4 * degree)
+  expect kitchen.food_readings().all(item => item.temperature >= 3 * degree)
+}
+
 fn add_food(edit kitchen: Kitchen, kind: Kind, x: Int, y: Int) {
   expect kitchen.fetch(kind, Spot { x, y })
   kitchen.put_down()
