@@ -93,6 +93,38 @@ test "two hours ajar chill nothing, and warm every shelf from the top down" {
   expect kitchen.food_readings().all(item => item.temperature >= 3 * degree)
 }
 
+// The coldest air, food or fitting, apart from the cooling coil itself.
+fn coldest_thing(kitchen: Kitchen) -> Int {
+  spots = plan.room.spots().filter(spot => not plan.cooling_coil.has(spot))
+  spots.map(spot => kitchen.temperature_at(spot.place())).min() else panic("the room is empty")
+}
+
+fn random_spot(edit rng: random.Rng, space: Rect) -> Spot {
+  Spot { x: space.left + rng.below(space.width()), y: space.top + rng.below(space.height()) }
+}
+
+test "whenever and however the door is open, the coldest thing in the kitchen gets no colder" {
+  set_time_limit(20m)
+  (packing, minutes_shut) = (each(Packing.all), each(0, 6, 14))
+  var rng = random.new(u64(100 * Int(packing) + minutes_shut))
+  var kitchen = packed(packing, 1 + rng.below(7))
+  kitchen.move_sensor(random_spot(edit rng, plan.interior))
+  run_for(edit kitchen, minutes_shut)
+  coldest = coldest_thing(kitchen)
+  for _ in 0..5 {
+    kitchen.swing_door(1 + rng.below(90))
+    kitchen.turn_dial(1 + rng.below(7))
+    kitchen.move_sensor(random_spot(edit rng, plan.interior))
+    kitchen.waft(random_spot(edit rng, plan.duct), 1, 1)
+    for _ in 0..120 {
+      kitchen.step()
+
+      // The wind's rounding is allowed a hundredth of a degree, as it is in drafts.tests.
+      expect coldest_thing(kitchen) > coldest - 10
+    }
+  }
+}
+
 fn add_food(edit kitchen: Kitchen, kind: Kind, x: Int, y: Int) {
   expect kitchen.fetch(kind, Spot { x, y })
   kitchen.put_down()
