@@ -2,7 +2,7 @@
 
 A cutaway kitchen in the browser, written in Stet and drawn by WebGPU. Open the fridge, and its cold air pours over the sill and across the floor while warm air curls in above. Each second is a minute on the kitchen's clock.
 
-- **Swing the door** by tapping or dragging it. It can be left ajar.
+- **Swing the door** by tapping or dragging it. It can be left ajar. While it's open, the fan stops and a cover shuts around the cooling coil. The motor still obeys the thermostat, but chills only the coil, so every shelf warms.
 - **Drag food** from the rack onto the shelves, the table or the floor, and back to the rack to be rid of it. The soup comes hot. Each item's halo goes from green through yellow and red to violet, with its time spent above 8°C.
 - **Settle the argument.** Choose a packing and open the door for ten minutes. A table records which shelf warmed first, how long the recovery took, and what the motor used.
 - **Fool the thermostat** by dragging its round sensor into the milk, or beside the soup.

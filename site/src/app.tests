@@ -50,6 +50,17 @@ test "the fridge and the table are drawn, and the door swings" {
   expect is_foam(color(tab, 70.2, 20)) and not is_foam(color(tab, 48.2, 20))
 }
 
+test "the cooling coil is covered just while the door is open" {
+  set_time_limit(10m)
+  tab = open_kitchen()
+  tab.click("Open the door")
+  look(tab)
+  expect is_foam(color(tab, 15.3, 47))
+  tab.click("Shut the door")
+  look(tab)
+  expect not is_foam(color(tab, 15.3, 47))
+}
+
 fn is_cold_mist(seen: TestColor) -> Bool { seen.b > 150 and seen.b > seen.r + 30 }
 fn is_warm_mist(seen: TestColor) -> Bool { seen.r > 140 and seen.r > seen.b + 30 }
 
@@ -59,7 +70,9 @@ test "cold air shows blue as it crosses the floor, and warm air orange as it com
   expect is_cold_mist(color(tab, 30, 11)) and not is_cold_mist(color(tab, 72, 78))
 
   tab.click("Open the door")
-  pass_minutes(tab, 6)
+  pass_minutes(tab, 5)
+  expect is_warm_mist(color(tab, 30, 11)) and is_cold_mist(color(tab, 62, 78))
+  pass_minutes(tab, 1)
   expect is_warm_mist(color(tab, 30, 11)) and is_cold_mist(color(tab, 72, 78))
   expect not is_cold_mist(color(tab, 82, 44)) and not is_warm_mist(color(tab, 82, 44))
 }
@@ -172,7 +185,7 @@ test "the first opening is written down, and stays there after the fridge is rep
   pass_minutes(tab, 3)
   cells = tab.texts(css(".openings td"))
   expect cells[..4] == ["Bare", "3 min", "Top", "…"]
-  expect cells[5..9] == ["Weekly shop", "10 min", "Top", "12 min"]
+  expect cells[5..9] == ["Weekly shop", "10 min", "Top", "13 min"]
 }
 
 test "the heat camera shows hot soup's cells cooling from the outside in" {

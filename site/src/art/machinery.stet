@@ -3,7 +3,7 @@ import math { tau }
 import shading { Vec2, direction, fract, sin, smoothstep, srgb, vec2 }
 import ../rules/plan { Rect, Spot }
 import ../sim/readings { Field, Gauges }
-import ./shapes { Shape, box, disc, path, stroke }
+import ./shapes { Shape, block, box, disc, path, stroke }
 
 const cold_pipe = [vec2(13.5, 63), vec2(13.5, 74), vec2(19, 74)]
 const hot_pipe = [vec2(19, 76.4), vec2(4.5, 76.4), vec2(4.5, 63)]
@@ -12,8 +12,10 @@ pub fn parts(gauges: Gauges, field: Field) -> List<Shape> {
   // Everything that turns or throbs repeats within an hour, which keeps the number small.
   minutes = F32(gauges.seconds % 3600) / 60
   beads = if gauges.is_running { heat_beads(minutes) } else { [] }
+  cover = if gauges.swing > 0 { coil_cover } else { [] }
   pipes
     + coils(field)
+    + cover
     + beads
     + motor(gauges.is_running, minutes)
     + fan(if gauges.swing == 0 { minutes * 2 * tau } else { 0 })
@@ -45,6 +47,10 @@ fn zigzag(coil: Rect) -> List<Shape> {
 
   path(bends, 0.5, 0)
 }
+
+// The slice cuts through the cover, so the coil still shows inside it.
+const sleeve = block(plan.cooling_coil, 0xf2dfae).grown(1.3).rounded(1.2)
+const coil_cover: List<Shape> = [sleeve.faded(0.15), sleeve.outlined(0.45)]
 
 // The beads that leave the motor are larger than those that reach it, since it adds its own heat.
 fn heat_beads(minutes: F32) -> List<Shape> {

@@ -19,6 +19,7 @@ pub fn Layout.new(cells: [Cell], swing: Swing, foods: [Food]) -> Layout {
     if item.is_held { layout.join_held(item) }
   }
 
+  if swing > 0 { layout.cover_coil(cells) }
   layout
 }
 
@@ -63,4 +64,12 @@ fn Layout.join_held(edit self, item: Food) {
       }
     }
   }
+}
+
+// A cover shuts around the cooling coil while the door is open. The fan is off then, so air that
+// touched the coil would grow bitterly cold, and drain onto the bottom shelf.
+fn Layout.cover_coil(edit self, cells: [Cell]) {
+  @contacts.retain(contact => {
+    cells[contact.a].material != :cooling_coil and cells[contact.b].material != :cooling_coil
+  })
 }
