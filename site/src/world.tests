@@ -1,4 +1,5 @@
 import shading { vec2 }
+import ./journal { Stage }
 import ./rules/foods { Kind }
 import ./rules/plan { Level, Spot, rect }
 
@@ -104,6 +105,55 @@ test "cold bottles speed the recovery, and a fridge that's crammed or bare is sl
   expect openings.all(it => it.open_seconds == 600 and it.first_to_warm == Level.top)
   times = openings.map(it => it.recovery_seconds)
   expect times[0] < times[1] < times[2] < times[3]
+}
+
+fn opened_for(packing: Packing, seconds: Int) -> World {
+  var world = World()
+  world.apply(:repack(packing))
+  world.apply(:toggle_door)
+  run_for(edit world, seconds)
+  world
+}
+
+fn is_cold(world: World) -> Bool { world.kitchen.gauges().levels.all(air => air <= 6000) }
+
+test "bottles are cold again when they first stay cold, and not when they first dip" {
+  set_time_limit(5m)
+  var world = opened_for(:bottles, 90)
+  world.apply(:toggle_door)
+  var was_cold: List<Bool> = [is_cold(world)]
+  for _ in 0..900 {
+    world.step()
+    was_cold.push(is_cold(world))
+  }
+
+  opening = world.journal.openings[0]
+  expect opening.stage is :recovered
+  for start in 0..=opening.recovery_seconds {
+    expect was_cold[start..start + 301].all(it => it) == (start == opening.recovery_seconds)
+  }
+}
+
+test "hot soup that's slipped in keeps the recovery under way" {
+  set_time_limit(5m)
+  var world = opened_for(:weekly, 20)
+  drag(edit world, vec2(92, 25), vec2(37, 29))
+  expect Level.upper.space.holds(all_of(world, :soup)[1].space)
+  run_for(edit world, 10)
+  world.apply(:toggle_door)
+  run_for(edit world, 1800)
+  expect world.journal.openings[0].stage == Stage.recovering
+}
+
+test "opening the door or repacking cuts a recovery short, even after two cold minutes" {
+  set_time_limit(5m)
+  var world = opened_for(:weekly, 600)
+  world.apply(:toggle_door)
+  while not is_cold(world) { world.step() }
+  run_for(edit world, 120)
+  world.apply(each(Input.toggle_door, Input.repack(:bare)))
+  world.step()
+  expect world.journal.openings.last()?.stage == Stage.cut_short
 }
 
 test "a drag through the air sets it moving, and a hover doesn't" {
