@@ -1,20 +1,25 @@
-// Each moment is the door's swing and the lower shelf's degrees. The motor does one unit a step.
+import ./rules/thermostat { Dial }
+
+// The motor does one unit of work a step.
+fn gauges_at(seconds: Int, swing: Int, dial: Dial, levels: [Int]) -> Gauges {
+  Gauges {
+    seconds,
+    swing,
+    dial,
+    is_running: true,
+    sensor: plan.usual_sensor,
+    sensor_reading: 0,
+    levels,
+    motor_work: seconds,
+    given_at_rear: seconds,
+  }
+}
+
+// Each moment is the door's swing and the lower shelf's degrees.
 fn journal_of(moments: [(Int, Int)]) -> Journal {
   var journal = Journal()
   for seconds, (swing, degrees) in moments {
-    gauges = Gauges {
-      seconds,
-      swing,
-      dial: 4,
-      is_running: true,
-      sensor: plan.usual_sensor,
-      sensor_reading: 0,
-      levels: [4000, 4000, degrees * degree, 4000],
-      motor_work: seconds,
-      given_at_rear: seconds,
-    }
-
-    journal.record(gauges, () => none)
+    journal.record(gauges_at(seconds, swing, 4, [4000, 4000, degrees * degree, 4000]), () => none)
   }
 
   journal
@@ -36,4 +41,50 @@ test "a peek warms no shelf, and a second opening cuts the recovery short" {
 test "only the latest six openings are kept" {
   journal = journal_of(List.filled_by(16, k => (k % 2, 4)))
   expect journal.openings.map(it => it.number) == [8, 7, 6, 5, 4, 3]
+}
+
+// Alone and together, these fall on each side of five minutes.
+table Length | seconds: Int {
+  instant    | 1
+  half       | 150
+  nearly     | 299
+  ample      | 301
+}
+
+// A time with the door shut, when every shelf is right on the line, unless one is just over it.
+data Spell { length: Length, dial: Dial, shelf: Level, is_over: Bool }
+
+test "a recovery dates from the first five cold minutes, and is under way until they end" (
+  spells: List<Spell>,
+  is_repacked: Bool,
+) {
+  var journal = journal_of([(90, 4)]), was_cold: List<Bool> = [false], cold_from: Int? = none
+  for spell in spells {
+    var levels = List.filled(4, spell.dial * 1000 + 2000)
+    if spell.is_over { levels[Int(spell.shelf)] += 1 }
+    for _ in 0..spell.length.seconds {
+      now = was_cold.size
+      journal.record(gauges_at(now, 0, spell.dial, levels), () => none)
+      was_cold.push(not spell.is_over)
+      if cold_from is none and now >= 300 and not was_cold[now - 300..].has(false) {
+        cold_from = now - 300
+      }
+
+      row = journal.openings[0]
+      if cold_from is some(start) {
+        expect (row.stage, row.recovery_seconds, row.motor_work) == (Stage.recovered, start, start)
+      } else {
+        expect row.stage == Stage.recovering
+      }
+    }
+  }
+
+  if is_repacked or spells.is_empty() {
+    journal.cut_short()
+  } else {
+    journal.record(gauges_at(was_cold.size, 1, 4, [0, 0, 0, 0]), () => none)
+  }
+
+  expected = if cold_from is none { Stage.cut_short } else { Stage.recovered }
+  expect journal.openings.last()?.stage == expected
 }

@@ -1,0 +1,21 @@
+import ../sim/kitchen
+
+fn seconds_in(text: Str) -> Int {
+  text.words().list().chunks(2).list().sum(pair => {
+    count = pair[0].to_int() else panic("not a number")
+    match pair[1] {
+      "min" => count * 60
+      "s" => count
+      else => panic("not a unit")
+    }
+  })
+}
+
+// A time that was rounded down would name a moment when a shelf was still warm.
+test "the table gives the very second that the fridge was cold again" {
+  start = kitchen.packed(:bare, 4).gauges()
+  for recovery_seconds in 1..=7300 {
+    opening = Opening { number: 1, packing: none, start, stage: :recovered, recovery_seconds }
+    expect seconds_in(row_for(opening).recovery) == recovery_seconds
+  }
+}
