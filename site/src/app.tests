@@ -180,12 +180,15 @@ test "the first opening is written down, and stays there after the fridge is rep
   tab = open_kitchen()
   expect tab.is_visible("Nobody has opened the door yet.")
   pass_minutes(tab, 27)
+  expect tab.texts(css(".openings td"))[3] == "13 min…"
+  expect tab.has_text(css("aside"), "2° above the thermostat for 5 minutes on end")
+  pass_minutes(tab, 4)
   tab.click("Bare")
   tab.click("Open the door")
   pass_minutes(tab, 3)
   cells = tab.texts(css(".openings td"))
   expect cells[..4] == ["Bare", "3 min", "Top", "…"]
-  expect cells[5..9] == ["Weekly shop", "10 min", "Top", "13 min"]
+  expect cells[5..9] == ["Weekly shop", "10 min", "Top", "13 min 10 s"]
 }
 
 test "the heat camera shows hot soup's cells cooling from the outside in" {

@@ -26,7 +26,8 @@ fn journal_of(moments: [(Int, Int)]) -> Journal {
 }
 
 test "an opening is timed until every shelf is cold again, and no longer" {
-  journal = journal_of([(0, 4), (90, 4), (90, 7), (0, 9), (0, 7), (0, 6), (0, 9)])
+  warming: List<(Int, Int)> = [(0, 4), (90, 4), (90, 7), (0, 9), (0, 7)]
+  journal = journal_of(warming + List.filled(301, (0, 6)) + [(0, 9)])
   [only] = journal.openings else panic("there was one opening")
   expect (only.stage, only.open_seconds, only.recovery_seconds) == (Stage.recovered, 2, 3)
   expect only.first_to_warm == Level.lower and only.motor_work == 4

@@ -22,7 +22,7 @@ fn recovery_of(opening: Opening) -> Text {
   match opening.stage {
     :open => "…"
     :recovering => "{words.span(opening.recovery_seconds)}…"
-    :recovered => words.span(opening.recovery_seconds)
+    :recovered => words.exact_span(opening.recovery_seconds)
     :cut_short => "Cut short"
   }
 }
@@ -39,7 +39,9 @@ pub view Openings(openings: List<Opening>) {
 
   <data_table.Table table={@table} label="Openings" class="openings" cards={false}/>
   <small class="muted">
-    "Cold again means that no shelf is more than {journal.recovery_degrees}° above the thermostat. "
+    "Cold again means that every shelf has stayed no more than {journal.recovery_degrees}° above "
+    "the thermostat for {journal.recovery_minutes} minutes on end, with the door shut. "
+    "The time and the motor count up to the start of those minutes, and “…” shows until they end. "
     "Try the same ten minutes with another packing."
   </small>
 }

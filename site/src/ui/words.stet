@@ -12,6 +12,10 @@ pub fn span(seconds: Int) -> Text {
   if minutes < 60 { "{minutes} min" } else { "{minutes / 60} h {(minutes % 60).zero_pad(2)}" }
 }
 
+pub fn exact_span(seconds: Int) -> Text {
+  if seconds < 60 { "{seconds} s" } else { "{seconds / 60} min {seconds % 60} s" }
+}
+
 const tenth_of_watt_hour = 360_000
 
 // The nearest amount of heat that `energy` writes exactly.
