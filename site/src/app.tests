@@ -1,4 +1,6 @@
 import test_tabs { BrowserTab, TestColor, css, open_blank_tab, open_tab, wait }
+import ./rules/packings { Packing }
+import ./rules/plan { Level, Rect }
 
 with test_tabs
 
@@ -85,6 +87,32 @@ test "food stands on the shelves, in green halos while it's fresh" {
   tab = open_kitchen()
   expect is_cheese(color(tab, 39, 21)) and is_green(color(tab, 38, 64.5))
   expect is_green(color(tab, 42.35, 20.2)) and not is_green(color(tab, 45, 20.2))
+}
+
+fn is_under_a_label(tab: BrowserTab, space: Rect) -> Bool {
+  canvas = tab.bounding_box(css("canvas"))
+  (left, top) = pixel_for(tab, F64(space.left), F64(space.top))
+  (right, bottom) = pixel_for(tab, F64(space.right), F64(space.bottom))
+  Level.all.any(level => {
+    label = tab.bounding_box(css(".shelf.level-{level.name}"))
+    (x, y) = (label.x - canvas.x, label.y - canvas.y)
+    x < right and left < x + label.width and y < bottom and top < y + label.height
+  })
+}
+
+test "in a crammed fridge, the hemmed-in eggs show their halo, and no label covers a food" {
+  set_time_limit(10m)
+  tab = open_kitchen()
+  tab.click("Crammed")
+  for lens in ["Kitchen", "Heat"] {
+    tab.click(lens)
+    look(tab)
+    for (x, y) in [(30.0, 21.8), (38.5, 21.8), (33.4, 19.0), (33.4, 22.5)] {
+      expect [0.1, 0.25, 0.4].any(step => is_green(color(tab, x + step, y + step)))
+    }
+
+    expect not Packing.crammed.contents().any(item => is_under_a_label(tab, item.space))
+  }
 }
 
 fn is_lit(seen: TestColor) -> Bool { (seen.r, seen.g, seen.b) == (0xff, 0xb0, 0x40) }
