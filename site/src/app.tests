@@ -115,6 +115,29 @@ test "in a crammed fridge, the hemmed-in eggs show their halo, and no label cove
   }
 }
 
+test "on any screen, the labels keep off wherever food can stand, and give way to one that's held" {
+  set_time_limit(10m)
+  tab = open_kitchen()
+  tab.click("Open the door")
+  pass_minutes(tab, 5)
+  tab.set_gpu_drawing(false)
+  for (width, height) in [(320, 700), (1900, 1100), (1000, 600)] {
+    tab.resize(width, height)
+    expect not is_under_a_label(tab, plan.rect(17, 0, 103, 80))
+    expect not is_under_a_label(tab, plan.rect(0, 0, 120, 6))
+    expect tab.bounding_box(css(".shelf.level-top")).x >= 0
+  }
+
+  point(tab, 112, 27)
+  tab.pointer_down()
+  point(tab, 14, 26)
+  wait(200ms)
+  expect tab.count(css(".shelf")) == 3 and tab.count(css(".shelf.level-upper")) == 0
+  tab.pointer_up()
+  wait(200ms)
+  expect tab.count(css(".shelf")) == 4
+}
+
 fn is_lit(seen: TestColor) -> Bool { (seen.r, seen.g, seen.b) == (0xff, 0xb0, 0x40) }
 
 test "once the sensor is warm, the lamps light, one coil frosts and the other glows" {
