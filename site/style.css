@@ -44,7 +44,7 @@ h2 { margin: 0 0 0.4rem; font: 600 0.9rem var(--font-sans); }
 .taken { --ink: #6cc8f0; }
 .given { --ink: #ff8266; }
 
-.shelf { padding: 0.1em 0.5em; border-radius: 1em; font-weight: 600; color: var(--ink); background: #11162ac0; }
+.shelf { display: block; translate: -50%; padding: 0.05em 0.4em; border-radius: 1em; font-weight: 600; color: var(--ink); background: #11162ae8; }
 .shelf, .tag, .balance { font-variant-numeric: tabular-nums; }
 
 .chart { display: block; width: 100%; fill: none; }

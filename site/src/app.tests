@@ -86,7 +86,7 @@ test "food stands on the shelves, in green halos while it's fresh" {
   set_time_limit(10m)
   tab = open_kitchen()
   expect is_cheese(color(tab, 39, 21)) and is_green(color(tab, 38, 64.5))
-  expect is_green(color(tab, 42.35, 20.2)) and not is_green(color(tab, 45, 20.2))
+  expect is_green(color(tab, 41.75, 20.2)) and not is_green(color(tab, 45, 20.2))
 }
 
 fn is_under_a_label(tab: BrowserTab, space: Rect) -> Bool {
@@ -175,10 +175,10 @@ test "cheese is dragged from the rack to the table, where its halo turns from gr
   tab.pointer_up()
   point(tab, 100, 54)
   pass_minutes(tab, 1)
-  expect is_cheese(color(tab, 100, 54)) and is_green(color(tab, 103.35, 53.2))
+  expect is_cheese(color(tab, 100, 54)) and is_green(color(tab, 102.75, 53.2))
 
   pass_minutes(tab, 32)
-  ring = color(tab, 103.35, 53.2)
+  ring = color(tab, 102.75, 53.2)
   expect ring.r > 170 and ring.g > 150 and ring.b < 110
   expect tab.texts(css(".tag > *")) == ["Cheese, 14.3°", "26 min spent warm"]
 }
@@ -251,7 +251,7 @@ test "the heat camera shows hot soup's cells cooling from the outside in" {
   point(tab, 100, 50)
   tab.pointer_up()
   pass_minutes(tab, 7)
-  (middle, corner) = (color(tab, 100.5, 52.5), color(tab, 96.5, 49.5))
+  (middle, corner) = (color(tab, 100.5, 52.5), color(tab, 96.72, 49.72))
   expect middle.r > 240 and middle.b > 200 and corner.r > 240 and corner.b < 150
 
   (room, fridge) = (color(tab, 60, 50), color(tab, 30, 28))

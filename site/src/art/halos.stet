@@ -1,4 +1,4 @@
-// The glow around each food, whose color tells how long it has spent warm.
+// The ring and glow around each food, whose color tells how long it has spent warm.
 import shading { Rgb, Vec2, saturate, srgb }
 import ../sim/readings { FoodReading }
 import ./shapes { Shape, box }
@@ -13,10 +13,21 @@ fn color(warm_seconds: Int) -> Rgb {
     .mix(srgb(0xd838ff), saturate((minutes - 60) / 60))
 }
 
-pub fn halo(item: FoodReading, corner: Vec2) -> List<Shape> {
-  space = box(corner.x, corner.y, F32(item.kind.width), F32(item.kind.height), 0x101a2e)
-  plate = space.grown(0.35).rounded(1.3)
-  glow = plate.painted(color(item.warm_seconds))
+fn plate(item: FoodReading, corner: Vec2) -> Shape {
+  box(corner.x, corner.y, F32(item.kind.width), F32(item.kind.height), 0x101a2e).rounded(0.6)
+}
+
+// This goes behind all the food, so neighbors can hide it.
+pub fn glow(item: FoodReading, corner: Vec2) -> Shape {
   spread = 0.9 + saturate(F32(item.warm_seconds) / 3600)
-  [glow.blurred(spread).faded(0.6), plate.faded(0.88), glow.outlined(0.2)]
+  plate(item, corner).grown(0.35).painted(color(item.warm_seconds)).blurred(spread).faded(0.6)
+}
+
+// Rings a food's picture from inside its own space, where no neighbor can reach. A dark edge parts
+// one ring from the next.
+pub fn ringed(item: FoodReading, corner: Vec2, picture: [Shape]) -> List<Shape> {
+  backing = plate(item, corner)
+  edge = backing.grown(-0.22).rounded(0.5).outlined(0.46)
+  ring = backing.grown(-0.25).rounded(0.5).outlined(0.28).painted(color(item.warm_seconds))
+  [backing.faded(0.88)][..] + picture + [edge, ring]
 }

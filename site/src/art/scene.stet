@@ -55,7 +55,7 @@ fn behind_the_air(now: Snapshot) -> List<Shape> {
 
 fn in_the_slice(now: Snapshot, lens: Lens) -> List<Shape> {
   standing = now.foods.filter(shown => not shown.item.is_held)
-  standing.flat_map(halo)
+  standing.flat_map(glow)
     + room.cut_edges
     + fridge.cut_edges(now.door_angle)
     + standing.flat_map(shown => picture(shown, lens))
@@ -66,16 +66,18 @@ fn in_the_slice(now: Snapshot, lens: Lens) -> List<Shape> {
 // The held food, and a ghost of it where it would land.
 fn in_the_hand(now: Snapshot, lens: Lens) -> List<Shape> {
   held = now.foods.first_where(shown => shown.item.is_held) else return []
-  space = now.landing else return halo(held) + picture(held, lens)
+  space = now.landing else return glow(held) + picture(held, lens)
   ghost = shapes.block(space, 0xffffff).rounded(1)
-  [ghost.faded(0.15), ghost.outlined(0.2)][..] + halo(held) + picture(held, lens)
+  [ghost.faded(0.15), ghost.outlined(0.2)][..] + glow(held) + picture(held, lens)
 }
 
-fn halo(shown: ShownFood) -> List<Shape> { halos.halo(shown.item, shown.corner) }
+fn glow(shown: ShownFood) -> List<Shape> { [halos.glow(shown.item, shown.corner)] }
 
 fn picture(shown: ShownFood, lens: Lens) -> List<Shape> {
-  match lens {
+  food = match lens {
     :kitchen => groceries.picture(shown.item.kind, shown.corner)
     :heat => thermal.cells(shown.item, shown.corner)
   }
+
+  halos.ringed(shown.item, shown.corner, food)
 }

@@ -74,7 +74,7 @@ pub view Stage() {
       on.pointercancel={release(event)}
     ></canvas>
     if state.snapshot is some(now) {
-      <ShelfTags levels={now.gauges.levels}/>
+      <ShelfTags levels={now.gauges.levels} foods={now.foods.map(shown => shown.item.space)}/>
       <TargetTag
         target={now.target}
         gauges={now.gauges}

@@ -18,12 +18,16 @@ view Pin(x: F32, y: F32, children: view()) {
   </div>
 }
 
-// The temperature of each shelf's air, in the color that it has on the chart.
-pub view ShelfTags(levels: List<Int>) {
+// The temperature of each shelf's air, in the color that it has on the chart. Each label is behind
+// its shelf, where no food can stand, and gives way to one that's carried past.
+pub view ShelfTags(levels: List<Int>, foods: List<Rect>) {
   for level in Level.all {
-    <Pin x={F32(level.space.left + 13)} y={F32(level.space.top) + 1.6}>
-      <span class="shelf level-{level.name}">{words.degrees(levels[Int(level)])}</span>
-    </Pin>
+    strip = plan.rect(0, level.space.top - 1, level.space.left, 5)
+    if not foods.any(space => space.overlaps(strip)) {
+      <Pin x={F32(strip.right) - 0.3} y={F32(strip.top + strip.bottom) / 2}>
+        <span class="shelf level-{level.name}">{words.degrees(levels[Int(level)])}</span>
+      </Pin>
+    }
   }
 }
 
