@@ -30,9 +30,15 @@ Heat is kept in whole millijoules, in a ledger that other code can only change t
 - Proved: heat passes between two touching cells from the warmer to the colder, at the rate of the poorer conductor, and conduction happens once in a step. In it, no cell gains or loses more than its own material allows through its contacts. The wind, the motor and the house can't change a food's cell at all.
 - Only tested: that a food's cell has at most four contacts, with none listed twice, and that a food keeps its own cells when it's moved.
 
+**An open door never makes the fridge a freezer.** From a fresh start, no shelf's air falls more than a degree while the door stays open.
+- Only tested: in each packing, two hours wide open or ajar warm the shelves from the top down. With dials, angles and sensors drawn at random, nothing but the covered coil gets colder than the coldest thing was when the door opened.
+
+**The table never calls the fridge cold again at a moment after which a shelf goes over the line within five minutes.**
+- Only tested: the row agrees at every second with a plain search of generated readings, and gives its time to the second.
+
 Two smaller things are proved. A halo never counts down, and counts just the steps for which it's given a temperature above 8°C. A landing place that's found for a food overlaps nothing and has something under its middle. That each food's halo gets its temperature, and that piles stay tidy as they're rearranged, are only tested.
 
-Nothing about how the air moves is proved. Tests check that cold air sinks, that it doesn't pass through walls, that the wind makes no new extremes of temperature, that the shelves warm from the top down, and that the four packings recover in a certain order. Other tests look in the picture for the fridge, both mists, the motes, food, halos, coils, the sensor, the heat view and the cat, and read the page's figures. They use a software GPU, and it hasn't been run on a real one.
+Nothing about how the air moves is proved. Tests check that cold air sinks, that it doesn't pass through walls, that the wind makes no new extremes of temperature, that the shelves warm from the top down, and that the four packings recover in a certain order. Other tests look in the picture for the fridge, both mists, the motes, food, halos, coils, the sensor, the heat view and the cat, and read the page's figures. They check that each food in each packing shows its own halo on all four sides in both views, and that the shelves' labels cover no food. They use a software GPU, and it hasn't been run on a real one.
 
 ## The code
 
