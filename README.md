@@ -31,7 +31,7 @@ Heat is kept in whole millijoules, in a ledger that other code can only change t
 - Only tested: that a food's cell has at most four contacts, with none listed twice, and that a food keeps its own cells when it's moved.
 
 **An open door never makes the fridge a freezer.** From a fresh start, no shelf's air falls more than a degree while the door stays open.
-- Only tested: in each packing, two hours wide open or ajar warm the shelves from the top down. With dials, angles and sensors drawn at random, nothing but the covered coil gets colder than the coldest thing was when the door opened.
+- Only tested: in each packing, two hours wide open or ajar warm the shelves from the top down, going by when each has risen 3° with the dial at 4. With dials, angles and sensors drawn at random, nothing but the covered coil gets colder than the coldest thing was when the door opened.
 
 **The table never calls the fridge cold again at a moment after which a shelf goes over the line within five minutes.**
 - Only tested: the row agrees at every second with a plain search of generated readings, and gives its time to the second.
