@@ -52,7 +52,7 @@ test "the fridge and the table are drawn, and the door swings" {
   expect is_foam(color(tab, 70.2, 20)) and not is_foam(color(tab, 48.2, 20))
 }
 
-test "the cooling coil is covered just while the door is open" {
+test "the cooling coil is covered while the door is open, and uncovered when it shuts" {
   set_time_limit(10m)
   tab = open_kitchen()
   tab.click("Open the door")

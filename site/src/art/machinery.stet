@@ -12,7 +12,7 @@ pub fn parts(gauges: Gauges, field: Field) -> List<Shape> {
   // Everything that turns or throbs repeats within an hour, which keeps the number small.
   minutes = F32(gauges.seconds % 3600) / 60
   beads = if gauges.is_running { heat_beads(minutes) } else { [] }
-  cover = if gauges.swing > 0 { coil_cover } else { [] }
+  cover = if gauges.is_coil_covered { coil_cover } else { [] }
   pipes
     + coils(field)
     + cover

@@ -34,3 +34,10 @@ test "each food has a dark edge and then its own halo, on every side of its own 
     now.foods[k].item.warm_seconds = 0
   }
 }
+
+test "the coil's cover is drawn whenever it's shut, even if the door is too" {
+  var now = World().snapshot()
+  now.gauges.is_coil_covered = each(false, true)
+  (seen, foam) = (shapes.color_of_pile(in_the_slice(now, :kitchen), vec2(15.3, 47)), srgb(0xf2dfae))
+  expect (abs(seen.r - foam.r) + abs(seen.b - foam.b) < 0.01) == now.gauges.is_coil_covered
+}

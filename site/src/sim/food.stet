@@ -26,6 +26,12 @@ pub fn Food.temperature(self, cells: [Cell]) -> Int {
   @own_cells(cells).sum(cell => cell.temperature()) / @kind.cell_count()
 }
 
+pub fn Food.coldest_part(self, cells: [Cell]) -> Int {
+  var coldest = Int.max_value()
+  for cell in @own_cells(cells) { coldest = min(coldest, cell.temperature()) }
+  coldest
+}
+
 pub fn free_slot(all: [Food]) -> Slot? {
   claim if result is some(slot) {
     every item in all { item.slot != slot }

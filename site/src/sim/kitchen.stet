@@ -1,6 +1,7 @@
 // The whole simulation: the heat, the wind, the thermostat, the door and the food.
 import shading
 import ../rules/foods { Kind }
+import ../rules/frost
 import ../rules/ledger { Ledger }
 import ../rules/materials { Cell, degree, step_seconds }
 import ../rules/packings { Packing }
@@ -49,12 +50,24 @@ export fn Kitchen.step(edit self) {
 
   @thermostat.sense(@sensor_reading())
   if @thermostat.is_on { fittings.run_motor(edit @ledger) }
-  @ledger.conduct(@layout.contacts)
+  @ledger.conduct(@layout.contacts(@is_coil_covered()))
   @wind.step(drafts.air_degrees(@ledger), is_fan_on: @swing == 0)
   drafts.blow(edit @ledger, @wind, @layout.is_air)
   fittings.air_the_room(edit @ledger)
   for edit item in @foods { item.halo.pass_step(item.temperature(@ledger.cells)) }
   @seconds += step_seconds
+}
+
+// A cover shuts around the cooling coil while the door is open. The fan is off then, so air that
+// touched the coil would grow bitterly cold, and drain onto the bottom shelf. The frost guard shuts
+// it too.
+fn Kitchen.is_coil_covered(self) -> Bool {
+  @swing > 0 or @foods.any(item => plan.interior.holds(item.space) and @is_at_risk(item))
+}
+
+fn Kitchen.is_at_risk(self, item: Food) -> Bool {
+  cells = @ledger.cells
+  frost.is_at_risk(@thermostat.dial, item.temperature(cells), item.coldest_part(cells))
 }
 
 // ## Controls
@@ -150,6 +163,7 @@ export fn Kitchen.gauges(self) -> Gauges {
     swing: @swing,
     dial: @thermostat.dial,
     is_running: @thermostat.is_on,
+    is_coil_covered: @is_coil_covered(),
     sensor: @sensor,
     sensor_reading: @sensor_reading(),
     levels: Level.all.map(level => @air_temperature(level.space)),

@@ -125,6 +125,76 @@ test "whenever and however the door is open, the coldest thing in the kitchen ge
   }
 }
 
+fn coldest_food(kitchen: Kitchen) -> Int {
+  temperatures = kitchen.foods.map(item => item.temperature(kitchen.ledger.cells))
+  temperatures.min() else panic("there's no food")
+}
+
+fn hold_door(edit kitchen: Kitchen, swing: Swing, seconds: Int) {
+  kitchen.swing_door(swing)
+  for _ in 0..seconds / step_seconds {
+    kitchen.step()
+    expect coldest_food(kitchen) > 0
+  }
+}
+
+// Each of these froze a food before there was a frost guard.
+table Habit | packing: Packing | swing: Swing | open: Int | shut: Int | times: Int {
+  fidgeting | :bare            | 90           | 30        | 30        | 60
+  snacking  | :weekly          | 90           | 60        | 300       | 15
+  cooking   | :bottles         | 90           | 120       | 30        | 24
+  unpacking | :crammed         | 90           | 120       | 30        | 24
+  careless  | :crammed         | 1            | 600       | 400       | 8
+}
+
+test "a door that's opened again and again freezes no food" {
+  set_time_limit(20m)
+  habit = each(Habit.all)
+  var kitchen = packed(habit.packing, 4)
+  for _ in 0..habit.times {
+    hold_door(edit kitchen, habit.swing, habit.open)
+    hold_door(edit kitchen, 0, habit.shut)
+  }
+}
+
+test "a second opening chills the bottom shelf's air for a while, and freezes no food" {
+  set_time_limit(5m)
+  var kitchen = packed(:crammed, 4)
+  hold_door(edit kitchen, 90, 600)
+  hold_door(edit kitchen, 0, 800)
+  var bottom: List<Int> = [kitchen.gauges().levels[3]]
+  for _ in 0..900 {
+    hold_door(edit kitchen, 90, 1)
+    bottom.push(kitchen.gauges().levels[3])
+  }
+
+  lowest = bottom.min() else panic("there are readings")
+  expect 7050 < bottom[0] < 7150 and -600 < lowest < -500
+  expect bottom[..300].has(lowest) and bottom[900] > 4 * degree
+  expect coldest_food(kitchen) > 3 * degree
+}
+
+test "the frost guard covers the coil for a food in the fridge, and leaves the thermostat alone" {
+  var kitchen = packed(:bare, 1)
+  kitchen.step()
+  expect not kitchen.gauges().is_coil_covered
+
+  // Food at one degree is too cold for the usual dial. The sensor goes into hot soup.
+  kitchen.turn_dial(4)
+  add_food(edit kitchen, :soup, 25, 26)
+  kitchen.move_sensor(Spot { x: 29, y: 34 })
+  run_for(edit kitchen, 1)
+  expect kitchen.gauges().is_coil_covered and kitchen.gauges().is_running
+  expect kitchen.air_temperature(plan.cooling_coil) == -3000
+
+  for slot in 0..3 {
+    kitchen.lift(slot)
+    kitchen.carry_to(Spot { x: 90 + 8 * slot, y: 40 })
+    kitchen.put_down()
+    expect kitchen.gauges().is_coil_covered == (slot < 2)
+  }
+}
+
 fn add_food(edit kitchen: Kitchen, kind: Kind, x: Int, y: Int) {
   expect kitchen.fetch(kind, Spot { x, y })
   kitchen.put_down()

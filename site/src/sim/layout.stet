@@ -8,7 +8,8 @@ import ./food { Food }
 pub type Layout {
   pub readonly occupants: List<Size>,
   pub readonly is_air: List<Bool>,
-  pub readonly contacts: List<Contact> = [],
+  all_contacts: List<Contact> = [],
+  contacts_off_coil: List<Contact> = [],
 }
 
 pub fn Layout.new(cells: [Cell], swing: Swing, foods: [Food]) -> Layout {
@@ -19,8 +20,16 @@ pub fn Layout.new(cells: [Cell], swing: Swing, foods: [Food]) -> Layout {
     if item.is_held { layout.join_held(item) }
   }
 
-  if swing > 0 { layout.cover_coil(cells) }
+  layout.contacts_off_coil = layout.all_contacts.filter(contact => {
+    cells[contact.a].material != :cooling_coil and cells[contact.b].material != :cooling_coil
+  })
+
   layout
+}
+
+// While its cover is shut, the cooling coil touches nothing.
+pub fn Layout.contacts(self, is_coil_covered: Bool) -> [Contact] {
+  if is_coil_covered { @contacts_off_coil } else { @all_contacts }
 }
 
 fn find_occupants(swing: Swing, foods: [Food]) -> List<Size> {
@@ -47,7 +56,7 @@ fn Layout.join_neighbors(edit self) {
 
 fn Layout.join(edit self, place: Size, neighbor: Size) {
   if @is_air[place] and @is_air[neighbor] { return }
-  @contacts.push(Contact { a: @occupants[place], b: @occupants[neighbor] })
+  @all_contacts.push(Contact { a: @occupants[place], b: @occupants[neighbor] })
 }
 
 // A held food's cells touch each other, and any air that's next to them.
@@ -58,18 +67,10 @@ fn Layout.join_held(edit self, item: Food) {
       next = Spot { x: spot.x + across, y: spot.y + down }
       if item.space.has(next) {
         other = cell + across + down * item.space.width()
-        if cell < other { @contacts.push(Contact { a: cell, b: other }) }
+        if cell < other { @all_contacts.push(Contact { a: cell, b: other }) }
       } else if plan.room.has(next) and @is_air[next.place()] {
-        @contacts.push(Contact { a: cell, b: next.place() })
+        @all_contacts.push(Contact { a: cell, b: next.place() })
       }
     }
   }
-}
-
-// A cover shuts around the cooling coil while the door is open. The fan is off then, so air that
-// touched the coil would grow bitterly cold, and drain onto the bottom shelf.
-fn Layout.cover_coil(edit self, cells: [Cell]) {
-  @contacts.retain(contact => {
-    cells[contact.a].material != :cooling_coil and cells[contact.b].material != :cooling_coil
-  })
 }

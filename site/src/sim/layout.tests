@@ -16,7 +16,7 @@ test "a cell of food has at most one contact for each of its sides" {
   }
 
   cells = fittings.cells(0)
-  contacts = Layout(cells, 0, foods).contacts
+  contacts = Layout(cells, 0, foods).contacts(false).list()
   expect Set.of(contacts.map(it => (min(it.a, it.b), max(it.a, it.b)))).size == contacts.size
   var counts = List.filled(cells.size, 0)
   for contact in contacts {

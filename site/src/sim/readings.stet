@@ -10,6 +10,7 @@ pub data Gauges {
   swing: Swing,
   dial: Dial,
   is_running: Bool,
+  is_coil_covered: Bool,
   sensor: Spot,
   sensor_reading: Int,
   levels: List<Int>,
