@@ -54,6 +54,8 @@ pub type World {
   journal: Journal = Journal(),
   timer: Timer = :opens_at(75),
 }
+  // No input makes the kitchen take a step.
+  claim every method except [step] { Kitchen.step never called }
 
 pub fn World.new() -> World {
   World { kitchen: kitchen.packed(:weekly, thermostat.usual_dial) }
@@ -61,6 +63,8 @@ pub fn World.new() -> World {
 
 // Moves the kitchen's clock on by one step.
 pub fn World.step(edit self) {
+  claim Kitchen.step.calls.size == 1 and kitchen.packed never called
+
   @kitchen.step()
   gauges = @kitchen.gauges()
   history.record(edit @history, gauges)
@@ -108,6 +112,9 @@ fn packing_of(packed: Kitchen) -> Packing? {
 }
 
 pub fn World.apply(edit self, input: Input) {
+  // Nothing but the choice of a packing starts the kitchen afresh.
+  claim if input is not :repack(_) { kitchen.packed never called }
+
   swing = @kitchen.gauges().swing
   @carry_out(input)
 

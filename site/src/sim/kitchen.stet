@@ -25,10 +25,26 @@ pub unique type Kitchen {
   sensor: Spot = plan.usual_sensor,
   seconds: Int = 0,
 }
+  // No control switches the thermostat, or moves the clock.
+  claim every method except [step] {
+    @thermostat.is_on == old @thermostat.is_on and @seconds == old @seconds
+  }
+  claim every method except [turn_dial] { @thermostat.dial == old @thermostat.dial }
 
-// Nothing but a step gives the thermostat a reading, or runs the motor.
+  // Nor does one change any heat, unless it brings in a new food.
+  claim every method except [step, fetch, bring_in] { identical(@ledger, old @ledger) }
+
+// Nothing but a step gives the thermostat a reading, moves any heat or counts toward a halo.
 claim never uses thermostat.Thermostat.sense except [Kitchen.step]
 claim never uses ledger.Ledger.pump except [Kitchen.step]
+claim never uses ledger.Ledger.conduct except [Kitchen.step]
+claim never uses ledger.Ledger.carry except [Kitchen.step]
+claim never uses ledger.Ledger.air_out except [Kitchen.step]
+claim never uses foods.Halo.pass_step except [Kitchen.step]
+
+// Not even a step may pump but by the motor, and only a new food has its cells set.
+claim never uses ledger.Ledger.pump except [fittings.run_motor]
+claim never uses ledger.Ledger.restock except [packed, Kitchen.fetch]
 
 // A kitchen whose fridge is shut, with everything in it at the dial's temperature.
 export fn packed(packing: Packing, dial: Dial) -> Kitchen {
@@ -82,7 +98,11 @@ export fn Kitchen.toggle_door(edit self) {
   @swing_door(if @swing > 0 { 0 } else { plan.wide_open })
 }
 
-export fn Kitchen.turn_dial(edit self, dial: Dial) { @thermostat.turn(dial) }
+export fn Kitchen.turn_dial(edit self, dial: Dial) {
+  claim @thermostat.dial == dial
+
+  @thermostat.turn(dial)
+}
 
 export fn Kitchen.waft(edit self, spot: Spot, across: F32, down: F32) {
   @wind.waft(spot, shading.vec2(across, down))
