@@ -1,6 +1,6 @@
 // All the heat in the kitchen, cell by cell. Other modules can only move it by these methods, so
 // the rules here hold whatever the air does and wherever the food is put.
-import ./materials { Cell, allowance, conducted }
+import ./materials { Cell, Material, allowance, conducted }
 
 // Two cells that share a side.
 pub data Contact { a: Size, b: Size }
@@ -17,6 +17,28 @@ pub type Ledger {
   // No heat is made or lost, apart from what the motor adds and the rest of the house takes.
   claim @cells.sum(cell => cell.heat) == @brought_in + @motor_work - @lost_to_house
   claim @given_at_rear == @taken_from_inside + @motor_work
+  claim every method { @cells.size == old @cells.size }
+  claim every method except [restock] { is_made_alike(@cells, old @cells) }
+  claim every method except [pump] { has_same_totals(self, old self) }
+
+pub spec fn is_made_alike(a: [Cell], b: [Cell]) -> Bool {
+  a.size == b.size and every i, cell in a { cell.material == b[i].material }
+}
+
+pub spec fn has_same_totals(a: Ledger, b: Ledger) -> Bool {
+  a.taken_from_inside == b.taken_from_inside and a.motor_work == b.motor_work
+}
+
+pub spec fn differs_only_in_air(was: Ledger, now: Ledger) -> Bool {
+  has_same_totals(was, now)
+    and is_made_alike(now.cells, was.cells)
+    and every i, cell in was.cells { cell.material == :air or now.cells[i] == cell }
+}
+
+// All the heat in the cells that are made of this.
+pub spec fn Ledger.heat_in(self, material: Material) -> Int {
+  @cells.sum(cell => if cell.material == material { cell.heat } else { 0 })
+}
 
 pub fn Ledger.new(take cells: List<Cell>) -> Ledger {
   brought_in = cells.sum(cell => cell.heat)
@@ -32,6 +54,8 @@ pub fn Ledger.pump(edit self, from: Size, to: Size, taken: Size, work: Size) {
   claim every i, cell in old @cells { i == from or i == to or @cells[i] == cell }
   claim @taken_from_inside == old @taken_from_inside + taken
   claim @motor_work == old @motor_work + work
+  claim @heat_in(:cooling_coil) == old @heat_in(:cooling_coil) - taken
+  claim @heat_in(:rear_coil) == old @heat_in(:rear_coil) + taken + work
 
   @cells[from].heat -= taken
   @cells[to].heat += taken + work
@@ -89,6 +113,7 @@ pub fn Ledger.carry(edit self, amounts: [Int], stride: Size) {
 
 // Swaps a percentage of the air in these cells for air from the rest of the house.
 pub fn Ledger.air_out(edit self, vents: [Size], percent: Int, house_temperature: Int) {
+  claim every i, cell in old @cells { vents.has(i) or @cells[i] == cell }
   claim every i, cell in old @cells { cell.material == :air or @cells[i] == cell }
 
   fresh = Cell.at(:air, house_temperature)

@@ -40,6 +40,11 @@ pub fn Rect.kept_in(self, bounds: Rect) -> Rect {
 // A place is a spot's position in any list that covers the kitchen row by row.
 pub fn Spot.place(self) -> Size { @y * columns + @x }
 
+// Whether this is the place of one of the rectangle's spots.
+pub spec fn Rect.has_place(self, place: Int) -> Bool {
+  0 <= place < places and @left <= place % columns < @right and @top <= place / columns < @bottom
+}
+
 pub fn Rect.spots(self) -> List<Spot> {
   List.filled_by(@width() * @height(), k => Spot {
     x: @left + k % @width(),
@@ -65,6 +70,8 @@ pub const kick_plate = rect(44, 71, 1, 8)
 // The coils are the same length, so each cell of one is paired with a cell of the other.
 pub const cooling_coil = rect(13, 41, 1, 22)
 pub const rear_coil = rect(4, 41, 1, 22)
+
+claim interior.holds(cooling_coil) and room.holds(rear_coil) and rear_coil.right < cabinet.left
 
 // The shelves stop short of the door, so chilled air can sink past them.
 pub const shelves = [rect(17, 23, 26, 1), rect(17, 38, 26, 1), rect(17, 53, 26, 1)]

@@ -1,6 +1,6 @@
 // Works out how much heat the wind carries from cell to cell. It only proposes amounts, and the
 // ledger moves them, so no rounding here can make or lose any.
-import ../rules/ledger { Ledger }
+import ../rules/ledger { Ledger, differs_only_in_air }
 import ../rules/materials { Material, degree }
 import ../rules/plan { columns, places }
 import ./wind { Wind }
@@ -19,6 +19,8 @@ pub fn air_degrees(ledger: Ledger) -> List<F32> {
 }
 
 pub fn blow(edit ledger: Ledger, wind: Wind, is_air: [Bool]) {
+  claim differs_only_in_air(old ledger, ledger) and ledger.lost_to_house == old ledger.lost_to_house
+
   moves = 1 + (wind.top_speed() / longest_move).to_int_clamped(0, 15)
   share = 1 / F32(moves)
   for _ in 0..moves {

@@ -1,6 +1,6 @@
 // The parts of the kitchen that never move: the fridge's body, its motor, and the way to the house.
 import ../rules/foods
-import ../rules/ledger { Ledger }
+import ../rules/ledger { Ledger, differs_only_in_air, is_made_alike }
 import ../rules/materials { Cell, Material, degree, step_seconds }
 import ../rules/plan { Rect, rect }
 import ./food
@@ -45,7 +45,25 @@ fn fill(edit all: [Cell], spaces: [Rect], cell: Cell) {
   for place in spaces.flat_map(space => space.places()) { all[place] = cell }
 }
 
+// Whether all that has happened is that the motor did this much work. What the cooling coil lost,
+// the rear coil gained along with that work, and the totals on the page say just that.
+pub spec fn has_pumped(was: Ledger, now: Ledger, work: Int) -> Bool {
+  taken = was.heat_in(:cooling_coil) - now.heat_in(:cooling_coil)
+  0 <= taken <= 2 * work
+    and now.heat_in(:rear_coil) == was.heat_in(:rear_coil) + taken + work
+    and now.taken_from_inside == was.taken_from_inside + taken
+    and now.motor_work == was.motor_work + work
+    and is_made_alike(now.cells, was.cells)
+    and every i, cell in was.cells { is_coil_place(i) or now.cells[i] == cell }
+}
+
+pub spec fn is_coil_place(place: Int) -> Bool {
+  plan.cooling_coil.has_place(place) or plan.rear_coil.has_place(place)
+}
+
 pub fn run_motor(edit ledger: Ledger) {
+  claim has_pumped(old ledger, ledger, 88_000)
+
   for (inside, rear) in coil_pairs {
     margin = ledger.cells[inside].temperature() - coldest_coil
     ledger.pump(inside, rear, margin.clamp(0, most_taken_per_cell), work_per_cell)
@@ -53,6 +71,15 @@ pub fn run_motor(edit ledger: Ledger) {
 }
 
 pub fn air_the_room(edit ledger: Ledger) {
+  claim differs_only_in_air(old ledger, ledger)
+
+  // The house takes no heat straight from the fridge.
+  claim every i, cell in old ledger.cells {
+    if plan.cabinet.has_place(i) { ledger.cells[i] == cell }
+  }
+
+  prove every vent in doorway { not plan.cabinet.has_place(vent) }
+  prove every vent in ceiling { not plan.cabinet.has_place(vent) }
   ledger.air_out(doorway, 8, house_degrees * degree)
   ledger.air_out(ceiling, 2, house_degrees * degree)
 }

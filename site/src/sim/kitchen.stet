@@ -42,8 +42,9 @@ claim never uses ledger.Ledger.carry except [Kitchen.step]
 claim never uses ledger.Ledger.air_out except [Kitchen.step]
 claim never uses foods.Halo.pass_step except [Kitchen.step]
 
-// Not even a step may pump but by the motor, and only a new food has its cells set.
+// Only the motor pumps, only the room is open to the house, and only a new food has its cells set.
 claim never uses ledger.Ledger.pump except [fittings.run_motor]
+claim never uses ledger.Ledger.air_out except [fittings.air_the_room]
 claim never uses ledger.Ledger.restock except [packed, Kitchen.fetch]
 
 // A kitchen whose fridge is shut, with everything in it at the dial's temperature.
@@ -62,7 +63,19 @@ export fn packed(packing: Packing, dial: Dial) -> Kitchen {
 export fn Kitchen.step(edit self) {
   claim @thermostat.is_on == thermostat.calls_for_cold(old @thermostat, old @sensor_reading())
   claim fittings.run_motor.calls.size == (if @thermostat.is_on { 1 } else { 0 })
+
+  // First the motor pumps, if it's on. Then heat is conducted, once. After that only air changes.
+  spec work = if thermostat.calls_for_cold(old @thermostat, old @sensor_reading()) {
+    88_000
+  } else {
+    0
+  }
+
+  claim before Ledger.conduct(pumped, _) { fittings.has_pumped(old @ledger, pumped, work) }
   claim Ledger.conduct.calls.size == 1
+  claim every Ledger.conduct(conducted, _) returned _ {
+    ledger.differs_only_in_air(conducted, @ledger)
+  }
 
   @thermostat.sense(@sensor_reading())
   if @thermostat.is_on { fittings.run_motor(edit @ledger) }
