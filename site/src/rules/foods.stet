@@ -24,6 +24,13 @@ claim every kind: Kind {
   kind.material.is_food and 0 < kind.cell_count() <= most_cells
 }
 
+// Whether one could take up just this space.
+pub spec fn Kind.fills(self, space: Rect) -> Bool {
+  plan.room.holds(space)
+    and space.right - space.left == @width
+    and space.bottom - space.top == @height
+}
+
 // The space that one takes up when it stands on the row `bottom`.
 pub fn Kind.standing(self, left: Int, bottom: Int) -> Rect {
   plan.rect(left, bottom - @height, @width, @height)

@@ -61,11 +61,21 @@ fn bottles(level: Level) -> List<Packed> {
 }
 
 pub fn Packing.contents(self) -> List<Packed> {
+  claim is_well_packed(result)
+
   match self {
     :bare => bare.flat_map(foods => foods)
     :weekly => weekly.flat_map(foods => foods)
     :bottles => Level.all.flat_map(bottles)
     :crammed => crammed.flat_map(foods => foods)
+  }
+}
+
+pub spec fn is_well_packed(contents: [Packed]) -> Bool {
+  contents.size <= 48 and every k, item in contents {
+    item.kind.fills(item.space)
+      and stacking.keeps_off_coils(item.space)
+      and every earlier in contents[..k] { stacking.are_apart(earlier.space, item.space) }
   }
 }
 

@@ -18,6 +18,10 @@ pub fn Rect.width(self) -> Int { @right - @left }
 pub fn Rect.height(self) -> Int { @bottom - @top }
 pub fn Rect.has(self, spot: Spot) -> Bool { @left <= spot.x < @right and @top <= spot.y < @bottom }
 
+pub spec fn Rect.is_as_big_as(self, other: Rect) -> Bool {
+  @right - @left == other.right - other.left and @bottom - @top == other.bottom - other.top
+}
+
 pub fn Rect.holds(self, other: Rect) -> Bool {
   @left <= other.left and other.right <= @right and @top <= other.top and other.bottom <= @bottom
 }
@@ -32,6 +36,9 @@ pub fn Rect.overlaps(self, other: Rect) -> Bool {
 
 // The nearest rectangle of the same size that's inside `bounds`.
 pub fn Rect.kept_in(self, bounds: Rect) -> Rect {
+  claim result.is_as_big_as(self) and bounds.holds(result)
+  claim if bounds.holds(self) { result == self }
+
   left = @left.clamp(bounds.left, bounds.right - @width())
   top = @top.clamp(bounds.top, bounds.bottom - @height())
   rect(left, top, @width(), @height())

@@ -15,7 +15,26 @@ pub fn is_supported(food: Rect, others: [Rect]) -> Bool {
   surfaces.any(surface => rests_on(food, surface)) or others.any(other => rests_on(food, other))
 }
 
+pub spec fn are_apart(a: Rect, b: Rect) -> Bool {
+  a.right <= b.left or b.right <= a.left or a.bottom <= b.top or b.bottom <= a.top
+}
+
+// Whether there's a gap of at least a cell between the food and each coil.
+pub spec fn keeps_off_coils(food: Rect) -> Bool {
+  every coil in [plan.cooling_coil, plan.rear_coil] {
+    food.right < coil.left
+      or coil.right < food.left
+      or food.bottom < coil.top
+      or coil.bottom < food.top
+  }
+}
+
 pub fn is_clear(food: Rect, others: [Rect]) -> Bool {
+  claim if result { plan.room.holds(food) and keeps_off_coils(food) }
+  claim if result {
+    every other in others { are_apart(other, food) }
+  }
+
   plan.room.holds(food)
     and not fixtures.any(fixture => fixture.overlaps(food))
     and not others.any(other => other.overlaps(food))
@@ -24,6 +43,7 @@ pub fn is_clear(food: Rect, others: [Rect]) -> Bool {
 // The resting place that's easiest to reach from where the food is held, if there's room anywhere.
 pub fn landing(held: Rect, others: [Rect]) -> Rect? {
   claim if result is some(spot) { is_clear(spot, others) and is_supported(spot, others) }
+  claim if result is some(spot) { spot.is_as_big_as(held) }
 
   perches(held, surfaces + others)
     .sorted_by(spot => effort(held, spot))
@@ -32,6 +52,8 @@ pub fn landing(held: Rect, others: [Rect]) -> Rect? {
 
 // Every place where the food would touch the top of one of the supports.
 fn perches(held: Rect, supports: [Rect]) -> List<Rect> {
+  claim every spot in result { spot.is_as_big_as(held) }
+
   var spots = List<Rect>()
   for support in supports {
     for left in support.left - held.width()..support.right {

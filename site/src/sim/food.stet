@@ -18,6 +18,10 @@ pub data Food { slot: Slot, kind: Kind, space: Rect, is_held: Bool = false, halo
 // Its cells follow this one in the ledger, row by row.
 pub fn Food.first_cell(self) -> Size { first_food_cell + @slot * foods.most_cells }
 
+pub spec fn Food.owns(self, cell: Int) -> Bool {
+  @first_cell() <= cell < @first_cell() + @kind.cell_count()
+}
+
 pub fn Food.own_cells(self, cells: [Cell]) -> [Cell] {
   cells[@first_cell()..@first_cell() + @kind.cell_count()]
 }
@@ -30,6 +34,28 @@ pub fn Food.coldest_part(self, cells: [Cell]) -> Int {
   var coldest = Int.max_value()
   for cell in @own_cells(cells) { coldest = min(coldest, cell.temperature()) }
   coldest
+}
+
+// Each food has a slot of its own and its true shape. None stands in another, or against a coil.
+pub spec fn are_in_order(all: [Food]) -> Bool {
+  (every item in all { item.is_in_order() }) and every j in 0..all.size {
+    every i in 0..j { can_be_together(all[i], all[j]) }
+  }
+}
+
+pub spec fn Food.is_in_order(self) -> Bool {
+  @kind.fills(@space) and (@is_held or stacking.keeps_off_coils(@space))
+}
+
+pub spec fn can_be_together(a: Food, b: Food) -> Bool {
+  a.slot != b.slot and (a.is_held or b.is_held or stacking.are_apart(a.space, b.space))
+}
+
+// Whether it's one of these, with the same cells and the same halo, wherever it is now.
+pub spec fn Food.is_one_of(self, all: [Food]) -> Bool {
+  any item in all {
+    item.slot == @slot and item.kind == @kind and item.halo == @halo
+  }
 }
 
 pub fn free_slot(all: [Food]) -> Slot? {
@@ -50,6 +76,11 @@ pub fn standing_spaces(all: [Food]) -> List<Rect> {
 
 // Adds a food where it would land. If there's no room for it anywhere, it leaves the kitchen.
 pub fn let_fall(edit all: List<Food>, item: Food) {
+  proved require are_in_order(all) and item.kind.fills(item.space)
+  proved require every other in all { other.slot != item.slot }
+  claim are_in_order(all)
+  claim every now in all { (old all).has(now) or now.is_one_of([item]) }
+
   space = stacking.landing(item.space, standing_spaces(all)) else return
   all.push(Food { ..item, space, is_held: false })
 }
@@ -57,12 +88,31 @@ pub fn let_fall(edit all: List<Food>, item: Food) {
 // Lets go of each food that has nothing under it. They're set down from the lowest to the highest,
 // so none comes to rest on one that has yet to fall.
 pub fn settle(edit all: List<Food>) {
+  proved require are_in_order(all)
+  claim are_in_order(all)
+  claim every item in all { item.is_one_of(old all) }
+
   lowest_first = replace(edit all, []).sorted_by(item => -item.space.bottom)
+  prove are_in_order(lowest_first)
   var falling = List<Food>()
-  for item in lowest_first {
+  for k, item in lowest_first {
+    invariant are_in_order(all) and are_in_order(falling)
+    invariant every seen in all { lowest_first[..k].has(seen) }
+    invariant every seen in falling { lowest_first[..k].has(seen) }
+    invariant every a in all {
+      every b in falling { a.slot != b.slot }
+    }
+
     stays = item.is_held or stacking.is_supported(item.space, standing_spaces(all))
     if stays { all.push(item) } else { falling.push(item) }
   }
 
-  for item in falling { let_fall(edit all, item) }
+  for k, item in falling {
+    invariant are_in_order(all) and every seen in all { seen.is_one_of(old all) }
+    invariant every a in all {
+      every later in k..falling.size { a.slot != falling[later].slot }
+    }
+
+    let_fall(edit all, item)
+  }
 }

@@ -25,6 +25,9 @@ pub unique type Kitchen {
   sensor: Spot = plan.usual_sensor,
   seconds: Int = 0,
 }
+  claim food.are_in_order(@foods)
+  claim every item in @foods { is_stocked(item, @ledger.cells) }
+
   // No control switches the thermostat, or moves the clock.
   claim every method except [step] {
     @thermostat.is_on == old @thermostat.is_on and @seconds == old @seconds
@@ -33,6 +36,18 @@ pub unique type Kitchen {
 
   // Nor does one change any heat, unless it brings in a new food.
   claim every method except [step, fetch, bring_in] { identical(@ledger, old @ledger) }
+
+  // A food that's moved keeps its own cells and its halo.
+  claim every method except [step, fetch, bring_in] {
+    every item in @foods { item.is_one_of(old @foods) }
+  }
+
+// Whether a food's cells are made of what it is.
+spec fn is_stocked(item: Food, cells: [Cell]) -> Bool {
+  every i in item.first_cell()..item.first_cell() + item.kind.cell_count() {
+    i < cells.size and cells[i].material == item.kind.material
+  }
+}
 
 // Nothing but a step gives the thermostat a reading, moves any heat or counts toward a halo.
 claim never uses thermostat.Thermostat.sense except [Kitchen.step]
@@ -75,6 +90,15 @@ export fn Kitchen.step(edit self) {
   claim Ledger.conduct.calls.size == 1
   claim every Ledger.conduct(conducted, _) returned _ {
     ledger.differs_only_in_air(conducted, @ledger)
+  }
+
+  // Each halo goes by its own food's temperature, and nothing else about a food changes.
+  claim @foods.size == old @foods.size
+  claim every k, was in old @foods {
+    now = @foods[k]
+    is_warm = was.temperature(@ledger.cells) > 8000
+    now == Food { ..was, halo: now.halo }
+      and now.halo.warm_seconds == was.halo.warm_seconds + (if is_warm { 1 } else { 0 })
   }
 
   @thermostat.sense(@sensor_reading())
@@ -131,6 +155,17 @@ export fn Kitchen.move_sensor(edit self, spot: Spot) {
 
 // Brings a new food into the kitchen, held in the hand. Returns false if every slot is in use.
 export fn Kitchen.fetch(edit self, kind: Kind, corner: Spot) -> Bool {
+  // The foods that were here keep their heat, and so does everything else.
+  claim @foods.size == old @foods.size + (if result { 1 } else { 0 })
+  claim @foods[..old @foods.size] == old @foods
+  claim ledger.has_same_totals(@ledger, old @ledger)
+    and @ledger.cells.size == old @ledger.cells.size
+  claim every i, cell in old @ledger.cells {
+    if i < food.first_food_cell or (any item in old @foods { item.owns(i) }) {
+      @ledger.cells[i] == cell
+    }
+  }
+
   slot = food.free_slot(@foods) else return false
   item = Food { slot, kind, space: kind.held_at(corner), is_held: true }
   @bring_in(item, kind.fresh_degrees * degree)
@@ -175,6 +210,13 @@ export fn Kitchen.landing(self) -> Rect? {
 }
 
 fn Kitchen.bring_in(edit self, item: Food, temperature: Int) {
+  proved require item.is_in_order()
+  proved require every other in @foods { food.can_be_together(other, item) }
+  claim @foods == old @foods + [item]
+  claim ledger.has_same_totals(@ledger, old @ledger)
+    and @ledger.cells.size == old @ledger.cells.size
+  claim every i, cell in old @ledger.cells { item.owns(i) or @ledger.cells[i] == cell }
+
   for k in 0..item.kind.cell_count() {
     @ledger.restock(item.first_cell() + k, Cell.at(item.kind.material, temperature))
   }
