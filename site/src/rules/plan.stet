@@ -52,14 +52,39 @@ pub spec fn Rect.has_place(self, place: Int) -> Bool {
   0 <= place < places and @left <= place % columns < @right and @top <= place / columns < @bottom
 }
 
+// Where one of its places comes, counting row by row.
+pub spec fn Rect.index_of(self, place: Int) -> Int {
+  (place / columns - @top) * (@right - @left) + place % columns - @left
+}
+
 pub fn Rect.spots(self) -> List<Spot> {
+  claim result.size == (@right - @left) * (@bottom - @top)
+  claim if @left < @right {
+    every k, spot in result {
+      @has(spot) and k == (spot.y - @top) * (@right - @left) + spot.x - @left
+    }
+  }
+
   List.filled_by(@width() * @height(), k => Spot {
     x: @left + k % @width(),
     y: @top + k / @width(),
   })
 }
 
-pub fn Rect.places(self) -> List<Size> { @spots().map(spot => spot.place()) }
+pub fn Rect.places(self) -> List<Size> {
+  claim if room.holds(self) and @left < @right {
+    (every k, place in result { @has_place(place) and @index_of(place) == k })
+      and every place in 0..places {
+        if @has_place(place) {
+          0 <= @index_of(place) < result.size and result[@index_of(place)] == place
+        }
+      }
+  }
+
+  claim result.size == (@right - @left) * (@bottom - @top)
+
+  @spots().map(spot => spot.place())
+}
 
 pub const room = rect(0, 0, columns, rows)
 pub const floor = rect(0, rows, columns, 1)

@@ -22,6 +22,8 @@ pub spec fn Food.owns(self, cell: Int) -> Bool {
   @first_cell() <= cell < @first_cell() + @kind.cell_count()
 }
 
+pub spec fn Food.stands_at(self, place: Int) -> Bool { not @is_held and @space.has_place(place) }
+
 pub fn Food.own_cells(self, cells: [Cell]) -> [Cell] {
   cells[@first_cell()..@first_cell() + @kind.cell_count()]
 }

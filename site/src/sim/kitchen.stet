@@ -28,6 +28,11 @@ pub unique type Kitchen {
   claim food.are_in_order(@foods)
   claim every item in @foods { is_stocked(item, @ledger.cells) }
 
+  claim plan.interior.has(@sensor)
+
+  // The layout is never out of date.
+  claim layout.are_found(@layout.occupants, @swing, @foods)
+
   // No control switches the thermostat, or moves the clock.
   claim every method except [step] {
     @thermostat.is_on == old @thermostat.is_on and @seconds == old @seconds
@@ -35,10 +40,16 @@ pub unique type Kitchen {
   claim every method except [turn_dial] { @thermostat.dial == old @thermostat.dial }
 
   // Nor does one change any heat, unless it brings in a new food.
-  claim every method except [step, fetch, bring_in] { identical(@ledger, old @ledger) }
+  claim every method except [step, fetch] { identical(@ledger, old @ledger) }
+
+  // Only the hand moves food or the sensor.
+  claim every method except [step, fetch, lift, carry_to, put_down, put_away, rearrange] {
+    @foods == old @foods
+  }
+  claim every method except [move_sensor] { @sensor == old @sensor }
 
   // A food that's moved keeps its own cells and its halo.
-  claim every method except [step, fetch, bring_in] {
+  claim every method except [step, fetch, rearrange] {
     every item in @foods { item.is_one_of(old @foods) }
   }
 
@@ -64,15 +75,20 @@ claim never uses ledger.Ledger.restock except [packed, Kitchen.fetch]
 
 // A kitchen whose fridge is shut, with everything in it at the dial's temperature.
 export fn packed(packing: Packing, dial: Dial) -> Kitchen {
-  ledger = Ledger(fittings.cells(dial * degree))
-  layout = Layout(ledger.cells, 0, [])
-  var kitchen = Kitchen { wind: Wind(layout.is_air), layout, ledger, thermostat: Thermostat(dial) }
+  var heat = Ledger(fittings.cells(dial * degree)), items = List<Food>()
   for slot, item in packing.contents() {
-    kitchen.bring_in(Food { slot, kind: item.kind, space: item.space }, dial * degree)
+    items.push(Food { slot, kind: item.kind, space: item.space })
+    stock(edit heat, items[slot], dial * degree)
   }
 
-  kitchen.rearrange()
-  kitchen
+  layout = Layout(heat.cells, 0, items)
+  Kitchen {
+    wind: Wind(layout.is_air),
+    layout,
+    ledger: heat,
+    thermostat: Thermostat(dial),
+    foods: items,
+  }
 }
 
 export fn Kitchen.step(edit self) {
@@ -126,9 +142,7 @@ fn Kitchen.is_at_risk(self, item: Food) -> Bool {
 // ## Controls
 
 export fn Kitchen.swing_door(edit self, swing: Swing) {
-  if swing == @swing { return }
-  @swing = swing
-  @rearrange()
+  if swing != @swing { @rearrange(swing, @foods) }
 }
 
 export fn Kitchen.toggle_door(edit self) {
@@ -147,6 +161,8 @@ export fn Kitchen.waft(edit self, spot: Spot, across: F32, down: F32) {
 
 // The sensor stays inside the fridge, as near to the spot as it can.
 export fn Kitchen.move_sensor(edit self, spot: Spot) {
+  claim if plan.interior.has(spot) { @sensor == spot }
+
   space = plan.rect(spot.x, spot.y, 1, 1).kept_in(plan.interior)
   @sensor = Spot { x: space.left, y: space.top }
 }
@@ -168,39 +184,37 @@ export fn Kitchen.fetch(edit self, kind: Kind, corner: Spot) -> Bool {
 
   slot = food.free_slot(@foods) else return false
   item = Food { slot, kind, space: kind.held_at(corner), is_held: true }
-  @bring_in(item, kind.fresh_degrees * degree)
-  @rearrange()
+  stock(edit @ledger, item, kind.fresh_degrees * degree)
+  @rearrange(@swing, @foods + [item])
   true
 }
 
 export fn Kitchen.lift(edit self, slot: Slot) {
-  for edit item in @foods {
-    if item.slot == slot { item.is_held = true }
-  }
-
-  food.settle(edit @foods)
-  @rearrange()
+  var moved = @foods.map(item => Food { ..item, is_held: item.is_held or item.slot == slot })
+  food.settle(edit moved)
+  @rearrange(@swing, moved)
 }
 
 export fn Kitchen.carry_to(edit self, corner: Spot) {
-  for edit item in @foods {
+  var moved = copy @foods
+  for edit item in moved {
     if item.is_held { item.space = item.kind.held_at(corner) }
   }
 
-  @rearrange()
+  @rearrange(@swing, moved)
 }
 
 export fn Kitchen.put_down(edit self) {
   held = @foods.find_where(item => item.is_held) else return
-  item = @foods.remove(held)
-  food.let_fall(edit @foods, item)
-  @rearrange()
+  var moved = copy @foods
+  item = moved.remove(held)
+  food.let_fall(edit moved, item)
+  @rearrange(@swing, moved)
 }
 
 // Takes the held food out of the kitchen.
 export fn Kitchen.put_away(edit self) {
-  @foods.retain(item => not item.is_held)
-  @rearrange()
+  @rearrange(@swing, @foods.filter(item => not item.is_held))
 }
 
 // Where the held food would land.
@@ -209,25 +223,26 @@ export fn Kitchen.landing(self) -> Rect? {
   stacking.landing(held.space, food.standing_spaces(@foods))
 }
 
-fn Kitchen.bring_in(edit self, item: Food, temperature: Int) {
-  proved require item.is_in_order()
-  proved require every other in @foods { food.can_be_together(other, item) }
-  claim @foods == old @foods + [item]
-  claim ledger.has_same_totals(@ledger, old @ledger)
-    and @ledger.cells.size == old @ledger.cells.size
-  claim every i, cell in old @ledger.cells { item.owns(i) or @ledger.cells[i] == cell }
+// Fills a new food's slot with its cells.
+fn stock(edit heat: Ledger, item: Food, temperature: Int) {
+  claim is_stocked(item, heat.cells)
+  claim ledger.has_same_totals(heat, old heat) and heat.cells.size == old heat.cells.size
+  claim every i, cell in old heat.cells { item.owns(i) or heat.cells[i] == cell }
 
   for k in 0..item.kind.cell_count() {
-    @ledger.restock(item.first_cell() + k, Cell.at(item.kind.material, temperature))
+    heat.restock(item.first_cell() + k, Cell.at(item.kind.material, temperature))
   }
-
-  @foods.push(item)
 }
 
-fn Kitchen.rearrange(edit self) {
-  layout = Layout(@ledger.cells, @swing, @foods)
-  if layout.is_air != @layout.is_air { @wind.reshape(layout.is_air) }
-  @layout = layout
+// The door and the food only move by way of this, so that the layout and the wind keep up.
+fn Kitchen.rearrange(edit self, swing: Swing, take items: List<Food>) {
+  proved require food.are_in_order(items)
+    and every item in items { is_stocked(item, @ledger.cells) }
+  claim @swing == swing and @foods == items
+
+  next = Layout(@ledger.cells, swing, items)
+  if next.is_air != @layout.is_air { @wind.reshape(next.is_air) }
+  (@swing, @foods, @layout) = (swing, items, next)
 }
 
 // ## Readings
@@ -272,7 +287,14 @@ fn Kitchen.temperature_at(self, place: Size) -> Int {
 }
 
 // The sensor reads whatever it's in, even if that's a pot of soup.
-fn Kitchen.sensor_reading(self) -> Int { @temperature_at(@sensor.place()) }
+fn Kitchen.sensor_reading(self) -> Int {
+  claim any i, cell in @ledger.cells {
+    layout.is_found_at(@sensor.y * plan.columns + @sensor.x, i, @swing, @foods)
+      and result == cell.temperature()
+  }
+
+  @temperature_at(@sensor.place())
+}
 
 // The mean over the air in a space, or over all of it if it's so full that there's no air.
 fn Kitchen.air_temperature(self, space: Rect) -> Int {
