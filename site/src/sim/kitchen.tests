@@ -285,3 +285,98 @@ test "however food and the door are moved, nothing overlaps or floats, and the a
     expect_tidy(kitchen)
   }
 }
+
+// The ledger's cell at each spot, worked out without the layout.
+fn plain_occupants(kitchen: Kitchen) -> Map<Spot, Int> {
+  var found = Map.of(plan.room.spots(), spot => (spot, spot.y * 120 + spot.x))
+  for spot in plan.door_in_the_way(kitchen.swing).spots() {
+    found[spot] = 9600 + (spot.y - 6) * 3 + spot.x - 47
+  }
+
+  for item in kitchen.foods.filter(it => not it.is_held) {
+    for spot, cell in plain_cells_of(item) { found[spot] = cell }
+  }
+
+  found
+}
+
+fn plain_cells_of(item: Food) -> Map<Spot, Int> {
+  var found = Map<Spot, Int>()
+  for y in item.space.top..item.space.bottom {
+    for x in item.space.left..item.space.right {
+      found[Spot { x, y }] = 9795 + 64 * item.slot + found.size
+    }
+  }
+
+  found
+}
+
+fn sides_of(spot: Spot) -> List<Spot> {
+  [(1, 0), (0, 1), (-1, 0), (0, -1)].map(((x, y)) => Spot { x: spot.x + x, y: spot.y + y })
+}
+
+// Cells touch if they're side by side, unless both are air or one is the covered coil. A held food
+// touches only itself and air.
+fn plain_contacts(kitchen: Kitchen, is_covered: Bool) -> List<(Int, Int)> {
+  (occupants, cells) = (plain_occupants(kitchen), kitchen.ledger.cells)
+  var pairs = Set<(Int, Int)>()
+  for spot, a in occupants {
+    for side in sides_of(spot) {
+      b = occupants.get(side) else continue
+      if is_covered and (plan.cooling_coil.has(spot) or plan.cooling_coil.has(side)) { continue }
+      if cells[a].material != :air or cells[b].material != :air {
+        pairs.add((min(a, b), max(a, b)))
+      }
+    }
+  }
+
+  for item in kitchen.foods.filter(it => it.is_held) {
+    own = plain_cells_of(item)
+    for spot, a in own {
+      for side in sides_of(spot) {
+        b = own.get(side) else occupants.get(side) else continue
+        if own.has(side) or cells[b].material == :air { pairs.add((min(a, b), max(a, b))) }
+      }
+    }
+  }
+
+  var found = List<(Int, Int)>()
+  for pair in pairs { found.push(pair) }
+  found.sorted()
+}
+
+fn expect_plain_contacts(kitchen: Kitchen) {
+  for is_covered in [false, true] {
+    contacts = kitchen.layout.contacts(is_covered)
+    pairs = contacts.map(it => (Int(min(it.a, it.b)), Int(max(it.a, it.b))))
+    expect pairs.sorted() == plain_contacts(kitchen, is_covered)
+  }
+
+  expect kitchen.swing == 0 or kitchen.gauges().is_coil_covered
+}
+
+test "however the door and the food are moved, cells touch just once, and only side by side" {
+  set_time_limit(10m)
+  packing = each(Packing.all)
+  var kitchen = packed(packing, 4), rng = random.new(u64(Int(packing)))
+  add_food(edit kitchen, :pizza, 60, 70)
+  for swing in [0, 1, 10, 57, 90] {
+    kitchen.swing_door(swing)
+    expect_plain_contacts(kitchen)
+  }
+
+  for _ in 0..12 {
+    perform(edit kitchen, random_deed(edit rng))
+    expect_plain_contacts(kitchen)
+  }
+}
+
+test "a held food touches only itself and air, even over the coil, the door or other food" {
+  set_time_limit(10m)
+  var kitchen = opened_for(:crammed, each(0, 10), 0)
+  expect kitchen.fetch(:soup, Spot { x: 90, y: 20 })
+  for (x, y) in [(90, 20), (0, 0), (200, 200), (10, 45), (14, 60), (44, 8), (25, 35)] {
+    kitchen.carry_to(Spot { x, y })
+    expect_plain_contacts(kitchen)
+  }
+}
