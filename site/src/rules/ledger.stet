@@ -5,6 +5,12 @@ import ./materials { Cell, Material, allowance, conducted }
 // Two cells that share a side.
 pub data Contact { a: Size, b: Size }
 
+pub spec fn Contact.has(self, cell: Int) -> Bool { @a == cell or @b == cell }
+
+pub spec fn count_at(contacts: [Contact], cell: Int) -> Int {
+  contacts.count(contact => contact.has(cell))
+}
+
 // `brought_in` is the heat that things had when they arrived, less what they had when they left.
 pub type Ledger {
   pub readonly cells: List<Cell>,
@@ -77,6 +83,43 @@ spec fn gained_through(contact: Contact, cells: [Cell], i: Int) -> Int {
   (if contact.b == i { heat } else { 0 }) - (if contact.a == i { heat } else { 0 })
 }
 
+// Whether a cell has gained or lost no more than its own material lets through four sides in a
+// step, with this gap in temperature across each.
+pub spec fn keeps_to_limit(was: Cell, now: Cell, gap: Int) -> Bool {
+  limit = 4 * (was.material.conductance * gap / 1000)
+  -limit <= now.heat - was.heat <= limit
+}
+
+// Whether cell `i` differs by no more than `gap` from anything that it touches.
+pub spec fn is_within(gap: Int, cells: [Cell], contacts: [Contact], i: Int) -> Bool {
+  every contact in contacts {
+    if contact.has(i) and max(contact.a, contact.b) < cells.size {
+      -gap <= cells[contact.a].temperature() - cells[contact.b].temperature() <= gap
+    }
+  }
+}
+
+proof fn allowed_in_all(gap: Size, cells: [Cell], contacts: [Contact], i: Size) {
+  require i < cells.size and every contact in contacts { max(contact.a, contact.b) < cells.size }
+  require is_within(gap, cells, contacts, i)
+  claim contacts.sum(contact => allowed_through(contact, cells, i))
+    <= count_at(contacts, i) * (cells[i].material.conductance * gap / 1000)
+
+  if contacts.size > 0 { allowed_in_all(gap, cells, contacts[..contacts.size - 1], i) }
+}
+
+proof fn allowed_through_four(cells: [Cell], contacts: [Contact], i: Size) {
+  require i < cells.size and every contact in contacts { max(contact.a, contact.b) < cells.size }
+  claim every gap: Size {
+    if count_at(contacts, i) <= 4 and is_within(gap, cells, contacts, i) {
+      contacts.sum(contact => allowed_through(contact, cells, i))
+        <= 4 * (cells[i].material.conductance * gap / 1000)
+    }
+  } by {
+    allowed_in_all(gap, cells, contacts, i)
+  }
+}
+
 // Passes one step's heat through each contact. All of them go by the temperatures at the start of
 // the step, so their order doesn't matter.
 pub fn Ledger.conduct(edit self, contacts: [Contact]) {
@@ -88,6 +131,17 @@ pub fn Ledger.conduct(edit self, contacts: [Contact]) {
   claim every i, cell in old @cells {
     limit = contacts.sum(contact => allowed_through(contact, old @cells, i))
     cell.heat - limit <= @cells[i].heat <= cell.heat + limit
+  }
+
+  claim every contact in contacts { max(contact.a, contact.b) < @cells.size }
+  claim every i, cell in old @cells {
+    every gap: Size {
+      if count_at(contacts, i) <= 4 and is_within(gap, old @cells, contacts, i) {
+        keeps_to_limit(cell, @cells[i], gap)
+      }
+    }
+  } by {
+    allowed_through_four(old @cells, contacts, i)
   }
 
   flows = contacts.map(contact => conducted(@cells[contact.a], @cells[contact.b]))

@@ -65,6 +65,14 @@ pub fn Rect.spots(self) -> List<Spot> {
     }
   }
 
+  claim if @left < @right {
+    every k, spot in result {
+      below = k + @right - @left
+      (spot.x + 1 == @right or (k + 1 < result.size and result[k + 1].x > @left))
+        and (spot.y + 1 == @bottom or (below < result.size and result[below].y > @top))
+    }
+  }
+
   List.filled_by(@width() * @height(), k => Spot {
     x: @left + k % @width(),
     y: @top + k / @width(),

@@ -54,11 +54,13 @@ pub spec fn has_pumped(was: Ledger, now: Ledger, work: Int) -> Bool {
     and now.taken_from_inside == was.taken_from_inside + taken
     and now.motor_work == was.motor_work + work
     and is_made_alike(now.cells, was.cells)
-    and every i, cell in was.cells { is_coil_place(i) or now.cells[i] == cell }
+    and every i, cell in was.cells { is_coil(i, was.cells) or now.cells[i] == cell }
 }
 
-pub spec fn is_coil_place(place: Int) -> Bool {
-  plan.cooling_coil.has_place(place) or plan.rear_coil.has_place(place)
+pub spec fn is_coil(i: Int, cells: [Cell]) -> Bool {
+  (plan.cooling_coil.has_place(i) or plan.rear_coil.has_place(i))
+    and i < cells.size
+    and cells[i].material is :cooling_coil | :rear_coil
 }
 
 pub fn run_motor(edit ledger: Ledger) {

@@ -32,6 +32,7 @@ pub unique type Kitchen {
 
   // The layout is never out of date.
   claim layout.are_found(@layout.occupants, @swing, @foods)
+  claim @layout.keeps_food_off_coils(@ledger.cells)
 
   // No control switches the thermostat, or moves the clock.
   claim every method except [step] {
@@ -108,6 +109,18 @@ export fn Kitchen.step(edit self) {
     ledger.differs_only_in_air(conducted, @ledger)
   }
 
+  // All told, no cell of a food gains or loses more than its material lets through four sides.
+  spec contacts = (old @layout).contacts(old @is_coil_covered())
+  claim every item in @foods {
+    every i in item.first_cell()..item.first_cell() + item.kind.cell_count() {
+      every gap: Size {
+        if ledger.is_within(gap, old @ledger.cells, contacts, i) {
+          ledger.keeps_to_limit((old @ledger.cells)[i], @ledger.cells[i], gap)
+        }
+      }
+    }
+  }
+
   // Each halo goes by its own food's temperature, and nothing else about a food changes.
   claim @foods.size == old @foods.size
   claim every k, was in old @foods {
@@ -117,9 +130,10 @@ export fn Kitchen.step(edit self) {
       and now.halo.warm_seconds == was.halo.warm_seconds + (if is_warm { 1 } else { 0 })
   }
 
+  is_covered = @is_coil_covered()
   @thermostat.sense(@sensor_reading())
   if @thermostat.is_on { fittings.run_motor(edit @ledger) }
-  @ledger.conduct(@layout.contacts(@is_coil_covered()))
+  @ledger.conduct(@layout.contacts(is_covered))
   @wind.step(drafts.air_degrees(@ledger), is_fan_on: @swing == 0)
   drafts.blow(edit @ledger, @wind, @layout.is_air)
   fittings.air_the_room(edit @ledger)

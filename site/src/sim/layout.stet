@@ -1,16 +1,19 @@
 // Which of the ledger's cells is at each place, and which cells touch.
-import ../rules/ledger { Contact }
+import ../rules/ledger { Contact, count_at }
 import ../rules/materials { Cell }
-import ../rules/plan { Spot, Swing, places }
+import ../rules/plan { Swing, places }
+import ./fittings
 import ./food { Food }
+import ./touching
 
 // Two cells of air have no contact, since it's the wind that carries heat between them.
 pub type Layout {
   pub readonly occupants: List<Size>,
   pub readonly is_air: List<Bool>,
-  all_contacts: List<Contact> = [],
-  contacts_off_coil: List<Contact> = [],
+  all_contacts: List<Contact>,
+  contacts_off_coil: List<Contact>,
 }
+  claim has_four_at_most(@all_contacts) and has_four_at_most(@contacts_off_coil)
 
 // Whether this is the cell that's found at a place. It's the matching cell of the food that stands
 // there, or else of the door if that's in the way, or else the place's own.
@@ -33,19 +36,54 @@ pub spec fn are_found(occupants: [Size], swing: Swing, foods: [Food]) -> Bool {
 pub fn Layout.new(cells: [Cell], swing: Swing, foods: [Food]) -> Layout {
   proved require food.are_in_order(foods)
   claim are_found(result.occupants, swing, foods)
+  claim result.keeps_food_off_coils(cells)
 
   occupants = find_occupants(swing, foods)
-  var layout = Layout { is_air: occupants.map(cell => cells[cell].material == :air), occupants }
-  layout.join_neighbors()
-  for item in foods {
-    if item.is_held { layout.join_held(item) }
+  is_air = occupants.map(cell => cells[cell].material == :air)
+  proof finds_each_cell_once(occupants, swing, foods)
+  var all_contacts = touching.between_neighbors(occupants, is_air)
+  for done, item in foods {
+    invariant has_four_at_most(all_contacts) and are_off_coils(all_contacts, cells)
+    invariant every later in done..foods.size {
+      every cell: Size {
+        if foods[later].is_held and foods[later].owns(cell) { count_at(all_contacts, cell) == 0 }
+      }
+    }
+
+    if item.is_held { all_contacts.append(touching.around_held(item, is_air)) }
   }
 
-  layout.contacts_off_coil = layout.all_contacts.filter(contact => {
+  contacts_off_coil = all_contacts.filter(contact => {
     cells[contact.a].material != :cooling_coil and cells[contact.b].material != :cooling_coil
   })
 
-  layout
+  Layout { occupants, is_air, all_contacts, contacts_off_coil }
+}
+
+// No cell is at two places, and a held food's cells are at none.
+proof fn finds_each_cell_once(occupants: [Size], swing: Swing, foods: [Food]) {
+  require food.are_in_order(foods) and are_found(occupants, swing, foods)
+  claim touching.has_no_repeats(occupants)
+  claim every item in foods {
+    every cell in occupants { not (item.is_held and item.owns(cell)) }
+  }
+}
+
+// A food's cell has four sides, so it has no more contacts than that.
+pub spec fn has_four_at_most(contacts: [Contact]) -> Bool {
+  every cell: Size { cell < food.first_food_cell or count_at(contacts, cell) <= 4 }
+}
+
+// Whether no food touches a cell that the motor can change.
+pub spec fn are_off_coils(contacts: [Contact], cells: [Cell]) -> Bool {
+  every contact in contacts {
+    max(contact.a, contact.b) < food.first_food_cell
+      or not (fittings.is_coil(contact.a, cells) or fittings.is_coil(contact.b, cells))
+  }
+}
+
+pub spec fn Layout.keeps_food_off_coils(self, cells: [Cell]) -> Bool {
+  are_off_coils(@all_contacts, cells) and are_off_coils(@contacts_off_coil, cells)
 }
 
 // While its cover is shut, the cooling coil touches nothing.
@@ -91,33 +129,5 @@ fn stand(edit occupants: [Size], item: Food) {
     }
 
     occupants[place] = item.first_cell() + k
-  }
-}
-
-fn Layout.join_neighbors(edit self) {
-  for place in 0..places {
-    if place % plan.columns > 0 { @join(place - 1, place) }
-    if place >= plan.columns { @join(place - plan.columns, place) }
-  }
-}
-
-fn Layout.join(edit self, place: Size, neighbor: Size) {
-  if @is_air[place] and @is_air[neighbor] { return }
-  @all_contacts.push(Contact { a: @occupants[place], b: @occupants[neighbor] })
-}
-
-// A held food's cells touch each other, and any air that's next to them.
-fn Layout.join_held(edit self, item: Food) {
-  for k, spot in item.space.spots() {
-    cell = item.first_cell() + k
-    for (across, down) in [(-1, 0), (1, 0), (0, -1), (0, 1)] {
-      next = Spot { x: spot.x + across, y: spot.y + down }
-      if item.space.has(next) {
-        other = cell + across + down * item.space.width()
-        if cell < other { @all_contacts.push(Contact { a: cell, b: other }) }
-      } else if plan.room.has(next) and @is_air[next.place()] {
-        @all_contacts.push(Contact { a: cell, b: next.place() })
-      }
-    }
   }
 }
