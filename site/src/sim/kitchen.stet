@@ -32,7 +32,7 @@ pub unique type Kitchen {
 
   // The layout is never out of date.
   claim layout.are_found(@layout.occupants, @swing, @foods)
-  claim @layout.keeps_food_off_coils(@ledger.cells)
+  claim @layout.suits(@ledger.cells)
 
   // No control switches the thermostat, or moves the clock.
   claim every method except [step] {
@@ -109,6 +109,11 @@ export fn Kitchen.step(edit self) {
     ledger.differs_only_in_air(conducted, @ledger)
   }
 
+  // A covered coil chills nothing but itself.
+  claim before Ledger.conduct(_, touching) {
+    if old @is_coil_covered() { layout.leave_coil_alone(touching, old @ledger.cells) }
+  }
+
   // All told, no cell of a food gains or loses more than its material lets through four sides.
   spec contacts = (old @layout).contacts(old @is_coil_covered())
   claim every item in @foods {
@@ -145,6 +150,12 @@ export fn Kitchen.step(edit self) {
 // touched the coil would grow bitterly cold, and drain onto the bottom shelf. The frost guard shuts
 // it too.
 fn Kitchen.is_coil_covered(self) -> Bool {
+  claim if @swing > 0 { result }
+  claim every item in @foods {
+    is_frozen = plan.interior.holds(item.space) and item.temperature(@ledger.cells) <= 0
+    if is_frozen and @thermostat.dial >= 4 { result }
+  }
+
   @swing > 0 or @foods.any(item => plan.interior.holds(item.space) and @is_at_risk(item))
 }
 
@@ -240,6 +251,10 @@ export fn Kitchen.landing(self) -> Rect? {
 // Fills a new food's slot with its cells.
 fn stock(edit heat: Ledger, item: Food, temperature: Int) {
   claim is_stocked(item, heat.cells)
+  claim every i, cell in old heat.cells {
+    if item.owns(i) { cell.material.is_food }
+  }
+
   claim ledger.has_same_totals(heat, old heat) and heat.cells.size == old heat.cells.size
   claim every i, cell in old heat.cells { item.owns(i) or heat.cells[i] == cell }
 

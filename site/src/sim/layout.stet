@@ -36,7 +36,7 @@ pub spec fn are_found(occupants: [Size], swing: Swing, foods: [Food]) -> Bool {
 pub fn Layout.new(cells: [Cell], swing: Swing, foods: [Food]) -> Layout {
   proved require food.are_in_order(foods)
   claim are_found(result.occupants, swing, foods)
-  claim result.keeps_food_off_coils(cells)
+  claim result.suits(cells)
 
   occupants = find_occupants(swing, foods)
   is_air = occupants.map(cell => cells[cell].material == :air)
@@ -82,8 +82,18 @@ pub spec fn are_off_coils(contacts: [Contact], cells: [Cell]) -> Bool {
   }
 }
 
-pub spec fn Layout.keeps_food_off_coils(self, cells: [Cell]) -> Bool {
-  are_off_coils(@all_contacts, cells) and are_off_coils(@contacts_off_coil, cells)
+pub spec fn leave_coil_alone(contacts: [Contact], cells: [Cell]) -> Bool {
+  every contact in contacts {
+    max(contact.a, contact.b) < cells.size
+      and cells[contact.a].material != :cooling_coil
+      and cells[contact.b].material != :cooling_coil
+  }
+}
+
+pub spec fn Layout.suits(self, cells: [Cell]) -> Bool {
+  are_off_coils(@all_contacts, cells)
+    and are_off_coils(@contacts_off_coil, cells)
+    and leave_coil_alone(@contacts_off_coil, cells)
 }
 
 // While its cover is shut, the cooling coil touches nothing.
