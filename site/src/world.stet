@@ -54,8 +54,8 @@ pub type World {
   journal: Journal = Journal(),
   timer: Timer = :opens_at(75),
 }
-  // No input makes the kitchen take a step.
-  claim every method except [step] { Kitchen.step never called }
+  // No input makes the kitchen take a step, or the journal take a reading.
+  claim every method except [step] { Kitchen.step never called and Journal.record never called }
 
 pub fn World.new() -> World {
   World { kitchen: kitchen.packed(:weekly, thermostat.usual_dial) }
@@ -64,6 +64,12 @@ pub fn World.new() -> World {
 // Moves the kitchen's clock on by one step.
 pub fn World.step(edit self) {
   claim Kitchen.step.calls.size == 1 and kitchen.packed never called
+
+  // The journal gets one reading for each step, and it's the kitchen's own.
+  claim Journal.record.calls.size == 1
+  claim before Journal.record(_, reading, _) {
+    Kitchen.step returned _ and last Kitchen.gauges returned reading
+  }
 
   @kitchen.step()
   gauges = @kitchen.gauges()
@@ -114,6 +120,9 @@ fn packing_of(packed: Kitchen) -> Packing? {
 pub fn World.apply(edit self, input: Input) {
   // Nothing but the choice of a packing starts the kitchen afresh.
   claim if input is not :repack(_) { kitchen.packed never called }
+
+  // No recovery carries on into the new kitchen.
+  claim if input is :repack(_) { Journal.cut_short called }
 
   swing = @kitchen.gauges().swing
   @carry_out(input)
