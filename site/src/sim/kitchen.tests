@@ -380,3 +380,32 @@ test "a held food touches only itself and air, even over the coil, the door or o
     expect_plain_contacts(kitchen)
   }
 }
+
+fn plain_mean(kitchen: Kitchen, cells: [Int]) -> Int {
+  total = cells.sum(i => kitchen.ledger.cells[i].heat / kitchen.ledger.cells[i].material.capacity)
+  total / cells.size
+}
+
+// The claims about halos, the frost guard and the journal all take these figures on trust.
+test "each shelf's figure is the mean of its own air, and each food's that of its own cells" {
+  set_time_limit(5m)
+  var kitchen = opened_for(each(Packing.all), 90, 1)
+  add_food(edit kitchen, :soup, 25, 26)
+  expect kitchen.fetch(:pizza, Spot { x: 20, y: 10 })
+  run_for(edit kitchen, 2)
+
+  occupants = plain_occupants(kitchen)
+  for shelf, top in [9, 24, 39, 54] {
+    cells = plan.rect(17, top, 30, 14).spots().filter_map(spot => occupants.get(spot))
+    air = cells.filter(i => kitchen.ledger.cells[i].material == :air)
+    expect kitchen.gauges().levels[shelf] == plain_mean(kitchen, air)
+  }
+
+  for k, shown in kitchen.food_readings() {
+    item = kitchen.foods[k]
+    own = plain_cells_of(item).values()
+    expect shown.temperature == plain_mean(kitchen, own)
+    expect item.coldest_part(kitchen.ledger.cells) == own.map(i => plain_mean(kitchen, [i])).min()
+    expect (shown.slot, shown.warm_seconds) == (item.slot, item.halo.warm_seconds)
+  }
+}
