@@ -138,21 +138,34 @@ fn hold_door(edit kitchen: Kitchen, swing: Swing, seconds: Int) {
   }
 }
 
-// Each of these froze a food before there was a frost guard.
-table Habit | packing: Packing | swing: Swing | open: Int | shut: Int | times: Int {
-  fidgeting | :bare            | 90           | 30        | 30        | 60
-  snacking  | :weekly          | 90           | 60        | 300       | 15
-  cooking   | :bottles         | 90           | 120       | 30        | 24
-  unpacking | :crammed         | 90           | 120       | 30        | 24
-  careless  | :crammed         | 1            | 600       | 400       | 8
+// The first five froze a food before there was a frost guard. Of those that a search has tried, the
+// last two come the closest to freezing one now, and have the deepest dip in the air.
+table Habit | packing: Packing | dial: Dial | swing: Swing | open: Int | shut: Int | times: Int {
+  fidgeting | :bare            | 4          | 90           | 30        | 30        | 60
+  snacking  | :weekly          | 4          | 90           | 60        | 300       | 15
+  cooking   | :bottles         | 4          | 90           | 120       | 30        | 24
+  unpacking | :crammed         | 4          | 90           | 120       | 30        | 24
+  careless  | :crammed         | 4          | 1            | 600       | 400       | 8
+  peeking   | :bare            | 4          | 5            | 46        | 12        | 124
+  browsing  | :crammed         | 7          | 90           | 593       | 782       | 7
 }
 
-test "a door that's opened again and again freezes no food" {
-  set_time_limit(20m)
+// No shelf's air may dip by ten degrees, and nothing may get colder than the coldest thing was.
+fn watch_opening(edit kitchen: Kitchen, swing: Swing, seconds: Int) {
+  (levels, coldest) = (kitchen.gauges().levels, coldest_thing(kitchen))
+  for done in 0..seconds by 10 {
+    hold_door(edit kitchen, swing, min(10, seconds - done))
+    for k, air in kitchen.gauges().levels { expect air > levels[k] - 10 * degree }
+    expect coldest_thing(kitchen) > coldest - 10
+  }
+}
+
+test "a door that's opened again and again freezes no food, and only spreads cold that was there" {
+  set_time_limit(30m)
   habit = each(Habit.all)
-  var kitchen = packed(habit.packing, 4)
+  var kitchen = packed(habit.packing, habit.dial)
   for _ in 0..habit.times {
-    hold_door(edit kitchen, habit.swing, habit.open)
+    watch_opening(edit kitchen, habit.swing, habit.open)
     hold_door(edit kitchen, 0, habit.shut)
   }
 }
