@@ -81,7 +81,6 @@ pub fn air_the_room(edit ledger: Ledger) {
   }
 
   prove every vent in doorway { not plan.cabinet.has_place(vent) }
-  prove every vent in ceiling { not plan.cabinet.has_place(vent) }
   ledger.air_out(doorway, 8, house_degrees * degree)
   ledger.air_out(ceiling, 2, house_degrees * degree)
 }

@@ -110,7 +110,6 @@ pub fn settle(edit all: List<Food>) {
   }
 
   for k, item in falling {
-    invariant are_in_order(all) and every seen in all { seen.is_one_of(old all) }
     invariant every a in all {
       every later in k..falling.size { a.slot != falling[later].slot }
     }

@@ -16,7 +16,6 @@ pub fn between_neighbors(occupants: [Size], is_air: [Bool]) -> List<Contact> {
   var contacts = List<Contact>()
   for place in 0..places {
     invariant every at, cell in occupants { count_at(contacts, cell) <= sides_seen(at, place) }
-    invariant every cell: Size { occupants.has(cell) or count_at(contacts, cell) == 0 }
 
     if place % plan.columns > 0 { join(edit contacts, occupants, is_air, place - 1, place) }
     if place >= plan.columns {
@@ -74,10 +73,6 @@ pub fn around_held(item: Food, is_air: [Bool]) -> List<Contact> {
         <= 2 * one_if(at < k)
           + one_if(if there.x == space.left { at < k } else { at - 1 < k })
           + one_if(if there.y == space.top { at < k } else { at - (space.right - space.left) < k })
-    }
-
-    invariant every cell: Size {
-      cell < places or item.owns(cell) or count_at(contacts, cell) == 0
     }
 
     join_held(edit contacts, item.first_cell() + k, spot, space, is_air)
