@@ -17,7 +17,7 @@ It's a toy. It's a flat slice, and its sizes and materials are tuned so that thi
 
 ## Its rules
 
-**A question for the owner: is the frost guard welcome?** The spec doesn't ask for one. Without it, a minute open in every six took the weekly shop's cheese to −4.7° with the dial at 4, and a coil too mild to do that left the motor running all the time. The guard never touches the thermostat or the motor. But it also stops a fooled thermostat from freezing the food, and it sometimes covers the coil for a while in an ordinary cycle.
+**A question for the owner: is the frost guard welcome?** The spec doesn't ask for one. Without it, a minute open in every six took the weekly shop's cheese to −4.7° with the dial at 4, and a coil too mild to do that left the motor running nearly all the time. The guard never touches the thermostat or the motor. But it also stops a fooled thermostat from freezing the food, and it sometimes covers the coil for a while in an ordinary cycle.
 
 Heat is kept in whole millijoules, in a ledger that other code can only change through a few methods. The proofs are about calls that return, so they don't rule out a panic, and they stop short of what the page draws.
 
@@ -39,7 +39,7 @@ Heat is kept in whole millijoules, in a ledger that other code can only change t
 **An open door never makes the fridge a freezer.** From a fresh start, no shelf's air falls more than a degree while the door stays open. In a later opening it may dip, but with the dial at 4 or above, no food's temperature falls to 0°, however often the door is opened.
 - Proved: a covered coil touches nothing. It's covered while the door is open, and with the dial at 4 or above, while any food in the fridge is at 0° or below. That the frost guard acts soon enough is only tested.
 - Only tested: in each packing, two hours wide open or ajar warm the shelves from the top down, going by when each has risen 3° with the dial at 4. With dials, angles and sensors drawn at random, and in repeated openings, nothing but the covered coil gets colder than the coldest thing was when the door opened.
-- Only tested: repeated openings of the four packings, with the sensor in its usual place. The tests have seven rhythms, and slow/repeated_openings.stet has 400 more, of two hours each. The coldest food in them is 0.4°. That's the mean of its cells, as the page shows it, and a cell at its edge can be some degrees below zero for a while. Below 4 on the dial, the limit falls a degree for each degree, as the coldest settings freeze food even with the door shut.
+- Only tested: repeated openings of the four packings, with the sensor in its usual place. The tests have seven rhythms, and slow/repeated_openings.stet has 400 more, of two hours each. With the dial at 4 or above, the coldest food in them stays about half a degree above freezing. That's the mean of its cells, as the page shows it, and a cell at its edge can be some degrees below zero for a while. Below 4 on the dial, the limit falls a degree for each degree, as the coldest settings freeze food even with the door shut.
 - The dip was measured, and isn't proved. In Crammed with the dial at 4, open the door for ten minutes, shut it for 800 seconds and open it again: Bottom's air falls from 7.1° to −0.5° in four minutes, and then warms. The deepest dip found is 9.9°, from 9.5° to −0.3°, in the seventh such opening with the dial at 7. The tests fail at 10°. A packing of your own may differ.
 
 **The table never calls the fridge cold again at a moment after which a shelf goes over the line within five minutes.**

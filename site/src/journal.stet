@@ -96,6 +96,15 @@ pub fn Journal.record(edit self, gauges: Gauges, packing: fn() -> Packing?) {
     @openings.first()?.stage is some(:recovering | :recovered)
   }
 
+  claim if gauges.swing > 0 and (old @openings).first() is some(row) and row.stage is :recovering {
+    @openings.get(1) == Opening { ..row, stage: :cut_short }
+  }
+
+  claim if gauges.swing == 0 {
+    @openings.size == old @openings.size
+      and every k, row in old @openings { @openings[k].start == row.start }
+  }
+
   // A row that's over never changes, though a new one may push it down or off the table.
   claim every k, row in old @openings {
     if row.is_over() {

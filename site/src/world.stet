@@ -56,6 +56,7 @@ pub type World {
 }
   // No input makes the kitchen take a step, or the journal take a reading.
   claim every method except [step] { Kitchen.step never called and Journal.record never called }
+  claim every pub method except [apply] { kitchen.packed never called }
 
 pub fn World.new() -> World {
   World { kitchen: kitchen.packed(:weekly, thermostat.usual_dial) }
@@ -63,7 +64,7 @@ pub fn World.new() -> World {
 
 // Moves the kitchen's clock on by one step.
 pub fn World.step(edit self) {
-  claim Kitchen.step.calls.size == 1 and kitchen.packed never called
+  claim Kitchen.step.calls.size == 1
 
   // The journal gets one reading for each step, and it's the kitchen's own.
   claim Journal.record.calls.size == 1
