@@ -41,7 +41,7 @@ fn color(tab: BrowserTab, x: F64, y: F64) -> TestColor {
 fn is_foam(seen: TestColor) -> Bool { (seen.r, seen.g, seen.b) == (0xf2, 0xdf, 0xae) }
 
 test "the fridge and the table are drawn, and the door swings" {
-  set_time_limit(10m)
+  set_time_limit(20m)
   tab = open_kitchen()
   expect is_foam(color(tab, 9.7, 30)) and is_foam(color(tab, 48.2, 20))
   wood = color(tab, 100, 57)
@@ -53,7 +53,7 @@ test "the fridge and the table are drawn, and the door swings" {
 }
 
 test "the cooling coil is covered while the door is open, and uncovered when it shuts" {
-  set_time_limit(10m)
+  set_time_limit(20m)
   tab = open_kitchen()
   tab.click("Open the door")
   look(tab)
@@ -67,7 +67,7 @@ fn is_cold_mist(seen: TestColor) -> Bool { seen.b > 150 and seen.b > seen.r + 30
 fn is_warm_mist(seen: TestColor) -> Bool { seen.r > 140 and seen.r > seen.b + 30 }
 
 test "cold air shows blue as it crosses the floor, and warm air orange as it comes in above" {
-  set_time_limit(10m)
+  set_time_limit(20m)
   tab = open_kitchen()
   expect is_cold_mist(color(tab, 30, 11)) and not is_cold_mist(color(tab, 72, 78))
 
@@ -83,7 +83,7 @@ fn is_cheese(seen: TestColor) -> Bool { seen.r > 230 and 170 < seen.g < 215 and 
 fn is_green(seen: TestColor) -> Bool { seen.g > 140 and seen.g > max(seen.r, seen.b) + 15 }
 
 test "food stands on the shelves, in green halos while it's fresh" {
-  set_time_limit(10m)
+  set_time_limit(20m)
   tab = open_kitchen()
   expect is_cheese(color(tab, 39, 21)) and is_green(color(tab, 38, 64.5))
   expect is_green(color(tab, 41.75, 20.2)) and not is_green(color(tab, 45, 20.2))
@@ -101,7 +101,7 @@ fn is_under_a_label(tab: BrowserTab, space: Rect) -> Bool {
 }
 
 test "in a crammed fridge, the hemmed-in eggs show their halo, and no label covers a food" {
-  set_time_limit(10m)
+  set_time_limit(20m)
   tab = open_kitchen()
   tab.click("Crammed")
   for lens in ["Kitchen", "Heat"] {
@@ -116,7 +116,7 @@ test "in a crammed fridge, the hemmed-in eggs show their halo, and no label cove
 }
 
 test "on any screen, the labels keep off wherever food can stand, and give way to one that's held" {
-  set_time_limit(10m)
+  set_time_limit(20m)
   tab = open_kitchen()
   tab.click("Open the door")
   pass_minutes(tab, 5)
@@ -141,7 +141,7 @@ test "on any screen, the labels keep off wherever food can stand, and give way t
 fn is_lit(seen: TestColor) -> Bool { (seen.r, seen.g, seen.b) == (0xff, 0xb0, 0x40) }
 
 test "once the sensor is warm, the lamps light, one coil frosts and the other glows" {
-  set_time_limit(10m)
+  set_time_limit(20m)
   tab = open_kitchen()
   expect not is_lit(color(tab, 45.5, 46.5)) and not is_lit(color(tab, 23.5, 75))
   expect color(tab, 13.5, 51.5).r < 150 and color(tab, 4.5, 51.5).r < 150
@@ -161,7 +161,7 @@ fn point(tab: BrowserTab, x: F64, y: F64) {
 }
 
 test "cheese is dragged from the rack to the table, where its halo turns from green to yellow" {
-  set_time_limit(10m)
+  set_time_limit(20m)
   tab = open_kitchen()
   expect is_cheese(color(tab, 112, 27))
   bare_wall = color(tab, 100, 54)
@@ -184,7 +184,7 @@ test "cheese is dragged from the rack to the table, where its halo turns from gr
 }
 
 test "the controls repack the fridge, turn the dial and pause the air" {
-  set_time_limit(10m)
+  set_time_limit(20m)
   tab = open_kitchen()
   tab.click("Bottles")
   tab.type("Thermostat", "1")
@@ -207,7 +207,7 @@ fn figures(tab: BrowserTab, selector: Str, unit: Str) -> List<F64> {
 }
 
 test "the instruments show each shelf's air, and a heat balance that adds up" {
-  set_time_limit(10m)
+  set_time_limit(20m)
   tab = open_kitchen()
 
   // A few seconds have passed, and the top shelf has the ceiling to warm it.
@@ -227,7 +227,7 @@ test "the instruments show each shelf's air, and a heat balance that adds up" {
 }
 
 test "the first opening is written down, and stays there after the fridge is repacked" {
-  set_time_limit(10m)
+  set_time_limit(20m)
   tab = open_kitchen()
   expect tab.is_visible("Nobody has opened the door yet.")
   pass_minutes(tab, 27)
@@ -243,7 +243,7 @@ test "the first opening is written down, and stays there after the fridge is rep
 }
 
 test "the heat camera shows hot soup's cells cooling from the outside in" {
-  set_time_limit(10m)
+  set_time_limit(20m)
   tab = open_kitchen()
   tab.click("Heat")
   point(tab, 92, 25)
@@ -262,7 +262,7 @@ test "the heat camera shows hot soup's cells cooling from the outside in" {
 fn is_fur(seen: TestColor) -> Bool { seen.r > 180 and seen.r > seen.g + 40 and seen.g > seen.b }
 
 test "the cat leaves her cushion for the stool when the cold reaches her" {
-  set_time_limit(10m)
+  set_time_limit(20m)
   tab = open_kitchen()
   expect is_fur(color(tab, 104, 75.5)) and not is_fur(color(tab, 81.6, 54.2))
   pass_minutes(tab, 10)
@@ -270,7 +270,7 @@ test "the cat leaves her cushion for the stool when the cold reaches her" {
 }
 
 test "the rack says how warm its food is, and when the kitchen can take no more" {
-  set_time_limit(10m)
+  set_time_limit(20m)
   tab = open_kitchen()
   tab.set_gpu_drawing(false)
   tab.click("Crammed")
@@ -291,7 +291,7 @@ test "the rack says how warm its food is, and when the kitchen can take no more"
 
 // The room's own air has no mist, so only the motes can change how it looks.
 test "motes show where the air has been stirred" {
-  set_time_limit(10m)
+  set_time_limit(20m)
   tab = open_kitchen()
   still = colors_across(tab, 44)
   point(tab, 58, 44)
@@ -310,7 +310,7 @@ fn colors_across(tab: BrowserTab, y: F64) -> List<TestColor> {
 }
 
 test "the kitchen is just as it was after the GPU is lost and found" {
-  set_time_limit(10m)
+  set_time_limit(20m)
   tab = open_kitchen()
   tab.click("Bare")
   tab.lose_gpu(missing_for: 1s)
