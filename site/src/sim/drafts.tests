@@ -40,3 +40,8 @@ test "a tray with walls one cell thick holds cold air" {
   expect coldest(degrees, rect(40, 30, 20, 10)) < 0.1
   expect coldest(degrees, rect(0, 41, 120, 39)) > 19.9
 }
+
+test "cold air at the room's right edge doesn't come in at its left" {
+  degrees = drop_cold_air(rect(110, 40, 10, 40), [rect(58, 0, 3, 80)])
+  expect coldest(degrees, rect(0, 0, 58, 80)) == 20
+}
