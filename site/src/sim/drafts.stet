@@ -20,6 +20,7 @@ pub fn air_degrees(ledger: Ledger) -> List<F32> {
 
 pub fn blow(edit ledger: Ledger, wind: Wind, is_air: [Bool]) {
   claim differs_only_in_air(old ledger, ledger) and ledger.lost_to_house == old ledger.lost_to_house
+  claim before Ledger.carry(_, heats, stride) { stay_in_open_air(heats, stride, is_air) }
 
   moves = 1 + (wind.top_speed() / longest_move).to_int_clamped(0, 15)
   share = 1 / F32(moves)
@@ -36,8 +37,19 @@ pub fn blow(edit ledger: Ledger, wind: Wind, is_air: [Bool]) {
   }
 }
 
+// Whether heat only passes between places that share a side, with open air in both.
+spec fn stay_in_open_air(heats: [Int], stride: Int, is_air: [Bool]) -> Bool {
+  every from, heat in heats {
+    to = from + stride
+    share_a_side = stride == columns or (stride == 1 and to / columns == from / columns)
+    heat == 0 or (share_a_side and to < is_air.size and is_air[from] and is_air[to])
+  }
+}
+
 // The heat that goes from each place to the one that's `stride` further on, in a share of a step.
 fn amounts(degrees: [F32], speeds: [F32], is_air: [Bool], stride: Size, share: F32) -> List<Int> {
+  claim if stride == 1 or stride == columns { stay_in_open_air(result, stride, is_air) }
+
   slopes = slopes_of(degrees, is_air, stride)
   List.filled_by(places - stride, from => {
     to = from + stride

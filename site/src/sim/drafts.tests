@@ -1,3 +1,4 @@
+import random
 import ../rules/materials { Cell }
 import ../rules/plan { Rect, rect }
 
@@ -44,4 +45,29 @@ test "a tray with walls one cell thick holds cold air" {
 test "cold air at the room's right edge doesn't come in at its left" {
   degrees = drop_cold_air(rect(110, 40, 10, 40), [rect(58, 0, 3, 80)])
   expect coldest(degrees, rect(0, 0, 58, 80)) == 20
+}
+
+test "neither heat nor wind gets past a wall that parts the room, by any way" {
+  (near, wall, far) = each(
+    (rect(0, 0, 58, 80), rect(58, 0, 3, 80), rect(61, 0, 59, 80)),
+    (rect(61, 0, 59, 80), rect(58, 0, 3, 80), rect(0, 0, 58, 80)),
+    (rect(0, 0, 120, 38), rect(0, 38, 120, 3), rect(0, 41, 120, 39)),
+    (rect(0, 41, 120, 39), rect(0, 38, 120, 3), rect(0, 0, 120, 38)),
+  )
+
+  // The near side has warm and cold air all over, so it stirs along each of its edges.
+  var cells = List.filled(places, Cell.at(:air, 0)), is_air = List.filled(places, true)
+  var rng = random.new(1)
+  for place in near.places() { cells[place] = Cell.at(:air, rng.below(40 * degree)) }
+  for place in wall.places() { is_air[place] = false }
+
+  var ledger = Ledger(cells), wind = Wind(is_air)
+  for _ in 0..60 {
+    wind.step(air_degrees(ledger), is_fan_on: false)
+    blow(edit ledger, wind, is_air)
+  }
+
+  expect wind.top_speed() > 0.01
+  expect far.places().all(place => wind.rightward[place] == 0 and wind.downward[place] == 0)
+  expect (far.places() + wall.places()).all(place => ledger.cells[place].heat == 0)
 }
