@@ -53,7 +53,7 @@ fn amounts(degrees: [F32], speeds: [F32], is_air: [Bool], stride: Size, share: F
   slopes = slopes_of(degrees, is_air, stride)
   List.filled_by(places - stride, from => {
     to = from + stride
-    if not is_air[from] or not is_air[to] { return 0 }
+    if not are_joined(from, to, is_air) { return 0 }
     flow = speeds[to] * share
     crossing = if flow > 0 {
       degrees[from] + slopes[from] * (1 - flow) / 2
@@ -66,13 +66,21 @@ fn amounts(degrees: [F32], speeds: [F32], is_air: [Bool], stride: Size, share: F
   })
 }
 
+// Whether air can pass from a place to the one on its right, or the one below. The end of a row
+// comes just before the start of the next, but they're at opposite sides of the room.
+inline fn are_joined(from: Size, to: Size, is_air: [Bool]) -> Bool {
+  is_air[from] and is_air[to] and not (to == from + 1 and to % columns == 0)
+}
+
 // How the temperature changes across each cell, which keeps the edge of a cold current sharp. It's
 // flat at a peak, in a dip and beside a solid, so that it never suggests a new extreme.
 fn slopes_of(degrees: [F32], is_air: [Bool], stride: Size) -> List<F32> {
   var slopes = List.filled(places, F32(0))
   for at in stride..places - stride {
     (behind, ahead) = (degrees[at] - degrees[at - stride], degrees[at + stride] - degrees[at])
-    if behind * ahead > 0 and is_air[at - stride] and is_air[at + stride] {
+    if behind * ahead > 0
+        and are_joined(at - stride, at, is_air)
+        and are_joined(at, at + stride, is_air) {
       slopes[at] = 2 * behind * ahead / (behind + ahead)
     }
   }

@@ -43,8 +43,8 @@ pub fn Wind.step(edit self, degrees: [F32], is_fan_on: Bool) {
   // Each speed is carried along by both, so it needs the other's value where it is itself.
   downward_at_sides = mean_of_four(@downward, -1)
   rightward_at_tops = mean_of_four(@rightward, -columns)
-  rightward = carried(carried(@rightward, @rightward, 1), downward_at_sides, columns)
-  var downward = carried(carried(@downward, @downward, columns), rightward_at_tops, 1)
+  rightward = carried_down(carried_across(@rightward, @rightward), downward_at_sides)
+  var downward = carried_across(carried_down(@downward, @downward), rightward_at_tops)
 
   for place in columns..places {
     downward[place] -= lift * (degrees[place] + degrees[place - columns]) / 2
@@ -106,27 +106,41 @@ fn mean_of_four(speeds: [F32], offset: Int) -> List<F32> {
   means
 }
 
-// Moves the values along one axis for a step, by reading a cubic curve just upwind of each. A
-// straight line between two values would be simpler, but would smear the curls away.
-fn carried(values: [F32], speeds: [F32], stride: Size) -> List<F32> {
+// Moves the values down or up their columns for a step.
+fn carried_down(values: [F32], speeds: [F32]) -> List<F32> {
   var moved = List.filled_by(corners, at => values[at])
-  for at in 2 * stride..corners - 2 * stride {
-    speed = clamp(speeds[at], -0.9, 0.9)
-    (before, here, after) = (values[at - stride], values[at], values[at + stride])
-    (slope, bend) = ((after - before) / 2, after - 2 * here + before)
-    twist = if speed > 0 {
-      bend - (here - 2 * before + values[at - 2 * stride])
-    } else {
-      values[at + 2 * stride] - 2 * after + here - bend
-    }
+  for at in 2 * columns..corners - 2 * columns { moved[at] = upwind(values, at, columns, speeds[at]) }
+  moved
+}
 
-    moved[at] = here * (1 - drag / 2)
-      - slope * speed
-      + bend * (speed * speed / 2 + viscosity)
-      + twist * speed * (1 - speed * speed) / 6
+// Moves them along their rows. Each row is set between still walls, as it would otherwise feel the
+// far end of the next.
+fn carried_across(values: [F32], speeds: [F32]) -> List<F32> {
+  var moved = List.filled(corners, F32(0)), row = List.filled(2 + columns + 2, F32(0))
+  for first in 0..places by columns {
+    for x in 0..columns { row[2 + x] = values[first + x] }
+    for x in 0..columns { moved[first + x] = upwind(row, 2 + x, 1, speeds[first + x]) }
   }
 
   moved
+}
+
+// The value that a step of wind brings to a place, read from a cubic curve just upwind of it. A
+// straight line between two values would be simpler, but would smear the curls away.
+inline fn upwind(values: [F32], at: Size, stride: Size, wind: F32) -> F32 {
+  speed = clamp(wind, -0.9, 0.9)
+  (before, here, after) = (values[at - stride], values[at], values[at + stride])
+  (slope, bend) = ((after - before) / 2, after - 2 * here + before)
+  twist = if speed > 0 {
+    bend - (here - 2 * before + values[at - 2 * stride])
+  } else {
+    values[at + 2 * stride] - 2 * after + here - bend
+  }
+
+  here * (1 - drag / 2)
+    - slope * speed
+    + bend * (speed * speed / 2 + viscosity)
+    + twist * speed * (1 - speed * speed) / 6
 }
 
 // How fast the air turns around each corner. That's all that a stream needs to know of a flow.
