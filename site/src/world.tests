@@ -164,3 +164,14 @@ test "a drag through the air sets it moving, and a hover doesn't" {
   drag(edit world, vec2(66, 50), vec2(70, 50))
   expect world.snapshot().field.rightward[place] > 0.1
 }
+
+test "the table counts all the motor's work, from the moment that the door opens" {
+  var world = World()
+  world.apply(:turn_dial(1))
+  world.apply(:toggle_door)
+  run_for(edit world, 10)
+
+  // On the lowest setting the motor starts at once, and does 88 joules a second.
+  expect (world.journal.openings[0].open_seconds, world.journal.openings[0].motor_work)
+    == (10, 880_000)
+}
