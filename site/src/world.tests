@@ -175,3 +175,26 @@ test "the table counts all the motor's work, from the moment that the door opens
   expect (world.journal.openings[0].open_seconds, world.journal.openings[0].motor_work)
     == (10, 880_000)
 }
+
+test "however the door is opened, its row spans the very seconds and the work that followed" {
+  set_time_limit(5m)
+  way: List<Input> = each(
+    [:toggle_door],
+    [:open_for_a_while],
+    [:press(vec2(52, 35)), :move_to(vec2(55, 35)), :release],
+  )
+
+  var world = World()
+  world.apply(:turn_dial(1))
+  for seconds in [1, 7, 30] {
+    for input in way { world.apply(input) }
+    at_opening = world.kitchen.gauges()
+    run_for(edit world, seconds)
+    (row, now) = (world.journal.openings[0], world.kitchen.gauges())
+    expect row.start == at_opening and row.open_seconds == seconds
+    expect row.motor_work == now.motor_work - at_opening.motor_work
+
+    world.apply(if seconds == 1 { Input.toggle_door } else { Input.repack(:bare) })
+    run_for(edit world, 5)
+  }
+}
