@@ -86,8 +86,9 @@ spec fn Opening.keeps_count_of(self, readings: [Gauges]) -> Bool {
 
 pub fn Journal.new() -> Journal { Journal {} }
 
-// Call this after each step. `packing` is only asked when the door has just opened.
-pub fn Journal.record(edit self, gauges: Gauges, packing: fn() -> Packing?) {
+// Call this after each step, with the readings from its `start` and its end. `packing` is only
+// asked when the door has just opened.
+pub fn Journal.record(edit self, start: Gauges, gauges: Gauges, packing: fn() -> Packing?) {
   claim @since_shut == (if gauges.swing > 0 { [] } else { old @since_shut + [gauges] })
 
   // An open door always has an open row, and only an open door cuts one short.
@@ -98,6 +99,12 @@ pub fn Journal.record(edit self, gauges: Gauges, packing: fn() -> Packing?) {
 
   claim if gauges.swing > 0 and (old @openings).first() is some(row) and row.stage is :recovering {
     @openings.get(1) == Opening { ..row, stage: :cut_short }
+  }
+
+  // A row counts from the start of the first step for which the door is open.
+  claim if gauges.swing > 0 {
+    was_open = (old @openings).first()?.stage == Stage.open
+    @openings[0].start == (if was_open { old @openings[0].start } else { start })
   }
 
   claim if gauges.swing == 0 {
@@ -119,7 +126,7 @@ pub fn Journal.record(edit self, gauges: Gauges, packing: fn() -> Packing?) {
   if gauges.swing > 0 and @openings.first()?.stage != Stage.open {
     @cut_short()
     number = (@openings.first()?.number else 0) + 1
-    @openings.insert(0, Opening { number, packing: packing(), start: gauges })
+    @openings.insert(0, Opening { number, packing: packing(), start })
     if @openings.size > most_openings { _ = @openings.pop() }
     @since_shut = proof_only([])
   }

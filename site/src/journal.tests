@@ -16,11 +16,17 @@ fn gauges_at(seconds: Int, swing: Int, dial: Dial, levels: [Int]) -> Gauges {
   }
 }
 
+// Records a step that ends with this reading, and that began with every shelf at four degrees.
+fn record_step(edit journal: Journal, end: Gauges) {
+  start = gauges_at(end.seconds - 1, end.swing, end.dial, [4000, 4000, 4000, 4000])
+  journal.record(start, end, () => none)
+}
+
 // Each moment is the door's swing and the lower shelf's degrees.
 fn journal_of(moments: [(Int, Int)]) -> Journal {
   var journal = Journal()
   for seconds, (swing, degrees) in moments {
-    journal.record(gauges_at(seconds, swing, 4, [4000, 4000, degrees * degree, 4000]), () => none)
+    record_step(edit journal, gauges_at(seconds, swing, 4, [4000, 4000, degrees * degree, 4000]))
   }
 
   journal
@@ -31,11 +37,11 @@ test "an opening is timed until every shelf is cold again, and no longer" {
   journal = journal_of(warming + List.filled(301, (0, 6)) + [(0, 9)])
   [only] = journal.openings else panic("there was one opening")
   expect (only.stage, only.open_seconds, only.recovery_seconds) == (Stage.recovered, 2, 3)
-  expect only.first_to_warm == Level.lower and only.motor_work == 4
+  expect only.first_to_warm == Level.lower and only.motor_work == 5
 }
 
 test "a peek warms no shelf, and a second opening cuts the recovery short" {
-  openings = journal_of([(5, 5), (5, 7), (0, 7), (90, 7)]).openings
+  openings = journal_of([(5, 5), (5, 6), (0, 7), (90, 7)]).openings
   expect openings.map(it => it.stage) == [:open, :cut_short]
   expect openings[1].first_to_warm is none
 }
@@ -66,7 +72,7 @@ test "a recovery dates from the first five cold minutes, and is under way until 
     if spell.is_over { levels[Int(spell.shelf)] += 1 }
     for _ in 0..spell.length.seconds {
       now = was_cold.size
-      journal.record(gauges_at(now, 0, spell.dial, levels), () => none)
+      record_step(edit journal, gauges_at(now, 0, spell.dial, levels))
       was_cold.push(not spell.is_over)
       if cold_from is none and now >= 300 and not was_cold[now - 300..].has(false) {
         cold_from = now - 300
@@ -74,7 +80,9 @@ test "a recovery dates from the first five cold minutes, and is under way until 
 
       row = journal.openings[0]
       if cold_from is some(start) {
-        expect (row.stage, row.recovery_seconds, row.motor_work) == (Stage.recovered, start, start)
+        // The motor also worked for the one second that the door was open.
+        expect (row.stage, row.recovery_seconds, row.motor_work)
+          == (Stage.recovered, start, start + 1)
       } else {
         expect row.stage == Stage.recovering
       }
@@ -84,7 +92,7 @@ test "a recovery dates from the first five cold minutes, and is under way until 
   if is_repacked or spells.is_empty() {
     journal.cut_short()
   } else {
-    journal.record(gauges_at(was_cold.size, 1, 4, [0, 0, 0, 0]), () => none)
+    record_step(edit journal, gauges_at(was_cold.size, 1, 4, [0, 0, 0, 0]))
   }
 
   expected = if cold_from is none { Stage.cut_short } else { Stage.recovered }

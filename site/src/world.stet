@@ -66,16 +66,20 @@ pub fn World.new() -> World {
 pub fn World.step(edit self) {
   claim Kitchen.step.calls.size == 1
 
-  // The journal gets one reading for each step, and it's the kitchen's own.
+  // The journal hears of each step once, by the kitchen's own readings from before and after it.
   claim Journal.record.calls.size == 1
-  claim before Journal.record(_, reading, _) {
-    Kitchen.step returned _ and last Kitchen.gauges returned reading
+  claim before Journal.record(_, first, reading, _) {
+    first.seconds == old @kitchen.gauges().seconds
+      and first.motor_work == old @kitchen.gauges().motor_work
+      and Kitchen.step returned _
+      and last Kitchen.gauges returned reading
   }
 
+  start = @kitchen.gauges()
   @kitchen.step()
   gauges = @kitchen.gauges()
   history.record(edit @history, gauges)
-  @journal.record(gauges, () => packing_of(@kitchen))
+  @journal.record(start, gauges, () => packing_of(@kitchen))
   match @timer {
     :opens_at(time) if gauges.seconds >= time => @apply(:open_for_a_while)
     :shuts_at(time) if gauges.seconds >= time => @apply(:toggle_door)

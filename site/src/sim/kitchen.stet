@@ -277,6 +277,13 @@ fn Kitchen.rearrange(edit self, swing: Swing, take items: List<Food>) {
 // ## Readings
 
 export fn Kitchen.gauges(self) -> Gauges {
+  // The journal and the page go by these, so each has to be the kitchen's own.
+  claim result.seconds == @seconds and result.swing == @swing and result.dial == @thermostat.dial
+  claim result.is_running == @thermostat.is_on and result.sensor == @sensor
+  claim result.motor_work == @ledger.motor_work
+    and result.given_at_rear == @ledger.taken_from_inside + @ledger.motor_work
+  claim result.levels.size == 4
+
   Gauges {
     seconds: @seconds,
     swing: @swing,
