@@ -198,3 +198,18 @@ test "however the door is opened, its row spans the very seconds and the work th
     run_for(edit world, 5)
   }
 }
+
+test "tapping a pizza in a crammed fridge leaves it on its shelf" {
+  var world = World()
+  world.apply(:repack(:crammed))
+  drag(edit world, vec2(36, 36.5), vec2(36, 36.5))
+  expect all_of(world, :pizza).all(box => Level.upper.space.holds(box.space))
+}
+
+test "tapping a bottle that stands in front of the rack doesn't throw it away" {
+  var world = World()
+  for _ in 0..2 { drag(edit world, vec2(96, 17), vec2(100, 43)) }
+  expect all_of(world, :water).map(it => it.space) == [rect(98, 45, 4, 11), rect(98, 34, 4, 11)]
+  drag(edit world, vec2(100, 36), vec2(100, 36))
+  expect all_of(world, :water).size == 2
+}
