@@ -1,4 +1,6 @@
+import random
 import shading { vec2 }
+import ./art/rack
 import ./journal { Stage }
 import ./rules/foods { Kind }
 import ./rules/plan { Level, Spot, rect }
@@ -212,4 +214,17 @@ test "tapping a bottle that stands in front of the rack doesn't throw it away" {
   expect all_of(world, :water).map(it => it.space) == [rect(98, 45, 4, 11), rect(98, 34, 4, 11)]
   drag(edit world, vec2(100, 36), vec2(100, 36))
   expect all_of(world, :water).size == 2
+}
+
+test "a tap anywhere, even a shaky one, leaves every food just where it was" {
+  set_time_limit(5m)
+  var world = World(), rng = random.new(1)
+  world.apply(:repack(each(Packing.all)))
+  for _ in 0..3 { drag(edit world, vec2(96, 17), vec2(100, 43)) }
+  before = world.kitchen.food_readings()
+  for space in before.map(item => item.space) + Kind.all.map(rack.space_of) {
+    at = corner_of(space) + vec2(F32(rng.below(space.width())), F32(rng.below(space.height())))
+    drag(edit world, at, at + vec2(F32(rng.float()), F32(rng.float())) / 2)
+    expect world.kitchen.food_readings() == before
+  }
 }
