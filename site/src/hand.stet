@@ -5,13 +5,21 @@ import ./art/rack
 import ./art/shapes { corner_of }
 import ./rules/foods { Kind }
 import ./rules/plan { Spot }
+import ./sim/food { Slot }
 import ./sim/kitchen { Kitchen }
 import ./sim/readings { FoodReading }
 
 pub type Target = air | door | sensor | food(FoodReading) | rack(Kind)
 
-// An `offset` is from the thing to the pointer, so that it doesn't jump when it's picked up.
-type Grip = empty | air | door(offset: F32) | sensor | food(offset: Vec2)
+// An `offset` is from the thing to the pointer, so that it doesn't jump when it's picked up. A food
+// is only `touched` until the pointer drags it, so that a tap to read its label disturbs nothing.
+type Grip =
+  | empty
+  | air
+  | door(offset: F32)
+  | sensor
+  | touched(slot: Slot, offset: Vec2)
+  | food(offset: Vec2)
 
 pub type Hand {
   at: Vec2 = Vec2.zero(),
@@ -56,10 +64,7 @@ pub fn Hand.press(edit self, edit kitchen: Kitchen, at: Vec2) {
     :air => @grip = :air
     :door => @grip = :door(at.x - fridge.door_edge(F32(kitchen.gauges().swing)))
     :sensor => @grip = :sensor
-    :food(item) => {
-      kitchen.lift(item.slot)
-      @grip = :food(at - corner_of(item.space))
-    }
+    :food(item) => @grip = :touched(item.slot, at - corner_of(item.space))
     :rack(kind) => {
       corner = corner_of(rack.space_of(kind))
       if kitchen.fetch(kind, spot_at(corner)) { @grip = :food(at - corner) }
@@ -69,8 +74,13 @@ pub fn Hand.press(edit self, edit kitchen: Kitchen, at: Vec2) {
 
 pub fn Hand.move_to(edit self, edit kitchen: Kitchen, at: Vec2) {
   if (at - @pressed_at).length() > 0.8 { @has_dragged = true }
+  if @has_dragged and @grip is :touched(slot, offset) {
+    kitchen.lift(slot)
+    @grip = :food(offset)
+  }
+
   match @grip {
-    :empty => {}
+    :empty | :touched(_, _) => {}
     :air => kitchen.waft(spot_at(at), at.x - @at.x, at.y - @at.y)
     :door(offset) => if @has_dragged { kitchen.swing_door(fridge.swing_to_reach(at.x - offset)) }
     :sensor => kitchen.move_sensor(spot_at(at))
