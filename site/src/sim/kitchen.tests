@@ -232,6 +232,21 @@ test "hot soup cools from the outside in, and keeps its cells and its halo when 
   expect moved.own_cells(kitchen.ledger.cells).map(cell => cell.temperature()) == before
 }
 
+test "a pizza that's hemmed in stays on its shelf when the jar under it is taken" {
+  var kitchen = packed(:bare, 4)
+  for (kind, x) in [(Kind.water, 20), (:cheese, 24), (:water, 40), (:jam, 30)] {
+    add_food(edit kitchen, kind, x, 68 - kind.height)
+  }
+
+  jam = last_food(kitchen)
+  add_food(edit kitchen, :pizza, 25, 60)
+  expect last_food(kitchen).space == plan.rect(25, 60, 14, 3)
+
+  // It drops by one cell, and bridges the gap between the two cheeses.
+  kitchen.lift(jam.slot)
+  expect kitchen.foods.first_where(item => item.kind == :pizza)?.space == plan.rect(25, 61, 14, 3)
+}
+
 test "a sensor that's buried in the milk doesn't notice the open door" {
   var kitchen = packed(:bare, 4)
   kitchen.move_sensor(Spot { x: 28, y: 48 })
