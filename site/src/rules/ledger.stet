@@ -153,7 +153,11 @@ pub fn Ledger.conduct(edit self, contacts: [Contact]) {
 
 spec fn carried_from(from: Int, amounts: [Int], stride: Size, cells: [Cell]) -> Int {
   if not (0 <= from < amounts.size and from + stride < cells.size) { return 0 }
-  if cells[from].material == :air and cells[from + stride].material == :air { amounts[from] } else { 0 }
+  if cells[from].material == :air and cells[from + stride].material == :air {
+    amounts[from]
+  } else {
+    0
+  }
 }
 
 // Has the wind carry `amounts[i]` from each cell `i` to the one that's `stride` further on.
@@ -162,14 +166,16 @@ pub fn Ledger.carry(edit self, amounts: [Int], stride: Size) {
   claim every i, cell in old @cells { cell.material == :air or @cells[i] == cell }
   claim every i, cell in old @cells {
     @cells[i].heat
-      == cell.heat + carried_from(i - stride, amounts, stride, old @cells)
+      == cell.heat
+        + carried_from(i - stride, amounts, stride, old @cells)
         - carried_from(i, amounts, stride, old @cells)
   }
 
   for from, heat in amounts {
     invariant is_made_alike(@cells, old @cells) and every i, cell in old @cells {
       @cells[i].heat
-        == cell.heat + carried_from(i - stride, amounts[..from], stride, old @cells)
+        == cell.heat
+          + carried_from(i - stride, amounts[..from], stride, old @cells)
           - carried_from(i, amounts[..from], stride, old @cells)
     }
 

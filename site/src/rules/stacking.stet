@@ -50,6 +50,12 @@ pub fn landing(held: Rect, others: [Rect]) -> Rect? {
     .first_where(spot => is_clear(spot, others) and is_supported(spot, others))
 }
 
+pub spec fn may_fall(from: Rect, to: Rect) -> Bool {
+  to.is_as_big_as(from)
+    and to.top >= from.top
+    and if plan.interior.holds(from) { plan.interior.holds(to) }
+}
+
 // Every place where the food would touch the top of one of the supports.
 fn perches(held: Rect, supports: [Rect]) -> List<Rect> {
   claim every spot in result { spot.is_as_big_as(held) }

@@ -94,6 +94,14 @@ pub fn settle(edit all: List<Food>) {
   claim are_in_order(all)
   claim every item in all { item.is_one_of(old all) }
 
+  // No food is lost, none rises, and none leaves the fridge.
+  claim all.size == old all.size
+  claim every item in all {
+    any was in old all {
+      was.slot == item.slot and stacking.may_fall(was.space, item.space)
+    }
+  }
+
   lowest_first = replace(edit all, []).sorted_by(item => -item.space.bottom)
   prove are_in_order(lowest_first)
   var falling = List<Food>()

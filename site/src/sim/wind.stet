@@ -109,7 +109,10 @@ fn mean_of_four(speeds: [F32], offset: Int) -> List<F32> {
 // Moves the values down or up their columns for a step.
 fn carried_down(values: [F32], speeds: [F32]) -> List<F32> {
   var moved = List.filled_by(corners, at => values[at])
-  for at in 2 * columns..corners - 2 * columns { moved[at] = upwind(values, at, columns, speeds[at]) }
+  for at in 2 * columns..corners - 2 * columns {
+    moved[at] = upwind(values, at, columns, speeds[at])
+  }
+
   moved
 }
 
