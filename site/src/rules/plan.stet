@@ -18,6 +18,10 @@ pub fn Rect.width(self) -> Int { @right - @left }
 pub fn Rect.height(self) -> Int { @bottom - @top }
 pub fn Rect.has(self, spot: Spot) -> Bool { @left <= spot.x < @right and @top <= spot.y < @bottom }
 
+pub fn Rect.moved(self, across: Int, down: Int) -> Rect {
+  rect(@left + across, @top + down, @width(), @height())
+}
+
 pub spec fn Rect.is_as_big_as(self, other: Rect) -> Bool {
   @right - @left == other.right - other.left and @bottom - @top == other.bottom - other.top
 }

@@ -35,6 +35,10 @@ pub fn is_clear(food: Rect, others: [Rect]) -> Bool {
     every other in others { are_apart(other, food) }
   }
 
+  claim if result {
+    are_apart(plan.door, food) and every wall in plan.walls { are_apart(wall, food) }
+  }
+
   plan.room.holds(food)
     and not fixtures.any(fixture => fixture.overlaps(food))
     and not others.any(other => other.overlaps(food))
@@ -48,12 +52,6 @@ pub fn landing(held: Rect, others: [Rect]) -> Rect? {
   perches(held, surfaces + others)
     .sorted_by(spot => effort(held, spot))
     .first_where(spot => is_clear(spot, others) and is_supported(spot, others))
-}
-
-pub spec fn may_fall(from: Rect, to: Rect) -> Bool {
-  to.is_as_big_as(from)
-    and to.top >= from.top
-    and if plan.interior.holds(from) { plan.interior.holds(to) }
 }
 
 // Every place where the food would touch the top of one of the supports.
@@ -74,4 +72,44 @@ fn perches(held: Rect, supports: [Rect]) -> List<Rect> {
 fn effort(from: Rect, to: Rect) -> Int {
   (slide, fall) = (to.left - from.left, to.top - from.top)
   slide * slide + (if fall < 0 { fall * fall } else { 3 * fall })
+}
+
+// Where a food ends up when what it stood on is taken away. It goes a cell at a time, so it passes
+// through nothing. If it's caught by one end and can't slide either way, it stays wedged there.
+pub fn tumble(from: Rect, others: [Rect]) -> Rect {
+  proved require from.left < from.right and from.top < from.bottom
+  claim may_fall(from, result) and (result == from or is_clear(result, others))
+
+  var at = from
+  while not is_supported(at, others) {
+    invariant may_fall(from, at) and (at == from or is_clear(at, others))
+
+    (left, right) = (slide_off(at, -1, others), slide_off(at, 1, others))
+    at = [left, right].filter_map(way => way).min_by(way => (way.left - at.left).abs()) else break
+  }
+
+  at
+}
+
+// Slides a food one way, until it drops by a cell or has something under its middle.
+fn slide_off(from: Rect, way: Int, others: [Rect]) -> Rect? {
+  proved require from.left < from.right and from.top < from.bottom and -1 <= way <= 1
+  claim if result is some(to) { may_fall(from, to) and is_clear(to, others) }
+
+  var at = from
+  loop {
+    invariant may_fall(from, at)
+
+    if is_clear(at.moved(0, 1), others) { return at.moved(0, 1) }
+    at = at.moved(way, 0)
+    if not is_clear(at, others) { return none }
+    if is_supported(at, others) { return at }
+  }
+}
+
+// Whether it's no higher than it was, and still in the fridge if that's where it was.
+pub spec fn may_fall(from: Rect, to: Rect) -> Bool {
+  to.is_as_big_as(from)
+    and to.top >= from.top
+    and if plan.interior.holds(from) { plan.interior.holds(to) }
 }

@@ -24,3 +24,9 @@ test "food that's let go anywhere lands whole, and clear of the coils" (kind: Ki
   expect (spot.width(), spot.height()) == (kind.width, kind.height)
   expect not spot.overlaps(plan.cooling_coil) and not spot.overlaps(plan.rear_coil)
 }
+
+test "a box that's caught by one end slides the shorter way, to a drop or to a support" {
+  jar = rect(20, 33, 4, 5)
+  expect tumble(rect(23, 25, 8, 5), [jar]) == rect(24, 33, 8, 5)
+  expect tumble(rect(20, 25, 8, 5), [jar]) == rect(19, 28, 8, 5)
+}

@@ -87,8 +87,8 @@ pub fn let_fall(edit all: List<Food>, item: Food) {
   all.push(Food { ..item, space, is_held: false })
 }
 
-// Lets go of each food that has nothing under it. They're set down from the lowest to the highest,
-// so none comes to rest on one that has yet to fall.
+// Lets each food fall if it can. They go from the lowest to the highest, so none comes to rest on
+// one that has yet to fall.
 pub fn settle(edit all: List<Food>) {
   proved require are_in_order(all)
   claim are_in_order(all)
@@ -102,26 +102,17 @@ pub fn settle(edit all: List<Food>) {
     }
   }
 
-  lowest_first = replace(edit all, []).sorted_by(item => -item.space.bottom)
-  prove are_in_order(lowest_first)
-  var falling = List<Food>()
-  for k, item in lowest_first {
-    invariant are_in_order(all) and are_in_order(falling)
-    invariant every seen in all { lowest_first[..k].has(seen) }
-    invariant every seen in falling { lowest_first[..k].has(seen) }
-    invariant every a in all {
-      every b in falling { a.slot != b.slot }
+  all.sort_by(item => -item.space.bottom)
+  spec sorted = all
+  for k in 0..all.size {
+    invariant are_in_order(all) and all.size == sorted.size
+    invariant every j, item in all {
+      item == Food { ..sorted[j], space: item.space }
+        and (if j < k { stacking.may_fall(sorted[j].space, item.space) } else { item == sorted[j] })
     }
 
-    stays = item.is_held or stacking.is_supported(item.space, standing_spaces(all))
-    if stays { all.push(item) } else { falling.push(item) }
-  }
-
-  for k, item in falling {
-    invariant every a in all {
-      every later in k..falling.size { a.slot != falling[later].slot }
-    }
-
-    let_fall(edit all, item)
+    if all[k].is_held { continue }
+    others = standing_spaces(all.filter(other => other.slot != all[k].slot))
+    all[k].space = stacking.tumble(all[k].space, others)
   }
 }
