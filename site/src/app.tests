@@ -226,6 +226,22 @@ test "the instruments show each shelf's air, and a heat balance that adds up" {
   expect (tab.attribute(css("polyline.level-top"), "points") else "").split(' ').list().size == 18
 }
 
+test "the heat taken from inside never counts down, even when the coil can get no colder" {
+  set_time_limit(20m)
+  tab = open_kitchen()
+  tab.set_gpu_drawing(false)
+  tab.type("Thermostat", "1")
+  tab.click("Open the door")
+  wait(35s)
+  var taken = List<F64>()
+  for _ in 0..20 {
+    wait(100ms)
+    taken.push(figures(tab, ".balance dd", " Wh")[0])
+  }
+
+  expect taken[0] > 20 and taken == taken.sorted()
+}
+
 test "the first opening is written down, and stays there after the fridge is repacked" {
   set_time_limit(20m)
   tab = open_kitchen()
