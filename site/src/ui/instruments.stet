@@ -2,15 +2,33 @@
 import ../rules/foods
 import ./words
 
+data Balance { taken: Int, work: Int, given: Int }
+
+// If all three were rounded separately, they'd sometimes seem not to add up.
+fn rounded_balance(taken: Int, work: Int) -> Balance {
+  claim result.given == result.taken + result.work
+
+  given = words.rounded(taken + work)
+  Balance { taken: given - words.rounded(work), work: words.rounded(work), given }
+}
+
+// No figure falls while the true totals grow.
+pub proof fn never_counts_down(taken: Size, work: Size, later_taken: Size, later_work: Size) {
+  spec was = rounded_balance(taken, work)
+  spec now = rounded_balance(later_taken, later_work)
+  claim if taken <= later_taken and work <= later_work {
+    was.taken <= now.taken and was.work <= now.work and was.given <= now.given
+  }
+}
+
 // The rear coil's heat, as the sum of its two parts.
 pub view HeatBalance(motor_work: Int, given_at_rear: Int) {
-  // If all three were rounded separately, they'd sometimes seem not to add up.
-  taken = words.rounded(given_at_rear) - words.rounded(motor_work)
+  shown = rounded_balance(given_at_rear - motor_work, motor_work)
 
   <dl class="balance">
-    <div class="taken"><dt>"From inside"</dt><dd>{words.energy(taken)}</dd></div>
-    <div class="motor"><dt>"Motor's own"</dt><dd>{words.energy(motor_work)}</dd></div>
-    <div class="given"><dt>"At the rear coil"</dt><dd>{words.energy(given_at_rear)}</dd></div>
+    <div class="taken"><dt>"From inside"</dt><dd>{words.energy(shown.taken)}</dd></div>
+    <div class="motor"><dt>"Motor's own"</dt><dd>{words.energy(shown.work)}</dd></div>
+    <div class="given"><dt>"At the rear coil"</dt><dd>{words.energy(shown.given)}</dd></div>
   </dl>
 }
 
