@@ -8,8 +8,13 @@ data Balance { taken: Int, work: Int, given: Int }
 fn rounded_balance(taken: Int, work: Int) -> Balance {
   claim result.given == result.taken + result.work
 
-  given = words.rounded(taken + work)
-  Balance { taken: given - words.rounded(work), work: words.rounded(work), given }
+  // Each part is within a twentieth of a watt-hour of the truth.
+  claim if taken >= 0 and work >= 0 {
+    -180_000 <= result.taken - taken <= 180_000 and -180_000 <= result.work - work <= 180_000
+  }
+
+  (shown_taken, shown_work) = (words.rounded(taken), words.rounded(work))
+  Balance { taken: shown_taken, work: shown_work, given: shown_taken + shown_work }
 }
 
 // No figure falls while the true totals grow.
