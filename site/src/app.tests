@@ -275,6 +275,18 @@ test "the heat camera shows hot soup's cells cooling from the outside in" {
   expect tab.is_visible("Colors show temperature")
 }
 
+test "a new packing that's chosen while paused has none of the last one's cold air" {
+  set_time_limit(20m)
+  tab = open_kitchen()
+  tab.click("Open the door")
+  pass_minutes(tab, 5)
+  tab.click("Pause")
+  spilled = color(tab, 62, 78)
+  tab.click("Crammed")
+  look(tab)
+  expect is_cold_mist(spilled) and color(tab, 62, 78).b < 90
+}
+
 fn is_fur(seen: TestColor) -> Bool { seen.r > 180 and seen.r > seen.g + 40 and seen.g > seen.b }
 
 test "the cat leaves her cushion for the stool when the cold reaches her" {
