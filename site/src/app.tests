@@ -287,6 +287,44 @@ test "a new packing that's chosen while paused has none of the last one's cold a
   expect is_cold_mist(spilled) and color(tab, 62, 78).b < 90
 }
 
+// It keeps to the left of the cat, who goes on breathing while the kitchen is paused.
+fn heat_picture(tab: BrowserTab) -> List<TestColor> {
+  look(tab)
+  List.filled_by(96, k => color(tab, 2.3 + F64(k % 12) * 6.4, 8.3 + F64(k / 12) * 10))
+}
+
+fn look_alike(a: [TestColor], b: [TestColor]) -> Bool {
+  List
+    .filled_by(a.size, k => [a[k].r - b[k].r, a[k].g - b[k].g, a[k].b - b[k].b])
+    .all(gaps => gaps.all(gap => gap.abs() <= 4))
+}
+
+test "while paused, the heat view shows the kitchen as it is, whatever was there before" {
+  set_time_limit(20m)
+  tab = open_kitchen()
+  for button in ["Heat", "Pause", "Bottles"] { tab.click(button) }
+  fresh = heat_picture(tab)
+
+  // Hot soup stands in two places on the floor, and then goes back to the rack.
+  point(tab, 92, 25)
+  for (x, y) in [(55.0, 77.0), (66.0, 77.0), (92.0, 25.0)] {
+    tab.pointer_down()
+    point(tab, x, y)
+    tab.pointer_up()
+    look(tab)
+  }
+
+  expect look_alike(heat_picture(tab), fresh)
+
+  for button in ["Open the door", "1×"] { tab.click(button) }
+  pass_minutes(tab, 5)
+  tab.click("Pause")
+  expect not look_alike(heat_picture(tab), fresh)
+  tab.click("Bottles")
+  wait(1s)
+  expect look_alike(heat_picture(tab), fresh)
+}
+
 fn is_fur(seen: TestColor) -> Bool { seen.r > 180 and seen.r > seen.g + 40 and seen.g > seen.b }
 
 test "the cat leaves her cushion for the stool when the cold reaches her" {
