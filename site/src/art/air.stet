@@ -1,7 +1,7 @@
 // Makes the air visible: a blue mist where it's cold, and an orange one where it's warm.
 import gpu
 import graphics { Frame, RenderPass, Texture }
-import shading { Rgb, Rgba, Vec2, clamp, exp, mix, noise, rgb, rgba, smoothstep, vec2 }
+import shading { Rgb, Rgba, Vec2, abs, clamp, exp, mix, noise, rgb, rgba, smoothstep, vec2 }
 import ../rules/plan
 import ../sim/fittings
 import ../sim/readings { Field }
@@ -14,7 +14,8 @@ const room_degrees = F32(fittings.house_degrees)
 const detail = 6
 
 // Each pixel of `cells` has the wind in its red and green, and the temperature in its blue. Each of
-// `mist`'s has a finer temperature in its red, and the thickness of the wisps in its green.
+// `mist`'s has a finer temperature in its red, the thickness of the wisps in its green, and the real
+// temperature that it last saw in its blue.
 pub type Air { cells: Texture, mist: Texture }
 
 // `steps` is how many the kitchen has taken since the last frame.
@@ -53,10 +54,14 @@ fn upload(edit frame: Frame, field: Field) -> Texture {
 fn blown_mist(uv: Vec2, cells: Texture, before: Texture, steps: F32, drift: F32) -> Rgba {
   real = smooth_sample(cells, uv)
   blown = before.sample(uv - real.rg() * steps / room_size)
-  degrees = mix(real.b, clamp(blown.r, real.b - 5, real.b + 5), blown.a * exp(-0.05 * steps))
+
+  // If a temperature has changed with no step, someone has moved a food or repacked the fridge.
+  is_stale = steps == 0 and abs(real.b - blown.b) > 0.1
+  kept = if is_stale { 0 } else { blown.a * exp(-0.05 * steps) }
+  degrees = mix(real.b, clamp(blown.r, real.b - 5, real.b + 5), kept)
   at = uv * room_size
   fresh = noise(at.rotate(vec2(0.5, 0.3)) + drift) + noise(at.rotate(vec2(0.5, -1)) - drift) - 1
-  rgba(degrees, mix(fresh, blown.g, exp(-0.012 * steps)), 0, 1)
+  rgba(degrees, mix(fresh, blown.g, exp(-0.012 * steps)), real.b, 1)
 }
 
 // Four samples hide the corners of the cells, which one would show.
