@@ -183,6 +183,38 @@ test "cheese is dragged from the rack to the table, where its halo turns from gr
   expect tab.texts(css(".tag > *")) == ["Cheese, 14.3°", "26 min spent warm"]
 }
 
+// Moves the keyboard's ring by this many cells. It starts at 60, 40.
+fn steer(tab: BrowserTab, across: Int, down: Int) {
+  for (cells, back, forth) in [(across, "left", "right"), (down, "up", "down")] {
+    key = if cells < 0 { back } else { forth }
+    for _ in 0..cells.abs() / 5 { tab.press("shift+{key}") }
+    for _ in 0..cells.abs() % 5 { tab.press(key) }
+  }
+
+  wait(200ms)
+}
+
+fn paused_with_keys() -> BrowserTab {
+  tab = open_kitchen()
+  tab.set_gpu_drawing(false)
+  for button in ["Pause", "Bare"] { tab.click(button) }
+  tab.focus(css("canvas"))
+  tab
+}
+
+test "the keyboard alone puts soup on a shelf" {
+  set_time_limit(20m)
+  tab = paused_with_keys()
+  steer(tab, 32, -15)
+  tab.press("space")
+  steer(tab, -62, 9)
+  tab.press("space")
+  steer(tab, 0, -8)
+  expect tab.count(css(".tag")) == 0
+  steer(tab, 0, 10)
+  expect tab.texts(css(".tag > *")) == ["Soup, 70.0°", "Never been warm"]
+}
+
 test "the controls repack the fridge, turn the dial and pause the air" {
   set_time_limit(20m)
   tab = open_kitchen()
