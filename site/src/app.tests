@@ -215,6 +215,45 @@ test "the keyboard alone puts soup on a shelf" {
   expect tab.texts(css(".tag > *")) == ["Soup, 70.0°", "Never been warm"]
 }
 
+test "the keyboard does all else that a pointer does, and lets go when the focus leaves" {
+  set_time_limit(20m)
+  tab = paused_with_keys()
+
+  // The sensor goes from its usual place to the top shelf.
+  steer(tab, -15, 6)
+  tab.press("enter")
+  steer(tab, -20, -30)
+  tab.press("enter")
+  steer(tab, 1, 0)
+  expect tab.texts(css(".tag strong")) == ["Sensor, 4.0°"]
+
+  // The milk is carried to the rack, and is still held there when the focus moves on.
+  steer(tab, 2, 32)
+  expect tab.texts(css(".tag strong")) == ["Milk, 4.0°"]
+  tab.press("space")
+  steer(tab, 72, -40)
+  tab.press("tab")
+  wait(200ms)
+  tab.focus(css("canvas"))
+  steer(tab, -72, 40)
+  expect tab.count(css(".tag")) == 0
+
+  // The door is pulled half its span, which is 30 degrees.
+  steer(tab, 20, -28)
+  tab.press("space")
+  steer(tab, 11, 0)
+  tab.press("space")
+  wait(1s)
+  look(tab)
+  expect color(tab, 59.2, 20).g > 180 and color(tab, 48.2, 20).g < 160
+
+  steer(tab, 9, 24)
+  still = colors_across(tab, 44)
+  tab.press("space")
+  steer(tab, 10, 0)
+  expect colors_across(tab, 44).sum(seen => seen.r) > still.sum(seen => seen.r) + 20
+}
+
 test "the controls repack the fridge, turn the dial and pause the air" {
   set_time_limit(20m)
   tab = open_kitchen()
