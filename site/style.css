@@ -23,6 +23,12 @@ main {
 .tag { display: grid; justify-items: center; margin: 0; padding: 0.3em 0.7em; border-radius: 0.5em; color: #241f30; background: #fbf3df; box-shadow: 0 2px 8px #0008; }
 .tag small { color: #5a5068; font-size: 0.88em; }
 
+.keyed { display: none; pointer-events: none; }
+canvas:focus-visible + .keyed { display: block; }
+.keyed small { position: absolute; inset: auto 0 0; text-align: center; color: #f6e7c6; background: #15141fd8; }
+.ring { display: block; width: 1.6em; height: 1.6em; border: 2px solid #fff; border-radius: 50%; box-shadow: 0 0 0 2px #241f30; }
+.ring.holding { background: #fff; scale: 0.6; }
+
 .controls { display: flex; flex-wrap: wrap; justify-content: space-between; gap: 0.5rem 0.6rem; }
 .stage + .controls { padding: 0 max(1.6%, 0.9rem); }
 .controls .row { --gap: 0.4rem; min-height: 2.2rem; }

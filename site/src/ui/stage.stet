@@ -3,16 +3,22 @@ import browser
 import gpu
 import graphics
 import shading { Vec2, vec2 }
+import ../art/air
 import ../art/scene { Scene }
 import ../sim/food
 import ./state
-import ./tags { ShelfTags, TargetTag }
+import ./tags { Pin, ShelfTags, TargetTag }
 
 var screen: HTMLCanvasElement? = none
 var has_gpu: Bool? = none
 
-// There's one hand, so while a pointer is down, any other finger is ignored.
-var pressing: Int? = none
+type Presser = pointer(id: Int) | keyboard
+
+// There's one hand, so while a pointer is down, the keys and any other finger are ignored.
+var pressing: Presser? = none
+
+// Where the keyboard's hand is, in the kitchen's cells.
+var ring = vec2(60.5, 40.5)
 
 // A browser may take its GPU away, as after a long sleep, and then have none for a while.
 task find_gpu {
@@ -45,34 +51,73 @@ fn place_of(event: PointerEvent) -> Vec2 {
 }
 
 fn press(event: PointerEvent) {
-  if event.button != 0 or @pressing is not none { return }
-  @pressing = event.id
-  state.send(:press(place_of(event)))
+  if event.button != 0 { return }
+  release(:keyboard)
+  grab(:pointer(event.id), place_of(event))
 }
 
-fn follow(event: PointerEvent) {
-  if @pressing is none or @pressing == event.id { state.send(:move_to(place_of(event))) }
+fn grab(presser: Presser, at: Vec2) {
+  if @pressing is not none { return }
+  @pressing = presser
+  state.send(:press(at))
 }
 
-fn release(event: PointerEvent) {
-  if @pressing != event.id { return }
+fn follow(presser: Presser, at: Vec2) {
+  if @pressing is none or @pressing == presser { state.send(:move_to(at)) }
+}
+
+fn release(presser: Presser) {
+  if @pressing != presser { return }
   @pressing = none
   state.send(:release)
+}
+
+// The arrows move the ring, and Space or Enter takes hold or lets go, as a pointer's button does.
+fn take_key(event: KeyEvent) {
+  if event.ctrl or event.alt or event.meta { return }
+  stride: F32 = if event.shift { 5 } else { 1 }
+  match event.key {
+    "ArrowLeft" => steer(vec2(-stride, 0))
+    "ArrowRight" => steer(vec2(stride, 0))
+    "ArrowUp" => steer(vec2(0, -stride))
+    "ArrowDown" => steer(vec2(0, stride))
+    " " | "Enter" => if not event.repeat {
+      if @pressing is none { grab(:keyboard, @ring) } else { release(:keyboard) }
+    }
+    else => return
+  }
+
+  event.prevent_default()
+}
+
+fn steer(by: Vec2) {
+  @ring = (@ring + by).max(vec2(0.5, 0.5)).min(air.room_size - 0.5)
+  follow(:keyboard, @ring)
 }
 
 pub view Stage() {
   <div class="stage">
     <canvas
-      role="img"
+      role="application"
+      tabindex="0"
+      aria-describedby="keys"
       aria-label="A kitchen with a fridge cut open. Cold air shows blue, and warm air orange."
       on.mount={@screen = element}
       class.can-grab={state.snapshot is some(now) and now.target is not :air}
       on.pointerdown={press(event)}
-      on.pointermove={follow(event)}
-      on.pointerleave={follow(event)}
-      on.pointerup={release(event)}
-      on.pointercancel={release(event)}
+      on.pointermove={follow(:pointer(event.id), place_of(event))}
+      on.pointerleave={follow(:pointer(event.id), place_of(event))}
+      on.pointerup={release(:pointer(event.id))}
+      on.pointercancel={release(:pointer(event.id))}
+      on.keydown={take_key(event)}
+      on.blur={release(:keyboard)}
     ></canvas>
+    <div class="keyed">
+      <Pin x={@ring.x} y={@ring.y}>
+        <span class="ring" class.holding={@pressing == Presser.keyboard}></span>
+      </Pin>
+      <small id="keys">"The arrows move the ring, faster with Shift. Space takes hold and lets go."</small>
+    </div>
     if state.snapshot is some(now) {
       <ShelfTags levels={now.gauges.levels} foods={now.foods.map(shown => shown.item.space)}/>
       <TargetTag

@@ -8,7 +8,7 @@ import ../sim/readings { Gauges }
 import ./words
 
 // Pins its children to a place in the kitchen.
-view Pin(x: F32, y: F32, children: view()) {
+pub view Pin(x: F32, y: F32, children: view()) {
   <div
     class="pin"
     style.left="{F64((x - camera.top_left.x) / camera.size.x) * 100}%"
