@@ -138,8 +138,8 @@ fn hold_door(edit kitchen: Kitchen, swing: Swing, seconds: Int) {
   }
 }
 
-// The first five froze a food before there was a frost guard. Of those that a search has tried, the
-// last two come the closest to freezing one now, and have the deepest dip in the air.
+// Each of these keeps the motor running, and would freeze a food or come close without the frost
+// guard. The last has about the deepest dip in the air that a search has found.
 table Habit | packing: Packing | dial: Dial | swing: Swing | open: Int | shut: Int | times: Int {
   fidgeting | :bare            | 4          | 90           | 30        | 30        | 60
   snacking  | :weekly          | 4          | 90           | 60        | 300       | 15
@@ -147,6 +147,7 @@ table Habit | packing: Packing | dial: Dial | swing: Swing | open: Int | shut: I
   unpacking | :crammed         | 4          | 90           | 120       | 30        | 24
   careless  | :crammed         | 4          | 1            | 600       | 400       | 8
   peeking   | :bare            | 4          | 5            | 46        | 12        | 124
+  fretting  | :bare            | 3          | 5            | 46        | 12        | 124
   browsing  | :crammed         | 7          | 90           | 593       | 782       | 7
 }
 
@@ -167,6 +168,21 @@ test "a door that's opened again and again freezes no food, and only spreads col
   for _ in 0..habit.times {
     watch_opening(edit kitchen, habit.swing, habit.open)
     hold_door(edit kitchen, 0, habit.shut)
+  }
+}
+
+test "a lettuce that has the fridge to itself isn't frozen by a door that's hardly ever shut" {
+  set_time_limit(10m)
+  var kitchen = packed(:bare, each(4, 3))
+  for slot in 0..3 {
+    kitchen.lift(slot)
+    kitchen.put_away()
+  }
+
+  add_food(edit kitchen, :lettuce, 40, 60)
+  for _ in 0..200 {
+    hold_door(edit kitchen, 90, 20)
+    hold_door(edit kitchen, 0, 6)
   }
 }
 
