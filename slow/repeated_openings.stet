@@ -5,19 +5,31 @@
 //     stet build slow/repeated_openings.stet && tmp/repeated_openings
 import parallel
 import random
+import ../site/src/rules/foods { Kind }
 import ../site/src/rules/materials { degree }
 import ../site/src/rules/packings { Packing }
-import ../site/src/rules/plan { Swing }
+import ../site/src/rules/plan { Spot, Swing }
 import ../site/src/rules/thermostat { Dial }
-import ../site/src/sim/kitchen
+import ../site/src/sim/kitchen { Kitchen }
 
-const trial_count = 400
+const packed_count = 400
+const lone_count = 200
 const deepest_dip = 10 * degree
 
-data Trial { packing: Packing, dial: Dial, swing: Swing, open: Int, shut: Int }
+// A light food by itself chills the fastest, since nothing else takes any of the cold.
+type Contents = packed(Packing) | lone(Kind, Spot)
 
-// `margin` is how far the coldest food stayed above freezing, less a degree for each that the dial
-// is below 4. `dip` is the most that a shelf's air fell in one opening.
+data Trial {
+  contents: Contents,
+  dial: Dial,
+  swing: Swing,
+  open: Int,
+  shut: Int,
+  sensor: Spot = plan.usual_sensor,
+}
+
+// `margin` is how far the coldest food stayed above what `coldest_allowed` gives. `dip` is the most
+// that a shelf's air fell in one opening.
 data Outcome { trial: Trial, margin: Int = Int.max_value(), dip: Int = 0, dipped_to: Int = 0 }
 
 // From five seconds to half an hour, with short times as well tried as long ones.
@@ -26,10 +38,10 @@ fn random_seconds(edit rng: random.Rng) -> Int {
   least + rng.below(2 * least)
 }
 
-fn trial_for(number: Int) -> Trial {
+fn packed_trial(number: Int) -> Trial {
   var rng = random.new(u64(number))
   Trial {
-    packing: Packing.all[number % Packing.all.size],
+    contents: :packed(Packing.all[number % Packing.all.size]),
     dial: if rng.below(2) == 0 { 4 } else { 1 + rng.below(7) },
     swing: if rng.below(2) == 0 { 90 } else { 1 + rng.below(20) },
     open: random_seconds(edit rng),
@@ -37,8 +49,47 @@ fn trial_for(number: Int) -> Trial {
   }
 }
 
+// Most are on the bottom shelf, where the cold drains to, and have the door shut only briefly.
+fn lone_trial(number: Int) -> Trial {
+  var rng = random.new(u64(packed_count + number))
+  kind = [Kind.lettuce, :lettuce, :cheese, :pizza][rng.below(4)]
+  spot = Spot { x: 17 + rng.below(24), y: if rng.below(3) > 0 { 60 } else { 9 + rng.below(40) } }
+  is_brief = rng.below(2) == 0
+  Trial {
+    contents: :lone(kind, spot),
+    dial: 3 + rng.below(2),
+    swing: if rng.below(2) == 0 { 90 } else { 1 + rng.below(20) },
+    open: if is_brief { 10 + rng.below(50) } else { random_seconds(edit rng) },
+    shut: if is_brief { 3 + rng.below(15) } else { random_seconds(edit rng) },
+    sensor: if rng.below(4) > 0 { plan.usual_sensor } else { Spot { x: 46, y: 9 + rng.below(59) } },
+  }
+}
+
+fn kitchen_for(trial: Trial) -> Kitchen {
+  match trial.contents {
+    :packed(packing) => kitchen.packed(packing, trial.dial)
+    :lone(kind, spot) => {
+      var fridge = kitchen.packed(:bare, trial.dial)
+      for item in fridge.food_readings() {
+        fridge.lift(item.slot)
+        fridge.put_away()
+      }
+
+      if not fridge.fetch(kind, spot) { panic("an empty kitchen has a free slot") }
+      fridge.put_down()
+      fridge
+    }
+  }
+}
+
+// The two coldest settings freeze food even with the door shut.
+fn coldest_allowed(dial: Dial) -> Int {
+  if dial >= 3 { 0 } else { (dial - 4) * degree }
+}
+
 fn run(trial: Trial) -> Outcome {
-  var fridge = kitchen.packed(trial.packing, trial.dial), outcome = Outcome { trial }
+  var fridge = kitchen_for(trial), outcome = Outcome { trial }
+  fridge.move_sensor(trial.sensor)
   var at_opening = fridge.gauges().levels
   for second in 0..7200 {
     phase = second % (trial.open + trial.shut)
@@ -46,7 +97,7 @@ fn run(trial: Trial) -> Outcome {
     fridge.swing_door(if phase < trial.open { trial.swing } else { 0 })
     fridge.step()
     for item in fridge.food_readings() {
-      outcome.margin = min(outcome.margin, item.temperature + max(4 - trial.dial, 0) * degree)
+      outcome.margin = min(outcome.margin, item.temperature - coldest_allowed(trial.dial))
     }
 
     if phase >= trial.open { continue }
@@ -60,13 +111,19 @@ fn run(trial: Trial) -> Outcome {
 }
 
 fn Outcome.describe(self) -> Text {
-  Trial { packing, dial, swing, open, shut } = @trial
-  habit = "{packing.name}, dial {dial}, {swing}° for {open} s, shut for {shut} s"
-  "{habit}: food's margin {@margin}, air dips by {@dip} to {@dipped_to}"
+  Trial { contents, dial, swing, open, shut, sensor } = @trial
+  inside = match contents {
+    :packed(packing) => "{packing.name}"
+    :lone(kind, spot) => "{kind.name} let go at {spot.x},{spot.y}"
+  }
+
+  habit = "dial {dial}, sensor at {sensor.x},{sensor.y}, {swing}° for {open} s, shut for {shut} s"
+  "{inside}, {habit}: food's margin {@margin}, air dips by {@dip} to {@dipped_to}"
 }
 
 fn main() -> u8 {
-  outcomes = parallel.map(List.filled_by(trial_count, trial_for), run)
+  trials = List.filled_by(packed_count, packed_trial) + List.filled_by(lone_count, lone_trial)
+  outcomes = parallel.map(trials, run)
   for outcome in outcomes { Console.print(outcome.describe()) }
   failures = outcomes.filter(outcome => outcome.margin <= 0 or outcome.dip > deepest_dip)
   for failure in failures { Log.line("FAILED: {failure.describe()}") }
