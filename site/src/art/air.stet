@@ -14,8 +14,8 @@ const room_degrees = F32(fittings.house_degrees)
 const detail = 6
 
 // Each pixel of `cells` has the wind in its red and green, and the temperature in its blue. Each of
-// `mist`'s has a finer temperature in its red, the thickness of the wisps in its green, and the real
-// temperature that it last saw in its blue.
+// `mist`'s has a finer temperature in its red, the thickness of the wisps in its green, and the
+// real temperature that it last saw in its blue.
 pub type Air { cells: Texture, mist: Texture }
 
 // `steps` is how many the kitchen has taken since the last frame.

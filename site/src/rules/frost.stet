@@ -1,33 +1,58 @@
 // The frost guard, which shuts the cooling coil's cover before a food can freeze.
 // A door that keeps opening keeps the sensor warm, so the thermostat never rests the motor, and it
 // can't know that the back of the fridge is already too cold.
-import ./materials { degree }
-import ./thermostat { Dial, usual_dial }
+import ./thermostat { Dial }
 
-// Cold air keeps coming for a while after the cover shuts, so these leave room to spare.
-const least_mean = 1500
-const least_cell = 0
+// Cold air keeps coming for a while after the cover shuts. Much more does if the door opens, since
+// the fan stops and the duct drains onto the bottom shelf. A door that has just been open may well
+// open again, so the guard is wary for this long afterward.
+pub const wary_seconds = 300
 
-// `mean` is a food's temperature, and `coldest` is that of its coldest cell. Someone who turns the
-// dial down has asked for more cold, so the limits go down with it.
-pub fn is_at_risk(dial: Dial, mean: Int, coldest: Int) -> Bool {
+// The coldest that a food may be before the cover shuts. From 3 on the dial up, it leaves room for
+// the cold that's still to come. Below that, someone has asked for frost.
+table least_mean(dial: Dial, is_wary: Bool) -> Int {
+  1 | false => -1500
+  2 | false => -500
+  3 | false => 750
+  _ | false => 1500
+  1 | true  => 500
+  2 | true  => 1500
+  _ | true  => 2500
+}
+
+// A food's coldest cell may be this much colder still.
+const cell_leeway = 1500
+
+// `mean` is a food's temperature, and `coldest` is that of its coldest cell.
+pub fn is_at_risk(dial: Dial, is_wary: Bool, mean: Int, coldest: Int) -> Bool {
   // From the usual dial up, it never overlooks a food that has begun to freeze.
   claim if dial >= 4 and (mean <= 0 or coldest < 0) { result }
+
+  // From 3 up it acts before a food freezes, and two degrees before if the door has just been open.
+  claim if dial >= 3 and mean <= (if is_wary { 2000 } else { 500 }) { result }
 
   // It never holds back the cold from a food that's no colder than the dial asks.
   claim if min(mean, coldest) >= dial * 1000 { not result }
 
-  leeway = max(usual_dial - dial, 0) * degree
-  mean < least_mean - leeway or coldest < least_cell - leeway
+  least = least_mean(dial, is_wary)
+  mean < least or coldest < least - cell_leeway
 }
 
 test is_at_risk {
-  4, 1500, 0      => false
-  4, 1499, 1499   => true
-  4, 3000, -1     => true
-  7, 1500, 0      => false
-  7, 1499, 1499   => true
-  1, -1500, -3000 => false
-  1, -1501, -1501 => true
-  1, 0, -3001     => true
+  4, false, 1500, 0      => false
+  4, false, 1499, 1499   => true
+  4, false, 3000, -1     => true
+  3, false, 750, -750    => false
+  3, false, 749, 749     => true
+  7, false, 1500, 0      => false
+  7, false, 1499, 1499   => true
+  1, false, -1500, -3000 => false
+  1, false, -1501, -1501 => true
+  1, false, 0, -3001     => true
+  3, true, 2500, 1000    => false
+  3, true, 2499, 2499    => true
+  3, true, 3000, 999     => true
+  7, true, 2500, 1000    => false
+  1, true, 500, -1000    => false
+  1, true, 499, 499      => true
 }

@@ -24,6 +24,7 @@ pub unique type Kitchen {
   swing: Swing = 0,
   sensor: Spot = plan.usual_sensor,
   seconds: Int = 0,
+  wary_until: Int = 0,
 }
   claim food.are_in_order(@foods)
   claim every item in @foods { is_stocked(item, @ledger.cells) }
@@ -135,6 +136,9 @@ export fn Kitchen.step(edit self) {
       and now.halo.warm_seconds == was.halo.warm_seconds + (if is_warm { 1 } else { 0 })
   }
 
+  // Each step with the door open makes the frost guard wary for five minutes more.
+  claim @wary_until == (if @swing > 0 { @seconds + 300 } else { old @wary_until })
+
   is_covered = @is_coil_covered()
   @thermostat.sense(@sensor_reading())
   if @thermostat.is_on { fittings.run_motor(edit @ledger) }
@@ -144,6 +148,7 @@ export fn Kitchen.step(edit self) {
   fittings.air_the_room(edit @ledger)
   for edit item in @foods { item.halo.pass_step(item.temperature(@ledger.cells)) }
   @seconds += step_seconds
+  if @swing > 0 { @wary_until = @seconds + frost.wary_seconds }
 }
 
 // A cover shuts around the cooling coil while the door is open. The fan is off then, so air that
@@ -153,15 +158,23 @@ fn Kitchen.is_coil_covered(self) -> Bool {
   claim if @swing > 0 { result }
   claim every item in @foods {
     is_frozen = plan.interior.holds(item.space) and item.temperature(@ledger.cells) <= 0
-    if is_frozen and @thermostat.dial >= 4 { result }
+    if is_frozen and @thermostat.dial >= 3 { result }
+  }
+
+  // Nothing else covers it, so a shut fridge that has no food colder than the dial is cooled.
+  claim if result and @swing == 0 {
+    any item in @foods {
+      coldest = min(item.temperature(@ledger.cells), item.coldest_part(@ledger.cells))
+      plan.interior.holds(item.space) and coldest < @thermostat.dial * 1000
+    }
   }
 
   @swing > 0 or @foods.any(item => plan.interior.holds(item.space) and @is_at_risk(item))
 }
 
 fn Kitchen.is_at_risk(self, item: Food) -> Bool {
-  cells = @ledger.cells
-  frost.is_at_risk(@thermostat.dial, item.temperature(cells), item.coldest_part(cells))
+  (cells, is_wary) = (@ledger.cells, @seconds < @wary_until)
+  frost.is_at_risk(@thermostat.dial, is_wary, item.temperature(cells), item.coldest_part(cells))
 }
 
 // ## Controls

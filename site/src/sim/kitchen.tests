@@ -138,8 +138,8 @@ fn hold_door(edit kitchen: Kitchen, swing: Swing, seconds: Int) {
   }
 }
 
-// Each of these keeps the motor running, and would freeze a food or come close without the frost
-// guard. The last has about the deepest dip in the air that a search has found.
+// Each of these would freeze a food, or come close, if the frost guard were slower to act. The last
+// has about the deepest dip in the air that a search has found.
 table Habit | packing: Packing | dial: Dial | swing: Swing | open: Int | shut: Int | times: Int {
   fidgeting | :bare            | 4          | 90           | 30        | 30        | 60
   snacking  | :weekly          | 4          | 90           | 60        | 300       | 15
@@ -148,6 +148,7 @@ table Habit | packing: Packing | dial: Dial | swing: Swing | open: Int | shut: I
   careless  | :crammed         | 4          | 1            | 600       | 400       | 8
   peeking   | :bare            | 4          | 5            | 46        | 12        | 124
   fretting  | :bare            | 3          | 5            | 46        | 12        | 124
+  glancing  | :weekly          | 3          | 18           | 57        | 1895      | 4
   browsing  | :crammed         | 7          | 90           | 593       | 782       | 7
 }
 

@@ -116,7 +116,9 @@ pub view Stage() {
       <Pin x={@ring.x} y={@ring.y}>
         <span class="ring" class.holding={@pressing == Presser.keyboard}></span>
       </Pin>
-      <small id="keys">"The arrows move the ring, faster with Shift. Space takes hold and lets go."</small>
+      <small id="keys">
+        "The arrows move the ring, faster with Shift. Space takes hold and lets go."
+      </small>
     </div>
     if state.snapshot is some(now) {
       <ShelfTags levels={now.gauges.levels} foods={now.foods.map(shown => shown.item.space)}/>
