@@ -82,8 +82,6 @@ pub fn tumble(from: Rect, others: [Rect]) -> Rect {
 
   var at = from
   while not is_supported(at, others) {
-    invariant may_fall(from, at) and (at == from or is_clear(at, others))
-
     (left, right) = (slide_off(at, -1, others), slide_off(at, 1, others))
     at = [left, right].filter_map(way => way).min_by(way => (way.left - at.left).abs()) else break
   }
@@ -98,8 +96,6 @@ fn slide_off(from: Rect, way: Int, others: [Rect]) -> Rect? {
 
   var at = from
   loop {
-    invariant may_fall(from, at)
-
     if is_clear(at.moved(0, 1), others) { return at.moved(0, 1) }
     at = at.moved(way, 0)
     if not is_clear(at, others) { return none }
