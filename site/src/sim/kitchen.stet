@@ -180,6 +180,8 @@ fn Kitchen.is_at_risk(self, item: Food) -> Bool {
 // ## Controls
 
 export fn Kitchen.swing_door(edit self, swing: Swing) {
+  claim @swing == swing
+
   if swing != @swing { @rearrange(swing, @foods) }
 }
 
@@ -228,6 +230,14 @@ export fn Kitchen.fetch(edit self, kind: Kind, corner: Spot) -> Bool {
 }
 
 export fn Kitchen.lift(edit self, slot: Slot) {
+  // Taking one food out loses no other, and sends none upward or out of the fridge.
+  claim @foods.size == old @foods.size
+  claim every item in @foods {
+    any was in old @foods {
+      was.slot == item.slot and stacking.may_fall(was.space, item.space)
+    }
+  }
+
   var moved = @foods.map(item => Food { ..item, is_held: item.is_held or item.slot == slot })
   food.settle(edit moved)
   @rearrange(@swing, moved)
