@@ -3,28 +3,38 @@
 A cutaway kitchen in the browser, written in Stet and drawn by WebGPU. Open the fridge, and its cold air pours over the sill and across the floor while warm air curls in above. Each second is a minute on the kitchen's clock.
 
 - **Swing the door** by tapping or dragging it. It can be left ajar. While it's open, the fan stops and a cover shuts around the cooling coil. The motor still obeys the thermostat, but chills only the coil, so from a fresh start every shelf warms. If the motor has been running, the cold air that's already around the coil drains out first, and a shelf's air can dip by nearly 10° before it warms.
-- **Keep opening it,** and the sensor stays warm, so the motor never rests. A frost guard then shuts the coil's cover, for as long as a food in the fridge is below 1.5° or has a cell below 0°. Both limits fall a degree for each that the dial is below 4.
-- **Drag food** from the rack onto the shelves, the table or the floor, and back to the rack to be rid of it. The soup comes hot. Each item's halo goes from green through yellow and red to violet, with its time spent above 8°C.
+- **Keep opening it,** and the sensor stays warm, so the motor never rests. A frost guard then shuts the coil's cover, for as long as a food in the fridge is below its limit, or has a cell 1.5° below that. With the dial at 4 or above the limit is 1.5°, and 2.5° for five minutes after the door has been open. rules/frost.stet has the lower limits for the colder settings.
+- **Drag food** from the rack onto the shelves, the table or the floor, and back to the rack to be rid of it. A tap only shows its label. Whatever stood on it falls or slides, and may stay wedged by one end. The soup comes hot. Each item's halo goes from green through yellow and red to violet, with its time spent above 8°C.
 - **Settle the argument.** Choose a packing and open the door for ten minutes. A table records which shelf warmed first, how long the recovery took, and what the motor used. The fridge has recovered once every shelf has stayed no more than 2° above the dial for five minutes on end, with the door shut. "Cold again in" and "Motor used" count up to the start of those five minutes. Until they have passed, the row's time ends in "…", and opening the door or repacking cuts it short.
 - **Fool the thermostat** by dragging its round sensor into the milk, or beside the soup.
 - **Switch to the heat view** to watch warmth creep through each food's cells. Drag the air to stir it, and keep an eye on the cat.
+- **Use the keyboard** for any of that. Tab to the picture, and the arrows move a ring, faster with Shift. Space or Enter takes hold and lets go.
 
-It's a toy. It's a flat slice, and its sizes and materials are tuned so that things happen while you watch. So compare its figures with each other, and don't take them for a real fridge's, or as advice on food safety. Nothing freezes or thaws, and the fan and the lamp give no heat.
+It's a toy. It's a flat slice, and its sizes and materials are tuned so that things happen while you watch. So compare its figures with each other, and don't take them for a real fridge's, or as advice on food safety. Nothing freezes or thaws, and the fan and the lamp give no heat. The air that a food or the door covers waits, as warm as it was, until it's uncovered.
 
     stet run      # serves it at http://127.0.0.1:8080
     stet prove    # proves the claims
     stet test     # runs the tests, which need Chromium
 
-## Its rules
+## Questions for the owner
 
-**A question for the owner: is the frost guard welcome?** The spec doesn't ask for one. Without it, a minute open in every six took the weekly shop's cheese to −4.7° with the dial at 4, and a coil too mild to do that left the motor running nearly all the time. The guard never touches the thermostat or the motor. But it also stops a fooled thermostat from freezing the food, and it sometimes covers the coil for a while in an ordinary cycle.
+1. **Is the frost guard welcome?** The spec doesn't ask for one. Without it, a minute open in every six took the weekly shop's cheese to −4.7° with the dial at 4, and a coil too mild to do that left the motor running nearly all the time. It never touches the thermostat or the motor, but it has two costs.
+   - It can let a shut fridge's food get warm. Run Bare or Weekly shop for three hours at 1, and turn the dial to 4. The coil stays covered for over two hours while the coldest food warms, with the motor often running for nothing, and another food spends half an hour above 8°. The alternative is to raise the guard's limit only as the food warms, which would leave the coil bare beside a frozen food.
+   - It sometimes covers the coil for a while in an ordinary cycle.
+2. **May a fooled thermostat freeze food?** It can, a little. With the sensor at the top by the door, and 19 seconds open in every 169, a lone lettuce on the Lower shelf reached −0.4° with the dial at 4. Stopping that would take a guard that watches the air too, and slows recoveries.
+3. **Should "frozen" go by a food's mean?** It does, as the page shows that figure. A cell at the edge can be 5° below zero for a while. With the dial at 1 or 2, whole foods freeze even with the door shut.
+4. **Should the table mark a comparison that isn't fair?** A row names the packing that was there when the door opened, and doesn't show the dial, later changes to the food, or how long the fridge had run. Turning the dial from 4 to 7 as the door shuts takes Weekly shop's 13 minutes to 9. Bottles recover before Weekly shop from a fresh start, and just after it once each has run for two hours.
+5. **Should your own packing be kept?** A reload or "Start again with" discards it without asking, and a reload discards the table too. It also can't be started afresh, as the ready-made ones can.
+
+## Its rules
 
 Heat is kept in whole millijoules, in a ledger that other code can only change through a few methods. The proofs are about calls that return, so they don't rule out a panic, and they stop short of what the page draws.
 
 **Every unit of heat taken from inside comes out at the rear coil, along with the motor's own.**
 - Proved: in a step with the thermostat on, the motor does 88 joules of work. Whatever the cooling coil loses to it, the rear coil gains exactly that and the work, the running totals grow by just those amounts, and no other cell changes. Heat is then conducted once, and after that only air changes. One coil is inside the fridge and the other behind it, and the rest of the house takes no heat straight from the fridge.
 - Proved: the heat in all the cells always equals what things brought in with them, less what they took away, plus the motor's work, less what went to the rest of the house.
-- Only tested: that the motor takes enough to keep the fridge cold, and the figures on the page.
+- Proved: the balance's three figures add up as they're rounded, and none falls while the true totals grow.
+- Only tested: that the motor takes enough to keep the fridge cold, and that the page shows those figures.
 
 **The thermostat switches only on its sensor's reading.**
 - Proved: in each step it turns on if the sensor reads more than 1.5° above the dial, turns off if it reads more than 1.5° below, and otherwise stays as it was. The motor runs in just those steps when it's on. The reading is the temperature of the very cell at the sensor's place, whether that's air, a fitting or part of a food that stands there.
@@ -36,19 +46,19 @@ Heat is kept in whole millijoules, in a ledger that other code can only change t
 - Proved: no control changes the heat in any cell, except that fetching a food fills a slot that no other food has. A food that's moved keeps its own cells. The compiler checks that nothing but a step moves heat.
 - Only tested: that the contacts are just the cells that are side by side, with none listed twice. They're compared with a plain search, with the door shut, ajar and open, the coil covered and bare, and food moved, removed and held.
 
-**An open door never makes the fridge a freezer.** From a fresh start, no shelf's air falls more than a degree while the door stays open. In a later opening it may dip, but with the dial at 4 or above, no food's temperature falls to 0°, however often the door is opened.
-- Proved: a covered coil touches nothing. It's covered while the door is open, and with the dial at 4 or above, while any food in the fridge is at 0° or below. That the frost guard acts soon enough is only tested.
+**An open door never makes the fridge a freezer.** From a fresh start, no shelf's air falls more than a degree while the door stays open. In a later opening it may dip, but with the dial at 3 or above and the sensor in its usual place, no rhythm of opening that's been tried takes a food's temperature to 0°.
+- Proved: a covered coil touches nothing. It's covered while the door is open, and with the dial at 3 or above, while any food in the fridge is at 0° or below. With the door shut, it's only covered while a food has a part that's colder than the dial. That the frost guard acts soon enough is only tested.
 - Only tested: in each packing, two hours wide open or ajar warm the shelves from the top down, going by when each has risen 3° with the dial at 4. With dials, angles and sensors drawn at random, and in repeated openings, nothing but the covered coil gets colder than the coldest thing was when the door opened.
-- Only tested: repeated openings of the four packings, with the sensor in its usual place. The tests have seven rhythms, and slow/repeated_openings.stet has 400 more, of two hours each. With the dial at 4 or above, the coldest food in them stays about half a degree above freezing. That's the mean of its cells, as the page shows it, and a cell at its edge can be some degrees below zero for a while. Below 4 on the dial, the limit falls a degree for each degree, as the coldest settings freeze food even with the door shut.
-- The dip was measured, and isn't proved. In Crammed with the dial at 4, open the door for ten minutes, shut it for 800 seconds and open it again: Bottom's air falls from 7.1° to −0.5° in four minutes, and then warms. The deepest dip found is 9.9°, from 9.5° to −0.3°, in the seventh such opening with the dial at 7. The tests fail at 10°. A packing of your own may differ.
+- Only tested: repeated openings. The tests have ten rhythms. slow/repeated_openings.stet has 400 more for the four packings and 200 for one light food by itself, of two hours each. With the sensor in its usual place, the coldest food in them stays 0.8° above freezing with the dial at 4 or above, and 0.2° at 3. At 2 and 1, they allow −2° and −3°.
+- The dip was measured, and isn't proved. In Crammed with the dial at 4, open the door for ten minutes, shut it for 800 seconds and open it again: Bottom's air falls from 7.1° to −0.5° in four minutes, and then warms. The deepest dip found is 9.9°, from 9.5° to −0.4°, in the seventh such opening with the dial at 7. The tests fail at 10°. A packing of your own may differ.
 
 **The table never calls the fridge cold again at a moment after which a shelf goes over the line within five minutes.**
-- Proved: the journal gets one reading of the kitchen after each step. A row that's still under way is marked as recovered just when the readings since the door shut have five minutes on end with every shelf under the line or on it. Its time and its motor's work are those at the start of the first such spell, and it never changes again. Opening the door or repacking before then cuts it short.
+- Proved: the journal gets one reading of the kitchen after each step, with the kitchen's own door, dial and motor's work. A row counts from the start of the first step for which the door is open. A row that's still under way is marked as recovered just when the readings since the door shut have five minutes on end with every shelf under the line or on it. Its time and its motor's work are those at the start of the first such spell, and it never changes again. Repacking before then cuts it short, and so does a step with the door open. Opening and shutting it while paused takes no time, and leaves no mark.
 - Only tested: that a shelf's reading is the mean of its air, which shelf warmed first, how long the door was open, and that the table shows a row's time to the second.
 
-Some smaller things are proved. In each step, each food's halo counts a second if that food's own temperature is above 8°C, and no control changes a halo. No two standing foods overlap. A landing place that's found for a food overlaps nothing and has something under its middle. That a food's temperature is the mean of its cells, that its halo is drawn in the right color, and that nothing is left floating or lost as piles are rearranged, are only tested.
+Some smaller things are proved. In each step, each food's halo counts a second if that food's own temperature is above 8°C, and no control changes a halo. No two standing foods overlap. A landing place that's found for a food overlaps nothing and has something under its middle. Taking a food out loses no other, and sends none upward or out of the fridge. That a food's temperature is the mean of its cells, that its halo is drawn in the right color, that a tap moves nothing, and that a falling food passes through no shelf and isn't left floating, are only tested. So is that a food that's let go finds a landing place. If the whole kitchen had none, it would go back to the rack.
 
-Nothing about how the air moves is proved. Tests check that cold air sinks, that it doesn't pass through walls, that the wind makes no new extremes of temperature, that the shelves warm from the top down, and that the four packings recover in a certain order. Other tests look in the picture for the fridge, both mists, the motes, food, halos, coils, the sensor, the heat view and the cat, and read the page's figures. They check that each food in each packing shows its own halo on all four sides in both views, and that the shelves' labels cover no food. They use a software GPU, and it hasn't been run on a real one.
+Of how the air moves, it's only proved that the wind carries heat just between places that share a side, and that it's told are open air. Tests check that cold air sinks, that it doesn't pass through walls or round the room's edges, that the wind makes no new extremes of temperature, that the shelves warm from the top down, and that the four packings recover in a certain order. Other tests look in the picture for the fridge, both mists, the motes, food, halos, coils, the sensor, the heat view and the cat, and read the page's figures. They check that each food in each packing shows its own halo on all four sides in both views, that the shelves' labels cover no food, and that a paused heat view shows the kitchen as it is. They use a software GPU, and it hasn't been run on a real one.
 
 ## The code
 
@@ -62,4 +72,4 @@ It's all in site/src.
 | art/ | Draws a snapshot. scene.stet has the order. |
 | ui/ | The page's controls and instruments. |
 
-The page uses Stet's look, icons and data table. The labels over the picture aren't widgets/tooltips, and dragging isn't extra/sortable, since both work on elements and the food is painted on a canvas. The choice of view isn't widgets/tabs, since it recolors one picture and has no panels. Food and the sensor can only be moved with a pointer, though the door, the packings and the dial also work from the keyboard.
+The page uses Stet's look, icons and data table. The labels over the picture aren't widgets/tooltips, and dragging isn't extra/sortable, since both work on elements and the food is painted on a canvas. The choice of view isn't widgets/tabs, since it recolors one picture and has no panels. The picture's keys aren't widgets/shortcuts, which is for commands that work all over a page.
