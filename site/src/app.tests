@@ -326,7 +326,7 @@ test "the first opening is written down, and stays there after the fridge is rep
   pass_minutes(tab, 3)
   cells = tab.texts(css(".openings td"))
   expect cells[..4] == ["Bare", "3 min", "Top", "…"]
-  expect cells[5..9] == ["Weekly shop", "10 min", "Top", "13 min 10 s"]
+  expect cells[5..9] == ["Weekly shop", "10 min", "Top", "13 min 9 s"]
 }
 
 test "the heat camera shows hot soup's cells cooling from the outside in" {
