@@ -225,6 +225,53 @@ test "the frost guard covers the coil for a food in the fridge, and leaves the t
   }
 }
 
+// What three hours with the door shut came to. `coldest` is the lowest that any food fell.
+data Drift { watt_hours: F64, warm_seconds: Int, coldest: Int }
+
+fn total_warm_seconds(kitchen: Kitchen) -> Int { kitchen.foods.sum(item => item.halo.warm_seconds) }
+
+// Runs a shut fridge for three hours at one setting, and then watches three more at another.
+fn drift(packing: Packing, from: Dial, to: Dial) -> Drift {
+  var kitchen = packed(packing, from)
+  run_for(edit kitchen, 180)
+  (work, warm_seconds) = (kitchen.ledger.motor_work, total_warm_seconds(kitchen))
+  kitchen.turn_dial(to)
+  var coldest = coldest_food(kitchen)
+  for _ in 0..3 * 3600 / step_seconds {
+    kitchen.step()
+    coldest = min(coldest, coldest_food(kitchen))
+  }
+
+  Drift {
+    watt_hours: F64(kitchen.ledger.motor_work - work) / 3_600_000,
+    warm_seconds: total_warm_seconds(kitchen) - warm_seconds,
+    coldest,
+  }
+}
+
+test "turning the dial up from 3 to 4 wastes no power, and freezes no food" {
+  set_time_limit(20m)
+  (packing, most_watt_hours) = each((Packing.bottles, 45.0), (Packing.weekly, 50.0))
+  after = drift(packing, 3, 4)
+  expect after.watt_hours <= most_watt_hours and after.coldest > 0
+}
+
+test "turning the dial up from 1 to 4 wastes no power in a bare fridge, and leaves no food warm" {
+  set_time_limit(20m)
+  after = drift(:bare, 1, 4)
+  expect after.watt_hours <= 45 and after.warm_seconds == 0
+}
+
+test "turning the dial up from 2 to 4 leaves none of the weekly shop warm" {
+  set_time_limit(20m)
+  expect drift(:weekly, 2, 4).warm_seconds == 0
+}
+
+test "turning the dial up from 1 to 2 wastes no power on bottles" {
+  set_time_limit(20m)
+  expect drift(:bottles, 1, 2).watt_hours <= 60
+}
+
 fn add_food(edit kitchen: Kitchen, kind: Kind, x: Int, y: Int) {
   expect kitchen.fetch(kind, Spot { x, y })
   kitchen.put_down()
