@@ -192,6 +192,11 @@ export fn Kitchen.toggle_door(edit self) {
 export fn Kitchen.turn_dial(edit self, dial: Dial) {
   claim @thermostat.dial == dial
 
+  // Once the door has been shut for five minutes, asking for less cold never covers the coil.
+  claim if dial >= old @thermostat.dial and @seconds >= @wary_until and @is_coil_covered() {
+    old @is_coil_covered()
+  }
+
   @thermostat.turn(dial)
 }
 
