@@ -107,6 +107,7 @@ test "cold bottles speed the recovery, and a fridge that's crammed or bare is sl
   expect openings.all(it => it.open_seconds == 600 and it.first_to_warm == Level.top)
   times = openings.map(it => it.recovery_seconds)
   expect times[0] < times[1] < times[2] < times[3]
+  expect times == [727, 802, 1180, 1845]
 }
 
 fn opened_for(packing: Packing, seconds: Int) -> World {

@@ -56,3 +56,48 @@ test is_at_risk {
   1, true, 500, -1000    => false
   1, true, 499, 499      => true
 }
+
+// A food has warmed to a setting once it's this far above that setting's limits. One that's only
+// just above them is still giving up heat to the cold around it, and would dip under them again.
+const warming_margin = 500
+
+// When the dial is turned up, the guard follows it only as each food warms. Given the setting that
+// it went by for a food, this is the one to go by now, or none if it has caught up with the dial.
+pub fn lagging_dial(last: Dial, dial: Dial, mean: Int, coldest: Int) -> Dial? {
+  // It guards a food at least as well as before, and only lags behind a dial that's gone up.
+  claim if result is some(setting) { last <= setting < dial }
+
+  // It lags just until the food is half a degree clear of the dial's limits.
+  claim (result is none) == (dial <= last or not is_at_risk(dial, false, mean - 500, coldest - 500))
+
+  // Moving on never puts at risk a food that wasn't.
+  claim if is_at_risk(result else dial, false, mean, coldest) {
+    is_at_risk(last, false, mean, coldest)
+  }
+
+  // A food that has got to 1.25 degrees all through is kept from freezing again.
+  claim if dial >= 3 and min(mean, coldest) >= 1250 { (result else dial) >= 3 }
+
+  for setting in last..dial {
+    if is_at_risk(setting + 1, false, mean - warming_margin, coldest - warming_margin) {
+      return setting
+    }
+  }
+
+  none
+}
+
+test lagging_dial {
+  1, 4, -1500, -3000 => 1
+  1, 4, -1, -1       => 1
+  1, 4, 0, -1500     => 2
+  1, 4, 1249, 1249   => 2
+  1, 4, 1250, -250   => 3
+  1, 4, 1999, 1999   => 3
+  1, 4, 3000, 499    => 3
+  1, 4, 2000, 500    => none
+  3, 4, -1500, -3000 => 3
+  1, 7, 2000, 500    => none
+  4, 4, -1500, -3000 => none
+  4, 2, -1500, -3000 => none
+}

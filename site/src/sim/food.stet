@@ -1,8 +1,10 @@
 // One item of food in the kitchen.
 import ../rules/foods { Halo, Kind }
+import ../rules/frost
 import ../rules/materials { Cell }
 import ../rules/plan { Rect }
 import ../rules/stacking
+import ../rules/thermostat { Dial }
 
 // The ledger has a cell for each place, then the door's cells, and then a slot for each food's. So
 // a food keeps its own cells wherever it goes, and the air that it covers waits until it has left.
@@ -12,8 +14,16 @@ pub const slot_count = 48
 
 pub type Slot = Int where 0 <= it < slot_count
 
-// A food that's held is in front of the slice, so it's in nothing's way.
-pub data Food { slot: Slot, kind: Kind, space: Rect, is_held: Bool = false, halo: Halo = Halo() }
+// A food that's held is in front of the slice, so it's in nothing's way. One that's still cold
+// from before the dial was turned up has a `lagging_dial`, which the frost guard goes by.
+pub data Food {
+  slot: Slot,
+  kind: Kind,
+  space: Rect,
+  is_held: Bool = false,
+  halo: Halo = Halo(),
+  lagging_dial: Dial? = none,
+}
 
 // Its cells follow this one in the ledger, row by row.
 pub fn Food.first_cell(self) -> Size { first_food_cell + @slot * foods.most_cells }
@@ -38,6 +48,14 @@ pub fn Food.coldest_part(self, cells: [Cell]) -> Int {
   coldest
 }
 
+// Its lagging dial, once that has followed the real one from `was` to `dial` as far as it can.
+pub fn Food.next_lagging_dial(self, was: Dial, dial: Dial, cells: [Cell]) -> Dial? {
+  frost.lagging_dial(@lagging_dial else was, dial, @temperature(cells), @coldest_part(cells))
+}
+
+// Whether its lagging dial, if it has one, is colder than this.
+pub spec fn Food.lags_behind(self, dial: Dial) -> Bool { (@lagging_dial else 0) < dial }
+
 // Each food has a slot of its own and its true shape. None stands in another, or against a coil.
 pub spec fn are_in_order(all: [Food]) -> Bool {
   (every item in all { item.is_in_order() }) and every j in 0..all.size {
@@ -53,10 +71,13 @@ pub spec fn can_be_together(a: Food, b: Food) -> Bool {
   a.slot != b.slot and (a.is_held or b.is_held or stacking.are_apart(a.space, b.space))
 }
 
-// Whether it's one of these, with the same cells and the same halo, wherever it is now.
+// Whether it's one of these, with the same cells, halo and frost guard, wherever it is now.
 pub spec fn Food.is_one_of(self, all: [Food]) -> Bool {
   any item in all {
-    item.slot == @slot and item.kind == @kind and item.halo == @halo
+    item.slot == @slot
+      and item.kind == @kind
+      and item.halo == @halo
+      and item.lagging_dial == @lagging_dial
   }
 }
 

@@ -28,6 +28,7 @@ pub unique type Kitchen {
 }
   claim food.are_in_order(@foods)
   claim every item in @foods { is_stocked(item, @ledger.cells) }
+  claim every item in @foods { item.lags_behind(@thermostat.dial) }
 
   claim plan.interior.has(@sensor)
 
@@ -45,13 +46,20 @@ pub unique type Kitchen {
   claim every method except [step, fetch] { identical(@ledger, old @ledger) }
 
   // Only the hand moves food or the sensor.
-  claim every method except [step, fetch, lift, carry_to, put_down, put_away, rearrange] {
-    @foods == old @foods
-  }
+  claim every method except [
+    step,
+    turn_dial,
+    fetch,
+    lift,
+    carry_to,
+    put_down,
+    put_away,
+    rearrange,
+  ] { @foods == old @foods }
   claim every method except [move_sensor] { @sensor == old @sensor }
 
-  // A food that's moved keeps its own cells and its halo.
-  claim every method except [step, fetch, rearrange] {
+  // A food that's moved keeps its own cells, its halo and its frost guard.
+  claim every method except [step, turn_dial, fetch, rearrange] {
     every item in @foods { item.is_one_of(old @foods) }
   }
 
@@ -127,12 +135,14 @@ export fn Kitchen.step(edit self) {
     }
   }
 
-  // Each halo goes by its own food's temperature, and nothing else about a food changes.
+  // Each halo goes by its own food's temperature, and so does the frost guard as it catches up with
+  // the dial. Nothing else about a food changes.
   claim @foods.size == old @foods.size
   claim every k, was in old @foods {
     now = @foods[k]
     is_warm = was.temperature(@ledger.cells) > 8000
-    now == Food { ..was, halo: now.halo }
+    lagging_dial = was.next_lagging_dial(@thermostat.dial, @thermostat.dial, @ledger.cells)
+    now == Food { ..was, halo: now.halo, lagging_dial }
       and now.halo.warm_seconds == was.halo.warm_seconds + (if is_warm { 1 } else { 0 })
   }
 
@@ -146,7 +156,11 @@ export fn Kitchen.step(edit self) {
   @wind.step(drafts.air_degrees(@ledger), is_fan_on: @swing == 0)
   drafts.blow(edit @ledger, @wind, @layout.is_air)
   fittings.air_the_room(edit @ledger)
-  for edit item in @foods { item.halo.pass_step(item.temperature(@ledger.cells)) }
+  for edit item in @foods {
+    item.halo.pass_step(item.temperature(@ledger.cells))
+    item.lagging_dial = item.next_lagging_dial(@thermostat.dial, @thermostat.dial, @ledger.cells)
+  }
+
   @seconds += step_seconds
   if @swing > 0 { @wary_until = @seconds + frost.wary_seconds }
 }
@@ -156,9 +170,20 @@ export fn Kitchen.step(edit self) {
 // it too.
 fn Kitchen.is_coil_covered(self) -> Bool {
   claim if @swing > 0 { result }
+
+  // From 3 on the dial up, a frozen food covers it, unless that food has yet to warm from 1 or 2
+  // and the door has been shut for five minutes.
   claim every item in @foods {
     is_frozen = plan.interior.holds(item.space) and item.temperature(@ledger.cells) <= 0
-    if is_frozen and @thermostat.dial >= 3 { result }
+    is_left_to_warm = item.lagging_dial is some(1 | 2) and @seconds >= @wary_until
+    if is_frozen and @thermostat.dial >= 3 and not is_left_to_warm { result }
+  }
+
+  // Even then, the colder setting's limits still hold.
+  claim every item in @foods {
+    (mean, coldest) = (item.temperature(@ledger.cells), item.coldest_part(@ledger.cells))
+    is_too_cold = frost.is_at_risk(item.lagging_dial else @thermostat.dial, false, mean, coldest)
+    if plan.interior.holds(item.space) and is_too_cold { result }
   }
 
   // Nothing else covers it, so a shut fridge that has no food colder than the dial is cooled.
@@ -174,7 +199,8 @@ fn Kitchen.is_coil_covered(self) -> Bool {
 
 fn Kitchen.is_at_risk(self, item: Food) -> Bool {
   (cells, is_wary) = (@ledger.cells, @seconds < @wary_until)
-  frost.is_at_risk(@thermostat.dial, is_wary, item.temperature(cells), item.coldest_part(cells))
+  dial = if is_wary { @thermostat.dial } else { item.lagging_dial else @thermostat.dial }
+  frost.is_at_risk(dial, is_wary, item.temperature(cells), item.coldest_part(cells))
 }
 
 // ## Controls
@@ -195,6 +221,17 @@ export fn Kitchen.turn_dial(edit self, dial: Dial) {
   // Once the door has been shut for five minutes, asking for less cold never covers the coil.
   claim if dial >= old @thermostat.dial and @seconds >= @wary_until and @is_coil_covered() {
     old @is_coil_covered()
+  }
+
+  // It changes nothing about a food but the setting that the frost guard goes by.
+  claim @foods.size == old @foods.size
+  claim every k, was in old @foods {
+    lagging_dial = was.next_lagging_dial(old @thermostat.dial, dial, @ledger.cells)
+    @foods[k] == Food { ..was, lagging_dial }
+  }
+
+  for edit item in @foods {
+    item.lagging_dial = item.next_lagging_dial(@thermostat.dial, dial, @ledger.cells)
   }
 
   @thermostat.turn(dial)
@@ -219,6 +256,7 @@ export fn Kitchen.fetch(edit self, kind: Kind, corner: Spot) -> Bool {
   // The foods that were here keep their heat, and so does everything else.
   claim @foods.size == old @foods.size + (if result { 1 } else { 0 })
   claim @foods[..old @foods.size] == old @foods
+  claim if result { @foods[old @foods.size].lagging_dial is none }
   claim ledger.has_same_totals(@ledger, old @ledger)
     and @ledger.cells.size == old @ledger.cells.size
   claim every i, cell in old @ledger.cells {
@@ -293,8 +331,10 @@ fn stock(edit heat: Ledger, item: Food, temperature: Int) {
 
 // The door and the food only move by way of this, so that the layout and the wind keep up.
 fn Kitchen.rearrange(edit self, swing: Swing, take items: List<Food>) {
-  proved require food.are_in_order(items)
-    and every item in items { is_stocked(item, @ledger.cells) }
+  proved require food.are_in_order(items) and every item in items {
+    is_stocked(item, @ledger.cells) and item.lags_behind(@thermostat.dial)
+  }
+
   claim @swing == swing and @foods == items
 
   next = Layout(@ledger.cells, swing, items)

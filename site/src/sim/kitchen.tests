@@ -209,7 +209,10 @@ test "the frost guard covers the coil for a food in the fridge, and leaves the t
   kitchen.step()
   expect not kitchen.gauges().is_coil_covered
 
-  // Food at one degree is too cold for the usual dial. The sensor goes into hot soup.
+  // Just after an opening, food at one degree is too cold for the usual dial. The sensor goes into
+  // hot soup.
+  hold_door(edit kitchen, 90, 1)
+  kitchen.swing_door(0)
   kitchen.turn_dial(4)
   add_food(edit kitchen, :soup, 25, 26)
   kitchen.move_sensor(Spot { x: 29, y: 34 })
@@ -270,6 +273,73 @@ test "turning the dial up from 2 to 4 leaves none of the weekly shop warm" {
 test "turning the dial up from 1 to 2 wastes no power on bottles" {
   set_time_limit(20m)
   expect drift(:bottles, 1, 2).watt_hours <= 60
+}
+
+// Sets every cell of a food to one temperature, as if it had got there by itself.
+fn set_temperature(edit kitchen: Kitchen, which: Int, temperature: Int) {
+  stock(edit kitchen.ledger, kitchen.foods[which], temperature)
+}
+
+// Whether the coil is covered after a step, once one of the foods is at this temperature.
+fn is_covered_at(edit kitchen: Kitchen, which: Int, temperature: Int) -> Bool {
+  set_temperature(edit kitchen, which, temperature)
+  kitchen.step()
+  kitchen.gauges().is_coil_covered
+}
+
+// Bare, with its milk frozen by the dial at 1 and both cheeses at four degrees, and then turned
+// to 4.
+fn thawing() -> Kitchen {
+  var kitchen = packed(:bare, 1)
+  for which, temperature in [4000, -1000, 4000] {
+    set_temperature(edit kitchen, which, temperature)
+  }
+
+  for dial in each([4], [2, 3, 4], [7, 2, 4]) { kitchen.turn_dial(dial) }
+  kitchen
+}
+
+test "a frozen food keeps its old limit after the dial goes up, and takes on each that it outgrows" {
+  var kitchen = thawing()
+  expect not kitchen.gauges().is_coil_covered
+  for (limit, warmed) in [(-1500, 100), (-500, 1350), (750, 2100), (1500, 4000)] {
+    expect not is_covered_at(edit kitchen, 1, limit + 50)
+    expect is_covered_at(edit kitchen, 1, limit - 50)
+    expect not is_covered_at(edit kitchen, 1, warmed)
+  }
+}
+
+test "while one food is left to warm, the others have the new limit, and so does a new one" {
+  var kitchen = thawing()
+  expect is_covered_at(edit kitchen, 0, 1450) and not is_covered_at(edit kitchen, 0, 1550)
+
+  // The eggs get the frozen milk's slot.
+  kitchen.lift(1)
+  kitchen.put_away()
+  add_food(edit kitchen, :eggs, 26, 45)
+  expect last_food(kitchen).slot == 1 and is_covered_at(edit kitchen, 2, 1450)
+}
+
+test "a frozen food that's moved is still left to warm" {
+  var kitchen = thawing()
+  kitchen.lift(1)
+  kitchen.carry_to(Spot { x: 20, y: 26 })
+  kitchen.put_down()
+  kitchen.step()
+  expect Level.upper.space.holds(last_food(kitchen).space) and not kitchen.gauges().is_coil_covered
+}
+
+test "a food that's left to warm covers the coil for just five minutes after an opening" {
+  var kitchen = thawing()
+  kitchen.swing_door(90)
+  kitchen.step()
+  kitchen.swing_door(0)
+  for _ in 0..300 {
+    expect kitchen.gauges().is_coil_covered
+    kitchen.step()
+  }
+
+  expect not kitchen.gauges().is_coil_covered and coldest_food(kitchen) < 0
 }
 
 fn add_food(edit kitchen: Kitchen, kind: Kind, x: Int, y: Int) {
