@@ -29,8 +29,11 @@ canvas:focus-visible + .keyed { display: block; }
 .ring { display: block; width: 1.6em; height: 1.6em; border: 2px solid #fff; border-radius: 50%; box-shadow: 0 0 0 2px #241f30; }
 .ring.holding { background: #fff; scale: 0.6; }
 
+.frost { margin: 0; font-size: 0.8rem; line-height: 1.3; color: #6cc8f0; }
+.frost .idle { visibility: hidden; }
+
 .controls { display: flex; flex-wrap: wrap; justify-content: space-between; gap: 0.5rem 0.6rem; }
-.stage + .controls { padding: 0 max(1.6%, 0.9rem); }
+.frost, .frost + .controls { padding: 0 max(1.6%, 0.9rem); }
 .controls .row { --gap: 0.4rem; min-height: 2.2rem; }
 .controls button { padding-inline: 0.55rem; font-size: 0.8rem; }
 .controls .primary { min-width: 6.6rem; }

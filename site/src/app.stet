@@ -2,7 +2,7 @@
 import site
 import ./ui/chart { Chart }
 import ./ui/controls { Controls, ViewControls }
-import ./ui/instruments { HaloKey, HeatBalance, HeatKey }
+import ./ui/instruments { FrostNotice, HaloKey, HeatBalance, HeatKey }
 import ./ui/openings { Openings }
 import ./ui/stage { Stage }
 import ./ui/state
@@ -16,6 +16,7 @@ view Page() {
     <div>
       <Stage/>
       if state.snapshot is some(now) {
+        <FrostNotice is_guarding={now.gauges.is_coil_covered and now.gauges.swing == 0}/>
         <Controls is_open={now.gauges.swing > 0} packing={now.packing} dial={now.gauges.dial}/>
       }
     </div>

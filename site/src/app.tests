@@ -1,6 +1,7 @@
 import test_tabs { BrowserTab, TestColor, css, open_blank_tab, open_tab, wait }
 import ./rules/packings { Packing }
 import ./rules/plan { Level, Rect }
+import ./sim/kitchen
 
 with test_tabs
 
@@ -61,6 +62,66 @@ test "the cooling coil is covered while the door is open, and uncovered when it 
   tab.click("Shut the door")
   look(tab)
   expect not is_foam(color(tab, 15.3, 47))
+}
+
+const frost_words = "Frost guard: the coil is covered so that food won't freeze"
+
+// It has no GPU, which only the picture needs. A frame is six steps at 1×, and twelve at 5×.
+fn paused_without_picture(packing: Packing) -> BrowserTab {
+  tab = open_blank_tab()
+  tab.set_frame_rate(10)
+  tab.visit("/")
+  wait(300ms)
+  for button in ["Pause", packing.label] { tab.click(button) }
+  wait(200ms)
+  tab
+}
+
+test "for six hours with the door shut, the frost guard's words show just when the coil is covered" {
+  set_time_limit(20m)
+  tab = paused_without_picture(:weekly)
+  var twin = kitchen.packed(:weekly, 4), frames_covered = 0
+  tab.click("5×")
+  for _ in 0..6 * 3600 / 12 {
+    wait(100ms)
+    for _ in 0..12 { twin.step() }
+    is_covered = twin.gauges().is_coil_covered
+    expect tab.is_visible(frost_words) == is_covered
+    if is_covered { frames_covered += 1 }
+  }
+
+  expect frames_covered > 0
+}
+
+fn boxes_of_page(tab: BrowserTab) -> List<test_tabs.BoundingBox> {
+  tab.bounding_boxes(css("main, canvas, .controls, aside"))
+}
+
+test "the frost guard's words wait for the door to shut, and neither cover nor move anything" {
+  set_time_limit(20m)
+  tab = paused_without_picture(:bare)
+
+  // Just after an opening, food at one degree is too cold for the usual dial.
+  tab.type("Thermostat", "1")
+  tab.click("Bare")
+  tab.type("Thermostat", "4")
+  for button in ["Open the door", "1×"] { tab.click(button) }
+  wait(200ms)
+  tab.click("Pause")
+  for (width, height) in [(320, 700), (1900, 1100), (1000, 600)] {
+    tab.resize(width, height)
+    wait(200ms)
+    expect not tab.is_visible(frost_words)
+    before = boxes_of_page(tab)
+    tab.click("Shut the door")
+    wait(200ms)
+    expect tab.is_visible(frost_words) and boxes_of_page(tab) == before
+
+    words = tab.bounding_box(css(".frost span"))
+    expect not tab.bounding_boxes(css("canvas, .controls, aside")).any(box => box.overlaps(words))
+    expect words.x + words.width <= F64(width)
+    tab.click("Open the door")
+  }
 }
 
 fn is_cold_mist(seen: TestColor) -> Bool { seen.b > 150 and seen.b > seen.r + 30 }

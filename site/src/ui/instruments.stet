@@ -37,6 +37,13 @@ pub view HeatBalance(motor_work: Int, given_at_rear: Int) {
   </dl>
 }
 
+// Says why the cover is shut. It keeps its room while it's hidden, so that nothing else moves.
+pub view FrostNotice(is_guarding: Bool) {
+  <p class="frost" role="status">
+    <span class.idle={not is_guarding}>"Frost guard: the coil is covered so that food won't freeze"</span>
+  </p>
+}
+
 pub view HaloKey() {
   <h2>"Halos show time spent above {foods.warm_degrees}°C"</h2>
   <div class="key halos"><span>"None"</span><span>"1 hour"</span><span>"2 hours"</span></div>
