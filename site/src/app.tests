@@ -1,6 +1,6 @@
 import test_tabs { BrowserTab, TestColor, css, open_blank_tab, open_tab, wait }
 import ./rules/packings { Packing }
-import ./rules/plan { Level, Rect }
+import ./rules/plan { Level, Rect, Spot }
 import ./sim/kitchen
 
 with test_tabs
@@ -276,7 +276,7 @@ test "the keyboard alone puts soup on a shelf" {
   expect tab.texts(css(".tag > *")) == ["Soup, 70.0°", "Never been warm"]
 }
 
-test "the keyboard does all else that a pointer does, and lets go when the focus leaves" {
+test "the keyboard does all else that a pointer does, and is interrupted when the focus leaves" {
   set_time_limit(20m)
   tab = paused_with_keys()
 
@@ -297,6 +297,13 @@ test "the keyboard does all else that a pointer does, and lets go when the focus
   wait(200ms)
   tab.focus(css("canvas"))
   steer(tab, -72, 40)
+  expect is_bare(tab) and tab.texts(css(".tag strong")) == ["Milk, 4.0°"]
+
+  // Letting go of it there throws it away.
+  tab.press("space")
+  steer(tab, 72, -40)
+  tab.press("space")
+  steer(tab, -72, 40)
   expect tab.count(css(".tag")) == 0
 
   // The door is pulled half its span, which is 30 degrees.
@@ -313,6 +320,78 @@ test "the keyboard does all else that a pointer does, and lets go when the focus
   tab.press("space")
   steer(tab, 10, 0)
   expect colors_across(tab, 44).sum(seen => seen.r) > still.sum(seen => seen.r) + 20
+}
+
+// Bare, paused, on a touch screen. Nothing is drawn.
+fn paused_with_touch() -> BrowserTab {
+  tab = open_blank_tab()
+  tab.add_gpu()
+  tab.add_touch_screen()
+  tab.resize(1000, 600)
+  tab.set_frame_rate(10)
+  tab.set_gpu_drawing(false)
+  tab.visit("/")
+  wait(300ms)
+  for button in ["Pause", "Bare"] { tab.click(button) }
+  wait(200ms)
+  tab
+}
+
+// Puts a finger down on the first spot, and drags it through the rest.
+fn touch(tab: BrowserTab, path: [Spot]) {
+  for k, spot in path {
+    (x, y) = pixel_for(tab, F64(spot.x) + 0.5, F64(spot.y) + 0.5)
+    if k == 0 { tab.finger_down(css("canvas"), x, y) } else { tab.finger_move(css("canvas"), x, y) }
+    wait(200ms)
+  }
+}
+
+fn cancel_touch(tab: BrowserTab) {
+  tab.cancel_touch()
+  wait(200ms)
+}
+
+// The name of whatever is at a spot, if anything is.
+fn names_at(tab: BrowserTab, spot: Spot) -> List<Text> {
+  point(tab, F64(spot.x) + 0.5, F64(spot.y) + 0.5)
+  wait(200ms)
+  tab.texts(css(".tag strong"))
+}
+
+// A packing is only marked while each of its foods is in its very place, and there are no others.
+fn is_bare(tab: BrowserTab) -> Bool { tab.attribute("Bare", "aria-pressed") == "true" }
+
+const on_door = Spot { x: 48, y: 20 }
+const on_milk = Spot { x: 28, y: 48 }
+const on_rack_soup = Spot { x: 92, y: 25 }
+const over_rack = Spot { x: 100, y: 8 }
+const over_shelf = Spot { x: 28, y: 34 }
+
+test "an interrupted touch on the door leaves it shut" {
+  set_time_limit(20m)
+  tab = paused_with_touch()
+  touch(tab, [on_door])
+  cancel_touch(tab)
+  expect tab.is_visible("Open the door")
+
+  touch(tab, [on_door])
+  tab.finger_up()
+  wait(200ms)
+  expect tab.is_visible("Shut the door")
+}
+
+test "an interrupted touch puts the milk back on its shelf, and soup back on the rack" {
+  set_time_limit(20m)
+  tab = paused_with_touch()
+  touch(tab, [on_milk, over_rack])
+  expect not is_bare(tab)
+  cancel_touch(tab)
+  expect is_bare(tab) and names_at(tab, on_milk) == ["Milk, 4.0°"]
+
+  touch(tab, [on_rack_soup, over_shelf])
+  expect tab.texts(css(".tag strong")) == ["Soup, 70.0°"]
+  cancel_touch(tab)
+  expect is_bare(tab) and names_at(tab, over_shelf) == []
 }
 
 test "the controls repack the fridge, turn the dial and pause the air" {
