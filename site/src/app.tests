@@ -394,6 +394,54 @@ test "an interrupted touch puts the milk back on its shelf, and soup back on the
   expect is_bare(tab) and names_at(tab, over_shelf) == []
 }
 
+// The ways that a gesture can end without being let go of.
+type Interruption = touch_cancelled | focus_lost | pointer_takes_over
+
+// Takes hold at one spot, moves to another, and is interrupted there.
+fn interrupt(tab: BrowserTab, from: Spot, to: Spot, interruption: Interruption) {
+  if interruption is :touch_cancelled {
+    touch(tab, [from, to])
+    cancel_touch(tab)
+    return
+  }
+
+  tab.focus(css("canvas"))
+  steer(tab, from.x - 60, from.y - 40)
+  tab.press("space")
+  steer(tab, to.x - from.x, to.y - from.y)
+  if interruption is :focus_lost {
+    tab.press("tab")
+  } else {
+    point(tab, 80, 40)
+    tab.pointer_down()
+    tab.pointer_up()
+  }
+
+  tab.focus(css("canvas"))
+  steer(tab, 60 - to.x, 40 - to.y)
+}
+
+test "however and wherever it's interrupted, a gesture taps nothing, and loses and adds no food" {
+  set_time_limit(20m)
+  (tab, interruption) = (paused_with_touch(), each(Interruption.all))
+  over_floor = Spot { x: 70, y: 77 }
+  for from in [on_milk, on_rack_soup] {
+    for to in [from, over_rack, over_shelf, over_floor] {
+      interrupt(tab, from, to, interruption)
+      expect is_bare(tab) and names_at(tab, over_floor) == []
+    }
+  }
+
+  interrupt(tab, on_door, on_door, interruption)
+  expect tab.is_visible("Open the door")
+
+  // A door or a sensor that has been dragged stays where it has got to.
+  interrupt(tab, plan.usual_sensor, over_shelf, interruption)
+  expect names_at(tab, over_shelf) == ["Sensor, 4.0°"]
+  interrupt(tab, on_door, Spot { x: 59, y: 20 }, interruption)
+  expect tab.is_visible("Shut the door")
+}
+
 test "the controls repack the fridge, turn the dial and pause the air" {
   set_time_limit(20m)
   tab = open_kitchen()
