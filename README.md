@@ -10,6 +10,7 @@ A cutaway kitchen in the browser, written in Stet and drawn by WebGPU. Open the 
 - **Fool the thermostat** by dragging its round sensor into the milk, or beside the soup.
 - **Switch to the heat view** to watch warmth creep through each food's cells. Drag the air to stir it, and keep an eye on the cat.
 - **Use the keyboard** for any of that. Tab to the picture, and the arrows move a ring, faster with Shift. Space or Enter takes hold and lets go.
+- **An interrupted gesture is never a tap.** That's when the browser cancels a touch, or when the keyboard has hold and the picture loses the focus or is pressed. A food is put down from where it was picked up, with its heat and its halo, so it lands elsewhere if others have fallen into its place. One that's just been taken from the rack goes back there. A dragged door or sensor stays where it has got to.
 
 It's a toy. It's a flat slice, and its sizes and materials are tuned so that things happen while you watch. So compare its figures with each other, and don't take them for a real fridge's, or as advice on food safety. Nothing freezes or thaws, and the fan and the lamp give no heat. The air that a food or the door covers waits, as warm as it was, until it's uncovered.
 
@@ -59,6 +60,10 @@ Heat is kept in whole millijoules, in a ledger that other code can only change t
 **The table never calls the fridge cold again at a moment after which a shelf goes over the line within five minutes.**
 - Proved: the journal gets one reading of the kitchen after each step, with the kitchen's own door, dial and motor's work. A row counts from the start of the first step for which the door is open. A row that's still under way is marked as recovered just when the readings since the door shut have five minutes on end with every shelf under the line or on it. Its time and its motor's work are those at the start of the first such spell, and it never changes again. Repacking before then cuts it short, and so does a step with the door open. Opening and shutting it while paused takes no time, and leaves no mark.
 - Only tested: that a shelf's reading is the mean of its air, which shelf warmed first, how long the door was open, and that the table shows a row's time to the second.
+
+**An interrupted gesture never loses a food that was in the kitchen.**
+- Proved: an interruption moves neither the door nor the sensor, and changes nothing unless a food is being carried. Putting that food back loses none, moves no other, and changes no heat and no halo.
+- Only tested: that each kind of interruption reaches the hand as one, that the hand remembers where a food came from, and where the food lands. If the whole kitchen has no room for it, it stays in the hand until it's dragged away.
 
 Some smaller things are proved. In each step, each food's halo counts a second if that food's own temperature is above 8°C, and no control changes a halo. No two standing foods overlap. A landing place that's found for a food overlaps nothing and has something under its middle. Taking a food out loses no other, and sends none upward or out of the fridge. That a food's temperature is the mean of its cells, that its halo is drawn in the right color, that a tap moves nothing, and that a falling food passes through no shelf and isn't left floating, are only tested. So is that a food that's let go finds a landing place. If the whole kitchen had none, it would go back to the rack.
 

@@ -69,6 +69,8 @@ const frost_words = "Frost guard: the coil is covered so that food won't freeze"
 // It has no GPU, which only the picture needs. A frame is six steps at 1×, and twelve at 5×.
 fn paused_without_picture(packing: Packing) -> BrowserTab {
   tab = open_blank_tab()
+  tab.add_touch_screen()
+  tab.resize(1000, 600)
   tab.set_frame_rate(10)
   tab.visit("/")
   wait(300ms)
@@ -322,21 +324,6 @@ test "the keyboard does all else that a pointer does, and is interrupted when th
   expect colors_across(tab, 44).sum(seen => seen.r) > still.sum(seen => seen.r) + 20
 }
 
-// Bare, paused, on a touch screen. Nothing is drawn.
-fn paused_with_touch() -> BrowserTab {
-  tab = open_blank_tab()
-  tab.add_gpu()
-  tab.add_touch_screen()
-  tab.resize(1000, 600)
-  tab.set_frame_rate(10)
-  tab.set_gpu_drawing(false)
-  tab.visit("/")
-  wait(300ms)
-  for button in ["Pause", "Bare"] { tab.click(button) }
-  wait(200ms)
-  tab
-}
-
 // Puts a finger down on the first spot, and drags it through the rest.
 fn touch(tab: BrowserTab, path: [Spot]) {
   for k, spot in path {
@@ -361,15 +348,16 @@ fn names_at(tab: BrowserTab, spot: Spot) -> List<Text> {
 // A packing is only marked while each of its foods is in its very place, and there are no others.
 fn is_bare(tab: BrowserTab) -> Bool { tab.attribute("Bare", "aria-pressed") == "true" }
 
+// These keep clear of the notice across the middle of a page that has no GPU.
 const on_door = Spot { x: 48, y: 20 }
 const on_milk = Spot { x: 28, y: 48 }
 const on_rack_soup = Spot { x: 92, y: 25 }
 const over_rack = Spot { x: 100, y: 8 }
-const over_shelf = Spot { x: 28, y: 34 }
+const over_shelf = Spot { x: 25, y: 20 }
 
 test "an interrupted touch on the door leaves it shut" {
   set_time_limit(20m)
-  tab = paused_with_touch()
+  tab = paused_without_picture(:bare)
   touch(tab, [on_door])
   cancel_touch(tab)
   expect tab.is_visible("Open the door")
@@ -382,7 +370,7 @@ test "an interrupted touch on the door leaves it shut" {
 
 test "an interrupted touch puts the milk back on its shelf, and soup back on the rack" {
   set_time_limit(20m)
-  tab = paused_with_touch()
+  tab = paused_without_picture(:bare)
   touch(tab, [on_milk, over_rack])
   expect not is_bare(tab)
   cancel_touch(tab)
@@ -412,7 +400,7 @@ fn interrupt(tab: BrowserTab, from: Spot, to: Spot, interruption: Interruption) 
   if interruption is :focus_lost {
     tab.press("tab")
   } else {
-    point(tab, 80, 40)
+    point(tab, 80, 10)
     tab.pointer_down()
     tab.pointer_up()
   }
@@ -423,7 +411,7 @@ fn interrupt(tab: BrowserTab, from: Spot, to: Spot, interruption: Interruption) 
 
 test "however and wherever it's interrupted, a gesture taps nothing, and loses and adds no food" {
   set_time_limit(20m)
-  (tab, interruption) = (paused_with_touch(), each(Interruption.all))
+  (tab, interruption) = (paused_without_picture(:bare), each(Interruption.all))
   over_floor = Spot { x: 70, y: 77 }
   for from in [on_milk, on_rack_soup] {
     for to in [from, over_rack, over_shelf, over_floor] {

@@ -16,6 +16,7 @@ pub type Input =
   | press(Vec2)
   | move_to(Vec2)
   | release
+  | interrupt
   | toggle_door
   | open_for_a_while
   | repack(Packing)
@@ -146,6 +147,7 @@ fn World.carry_out(edit self, input: Input) {
     :press(at) => @hand.press(edit @kitchen, at)
     :move_to(at) => @hand.move_to(edit @kitchen, at)
     :release => @hand.release(edit @kitchen)
+    :interrupt => @hand.interrupt(edit @kitchen)
     :toggle_door => @kitchen.toggle_door()
     :open_for_a_while => @kitchen.swing_door(plan.wide_open)
     :turn_dial(dial) => @kitchen.turn_dial(dial)

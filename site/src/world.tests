@@ -229,3 +229,36 @@ test "a tap anywhere, even a shaky one, leaves every food just where it was" {
     expect world.kitchen.food_readings() == before
   }
 }
+
+fn drag_and_interrupt(edit world: World, from: Vec2, to: Vec2) {
+  for input in [Input.press(from), :move_to(to), :interrupt] { world.apply(input) }
+}
+
+test "a box whose drag is interrupted is put down by its old place, where a jar has fallen" {
+  var world = World()
+  drag_and_interrupt(edit world, vec2(28, 51), vec2(100, 20))
+  expect all_of(world, :jam).any(jar => jar.space == rect(18, 48, 4, 5))
+  expect all_of(world, :pizza).map(it => (it.space, it.is_held)) == [(rect(22, 50, 14, 3), false)]
+}
+
+// All that's known of each food, apart from where it is.
+fn contents(world: World) -> List<FoodReading> {
+  placeless = world.kitchen.food_readings().map(it => FoodReading { ..it, space: plan.room })
+  placeless.sorted_by(it => it.slot)
+}
+
+test "whichever food's drag is interrupted, and wherever, every food keeps its heat and its halo" {
+  set_time_limit(5m)
+  var world = World(), rng = random.new(1)
+  world.apply(:repack(each(Packing.all)))
+  for _ in 0..3 { drag(edit world, vec2(96, 17), vec2(100, 43)) }
+  run_for(edit world, 30)
+  before = contents(world)
+  expect before.any(it => it.warm_seconds == 30)
+  for k, slot in before.map(it => it.slot) {
+    item = world.kitchen.food_readings().first_where(it => it.slot == slot) else panic("it's lost")
+    to = if k % 2 == 0 { vec2(100, 20) } else { vec2(F32(rng.below(130)), F32(rng.below(90))) }
+    drag_and_interrupt(edit world, corner_of(item.space) + 1.5, to)
+    expect contents(world) == before
+  }
+}

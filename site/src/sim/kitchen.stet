@@ -53,6 +53,7 @@ pub unique type Kitchen {
     lift,
     carry_to,
     put_down,
+    put_back,
     put_away,
     rearrange,
   ] { @foods == old @foods }
@@ -303,8 +304,27 @@ export fn Kitchen.put_down(edit self) {
   @rearrange(@swing, moved)
 }
 
+// Puts the held food down from this corner. If there's no room anywhere, it stays held there.
+export fn Kitchen.put_back(edit self, corner: Spot) {
+  // No food is lost, and only the held one moves.
+  claim @foods.size == old @foods.size
+  claim every k, was in old @foods {
+    now = @foods[k]
+    now == (if was.is_held { Food { ..was, space: now.space, is_held: now.is_held } } else { was })
+  }
+
+  @carry_to(corner)
+  held = @foods.find_where(item => item.is_held) else return
+  space = @landing() else return
+  var moved = copy @foods
+  moved[held] = Food { ..moved[held], space, is_held: false }
+  @rearrange(@swing, moved)
+}
+
 // Takes the held food out of the kitchen.
 export fn Kitchen.put_away(edit self) {
+  claim every item in old @foods { item.is_held or @foods.has(item) }
+
   @rearrange(@swing, @foods.filter(item => not item.is_held))
 }
 

@@ -396,6 +396,23 @@ test "the kitchen refuses a 49th food" {
   expect not kitchen.fetch(:jam, Spot { x: 80, y: 70 })
 }
 
+test "a food that's put back stays in the hand if the whole kitchen has no room for it" {
+  // Pizzas hang all over the room and above each shelf, too close together for a bottle to stand.
+  in_room = List.filled_by(24, k => Spot { x: 53 + 17 * (k % 4), y: 10 + 13 * (k / 4) })
+  in_fridge = List.filled_by(8, k => Spot { x: 17 + 14 * (k % 2), y: 14 + 15 * (k / 2) })
+  var kitchen = packed(:bare, 4), pizzas = List<Food>()
+  for slot, corner in in_room + in_fridge {
+    pizzas.push(Food { slot, kind: :pizza, space: Kind.pizza.held_at(corner) })
+    stock(edit kitchen.ledger, pizzas[slot], 4 * degree)
+  }
+
+  kitchen.rearrange(0, pizzas)
+  expect kitchen.fetch(:water, Spot { x: 90, y: 20 })
+  kitchen.put_back(Spot { x: 60, y: 40 })
+  bottle = last_food(kitchen)
+  expect (bottle.kind, bottle.space, bottle.is_held) == (Kind.water, plan.rect(60, 40, 4, 11), true)
+}
+
 type Deed = add(Kind, i8, i8) | shift(u8, i8, i8) | remove(u8) | swing(Swing) | waft(i8, i8)
 
 fn perform(edit kitchen: Kitchen, deed: Deed) {

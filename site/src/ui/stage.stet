@@ -6,6 +6,7 @@ import shading { Vec2, vec2 }
 import ../art/air
 import ../art/scene { Scene }
 import ../sim/food
+import ../world { Input }
 import ./state
 import ./tags { Pin, ShelfTags, TargetTag }
 
@@ -52,7 +53,7 @@ fn place_of(event: PointerEvent) -> Vec2 {
 
 fn press(event: PointerEvent) {
   if event.button != 0 { return }
-  release(:keyboard)
+  end_gesture(:keyboard, :interrupt)
   grab(:pointer(event.id), place_of(event))
 }
 
@@ -66,10 +67,10 @@ fn follow(presser: Presser, at: Vec2) {
   if @pressing is none or @pressing == presser { state.send(:move_to(at)) }
 }
 
-fn release(presser: Presser) {
+fn end_gesture(presser: Presser, ending: Input) {
   if @pressing != presser { return }
   @pressing = none
-  state.send(:release)
+  state.send(ending)
 }
 
 // The arrows move the ring, and Space or Enter takes hold or lets go, as a pointer's button does.
@@ -82,7 +83,7 @@ fn take_key(event: KeyEvent) {
     "ArrowUp" => steer(vec2(0, -stride))
     "ArrowDown" => steer(vec2(0, stride))
     " " | "Enter" => if not event.repeat {
-      if @pressing is none { grab(:keyboard, @ring) } else { release(:keyboard) }
+      if @pressing is none { grab(:keyboard, @ring) } else { end_gesture(:keyboard, :release) }
     }
     else => return
   }
@@ -107,10 +108,10 @@ pub view Stage() {
       on.pointerdown={press(event)}
       on.pointermove={follow(:pointer(event.id), place_of(event))}
       on.pointerleave={follow(:pointer(event.id), place_of(event))}
-      on.pointerup={release(:pointer(event.id))}
-      on.pointercancel={release(:pointer(event.id))}
+      on.pointerup={end_gesture(:pointer(event.id), :release)}
+      on.pointercancel={end_gesture(:pointer(event.id), :interrupt)}
       on.keydown={take_key(event)}
-      on.blur={release(:keyboard)}
+      on.blur={end_gesture(:keyboard, :interrupt)}
     ></canvas>
     <div class="keyed">
       <Pin x={@ring.x} y={@ring.y}>
