@@ -19,3 +19,10 @@ test "the table gives the very second that the fridge was cold again" {
     expect seconds_in(row_for(opening).recovery) == recovery_seconds
   }
 }
+
+test "openings of 60 and 114 seconds don't read alike" {
+  start = kitchen.packed(:bare, 4).gauges()
+  openings =
+    [15, 60, 114, 600].map(it => Opening { number: 1, packing: none, start, open_seconds: it })
+  expect openings.map(it => row_for(it).open) == ["15 s", "1 min", "1 min 54 s", "10 min"]
+}
