@@ -26,3 +26,11 @@ test "openings of 60 and 114 seconds don't read alike" {
     [15, 60, 114, 600].map(it => Opening { number: 1, packing: none, start, open_seconds: it })
   expect openings.map(it => row_for(it).open) == ["15 s", "1 min", "1 min 54 s", "10 min"]
 }
+
+test "the table gives any opening under an hour to the second, and never says 0 s after minutes" {
+  start = kitchen.packed(:bare, 4).gauges()
+  for open_seconds in 1..3600 {
+    shown = row_for(Opening { number: 1, packing: none, start, open_seconds }).open
+    expect seconds_in(shown) == open_seconds and not shown.ends_with(" 0 s")
+  }
+}
