@@ -59,7 +59,7 @@ Heat is kept in whole millijoules, in a ledger that other code can only change t
 
 **The table never calls the fridge cold again at a moment after which a shelf goes over the line within five minutes.**
 - Proved: the journal gets one reading of the kitchen after each step, with the kitchen's own door, dial and motor's work. A row counts from the start of the first step for which the door is open. A row that's still under way is marked as recovered just when the readings since the door shut have five minutes on end with every shelf under the line or on it. Its time and its motor's work are those at the start of the first such spell, and it never changes again. Repacking before then cuts it short, and so does a step with the door open. Opening and shutting it while paused takes no time, and leaves no mark.
-- Only tested: that a shelf's reading is the mean of its air, which shelf warmed first, how long the door was open, and that the table shows a row's time to the second.
+- Only tested: that a shelf's reading is the mean of its air, which shelf warmed first, how long the door was open, and that the table shows a recovery's time to the second, and an opening's too if it's under an hour.
 
 **An interrupted gesture never loses a food that was in the kitchen.**
 - Proved: an interruption moves neither the door nor the sensor, and changes nothing unless a food is being carried. Putting that food back loses none, moves no other, and changes no heat and no halo.

@@ -11,7 +11,7 @@ fn row_for(opening: Opening) -> Row {
   Row {
     id: "{opening.number}",
     packing: opening.packing?.label else "Your own",
-    open: words.span(opening.open_seconds),
+    open: words.fine_span(opening.open_seconds),
     first: opening.first_to_warm?.label else "None",
     recovery: recovery_of(opening),
     motor: words.energy(opening.motor_work),
