@@ -505,6 +505,24 @@ test "the first opening is written down, and stays there after the fridge is rep
   expect cells[5..9] == ["Weekly shop", "10 min", "Top", "13 min 9 s"]
 }
 
+test "an opening of 15 seconds gets a mark on the chart" {
+  set_time_limit(20m)
+  tab = paused_without_picture(:bare)
+
+  // At this rate, each frame is one of the kitchen's seconds.
+  tab.set_frame_rate(60)
+  wait(200ms)
+  for (button, seconds) in [("1×", 22), ("Open the door", 15), ("Shut the door", 60)] {
+    tab.click(button)
+    wait(1s * seconds / 60)
+  }
+
+  expect tab.texts(css(".openings td"))[1] == "15 s"
+
+  // The mark is on the chart's second stretch of 20 seconds.
+  expect tab.attribute(css(".chart .door"), "d") == "M25.7 58.0H27.4"
+}
+
 test "the heat camera shows hot soup's cells cooling from the outside in" {
   set_time_limit(20m)
   tab = open_kitchen()
