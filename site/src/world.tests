@@ -262,3 +262,31 @@ test "whichever food's drag is interrupted, and wherever, every food keeps its h
     expect contents(world) == before
   }
 }
+
+test "each stretch of the chart is marked just if the door was open or the motor ran in it" {
+  set_time_limit(5m)
+  var world = World(), rng = random.new(each(1, 2, 3))
+
+  // What happened in the last kitchen leaves no mark on the new one's chart.
+  for input in [Input.toggle_door, :turn_dial(1)] { world.apply(input) }
+  run_for(edit world, 7)
+  for input in [Input.turn_dial(4), :repack(:bare)] { world.apply(input) }
+
+  // The motor runs with the dial at 1, and rests with it at 7.
+  var steps = List<Gauges>()
+  for _ in 0..300 {
+    world.kitchen.swing_door(if rng.below(25) == 0 { 90 } else { 0 })
+    world.apply(:turn_dial(if rng.below(25) == 0 { 1 } else { 7 }))
+    world.step()
+    steps.push(world.kitchen.gauges())
+  }
+
+  expected = steps.chunks(20).list().map(stretch => Sample {
+    levels: stretch[19].levels,
+    is_open: stretch.any(it => it.swing > 0),
+    is_running: stretch.any(it => it.is_running),
+  })
+
+  expect expected.any(it => it.is_open != it.is_running)
+  expect world.snapshot().history == expected
+}
