@@ -67,7 +67,7 @@ Heat is kept in whole millijoules, in a ledger that other code can only change t
 
 Some smaller things are proved. In each step, each food's halo counts a second if that food's own temperature is above 8°C, and no control changes a halo. No two standing foods overlap. A landing place that's found for a food overlaps nothing and has something under its middle. Taking a food out loses no other, and sends none upward or out of the fridge. That a food's temperature is the mean of its cells, that its halo is drawn in the right color, that a tap moves nothing, and that a falling food passes through no shelf and isn't left floating, are only tested. So is that a food that's let go finds a landing place. If the whole kitchen had none, it would go back to the rack.
 
-Of how the air moves, it's only proved that the wind carries heat just between places that share a side, and that it's told are open air. Tests check that cold air sinks, that it doesn't pass through walls or round the room's edges, that the wind makes no new extremes of temperature, that the shelves warm from the top down, and that the four packings recover in a certain order. Other tests look in the picture for the fridge, both mists, the motes, food, halos, coils, the sensor, the heat view and the cat, and read the page's figures. They check that each food in each packing shows its own halo on all four sides in both views, that the shelves' labels cover no food, that the frost guard's words show just when it has the coil covered and move nothing, and that a paused heat view shows the kitchen as it is. They use a software GPU, and it hasn't been run on a real one.
+Of how the air moves, it's only proved that the wind carries heat just between places that share a side, and that it's told are open air. Tests check that cold air sinks, that it doesn't pass through walls or round the room's edges, that the wind makes no new extremes of temperature, that the shelves warm from the top down, and that the four packings recover in a certain order. Other tests look in the picture for the fridge, both mists, the motes, food, halos, coils, the sensor, the heat view and the cat, and read the page's figures. They check that each 20-second stretch of the chart is marked just if the door was open, or the motor ran, at some time in it. They also check that each food in each packing shows its own halo on all four sides in both views, that the shelves' labels cover no food, that the frost guard's words show just when it has the coil covered and move nothing, and that a paused heat view shows the kitchen as it is. They use a software GPU, and it hasn't been run on a real one.
 
 ## The code
 

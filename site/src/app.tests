@@ -520,7 +520,7 @@ test "an opening of 15 seconds gets a mark on the chart" {
   expect tab.texts(css(".openings td"))[1] == "15 s"
 
   // The mark is on the chart's second stretch of 20 seconds.
-  expect tab.attribute(css(".chart .door"), "d") == "M25.7 58.0H27.4"
+  expect tab.attribute(css(".chart .door"), "d") == "M25.7 58H27.4"
 }
 
 test "the heat camera shows hot soup's cells cooling from the outside in" {

@@ -4,15 +4,26 @@ import ./sim/readings { Gauges }
 const sample_seconds = 20
 pub const most_samples = 3600 / sample_seconds
 
+// One stretch of the chart: the shelves' air at its end, and whether the door was open or the motor
+// ran at any time in it.
 pub data Sample { levels: List<Int>, is_open: Bool, is_running: Bool }
 
-pub fn record(edit samples: List<Sample>, gauges: Gauges) {
-  if gauges.seconds % sample_seconds != 0 { return }
-  samples.push(Sample {
-    levels: gauges.levels,
-    is_open: gauges.swing > 0,
-    is_running: gauges.is_running,
-  })
+// `has_opened` and `has_run` are about the stretch that's under way.
+pub type History {
+  pub readonly samples: List<Sample> = [],
+  has_opened: Bool = false,
+  has_run: Bool = false,
+}
 
-  if samples.size > most_samples { _ = samples.remove(0) }
+pub fn History.new() -> History { History {} }
+
+// Call this after each step.
+pub fn History.record(edit self, gauges: Gauges) {
+  if gauges.swing > 0 { @has_opened = true }
+  if gauges.is_running { @has_run = true }
+  if gauges.seconds % sample_seconds != 0 { return }
+
+  @samples.push(Sample { levels: gauges.levels, is_open: @has_opened, is_running: @has_run })
+  (@has_opened, @has_run) = (false, false)
+  if @samples.size > most_samples { _ = @samples.remove(0) }
 }

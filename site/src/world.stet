@@ -3,7 +3,7 @@ import shading { Vec2, exp, mix }
 import ./art/shapes { corner_of }
 import ./cat { Cat }
 import ./hand { Hand, Target }
-import ./history { Sample }
+import ./history { History, Sample }
 import ./journal { Journal, Opening }
 import ./rules/packings { Packing }
 import ./rules/plan { Rect }
@@ -51,7 +51,7 @@ pub type World {
   foods: List<ShownFood> = [],
   door_angle: F32 = 0,
   cat: Cat = Cat {},
-  history: List<Sample> = [],
+  history: History = History(),
   journal: Journal = Journal(),
   timer: Timer = :opens_at(75),
 }
@@ -79,7 +79,7 @@ pub fn World.step(edit self) {
   start = @kitchen.gauges()
   @kitchen.step()
   gauges = @kitchen.gauges()
-  history.record(edit @history, gauges)
+  @history.record(gauges)
   @journal.record(start, gauges, () => packing_of(@kitchen))
   match @timer {
     :opens_at(time) if gauges.seconds >= time => @apply(:open_for_a_while)
@@ -112,7 +112,7 @@ pub fn World.snapshot(self) -> Snapshot {
     target: @hand.target(@kitchen),
     landing: if @hand.is_over_rack() { none } else { @kitchen.landing() },
     packing: packing_of(@kitchen),
-    history: @history,
+    history: @history.samples,
     openings: @journal.openings,
   }
 }
@@ -158,6 +158,6 @@ fn World.carry_out(edit self, input: Input) {
 // The whole kitchen starts afresh, so that one packing can be fairly compared with another.
 fn World.repack(edit self, packing: Packing) {
   @kitchen = kitchen.packed(packing, @kitchen.gauges().dial)
-  (@hand, @foods, @history) = (Hand(), [], [])
+  (@hand, @foods, @history) = (Hand(), [], History())
   @journal.cut_short()
 }
