@@ -50,6 +50,9 @@ pub fn Food.coldest_part(self, cells: [Cell]) -> Int {
 
 // Its lagging dial, once that has followed the real one from `was` to `dial` as far as it can.
 pub fn Food.next_lagging_dial(self, was: Dial, dial: Dial, cells: [Cell]) -> Dial? {
+  // It only starts to lag when the dial goes up, and never goes by a colder setting than it did.
+  claim if result is some(setting) { (@lagging_dial else was) <= setting < dial }
+
   frost.lagging_dial(@lagging_dial else was, dial, @temperature(cells), @coldest_part(cells))
 }
 
@@ -134,6 +137,7 @@ pub fn settle(edit all: List<Food>) {
 
     if all[k].is_held { continue }
     others = standing_spaces(all.filter(other => other.slot != all[k].slot))
+    prove every j, other in all { j == k or other.is_held or others.has(other.space) }
     all[k].space = stacking.tumble(all[k].space, others)
   }
 }

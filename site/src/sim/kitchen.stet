@@ -86,6 +86,8 @@ claim never uses ledger.Ledger.restock except [packed, Kitchen.fetch]
 
 // A kitchen whose fridge is shut, with everything in it at the dial's temperature.
 export fn packed(packing: Packing, dial: Dial) -> Kitchen {
+  claim every item in result.foods { item.lagging_dial is none }
+
   var heat = Ledger(fittings.cells(dial * degree)), items = List<Food>()
   for slot, item in packing.contents() {
     items.push(Food { slot, kind: item.kind, space: item.space })
@@ -180,10 +182,11 @@ fn Kitchen.is_coil_covered(self) -> Bool {
     if is_frozen and @thermostat.dial >= 3 and not is_left_to_warm { result }
   }
 
-  // Even then, the colder setting's limits still hold.
+  // Even then, the colder setting's limits hold. Just after an opening, the dial's own always do.
   claim every item in @foods {
     (mean, coldest) = (item.temperature(@ledger.cells), item.coldest_part(@ledger.cells))
     is_too_cold = frost.is_at_risk(item.lagging_dial else @thermostat.dial, false, mean, coldest)
+      or (@seconds < @wary_until and frost.is_at_risk(@thermostat.dial, true, mean, coldest))
     if plan.interior.holds(item.space) and is_too_cold { result }
   }
 
@@ -220,8 +223,8 @@ export fn Kitchen.turn_dial(edit self, dial: Dial) {
   claim @thermostat.dial == dial
 
   // Once the door has been shut for five minutes, asking for less cold never covers the coil.
-  claim if dial >= old @thermostat.dial and @seconds >= @wary_until and @is_coil_covered() {
-    old @is_coil_covered()
+  claim if (old self).is_coil_covered() returns false and @is_coil_covered() returns true {
+    dial < old @thermostat.dial or @seconds < @wary_until
   }
 
   // It changes nothing about a food but the setting that the frost guard goes by.
@@ -231,11 +234,17 @@ export fn Kitchen.turn_dial(edit self, dial: Dial) {
     @foods[k] == Food { ..was, lagging_dial }
   }
 
-  for edit item in @foods {
-    item.lagging_dial = item.next_lagging_dial(@thermostat.dial, dial, @ledger.cells)
-  }
+  @foods = @foods.map(item => Food {
+    ..item,
+    lagging_dial: item.next_lagging_dial(@thermostat.dial, dial, @ledger.cells),
+  })
 
   @thermostat.turn(dial)
+  prove if dial >= old @thermostat.dial and @seconds >= @wary_until {
+    every k, was in old @foods {
+      @foods[k].space == was.space and (if @is_at_risk(@foods[k]) { (old self).is_at_risk(was) })
+    }
+  }
 }
 
 export fn Kitchen.waft(edit self, spot: Spot, across: F32, down: F32) {
@@ -288,6 +297,11 @@ export fn Kitchen.lift(edit self, slot: Slot) {
 }
 
 export fn Kitchen.carry_to(edit self, corner: Spot) {
+  claim @foods.size == old @foods.size
+  claim every k, was in old @foods {
+    @foods[k] == (if was.is_held { Food { ..was, space: was.kind.held_at(corner) } } else { was })
+  }
+
   var moved = copy @foods
   for edit item in moved {
     if item.is_held { item.space = item.kind.held_at(corner) }

@@ -40,7 +40,9 @@ pub view HeatBalance(motor_work: Int, given_at_rear: Int) {
 // Says why the cover is shut. It keeps its room while it's hidden, so that nothing else moves.
 pub view FrostNotice(is_guarding: Bool) {
   <p class="frost" role="status">
-    <span class.idle={not is_guarding}>"Frost guard: the coil is covered so that food won't freeze"</span>
+    <span class.idle={not is_guarding}>
+      "Frost guard: the coil is covered so that food won't freeze"
+    </span>
   </p>
 }
 
