@@ -3,7 +3,7 @@
 A cutaway kitchen in the browser, written in Stet and drawn by WebGPU. Open the fridge, and its cold air pours over the sill and across the floor while warm air curls in above. Each second is a minute on the kitchen's clock.
 
 - **Swing the door** by tapping or dragging it. It can be left ajar. While it's open, the fan stops and a cover shuts around the cooling coil. The motor still obeys the thermostat, but chills only the coil, so from a fresh start every shelf warms. If the motor has been running, the cold air that's already around the coil drains out first, and a shelf's air can dip by nearly 10° before it warms.
-- **Keep opening it,** and the sensor stays warm, so the motor never rests. A frost guard then shuts the coil's cover, for as long as a food in the fridge is below its limit, or has a cell 1.5° below that. With the dial at 4 or above the limit is 1.5°, and 2.5° for five minutes after the door has been open. rules/frost.stet has the lower limits for the colder settings. The guard also acts now and then in an ordinary cycle. While it has the coil covered and the door is shut, a line under the picture says so. It never touches the thermostat or the motor, so the motor can run for nothing meanwhile, above all with the dial at 3 and below.
+- **Keep opening it,** and the sensor stays warm, so the motor never rests. A frost guard then shuts the coil's cover, for as long as a food in the fridge is below its limit, or has a cell 1.5° below that. With the dial at 4 or above the limit is 1.5°, and 2.5° for five minutes after the door has been open. rules/frost.stet has the lower limits for the colder settings. The guard also acts now and then in an ordinary cycle. While it has the coil covered and the door is shut, a line under the picture says so. It never touches the thermostat or the motor.
 - **Turn the dial up,** and a shut fridge drifts to the warmer setting. A food that the old setting left cold, even frozen, warms in its own time and may stand beside a bare coil. The guard keeps the old setting's limit for that food, and takes on each warmer setting's once the food is half a degree clear of it. For five minutes after the door has been open, every food has the new setting's limit.
 - **Drag food** from the rack onto the shelves, the table or the floor, and back to the rack to be rid of it. A tap only shows its label. Whatever stood on it falls or slides, and may stay wedged by one end. The soup comes hot. Each item's halo goes from green through yellow and red to violet, with its time spent above 8°C.
 - **Settle the argument.** Choose a packing and open the door for ten minutes. A table records which shelf warmed first, how long the recovery took, and what the motor used. The fridge has recovered once every shelf has stayed no more than 2° above the dial for five minutes on end, with the door shut. "Cold again in" and "Motor used" count up to the start of those five minutes. Until they have passed, the row's time ends in "…", and opening the door or repacking cuts it short.
@@ -18,14 +18,15 @@ It's a toy. It's a flat slice, and its sizes and materials are tuned so that thi
     stet prove    # proves the claims
     stet test     # runs the tests, which need Chromium
 
-## Questions for the owner
+## Its limits
 
-1. **Is the frost guard welcome?** The spec doesn't ask for one. Without it, a minute open in every six took the weekly shop's cheese to −4.7° with the dial at 4, and a coil too mild to do that left the motor running nearly all the time. It never touches the thermostat or the motor, but it has a cost.
-   - It sometimes covers the coil for a while in an ordinary cycle.
-2. **May a fooled thermostat freeze food?** It can, a little. With the sensor at the top by the door, and 19 seconds open in every 169, a lone lettuce on the Lower shelf reached −0.4° with the dial at 4. Stopping that would take a guard that watches the air too, and slows recoveries.
-3. **Should "frozen" go by a food's mean?** It does, as the page shows that figure. A cell at the edge can be 5° below zero for a while. With the dial at 1 or 2, whole foods freeze even with the door shut.
-4. **Should the table mark a comparison that isn't fair?** A row names the packing that was there when the door opened, and doesn't show the dial, later changes to the food, or how long the fridge had run. Turning the dial from 4 to 7 as the door shuts takes Weekly shop's 13 minutes to 9. Bottles recover before Weekly shop from a fresh start, and just after it once each has run for two hours.
-5. **Should your own packing be kept?** A reload or "Start again with" discards it without asking, and a reload discards the table too. It also can't be started afresh, as the ready-made ones can.
+- **The motor can run for nothing** while the frost guard has the coil covered, above all with the dial at 3 and below. Over three hours with the door shut, Bottles use about 115 Wh at 3, and 30 at 4.
+- **A fooled thermostat may freeze food,** which is the lesson of moving the sensor. With it at the top by the door, and 19 seconds open in every 169, a lone lettuce on the Lower shelf reached −0.4° with the dial at 4.
+- **"Frozen" goes by a food's mean,** which is the figure that the page shows. A cell at the edge can be 5° below zero for a while. With the dial at 1 or 2, whole foods may freeze even with the door shut, and they still may after it's turned up, until they've warmed.
+- **Air can be below zero.** Crammed's top air goes there while the motor runs.
+- **A shelf has warmed once its air has risen 3°.** So the one that warms first or last is the first or last to do that.
+- **The table doesn't mark a comparison that isn't fair.** A row names the packing that was there when the door opened, and doesn't show the dial, later changes to the food, or how long the fridge had run. Turning the dial from 4 to 7 as the door shuts takes Weekly shop's 13 minutes to 9. Bottles recover before Weekly shop from a fresh start, and just after it once each has run for two hours.
+- **Your own packing isn't saved.** A reload or "Start again with" discards it without asking, and a reload discards the table too. It also can't be started afresh, as the ready-made ones can.
 
 ## Its rules
 
@@ -47,15 +48,15 @@ Heat is kept in whole millijoules, in a ledger that other code can only change t
 - Proved: no control changes the heat in any cell, except that fetching a food fills a slot that no other food has. A food that's moved keeps its own cells. The compiler checks that nothing but a step moves heat.
 - Only tested: that the contacts are just the cells that are side by side, with none listed twice. They're compared with a plain search, with the door shut, ajar and open, the coil covered and bare, and food moved, removed and held.
 
-**An open door never makes the fridge a freezer.** From a fresh start, no shelf's air falls more than a degree while the door stays open. In a later opening it may dip, but with the dial at 3 or above and the sensor in its usual place, no rhythm of opening that's been tried takes a food's temperature to 0°.
+**An open door never makes the fridge a freezer.** From a fresh start, no shelf's air falls more than a degree while the door stays open. In a later opening it may dip, but with the dial kept at 3 or above and the sensor in its usual place, no rhythm of opening that's been tried takes a food's temperature to 0°.
 - Proved: a covered coil touches nothing. It's covered while the door is open, and with the dial at 3 or above, while any food in the fridge is at 0° or below, unless that food has yet to warm from 1 or 2 and the door has been shut for five minutes. With the door shut, it's only covered while a food has a part that's colder than the dial. That the frost guard acts soon enough is only tested.
 - Only tested: in each packing, two hours wide open or ajar warm the shelves from the top down, going by when each has risen 3° with the dial at 4. With dials, angles and sensors drawn at random, and in repeated openings, nothing but the covered coil gets colder than the coldest thing was when the door opened.
 - Only tested: repeated openings. The tests have ten rhythms. slow/repeated_openings.stet has 400 more for the four packings and 200 for one light food by itself, of two hours each. With the sensor in its usual place, the coldest food in them stays 0.8° above freezing with the dial at 4 or above, and 0.2° at 3. At 2 and 1, they allow −2° and −3°.
 - The dip was measured, and isn't proved. In Crammed with the dial at 4, open the door for ten minutes, shut it for 800 seconds and open it again: Bottom's air falls from 7.1° to −0.5° in four minutes, and then warms. The deepest dip found is 9.9°, from 9.5° to −0.4°, in the seventh such opening with the dial at 7. The tests fail at 10°. A packing of your own may differ.
 
 **In a fridge that has been shut for five minutes, turning the dial up never by itself covers the coil.**
-- Proved: if the coil was bare before the turn, it's bare just after it. The guard only lags behind the dial for a food once the dial has been turned up, and only until that food is half a degree clear of the dial's limits. Meanwhile it covers the coil whenever the old setting would have for that food, wherever in the fridge the food is moved to.
-- Only tested: what the next three hours cost. From 3 to 4, Bottles use at most 45 Wh and Weekly shop 50, and no food freezes. From 1 to 4, Bare uses at most 45 Wh, and from 1 to 2, Bottles use at most 60. No halo grows in Bare from 1 to 4, or in Weekly shop from 2 to 4.
+- Proved: if the coil was bare before the turn, it's bare just after it. The guard only lags behind the dial for a food once the dial has been turned up, and only until that food is half a degree clear of the dial's limits. Meanwhile it covers the coil whenever the old setting would have for that food, wherever in the fridge the food is moved to. For five minutes after an opening, it covers it for any food that's under the dial's own limits.
+- Only tested: that the coil then stays bare beside a food that's left to warm, and what the next three hours cost. From 3 to 4, Bottles use at most 45 Wh and Weekly shop 50, and no food freezes. From 1 to 4, Bare uses at most 45 Wh, and from 1 to 2, Bottles use at most 60. No halo grows in Bare from 1 to 4, or in Weekly shop from 2 to 4.
 
 **The table never calls the fridge cold again at a moment after which a shelf goes over the line within five minutes.**
 - Proved: the journal gets one reading of the kitchen after each step, with the kitchen's own door, dial and motor's work. A row counts from the start of the first step for which the door is open. A row that's still under way is marked as recovered just when the readings since the door shut have five minutes on end with every shelf under the line or on it. Its time and its motor's work are those at the start of the first such spell, and it never changes again. Repacking before then cuts it short, and so does a step with the door open. Opening and shutting it while paused takes no time, and leaves no mark.
@@ -67,7 +68,7 @@ Heat is kept in whole millijoules, in a ledger that other code can only change t
 
 Some smaller things are proved. In each step, each food's halo counts a second if that food's own temperature is above 8°C, and no control changes a halo. No two standing foods overlap. A landing place that's found for a food overlaps nothing and has something under its middle. Taking a food out loses no other, and sends none upward or out of the fridge. That a food's temperature is the mean of its cells, that its halo is drawn in the right color, that a tap moves nothing, and that a falling food passes through no shelf and isn't left floating, are only tested. So is that a food that's let go finds a landing place. If the whole kitchen had none, it would go back to the rack.
 
-Of how the air moves, it's only proved that the wind carries heat just between places that share a side, and that it's told are open air. Tests check that cold air sinks, that it doesn't pass through walls or round the room's edges, that the wind makes no new extremes of temperature, that the shelves warm from the top down, and that the four packings recover in a certain order. Other tests look in the picture for the fridge, both mists, the motes, food, halos, coils, the sensor, the heat view and the cat, and read the page's figures. They check that each 20-second stretch of the chart is marked just if the door was open, or the motor ran, at some time in it. They also check that each food in each packing shows its own halo on all four sides in both views, that the shelves' labels cover no food, that the frost guard's words show just when it has the coil covered and move nothing, and that a paused heat view shows the kitchen as it is. They use a software GPU, and it hasn't been run on a real one.
+Of how the air moves, it's only proved that the wind carries heat just between places that share a side, and that it's told are open air. Tests check that cold air sinks, that it doesn't pass through walls or round the room's edges, that the wind makes no new extremes of temperature, that the shelves warm from the top down, and that the four packings recover in certain times. Other tests look in the picture for the fridge, both mists, the motes, food, halos, coils, the sensor, the heat view and the cat, and read the page's figures. They check that each 20-second stretch of the chart is marked just if the door was open, or the motor ran, at some time in it. They also check that each food in each packing shows its own halo on all four sides in both views, that the shelves' labels cover no food, that the frost guard's words show just when it has the coil covered and move nothing, and that a paused heat view shows the kitchen as it is. They use a software GPU, and it hasn't been run on a real one.
 
 ## The code
 
