@@ -20,7 +20,7 @@ It's a toy. It's a flat slice, and its sizes and materials are tuned so that thi
 
 ## Its limits
 
-- **The motor can run for nothing** while the frost guard has the coil covered, above all with the dial at 3 and below. Over three hours with the door shut, Bottles use about 115 Wh at 3, and 30 at 4.
+- **The motor can run for nothing** while the frost guard has the coil covered, above all with the dial at 3 and below. In their second three hours with the door shut, Bottles use 115 Wh at 3, and about 30 at 4.
 - **A fooled thermostat may freeze food,** which is the lesson of moving the sensor. With it at the top by the door, and 19 seconds open in every 169, a lone lettuce on the Lower shelf reached −0.4° with the dial at 4.
 - **"Frozen" goes by a food's mean,** which is the figure that the page shows. A cell at the edge can be 5° below zero for a while. With the dial at 1 or 2, whole foods may freeze even with the door shut, and they still may after it's turned up, until they've warmed.
 - **Air can be below zero.** Crammed's top air goes there while the motor runs.

@@ -45,7 +45,7 @@ pub unique type Kitchen {
   // Nor does one change any heat, unless it brings in a new food.
   claim every method except [step, fetch] { identical(@ledger, old @ledger) }
 
-  // Only the hand moves food or the sensor.
+  // Only the hand moves food or the sensor. A step and the dial claim that for themselves.
   claim every method except [
     step,
     turn_dial,
