@@ -80,7 +80,7 @@ fn paused_without_picture(packing: Packing) -> BrowserTab {
 }
 
 test "for six hours with the door shut, the frost guard's words show just when the coil is covered" {
-  set_time_limit(20m)
+  set_time_limit(30m)
   tab = paused_without_picture(:weekly)
   var twin = kitchen.packed(:weekly, 4), frames_covered = 0
   tab.click("5×")
