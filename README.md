@@ -6,7 +6,9 @@ A cutaway kitchen in the browser, written in Stet and drawn by WebGPU. Open the 
 - **Keep opening it,** and the sensor stays warm, so the motor never rests. A frost guard then shuts the coil's cover, for as long as a food in the fridge is below its limit, or has a cell 1.5° below that. With the dial at 4 or above the limit is 1.5°, and 2.5° for five minutes after the door has been open. rules/frost.stet has the lower limits for the colder settings. The guard also acts now and then in an ordinary cycle. While it has the coil covered and the door is shut, a line under the picture says so. It never touches the thermostat or the motor.
 - **Turn the dial up,** and a shut fridge drifts to the warmer setting. A food that the old setting left cold, even frozen, warms in its own time and may stand beside a bare coil. The guard keeps the old setting's limit for that food, and takes on each warmer setting's once the food is half a degree clear of it. For five minutes after the door has been open, every food has the new setting's limit.
 - **Drag food** from the rack onto the shelves, the table or the floor, and back to the rack to be rid of it. A tap only shows its label. Whatever stood on it falls or slides, and may stay wedged by one end. The soup comes hot. Each item's halo goes from green through yellow and red to violet, with its time spent above 8°C.
-- **Settle the argument.** Choose a packing and open the door for ten minutes. A table records which shelf warmed first, how long the recovery took, and what the motor used. The fridge has recovered once every shelf has stayed no more than 2° above the dial for five minutes on end, with the door shut. "Cold again in" and "Motor used" count up to the start of those five minutes. Until they have passed, the row's time ends in "…", and opening the door or repacking cuts it short.
+- **Keep a packing** of your own under a name, and it works wherever the four ready-made ones do. It has the kinds and places of the foods that stand in the fridge, even none, and starts with everything at the dial's temperature. The browser keeps up to six. A name has 1 to 20 characters, and no two packings share an arrangement, or a name in any capitals. One that comes back damaged or impossible is left out, with a notice.
+- **Settle the argument** between two sides, each with a packing, a dial and a routine: 1 to 20 wide openings of 5 seconds to 30 minutes, with as much shut between, all within the first hour. "Run" plays each for two kitchen hours from a fresh start, out of sight, and says whose door cost less. That cost is the motor's work beyond that of the same fridge left shut, plus half of the extra heat within its walls at the end, and never less than nothing. Costs that are under 3.0 Wh apart, as they're shown, are about the same. "Watch" plays a side in the picture, until you take over the door or start again.
+- **Look back at the latest openings.** A table records which shelf warmed first, how long the recovery took, and what the motor used. The fridge has recovered once every shelf has stayed no more than 2° above the dial for five minutes on end, with the door shut. "Cold again in" and "Motor used" count up to the start of those five minutes. Until they have passed, the row's time ends in "…", and opening the door or repacking cuts it short.
 - **Fool the thermostat** by dragging its round sensor into the milk, or beside the soup.
 - **Switch to the heat view** to watch warmth creep through each food's cells. Drag the air to stir it, and keep an eye on the cat.
 - **Use the keyboard** for any of that. Tab to the picture, and the arrows move a ring, faster with Shift. Space or Enter takes hold and lets go.
@@ -26,7 +28,7 @@ It's a toy. It's a flat slice, and its sizes and materials are tuned so that thi
 - **Air can be below zero.** Crammed's top air goes there while the motor runs.
 - **A shelf has warmed once its air has risen 3°.** So the one that warms first or last is the first or last to do that.
 - **The table doesn't mark a comparison that isn't fair.** A row names the packing that was there when the door opened, and doesn't show the dial, later changes to the food, or how long the fridge had run. Turning the dial from 4 to 7 as the door shuts takes Weekly shop's 13 minutes to 9. Bottles recover before Weekly shop from a fresh start, and just after it once each has run for two hours.
-- **Your own packing isn't saved.** A reload or "Start again with" discards it without asking, and a reload discards the table too. It also can't be started afresh, as the ready-made ones can.
+- **Only kept packings are saved.** A reload or a fresh start discards any other without asking, and a reload discards the table, the two sides and their results too.
 
 ## Its rules
 
@@ -65,6 +67,12 @@ Heat is kept in whole millijoules, in a ledger that other code can only change t
 **An interrupted gesture never loses a food that was in the kitchen.**
 - Proved: an interruption moves neither the door nor the sensor, and changes nothing unless a food is being carried. Putting that food back loses none, moves no other, and changes no heat and no halo.
 - Only tested: that each kind of interruption reaches the hand as one, that the hand remembers where a food came from, and where the food lands. If the whole kitchen has no room for it, it stays in the hand until it's dragged away.
+
+**A side's results depend only on its own settings, and are just what the kitchen does when that side is watched untouched.**
+
+**Running a trial changes nothing in the kitchen.**
+
+**No packing, however it was stored, starts with food overlapping anything or outside the fridge.**
 
 Some smaller things are proved. In each step, each food's halo counts a second if that food's own temperature is above 8°C, and no control changes a halo. No two standing foods overlap. A landing place that's found for a food overlaps nothing and has something under its middle. Taking a food out loses no other, and sends none upward or out of the fridge. That a food's temperature is the mean of its cells, that its halo is drawn in the right color, that a tap moves nothing, and that a falling food passes through no shelf and isn't left floating, are only tested. So is that a food that's let go finds a landing place. If the whole kitchen had none, it would go back to the rack.
 
