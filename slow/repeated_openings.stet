@@ -41,7 +41,7 @@ fn random_seconds(edit rng: random.Rng) -> Int {
 fn packed_trial(number: Int) -> Trial {
   var rng = random.new(u64(number))
   Trial {
-    contents: :packed(Packing.all[number % Packing.all.size]),
+    contents: :packed(packings.ready_made[number % packings.ready_made.size]),
     dial: if rng.below(2) == 0 { 4 } else { 1 + rng.below(7) },
     swing: if rng.below(2) == 0 { 90 } else { 1 + rng.below(20) },
     open: random_seconds(edit rng),
@@ -113,7 +113,7 @@ fn run(trial: Trial) -> Outcome {
 fn Outcome.describe(self) -> Text {
   Trial { contents, dial, swing, open, shut, sensor } = @trial
   inside = match contents {
-    :packed(packing) => "{packing.name}"
+    :packed(packing) => "{packing.label()}"
     :lone(kind, spot) => "{kind.name} let go at {spot.x},{spot.y}"
   }
 

@@ -74,7 +74,7 @@ fn paused_without_picture(packing: Packing) -> BrowserTab {
   tab.set_frame_rate(10)
   tab.visit("/")
   wait(300ms)
-  for button in ["Pause", packing.label] { tab.click(button) }
+  for button in ["Pause", packing.label()] { tab.click(button) }
   wait(200ms)
   tab
 }

@@ -120,7 +120,10 @@ pub fn World.snapshot(self) -> Snapshot {
 // The ready-made packing that's in the fridge, unless someone has made it their own.
 fn packing_of(packed: Kitchen) -> Packing? {
   inside = packed.food_readings().filter(item => plan.interior.holds(item.space))
-  packings.recognize(inside.map(item => packings.Packed { kind: item.kind, space: item.space }))
+  packings.recognize(
+    inside.map(item => packings.Packed { kind: item.kind, space: item.space }),
+    packings.ready_made,
+  )
 }
 
 pub fn World.apply(edit self, input: Input) {

@@ -220,7 +220,7 @@ test "tapping a bottle that stands in front of the rack doesn't throw it away" {
 test "a tap anywhere, even a shaky one, leaves every food just where it was" {
   set_time_limit(5m)
   var world = World(), rng = random.new(1)
-  world.apply(:repack(each(Packing.all)))
+  world.apply(:repack(each(packings.ready_made)))
   for _ in 0..3 { drag(edit world, vec2(96, 17), vec2(100, 43)) }
   before = world.kitchen.food_readings()
   for space in before.map(item => item.space) + Kind.all.map(rack.space_of) {
@@ -250,7 +250,7 @@ fn contents(world: World) -> List<FoodReading> {
 test "whichever food's drag is interrupted, and wherever, every food keeps its heat and its halo" {
   set_time_limit(5m)
   var world = World(), rng = random.new(1)
-  world.apply(:repack(each(Packing.all)))
+  world.apply(:repack(each(packings.ready_made)))
   for _ in 0..3 { drag(edit world, vec2(96, 17), vec2(100, 43)) }
   run_for(edit world, 30)
   before = contents(world)

@@ -12,7 +12,7 @@ fn is_dark(seen: Rgb) -> Bool { seen.r + seen.g + seen.b < 0.1 }
 
 test "each food has a dark edge and then its own halo, on every side of its own space" {
   set_time_limit(5m)
-  (packing, lens) = (each(Packing.all), each(Lens.all))
+  (packing, lens) = (each(packings.ready_made), each(Lens.all))
   var packed = World()
   packed.apply(:repack(packing))
   packed.animate(1)

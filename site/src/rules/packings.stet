@@ -1,16 +1,49 @@
-// Ready-made ways to fill the fridge, for comparing one with another.
+// Ways to fill the fridge, for comparing one with another.
 import ./foods { Kind }
 import ./plan { Level, Rect }
 import ./stacking
 
-pub table Packing | label: Str {
-  bare            | "Bare"
-  weekly          | "Weekly shop"
-  bottles         | "Bottles"
-  crammed         | "Crammed"
-}
+pub type Packing = bare | weekly | bottles | crammed | kept(Kept)
+
+pub const ready_made: List<Packing> = [:bare, :weekly, :bottles, :crammed]
 
 pub data Packed { kind: Kind, space: Rect }
+
+// A packing of someone's own.
+pub data Kept { name: Text, contents: Contents }
+pub type Contents = List<Packed> where can_stand(it)
+
+const most_foods = 48
+
+pub fn Packing.label(self) -> Str {
+  match self {
+    :bare => "Bare"
+    :weekly => "Weekly shop"
+    :bottles => "Bottles"
+    :crammed => "Crammed"
+    :kept(own) => own.name
+  }
+}
+
+// Whether these foods could stand in the fridge together, in just these places.
+pub fn can_stand(contents: [Packed]) -> Bool {
+  claim if result { is_well_packed(contents) }
+
+  if contents.size > most_foods { return false }
+  spaces = contents.map(item => item.space)
+  for k, item in contents {
+    if not plan.interior.holds(item.space) { return false }
+    if item.space != item.kind.standing(item.space.left, item.space.bottom) { return false }
+    if not stacking.is_clear(item.space, spaces[..k]) { return false }
+  }
+
+  contents.all(item => is_held_up(item.space, spaces))
+}
+
+// A food may be wedged by one end, but it can't hang in the air.
+fn is_held_up(space: Rect, spaces: [Rect]) -> Bool {
+  not stacking.is_clear(space.moved(0, 1), spaces.filter(other => other != space))
+}
 
 // Each food stands on the one before it.
 fn pile(level: Level, left: Int, kinds: [Kind]) -> List<Packed> {
@@ -68,6 +101,7 @@ pub fn Packing.contents(self) -> List<Packed> {
     :weekly => weekly.flat_map(foods => foods)
     :bottles => Level.all.flat_map(bottles)
     :crammed => crammed.flat_map(foods => foods)
+    :kept(own) => own.contents
   }
 }
 
@@ -80,15 +114,15 @@ pub spec fn is_well_packed(contents: [Packed]) -> Bool {
 }
 
 // The packing that has just these foods in just these places, if there is one.
-pub fn recognize(found: [Packed]) -> Packing? {
-  Packing.all.first_where(packing => {
+pub fn recognize(found: [Packed], known: [Packing]) -> Packing? {
+  known.first_where(packing => {
     contents = packing.contents()
     contents.size == found.size and contents.all(item => found.has(item))
   })
 }
 
 test "each packing fits in the fridge, and nothing in it floats" {
-  spaces = each(Packing.all).contents().map(packed => packed.space)
+  spaces = each(ready_made).contents().map(packed => packed.space)
   for i, space in spaces {
     expect plan.interior.holds(space) and not space.has(plan.usual_sensor)
     expect stacking.is_clear(space, spaces[..i]) and stacking.is_supported(space, spaces[..i])

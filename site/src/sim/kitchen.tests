@@ -11,6 +11,10 @@ fn opened_for(packing: Packing, swing: Swing, minutes: Int) -> Kitchen {
   kitchen
 }
 
+fn number_of(packing: Packing) -> Int {
+  packings.ready_made.find(packing) else panic("it isn't ready-made")
+}
+
 const floor_by_table = plan.rect(70, 77, 10, 3)
 
 test "an open door spills cold air along the floor, and the shelves warm from the top down" {
@@ -79,7 +83,7 @@ fn open_for_two_hours(packing: Packing, swing: Swing) -> (Kitchen, List<Level>) 
 
 test "two hours wide open chill nothing, and warm every shelf from the top down" {
   set_time_limit(20m)
-  (kitchen, warmed) = open_for_two_hours(each(Packing.all), 90)
+  (kitchen, warmed) = open_for_two_hours(each(packings.ready_made), 90)
   expect warmed == [:top, :upper, :lower, :bottom]
   expect kitchen.gauges().levels.all(air => air > 8 * degree)
   expect kitchen.food_readings().all(item => item.temperature >= 3 * degree)
@@ -87,7 +91,7 @@ test "two hours wide open chill nothing, and warm every shelf from the top down"
 
 test "two hours ajar chill nothing, and warm every shelf from the top down" {
   set_time_limit(20m)
-  (kitchen, warmed) = open_for_two_hours(each(Packing.all), 10)
+  (kitchen, warmed) = open_for_two_hours(each(packings.ready_made), 10)
   expect warmed == [:top, :upper, :lower, :bottom]
   expect kitchen.gauges().levels.all(air => air > 4 * degree)
   expect kitchen.food_readings().all(item => item.temperature >= 3 * degree)
@@ -105,8 +109,8 @@ fn random_spot(edit rng: random.Rng, space: Rect) -> Spot {
 
 test "whenever and however the door is open, the coldest thing in the kitchen gets no colder" {
   set_time_limit(20m)
-  (packing, minutes_shut) = (each(Packing.all), each(0, 6, 14))
-  var rng = random.new(u64(100 * Int(packing) + minutes_shut))
+  (packing, minutes_shut) = (each(packings.ready_made), each(0, 6, 14))
+  var rng = random.new(u64(100 * number_of(packing) + minutes_shut))
   var kitchen = packed(packing, 1 + rng.below(7))
   kitchen.move_sensor(random_spot(edit rng, plan.interior))
   run_for(edit kitchen, minutes_shut)
@@ -465,6 +469,20 @@ test "however food and the door are moved, nothing overlaps or floats, and the a
   }
 }
 
+test "whatever a hand leaves standing in the fridge can be a packing, and starts at the dial" {
+  set_time_limit(5m)
+  var kitchen = packed(:crammed, 4), rng = random.new(each(4, 5, 6))
+  for _ in 0..60 {
+    perform(edit kitchen, random_deed(edit rng))
+    inside = kitchen.foods.filter(item => plan.interior.holds(item.space))
+    found = inside.map(item => packings.Packed { kind: item.kind, space: item.space })
+    contents = packings.Contents.of(found) else panic("it can't stand")
+    fresh = packed(:kept(packings.Kept { name: "Mine", contents }), 6)
+    expect fresh.food_readings().map(it => (it.kind, it.space, it.temperature))
+      == inside.map(it => (it.kind, it.space, 6000))
+  }
+}
+
 // The ledger's cell at each spot, worked out without the layout.
 fn plain_occupants(kitchen: Kitchen) -> Map<Spot, Int> {
   var found = Map.of(plan.room.spots(), spot => (spot, spot.y * 120 + spot.x))
@@ -536,8 +554,8 @@ fn expect_plain_contacts(kitchen: Kitchen) {
 
 test "however the door and the food are moved, cells touch just once, and only side by side" {
   set_time_limit(10m)
-  packing = each(Packing.all)
-  var kitchen = packed(packing, 4), rng = random.new(u64(Int(packing)))
+  packing = each(packings.ready_made)
+  var kitchen = packed(packing, 4), rng = random.new(u64(number_of(packing)))
   add_food(edit kitchen, :pizza, 60, 70)
   for swing in [0, 1, 10, 57, 90] {
     kitchen.swing_door(swing)
@@ -568,7 +586,7 @@ fn plain_mean(kitchen: Kitchen, cells: [Int]) -> Int {
 // The claims about halos, the frost guard and the journal all take these figures on trust.
 test "each shelf's figure is the mean of its own air, and each food's that of its own cells" {
   set_time_limit(5m)
-  var kitchen = opened_for(each(Packing.all), 90, 1)
+  var kitchen = opened_for(each(packings.ready_made), 90, 1)
   add_food(edit kitchen, :soup, 25, 26)
   expect kitchen.fetch(:pizza, Spot { x: 20, y: 10 })
   run_for(edit kitchen, 2)

@@ -6,7 +6,7 @@ import ./fittings
 test "a cell of food has at most one contact for each of its sides" {
   is_first_held = each(false, true)
   var foods = List<Food>()
-  for slot, item in each(Packing.all).contents() {
+  for slot, item in each(packings.ready_made).contents() {
     foods.push(Food {
       slot,
       kind: item.kind,

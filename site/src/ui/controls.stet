@@ -17,9 +17,9 @@ pub view Controls(is_open: Bool, packing: Packing?, dial: Dial) {
     </Group>
     <Group label="Start again with">
       <div class="segmented">
-        for choice in Packing.all {
+        for choice in packings.ready_made key choice.label() {
           <button aria-pressed={packing == choice} on.click={state.send(:repack(choice))}>
-            {choice.label}
+            {choice.label()}
           </button>
         }
       </div>

@@ -10,7 +10,7 @@ pub Row is fields.Fields
 fn row_for(opening: Opening) -> Row {
   Row {
     id: "{opening.number}",
-    packing: opening.packing?.label else "Your own",
+    packing: opening.packing?.label() else "Your own",
     open: words.fine_span(opening.open_seconds),
     first: opening.first_to_warm?.label else "None",
     recovery: recovery_of(opening),
