@@ -115,10 +115,12 @@ pub spec fn is_well_packed(contents: [Packed]) -> Bool {
 
 // The packing that has just these foods in just these places, if there is one.
 pub fn recognize(found: [Packed], known: [Packing]) -> Packing? {
-  known.first_where(packing => {
-    contents = packing.contents()
-    contents.size == found.size and contents.all(item => found.has(item))
-  })
+  known.first_where(packing => are_alike(packing.contents(), found))
+}
+
+// The order in which the foods are listed makes no difference.
+pub fn are_alike(contents: [Packed], found: [Packed]) -> Bool {
+  contents.size == found.size and contents.all(item => found.has(item))
 }
 
 test "each packing fits in the fridge, and nothing in it floats" {
