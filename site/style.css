@@ -38,7 +38,8 @@ canvas:focus-visible + .keyed { display: block; }
 .controls button { padding-inline: 0.55rem; font-size: 0.8rem; }
 .controls .primary { min-width: 6.6rem; }
 .controls [aria-pressed="true"] { color: #241f30; background: #f6e7c6; }
-.controls input { width: 6rem; }
+.controls input[type="range"] { width: 6rem; }
+.notice { margin: 0.5rem max(1.6%, 0.9rem) 0; }
 
 aside { display: grid; grid-template-columns: minmax(0, 1fr); gap: 1rem; padding: 0.9rem; }
 h1 { font-size: 1.7rem; color: #f6e7c6; }

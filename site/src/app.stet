@@ -1,8 +1,10 @@
 // The page: the kitchen and its controls, with the instruments beside them.
 import site
+import widgets/dialog
 import ./ui/chart { Chart }
 import ./ui/controls { Controls, ViewControls }
 import ./ui/instruments { FrostNotice, HaloKey, HeatBalance, HeatKey }
+import ./ui/keeping { StorageNotices }
 import ./ui/openings { Openings }
 import ./ui/stage { Stage }
 import ./ui/state
@@ -19,6 +21,7 @@ view Page() {
         <FrostNotice is_guarding={now.gauges.is_coil_covered and now.gauges.swing == 0}/>
         <Controls is_open={now.gauges.swing > 0} packing={now.packing} dial={now.gauges.dial}/>
       }
+      <StorageNotices/>
     </div>
     <aside>
       <hgroup>
@@ -31,6 +34,7 @@ view Page() {
       <ViewControls/>
       if state.snapshot is some(now) { <Instruments now={now}/> }
     </aside>
+    <dialog.ConfirmDialog/>
   </main>
 }
 

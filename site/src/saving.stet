@@ -13,7 +13,7 @@ SavedPacking is Json { is_saved = true }
 // `left_out` counts the lines that were damaged or impossible.
 pub data Loaded { collection: Collection, left_out: Int = 0 }
 
-pub fn write(collection: Collection) -> Text { collection.kept.map(line_for).join("\n") }
+fn write(collection: Collection) -> Text { collection.kept.map(line_for).join("\n") }
 
 fn line_for(own: Kept) -> Text {
   saved = own.contents.map(item => SavedFood {
@@ -33,6 +33,13 @@ pub fn read(text: Str) -> Loaded {
   }
 
   loaded
+}
+
+// Whatever was left out when the text was read is gone once it's been changed.
+pub fn change<E>(edit text: Text, make_change: fn(edit Collection) fails E) fails E {
+  var collection = read(text).collection
+  make_change(edit collection)
+  text = write(collection)
 }
 
 fn restore(edit collection: Collection, line: Str) -> Bool {

@@ -5,7 +5,7 @@ import ./cat { Cat }
 import ./hand { Hand, Target }
 import ./history { History, Sample }
 import ./journal { Journal, Opening }
-import ./rules/packings { Packing }
+import ./rules/packings { Contents, Packed, Packing }
 import ./rules/plan { Rect }
 import ./rules/thermostat { Dial }
 import ./sim/kitchen { Kitchen }
@@ -54,6 +54,7 @@ pub type World {
   history: History = History(),
   journal: Journal = Journal(),
   timer: Timer = :opens_at(75),
+  known: List<Packing> = packings.ready_made,
 }
   // No input makes the kitchen take a step, or the journal take a reading.
   claim every method except [step] { Kitchen.step never called and Journal.record never called }
@@ -80,7 +81,7 @@ pub fn World.step(edit self) {
   @kitchen.step()
   gauges = @kitchen.gauges()
   @history.record(gauges)
-  @journal.record(start, gauges, () => packing_of(@kitchen))
+  @journal.record(start, gauges, () => packing_of(@kitchen, @known))
   match @timer {
     :opens_at(time) if gauges.seconds >= time => @apply(:open_for_a_while)
     :shuts_at(time) if gauges.seconds >= time => @apply(:toggle_door)
@@ -111,19 +112,29 @@ pub fn World.snapshot(self) -> Snapshot {
     cat: @cat,
     target: @hand.target(@kitchen),
     landing: if @hand.is_over_rack() { none } else { @kitchen.landing() },
-    packing: packing_of(@kitchen),
+    packing: packing_of(@kitchen, @known),
     history: @history.samples,
     openings: @journal.openings,
   }
 }
 
-// The ready-made packing that's in the fridge, unless someone has made it their own.
-fn packing_of(packed: Kitchen) -> Packing? {
-  inside = packed.food_readings().filter(item => plan.interior.holds(item.space))
-  packings.recognize(
-    inside.map(item => packings.Packed { kind: item.kind, space: item.space }),
-    packings.ready_made,
-  )
+// From now on, these are the packings that it knows by name.
+pub fn World.know(edit self, named: [Packing]) { @known = named }
+
+// The packing that's in the fridge, if it has a name.
+fn packing_of(packed: Kitchen, known: [Packing]) -> Packing? {
+  packings.recognize(inside_fridge(packed.food_readings()), known)
+}
+
+fn inside_fridge(items: [FoodReading]) -> List<Packed> {
+  inside = items.filter(item => plan.interior.holds(item.space))
+  inside.map(item => Packed { kind: item.kind, space: item.space })
+}
+
+// What stands in the fridge, which leaves out a food that's in the hand.
+pub fn Snapshot.contents(self) -> Contents {
+  standing = @foods.map(shown => shown.item).filter(item => not item.is_held)
+  Contents.of(inside_fridge(standing)) else panic("food only comes to rest where it can stand")
 }
 
 pub fn World.apply(edit self, input: Input) {

@@ -89,6 +89,24 @@ test "a packing keeps its name until the food inside is changed" {
   expect world.snapshot().packing is none
 }
 
+test "a kept packing has no food that's in the hand, and names the rows opened while it's known" {
+  var world = World()
+  world.apply(:repack(:bare))
+  for input in [Input.press(vec2(28, 48)), :move_to(vec2(28, 33))] { world.apply(input) }
+  world.animate(1)
+  contents = world.snapshot().contents()
+  expect contents.map(item => item.kind) == [:cheese, :cheese]
+
+  cheeses = Packing.kept(packings.Kept { name: "Cheeses", contents })
+  for known in [[cheeses][..], []] {
+    world.know(known)
+    for input in [Input.repack(cheeses), :toggle_door] { world.apply(input) }
+    world.step()
+  }
+
+  expect world.journal.openings.map(row => row.packing) == [none, cheeses]
+}
+
 fn ten_minute_opening(packing: Packing) -> Opening {
   var world = World()
   world.apply(:repack(packing))

@@ -3,6 +3,8 @@ import icons { Icon }
 import ../art/scene { Lens }
 import ../rules/packings { Packing }
 import ../rules/thermostat { Dial }
+import ./kept
+import ./keeping { DeleteButton, KeepButton }
 import ./state { Speed }
 
 pub view Controls(is_open: Bool, packing: Packing?, dial: Dial) {
@@ -18,11 +20,16 @@ pub view Controls(is_open: Bool, packing: Packing?, dial: Dial) {
     <Group label="Start again with">
       <div class="segmented">
         for choice in packings.ready_made key choice.label() {
-          <button aria-pressed={packing == choice} on.click={state.send(:repack(choice))}>
-            {choice.label()}
-          </button>
+          <StartButton choice={choice} packing={packing}/>
         }
       </div>
+      for own in kept.all key own.name {
+        <div class="segmented">
+          <StartButton choice={:kept(own)} packing={packing}/>
+          <DeleteButton own={own}/>
+        </div>
+      }
+      <KeepButton/>
     </Group>
     <Group label="Thermostat, {dial}°C">
       <input
@@ -35,6 +42,12 @@ pub view Controls(is_open: Bool, packing: Packing?, dial: Dial) {
       />
     </Group>
   </div>
+}
+
+view StartButton(choice: Packing, packing: Packing?) {
+  <button aria-pressed={packing == choice} on.click={state.send(:repack(choice))}>
+    {choice.label()}
+  </button>
 }
 
 // These change only how the kitchen is watched.

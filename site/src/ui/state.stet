@@ -1,6 +1,7 @@
 // Runs the world. The views send it inputs, and show its latest snapshot.
 import ../art/scene { Lens }
 import ../world { Input, Snapshot, World }
+import ./kept
 
 // At the usual speed, each second is a minute on the kitchen's clock.
 pub table Speed | label: Str | steps_a_second: F64 {
@@ -35,6 +36,7 @@ task run_world {
     seconds = min((now - last_frame) / 1000, longest_frame)
     last_frame = now
 
+    world.know(kept.known)
     for input in replace(edit @inputs, []) { world.apply(input) }
     steps_due = min(steps_due + seconds * @speed.steps_a_second, most_steps_a_frame)
     while steps_due >= 1 {
