@@ -7,6 +7,7 @@ import ./history { History, Sample }
 import ./journal { Journal, Opening }
 import ./rules/packings { Contents, Packed, Packing }
 import ./rules/plan { Rect }
+import ./rules/routine { Routine, Side }
 import ./rules/thermostat { Dial }
 import ./sim/kitchen { Kitchen }
 import ./sim/readings { Field, FoodReading, Gauges }
@@ -20,6 +21,7 @@ pub type Input =
   | toggle_door
   | open_for_a_while
   | repack(Packing)
+  | watch(Side)
   | turn_dial(Dial)
 
 // A food jumps from cell to cell, and the `corner` of its picture glides after it.
@@ -40,7 +42,7 @@ pub data Snapshot {
 }
 
 // What the door will do by itself, and when, by the kitchen's clock.
-type Timer = off | opens_at(Int) | shuts_at(Int)
+type Timer = off | opens_at(Int) | shuts_at(Int) | follows(Routine)
 
 const timed_opening_seconds = 600
 
@@ -85,6 +87,7 @@ pub fn World.step(edit self) {
   match @timer {
     :opens_at(time) if gauges.seconds >= time => @apply(:open_for_a_while)
     :shuts_at(time) if gauges.seconds >= time => @apply(:toggle_door)
+    :follows(habit) => @kitchen.swing_door(habit.swing_at(gauges.seconds))
     else => {}
   }
 }
@@ -138,21 +141,25 @@ pub fn Snapshot.contents(self) -> Contents {
 }
 
 pub fn World.apply(edit self, input: Input) {
-  // Nothing but the choice of a packing starts the kitchen afresh.
-  claim if input is not :repack(_) { kitchen.packed never called }
+  // Nothing but the choice of a packing or a side starts the kitchen afresh.
+  claim if input is not :repack(_) | :watch(_) { kitchen.packed never called }
 
   // No recovery carries on into the new kitchen.
-  claim if input is :repack(_) { Journal.cut_short called }
+  claim if input is :repack(_) | :watch(_) { Journal.cut_short called }
 
   swing = @kitchen.gauges().swing
   @carry_out(input)
 
-  // A timed opening goes on while food is moved, and ends if someone takes over the door.
+  // A timed opening or a routine goes on while food is moved, and ends if someone takes over the
+  // door or starts again.
   gauges = @kitchen.gauges()
-  if input is :open_for_a_while {
-    @timer = :shuts_at(gauges.seconds + timed_opening_seconds)
-  } else if gauges.swing != swing or (@timer is :opens_at(_) and input is not :move_to(_)) {
-    @timer = :off
+  match input {
+    :open_for_a_while => @timer = :shuts_at(gauges.seconds + timed_opening_seconds)
+    :watch(side) => @timer = :follows(side.routine)
+    :repack(_) => @timer = :off
+    else => if gauges.swing != swing or (@timer is :opens_at(_) and input is not :move_to(_)) {
+      @timer = :off
+    }
   }
 }
 
@@ -165,13 +172,17 @@ fn World.carry_out(edit self, input: Input) {
     :toggle_door => @kitchen.toggle_door()
     :open_for_a_while => @kitchen.swing_door(plan.wide_open)
     :turn_dial(dial) => @kitchen.turn_dial(dial)
-    :repack(packing) => @repack(packing)
+    :repack(packing) => @repack(packing, @kitchen.gauges().dial)
+    :watch(side) => {
+      @repack(side.packing, side.dial)
+      @kitchen.swing_door(side.routine.swing_at(0))
+    }
   }
 }
 
 // The whole kitchen starts afresh, so that one packing can be fairly compared with another.
-fn World.repack(edit self, packing: Packing) {
-  @kitchen = kitchen.packed(packing, @kitchen.gauges().dial)
+fn World.repack(edit self, packing: Packing, dial: Dial) {
+  @kitchen = kitchen.packed(packing, dial)
   (@hand, @foods, @history) = (Hand(), [], History())
   @journal.cut_short()
 }

@@ -80,6 +80,57 @@ test "the timer leaves the door to someone who has taken over" {
   expect world.timer is :off and not is_open(world) and world.snapshot().gauges.dial == 2
 }
 
+// It has three openings of five seconds, with six between.
+fn watching() -> World {
+  var world = World()
+  drag(edit world, vec2(45, 46), vec2(20, 12))
+  run_for(edit world, 3)
+  world.apply(:watch(Side { packing: :bottles, dial: 6, routine: Routine(3, 5, 6) }))
+  world
+}
+
+// It has a mark for each step, which is O if the door was open for it.
+fn door_marks(edit world: World, seconds: Int) -> Text {
+  var marks = ""
+  for _ in 0..seconds {
+    marks.add(if is_open(world) { "O" } else { "-" })
+    world.step()
+  }
+
+  marks
+}
+
+test "a side that's watched starts afresh, and its routine outlasts all that leaves the door be" {
+  var world = watching()
+  now = world.snapshot()
+  expect (now.packing, now.gauges.dial, now.gauges.seconds) == (Packing.bottles, 6, 0)
+  expect now.gauges.sensor == plan.usual_sensor and now.gauges.levels == [6000, 6000, 6000, 6000]
+  expect door_marks(edit world, 7) == "OOOOO--"
+
+  drag(edit world, vec2(92, 25), vec2(100, 50))
+  world.apply(:turn_dial(2))
+  expect door_marks(edit world, 33) == "----OOOOO------OOOOO-------------"
+  expect world.journal.openings.map(row => row.open_seconds) == [5, 5, 5]
+}
+
+test "taking over the door or starting again ends a routine, whether the door is open or shut" {
+  (seconds, way) = (each(2, 7), each(0..4))
+  var world = watching()
+  run_for(edit world, seconds)
+  match way {
+    0 => world.apply(:toggle_door)
+    1 => world.apply(:open_for_a_while)
+    2 => world.apply(:repack(:bottles))
+    else => drag(edit world, vec2(52, 35), vec2(if is_open(world) { 42 } else { 58 }, 35))
+  }
+
+  swing = world.kitchen.gauges().swing
+  for _ in 0..30 {
+    world.step()
+    expect world.kitchen.gauges().swing == swing
+  }
+}
+
 test "a packing keeps its name until the food inside is changed" {
   var world = World()
   world.apply(:repack(:bottles))
