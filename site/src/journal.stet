@@ -168,6 +168,6 @@ fn Opening.follow(edit self, gauges: Gauges) {
   }
 }
 
-fn warmed_level(start: Gauges, now: Gauges) -> Level? {
+pub fn warmed_level(start: Gauges, now: Gauges) -> Level? {
   Level.all.first_where(level => now.levels[Int(level)] - start.levels[Int(level)] >= telling_rise)
 }

@@ -400,6 +400,11 @@ export fn Kitchen.gauges(self) -> Gauges {
   }
 }
 
+// The heat within the fridge's walls: in its air, its fittings, its coil and the food that's there.
+export fn Kitchen.heat_inside(self) -> Int {
+  plan.interior.places().sum(place => @ledger.cells[@layout.occupants[place]].heat)
+}
+
 export fn Kitchen.field(self) -> Field {
   Field {
     degrees: List.filled_by(plan.places, place => F32(@temperature_at(place)) / degree),

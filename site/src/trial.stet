@@ -1,0 +1,100 @@
+// Plays one side of an argument in a kitchen of its own, and works out what its door cost.
+import ./journal { Journal }
+import ./rules/foods { Kind }
+import ./rules/plan { Level, Rect }
+import ./rules/routine { Side }
+import ./sim/kitchen { Kitchen }
+import ./sim/readings { Gauges }
+
+pub const trial_seconds = 2 * 3600
+
+// A side is played twice: once with its routine, and once with the door left shut.
+pub type Door = used | left_shut
+
+pub data Peak { kind: Kind, level: Level, temperature: Int }
+
+// What happened in one play. `guarded_work` is the part of the motor's that was done behind the
+// frost guard's cover, with the door shut.
+pub data Tally {
+  motor_work: Int = 0,
+  guarded_work: Int = 0,
+  heat_inside: Int = 0,
+  first_to_warm: Level? = none,
+  recovery_seconds: Int? = none,
+  warmest: Peak? = none,
+  longest_warm_seconds: Int = 0,
+}
+
+pub type Play {
+  side: Side,
+  door: Door,
+  kitchen: Kitchen,
+  fresh: Gauges,
+  journal: Journal = Journal(),
+  so_far: Tally = Tally {},
+}
+
+pub fn Play.new(side: Side, door: Door) -> Play {
+  packed = kitchen.packed(side.packing, side.dial)
+  Play { side, door, fresh: packed.gauges(), kitchen: packed }
+}
+
+// Goes on for this long, or to the end if that's sooner. Gives the seconds played in all.
+pub fn Play.advance(edit self, seconds: Size) -> Int {
+  played = @kitchen.gauges().seconds
+  goal = min(played + seconds, trial_seconds)
+  for second in played..goal { @step(second) }
+  goal
+}
+
+fn Play.step(edit self, second: Int) {
+  if @door is :used { @kitchen.swing_door(@side.routine.swing_at(second)) }
+  start = @kitchen.gauges()
+  @kitchen.step()
+  end = @kitchen.gauges()
+  @journal.record(start, end, () => none)
+  if start.is_coil_covered and start.swing == 0 {
+    @so_far.guarded_work += end.motor_work - start.motor_work
+  }
+
+  // In a fresh kitchen, each shelf's air is at the dial's temperature.
+  if @so_far.first_to_warm is none { @so_far.first_to_warm = journal.warmed_level(@fresh, end) }
+  for item in @kitchen.food_readings() {
+    peak = Peak { kind: item.kind, level: level_of(item.space), temperature: item.temperature }
+    if @so_far.warmest is not some(held) or peak.beats(held) { @so_far.warmest = peak }
+  }
+}
+
+// A tie goes to the higher shelf, and then to the kind, so the order of a packing never matters.
+fn Peak.beats(self, other: Peak) -> Bool {
+  (@temperature, Int(other.level), Int(other.kind)) > (other.temperature, Int(@level), Int(@kind))
+}
+
+// A stack by the door can reach past a shelf, so a food's level is the one that its middle is in.
+fn level_of(space: Rect) -> Level {
+  Level.all.first_where(level => space.top + space.bottom <= 2 * level.space.bottom)
+    else panic("a packing's food is in the fridge")
+}
+
+pub fn Play.tally(self) -> Tally {
+  Tally {
+    ..@so_far,
+    motor_work: @kitchen.gauges().motor_work,
+    heat_inside: @kitchen.heat_inside(),
+    recovery_seconds: @recovery_seconds(),
+    longest_warm_seconds: @kitchen.food_readings().map(item => item.warm_seconds).max() else 0,
+  }
+}
+
+// Only the last opening counts, even if the fridge recovered from an earlier one.
+fn Play.recovery_seconds(self) -> Int? {
+  last = try @journal.openings.first()
+  if last.stage is :recovered { last.recovery_seconds } else { none }
+}
+
+// The motor spends one unit of work to remove two of heat, so what's left inside counts for half.
+pub fn door_cost(used: Tally, left_shut: Tally) -> Int {
+  claim result >= 0
+
+  max(used.motor_work - left_shut.motor_work + (used.heat_inside - left_shut.heat_inside) / 2, 0)
+}
