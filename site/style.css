@@ -7,11 +7,16 @@
 main {
   display: grid;
   grid-template-columns: minmax(0, calc((100dvh - 6rem) * 124 / 84)) 24rem;
+  grid-template-rows: auto auto 1fr;
+  grid-template-areas: "kitchen title" "kitchen aside" "argument aside";
   justify-content: center;
   align-items: start;
   gap: 0.5rem;
   padding: 0.5rem;
 }
+
+main > hgroup { grid-area: title; padding: 0.9rem 0.9rem 0; }
+.kitchen { grid-area: kitchen; }
 
 .stage { position: relative; aspect-ratio: 124 / 84; container-type: inline-size; user-select: none; }
 .stage canvas { position: absolute; width: 100%; height: 100%; touch-action: none; }
@@ -41,7 +46,7 @@ canvas:focus-visible + .keyed { display: block; }
 .controls input[type="range"] { width: 6rem; }
 .notice { margin: 0.5rem max(1.6%, 0.9rem) 0; }
 
-aside { display: grid; grid-template-columns: minmax(0, 1fr); gap: 1rem; padding: 0.9rem; }
+aside { grid-area: aside; display: grid; grid-template-columns: minmax(0, 1fr); gap: 1rem; padding: 0.5rem 0.9rem 0.9rem; }
 h1 { font-size: 1.7rem; color: #f6e7c6; }
 h2 { margin: 0 0 0.4rem; font: 600 0.9rem var(--font-sans); }
 
@@ -84,6 +89,23 @@ h2 { margin: 0 0 0.4rem; font: 600 0.9rem var(--font-sans); }
 .openings :is(th, td) { height: auto; padding: 0.3rem; font-size: 0.75rem; white-space: nowrap; background: none; }
 .openings th { white-space: normal; line-height: 1.2; }
 
+#argument { grid-area: argument; display: flex; flex-wrap: wrap; align-items: start; gap: 0.8rem 1.5rem; padding: 1.2rem max(1.6%, 0.9rem); }
+#argument > * { flex: 1 1 24rem; min-width: 0; }
+#argument > hgroup { flex-basis: 100%; }
+#argument h2 { font: 600 1.3rem var(--font-heading); color: #f6e7c6; }
+
+.parties, .pair { display: grid; grid-template-columns: repeat(2, minmax(0, 1fr)); gap: 0.4rem; }
+.party-a { --ink: #f5c26b; }
+.party-b { --ink: #c4a8ff; }
+.party { display: grid; align-content: start; gap: 0.5rem; min-width: 0; margin: 0; padding: 0.3rem 0.5rem 0.6rem; border: 1px solid var(--ink); border-radius: var(--radius); }
+.party > legend { padding: 0 0.3rem; font-weight: 600; color: var(--ink); }
+.party :is(input, select) { width: 100%; min-width: 0; }
+.length { min-width: 0; margin: 0; padding: 0; border: 0; }
+.length legend { margin-bottom: 0.3rem; }
+.length .input { gap: 0.2rem; padding: 0 0.4rem 0 0; }
+.length input { padding: 0 0 0 0.5rem; }
+.length:disabled { opacity: 0.5; }
+
 @media (max-width: 900px) {
-  main { grid-template-columns: minmax(0, 1fr); padding: 0; }
+  main { grid-template: "title" "kitchen" "aside" "argument" / minmax(0, 1fr); padding: 0; }
 }

@@ -1,11 +1,13 @@
 // The page: the kitchen and its controls, with the instruments beside them.
 import site
 import widgets/dialog
+import ./ui/argument { Party }
 import ./ui/chart { Chart }
 import ./ui/controls { Controls, ViewControls }
 import ./ui/instruments { FrostNotice, HaloKey, HeatBalance, HeatKey }
 import ./ui/keeping { StorageNotices }
 import ./ui/openings { Openings }
+import ./ui/sides { SideSettings }
 import ./ui/stage { Stage }
 import ./ui/state
 import ./world { Snapshot }
@@ -15,7 +17,15 @@ const config = site.Config { wasm: ["site/src/sim/kitchen"] }
 
 view Page() {
   <main class="dark">
-    <div>
+    <hgroup>
+      <h1>"Leave the Fridge Open"</h1>
+      <p>
+        "Drag food from the rack onto the shelves, then pull the door. "
+        "Drag the air to stir it. Each second here is a minute. "
+        <a href="#argument">"Settle the argument"</a>" with a fair trial."
+      </p>
+    </hgroup>
+    <div class="kitchen">
       <Stage/>
       if state.snapshot is some(now) {
         <FrostNotice is_guarding={now.gauges.is_coil_covered and now.gauges.swing == 0}/>
@@ -24,18 +34,26 @@ view Page() {
       <StorageNotices/>
     </div>
     <aside>
-      <hgroup>
-        <h1>"Leave the Fridge Open"</h1>
-        <p>
-          "Drag food from the rack onto the shelves, then pull the door. "
-          "Drag the air to stir it. Each second here is a minute."
-        </p>
-      </hgroup>
       <ViewControls/>
       if state.snapshot is some(now) { <Instruments now={now}/> }
     </aside>
+    <Argument/>
     <dialog.ConfirmDialog/>
   </main>
+}
+
+view Argument() {
+  <section id="argument">
+    <hgroup>
+      <h2>"Settle the argument"</h2>
+      <p>
+        "Each side gets two kitchen hours from a fresh start, with the sensor in its usual place."
+      </p>
+    </hgroup>
+    <div class="parties">
+      for party in Party.all { <SideSettings party={party}/> }
+    </div>
+  </section>
 }
 
 view Instruments(now: Snapshot) {
@@ -50,7 +68,7 @@ view Instruments(now: Snapshot) {
   <section><HaloKey/></section>
   if state.lens is :heat { <section><HeatKey/></section> }
   <section>
-    <h2>"Settle the argument"</h2>
+    <h2>"Latest openings"</h2>
     if now.openings.is_empty() {
       <small class="muted">"Nobody has opened the door yet."</small>
     } else {

@@ -822,3 +822,69 @@ test "two tabs that are both naming a packing lose neither, and can't share a na
   wait(200ms)
   for tab in [first, second] { expect starts(tab) == ready_names + ["Mine", "Yours"] }
 }
+
+// ## Settling the argument
+
+// The times are in seconds.
+fn set_side(tab: BrowserTab, party: Str, packing: Str, openings: Int, open: Int, shut: Int = 0) {
+  tab.type("Packing for {party}", packing)
+  tab.type("Openings for {party}", "{openings}")
+  for (label, seconds) in [("Each open", open), ("Shut between", shut)] {
+    if seconds == 0 { continue }
+    tab.type("{label} for {party}, minutes", "{seconds / 60}")
+    tab.type("{label} for {party}, seconds", "{seconds % 60}")
+  }
+}
+
+fn settings_of(tab: BrowserTab, party: Str) -> List<Text> {
+  [
+    "Packing for X",
+    "Dial for X",
+    "Openings for X",
+    "Each open for X, minutes",
+    "Each open for X, seconds",
+    "Shut between for X, minutes",
+    "Shut between for X, seconds",
+  ].map(label => tab.value(label.replace("X", party)))
+}
+
+test "the sides start as one long look against ten short ones, and refuse what's out of bounds" {
+  set_time_limit(20m)
+  tab = paused_without_picture(:bare)
+  expect settings_of(tab, "A") == ["Weekly shop", "4", "1", "10", "0", "5", "0"]
+  expect settings_of(tab, "B") == ["Weekly shop", "4", "10", "1", "0", "5", "0"]
+  expect tab.is_disabled("Shut between for A, minutes")
+
+  for (openings, open, shut, reason) in [
+    (2, 1800, 5, "It must end within the first hour, but would take 60 min 5 s."),
+    (0, 60, 5, "There must be 1 to 20 openings."),
+    (21, 60, 5, "There must be 1 to 20 openings."),
+    (2, 4, 5, "Each opening must last 5 s to 30 min, in whole numbers."),
+    (2, 5, 4, "The time shut between must be 5 s to 30 min, in whole numbers."),
+  ] {
+    set_side(tab, "B", "Bare", openings, open, shut)
+    expect tab.texts(css(".party-b [role=alert]")) == [reason]
+    expect tab.is_disabled("Watch B") and not tab.is_disabled("Watch A")
+  }
+
+  set_side(tab, "B", "Bare", 2, 1795, 10)
+  expect tab.count(css(".party [role=alert]")) == 0 and not tab.is_disabled("Watch B")
+}
+
+test "watching a side takes its packing and its dial, and plays its routine at the chosen speed" {
+  set_time_limit(20m)
+  tab = paused_without_picture(:bare)
+  set_side(tab, "B", "Bottles", 2, 40, 20)
+  tab.type("Dial for B", "6")
+  tab.click("Watch B")
+  wait(1s)
+  expect is_marked(tab, "Bottles") and tab.is_visible("Thermostat, 6°C")
+  expect tab.is_visible("Shut the door") and tab.is_visible("Nobody has opened the door yet.")
+
+  tab.click("1×")
+  wait(3s)
+  cells = tab.texts(css(".openings td"))
+  expect cells.size == 10 and cells[..2] == ["Bottles", "40 s"] and cells[5..7] == cells[..2]
+  expect tab.is_visible("Open the door") and tab.is_visible("Latest openings")
+  expect tab.has_text(css("aside"), "These rows aren't a fair comparison")
+}

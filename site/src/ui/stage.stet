@@ -97,7 +97,7 @@ fn steer(by: Vec2) {
 }
 
 pub view Stage() {
-  <div class="stage">
+  <div id="stage" class="stage">
     <canvas
       role="application"
       tabindex="0"
