@@ -106,6 +106,19 @@ h2 { margin: 0 0 0.4rem; font: 600 0.9rem var(--font-sans); }
 .length input { padding: 0 0 0 0.5rem; }
 .length:disabled { opacity: 0.5; }
 
+.results { display: grid; grid-template-columns: minmax(0, 1fr); gap: 0.6rem; padding-top: 0.6rem; }
+.results p { margin: 0; }
+.results .row { flex-wrap: nowrap; }
+.results .row button { flex: none; min-width: 6rem; }
+.verdict { font-weight: 600; color: #f6e7c6; }
+.verdict.warning { color: #ffb040; }
+.figures { --row-background: #15141f; }
+.figures table { table-layout: fixed; }
+.figures :is(th, td) { height: auto; padding: 0.35rem 0.3rem; font-size: 0.85rem; line-height: 1.25; white-space: normal; background: none; }
+.figures :is(th, td):nth-child(2) { color: #f5c26b; }
+.figures :is(th, td):nth-child(3) { color: #c4a8ff; }
+.figures tbody tr:first-child td { font-size: 1.1rem; font-weight: 600; }
+
 @media (max-width: 900px) {
   main { grid-template: "title" "kitchen" "aside" "argument" / minmax(0, 1fr); padding: 0; }
 }

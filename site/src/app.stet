@@ -7,6 +7,7 @@ import ./ui/controls { Controls, ViewControls }
 import ./ui/instruments { FrostNotice, HaloKey, HeatBalance, HeatKey }
 import ./ui/keeping { StorageNotices }
 import ./ui/openings { Openings }
+import ./ui/results { Results }
 import ./ui/sides { SideSettings }
 import ./ui/stage { Stage }
 import ./ui/state
@@ -53,6 +54,7 @@ view Argument() {
     <div class="parties">
       for party in Party.all { <SideSettings party={party}/> }
     </div>
+    <Results/>
   </section>
 }
 

@@ -888,3 +888,70 @@ test "watching a side takes its packing and its dial, and plays its routine at t
   expect tab.is_visible("Open the door") and tab.is_visible("Latest openings")
   expect tab.has_text(css("aside"), "These rows aren't a fair comparison")
 }
+
+// It has no layout, which makes it quicker.
+fn paused_for_trial() -> BrowserTab {
+  tab = open_blank_tab()
+  tab.set_frame_rate(10)
+  tab.visit("/")
+  wait(300ms)
+  tab.click("Pause")
+  tab
+}
+
+fn wait_for_trial(tab: BrowserTab) {
+  expect tab.is_visible("Stop")
+  wait(1s)
+  expect tab.is_visible("Run")
+}
+
+fn run_trial(tab: BrowserTab) {
+  tab.click("Run")
+  wait_for_trial(tab)
+}
+
+fn results(tab: BrowserTab, party: Str) -> List<Text> {
+  tab.texts(css(".figures td:nth-child({if party == "A" { 2 } else { 3 }})"))
+}
+
+fn verdicts(tab: BrowserTab) -> List<Text> { tab.texts(css(".verdict")) }
+
+const no_results: List<Text> = List.filled(7, "–")
+
+fn expect_long_look_to_win(tab: BrowserTab) {
+  expect results(tab, "A")
+    == ["24.6 Wh", "56.1 Wh", "0.0 Wh", "Top", "13 min 22 s", "Cheese on Top, 6.9°", "None"]
+  expect results(tab, "B")
+    == ["58.6 Wh", "97.2 Wh", "37.4 Wh", "Top", "6 min 18 s", "Lettuce on Bottom, 6.9°", "None"]
+  expect verdicts(tab) == ["A's door cost 34.0 Wh less, and only the routine differs."]
+  expect tab.count(css(".verdict.warning")) == 0
+}
+
+test "a trial finds that one long look beats ten short ones, and leaves a paused kitchen be" {
+  set_time_limit(30m)
+  tab = paused_for_trial()
+  for button in ["Open the door", "1×"] { tab.click(button) }
+  wait(2s)
+  tab.click("Pause")
+  wait(200ms)
+  before = kitchen_as_shown(tab)
+  expect results(tab, "A") == no_results and verdicts(tab) == []
+  expect tab.texts(css(".figures td:first-child")) == [
+    "The door's cost",
+    "Motor used",
+    "…of it behind the frost guard",
+    "First to warm",
+    "Cold again in",
+    "Warmest food",
+    "Longest time above 8°C",
+  ]
+
+  run_trial(tab)
+  expect_long_look_to_win(tab)
+  expect kitchen_as_shown(tab) == before
+}
+
+fn kitchen_as_shown(tab: BrowserTab) -> List<Text> {
+  chart = tab.attribute(css("polyline.level-top"), "points") else panic("there's no chart")
+  tab.texts(css(".kitchen, aside, [aria-pressed=true]")) + [chart]
+}

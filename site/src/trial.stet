@@ -25,6 +25,9 @@ pub data Tally {
   longest_warm_seconds: Int = 0,
 }
 
+// `tally` is that of the play in which the door was used.
+pub data Outcome { side: Side, door_cost: Size, tally: Tally }
+
 pub type Play {
   side: Side,
   door: Door,
@@ -93,7 +96,7 @@ fn Play.recovery_seconds(self) -> Int? {
 }
 
 // The motor spends one unit of work to remove two of heat, so what's left inside counts for half.
-pub fn door_cost(used: Tally, left_shut: Tally) -> Int {
+pub fn door_cost(used: Tally, left_shut: Tally) -> Size {
   claim result >= 0
 
   max(used.motor_work - left_shut.motor_work + (used.heat_inside - left_shut.heat_inside) / 2, 0)

@@ -21,6 +21,10 @@ pub fn Draft.check(self) -> Checked {
   :allowed(Side { packing: @packing, dial: @dial, routine: habit })
 }
 
+pub fn Draft.side(self) -> Side? {
+  if @check() is :allowed(side) { side } else { none }
+}
+
 // A single opening has no time shut between, so whatever is typed for that doesn't count.
 pub fn Draft.is_single(self) -> Bool { whole_number(@openings) == 1 }
 

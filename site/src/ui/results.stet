@@ -1,0 +1,95 @@
+// The button that runs the trial, and what the trial found.
+import fields
+import icons { Icon }
+import extra/data_table
+import ../rules/foods
+import ../trial { Outcome, Peak }
+import ./argument
+import ./verdict
+import ./words
+
+table Figure    | label: Str {
+  door_cost     | "The door's cost"
+  motor         | "Motor used"
+  guarded       | "…of it behind the frost guard"
+  first_to_warm | "First to warm"
+  recovery      | "Cold again in"
+  warmest       | "Warmest food"
+  longest_warm  | "Longest time above {foods.warm_degrees}°C"
+}
+
+fn Figure.text_for(self, outcome: Outcome) -> Text {
+  tally = outcome.tally
+  match self {
+    :door_cost => words.energy(outcome.door_cost)
+    :motor => words.energy(tally.motor_work)
+    :guarded => words.energy(tally.guarded_work)
+    :first_to_warm => tally.first_to_warm?.label else "None"
+    :recovery => tally.recovery_seconds.map(words.exact_span) else "Not by the end"
+    :warmest => tally.warmest.map(describe) else "No food"
+    :longest_warm => time_warm(tally.longest_warm_seconds)
+  }
+}
+
+fn describe(peak: Peak) -> Text {
+  "{peak.kind.label} on {peak.level.label}, {words.degrees(peak.temperature)}"
+}
+
+fn time_warm(seconds: Int) -> Text {
+  if seconds == 0 { return "None" }
+  if seconds < 3600 { words.fine_span(seconds) } else { words.exact_span(seconds) }
+}
+
+pub data Row { figure: Text, a: Text, b: Text }
+pub Row is fields.Fields
+
+fn row_for(figure: Figure, outcomes: [Outcome?]) -> Row {
+  cells = outcomes.map(outcome => outcome.map(it => figure.text_for(it)) else "–")
+  Row { figure: figure.label, a: cells[0], b: cells[1] }
+}
+
+pub view Results() {
+  live columns = [
+    data_table.column("figure", "In two hours", sortable: false),
+    data_table.column("a", "Side A", sortable: false),
+    data_table.column("b", "Side B", sortable: false),
+  ]
+  live rows = Figure.all.map(figure => row_for(figure, argument.outcomes))
+  live table = data_table.table(@rows, row => row.figure, @columns)
+
+  <div class="results">
+    <RunControls/>
+    <div role="status">
+      if argument.outcomes is [some(a), some(b)] {
+        found = verdict.between(a.side, a.door_cost, b.side, b.door_cost)
+        <p class="verdict" class.warning={found.is_warning}>{found.sentence}</p>
+      }
+    </div>
+    <data_table.Table table={@table} label="Results" class="figures" cards={false}/>
+    <small class="muted">
+      "The door's cost is the motor's work beyond that of the same fridge left shut, plus half of "
+      "the extra heat still inside, since the motor spends one unit to remove two."
+    </small>
+  </div>
+}
+
+// Run and Stop are one button, so that it keeps the focus.
+view RunControls() {
+  live is_running = argument.run.running
+
+  <div class="row">
+    <button
+      class="primary"
+      disabled={not argument.can_run}
+      on.click={if @is_running { argument.run.stop() } else { argument.run() }}
+    >
+      if @is_running { <Icon name={icons.square}/>"Stop" } else { <Icon name={icons.play}/>"Run" }
+    </button>
+    if @is_running {
+      <progress aria-label="Progress" max={argument.seconds_to_play} value={argument.seconds_played}></progress>
+    }
+  </div>
+  if argument.has_failed {
+    <p class="alert danger" role="alert">"The trial couldn't start. Check your connection, and run it again."</p>
+  }
+}
