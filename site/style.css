@@ -44,7 +44,7 @@ canvas:focus-visible + .keyed { display: block; }
 .controls .primary { min-width: 6.6rem; }
 .controls [aria-pressed="true"] { color: #241f30; background: #f6e7c6; }
 .controls input[type="range"] { width: 6rem; }
-.notice { margin: 0.5rem max(1.6%, 0.9rem) 0; }
+.notice { align-items: center; margin: 0; }
 
 aside { grid-area: aside; display: grid; grid-template-columns: minmax(0, 1fr); gap: 1rem; padding: 0.5rem 0.9rem 0.9rem; }
 h1 { font-size: 1.7rem; color: #f6e7c6; }
@@ -87,7 +87,8 @@ h2 { margin: 0 0 0.4rem; font: 600 0.9rem var(--font-sans); }
 
 .openings { margin-bottom: 0.4rem; --row-background: #15141f; }
 .openings :is(th, td) { height: auto; padding: 0.3rem; font-size: 0.75rem; white-space: nowrap; background: none; }
-.openings th { white-space: normal; line-height: 1.2; }
+.openings :is(th, td:first-child) { white-space: normal; line-height: 1.2; }
+.openings td:first-child { min-width: 5.4rem; overflow-wrap: anywhere; }
 
 #argument { grid-area: argument; display: flex; flex-wrap: wrap; align-items: start; gap: 0.8rem 1.5rem; padding: 1.2rem max(1.6%, 0.9rem); }
 #argument > * { flex: 1 1 24rem; min-width: 0; }
@@ -99,11 +100,11 @@ h2 { margin: 0 0 0.4rem; font: 600 0.9rem var(--font-sans); }
 .party-b { --ink: #c4a8ff; }
 .party { display: grid; align-content: start; gap: 0.5rem; min-width: 0; margin: 0; padding: 0.3rem 0.5rem 0.6rem; border: 1px solid var(--ink); border-radius: var(--radius); }
 .party > legend { padding: 0 0.3rem; font-weight: 600; color: var(--ink); }
-.party :is(input, select) { width: 100%; min-width: 0; }
-.length { min-width: 0; margin: 0; padding: 0; border: 0; }
-.length legend { margin-bottom: 0.3rem; }
-.length .input { gap: 0.2rem; padding: 0 0.4rem 0 0; }
-.length input { padding: 0 0 0 0.5rem; }
+.party :is(input, select) { width: 100%; min-width: 0; padding-inline-start: 0.4rem; }
+.length { display: block; min-width: 0; margin: 0; padding: 0; border: 0; }
+.length legend { margin: 0 0 0.4rem; padding: 0; }
+.length .input { align-items: center; gap: 0.2rem; padding-inline: 0 0.4rem; }
+.length .input input { padding-inline: 0.4rem 0; }
 .length:disabled { opacity: 0.5; }
 
 .results { display: grid; grid-template-columns: minmax(0, 1fr); gap: 0.6rem; padding-top: 0.6rem; }
@@ -117,7 +118,7 @@ h2 { margin: 0 0 0.4rem; font: 600 0.9rem var(--font-sans); }
 .figures :is(th, td) { height: auto; padding: 0.35rem 0.3rem; font-size: 0.85rem; line-height: 1.25; white-space: normal; background: none; }
 .figures :is(th, td):nth-child(2) { color: #f5c26b; }
 .figures :is(th, td):nth-child(3) { color: #c4a8ff; }
-.figures tbody tr:first-child td { font-size: 1.1rem; font-weight: 600; }
+.figures tbody tr:first-child td + td { font-size: 1.1rem; font-weight: 600; }
 
 @media (max-width: 900px) {
   main { grid-template: "title" "kitchen" "aside" "argument" / minmax(0, 1fr); padding: 0; }

@@ -32,9 +32,9 @@ view Page() {
         <FrostNotice is_guarding={now.gauges.is_coil_covered and now.gauges.swing == 0}/>
         <Controls is_open={now.gauges.swing > 0} packing={now.packing} dial={now.gauges.dial}/>
       }
-      <StorageNotices/>
     </div>
     <aside>
+      <StorageNotices/>
       <ViewControls/>
       if state.snapshot is some(now) { <Instruments now={now}/> }
     </aside>

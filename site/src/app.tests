@@ -1,3 +1,4 @@
+import json
 import test_tabs { BrowserTab, TestColor, css, open_blank_tab, open_tab, role, wait }
 import ./rules/packings { Packing }
 import ./rules/plan { Level, Rect, Spot }
@@ -954,4 +955,28 @@ test "a trial finds that one long look beats ten short ones, and leaves a paused
 fn kitchen_as_shown(tab: BrowserTab) -> List<Text> {
   chart = tab.attribute(css("polyline.level-top"), "points") else panic("there's no chart")
   tab.texts(css(".kitchen, aside, [aria-pressed=true]")) + [chart]
+}
+
+test "on a phone, the title is first, the sides are level, and six long names fit" {
+  set_time_limit(20m)
+  tab = paused_without_picture(:bare)
+  names = List.filled_by(6, k => "{"W".repeat(19)}{k}")
+  lines = List.filled_by(
+    6,
+    k => json.fill(`{"name":?,"foods":[{"kind":"jam","left":?,"bottom":23}]}`, names[k], 20 + k),
+  )
+
+  tab.store(:local, "packings", lines.join("\n"))
+  tab.resize(320, 700)
+  tab.type("Packing for B", names[5])
+  for button in ["1×", "Watch B"] { tab.click(button) }
+  wait(300ms)
+  expect tab.texts(css(".openings td"))[0] == names[5]
+
+  // Watch has brought the picture back into sight.
+  (title, picture) = (tab.bounding_box(css("h1")), tab.bounding_box(css("canvas")))
+  expect title.y + title.height < picture.y and -1 < picture.y < 700 - picture.height + 1
+  [a, b] = tab.bounding_boxes(css(".party")) else panic("there are two sides")
+  expect a.y == b.y and a.x + a.width < b.x and b.x + b.width <= 320
+  expect not tab.overflows_horizontally(css("html"))
 }

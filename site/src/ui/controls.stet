@@ -17,6 +17,16 @@ pub view Controls(is_open: Bool, packing: Packing?, dial: Dial) {
         <Icon name={icons.timer}/>"Open for 10 min"
       </button>
     </Group>
+    <Group label="Thermostat, {dial}°C">
+      <input
+        type="range"
+        aria-label="Thermostat"
+        min="1"
+        max="7"
+        value={dial}
+        on.input={state.send(:turn_dial(value))}
+      />
+    </Group>
     <Group label="Start again with">
       <div class="segmented">
         for choice in packings.ready_made key choice.label() {
@@ -30,16 +40,6 @@ pub view Controls(is_open: Bool, packing: Packing?, dial: Dial) {
         </div>
       }
       <KeepButton/>
-    </Group>
-    <Group label="Thermostat, {dial}°C">
-      <input
-        type="range"
-        aria-label="Thermostat"
-        min="1"
-        max="7"
-        value={dial}
-        on.input={state.send(:turn_dial(value))}
-      />
     </Group>
   </div>
 }
