@@ -980,3 +980,139 @@ test "on a phone, the title is first, the sides are level, and six long names fi
   expect a.y == b.y and a.x + a.width < b.x and b.x + b.width <= 320
   expect not tab.overflows_horizontally(css("html"))
 }
+
+test "a trial gives the same results while the kitchen is meddled with" {
+  set_time_limit(30m)
+  tab = paused_without_picture(:weekly)
+  for button in ["1×", "Run"] { tab.click(button) }
+  tab.type("Thermostat", "1")
+  tab.click("Open the door")
+  for (from, to) in [
+    (plan.usual_sensor, Spot { x: 45, y: 12 }),
+    (on_rack_soup, Spot { x: 28, y: 28 }),
+  ] {
+    point(tab, F64(from.x) + 0.5, F64(from.y) + 0.5)
+    tab.pointer_down()
+    point(tab, F64(to.x) + 0.5, F64(to.y) + 0.5)
+    wait(100ms)
+    expect tab.texts(css(".tag strong"))[0]
+      .starts_with(if from == on_rack_soup { "Soup" } else { "Sensor" })
+    tab.pointer_up()
+  }
+
+  tab.click("Shut the door")
+  wait_for_trial(tab)
+  expect_long_look_to_win(tab)
+  expect tab.is_visible("Thermostat, 1°C") and not is_marked(tab, "Weekly shop")
+}
+
+fn progress(tab: BrowserTab) -> F64 {
+  [value, most] = ["value", "max"].filter_map(
+    name => tab.attribute(css("progress"), name)?.to_float()
+  ) else panic("there's no progress")
+  value / most
+}
+
+test "a run shows its progress, and ends at Stop or at any change to a side" {
+  set_time_limit(20m)
+  tab = paused_for_trial()
+  tab.focus("Run")
+  tab.press("enter")
+  wait(50ms)
+  early = progress(tab)
+  wait(50ms)
+  expect 0 < early < progress(tab) < 1
+  tab.press("enter")
+  expect tab.is_focused("Run") and tab.count(css("progress")) == 0
+
+  for (label, typed) in [
+    ("Packing for A", "Bare"),
+    ("Dial for B", "5"),
+    ("Each open for A, seconds", "1"),
+    ("Shut between for B, minutes", "4"),
+    ("Openings for B", "21"),
+  ] {
+    tab.click("Run")
+    expect progress(tab) == 0
+    wait(20ms)
+    tab.type(label, typed)
+    expect tab.is_visible("Run")
+  }
+
+  wait(2s)
+  expect results(tab, "A") == no_results and results(tab, "B") == no_results
+  expect tab.is_disabled("Run")
+}
+
+test "a door can cost more though its motor used less, and a peek can cost nothing" {
+  set_time_limit(30m)
+  tab = paused_for_trial()
+  set_side(tab, "A", "Bottles", 1, 120)
+  set_side(tab, "B", "Bottles", 1, 60)
+  run_trial(tab)
+  expect results(tab, "A")[..2] == ["5.0 Wh", "39.6 Wh"]
+  expect results(tab, "B")[..2] == ["1.5 Wh", "45.8 Wh"]
+  expect verdicts(tab) == ["B's door cost 3.5 Wh less, and only the routine differs."]
+
+  before = results(tab, "A")
+  set_side(tab, "B", "Crammed", 1, 15)
+  expect results(tab, "A") == before and results(tab, "B") == no_results
+  run_trial(tab)
+  expect results(tab, "A") == before
+  expect (results(tab, "B")[0], results(tab, "B")[3]) == ("0.0 Wh", "None")
+}
+
+test "two packings cost about the same, and a changed dial clears its side and earns a warning" {
+  set_time_limit(30m)
+  tab = paused_for_trial()
+  set_side(tab, "B", "Bottles", 1, 600)
+  run_trial(tab)
+  bottles = results(tab, "B")
+  expect results(tab, "A")[0] == "24.6 Wh" and bottles[0] == "26.5 Wh"
+  expect verdicts(tab) == ["The two doors cost about the same, and only the packing differs."]
+
+  tab.type("Dial for A", "6")
+  expect results(tab, "A") == no_results and results(tab, "B") == bottles and verdicts(tab) == []
+  run_trial(tab)
+  weekly = results(tab, "A")
+  expect weekly[0] == "20.8 Wh" and weekly[5..] == ["Cheese on Top, 8.5°", "7 min"]
+  expect results(tab, "B") == bottles
+  expect tab.texts(css(".verdict.warning")) == [
+    "A's door cost 5.7 Wh less, but both the packing and the dial differ, so this isn't a fair test of any one of them.",
+  ]
+}
+
+test "a kept packing is tried against Crammed, and recovers in just that time when it's watched" {
+  set_time_limit(30m)
+  tab = keep_no_salad()
+  reload_paused(tab)
+  set_side(tab, "A", "No salad", 1, 600)
+  set_side(tab, "B", "Crammed", 1, 600)
+  run_trial(tab)
+  (own, crammed) = (results(tab, "A"), results(tab, "B"))
+  expect (own[0], own[4], own[6]) == ("25.5 Wh", "15 min 39 s", "None")
+  expect crammed[0] == "28.3 Wh"
+  expect crammed[4..] == ["19 min 40 s", "Lettuce on Top, 9.1°", "14 min 6 s"]
+
+  for button in ["Watch A", "5×"] { tab.click(button) }
+  wait(17s)
+  expect tab.texts(css(".openings td"))[..4] == ["No salad", "10 min", "Top", "15 min 39 s"]
+}
+
+test "an empty fridge has no warmest food, an hour open isn't cold by the end, and a side outlives its packing" {
+  set_time_limit(30m)
+  tab = paused_without_picture(:bare)
+  for spot in [Spot { x: 36, y: 20 }, on_milk, Spot { x: 36, y: 66 }] { drag(tab, spot, over_rack) }
+  expect keep_as(tab, "Empty") is none
+  set_side(tab, "A", "Empty", 1, 600)
+  set_side(tab, "B", "Bare", 2, 1795, 10)
+  run_trial(tab)
+  bare = results(tab, "B")
+  expect results(tab, "A")[4..] == ["20 min 27 s", "No food", "None"]
+  expect (bare[0], bare[4]) == ("116.0 Wh", "Not by the end")
+
+  tab.click("Run")
+  delete(tab, "Empty")
+  expect tab.value("Packing for A") == "Weekly shop" and tab.is_visible("Run")
+  expect results(tab, "A") == no_results and results(tab, "B") == bare and verdicts(tab) == []
+}

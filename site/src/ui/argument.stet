@@ -57,7 +57,11 @@ pub action run() {
 
 fn try_side(party: Party, side: Side) {
   if await all_of(Door.all, door => await play(side, door)) is [some(used), some(left_shut)] {
-    @outcomes[Int(party)] = Outcome { side, door_cost: trial.door_cost(used, left_shut), tally: used }
+    @outcomes[Int(party)] = Outcome {
+      side,
+      door_cost: trial.door_cost(used, left_shut),
+      tally: used,
+    }
   } else {
     @has_failed = true
   }

@@ -86,10 +86,16 @@ view RunControls() {
       if @is_running { <Icon name={icons.square}/>"Stop" } else { <Icon name={icons.play}/>"Run" }
     </button>
     if @is_running {
-      <progress aria-label="Progress" max={argument.seconds_to_play} value={argument.seconds_played}></progress>
+      <progress
+        aria-label="Progress"
+        max={argument.seconds_to_play}
+        value={argument.seconds_played}
+      ></progress>
     }
   </div>
   if argument.has_failed {
-    <p class="alert danger" role="alert">"The trial couldn't start. Check your connection, and run it again."</p>
+    <p class="alert danger" role="alert">
+      "The trial couldn't start. Check your connection, and run it again."
+    </p>
   }
 }
