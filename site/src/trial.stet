@@ -46,12 +46,20 @@ pub fn Play.new(side: Side, door: Door) -> Play {
 pub fn Play.advance(edit self, seconds: Size) -> Int {
   played = @kitchen.gauges().seconds
   goal = min(played + seconds, trial_seconds)
-  for second in played..goal { @step(second) }
+  for _ in played..goal { @step() }
   goal
 }
 
-fn Play.step(edit self, second: Int) {
-  if @door is :used { @kitchen.swing_door(@side.routine.swing_at(second)) }
+fn Play.step(edit self) {
+  // The kitchen takes one step, with its door where the routine has it, or else shut.
+  claim Kitchen.step.calls.size == 1
+  claim before Kitchen.step(stepped) {
+    now = stepped.gauges()
+    now.swing == (if old @door is :used { old @side.routine.swing_at(now.seconds) } else { 0 })
+  }
+
+  seconds = @kitchen.gauges().seconds
+  @kitchen.swing_door(if @door is :used { @side.routine.swing_at(seconds) } else { 0 })
   start = @kitchen.gauges()
   @kitchen.step()
   end = @kitchen.gauges()
@@ -97,7 +105,10 @@ fn Play.recovery_seconds(self) -> Int? {
 
 // The motor spends one unit of work to remove two of heat, so what's left inside counts for half.
 pub fn door_cost(used: Tally, left_shut: Tally) -> Size {
-  claim result >= 0
+  // Twice the cost is right to within a millijoule, unless it would be less than nothing.
+  spec doubled =
+    2 * (used.motor_work - left_shut.motor_work) + used.heat_inside - left_shut.heat_inside
+  claim result >= 0 and -1 <= 2 * result - max(doubled, 0) <= 1
 
   max(used.motor_work - left_shut.motor_work + (used.heat_inside - left_shut.heat_inside) / 2, 0)
 }

@@ -79,6 +79,12 @@ pub fn World.step(edit self) {
       and last Kitchen.gauges returned reading
   }
 
+  // A routine goes on, and puts the door where it should be for the next step.
+  claim if old @timer is :follows(_) { @timer == old @timer and Kitchen.swing_door.calls.size == 1 }
+  claim before Kitchen.swing_door(stepped, swing) {
+    if old @timer is :follows(habit) { swing == habit.swing_at(stepped.gauges().seconds) }
+  }
+
   start = @kitchen.gauges()
   @kitchen.step()
   gauges = @kitchen.gauges()
@@ -146,6 +152,13 @@ pub fn World.apply(edit self, input: Input) {
 
   // No recovery carries on into the new kitchen.
   claim if input is :repack(_) | :watch(_) { Journal.cut_short called }
+
+  // A side is watched in a new kitchen with its own packing and dial. Starting again ends that.
+  claim if input is :watch(side) {
+    kitchen.packed(side.packing, side.dial) returned _ and @timer == :follows(side.routine)
+  }
+
+  claim if input is :repack(_) { @timer is :off }
 
   swing = @kitchen.gauges().swing
   @carry_out(input)

@@ -26,10 +26,20 @@ pub fn Collection.all(self) -> List<Packing> {
 }
 
 pub fn Collection.keep(edit self, typed_name: Str, contents: Contents) {
-  claim if fails { identical(self, old self) }
-  claim if succeeds {
-    @kept == old @kept + [Kept { name: unicode.trim(typed_name), contents }]
+  // It's refused for just the reasons that are given.
+  spec trimmed = unicode.trim(typed_name)
+  spec is_new = every packing in old @all() {
+    unicode.name_key(packing.label()) != unicode.name_key(trimmed)
+      and not packings.are_alike(packing.contents(), contents)
   }
+
+  claim succeeds
+    == (trimmed.size > 0
+      and unicode.grapheme_count(trimmed) <= 20
+      and is_new
+      and old @kept.size < 6)
+  claim if fails { identical(self, old self) }
+  claim if succeeds { @kept == old @kept + [Kept { name: trimmed, contents }] }
 
   name = unicode.trim(typed_name)
   if name.is_empty() { fail Refusal.no_name }

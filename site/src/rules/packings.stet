@@ -108,9 +108,18 @@ pub fn Packing.contents(self) -> List<Packed> {
 pub spec fn is_well_packed(contents: [Packed]) -> Bool {
   contents.size <= 48 and every k, item in contents {
     item.kind.fills(item.space)
+      and has_room(item.space)
       and stacking.keeps_off_coils(item.space)
       and every earlier in contents[..k] { stacking.are_apart(earlier.space, item.space) }
   }
+}
+
+// Whether it's inside the fridge, and clear of the shelves, the panels and the coil's duct.
+pub spec fn has_room(space: Rect) -> Bool {
+  plan.interior.holds(space)
+    and stacking.are_apart(plan.duct, space)
+    and (every shelf in plan.shelves { stacking.are_apart(shelf, space) })
+    and every panel in plan.panels { stacking.are_apart(panel, space) }
 }
 
 // The packing that has just these foods in just these places, if there is one.

@@ -50,19 +50,25 @@ pub fn Routine.new(openings: Int, open_seconds: Int, between: Int) -> Routine {
 
 fn is_fair_length(seconds: Int) -> Bool { shortest_seconds <= seconds <= longest_seconds }
 
+// The first opening has the number 0.
+spec fn Routine.is_in_opening(self, number: Int, seconds: Int) -> Bool {
+  0 <= seconds - number * (@open_seconds + @shut_seconds) < @open_seconds
+}
+
 // Where the door stands for the step that starts at this second.
 pub fn Routine.swing_at(self, seconds: Int) -> Swing {
   // It's wide open during each of the openings, and otherwise shut.
-  spec is_in_opening = any k in 0..@openings {
-    0 <= seconds - k * (@open_seconds + @shut_seconds) < @open_seconds
-  }
-
-  claim result == (if is_in_opening { 90 } else { 0 })
+  spec is_due = any number in 0..@openings { @is_in_opening(number, seconds) }
+  claim result == (if is_due { 90 } else { 0 })
 
   // The fridge always has the second hour to recover in.
   claim if seconds >= 3600 { result == 0 }
 
   period = @open_seconds + @shut_seconds
   is_open = 0 <= seconds < @openings * period and seconds % period < @open_seconds
+  prove if is_open {
+    0 <= seconds / period < @openings and @is_in_opening(seconds / period, seconds)
+  }
+
   if is_open { plan.wide_open } else { 0 }
 }

@@ -87,6 +87,15 @@ claim never uses ledger.Ledger.restock except [packed, Kitchen.fetch]
 // A kitchen whose fridge is shut, with everything in it at the dial's temperature.
 export fn packed(packing: Packing, dial: Dial) -> Kitchen {
   claim every item in result.foods { item.lagging_dial is none }
+  claim result.seconds == 0 and result.swing == 0 and result.sensor == plan.usual_sensor
+  claim result.thermostat.dial == dial
+
+  // Whatever the packing, each food stands in the fridge, and overlaps no fitting and no other
+  // food.
+  claim every k, item in result.foods {
+    packings.has_room(item.space)
+      and every earlier in result.foods[..k] { stacking.are_apart(earlier.space, item.space) }
+  }
 
   var heat = Ledger(fittings.cells(dial * degree)), items = List<Food>()
   for slot, item in packing.contents() {

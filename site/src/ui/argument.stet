@@ -4,6 +4,7 @@ import ../rules/routine { Side }
 import ../trial { Door, Outcome, Play, Tally }
 import ./draft { Draft, Length }
 import ./kept
+import ./state
 
 pub table Party | label: Str {
   a             | "A"
@@ -49,6 +50,9 @@ task replace_deleted_packings {
 
 pub action run() {
   skip if running
+
+  // The picture's kitchen is only reached by sending it inputs, or by setting its speed.
+  claim state.send never called and state.set_speed never called
 
   if not @can_run { return }
   (@seconds_played, @has_failed) = (0, false)
