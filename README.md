@@ -6,8 +6,9 @@ A cutaway kitchen in the browser, written in Stet and drawn by WebGPU. Open the 
 - **Keep opening it,** and the sensor stays warm, so the motor never rests. A frost guard then shuts the coil's cover, for as long as a food in the fridge is below its limit, or has a cell 1.5° below that. With the dial at 4 or above the limit is 1.5°, and 2.5° for five minutes after the door has been open. rules/frost.stet has the lower limits for the colder settings. The guard also acts now and then in an ordinary cycle. While it has the coil covered and the door is shut, a line under the picture says so. It never touches the thermostat or the motor.
 - **Turn the dial up,** and a shut fridge drifts to the warmer setting. A food that the old setting left cold, even frozen, warms in its own time and may stand beside a bare coil. The guard keeps the old setting's limit for that food, and takes on each warmer setting's once the food is half a degree clear of it. For five minutes after the door has been open, every food has the new setting's limit.
 - **Drag food** from the rack onto the shelves, the table or the floor, and back to the rack to be rid of it. A tap only shows its label. Whatever stood on it falls or slides, and may stay wedged by one end. The soup comes hot. Each item's halo goes from green through yellow and red to violet, with its time spent above 8°C.
-- **Keep a packing** of your own under a name, and it works wherever the four ready-made ones do. It has the kinds and places of the foods that stand in the fridge, even none, and starts with everything at the dial's temperature. The browser keeps up to six. A name has 1 to 20 characters, and no two packings share an arrangement, or a name in any capitals. One that comes back damaged or impossible is left out, with a notice.
-- **Settle the argument** between two sides, each with a packing, a dial and a routine: 1 to 20 wide openings of 5 seconds to 30 minutes, with as much shut between, all within the first hour. "Run" plays each for two kitchen hours from a fresh start, out of sight, and says whose door cost less. That cost is the motor's work beyond that of the same fridge left shut, plus half of the extra heat within its walls at the end, and never less than nothing. Costs that are under 3.0 Wh apart, as they're shown, are about the same. "Watch" plays a side in the picture, until you take over the door or start again.
+- **Keep a packing** of your own under a name, and it works wherever the four ready-made ones do. It has the kinds and places of the foods that stand in the fridge, even none, and starts with everything at the dial's temperature. The browser keeps up to six. A name has 1 to 20 characters, and no two packings share an arrangement, or a name in any capitals. One that comes back damaged or impossible, as with a food that floats, is left out, with a notice. It's erased when you dismiss that, or next keep or delete one. If the browser won't save, the page says so, and has the change until a reload.
+- **Settle the argument** between two sides, each with a packing, a dial and a routine: 1 to 20 wide openings of 5 seconds to 30 minutes, with 5 seconds to 30 minutes shut between, all within the first hour. "Run" plays each for two kitchen hours from a fresh start, out of sight, and says whose door cost less. That cost is the motor's work beyond that of the same fridge left shut, plus half of the extra heat within its walls at the end, and never less than nothing. Costs that are under 3.0 Wh apart, as they're shown, are about the same. "Watch" plays a side in the picture, until you take over the door or start again.
+- **Read a side's results.** "First to warm" is the first shelf whose air gets 3° above the dial at any time in the two hours, even with the door shut. "Cold again in" counts from the last shutting, and its five cold minutes have to end within the two hours. "Longest time above 8°C" is the most that any one food spent there in all, as its halo counts it. A food that reaches past a shelf is on the level that its middle is in, and a tie for the warmest goes to the higher. A single opening has no time shut between, so that field is off and doesn't count as a difference. Results stay until their side is changed, even through a run that's stopped.
 - **Look back at the latest openings.** A table records which shelf warmed first, how long the recovery took, and what the motor used. The fridge has recovered once every shelf has stayed no more than 2° above the dial for five minutes on end, with the door shut. "Cold again in" and "Motor used" count up to the start of those five minutes. Until they have passed, the row's time ends in "…", and opening the door or repacking cuts it short.
 - **Fool the thermostat** by dragging its round sensor into the milk, or beside the soup.
 - **Switch to the heat view** to watch warmth creep through each food's cells. Drag the air to stir it, and keep an eye on the cat.
@@ -27,7 +28,8 @@ It's a toy. It's a flat slice, and its sizes and materials are tuned so that thi
 - **"Frozen" goes by a food's mean,** which is the figure that the page shows. A cell at the edge can be 5° below zero for a while. With the dial at 1 or 2, whole foods may freeze even with the door shut, and they still may after it's turned up, until they've warmed.
 - **Air can be below zero.** Crammed's top air goes there while the motor runs.
 - **A shelf has warmed once its air has risen 3°.** So the one that warms first or last is the first or last to do that.
-- **The table doesn't mark a comparison that isn't fair.** A row names the packing that was there when the door opened, and doesn't show the dial, later changes to the food, or how long the fridge had run. Turning the dial from 4 to 7 as the door shuts takes Weekly shop's 13 minutes to 9. Bottles recover before Weekly shop from a fresh start, and just after it once each has run for two hours.
+- **A trial takes a while.** It plays four kitchens at once, since each side is also played with its door shut. That took 17 to 23 seconds in Chromium on four cores, and it hasn't been timed on a phone.
+- **"Latest openings" isn't a fair comparison,** as its note says. A row names the packing that was there when the door opened, and doesn't show the dial, later changes to the food, or how long the fridge had run. Turning the dial from 4 to 7 as the door shuts takes Weekly shop's 13 minutes to 9. Bottles recover before Weekly shop from a fresh start, and just after it once each has run for two hours.
 - **Only kept packings are saved.** A reload or a fresh start discards any other without asking, and a reload discards the table, the two sides and their results too.
 
 ## Its rules
@@ -42,7 +44,7 @@ Heat is kept in whole millijoules, in a ledger that other code can only change t
 
 **The thermostat switches only on its sensor's reading.**
 - Proved: in each step it turns on if the sensor reads more than 1.5° above the dial, turns off if it reads more than 1.5° below, and otherwise stays as it was. The motor runs in just those steps when it's on. The reading is the temperature of the very cell at the sensor's place, whether that's air, a fitting or part of a food that stands there.
-- Proved: no control switches it, be that the door, the dial, the sensor, a draft or moving food, and the compiler checks that nothing but a step gives it a reading. Only choosing a packing makes a new kitchen, whose thermostat starts afresh.
+- Proved: no control switches it, be that the door, the dial, the sensor, a draft or moving food, and the compiler checks that nothing but a step gives it a reading. Only choosing a packing or watching a side gives the picture a new kitchen, whose thermostat starts afresh.
 - Only tested: that the pointer puts the sensor where it points.
 
 **Food never moves heat faster than its material allows.**
@@ -69,10 +71,19 @@ Heat is kept in whole millijoules, in a ledger that other code can only change t
 - Only tested: that each kind of interruption reaches the hand as one, that the hand remembers where a food came from, and where the food lands. If the whole kitchen has no room for it, it stays in the hand until it's dragged away.
 
 **A side's results depend only on its own settings, and are just what the kitchen does when that side is watched untouched.**
+- Checked by the compiler: each play runs in a worker that's given only its side, and can't read the page's state, a clock or anything else.
+- Proved: a routine is accepted just when it's within the limits. It has the door wide open during each of its openings, and otherwise shut. In a trial, each step has the door where the routine does, or shut for the fridge that's left shut. "Watch" makes a new kitchen from the side's packing and dial, and each step then moves the door by the same rule. Starting again ends that.
+- Proved: from the two plays' totals, the door's cost is as it's given above, to within a millijoule. From the two costs, the verdict picks the door and the gap by the rounded figures, and never picks the door that cost more.
+- Only tested: that a trial's figures are those of watching it. For one side, they're compared with a plain record of two hours in a kitchen that had been meddled with. Other tests check which heat counts as inside, which settings differ, the verdict's words, that taking over the door ends a routine, and the page's figures for eleven sides. The tests' browser has no real workers, so those were only tried by hand.
 
 **Running a trial changes nothing in the kitchen.**
+- Proved: a run never sends the picture's kitchen an input, or sets its speed.
+- Only tested: that the buttons are wired to the right things, and that a paused kitchen's figures, chart and table are the same after a run.
 
 **No packing, however it was stored, starts with food overlapping anything or outside the fridge.**
+- Proved: in every new kitchen, each food is inside the fridge, and overlaps no shelf, no panel, no other food and no part of the coil's duct. A kept packing's type can't hold anything else.
+- Proved: a packing is refused just when its trimmed name is empty or too long, its name or its arrangement is in use, or six are kept already. A refusal changes nothing, and deleting one loses no other.
+- Only tested: that whatever a hand leaves standing in the fridge counts as a packing, that one with floating food doesn't, that it starts at the dial's temperature, and that packings are saved and read back, with only the unsound ones left out.
 
 Some smaller things are proved. In each step, each food's halo counts a second if that food's own temperature is above 8°C, and no control changes a halo. No two standing foods overlap. A landing place that's found for a food overlaps nothing and has something under its middle. Taking a food out loses no other, and sends none upward or out of the fridge. That a food's temperature is the mean of its cells, that its halo is drawn in the right color, that a tap moves nothing, and that a falling food passes through no shelf and isn't left floating, are only tested. So is that a food that's let go finds a landing place. If the whole kitchen had none, it would go back to the rack.
 
@@ -84,10 +95,12 @@ It's all in site/src.
 
 | | |
 |-|-|
-| rules/ | The ledger, the materials, the thermostat, the frost guard, the floor plan and the stacking, all in whole numbers. Start with ledger.stet. |
+| rules/ | The ledger, the materials, the thermostat, the frost guard, the floor plan, the stacking, the packings and the routines, all in whole numbers. Start with ledger.stet. |
 | sim/ | The wind, the layout, and kitchen.stet, which steps everything and has the claims about a step and the controls. It runs as Wasm. |
 | world.stet | The kitchen with the hand, the journal of openings and the cat. It takes inputs and gives snapshots. |
+| trial.stet | Plays a side in a kitchen of its own. ui/argument.stet runs it in workers. |
+| saving.stet | Writes and reads the kept packings. Their layout is recorded in saved/, at the project's top. |
 | art/ | Draws a snapshot. scene.stet has the order. |
 | ui/ | The page's controls and instruments. |
 
-The page uses Stet's look, icons and data table. The labels over the picture aren't widgets/tooltips, and dragging isn't extra/sortable, since both work on elements and the food is painted on a canvas. The choice of view isn't widgets/tabs, since it recolors one picture and has no panels. The picture's keys aren't widgets/shortcuts, which is for commands that work all over a page.
+The page uses Stet's look, icons, dialogs and data table. The notices about storage aren't widgets/toasts, since they show for just as long as they're true. The labels over the picture aren't widgets/tooltips, and dragging isn't extra/sortable, since both work on elements and the food is painted on a canvas. The choice of view isn't widgets/tabs, since it recolors one picture and has no panels. The picture's keys aren't widgets/shortcuts, which is for commands that work all over a page.
