@@ -74,7 +74,7 @@ Heat is kept in whole millijoules, in a ledger that other code can only change t
 - Checked by the compiler: each play runs in a worker that's given only its side, and can't read the page's state, a clock or anything else.
 - Proved: a routine is accepted just when it's within the limits. It has the door wide open during each of its openings, and otherwise shut. In a trial, each step has the door where the routine does, or shut for the fridge that's left shut. "Watch" makes a new kitchen from the side's packing and dial, and each step then moves the door by the same rule. Starting again ends that.
 - Proved: from the two plays' totals, the door's cost is as it's given above, to within a millijoule. From the two costs, the verdict picks the door and the gap by the rounded figures, and never picks the door that cost more.
-- Only tested: that a trial's figures are those of watching it. For one side, they're compared with a plain record of two hours in a kitchen that had been meddled with. Other tests check which heat counts as inside, which settings differ, the verdict's words, that taking over the door ends a routine, and the page's figures for eleven sides. The tests' browser has no real workers, so those were only tried by hand.
+- Only tested: that a trial's figures are those of watching it. For one side, they're compared with a plain record of two hours in a kitchen that had been meddled with. Other tests check how the typed fields are read, which heat counts as inside, which settings differ, the verdict's words, that taking over the door ends a routine, and the page's figures for eleven sides. The tests' browser has no real workers, so those were only tried by hand.
 
 **Running a trial changes nothing in the kitchen.**
 - Proved: a run never sends the picture's kitchen an input, or sets its speed.

@@ -42,7 +42,7 @@ pub view SideSettings(party: Party) {
           value={@typed.dial}
           on.change={argument.change(party, it => it.dial = value)}
         >
-          for dial in 1..=7 { <option value={dial}>"{dial}°C"</option> }
+          for dial in 1..=7 { <option value={dial}>"{dial}°"</option> }
         </select>
       </label>
       <label>
