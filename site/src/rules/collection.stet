@@ -55,6 +55,9 @@ pub fn Collection.keep(edit self, typed_name: Str, contents: Contents) {
   }
 
   if @kept.size >= most_kept { fail Refusal.full }
+
+  prove every k, own in @kept { known[packings.ready_made.size + k] == :kept(own) }
+  prove every own in @kept { are_distinct(own, Kept { name, contents }) }
   @kept.push(Kept { name, contents })
 }
 

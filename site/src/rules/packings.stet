@@ -56,9 +56,13 @@ fn pile(level: Level, left: Int, kinds: [Kind]) -> List<Packed> {
   packed
 }
 
-const bare = [pile(:top, 34, [:cheese]), pile(:lower, 26, [:milk]), pile(:bottom, 34, [:cheese])]
+const bare: Contents = [
+  pile(:top, 34, [:cheese]),
+  pile(:lower, 26, [:milk]),
+  pile(:bottom, 34, [:cheese]),
+].flat_map(foods => foods)
 
-const weekly = [
+const weekly: Contents = [
   pile(:top, 19, [:pickles]),
   pile(:top, 28, [:jam]),
   pile(:top, 36, [:cheese]),
@@ -68,9 +72,9 @@ const weekly = [
   pile(:lower, 36, [:milk]),
   pile(:bottom, 21, [:soup]),
   pile(:bottom, 35, [:lettuce]),
-]
+].flat_map(foods => foods)
 
-const crammed = [
+const crammed: Contents = [
   pile(:top, 18, [:water]),
   pile(:top, 22, [:leftovers, :leftovers]),
   pile(:top, 30, [:eggs, :eggs, :cheese]),
@@ -87,9 +91,11 @@ const crammed = [
   pile(:bottom, 19, [:soup, :cheese]),
   pile(:bottom, 29, [:eggs, :soup]),
   pile(:bottom, 38, [:lettuce, :jam]),
-]
+].flat_map(foods => foods)
 
-fn bottles(level: Level) -> List<Packed> {
+const bottles: Contents = Level.all.flat_map(bottles_on)
+
+fn bottles_on(level: Level) -> List<Packed> {
   [22, 29, 36].flat_map(left => pile(level, left, [:water]))
 }
 
@@ -97,10 +103,10 @@ pub fn Packing.contents(self) -> List<Packed> {
   claim is_well_packed(result)
 
   match self {
-    :bare => bare.flat_map(foods => foods)
-    :weekly => weekly.flat_map(foods => foods)
-    :bottles => Level.all.flat_map(bottles)
-    :crammed => crammed.flat_map(foods => foods)
+    :bare => bare
+    :weekly => weekly
+    :bottles => bottles
+    :crammed => crammed
     :kept(own) => own.contents
   }
 }
