@@ -917,13 +917,29 @@ fn results(tab: BrowserTab, party: Str) -> List<Text> {
 
 fn verdicts(tab: BrowserTab) -> List<Text> { tab.texts(css(".verdict")) }
 
-const no_results: List<Text> = List.filled(7, "–")
+const no_results: List<Text> = List.filled(8, "–")
 
 fn expect_long_look_to_win(tab: BrowserTab) {
-  expect results(tab, "A")
-    == ["24.6 Wh", "56.1 Wh", "0.0 Wh", "Top", "13 min 22 s", "Cheese on Top, 6.9°", "None"]
-  expect results(tab, "B")
-    == ["58.6 Wh", "97.2 Wh", "37.4 Wh", "Top", "6 min 18 s", "Lettuce on Bottom, 6.9°", "None"]
+  expect results(tab, "A") == [
+    "24.6 Wh",
+    "51.5 Wh",
+    "56.1 Wh",
+    "0.0 Wh",
+    "Top",
+    "13 min 22 s",
+    "Cheese on Top, 6.9°",
+    "None",
+  ]
+  expect results(tab, "B") == [
+    "58.6 Wh",
+    "85.6 Wh",
+    "97.2 Wh",
+    "37.4 Wh",
+    "Top",
+    "6 min 18 s",
+    "Lettuce on Bottom, 6.9°",
+    "None",
+  ]
   expect verdicts(tab) == ["A's door cost 34.0 Wh less, and only the routine differs."]
   expect tab.count(css(".verdict.warning")) == 0
 }
@@ -939,6 +955,7 @@ test "a trial finds that one long look beats ten short ones, and leaves a paused
   expect results(tab, "A") == no_results and verdicts(tab) == []
   expect tab.texts(css(".figures td:first-child")) == [
     "The door's cost",
+    "Cost in all",
     "Motor used",
     "…of it behind the frost guard",
     "First to warm",
@@ -1050,8 +1067,9 @@ test "a door can cost more though its motor used less, and a peek can cost nothi
   set_side(tab, "A", "Bottles", 1, 120)
   set_side(tab, "B", "Bottles", 1, 60)
   run_trial(tab)
-  expect results(tab, "A")[..2] == ["5.0 Wh", "39.6 Wh"]
-  expect results(tab, "B")[..2] == ["1.5 Wh", "45.8 Wh"]
+  (longer, shorter) = (results(tab, "A"), results(tab, "B"))
+  expect (longer[0], longer[2]) == ("5.0 Wh", "39.6 Wh")
+  expect (shorter[0], shorter[2]) == ("1.5 Wh", "45.8 Wh")
   expect verdicts(tab) == ["B's door cost 3.5 Wh less, and only the routine differs."]
 
   before = results(tab, "A")
@@ -1059,7 +1077,7 @@ test "a door can cost more though its motor used less, and a peek can cost nothi
   expect results(tab, "A") == before and results(tab, "B") == no_results
   run_trial(tab)
   expect results(tab, "A") == before
-  expect (results(tab, "B")[0], results(tab, "B")[3]) == ("0.0 Wh", "None")
+  expect (results(tab, "B")[0], results(tab, "B")[4]) == ("0.0 Wh", "None")
 }
 
 test "two packings cost about the same, and a changed dial clears its side and earns a warning" {
@@ -1068,14 +1086,14 @@ test "two packings cost about the same, and a changed dial clears its side and e
   set_side(tab, "B", "Bottles", 1, 600)
   run_trial(tab)
   bottles = results(tab, "B")
-  expect results(tab, "A")[0] == "24.6 Wh" and bottles[0] == "26.5 Wh"
+  expect results(tab, "A")[..2] == ["24.6 Wh", "51.5 Wh"] and bottles[..2] == ["26.5 Wh", "54.0 Wh"]
   expect verdicts(tab) == ["The two doors cost about the same, and only the packing differs."]
 
   tab.type("Dial for A", "6")
   expect results(tab, "A") == no_results and results(tab, "B") == bottles and verdicts(tab) == []
   run_trial(tab)
   weekly = results(tab, "A")
-  expect weekly[0] == "20.8 Wh" and weekly[5..] == ["Cheese on Top, 8.5°", "7 min"]
+  expect weekly[..2] == ["20.8 Wh", "44.1 Wh"] and weekly[6..] == ["Cheese on Top, 8.5°", "7 min"]
   expect results(tab, "B") == bottles
   expect tab.texts(css(".verdict.warning")) == [
     "A's door cost 5.7 Wh less, but both the packing and the dial differ, so this isn't a fair test of any one of them.",
@@ -1090,9 +1108,9 @@ test "a kept packing is tried against Crammed, and recovers in just that time wh
   set_side(tab, "B", "Crammed", 1, 600)
   run_trial(tab)
   (own, crammed) = (results(tab, "A"), results(tab, "B"))
-  expect (own[0], own[4], own[6]) == ("25.5 Wh", "15 min 39 s", "None")
+  expect (own[0], own[5], own[7]) == ("25.5 Wh", "15 min 39 s", "None")
   expect crammed[0] == "28.3 Wh"
-  expect crammed[4..] == ["19 min 40 s", "Lettuce on Top, 9.1°", "14 min 6 s"]
+  expect crammed[5..] == ["19 min 40 s", "Lettuce on Top, 9.1°", "14 min 6 s"]
 
   for button in ["Watch A", "5×"] { tab.click(button) }
   wait(17s)
@@ -1108,8 +1126,8 @@ test "an empty fridge has no warmest food, an hour open isn't cold by the end, a
   set_side(tab, "B", "Bare", 2, 1795, 10)
   run_trial(tab)
   bare = results(tab, "B")
-  expect results(tab, "A")[4..] == ["20 min 27 s", "No food", "None"]
-  expect (bare[0], bare[4]) == ("116.0 Wh", "Not by the end")
+  expect results(tab, "A")[5..] == ["20 min 27 s", "No food", "None"]
+  expect (bare[0], bare[5]) == ("116.0 Wh", "Not by the end")
 
   tab.click("Run")
   delete(tab, "Empty")

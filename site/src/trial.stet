@@ -1,4 +1,4 @@
-// Plays one side of an argument in a kitchen of its own, and works out what its door cost.
+// Plays one side of an argument in a kitchen of its own, and works out what it cost.
 import ./journal { Journal }
 import ./rules/foods { Kind }
 import ./rules/plan { Level, Rect }
@@ -14,11 +14,13 @@ pub type Door = used | left_shut
 pub data Peak { kind: Kind, level: Level, temperature: Int }
 
 // What happened in one play. `guarded_work` is the part of the motor's that was done behind the
-// frost guard's cover, with the door shut.
+// frost guard's cover, with the door shut. `heat_gained` counts from the start, and is below zero
+// if the fridge is colder than it was.
 pub data Tally {
   motor_work: Int = 0,
   guarded_work: Int = 0,
   heat_inside: Int = 0,
+  heat_gained: Int = 0,
   first_to_warm: Level? = none,
   recovery_seconds: Int? = none,
   warmest: Peak? = none,
@@ -33,13 +35,14 @@ pub type Play {
   door: Door,
   kitchen: Kitchen,
   fresh: Gauges,
+  fresh_heat: Int,
   journal: Journal = Journal(),
   so_far: Tally = Tally {},
 }
 
 pub fn Play.new(side: Side, door: Door) -> Play {
   packed = kitchen.packed(side.packing, side.dial)
-  Play { side, door, fresh: packed.gauges(), kitchen: packed }
+  Play { side, door, fresh: packed.gauges(), fresh_heat: packed.heat_inside(), kitchen: packed }
 }
 
 // Goes on for this long, or to the end if that's sooner. Gives the seconds played in all.
@@ -88,10 +91,12 @@ fn level_of(space: Rect) -> Level {
 }
 
 pub fn Play.tally(self) -> Tally {
+  heat_inside = @kitchen.heat_inside()
   Tally {
     ..@so_far,
     motor_work: @kitchen.gauges().motor_work,
-    heat_inside: @kitchen.heat_inside(),
+    heat_inside,
+    heat_gained: heat_inside - @fresh_heat,
     recovery_seconds: @recovery_seconds(),
     longest_warm_seconds: @kitchen.food_readings().map(item => item.warm_seconds).max() else 0,
   }
@@ -111,4 +116,12 @@ pub fn door_cost(used: Tally, left_shut: Tally) -> Size {
   claim result >= 0 and -1 <= 2 * result - max(doubled, 0) <= 1
 
   max(used.motor_work - left_shut.motor_work + (used.heat_inside - left_shut.heat_inside) / 2, 0)
+}
+
+// Unlike the door's cost, this includes what the fridge would have used anyway.
+pub fn Tally.cost_in_all(self) -> Size {
+  // Twice the cost is right to within a millijoule, unless it would be less than nothing.
+  claim result >= 0 and -1 <= 2 * result - max(2 * @motor_work + @heat_gained, 0) <= 1
+
+  max(@motor_work + @heat_gained / 2, 0)
 }

@@ -18,7 +18,7 @@ fn used_world() -> World {
 }
 
 // Watches a side untouched, and works out its figures from what the picture is given each second.
-// Only the heat inside is left out, since the picture isn't given that.
+// Only the heat inside and its gain are left out, since the picture isn't given those.
 fn watch(side: Side, seconds: Int) -> Tally {
   var watched = used_world(), seen = List<Gauges>(), items = List<FoodReading>()
   watched.apply(:watch(side))
@@ -57,7 +57,7 @@ test "a side's figures are just those of watching it for two hours, whatever was
   var play = Play(side, :used)
   while play.advance(777) < trial_seconds {}
   seen = watch(side, 7200)
-  expect Tally { ..play.tally(), heat_inside: 0 } == seen
+  expect Tally { ..play.tally(), heat_inside: 0, heat_gained: 0 } == seen
   expect seen.guarded_work > 0
     and seen.longest_warm_seconds > 0
     and seen.recovery_seconds is not none
@@ -89,6 +89,11 @@ test "the heat inside is that of the air, the fittings, the coil and the food, a
   expect played([jar], :left_shut, []).heat_inside == empty + 4000 * (110 - 10) * 20
 }
 
+test "the heat gained counts from the fresh start" {
+  (fresh, later) = (played([], :used, []), played([], :used, [30]))
+  expect later.heat_gained > 0 and later.heat_gained == later.heat_inside - fresh.heat_inside
+}
+
 test "a food that reaches past a shelf is on the level that its middle is in" {
   expect [57, 59, 68].map(bottom => level_of(Kind.water.standing(43, bottom)))
     == [:lower, :bottom, :bottom]
@@ -100,4 +105,11 @@ test "the door costs the extra work and half of the extra heat, but never less t
   expect door_cost(Tally { motor_work: 1300, heat_inside: 4600 }, shut) == 100
   expect door_cost(Tally { motor_work: 900, heat_inside: 5400 }, shut) == 100
   expect door_cost(Tally { motor_work: 900, heat_inside: 5100 }, shut) == 0
+}
+
+test "the cost in all is the work and half of the heat gained, but never less than nothing" {
+  costs = [400, 0, -400, -2000, -2400].map(
+    heat_gained => Tally { motor_work: 1000, heat_gained }.cost_in_all()
+  )
+  expect costs == [1200, 1000, 800, 0, 0]
 }

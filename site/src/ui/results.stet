@@ -10,6 +10,7 @@ import ./words
 
 table Figure    | label: Str {
   door_cost     | "The door's cost"
+  cost_in_all   | "Cost in all"
   motor         | "Motor used"
   guarded       | "…of it behind the frost guard"
   first_to_warm | "First to warm"
@@ -22,6 +23,7 @@ fn Figure.text_for(self, outcome: Outcome) -> Text {
   tally = outcome.tally
   match self {
     :door_cost => words.energy(outcome.door_cost)
+    :cost_in_all => words.energy(tally.cost_in_all())
     :motor => words.energy(tally.motor_work)
     :guarded => words.energy(tally.guarded_work)
     :first_to_warm => tally.first_to_warm?.label else "None"
@@ -69,6 +71,10 @@ pub view Results() {
     <small class="muted">
       "The door's cost is the motor's work beyond that of the same fridge left shut, plus half of "
       "the extra heat still inside, since the motor spends one unit to remove two."
+    </small>
+    <small class="muted">
+      "The cost in all is all of the motor's work, plus half of the heat gained inside since the "
+      "start, or less half of the heat lost."
     </small>
   </div>
 }
