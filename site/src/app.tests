@@ -1,7 +1,9 @@
 import json
 import test_tabs { BrowserTab, TestColor, css, open_blank_tab, open_tab, role, wait }
-import ./rules/packings { Packing }
+import ./rules/packings { Contents, Packed, Packing }
+import ./rules/foods { Kind }
 import ./rules/plan { Level, Rect, Spot }
+import ./saving
 import ./sim/kitchen
 
 with test_tabs
@@ -1133,4 +1135,25 @@ test "an empty fridge has no warmest food, an hour open isn't cold by the end, a
   delete(tab, "Empty")
   expect tab.value("Packing for A") == "Weekly shop" and tab.is_visible("Run")
   expect results(tab, "A") == no_results and results(tab, "B") == bare and verdicts(tab) == []
+}
+
+// Keeps a ready-made packing with one more food in it, under the name "One more".
+fn keep_one_more(tab: BrowserTab, packing: Packing, kind: Kind, left: Int, bottom: Int) {
+  added = Packed { kind, space: kind.standing(left, bottom) }
+  contents = Contents.of(packing.contents() + [added]) else panic("it can't stand there")
+  var stored = ""
+  saving.change(edit stored, it => it.keep("One more", contents))
+  tab.store(:local, "packings", stored)
+}
+
+test "a jar of jam that keeps the motor running loses, though its door costs less" {
+  set_time_limit(30m)
+  tab = paused_for_trial()
+  keep_one_more(tab, :bottles, :jam, 17, 68)
+  set_side(tab, "A", "One more", 1, 600)
+  set_side(tab, "B", "Bottles", 1, 600)
+  run_trial(tab)
+  expect results(tab, "A")[..3] == ["17.8 Wh", "189.1 Wh", "174.8 Wh"]
+  expect results(tab, "B")[..3] == ["26.5 Wh", "54.0 Wh", "59.3 Wh"]
+  expect verdicts(tab) == ["B cost 135.1 Wh less in all, and only the packing differs."]
 }
