@@ -63,7 +63,7 @@ pub view Results() {
     <RunControls/>
     <div role="status">
       if argument.outcomes is [some(a), some(b)] {
-        found = verdict.between(a.side, a.door_cost, b.side, b.door_cost)
+        found = verdict.between(a, b)
         <p class="verdict" class.warning={found.is_warning}>{found.sentence}</p>
       }
     </div>

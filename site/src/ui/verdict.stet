@@ -1,5 +1,6 @@
 // The sentence that says whose door cost less, and how fair the comparison was.
 import ../rules/routine { Side }
+import ../trial { Outcome }
 import ./words
 
 const watt_hour = 3_600_000
@@ -36,14 +37,25 @@ fn differences(a: Side, b: Side) -> List<Setting> {
 
 pub data Verdict { sentence: Text, is_warning: Bool }
 
-pub fn between(a: Side, cost_a: Size, b: Side, cost_b: Size) -> Verdict {
-  finding = match cheaper(cost_a, cost_b) {
+// Twice the motor's work and all of the heat gained, so that nothing is rounded or cut off at zero.
+spec fn twice_spent(outcome: Outcome) -> Int {
+  2 * outcome.tally.motor_work + outcome.tally.heat_gained
+}
+
+pub fn between(a: Outcome, b: Outcome) -> Verdict {
+  // Between different packings or dials, the side that it names truly cost less in all.
+  claim if a.side.packing != b.side.packing or a.side.dial != b.side.dial {
+    (if result.sentence.starts_with("A") { twice_spent(a) < twice_spent(b) })
+      and (if result.sentence.starts_with("B") { twice_spent(b) < twice_spent(a) })
+  }
+
+  finding = match cheaper(a.door_cost, b.door_cost) {
     :neither => "The two doors cost about the same"
     :a(by) => "A's door cost {words.energy(by)} less"
     :b(by) => "B's door cost {words.energy(by)} less"
   }
 
-  differing = differences(a, b)
+  differing = differences(a.side, b.side)
   warning = "so this isn't a fair test of any one of them"
   fairness = match differing.map(setting => setting.name) {
     [] => "and nothing differs"

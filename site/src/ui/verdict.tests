@@ -1,12 +1,17 @@
 import ../rules/routine { Routine }
+import ../trial { Tally }
 
 fn usual() -> Side {
   Side { packing: :weekly, dial: 4, routine: Routine(1, 600, 5) }
 }
 
 // The costs are in hundredths of a watt-hour.
+fn outcome(side: Side, door: Size = 0) -> Outcome {
+  Outcome { side, door_cost: door * 36_000, tally: Tally {} }
+}
+
 fn finding(cost_a: Size, cost_b: Size) -> Text {
-  between(usual(), cost_a * 36_000, usual(), cost_b * 36_000).sentence.cut(',').0
+  between(outcome(usual(), door: cost_a), outcome(usual(), door: cost_b)).sentence.cut(',').0
 }
 
 test "the gap is that between the figures as they're shown" {
@@ -35,7 +40,7 @@ test "it names just the settings that differ, and warns of more than one" {
       "but the packing, the dial and the routine all differ, {unfair}",
     ),
   ] {
-    expect between(side, 0, other, 0) == Verdict {
+    expect between(outcome(side), outcome(other)) == Verdict {
       sentence: "The two doors cost about the same, {expected}.",
       is_warning: expected.starts_with("but"),
     }
