@@ -1089,7 +1089,8 @@ test "two packings cost about the same, and a changed dial clears its side and e
   run_trial(tab)
   bottles = results(tab, "B")
   expect results(tab, "A")[..2] == ["24.6 Wh", "51.5 Wh"] and bottles[..2] == ["26.5 Wh", "54.0 Wh"]
-  expect verdicts(tab) == ["The two doors cost about the same, and only the packing differs."]
+  expect verdicts(tab)
+    == ["The two sides cost about the same in all, and only the packing differs."]
 
   tab.type("Dial for A", "6")
   expect results(tab, "A") == no_results and results(tab, "B") == bottles and verdicts(tab) == []
@@ -1098,8 +1099,19 @@ test "two packings cost about the same, and a changed dial clears its side and e
   expect weekly[..2] == ["20.8 Wh", "44.1 Wh"] and weekly[6..] == ["Cheese on Top, 8.5°", "7 min"]
   expect results(tab, "B") == bottles
   expect tab.texts(css(".verdict.warning")) == [
-    "A's door cost 5.7 Wh less, but both the packing and the dial differ, so this isn't a fair test of any one of them.",
+    "A cost 9.9 Wh less in all, but both the packing and the dial differ, so this isn't a fair test of any one of them.",
   ]
+}
+
+test "a colder dial costs more in all, though the two doors cost about the same" {
+  set_time_limit(30m)
+  tab = paused_for_trial()
+  for party in ["A", "B"] { set_side(tab, party, "Bottles", 1, 600) }
+  tab.type("Dial for A", "3")
+  run_trial(tab)
+  expect results(tab, "A")[..2] == ["28.1 Wh", "57.5 Wh"]
+  expect results(tab, "B")[..2] == ["26.5 Wh", "54.0 Wh"]
+  expect verdicts(tab) == ["B cost 3.5 Wh less in all, and only the dial differs."]
 }
 
 test "a kept packing is tried against Crammed, and recovers in just that time when it's watched" {

@@ -1,10 +1,13 @@
-// The sentence that says whose door cost less, and how fair the comparison was.
+// The sentence that says which side cost less, and how fair the comparison was.
 import ../rules/routine { Side }
 import ../trial { Outcome }
 import ./words
 
 const watt_hour = 3_600_000
 const least_telling_gap = 3 * watt_hour
+
+// The figure that a verdict goes by.
+pub type Basis = door_cost | cost_in_all
 
 type Cheaper = neither | a(by: Int) | b(by: Int)
 type Setting = packing | dial | routine
@@ -18,7 +21,7 @@ fn cheaper(cost_a: Size, cost_b: Size) -> Cheaper {
     :b(by) => tenths_apart <= -30 and by == -tenths_apart * 360_000
   }
 
-  // However they're rounded, the door that it names truly cost less.
+  // However they're rounded, the side that it names truly cost less.
   claim if result is :a(_) { cost_a < cost_b }
   claim if result is :b(_) { cost_b < cost_a }
 
@@ -35,7 +38,7 @@ fn differences(a: Side, b: Side) -> List<Setting> {
   })
 }
 
-pub data Verdict { sentence: Text, is_warning: Bool }
+pub data Verdict { basis: Basis, sentence: Text, is_warning: Bool }
 
 // Twice the motor's work and all of the heat gained, so that nothing is rounded or cut off at zero.
 spec fn twice_spent(outcome: Outcome) -> Int {
@@ -43,19 +46,47 @@ spec fn twice_spent(outcome: Outcome) -> Int {
 }
 
 pub fn between(a: Outcome, b: Outcome) -> Verdict {
+  spec is_same_fridge = a.side.packing == b.side.packing and a.side.dial == b.side.dial
+  claim (result.basis is :door_cost) == is_same_fridge
+
+  // It names a side just when that side's figure is at least 3.0 Wh less, as it's shown.
+  spec found = if is_same_fridge {
+    cheaper(a.door_cost, b.door_cost)
+  } else {
+    cheaper(a.tally.cost_in_all(), b.tally.cost_in_all())
+  }
+
+  claim result.sentence.starts_with("A") == (found is :a(_))
+  claim result.sentence.starts_with("B") == (found is :b(_))
+
   // Between different packings or dials, the side that it names truly cost less in all.
-  claim if a.side.packing != b.side.packing or a.side.dial != b.side.dial {
+  claim if not is_same_fridge {
     (if result.sentence.starts_with("A") { twice_spent(a) < twice_spent(b) })
       and (if result.sentence.starts_with("B") { twice_spent(b) < twice_spent(a) })
   }
 
-  finding = match cheaper(a.door_cost, b.door_cost) {
-    :neither => "The two doors cost about the same"
-    :a(by) => "A's door cost {words.energy(by)} less"
-    :b(by) => "B's door cost {words.energy(by)} less"
+  // Each door's cost is measured from its own fridge left shut, so two of them only compare if
+  // that's the same fridge.
+  differing = differences(a.side, b.side)
+  basis: Basis = if differing.has(:packing) or differing.has(:dial) {
+    :cost_in_all
+  } else {
+    :door_cost
   }
 
-  differing = differences(a.side, b.side)
+  finding = match basis {
+    :door_cost => match cheaper(a.door_cost, b.door_cost) {
+      :neither => "The two doors cost about the same"
+      :a(by) => "A's door cost {words.energy(by)} less"
+      :b(by) => "B's door cost {words.energy(by)} less"
+    }
+    :cost_in_all => match cheaper(a.tally.cost_in_all(), b.tally.cost_in_all()) {
+      :neither => "The two sides cost about the same in all"
+      :a(by) => "A cost {words.energy(by)} less in all"
+      :b(by) => "B cost {words.energy(by)} less in all"
+    }
+  }
+
   warning = "so this isn't a fair test of any one of them"
   fairness = match differing.map(setting => setting.name) {
     [] => "and nothing differs"
@@ -64,5 +95,5 @@ pub fn between(a: Outcome, b: Outcome) -> Verdict {
     else => "but the packing, the dial and the routine all differ, {warning}"
   }
 
-  Verdict { sentence: "{finding}, {fairness}.", is_warning: differing.size > 1 }
+  Verdict { basis, sentence: "{finding}, {fairness}.", is_warning: differing.size > 1 }
 }

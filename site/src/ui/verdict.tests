@@ -1,3 +1,4 @@
+import ../rules/packings { Packing }
 import ../rules/routine { Routine }
 import ../trial { Tally }
 
@@ -6,8 +7,8 @@ fn usual() -> Side {
 }
 
 // The costs are in hundredths of a watt-hour.
-fn outcome(side: Side, door: Size = 0) -> Outcome {
-  Outcome { side, door_cost: door * 36_000, tally: Tally {} }
+fn outcome(side: Side, door: Size = 0, in_all: Size = 0) -> Outcome {
+  Outcome { side, door_cost: door * 36_000, tally: Tally { motor_work: in_all * 36_000 } }
 }
 
 fn finding(cost_a: Size, cost_b: Size) -> Text {
@@ -21,6 +22,36 @@ test "the gap is that between the figures as they're shown" {
   expect finding(395, 104) == "B's door cost 3.0 Wh less"
   expect finding(404, 105) == "The two doors cost about the same"
   expect finding(2459, 5864) == "A's door cost 34.0 Wh less"
+}
+
+// B's dial differs, and its door costs far more.
+fn finding_in_all(cost_a: Size, cost_b: Size) -> Text {
+  b = outcome(Side { ..usual(), dial: 5 }, door: 9000, in_all: cost_b)
+  between(outcome(usual(), in_all: cost_a), b).sentence.cut(',').0
+}
+
+test "the gap in all is also that between the figures as they're shown" {
+  expect finding_in_all(104, 395) == "A cost 3.0 Wh less in all"
+  expect finding_in_all(105, 404) == "The two sides cost about the same in all"
+  expect finding_in_all(395, 104) == "B cost 3.0 Wh less in all"
+  expect finding_in_all(404, 105) == "The two sides cost about the same in all"
+}
+
+test "it goes by the cost in all if the packings or the dials differ, and otherwise by the door's" {
+  other = Side {
+    packing: each(Packing.weekly, :bare),
+    dial: each(4, 5),
+    routine: Routine(each(1, 2), 600, 5),
+  }
+
+  found =
+    between(outcome(usual(), door: 100, in_all: 9000), outcome(other, door: 500, in_all: 2000))
+  expect (found.basis, found.sentence.cut(',').0)
+    == if (other.packing, other.dial) == (:weekly, 4) {
+      (Basis.door_cost, "A's door cost 4.0 Wh less")
+    } else {
+      (Basis.cost_in_all, "B cost 70.0 Wh less in all")
+    }
 }
 
 test "it names just the settings that differ, and warns of more than one" {
@@ -40,9 +71,13 @@ test "it names just the settings that differ, and warns of more than one" {
       "but the packing, the dial and the routine all differ, {unfair}",
     ),
   ] {
-    expect between(outcome(side), outcome(other)) == Verdict {
-      sentence: "The two doors cost about the same, {expected}.",
-      is_warning: expected.starts_with("but"),
+    found = between(outcome(side), outcome(other))
+    tie = match found.basis {
+      :door_cost => "The two doors cost about the same"
+      :cost_in_all => "The two sides cost about the same in all"
     }
+
+    expect found.sentence == "{tie}, {expected}."
+    expect found.is_warning == expected.starts_with("but")
   }
 }
