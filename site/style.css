@@ -118,7 +118,7 @@ h2 { margin: 0 0 0.4rem; font: 600 0.9rem var(--font-sans); }
 .figures :is(th, td) { height: auto; padding: 0.35rem 0.3rem; font-size: 0.85rem; line-height: 1.25; white-space: normal; background: none; }
 .figures :is(th, td):nth-child(2) { color: #f5c26b; }
 .figures :is(th, td):nth-child(3) { color: #c4a8ff; }
-.figures tbody tr:first-child td + td { font-size: 1.1rem; font-weight: 600; }
+.figures strong { font-size: 1.1rem; font-weight: 600; }
 
 @media (max-width: 900px) {
   main { grid-template: "title" "kitchen" "aside" "argument" / minmax(0, 1fr); padding: 0; }

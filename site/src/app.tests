@@ -918,6 +918,7 @@ fn results(tab: BrowserTab, party: Str) -> List<Text> {
 }
 
 fn verdicts(tab: BrowserTab) -> List<Text> { tab.texts(css(".verdict")) }
+fn standing_out(tab: BrowserTab) -> List<Text> { tab.texts(css(".figures strong")) }
 
 const no_results: List<Text> = List.filled(8, "–")
 
@@ -944,6 +945,7 @@ fn expect_long_look_to_win(tab: BrowserTab) {
   ]
   expect verdicts(tab) == ["A's door cost 34.0 Wh less, and only the routine differs."]
   expect tab.count(css(".verdict.warning")) == 0
+  expect standing_out(tab) == ["24.6 Wh", "58.6 Wh"]
 }
 
 test "a trial finds that one long look beats ten short ones, and leaves a paused kitchen be" {
@@ -1091,9 +1093,11 @@ test "two packings cost about the same, and a changed dial clears its side and e
   expect results(tab, "A")[..2] == ["24.6 Wh", "51.5 Wh"] and bottles[..2] == ["26.5 Wh", "54.0 Wh"]
   expect verdicts(tab)
     == ["The two sides cost about the same in all, and only the packing differs."]
+  expect standing_out(tab) == ["51.5 Wh", "54.0 Wh"]
 
   tab.type("Dial for A", "6")
   expect results(tab, "A") == no_results and results(tab, "B") == bottles and verdicts(tab) == []
+  expect standing_out(tab) == []
   run_trial(tab)
   weekly = results(tab, "A")
   expect weekly[..2] == ["20.8 Wh", "44.1 Wh"] and weekly[6..] == ["Cheese on Top, 8.5°", "7 min"]

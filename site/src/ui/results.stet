@@ -5,7 +5,7 @@ import extra/data_table
 import ../rules/foods
 import ../trial { Outcome, Peak }
 import ./argument
-import ./verdict
+import ./verdict { Basis }
 import ./words
 
 table Figure    | label: Str {
@@ -42,12 +42,18 @@ fn time_warm(seconds: Int) -> Text {
   if seconds < 3600 { words.fine_span(seconds) } else { words.exact_span(seconds) }
 }
 
-pub data Row { figure: Text, a: Text, b: Text }
+table figure_for(basis: Basis) -> Figure {
+  :door_cost => :door_cost
+  :cost_in_all => :cost_in_all
+}
+
+// `is_deciding` is true of the figure that the verdict goes by.
+pub data Row { figure: Text, a: Text, b: Text, is_deciding: Bool }
 pub Row is fields.Fields
 
-fn row_for(figure: Figure, outcomes: [Outcome?]) -> Row {
+fn row_for(figure: Figure, outcomes: [Outcome?], basis: Basis?) -> Row {
   cells = outcomes.map(outcome => outcome.map(it => figure.text_for(it)) else "–")
-  Row { figure: figure.label, a: cells[0], b: cells[1] }
+  Row { figure: figure.label, a: cells[0], b: cells[1], is_deciding: basis.map(figure_for) == figure }
 }
 
 pub view Results() {
@@ -56,18 +62,23 @@ pub view Results() {
     data_table.column("a", "Side A", sortable: false),
     data_table.column("b", "Side B", sortable: false),
   ]
-  live rows = Figure.all.map(figure => row_for(figure, argument.outcomes))
+  live found = if argument.outcomes is [some(a), some(b)] { verdict.between(a, b) } else { none }
+  live rows = Figure.all.map(figure => row_for(figure, argument.outcomes, @found?.basis))
   live table = data_table.table(@rows, row => row.figure, @columns)
 
   <div class="results">
     <RunControls/>
     <div role="status">
-      if argument.outcomes is [some(a), some(b)] {
-        found = verdict.between(a, b)
+      if @found is some(found) {
         <p class="verdict" class.warning={found.is_warning}>{found.sentence}</p>
       }
     </div>
-    <data_table.Table table={@table} label="Results" class="figures" cards={false}/>
+    <data_table.Table table={@table} label="Results" class="figures" cards={false}>
+      view cell(row, field) {
+        text = @table.cell_text(row, field)
+        if row.is_deciding and field != "figure" { <strong>{text}</strong> } else { {text} }
+      }
+    </data_table.Table>
     <small class="muted">
       "The door's cost is the motor's work beyond that of the same fridge left shut, plus half of "
       "the extra heat still inside, since the motor spends one unit to remove two."
