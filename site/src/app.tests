@@ -1173,3 +1173,18 @@ test "a jar of jam that keeps the motor running loses, though its door costs les
   expect results(tab, "B")[..3] == ["26.5 Wh", "54.0 Wh", "59.3 Wh"]
   expect verdicts(tab) == ["B cost 135.1 Wh less in all, and only the packing differs."]
 }
+
+test "a lettuce that leaves a shelf warm costs less in all, but earns a warning" {
+  set_time_limit(30m)
+  tab = paused_for_trial()
+  keep_one_more(tab, :weekly, :lettuce, 17, 15)
+  set_side(tab, "A", "One more", 1, 600)
+  set_side(tab, "B", "Weekly shop", 1, 600)
+  run_trial(tab)
+  expect standing_out(tab) == ["44.9 Wh", "51.5 Wh"]
+  expect results(tab, "A")[5..7] == ["Not by the end", "Lettuce on Top, 11.9°"]
+  expect verdicts(tab) == [
+    "A cost 6.6 Wh less in all, and only the packing differs.",
+    "A wasn't cold again by the end.",
+  ]
+}
