@@ -70,7 +70,8 @@ pub view Results() {
     <RunControls/>
     <div role="status">
       if @found is some(found) {
-        <p class="verdict" class.warning={found.is_warning}>{found.sentence}</p>
+        <p class="verdict" class.warning={found.is_unfair}>{found.sentence}</p>
+        for warning in found.warnings { <p class="verdict warning">{warning}</p> }
       }
     </div>
     <data_table.Table table={@table} label="Results" class="figures" cards={false}>

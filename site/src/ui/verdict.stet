@@ -38,7 +38,8 @@ fn differences(a: Side, b: Side) -> List<Setting> {
   })
 }
 
-pub data Verdict { basis: Basis, sentence: Text, is_warning: Bool }
+// `is_unfair` is true if more than one setting differs. `warnings` are about the sides themselves.
+pub data Verdict { basis: Basis, sentence: Text, is_unfair: Bool, warnings: List<Text> }
 
 // Twice the motor's work and all of the heat gained, so that nothing is rounded or cut off at zero.
 spec fn twice_spent(outcome: Outcome) -> Int {
@@ -64,6 +65,13 @@ pub fn between(a: Outcome, b: Outcome) -> Verdict {
     (if result.sentence.starts_with("A") { twice_spent(a) < twice_spent(b) })
       and (if result.sentence.starts_with("B") { twice_spent(b) < twice_spent(a) })
   }
+
+  // Whoever wins, it warns of just the sides that weren't cold again by the end.
+  spec is_a_warm = a.tally.recovery_seconds is none
+  spec is_b_warm = b.tally.recovery_seconds is none
+  claim result.warnings.has("A wasn't cold again by the end.") == (is_a_warm and not is_b_warm)
+  claim result.warnings.has("B wasn't cold again by the end.") == (is_b_warm and not is_a_warm)
+  claim result.warnings.has("Neither side was cold again by the end.") == (is_a_warm and is_b_warm)
 
   // Each door's cost is measured from its own fridge left shut, so two of them only compare if
   // that's the same fridge.
@@ -95,5 +103,5 @@ pub fn between(a: Outcome, b: Outcome) -> Verdict {
     else => "but the packing, the dial and the routine all differ, {warning}"
   }
 
-  Verdict { basis, sentence: "{finding}, {fairness}.", is_warning: differing.size > 1 }
+  Verdict { basis, sentence: "{finding}, {fairness}.", is_unfair: differing.size > 1, warnings: [] }
 }

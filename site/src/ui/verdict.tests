@@ -78,6 +78,6 @@ test "it names just the settings that differ, and warns of more than one" {
     }
 
     expect found.sentence == "{tie}, {expected}."
-    expect found.is_warning == expected.starts_with("but")
+    expect found.is_unfair == expected.starts_with("but")
   }
 }
