@@ -1146,6 +1146,7 @@ test "an empty fridge has no warmest food, an hour open isn't cold by the end, a
   bare = results(tab, "B")
   expect results(tab, "A")[5..] == ["20 min 27 s", "No food", "None"]
   expect (bare[0], bare[5]) == ("116.0 Wh", "Not by the end")
+  expect verdicts(tab)[1..] == ["B wasn't cold again by the end."]
 
   tab.click("Run")
   delete(tab, "Empty")
@@ -1171,7 +1172,10 @@ test "a jar of jam that keeps the motor running loses, though its door costs les
   run_trial(tab)
   expect results(tab, "A")[..3] == ["17.8 Wh", "189.1 Wh", "174.8 Wh"]
   expect results(tab, "B")[..3] == ["26.5 Wh", "54.0 Wh", "59.3 Wh"]
-  expect verdicts(tab) == ["B cost 135.1 Wh less in all, and only the packing differs."]
+  expect verdicts(tab) == [
+    "B cost 135.1 Wh less in all, and only the packing differs.",
+    "A wasn't cold again by the end.",
+  ]
 }
 
 test "a lettuce that leaves a shelf warm costs less in all, but earns a warning" {

@@ -30,6 +30,8 @@ pub data Tally {
 // `tally` is that of the play in which the door was used.
 pub data Outcome { side: Side, door_cost: Size, tally: Tally }
 
+pub fn Outcome.was_cold_again(self) -> Bool { @tally.recovery_seconds is not none }
+
 pub type Play {
   side: Side,
   door: Door,

@@ -38,6 +38,13 @@ fn differences(a: Side, b: Side) -> List<Setting> {
   })
 }
 
+table warmth_warning(is_a_warm: Bool, is_b_warm: Bool) -> Text? {
+  false | false => none
+  true  | false => "A wasn't cold again by the end."
+  false | true  => "B wasn't cold again by the end."
+  true  | true  => "Neither side was cold again by the end."
+}
+
 // `is_unfair` is true if more than one setting differs. `warnings` are about the sides themselves.
 pub data Verdict { basis: Basis, sentence: Text, is_unfair: Bool, warnings: List<Text> }
 
@@ -103,5 +110,6 @@ pub fn between(a: Outcome, b: Outcome) -> Verdict {
     else => "but the packing, the dial and the routine all differ, {warning}"
   }
 
-  Verdict { basis, sentence: "{finding}, {fairness}.", is_unfair: differing.size > 1, warnings: [] }
+  warnings = [warmth_warning(not a.was_cold_again(), not b.was_cold_again())].filter_map(it => it)
+  Verdict { basis, sentence: "{finding}, {fairness}.", is_unfair: differing.size > 1, warnings }
 }

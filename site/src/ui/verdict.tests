@@ -8,7 +8,11 @@ fn usual() -> Side {
 
 // The costs are in hundredths of a watt-hour.
 fn outcome(side: Side, door: Size = 0, in_all: Size = 0) -> Outcome {
-  Outcome { side, door_cost: door * 36_000, tally: Tally { motor_work: in_all * 36_000 } }
+  Outcome {
+    side,
+    door_cost: door * 36_000,
+    tally: Tally { motor_work: in_all * 36_000, recovery_seconds: 1 },
+  }
 }
 
 fn finding(cost_a: Size, cost_b: Size) -> Text {
@@ -80,4 +84,16 @@ test "it names just the settings that differ, and warns of more than one" {
     expect found.sentence == "{tie}, {expected}."
     expect found.is_unfair == expected.starts_with("but")
   }
+}
+
+fn left_warm() -> Outcome {
+  Outcome { ..outcome(usual()), tally: Tally { recovery_seconds: none } }
+}
+
+test "it warns of each side that wasn't cold again" {
+  (cold, warm) = (outcome(usual()), left_warm())
+  expect between(cold, cold).warnings == []
+  expect between(warm, cold).warnings == ["A wasn't cold again by the end."]
+  expect between(cold, warm).warnings == ["B wasn't cold again by the end."]
+  expect between(warm, warm).warnings == ["Neither side was cold again by the end."]
 }
