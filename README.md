@@ -8,7 +8,7 @@ A cutaway kitchen in the browser, written in Stet and drawn by WebGPU. Open the 
 - **Drag food** from the rack onto the shelves, the table or the floor, and back to the rack to be rid of it. A tap only shows its label. Whatever stood on it falls or slides, and may stay wedged by one end. The soup comes hot. Each item's halo goes from green through yellow and red to violet, with its time spent above 8°C.
 - **Keep a packing** of your own under a name, and it works wherever the four ready-made ones do. It has the kinds and places of the foods that stand in the fridge, even none, and starts with everything at the dial's temperature. The browser keeps up to six. A name has 1 to 20 characters, and no two packings share an arrangement, or a name in any capitals. One that comes back damaged or impossible, as with a food that floats, is left out, with a notice. It's erased when you dismiss that, or next keep or delete one. If the browser won't save, the page says so, and has the change until a reload.
 - **Settle the argument** between two sides, each with a packing, a dial and a routine: 1 to 20 wide openings of 5 seconds to 30 minutes, with 5 seconds to 30 minutes shut between, all within the first hour. "Run" plays each for two kitchen hours from a fresh start, out of sight, and says which cost less. "Watch" plays a side in the picture, until you take over the door or start again.
-- **Read the verdict.** If the packings or the dials differ, it goes by the cost in all. If both are alike, it goes by the door's cost. The figure that it goes by stands out in the table, and none does while there's no verdict. Costs that are under 3.0 Wh apart, as they're shown, are about the same. It says which settings differ, and warns when more than one does. It then warns of each side that wasn't cold again by the end, even the winner.
+- **Read the verdict.** If the packings or the dials differ, it goes by the cost in all. If both are alike, it goes by the door's cost. The figure that it goes by stands out in the table, and none does while there's no verdict. Costs that are under 3.0 Wh apart, as they're shown, are about the same. It says which settings differ, and warns when more than one does. It then warns of each side that wasn't cold again by the end, even the winner, and of each side whose motor runs for more than 90 minutes of the two hours with the door left shut. That motor hardly rests, so its door's cost says little.
 - **Read a side's results.** "The door's cost" is the motor's work beyond that of the same fridge left shut, plus half of the extra heat within its walls at the end. "Cost in all" is all of the motor's work, plus half of the heat gained within the walls since the start, or less half of the heat lost. Neither is ever less than nothing. "First to warm" is the first shelf whose air gets 3° above the dial at any time in the two hours, even with the door shut. "Cold again in" counts from the last shutting, and its five cold minutes have to end within the two hours. "Longest time above 8°C" is the most that any one food spent there in all, as its halo counts it. A food that reaches past a shelf is on the level that its middle is in, and a tie for the warmest goes to the higher. A single opening has no time shut between, so that field is off and doesn't count as a difference. Results stay until their side is changed, even through a run that's stopped.
 - **Look back at the latest openings.** A table records which shelf warmed first, how long the recovery took, and what the motor used. The fridge has recovered once every shelf has stayed no more than 2° above the dial for five minutes on end, with the door shut. "Cold again in" and "Motor used" count up to the start of those five minutes. Until they have passed, the row's time ends in "…", and opening the door or repacking cuts it short.
 - **Fool the thermostat** by dragging its round sensor into the milk, or beside the soup.

@@ -1175,6 +1175,7 @@ test "a jar of jam that keeps the motor running loses, though its door costs les
   expect verdicts(tab) == [
     "B cost 135.1 Wh less in all, and only the packing differs.",
     "A wasn't cold again by the end.",
+    "A's motor hardly rests even with the door shut, so its door's cost says little.",
   ]
 }
 
@@ -1191,4 +1192,52 @@ test "a lettuce that leaves a shelf warm costs less in all, but earns a warning"
     "A cost 6.6 Wh less in all, and only the packing differs.",
     "A wasn't cold again by the end.",
   ]
+}
+
+test "a side that's cold again can still have a motor that hardly rests" {
+  set_time_limit(30m)
+  tab = paused_for_trial()
+  keep_one_more(tab, :weekly, :lettuce, 19, 61)
+  set_side(tab, "A", "One more", 1, 600)
+  set_side(tab, "B", "Weekly shop", 1, 600)
+  run_trial(tab)
+  (own, weekly) = (results(tab, "A"), results(tab, "B"))
+  expect own[..2] == ["4.3 Wh", "156.1 Wh"] and own[5] == "24 min 42 s"
+  expect weekly[..2] == ["24.6 Wh", "51.5 Wh"]
+  expect verdicts(tab) == [
+    "B cost 104.6 Wh less in all, and only the packing differs.",
+    "A's motor hardly rests even with the door shut, so its door's cost says little.",
+  ]
+}
+
+test "a motor that only the door keeps running earns no warning" {
+  set_time_limit(30m)
+  tab = paused_for_trial()
+  set_side(tab, "B", "Bottles", 2, 1795, 10)
+  run_trial(tab)
+
+  // Ninety minutes of running is 132 Wh.
+  expect results(tab, "B")[2] == "135.5 Wh"
+  expect not verdicts(tab).is_empty() and not verdicts(tab).any(it => it.contains("motor"))
+}
+
+test "on a phone, a verdict that warns of both sides and both motors fits the screen" {
+  set_time_limit(30m)
+  tab = paused_without_picture(:bare)
+  tab.resize(320, 700)
+  keep_one_more(tab, :bottles, :jam, 17, 68)
+  set_side(tab, "A", "One more", 1, 600)
+  set_side(tab, "B", "One more", 10, 60, 300)
+  run_trial(tab)
+  expect standing_out(tab) == ["17.8 Wh", "13.9 Wh"]
+  expect verdicts(tab) == [
+    "B's door cost 3.9 Wh less, and only the routine differs.",
+    "Neither side was cold again by the end.",
+    "Both motors hardly rest even with the door shut, so their doors' costs say little.",
+  ]
+
+  expect tab.texts(css(".verdict.warning")) == verdicts(tab)[1..]
+  expect tab.bounding_boxes(css(".verdict, .figures table"))
+    .all(it => it.x >= 0 and it.x + it.width <= 320)
+  expect not tab.overflows_horizontally(css("html"))
 }

@@ -8,6 +8,9 @@ import ./sim/readings { Gauges }
 
 pub const trial_seconds = 2 * 3600
 
+// A motor that runs for more seconds than this, with the door left shut, hardly rests.
+const longest_usual_running = 90 * 60
+
 // A side is played twice: once with its routine, and once with the door left shut.
 pub type Door = used | left_shut
 
@@ -19,6 +22,7 @@ pub data Peak { kind: Kind, level: Level, temperature: Int }
 pub data Tally {
   motor_work: Int = 0,
   guarded_work: Int = 0,
+  running_seconds: Int = 0,
   heat_inside: Int = 0,
   heat_gained: Int = 0,
   first_to_warm: Level? = none,
@@ -27,10 +31,12 @@ pub data Tally {
   longest_warm_seconds: Int = 0,
 }
 
-// `tally` is that of the play in which the door was used.
-pub data Outcome { side: Side, door_cost: Size, tally: Tally }
+// `tally` is that of the play in which the door was used. `shut_running_seconds` is how long the
+// motor ran in the other.
+pub data Outcome { side: Side, door_cost: Size, tally: Tally, shut_running_seconds: Int }
 
 pub fn Outcome.was_cold_again(self) -> Bool { @tally.recovery_seconds is not none }
+pub fn Outcome.hardly_rests(self) -> Bool { @shut_running_seconds > longest_usual_running }
 
 pub type Play {
   side: Side,
@@ -69,6 +75,7 @@ fn Play.step(edit self) {
   @kitchen.step()
   end = @kitchen.gauges()
   @journal.record(start, end, () => none)
+  if end.is_running { @so_far.running_seconds += end.seconds - start.seconds }
   if start.is_coil_covered and start.swing == 0 {
     @so_far.guarded_work += end.motor_work - start.motor_work
   }

@@ -40,6 +40,7 @@ fn watch(side: Side, seconds: Int) -> Tally {
     motor_work: 88_000 * steps.count(k => seen[k + 1].is_running),
     guarded_work: 88_000
       * steps.count(k => seen[k + 1].is_running and seen[k].is_coil_covered and seen[k].swing == 0),
+    running_seconds: steps.count(k => seen[k + 1].is_running),
     first_to_warm: is_warm.filter_map(levels => levels.find(true)).first().map(k => Level.all[k]),
     recovery_seconds: cold_at.map(second => second - shut_at),
     warmest: items.max_by(it => it.temperature).map(item => Peak {

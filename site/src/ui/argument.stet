@@ -65,6 +65,7 @@ fn try_side(party: Party, side: Side) {
       side,
       door_cost: trial.door_cost(used, left_shut),
       tally: used,
+      shut_running_seconds: left_shut.running_seconds,
     }
   } else {
     @has_failed = true

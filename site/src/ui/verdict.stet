@@ -45,6 +45,13 @@ table warmth_warning(is_a_warm: Bool, is_b_warm: Bool) -> Text? {
   true  | true  => "Neither side was cold again by the end."
 }
 
+table motor_warning(is_a_restless: Bool, is_b_restless: Bool) -> Text? {
+  false | false => none
+  true  | false => "A's motor hardly rests even with the door shut, so its door's cost says little."
+  false | true  => "B's motor hardly rests even with the door shut, so its door's cost says little."
+  true  | true  => "Both motors hardly rest even with the door shut, so their doors' costs say little."
+}
+
 // `is_unfair` is true if more than one setting differs. `warnings` are about the sides themselves.
 pub data Verdict { basis: Basis, sentence: Text, is_unfair: Bool, warnings: List<Text> }
 
@@ -80,6 +87,16 @@ pub fn between(a: Outcome, b: Outcome) -> Verdict {
   claim result.warnings.has("B wasn't cold again by the end.") == (is_b_warm and not is_a_warm)
   claim result.warnings.has("Neither side was cold again by the end.") == (is_a_warm and is_b_warm)
 
+  // It warns of just the motors that run for more than 90 minutes with the door left shut.
+  spec is_a_restless = a.shut_running_seconds > 5400
+  spec is_b_restless = b.shut_running_seconds > 5400
+  claim result.warnings.any(it => it.starts_with("A's motor"))
+    == (is_a_restless and not is_b_restless)
+  claim result.warnings.any(it => it.starts_with("B's motor"))
+    == (is_b_restless and not is_a_restless)
+  claim result.warnings.any(it => it.starts_with("Both motors"))
+    == (is_a_restless and is_b_restless)
+
   // Each door's cost is measured from its own fridge left shut, so two of them only compare if
   // that's the same fridge.
   differing = differences(a.side, b.side)
@@ -110,6 +127,9 @@ pub fn between(a: Outcome, b: Outcome) -> Verdict {
     else => "but the packing, the dial and the routine all differ, {warning}"
   }
 
-  warnings = [warmth_warning(not a.was_cold_again(), not b.was_cold_again())].filter_map(it => it)
+  warnings = [
+    warmth_warning(not a.was_cold_again(), not b.was_cold_again()),
+    motor_warning(a.hardly_rests(), b.hardly_rests()),
+  ].filter_map(it => it)
   Verdict { basis, sentence: "{finding}, {fairness}.", is_unfair: differing.size > 1, warnings }
 }

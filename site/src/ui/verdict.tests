@@ -12,6 +12,7 @@ fn outcome(side: Side, door: Size = 0, in_all: Size = 0) -> Outcome {
     side,
     door_cost: door * 36_000,
     tally: Tally { motor_work: in_all * 36_000, recovery_seconds: 1 },
+    shut_running_seconds: 0,
   }
 }
 
@@ -96,4 +97,18 @@ test "it warns of each side that wasn't cold again" {
   expect between(warm, cold).warnings == ["A wasn't cold again by the end."]
   expect between(cold, warm).warnings == ["B wasn't cold again by the end."]
   expect between(warm, warm).warnings == ["Neither side was cold again by the end."]
+}
+
+test "it then warns of each motor that runs for more than 90 minutes with the door shut" {
+  resting = Outcome { ..outcome(usual()), shut_running_seconds: 5400 }
+  restless = Outcome { ..resting, shut_running_seconds: 5401 }
+  expect between(resting, resting).warnings == []
+  expect between(restless, resting).warnings
+    == ["A's motor hardly rests even with the door shut, so its door's cost says little."]
+  expect between(left_warm(), restless).warnings == [
+    "A wasn't cold again by the end.",
+    "B's motor hardly rests even with the door shut, so its door's cost says little.",
+  ]
+  expect between(restless, restless).warnings
+    == ["Both motors hardly rest even with the door shut, so their doors' costs say little."]
 }
