@@ -1,4 +1,4 @@
-// The sentence that says which side cost less, and how fair the comparison was.
+// Says which side cost less, how fair the comparison was, and what else to beware of.
 import ../rules/routine { Side }
 import ../trial { Outcome }
 import ./words
@@ -36,6 +36,31 @@ fn differences(a: Side, b: Side) -> List<Setting> {
     :dial => a.dial != b.dial
     :routine => a.routine != b.routine
   })
+}
+
+fn comparison(basis: Basis, a: Outcome, b: Outcome) -> Text {
+  match basis {
+    :door_cost => match cheaper(a.door_cost, b.door_cost) {
+      :neither => "The two doors cost about the same"
+      :a(by) => "A's door cost {words.energy(by)} less"
+      :b(by) => "B's door cost {words.energy(by)} less"
+    }
+    :cost_in_all => match cheaper(a.tally.cost_in_all(), b.tally.cost_in_all()) {
+      :neither => "The two sides cost about the same in all"
+      :a(by) => "A cost {words.energy(by)} less in all"
+      :b(by) => "B cost {words.energy(by)} less in all"
+    }
+  }
+}
+
+fn fairness(differing: [Setting]) -> Text {
+  warning = "so this isn't a fair test of any one of them"
+  match differing.map(setting => setting.name) {
+    [] => "and nothing differs"
+    [only] => "and only the {only} differs"
+    [first, second] => "but both the {first} and the {second} differ, {warning}"
+    else => "but the packing, the dial and the routine all differ, {warning}"
+  }
 }
 
 table warmth_warning(is_a_warm: Bool, is_b_warm: Bool) -> Text? {
@@ -106,30 +131,10 @@ pub fn between(a: Outcome, b: Outcome) -> Verdict {
     :door_cost
   }
 
-  finding = match basis {
-    :door_cost => match cheaper(a.door_cost, b.door_cost) {
-      :neither => "The two doors cost about the same"
-      :a(by) => "A's door cost {words.energy(by)} less"
-      :b(by) => "B's door cost {words.energy(by)} less"
-    }
-    :cost_in_all => match cheaper(a.tally.cost_in_all(), b.tally.cost_in_all()) {
-      :neither => "The two sides cost about the same in all"
-      :a(by) => "A cost {words.energy(by)} less in all"
-      :b(by) => "B cost {words.energy(by)} less in all"
-    }
-  }
-
-  warning = "so this isn't a fair test of any one of them"
-  fairness = match differing.map(setting => setting.name) {
-    [] => "and nothing differs"
-    [only] => "and only the {only} differs"
-    [first, second] => "but both the {first} and the {second} differ, {warning}"
-    else => "but the packing, the dial and the routine all differ, {warning}"
-  }
-
   warnings = [
     warmth_warning(not a.was_cold_again(), not b.was_cold_again()),
     motor_warning(a.hardly_rests(), b.hardly_rests()),
   ].filter_map(it => it)
-  Verdict { basis, sentence: "{finding}, {fairness}.", is_unfair: differing.size > 1, warnings }
+  sentence = "{comparison(basis, a, b)}, {fairness(differing)}."
+  Verdict { basis, sentence, is_unfair: differing.size > 1, warnings }
 }
