@@ -25,6 +25,8 @@ It's a toy. It's a flat slice, and its sizes and materials are tuned so that thi
 ## Its limits
 
 - **The motor can run for nothing** while the frost guard has the coil covered, above all with the dial at 3 and below. In their second three hours with the door shut, Bottles use 115 Wh at 3, and about 30 at 4.
+- **With the dial at 4, one food in the wrong place can keep the motor running, or leave a shelf warm.** Add a jar of jam to Bottles, at the very back of Bottom's floor, and the motor runs for 115 minutes of a trial's two hours with the door shut. Add a lettuce to Weekly shop, on the pickles and as far back as it goes, and Top is never cold again after ten minutes open.
+- **"Cold again" doesn't mean that it stayed cold.** The verdict's warning goes by "Cold again in", which stops at the first five cold minutes. With that lettuce on the pickles and a peek of 15 seconds, the fridge is cold again at once and earns no such warning, though Top's air ends at 8.6°. "Warmest food" shows it.
 - **A fooled thermostat may freeze food,** which is the lesson of moving the sensor. With it at the top by the door, and 19 seconds open in every 169, a lone lettuce on the Lower shelf reached −0.4° with the dial at 4.
 - **"Frozen" goes by a food's mean,** which is the figure that the page shows. A cell at the edge can be 5° below zero for a while. With the dial at 1 or 2, whole foods may freeze even with the door shut, and they still may after it's turned up, until they've warmed.
 - **Air can be below zero.** Crammed's top air goes there while the motor runs.
@@ -74,8 +76,16 @@ Heat is kept in whole millijoules, in a ledger that other code can only change t
 **A side's results depend only on its own settings, and are just what the kitchen does when that side is watched untouched.**
 - Checked by the compiler: each play runs in a worker that's given only its side, and can't read the page's state, a clock or anything else.
 - Proved: a routine is accepted just when it's within the limits. It has the door wide open during each of its openings, and otherwise shut. In a trial, each step has the door where the routine does, or shut for the fridge that's left shut. "Watch" makes a new kitchen from the side's packing and dial, and each step then moves the door by the same rule. Starting again ends that.
-- Proved: from the two plays' totals, the door's cost is as it's given above, to within a millijoule. From the two costs, the verdict picks the door and the gap by the rounded figures, and never picks the door that cost more.
-- Only tested: that a trial's figures are those of watching it. For one side, they're compared with a plain record of two hours in a kitchen that had been meddled with. Other tests check how the typed fields are read, which heat counts as inside, which settings differ, the verdict's words, that taking over the door ends a routine, and the page's figures for eleven sides. The tests' browser has no real workers, so those were only tried by hand.
+- Proved: from the two plays' totals, the door's cost and the cost in all are as they're given above, to within a millijoule.
+- Only tested: that a trial's figures are those of watching it. For one side, they're compared with a plain record of two hours in a kitchen that had been meddled with. Other tests check how the typed fields are read, which heat counts as inside and as gained, that taking over the door ends a routine, and the page's figures for seventeen sides. The tests' browser has no real workers, so those were only tried by hand.
+
+**Between different packings or dials, the verdict never favors the side that cost more in all.**
+- Proved: it goes by the door's cost just when both the packings and the dials are alike. It names a side just when that side's figure is at least 3.0 Wh less, as it's rounded. Between different packings or dials, the side that it names cost less in all, even before rounding.
+- Only tested: the rest of its sentence, with the gap and the settings that differ, and that the page shows it and makes the right figure stand out.
+
+**A verdict never passes over a side that wasn't cold again by the end.**
+- Proved: whichever side wins, it warns of just those whose results have no time for "Cold again in". It also warns of just the motors that were counted as running for more than 90 minutes with the door left shut.
+- Only tested: that a side's time is that of its last opening, that the motor's minutes are counted rightly and in the fridge that's left shut, and that the page shows the warnings.
 
 **Running a trial changes nothing in the kitchen.**
 - Proved: a run never sends the picture's kitchen an input, or sets its speed.
@@ -99,7 +109,7 @@ It's all in site/src.
 | rules/ | The ledger, the materials, the thermostat, the frost guard, the floor plan, the stacking, the packings and the routines, all in whole numbers. Start with ledger.stet. |
 | sim/ | The wind, the layout, and kitchen.stet, which steps everything and has the claims about a step and the controls. It runs as Wasm. |
 | world.stet | The kitchen with the hand, the journal of openings and the cat. It takes inputs and gives snapshots. |
-| trial.stet | Plays a side in a kitchen of its own. ui/argument.stet runs it in workers. |
+| trial.stet | Plays a side in a kitchen of its own. ui/argument.stet runs it in workers, and ui/verdict.stet compares the two. |
 | saving.stet | Writes and reads the kept packings. Their layout is recorded in saved/, at the project's top. |
 | art/ | Draws a snapshot. scene.stet has the order. |
 | ui/ | The page's controls and instruments. |
