@@ -43,7 +43,7 @@ fn time_warm(seconds: Int) -> Text {
 }
 
 table figure_for(basis: Basis) -> Figure {
-  :door_cost => :door_cost
+  :door_cost   => :door_cost
   :cost_in_all => :cost_in_all
 }
 
@@ -53,7 +53,12 @@ pub Row is fields.Fields
 
 fn row_for(figure: Figure, outcomes: [Outcome?], basis: Basis?) -> Row {
   cells = outcomes.map(outcome => outcome.map(it => figure.text_for(it)) else "–")
-  Row { figure: figure.label, a: cells[0], b: cells[1], is_deciding: basis.map(figure_for) == figure }
+  Row {
+    figure: figure.label,
+    a: cells[0],
+    b: cells[1],
+    is_deciding: basis.map(figure_for) == figure,
+  }
 }
 
 pub view Results() {
