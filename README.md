@@ -5,9 +5,10 @@ A cutaway kitchen in the browser, written in Stet and drawn by WebGPU. Open the 
 - **Swing the door** by tapping or dragging it. It can be left ajar. While it's open, the fan stops and a cover shuts around the cooling coil. The motor still obeys the thermostat, but chills only the coil, so from a fresh start every shelf warms. If the motor has been running, the cold air that's already around the coil drains out first, and a shelf's air can dip by nearly 10° before it warms.
 - **Keep opening it,** and the sensor stays warm, so the motor never rests. A frost guard then shuts the coil's cover, for as long as a food in the fridge is below its limit, or has a cell 1.5° below that. With the dial at 4 or above the limit is 1.5°, and 2.5° for five minutes after the door has been open. rules/frost.stet has the lower limits for the colder settings. The guard also acts now and then in an ordinary cycle. While it has the coil covered and the door is shut, a line under the picture says so. It never touches the thermostat or the motor.
 - **Turn the dial up,** and a shut fridge drifts to the warmer setting. A food that the old setting left cold, even frozen, warms in its own time and may stand beside a bare coil. The guard keeps the old setting's limit for that food, and takes on each warmer setting's once the food is half a degree clear of it. For five minutes after the door has been open, every food has the new setting's limit.
+- **Set the room** from 15° to 30°. That's how warm the rest of the house is, and it's 21° whenever the page loads. The kitchen's air follows over an hour or two. Moving the slider doesn't start afresh, or end a timed opening or a watched routine. "Start again with" keeps the setting, and starts with the room already that warm. Water, pickles and jam come off the rack at the slider's temperature. The mist and the cat go by the room's warmth, and the chart has space for a shelf that's as warm as the room.
 - **Drag food** from the rack onto the shelves, the table or the floor, and back to the rack to be rid of it. A tap only shows its label. Whatever stood on it falls or slides, and may stay wedged by one end. The soup comes hot. Each item's halo goes from green through yellow and red to violet, with its time spent above 8°C.
 - **Keep a packing** of your own under a name, and it works wherever the four ready-made ones do. It has the kinds and places of the foods that stand in the fridge, even none, and starts with everything at the dial's temperature. The browser keeps up to six. A name has 1 to 20 characters, and no two packings share an arrangement, or a name in any capitals. One that comes back damaged or impossible, as with a food that floats, is left out, with a notice. It's erased when you dismiss that, or next keep or delete one. If the browser won't save, the page says so, and has the change until a reload.
-- **Settle the argument** between two sides, each with a packing, a dial and a routine: 1 to 20 wide openings of 5 seconds to 30 minutes, with 5 seconds to 30 minutes shut between, all within the first hour. "Run" plays each for two kitchen hours from a fresh start, out of sight, and says which cost less. "Watch" plays a side in the picture, until you take over the door or start again.
+- **Settle the argument** between two sides, each with a packing, a dial and a routine: 1 to 20 wide openings of 5 seconds to 30 minutes, with 5 seconds to 30 minutes shut between, all within the first hour. "Run" plays each for two kitchen hours from a fresh start, out of sight, and says which cost less. "Watch" plays a side in the picture, until you take over the door or start again. Both have the room at 21°, wherever its slider is, so "Watch" puts the slider back there.
 - **Read the verdict.** If the packings or the dials differ, it goes by the cost in all. If both are alike, it goes by the door's cost. The figure that it goes by stands out in the table, and none does while there's no verdict. Costs that are under 3.0 Wh apart, as they're shown, are about the same. It says which settings differ, and warns when more than one does. It then warns of each side that wasn't cold again by the end, even the winner, and of each side whose motor runs for more than 90 minutes of the two hours with the door left shut. That motor hardly rests, so its door's cost says little.
 - **Read a side's results.** "The door's cost" is the motor's work beyond that of the same fridge left shut, plus half of the extra heat within its walls at the end. "Cost in all" is all of the motor's work, plus half of the heat gained within the walls since the start, or less half of the heat lost. Neither is ever less than nothing. "First to warm" is the first shelf whose air gets 3° above the dial at any time in the two hours, even with the door shut. "Cold again in" counts from the last shutting, and its five cold minutes have to end within the two hours. "Longest time above 8°C" is the most that any one food spent there in all, as its halo counts it. A food that reaches past a shelf is on the level that its middle is in, and a tie for the warmest goes to the higher. A single opening has no time shut between, so that field is off and doesn't count as a difference. Results stay until their side is changed, even through a run that's stopped.
 - **Look back at the latest openings.** A table records which shelf warmed first, how long the recovery took, and what the motor used. The fridge has recovered once every shelf has stayed no more than 2° above the dial for five minutes on end, with the door shut. "Cold again in" and "Motor used" count up to the start of those five minutes. Until they have passed, the row's time ends in "…", and opening the door or repacking cuts it short.
@@ -26,13 +27,13 @@ It's a toy. It's a flat slice, and its sizes and materials are tuned so that thi
 
 - **The motor can run for nothing** while the frost guard has the coil covered, above all with the dial at 3 and below. In their second three hours with the door shut, Bottles use 115 Wh at 3, and about 30 at 4.
 - **With the dial at 4, one food in the wrong place can keep the motor running, or leave a shelf warm.** Add a jar of jam to Bottles, at the very back of Bottom's floor, and the motor runs for 115 minutes of a trial's two hours with the door shut. Add a lettuce to Weekly shop, on the pickles and as far back as it goes, and Top is never cold again after ten minutes open.
-- **"Cold again" doesn't mean that it stayed cold.** The verdict's warning goes by "Cold again in", which stops at the first five cold minutes. With that lettuce on the pickles and a peek of 15 seconds, the fridge is cold again at once and earns no such warning, though Top's air ends at 8.6°. "Warmest food" shows it.
+- **"Cold again" doesn't mean that it stayed cold.** The verdict's warning goes by "Cold again in", which stops at the first five cold minutes. With that lettuce on the pickles and a peek of 15 seconds, the fridge is cold again at once and earns no such warning, though Top's air ends at 8.6°. "Warmest food" shows it. There's no warning of a shelf that's warm at the end, since one can end just over the line in an ordinary cycle, as one of Crammed's does.
 - **A fooled thermostat may freeze food,** which is the lesson of moving the sensor. With it at the top by the door, and 19 seconds open in every 169, a lone lettuce on the Lower shelf reached −0.4° with the dial at 4.
 - **"Frozen" goes by a food's mean,** which is the figure that the page shows. A cell at the edge can be 5° below zero for a while. With the dial at 1 or 2, whole foods may freeze even with the door shut, and they still may after it's turned up, until they've warmed.
 - **Air can be below zero.** Crammed's top air goes there while the motor runs.
 - **A shelf has warmed once its air has risen 3°.** So the one that warms first or last is the first or last to do that.
 - **A trial takes a while.** It plays four kitchens at once, since each side is also played with its door shut. That took 17 to 23 seconds in Chromium on four cores, and it hasn't been timed on a phone.
-- **"Latest openings" isn't a fair comparison,** as its note says. A row names the packing that was there when the door opened, and doesn't show the dial, later changes to the food, or how long the fridge had run. Turning the dial from 4 to 7 as the door shuts takes Weekly shop's 13 minutes to 9. Bottles recover before Weekly shop from a fresh start, and just after it once each has run for two hours.
+- **"Latest openings" isn't a fair comparison,** as its note says. A row names the packing that was there when the door opened, and doesn't show the dial, the room, later changes to the food, or how long the fridge had run. Turning the dial from 4 to 7 as the door shuts takes Weekly shop's 13 minutes to 9. Bottles recover before Weekly shop from a fresh start, and just after it once each has run for two hours.
 - **Only kept packings are saved.** A reload or a fresh start discards any other without asking, and a reload discards the table, the two sides and their results too.
 
 ## Its rules
@@ -54,6 +55,8 @@ Heat is kept in whole millijoules, in a ledger that other code can only change t
 - Proved: heat passes between two touching cells from the warmer to the colder, at the rate of the poorer conductor. A food's cell is made of that food's material, and has at most four contacts, whatever has been done with the door, the cover and the food. So in a whole step, it gains or loses no more than its material lets through four sides, at the widest gap in temperature between it and what it touches.
 - Proved: no control changes the heat in any cell, except that fetching a food fills a slot that no other food has. A food that's moved keeps its own cells. The compiler checks that nothing but a step moves heat.
 - Only tested: that the contacts are just the cells that are side by side, with none listed twice. They're compared with a plain search, with the door shut, ajar and open, the coil covered and bare, and food moved, removed and held.
+
+**Moving the room's slider changes the temperature of nothing in the kitchen until the clock moves.** With it left at 21°, every figure is as it was before there was a slider.
 
 **An open door never makes the fridge a freezer.** From a fresh start, no shelf's air falls more than a degree while the door stays open. In a later opening it may dip, but with the dial kept at 3 or above and the sensor in its usual place, no rhythm of opening that's been tried takes a food's temperature to 0°.
 - Proved: a covered coil touches nothing. It's covered while the door is open, and with the dial at 3 or above, while any food in the fridge is at 0° or below, unless that food has yet to warm from 1 or 2 and the door has been shut for five minutes. With the door shut, it's only covered while a food has a part that's colder than the dial. That the frost guard acts soon enough is only tested.
