@@ -2,13 +2,13 @@
 import gpu
 import graphics { Frame, RenderPass, Texture }
 import shading { Rgb, Rgba, Vec2, abs, clamp, exp, mix, noise, rgb, rgba, smoothstep, vec2 }
+import ../rules/house
 import ../rules/plan
-import ../sim/fittings
 import ../sim/readings { Field }
 
 pub const room_size = vec2(F32(plan.columns), F32(plan.rows))
 
-const room_degrees = F32(fittings.house_degrees)
+const room_degrees = F32(house.usual_warmth)
 
 // The mist has this many pixels along each side of a cell.
 const detail = 6

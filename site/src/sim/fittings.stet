@@ -1,11 +1,10 @@
 // The parts of the kitchen that never move: the fridge's body, its motor, and the way to the house.
 import ../rules/foods
+import ../rules/house { Warmth }
 import ../rules/ledger { Ledger, differs_only_in_air, is_made_alike }
 import ../rules/materials { Cell, Material, degree, step_seconds }
 import ../rules/plan { Rect, rect }
 import ./food
-
-pub const house_degrees = 21
 
 // The room is open to the house on the right, and its ceiling takes up the rear coil's plume.
 const doorway = rect(plan.columns - 6, 0, 6, plan.rows).places()
@@ -22,18 +21,18 @@ const coil_pairs = List.filled_by(
   k => (plan.cooling_coil.places()[k], plan.rear_coil.places()[k]),
 )
 
-// The cells of a kitchen whose fridge is empty, and already at this temperature.
-pub fn cells(chilled: Int) -> List<Cell> {
-  house = house_degrees * degree
-  foam = Cell.at(:foam, (house + chilled) / 2)
-  var all = List.filled(plan.places, Cell.at(:air, house))
+// The cells of a kitchen whose fridge is empty, with the fridge and the room already at these
+// temperatures.
+pub fn cells(chilled: Int, room: Int) -> List<Cell> {
+  foam = Cell.at(:foam, (room + chilled) / 2)
+  var all = List.filled(plan.places, Cell.at(:air, room))
   fill(edit all, [plan.interior], Cell.at(:air, chilled))
   fill(edit all, plan.walls, foam)
   fill(edit all, plan.panels, Cell.at(:foam, chilled))
   fill(edit all, plan.shelves, Cell.at(:glass, chilled))
   fill(edit all, [plan.cooling_coil], Cell.at(:cooling_coil, chilled))
-  fill(edit all, [plan.rear_coil], Cell.at(:rear_coil, house))
-  fill(edit all, [plan.table_top, plan.kick_plate], Cell.at(:wood, house))
+  fill(edit all, [plan.rear_coil], Cell.at(:rear_coil, room))
+  fill(edit all, [plan.table_top, plan.kick_plate], Cell.at(:wood, room))
   all.grow_by(food.first_food_cell - food.first_door_cell, foam)
 
   // A slot that has no food touches nothing, so it doesn't matter what's in it.
@@ -72,7 +71,7 @@ pub fn run_motor(edit ledger: Ledger) {
   }
 }
 
-pub fn air_the_room(edit ledger: Ledger) {
+pub fn air_the_room(edit ledger: Ledger, warmth: Warmth) {
   claim differs_only_in_air(old ledger, ledger)
 
   // The house takes no heat straight from the fridge.
@@ -81,6 +80,6 @@ pub fn air_the_room(edit ledger: Ledger) {
   }
 
   prove every vent in doorway { not plan.cabinet.has_place(vent) }
-  ledger.air_out(doorway, 8, house_degrees * degree)
-  ledger.air_out(ceiling, 2, house_degrees * degree)
+  ledger.air_out(doorway, 8, warmth * degree)
+  ledger.air_out(ceiling, 2, warmth * degree)
 }

@@ -2,6 +2,7 @@
 import shading
 import ../rules/foods { Kind }
 import ../rules/frost
+import ../rules/house { Warmth }
 import ../rules/ledger { Ledger }
 import ../rules/materials { Cell, degree, step_seconds }
 import ../rules/packings { Packing }
@@ -20,6 +21,7 @@ pub unique type Kitchen {
   thermostat: Thermostat,
   layout: Layout,
   wind: Wind,
+  house_warmth: Warmth,
   foods: List<Food> = [],
   swing: Swing = 0,
   sensor: Spot = plan.usual_sensor,
@@ -41,6 +43,7 @@ pub unique type Kitchen {
     @thermostat.is_on == old @thermostat.is_on and @seconds == old @seconds
   }
   claim every method except [turn_dial] { @thermostat.dial == old @thermostat.dial }
+  claim every method except [set_house] { @house_warmth == old @house_warmth }
 
   // Nor does one change any heat, unless it brings in a new food.
   claim every method except [step, fetch] { identical(@ledger, old @ledger) }
@@ -84,11 +87,16 @@ claim never uses ledger.Ledger.pump except [fittings.run_motor]
 claim never uses ledger.Ledger.air_out except [fittings.air_the_room]
 claim never uses ledger.Ledger.restock except [packed, Kitchen.fetch]
 
-// A kitchen whose fridge is shut, with everything in it at the dial's temperature.
-export fn packed(packing: Packing, dial: Dial) -> Kitchen {
+// A kitchen whose fridge is shut, with everything in it at the dial's temperature. The room is as
+// warm as the house.
+export fn packed(
+  packing: Packing,
+  dial: Dial,
+  house_warmth: Warmth = house.usual_warmth,
+) -> Kitchen {
   claim every item in result.foods { item.lagging_dial is none }
   claim result.seconds == 0 and result.swing == 0 and result.sensor == plan.usual_sensor
-  claim result.thermostat.dial == dial
+  claim result.thermostat.dial == dial and result.house_warmth == house_warmth
 
   // Whatever the packing, each food stands in the fridge, and overlaps no fitting and no other
   // food.
@@ -97,7 +105,7 @@ export fn packed(packing: Packing, dial: Dial) -> Kitchen {
       and every earlier in result.foods[..k] { stacking.are_apart(earlier.space, item.space) }
   }
 
-  var heat = Ledger(fittings.cells(dial * degree)), items = List<Food>()
+  var heat = Ledger(fittings.cells(dial * degree, house_warmth * degree)), items = List<Food>()
   for slot, item in packing.contents() {
     items.push(Food { slot, kind: item.kind, space: item.space })
     stock(edit heat, items[slot], dial * degree)
@@ -109,6 +117,7 @@ export fn packed(packing: Packing, dial: Dial) -> Kitchen {
     layout,
     ledger: heat,
     thermostat: Thermostat(dial),
+    house_warmth,
     foods: items,
   }
 }
@@ -129,6 +138,9 @@ export fn Kitchen.step(edit self) {
   claim every Ledger.conduct(conducted, _) returned _ {
     ledger.differs_only_in_air(conducted, @ledger)
   }
+
+  // The air that comes in is as warm as the house is set to be.
+  claim before Ledger.air_out(_, _, _, temperature) { temperature == old @house_warmth * 1000 }
 
   // A covered coil chills nothing but itself.
   claim before Ledger.conduct(_, touching) {
@@ -167,7 +179,7 @@ export fn Kitchen.step(edit self) {
   @ledger.conduct(@layout.contacts(is_covered))
   @wind.step(drafts.air_degrees(@ledger), is_fan_on: @swing == 0)
   drafts.blow(edit @ledger, @wind, @layout.is_air)
-  fittings.air_the_room(edit @ledger)
+  fittings.air_the_room(edit @ledger, @house_warmth)
   for edit item in @foods {
     item.halo.pass_step(item.temperature(@ledger.cells))
     item.lagging_dial = item.next_lagging_dial(@thermostat.dial, @thermostat.dial, @ledger.cells)
@@ -254,6 +266,13 @@ export fn Kitchen.turn_dial(edit self, dial: Dial) {
       @foods[k].space == was.space and (if @is_at_risk(@foods[k]) { (old self).is_at_risk(was) })
     }
   }
+}
+
+export fn Kitchen.set_house(edit self, warmth: Warmth) {
+  // Nothing in the kitchen changes until a step lets the house's air in.
+  claim identical(self, Kitchen { ..old self, house_warmth: warmth })
+
+  @house_warmth = warmth
 }
 
 export fn Kitchen.waft(edit self, spot: Spot, across: F32, down: F32) {
@@ -393,12 +412,13 @@ export fn Kitchen.gauges(self) -> Gauges {
   claim result.is_running == @thermostat.is_on and result.sensor == @sensor
   claim result.motor_work == @ledger.motor_work
     and result.given_at_rear == @ledger.taken_from_inside + @ledger.motor_work
-  claim result.levels.size == 4
+  claim result.house_warmth == @house_warmth and result.levels.size == 4
 
   Gauges {
     seconds: @seconds,
     swing: @swing,
     dial: @thermostat.dial,
+    house_warmth: @house_warmth,
     is_running: @thermostat.is_on,
     is_coil_covered: @is_coil_covered(),
     sensor: @sensor,

@@ -606,3 +606,43 @@ test "each shelf's figure is the mean of its own air, and each food's that of it
     expect (shown.slot, shown.warm_seconds) == (item.slot, item.halo.warm_seconds)
   }
 }
+
+// ## The room's warmth
+
+fn watt_hours(kitchen: Kitchen) -> F64 { F64(kitchen.ledger.motor_work) / 3_600_000 }
+
+test "a fresh kitchen has its room as warm as the house, and its fridge at the dial" {
+  warmth = each(15..=30)
+  kitchen = packed(:weekly, 4, warmth)
+  for spot in plan.room.spots() {
+    found = kitchen.temperature_at(spot.place())
+    if plan.interior.has(spot) {
+      expect found == 4000
+    } else if plan.cabinet.has(spot) or plan.door.has(spot) {
+      expect found == (warmth + 4) * 500
+    } else {
+      expect found == warmth * 1000
+    }
+  }
+}
+
+test "a shut fridge works harder in a warmer room" {
+  set_time_limit(10m)
+  (warmth, used) = each((15, "18.0"), (21, "27.8"), (30, "39.2"))
+  var kitchen = packed(:bare, 4, warmth)
+  run_for(edit kitchen, 120)
+  expect watt_hours(kitchen).to_fixed(1) == used
+}
+
+test "a house that's made warmer changes nothing at once, and the room follows within two hours" {
+  set_time_limit(10m)
+  (from, to, used) = each((21, 21, "37.6"), (21, 30, "49.0"), (30, 30, "61.9"))
+  var kitchen = packed(:weekly, 4, from)
+  before = (kitchen.field(), kitchen.food_readings())
+  kitchen.set_house(to)
+  expect (kitchen.field(), kitchen.food_readings()) == before
+
+  run_for(edit kitchen, 120)
+  expect watt_hours(kitchen).to_fixed(1) == used
+  expect (kitchen.air_temperature(plan.rect(52, 0, 68, 80)) - to * degree).abs() < degree
+}

@@ -15,7 +15,7 @@ test "a cell of food has at most one contact for each of its sides" {
     })
   }
 
-  cells = fittings.cells(0)
+  cells = fittings.cells(0, 21_000)
   contacts = Layout(cells, 0, foods).contacts(false).list()
   expect Set.of(contacts.map(it => (min(it.a, it.b), max(it.a, it.b)))).size == contacts.size
   var counts = List.filled(cells.size, 0)

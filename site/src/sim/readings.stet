@@ -1,5 +1,6 @@
 // What the rest of the page gets to know about the kitchen.
 import ../rules/foods { Kind }
+import ../rules/house { Warmth }
 import ../rules/plan { Rect, Spot, Swing }
 import ../rules/thermostat { Dial }
 import ./food { Slot }
@@ -9,6 +10,7 @@ pub data Gauges {
   seconds: Int,
   swing: Swing,
   dial: Dial,
+  house_warmth: Warmth,
   is_running: Bool,
   is_coil_covered: Bool,
   sensor: Spot,
