@@ -40,9 +40,10 @@ canvas:focus-visible + .keyed { display: block; }
 .controls { display: flex; flex-wrap: wrap; justify-content: space-between; gap: 0.5rem 0.6rem; }
 .frost, .frost + .controls { padding: 0 max(1.6%, 0.9rem); }
 .controls .row { --gap: 0.4rem; min-height: 2.2rem; }
-.controls button { padding-inline: 0.55rem; font-size: 0.8rem; }
+.controls button { padding-inline: 0.4rem; font-size: 0.8rem; }
 .controls .primary { min-width: 6.6rem; }
 .controls [aria-pressed="true"] { color: #241f30; background: #f6e7c6; }
+.sliders { display: flex; gap: 0.9rem; }
 .controls input[type="range"] { width: 6rem; }
 .notice { align-items: center; margin: 0; }
 

@@ -1,6 +1,7 @@
 // The page: the kitchen and its controls, with the instruments beside them.
 import site
 import widgets/dialog
+import ./rules/house
 import ./ui/argument { Party }
 import ./ui/chart { Chart }
 import ./ui/controls { Controls, ViewControls }
@@ -30,7 +31,12 @@ view Page() {
       <Stage/>
       if state.snapshot is some(now) {
         <FrostNotice is_guarding={now.gauges.is_coil_covered and now.gauges.swing == 0}/>
-        <Controls is_open={now.gauges.swing > 0} packing={now.packing} dial={now.gauges.dial}/>
+        <Controls
+          is_open={now.gauges.swing > 0}
+          packing={now.packing}
+          dial={now.gauges.dial}
+          house_warmth={now.gauges.house_warmth}
+        />
       }
     </div>
     <aside>
@@ -48,7 +54,8 @@ view Argument() {
     <hgroup>
       <h2>"Settle the argument"</h2>
       <p>
-        "Each side gets two kitchen hours from a fresh start, with the sensor in its usual place."
+        "Each side gets two kitchen hours from a fresh start, with the sensor in its usual place "
+        "and the room at {house.usual_warmth}°C."
       </p>
     </hgroup>
     <div class="parties">

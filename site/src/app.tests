@@ -1241,3 +1241,86 @@ test "on a phone, a verdict that warns of both sides and both motors fits the sc
     .all(it => it.x >= 0 and it.x + it.width <= 320)
   expect not tab.overflows_horizontally(css("html"))
 }
+
+// ## The room's warmth
+
+fn set_room(tab: BrowserTab, warmth: Int) {
+  tab.type("Room", "{warmth}")
+  wait(200ms)
+}
+
+test "starting again keeps the room's warmth, and the same opening costs more in a warmer room" {
+  set_time_limit(20m)
+  (warmth, recovery, used) = each(
+    (21, "13 min 22 s", "30.5 Wh"),
+    (30, "23 min 20 s", "47.0 Wh"),
+    (15, "8 min 31 s", "25.4 Wh"),
+  )
+
+  tab = paused_without_picture(:bare)
+  expect tab.is_visible("Room, 21°C")
+  if warmth != 21 { set_room(tab, warmth) }
+  for button in ["Weekly shop", "Open for 10 min", "5×"] { tab.click(button) }
+  wait(20s)
+  expect tab.is_visible("Room, {warmth}°C") and tab.value("Room") == "{warmth}"
+  expect tab.texts(css(".openings td")) == ["Weekly shop", "10 min", "Top", recovery, used]
+  expect tab.has_text(css("aside"), "each depends on the dial, the room, the motor's cycle and")
+}
+
+test "moving the room's slider while paused leaves every shelf and food as it was" {
+  set_time_limit(20m)
+  tab = paused_without_picture(:weekly)
+  set_room(tab, 30)
+  expect tab.is_visible("Room, 30°C") and tab.texts(css(".shelf")) == List.filled(4, "4.0°")
+  tab.focus(css("canvas"))
+  var ring = Spot { x: 60, y: 40 }
+  for item in Packing.weekly.contents() {
+    steer(tab, item.space.left - ring.x, item.space.top - ring.y)
+    ring = Spot { x: item.space.left, y: item.space.top }
+    expect tab.texts(css(".tag strong")) == ["{item.kind.label}, 4.0°"]
+  }
+}
+
+test "the arrows move the room's slider by a degree from 15 to 30, and a reload puts it back" {
+  set_time_limit(20m)
+  tab = paused_without_picture(:bare)
+  tab.focus("Room")
+  for (key, presses, warmth) in [
+    ("right", 1, 22), ("up", 3, 25), ("right", 9, 30), ("left", 1, 29), ("down", 20, 15),
+  ] {
+    for _ in 0..presses { tab.press(key) }
+    wait(200ms)
+    expect tab.is_visible("Room, {warmth}°C") and tab.value("Room") == "{warmth}"
+  }
+
+  reload_paused(tab)
+  expect tab.is_visible("Room, 21°C") and tab.value("Room") == "21"
+}
+
+test "on any screen, the two sliders are side by side with their labels" {
+  set_time_limit(20m)
+  tab = paused_without_picture(:bare)
+  for width in [320, 360, 390, 430, 600, 1000, 1400] {
+    tab.resize(width, 700)
+    wait(200ms)
+    [dial, room] =
+      tab.bounding_boxes(css("[role=group]:has([type=range])")) else panic("there are two sliders")
+    expect dial.y == room.y and 0 <= dial.x and dial.x + dial.width < room.x
+    expect room.x + room.width <= F64(width) and not tab.overflows_horizontally(css("html"))
+    expect tab.is_visible("Thermostat, 4°C") and tab.is_visible("Room, 21°C")
+  }
+}
+
+test "a trial has the room at 21 wherever the slider is, and watching a side puts it back there" {
+  set_time_limit(30m)
+  tab = paused_without_picture(:bare)
+  set_room(tab, 30)
+  run_trial(tab)
+  expect_long_look_to_win(tab)
+  expect tab.is_visible("Room, 30°C") and tab.has_text(css("#argument"), "and the room at 21°C.")
+
+  for button in ["Watch A", "5×"] { tab.click(button) }
+  wait(17s)
+  expect tab.is_visible("Room, 21°C") and tab.value("Room") == "21"
+  expect tab.texts(css(".openings td"))[..4] == ["Weekly shop", "10 min", "Top", "13 min 22 s"]
+}

@@ -4,7 +4,7 @@ import ./rules/routine { Routine }
 import ./sim/readings { FoodReading }
 import ./world { Input, World }
 
-// A world whose dial, sensor, food, air and door have all been meddled with.
+// A world whose dial, room, sensor, food, air and door have all been meddled with.
 fn used_world() -> World {
   var meddled = World()
   for (from, to) in [((45, 46), (20, 12)), ((92, 25), (28, 44)), ((66, 50), (70, 50))] {
@@ -12,7 +12,7 @@ fn used_world() -> World {
     for input in [Input.press(start), :move_to(end), :release] { meddled.apply(input) }
   }
 
-  for input in [Input.turn_dial(1), :toggle_door] { meddled.apply(input) }
+  for input in [Input.turn_dial(1), :set_house(30), :toggle_door] { meddled.apply(input) }
   for _ in 0..60 { meddled.step() }
   meddled
 }

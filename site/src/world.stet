@@ -5,6 +5,7 @@ import ./cat { Cat }
 import ./hand { Hand, Target }
 import ./history { History, Sample }
 import ./journal { Journal, Opening }
+import ./rules/house { Warmth }
 import ./rules/packings { Contents, Packed, Packing }
 import ./rules/plan { Rect }
 import ./rules/routine { Routine, Side }
@@ -23,6 +24,7 @@ pub type Input =
   | repack(Packing)
   | watch(Side)
   | turn_dial(Dial)
+  | set_house(Warmth)
 
 // A food jumps from cell to cell, and the `corner` of its picture glides after it.
 pub data ShownFood { item: FoodReading, corner: Vec2 }
@@ -153,12 +155,25 @@ pub fn World.apply(edit self, input: Input) {
   // No recovery carries on into the new kitchen.
   claim if input is :repack(_) | :watch(_) { Journal.cut_short called }
 
-  // A side is watched in a new kitchen with its own packing and dial. Starting again ends that.
+  // A side is watched in a new kitchen with its own packing and dial, and in the same room as its
+  // trial. Starting again ends that.
   claim if input is :watch(side) {
-    kitchen.packed(side.packing, side.dial) returned _ and @timer == :follows(side.routine)
+    kitchen.packed(side.packing, side.dial, 21) returned _ and @timer == :follows(side.routine)
   }
 
   claim if input is :repack(_) { @timer is :off }
+
+  // Only the slider and a side set the house's warmth, so starting again keeps it.
+  claim @kitchen.gauges().house_warmth == match input {
+    :set_house(warmth) => warmth
+    :watch(_) => 21
+    else => old @kitchen.gauges().house_warmth
+  }
+
+  // The slider ends no timed opening and no routine.
+  claim if input is :set_house(_) and old @timer is :shuts_at(_) | :follows(_) {
+    @timer == old @timer and @kitchen.gauges().swing == old @kitchen.gauges().swing
+  }
 
   swing = @kitchen.gauges().swing
   @carry_out(input)
@@ -185,17 +200,18 @@ fn World.carry_out(edit self, input: Input) {
     :toggle_door => @kitchen.toggle_door()
     :open_for_a_while => @kitchen.swing_door(plan.wide_open)
     :turn_dial(dial) => @kitchen.turn_dial(dial)
-    :repack(packing) => @repack(packing, @kitchen.gauges().dial)
+    :set_house(warmth) => @kitchen.set_house(warmth)
+    :repack(packing) => @repack(packing, @kitchen.gauges().dial, @kitchen.gauges().house_warmth)
     :watch(side) => {
-      @repack(side.packing, side.dial)
+      @repack(side.packing, side.dial, house.usual_warmth)
       @kitchen.swing_door(side.routine.swing_at(0))
     }
   }
 }
 
 // The whole kitchen starts afresh, so that one packing can be fairly compared with another.
-fn World.repack(edit self, packing: Packing, dial: Dial) {
-  @kitchen = kitchen.packed(packing, dial)
+fn World.repack(edit self, packing: Packing, dial: Dial, house_warmth: Warmth) {
+  @kitchen = kitchen.packed(packing, dial, house_warmth)
   (@hand, @foods, @history) = (Hand(), [], History())
   @journal.cut_short()
 }

@@ -359,3 +359,19 @@ test "each stretch of the chart is marked just if the door was open or the motor
   expect expected.any(it => it.is_open != it.is_running)
   expect world.snapshot().history == expected
 }
+
+// ## The room's warmth
+
+test "the room's slider neither starts afresh, nor ends a timed opening or a routine" {
+  set_time_limit(2m)
+  var world = watching()
+  expect door_marks(edit world, 7) == "OOOOO--"
+  world.apply(:set_house(30))
+  expect door_marks(edit world, 11) == "----OOOOO--"
+
+  world.apply(:open_for_a_while)
+  run_for(edit world, 10)
+  world.apply(:set_house(15))
+  run_for(edit world, 589)
+  expect door_marks(edit world, 2) == "O-" and world.snapshot().gauges.seconds == 619
+}

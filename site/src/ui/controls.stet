@@ -1,13 +1,14 @@
-// The buttons and the dial.
+// The buttons and the sliders.
 import icons { Icon }
 import ../art/scene { Lens }
+import ../rules/house { Warmth }
 import ../rules/packings { Packing }
 import ../rules/thermostat { Dial }
 import ./kept
 import ./keeping { DeleteButton, KeepButton }
 import ./state { Speed }
 
-pub view Controls(is_open: Bool, packing: Packing?, dial: Dial) {
+pub view Controls(is_open: Bool, packing: Packing?, dial: Dial, house_warmth: Warmth) {
   <div class="controls">
     <Group label="Door">
       <button class="primary" on.click={state.send(:toggle_door)}>
@@ -17,16 +18,28 @@ pub view Controls(is_open: Bool, packing: Packing?, dial: Dial) {
         <Icon name={icons.timer}/>"Open for 10 min"
       </button>
     </Group>
-    <Group label="Thermostat, {dial}°C">
-      <input
-        type="range"
-        aria-label="Thermostat"
-        min="1"
-        max="7"
-        value={dial}
-        on.input={state.send(:turn_dial(value))}
-      />
-    </Group>
+    <div class="sliders">
+      <Group label="Thermostat, {dial}°C">
+        <input
+          type="range"
+          aria-label="Thermostat"
+          min="1"
+          max="7"
+          value={dial}
+          on.input={state.send(:turn_dial(value))}
+        />
+      </Group>
+      <Group label="Room, {house_warmth}°C">
+        <input
+          type="range"
+          aria-label="Room"
+          min="15"
+          max="30"
+          value={house_warmth}
+          on.input={state.send(:set_house(value))}
+        />
+      </Group>
+    </div>
     <Group label="Start again with">
       <div class="segmented">
         for choice in packings.ready_made key choice.label() {

@@ -39,8 +39,8 @@ pub view Openings(openings: List<Opening>) {
 
   <data_table.Table table={@table} label="Openings" class="openings" cards={false}/>
   <small class="muted">
-    "These rows aren't a fair comparison, since each depends on the dial, the motor's cycle and "
-    "what came before. "
+    "These rows aren't a fair comparison, since each depends on the dial, the room, the motor's "
+    "cycle and what came before. "
     "Cold again means that every shelf has stayed no more than {journal.recovery_degrees}° above "
     "the thermostat for {journal.recovery_minutes} minutes on end, with the door shut. "
     "The time and the motor count up to the start of those minutes, and “…” shows until they end."
