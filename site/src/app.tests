@@ -1324,3 +1324,18 @@ test "a trial has the room at 21 wherever the slider is, and watching a side put
   expect tab.is_visible("Room, 21°C") and tab.value("Room") == "21"
   expect tab.texts(css(".openings td"))[..4] == ["Weekly shop", "10 min", "Top", "13 min 22 s"]
 }
+
+test "the rack's water follows the room's slider, and one that has left the rack doesn't" {
+  set_time_limit(20m)
+  tab = paused_without_picture(:bare)
+  set_room(tab, 28)
+  on_rack = [96, 101, 107, 89].map(x => Spot { x, y: 15 }) + [on_rack_soup]
+  expect on_rack.flat_map(spot => names_at(tab, spot))
+    == ["Water, 28.0°", "Pickles, 28.0°", "Jam, 28.0°", "Milk, 4.0°", "Soup, 70.0°"]
+
+  on_table = Spot { x: 100, y: 53 }
+  drag(tab, on_rack[0], on_table)
+  set_room(tab, 15)
+  expect names_at(tab, on_table) == ["Water, 28.0°"]
+    and names_at(tab, on_rack[0]) == ["Water, 15.0°"]
+}

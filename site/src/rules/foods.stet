@@ -1,19 +1,27 @@
 // The things that can be put in the fridge, and the count of each one's time spent warm.
+import ./house { Warmth }
 import ./materials { Material, degree, step_seconds }
 import ./plan { Rect, Spot }
 
-// `fresh_degrees` is how warm it is when it's taken from the rack.
-pub table Kind | label: Str  | width: Int | height: Int | material: Material | fresh_degrees: Int {
+// `own_degrees` is how warm it is when it's taken from the rack. One that has none is as warm as
+// the house.
+pub table Kind | label: Str  | width: Int | height: Int | material: Material | own_degrees: Int? {
   milk         | "Milk"      | 5          | 10          | :liquid            | 4
-  water        | "Water"     | 4          | 11          | :liquid            | 21
-  pickles      | "Pickles"   | 5          | 8           | :liquid            | 21
-  jam          | "Jam"       | 4          | 5           | :preserve          | 21
+  water        | "Water"     | 4          | 11          | :liquid            | none
+  pickles      | "Pickles"   | 5          | 8           | :liquid            | none
+  jam          | "Jam"       | 4          | 5           | :preserve          | none
   lettuce      | "Lettuce"   | 6          | 6           | :leaves            | 4
   cheese       | "Cheese"    | 6          | 4           | :fat               | 4
   eggs         | "Eggs"      | 9          | 4           | :preserve          | 4
   leftovers    | "Leftovers" | 8          | 5           | :stew              | 35
   soup         | "Soup"      | 9          | 7           | :stew              | 70
   pizza        | "Pizza"     | 14         | 3           | :dough             | 45
+}
+
+pub fn Kind.fresh_temperature(self, house_warmth: Warmth) -> Int {
+  claim if self is :water | :pickles | :jam { result == house_warmth * 1000 }
+
+  (@own_degrees else house_warmth) * degree
 }
 
 pub const most_cells = 64

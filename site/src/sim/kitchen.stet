@@ -303,9 +303,12 @@ export fn Kitchen.fetch(edit self, kind: Kind, corner: Spot) -> Bool {
     }
   }
 
+  // The new one is as warm as its label on the rack says.
+  claim before stock(_, _, temperature) { temperature == kind.fresh_temperature(old @house_warmth) }
+
   slot = food.free_slot(@foods) else return false
   item = Food { slot, kind, space: kind.held_at(corner), is_held: true }
-  stock(edit @ledger, item, kind.fresh_degrees * degree)
+  stock(edit @ledger, item, kind.fresh_temperature(@house_warmth))
   @rearrange(@swing, @foods + [item])
   true
 }

@@ -646,3 +646,12 @@ test "a house that's made warmer changes nothing at once, and the room follows w
   expect watt_hours(kitchen).to_fixed(1) == used
   expect (kitchen.air_temperature(plan.rect(52, 0, 68, 80)) - to * degree).abs() < degree
 }
+
+test "water, pickles and jam come off the rack as warm as the house, and the rest as they always do" {
+  warmth = each(15, 21, 30)
+  var kitchen = packed(:bare, 4)
+  kitchen.set_house(warmth)
+  for kind in Kind.all { add_food(edit kitchen, kind, 80, 70) }
+  expect kitchen.food_readings()[3..].map(item => item.temperature)
+    == [4, warmth, warmth, warmth, 4, 4, 4, 35, 70, 45].map(it => it * 1000)
+}

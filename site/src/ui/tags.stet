@@ -2,7 +2,6 @@
 import ../art/rack
 import ../art/scene { camera }
 import ../hand { Target }
-import ../rules/materials { degree }
 import ../rules/plan { Level, Rect }
 import ../sim/readings { Gauges }
 import ./words
@@ -54,7 +53,7 @@ pub view TargetTag(target: Target, gauges: Gauges, is_full: Bool) {
     :rack(kind) => <Tag
       space={rack.space_of(kind)}
       name={kind.label}
-      temperature={kind.fresh_degrees * degree}
+      temperature={kind.fresh_temperature(gauges.house_warmth)}
       remark={if is_full { "Put something back first" } else { "Drag it onto a shelf" }}
     />
     :sensor => <Tag
