@@ -103,7 +103,7 @@ pub fn World.step(edit self) {
 // Moves whatever goes by the viewer's clock, however fast the kitchen's is running.
 pub fn World.animate(edit self, seconds: F32) {
   @door_angle = mix(F32(@kitchen.gauges().swing), @door_angle, exp(-9 * seconds))
-  @cat.animate(seconds, @kitchen.field())
+  @cat.animate(seconds, @kitchen.field(), @kitchen.gauges().house_warmth)
   @foods = @kitchen.food_readings().map(item => ShownFood { item, corner: @glide(item, seconds) })
 }
 

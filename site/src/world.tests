@@ -375,3 +375,35 @@ test "the room's slider neither starts afresh, nor ends a timed opening or a rou
   run_for(edit world, 589)
   expect door_marks(edit world, 2) == "O-" and world.snapshot().gauges.seconds == 619
 }
+
+fn started_at(warmth: Warmth) -> World {
+  var world = World()
+  for input in [Input.set_house(warmth), :repack(:weekly)] { world.apply(input) }
+  world
+}
+
+// Whether the cat was out of her bed at any time in these minutes.
+fn cat_leaves(edit world: World, minutes: Int) -> Bool {
+  var has_left = false
+  for _ in 0..minutes * 10 {
+    world.animate(0.1)
+    has_left = has_left or world.cat.leap > 0
+    run_for(edit world, 6)
+  }
+
+  has_left
+}
+
+test "in any room, only the fridge's air gets the cat out of bed, and she's back once it has gone" {
+  set_time_limit(20m)
+  (from, to) = each((15, 15), (30, 30), (15, 30), (30, 15))
+  var world = started_at(from)
+  expect not cat_leaves(edit world, 1)
+  world.apply(:set_house(to))
+  expect not cat_leaves(edit world, if from == to { 1 } else { 120 })
+
+  world.apply(:open_for_a_while)
+  expect cat_leaves(edit world, 15) and world.cat.leap == 1
+  _ = cat_leaves(edit world, 105)
+  expect not cat_leaves(edit world, 10)
+}
