@@ -1339,3 +1339,54 @@ test "the rack's water follows the room's slider, and one that has left the rack
   expect names_at(tab, on_table) == ["Water, 28.0°"]
     and names_at(tab, on_rack[0]) == ["Water, 15.0°"]
 }
+
+// It keeps to the left of the cat, and clear of the fridge's own walls.
+fn room_picture(tab: BrowserTab) -> List<TestColor> {
+  look(tab)
+  List.filled_by(32, k => color(tab, 57.3 + F64(k % 4) * 6.4, 1.3 + F64(k / 4) * 11))
+}
+
+fn is_cat_in_bed(tab: BrowserTab) -> Bool {
+  is_fur(color(tab, 104, 75.5)) and not is_fur(color(tab, 81.6, 54.2))
+}
+
+test "a cold or a hot room is as clear as the usual one, until the fridge's air chases the cat" {
+  set_time_limit(30m)
+  tab = open_kitchen()
+  for button in ["Pause", "Weekly shop"] { tab.click(button) }
+  usual = room_picture(tab)
+  set_room(tab, each(15, 30))
+  expect look_alike(room_picture(tab), usual) and is_cat_in_bed(tab)
+  tab.click("Weekly shop")
+  expect look_alike(room_picture(tab), usual) and is_cat_in_bed(tab)
+
+  for button in ["Open for 10 min", "1×"] { tab.click(button) }
+  pass_minutes(tab, 7)
+  expect is_cold_mist(color(tab, 62, 78)) and is_cold_mist(color(tab, 72, 78))
+  pass_minutes(tab, 3)
+  expect is_fur(color(tab, 81.6, 54.2)) and not is_fur(color(tab, 104, 75.5))
+
+  // At this frame rate, that's two hours.
+  tab.click("5×")
+  pass_minutes(tab, 60)
+  expect is_cat_in_bed(tab) and not is_cold_mist(color(tab, 72, 78))
+}
+
+// Nothing behind these places changes with the time of day.
+fn wall_colors(tab: BrowserTab) -> List<TestColor> {
+  look(tab)
+  [(57.3, 10.3), (82.3, 20.3), (70.3, 44.3), (70.3, 55.3)].map(((x, y)) => color(tab, x, y))
+}
+
+test "the house's air shows as mist while it comes in, and the room is clear once it has settled" {
+  set_time_limit(30m)
+  tab = open_kitchen()
+  tab.click("Weekly shop")
+  clear = wall_colors(tab)
+  set_room(tab, each(15, 30))
+  tab.click("5×")
+  pass_minutes(tab, 5)
+  expect not look_alike(wall_colors(tab), clear)
+  pass_minutes(tab, 85)
+  expect look_alike(wall_colors(tab), clear)
+}

@@ -33,6 +33,7 @@ pub data ShownFood { item: FoodReading, corner: Vec2 }
 pub data Snapshot {
   gauges: Gauges,
   field: Field,
+  room_degrees: F32,
   foods: List<ShownFood>,
   door_angle: F32,
   cat: Cat,
@@ -48,9 +49,15 @@ type Timer = off | opens_at(Int) | shuts_at(Int) | follows(Routine)
 
 const timed_opening_seconds = 600
 
+// The room's air closes about this share of its gap to the house's in each step, as measured.
+const room_settling: F32 = 0.0008
+
 // The door opens soon after the page does, to show what it's about, unless someone gets in first.
+// `room_degrees` is about how warm the room has got, apart from the fridge's doing. The mist goes
+// by it, since the slider's own figure would fill the room with mist as soon as it was moved.
 pub type World {
   kitchen: Kitchen,
+  room_degrees: F32 = F32(house.usual_warmth),
   hand: Hand = Hand(),
   foods: List<ShownFood> = [],
   door_angle: F32 = 0,
@@ -90,6 +97,7 @@ pub fn World.step(edit self) {
   start = @kitchen.gauges()
   @kitchen.step()
   gauges = @kitchen.gauges()
+  @room_degrees += (F32(gauges.house_warmth) - @room_degrees) * room_settling
   @history.record(gauges)
   @journal.record(start, gauges, () => packing_of(@kitchen, @known))
   match @timer {
@@ -118,6 +126,7 @@ pub fn World.snapshot(self) -> Snapshot {
   Snapshot {
     gauges: @kitchen.gauges(),
     field: @kitchen.field(),
+    room_degrees: @room_degrees,
     foods: @foods,
     door_angle: @door_angle,
     cat: @cat,
@@ -212,6 +221,7 @@ fn World.carry_out(edit self, input: Input) {
 // The whole kitchen starts afresh, so that one packing can be fairly compared with another.
 fn World.repack(edit self, packing: Packing, dial: Dial, house_warmth: Warmth) {
   @kitchen = kitchen.packed(packing, dial, house_warmth)
+  @room_degrees = F32(house_warmth)
   (@hand, @foods, @history) = (Hand(), [], History())
   @journal.cut_short()
 }

@@ -8,7 +8,7 @@ import ../sim/readings { Field }
 
 pub const room_size = vec2(F32(plan.columns), F32(plan.rows))
 
-const room_degrees = F32(house.usual_warmth)
+const usual_degrees = F32(house.usual_warmth)
 
 // The mist has this many pixels along each side of a cell.
 const detail = 6
@@ -16,10 +16,16 @@ const detail = 6
 // Each pixel of `cells` has the wind in its red and green, and the temperature in its blue. Each of
 // `mist`'s has a finer temperature in its red, the thickness of the wisps in its green, and the
 // real temperature that it last saw in its blue.
-pub type Air { cells: Texture, mist: Texture }
+pub type Air { cells: Texture, mist: Texture, room_degrees: F32 }
 
 // `steps` is how many the kitchen has taken since the last frame.
-pub fn Air.new(edit frame: Frame, field: Field, steps: F32, seconds: Int) -> Air {
+pub fn Air.new(
+  edit frame: Frame,
+  field: Field,
+  room_degrees: F32,
+  steps: F32,
+  seconds: Int,
+) -> Air {
   cells = upload(edit frame, field)
   drift = F32(seconds % 86_400) * 0.002
   mist = frame.render_to_persistent_texture(
@@ -31,7 +37,7 @@ pub fn Air.new(edit frame: Frame, field: Field, steps: F32, seconds: Int) -> Air
       pixel => blown_mist(pixel.uv, cells, before, steps, drift),
     ),
   )
-  Air { cells, mist }
+  Air { cells, mist, room_degrees }
 }
 
 fn upload(edit frame: Frame, field: Field) -> Texture {
@@ -76,12 +82,19 @@ fn smooth_sample(cells: Texture, uv: Vec2) -> Rgba {
 pub fn Air.wind(self, at: Vec2) -> Vec2 { @cells.sample(at / room_size).rg() }
 pub fn Air.degrees(self, at: Vec2) -> F32 { @mist.sample(at / room_size).r }
 
+// The colors are chosen for the usual room. In another, the air outside the fridge looks as it
+// would there if it were as much colder or warmer than the room.
+pub fn Air.seeming_degrees(self, at: Vec2) -> F32 {
+  @degrees(at) - (@room_degrees - usual_degrees) * (1 - indoors(at))
+}
+
 pub fn Air.draw_mist(self, edit pass: RenderPass) {
   pass.fill_with_alpha(:premultiplied, pixel => {
     at = pixel.position_2d()
     stirred = 0.25 + 2.2 * smoothstep(0, 0.15, @wind(at).length())
     thickness = clamp(1 + @mist.sample(at / room_size).g * stirred, 0.4, 1.5)
-    (cold_mist(@degrees(at), at) + warm_mist(@degrees(at), at)) * thickness
+    degrees = @seeming_degrees(at)
+    (cold_mist(degrees, at) + warm_mist(degrees, at)) * thickness
   })
 }
 
@@ -102,13 +115,13 @@ fn cold_mist(degrees: F32, at: Vec2) -> Rgba {
   color = rgb(0.03, 0.17, 0.75)
     .mix(rgb(0.1, 0.58, 1), smoothstep(18, 9, degrees + 9 * inside))
     .mix(rgb(0.6, 0.92, 1.1), smoothstep(11, -3, degrees + 10 * inside))
-  chill = smoothstep(room_degrees - 6 * inside, 12 - 6 * inside, degrees)
+  chill = smoothstep(usual_degrees - 6 * inside, 12 - 6 * inside, degrees)
   color.with_alpha(0.8) * (chill * mix(0.78, 0.3, inside * smoothstep(-9, 3, degrees)))
 }
 
 // Air at the room's temperature is clear in the room, but counts as warm inside the fridge.
 fn warm_mist(degrees: F32, at: Vec2) -> Rgba {
-  excess = degrees - mix(room_degrees + 0.5, 9, indoors(at))
+  excess = degrees - mix(usual_degrees + 0.5, 9, indoors(at))
   color = rgb(0.95, 0.16, 0.1).mix(rgb(1.15, 0.48, 0.08), smoothstep(4, 15, excess))
   color.opaque() * (smoothstep(0, 12, excess) * 0.62)
 }

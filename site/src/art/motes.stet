@@ -37,8 +37,8 @@ pub fn Motes.draw(self, edit pass: RenderPass, around: Air, grain: F32) {
     :add,
     mote => Quad.stroke(mote.at - around.wind(mote.at) * 7 - 0.01, mote.at, max(0.1, grain * 0.7)),
     (pixel, mote) => {
-      color =
-        rgb(0.7, 0.92, 1).mix(rgb(0.4, 0.22, 0.1), smoothstep(12, 20, around.degrees(mote.at)))
+      color = rgb(0.7, 0.92, 1)
+        .mix(rgb(0.4, 0.22, 0.1), smoothstep(12, 20, around.seeming_degrees(mote.at)))
       life = smoothstep(0.5, 0.25, abs(mote.age - 0.5))
       shape = pixel.uv.x * smoothstep(0.5, 0.1, abs(pixel.uv.y - 0.5))
       color.with_alpha(0.6 * life * shape * smoothstep(0.01, 0.22, around.wind(mote.at).length()))
