@@ -68,7 +68,7 @@ view Argument() {
 view Instruments(now: Snapshot) {
   <section>
     <h2>"The air on each shelf, over an hour"</h2>
-    <Chart samples={now.history}/>
+    <Chart samples={now.history} warmest_house={now.warmest_house}/>
   </section>
   <section>
     <h2>"Where the heat goes"</h2>

@@ -1390,3 +1390,33 @@ test "the house's air shows as mist while it comes in, and the room is clear onc
   pass_minutes(tab, 85)
   expect look_alike(wall_colors(tab), clear)
 }
+
+// The highest point of any shelf's line. The chart's top is at 4.
+fn chart_peak(tab: BrowserTab) -> F64 {
+  points = Level.all.map(
+    it => tab.attribute(css("polyline.level-{it.name}"), "points") else panic("there's no line")
+  )
+  heights = points.join(" ").split(' ').list().filter_map(point => point.cut(',').1?.to_float())
+  heights.min() else panic("there are no points")
+}
+
+test "the chart has space for shelves in a hot room, and keeps it until the kitchen starts afresh" {
+  set_time_limit(20m)
+  tab = paused_without_picture(:bare)
+  expect tab.texts(css(".chart text")) == ["0°", "10°", "20°"]
+  set_room(tab, 30)
+  expect tab.texts(css(".chart text")).last() == "30°"
+  for button in ["Bare", "Open the door", "5×"] { tab.click(button) }
+  for _ in 0..2 {
+    wait(29s)
+    expect 12 < chart_peak(tab) < 25
+  }
+
+  // The hot hour is still on the chart after the slider has come down.
+  set_room(tab, 15)
+  wait(5s)
+  expect 12 < chart_peak(tab) < 25 and tab.texts(css(".chart text")) == ["0°", "10°", "20°", "30°"]
+  tab.click("Bare")
+  wait(1s)
+  expect tab.texts(css(".chart text")) == ["0°", "10°", "20°"]
+}

@@ -41,6 +41,7 @@ pub data Snapshot {
   landing: Rect?,
   packing: Packing?,
   history: List<Sample>,
+  warmest_house: Warmth,
   openings: List<Opening>,
 }
 
@@ -134,6 +135,7 @@ pub fn World.snapshot(self) -> Snapshot {
     landing: if @hand.is_over_rack() { none } else { @kitchen.landing() },
     packing: packing_of(@kitchen, @known),
     history: @history.samples,
+    warmest_house: max(@history.warmest_house, @kitchen.gauges().house_warmth),
     openings: @journal.openings,
   }
 }

@@ -1,6 +1,7 @@
 // The last hour of each shelf's air, with the times when the door was open and the motor ran.
 import ../history { Sample, most_samples }
 import ../rules/foods
+import ../rules/house { Warmth }
 import ../rules/materials { degree }
 import ../rules/plan { Level }
 
@@ -10,21 +11,18 @@ const top = 4.0
 const bottom = 112.0
 const sample_width = (right - left) / F64(most_samples)
 
-// The chart runs from ten degrees of frost to 26 above, and anything beyond that stays at its
-// edge.
-fn y_for(temperature: Int) -> F64 {
-  bottom - ((F64(temperature) / degree + 10) / 36).clamp(0, 1) * (bottom - top)
+// The chart runs from ten degrees of frost to five above the warmest that the house has been, and
+// anything beyond that stays at its edge.
+fn y_for(temperature: Int, warmest_house: Warmth) -> F64 {
+  span = F64(10 + warmest_house + 5)
+  bottom - ((F64(temperature) / degree + 10) / span).clamp(0, 1) * (bottom - top)
 }
 
 fn x_for(index: Int) -> F64 { left + F64(index) * sample_width }
 
-fn points(samples: [Sample], level: Level) -> Text {
-  List
-    .filled_by(
-      samples.size,
-      k => "{x_for(k).to_fixed(1)},{y_for(samples[k].levels[Int(level)]).to_fixed(1)}",
-    )
-    .join(" ")
+fn points(samples: [Sample], level: Level, warmest_house: Warmth) -> Text {
+  heights = samples.map(sample => y_for(sample.levels[Int(level)], warmest_house))
+  List.filled_by(samples.size, k => "{x_for(k).to_fixed(1)},{heights[k].to_fixed(1)}").join(" ")
 }
 
 // A path of level dashes, one for each sample that passes the test.
@@ -39,8 +37,8 @@ fn dashes(samples: [Sample], y: F64, passes: fn(Sample) -> Bool) -> Text {
   path
 }
 
-pub view Chart(samples: List<Sample>) {
-  warm_y = y_for(foods.warm_degrees * degree)
+pub view Chart(samples: List<Sample>, warmest_house: Warmth) {
+  warm_y = y_for(foods.warm_degrees * degree, warmest_house)
 
   <svg
     class="chart"
@@ -53,8 +51,9 @@ pub view Chart(samples: List<Sample>) {
       stroke-width={bottom - top}
       d={dashes(samples, (top + bottom) / 2, sample => sample.is_open)}
     />
-    for degrees in [0, 10, 20] {
-      y = y_for(degrees * degree)
+    for degrees in [0, 10, 20, 30] {
+      y = y_for(degrees * degree, warmest_house)
+      if y <= top { continue }
       <line x1={left} x2={right} y1={y} y2={y}/>
       <text x={left - 4} y={y + 3}>"{degrees}°"</text>
     }
@@ -65,7 +64,7 @@ pub view Chart(samples: List<Sample>) {
       d={dashes(samples, bottom + 6, sample => sample.is_running)}
     />
     for level in Level.all {
-      <polyline class="level-{level.name}" points={points(samples, level)}/>
+      <polyline class="level-{level.name}" points={points(samples, level, warmest_house)}/>
     }
   </svg>
   <ul class="legend">
@@ -82,6 +81,12 @@ test "a shelf's line is higher where it's warmer, and stays on the chart" {
     is_running: false,
   })
 
-  expect points(samples, :upper) == "24.0,58.0 25.7,112.0 27.4,4.0"
+  expect points(samples, :upper, 21) == "24.0,58.0 25.7,112.0 27.4,4.0"
+  expect points(samples, :upper, 30) == "24.0,68.8 25.7,112.0 27.4,4.0"
   expect dashes(samples, 1.5, sample => sample.is_open) == "M27.4 1.5H29.2"
+}
+
+test "a shelf that's as warm as the room is well clear of the top" {
+  warmth = each(15..=30)
+  expect y_for(warmth * degree, warmth) > top + 10
 }
