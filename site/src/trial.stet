@@ -49,6 +49,8 @@ pub type Play {
 }
 
 pub fn Play.new(side: Side, door: Door) -> Play {
+  claim result.kitchen.gauges().house_warmth == 21
+
   packed = kitchen.packed(side.packing, side.dial)
   Play { side, door, fresh: packed.gauges(), fresh_heat: packed.heat_inside(), kitchen: packed }
 }

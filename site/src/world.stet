@@ -181,9 +181,12 @@ pub fn World.apply(edit self, input: Input) {
     else => old @kitchen.gauges().house_warmth
   }
 
-  // The slider ends no timed opening and no routine.
+  // The slider changes nothing else in the kitchen.
+  claim if input is :set_house(_) { @kitchen.differs_only_in_house(old @kitchen) }
+
+  // Nor does it end a timed opening or a routine.
   claim if input is :set_house(_) and old @timer is :shuts_at(_) | :follows(_) {
-    @timer == old @timer and @kitchen.gauges().swing == old @kitchen.gauges().swing
+    @timer == old @timer
   }
 
   swing = @kitchen.gauges().swing

@@ -270,9 +270,13 @@ export fn Kitchen.turn_dial(edit self, dial: Dial) {
 
 export fn Kitchen.set_house(edit self, warmth: Warmth) {
   // Nothing in the kitchen changes until a step lets the house's air in.
-  claim identical(self, Kitchen { ..old self, house_warmth: warmth })
+  claim @house_warmth == warmth and @differs_only_in_house(old self)
 
   @house_warmth = warmth
+}
+
+pub spec fn Kitchen.differs_only_in_house(self, was: Kitchen) -> Bool {
+  identical(self, Kitchen { ..was, house_warmth: @house_warmth })
 }
 
 export fn Kitchen.waft(edit self, spot: Spot, across: F32, down: F32) {
