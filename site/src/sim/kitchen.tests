@@ -68,8 +68,9 @@ test "with the door left open, the cheese at the front of the top shelf is the f
 
 // On the way, it expects no shelf's air to fall below 3 degrees. It also gives the shelves in the
 // order that they reached 7.
-fn open_for_two_hours(packing: Packing, swing: Swing) -> (Kitchen, List<Level>) {
-  var kitchen = opened_for(packing, swing, 0), warmed = List<Level>()
+fn open_for_two_hours(packing: Packing, swing: Swing, room: Warmth = 21) -> (Kitchen, List<Level>) {
+  var kitchen = packed(packing, 4, room), warmed = List<Level>()
+  kitchen.swing_door(swing)
   for _ in 0..7200 / step_seconds {
     kitchen.step()
     for k, air in kitchen.gauges().levels {
@@ -654,4 +655,19 @@ test "water, pickles and jam come off the rack as warm as the house, and the res
   for kind in Kind.all { add_food(edit kitchen, kind, 80, 70) }
   expect kitchen.food_readings()[3..].map(item => item.temperature)
     == [4, warmth, warmth, warmth, 4, 4, 4, 35, 70, 45].map(it => it * 1000)
+}
+
+test "in the coldest room and the warmest, two hours wide open chill nothing and warm every shelf" {
+  set_time_limit(30m)
+  (packing, room) = (each(packings.ready_made), each(15, 30))
+  (kitchen, warmed) = open_for_two_hours(packing, 90, room)
+
+  // Away from the usual room, the two lowest shelves can change places.
+  if (packing, room) is (:weekly, 15) | (:crammed, 15) | (:bare, 30) {
+    expect warmed == [:top, :upper, :bottom, :lower]
+  } else {
+    expect warmed == [:top, :upper, :lower, :bottom]
+  }
+
+  expect kitchen.food_readings().all(item => item.temperature >= 3 * degree)
 }
