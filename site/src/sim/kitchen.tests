@@ -179,7 +179,7 @@ test "a door that's opened again and again freezes no food, and only spreads col
 
 test "a lettuce that has the fridge to itself isn't frozen by a door that's hardly ever shut" {
   set_time_limit(10m)
-  var kitchen = packed(:bare, each(4, 3))
+  var kitchen = packed(:bare, each(4, 3), each(21, 15, 30))
   for slot in 0..3 {
     kitchen.lift(slot)
     kitchen.put_away()
@@ -670,4 +670,14 @@ test "in the coldest room and the warmest, two hours wide open chill nothing and
   }
 
   expect kitchen.food_readings().all(item => item.temperature >= 3 * degree)
+}
+
+test "in the coldest room and the warmest, a door that's opened again and again freezes no food" {
+  set_time_limit(30m)
+  habit = each(Habit.all)
+  var kitchen = packed(habit.packing, habit.dial, each(15, 30))
+  for _ in 0..habit.times {
+    hold_door(edit kitchen, habit.swing, habit.open)
+    hold_door(edit kitchen, 0, habit.shut)
+  }
 }
