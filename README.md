@@ -2,10 +2,11 @@
 
 A cutaway kitchen in the browser, written in Stet and drawn by WebGPU. Open the fridge, and its cold air pours over the sill and across the floor while warm air curls in above. Each second is a minute on the kitchen's clock.
 
-- **Swing the door** by tapping or dragging it. It can be left ajar. While it's open, the fan stops and a cover shuts around the cooling coil. The motor still obeys the thermostat, but chills only the coil, so from a fresh start every shelf warms. If the motor has been running, the cold air that's already around the coil drains out first, and a shelf's air can dip by nearly 10° before it warms.
+- **Swing the door** by tapping or dragging it. It can be left ajar. While it's open, the fan stops and a cover shuts around the cooling coil. The motor still obeys the thermostat, but chills only the coil, so from a fresh start every shelf warms. If the motor has been running, the cold air that's already around the coil drains out first, and a shelf's air can dip by nearly 10° before it warms, or 11° with the room at 30°.
 - **Keep opening it,** and the sensor stays warm, so the motor never rests. A frost guard then shuts the coil's cover, for as long as a food in the fridge is below its limit, or has a cell 1.5° below that. With the dial at 4 or above the limit is 1.5°, and 2.5° for five minutes after the door has been open. rules/frost.stet has the lower limits for the colder settings. The guard also acts now and then in an ordinary cycle. While it has the coil covered and the door is shut, a line under the picture says so. It never touches the thermostat or the motor.
 - **Turn the dial up,** and a shut fridge drifts to the warmer setting. A food that the old setting left cold, even frozen, warms in its own time and may stand beside a bare coil. The guard keeps the old setting's limit for that food, and takes on each warmer setting's once the food is half a degree clear of it. For five minutes after the door has been open, every food has the new setting's limit.
-- **Set the room** from 15° to 30°. That's how warm the rest of the house is, and it's 21° whenever the page loads. The kitchen's air follows over an hour or two. Moving the slider doesn't start afresh, or end a timed opening or a watched routine. "Start again with" keeps the setting, and starts with the room already that warm. Water, pickles and jam come off the rack at the slider's temperature. The mist and the cat go by the room's warmth, and the chart has space for a shelf that's as warm as the room.
+- **Set the room** from 15° to 30°. That's how warm the rest of the house is, and it's 21° whenever the page loads. The kitchen's air follows over an hour or two. Moving the slider doesn't start afresh, or end a timed opening or a watched routine. "Start again with" keeps the setting, and starts with the room already that warm. Water, pickles and jam come off the rack at the slider's temperature. The chart reaches 5° above the warmest setting since the last fresh start, and never less than 26°.
+- **The mist and the cat go by the room's warmth,** and not straight by the slider. While the room settles, its warmer air shows orange and its colder air blue, and then it's clear again. The cat leaves when her bed is 6° colder than she's used to, and comes back when it's within 2°. She's used to the warmest that it has been, up to the slider's setting, so the old air of a room that's warming doesn't disturb her. The mist inside the fridge, the coils and the heat view go by the temperature alone.
 - **Drag food** from the rack onto the shelves, the table or the floor, and back to the rack to be rid of it. A tap only shows its label. Whatever stood on it falls or slides, and may stay wedged by one end. The soup comes hot. Each item's halo goes from green through yellow and red to violet, with its time spent above 8°C.
 - **Keep a packing** of your own under a name, and it works wherever the four ready-made ones do. It has the kinds and places of the foods that stand in the fridge, even none, and starts with everything at the dial's temperature. The browser keeps up to six. A name has 1 to 20 characters, and no two packings share an arrangement, or a name in any capitals. One that comes back damaged or impossible, as with a food that floats, is left out, with a notice. It's erased when you dismiss that, or next keep or delete one. If the browser won't save, the page says so, and has the change until a reload.
 - **Settle the argument** between two sides, each with a packing, a dial and a routine: 1 to 20 wide openings of 5 seconds to 30 minutes, with 5 seconds to 30 minutes shut between, all within the first hour. "Run" plays each for two kitchen hours from a fresh start, out of sight, and says which cost less. "Watch" plays a side in the picture, until you take over the door or start again. Both have the room at 21°, wherever its slider is, so "Watch" puts the slider back there.
@@ -25,10 +26,15 @@ It's a toy. It's a flat slice, and its sizes and materials are tuned so that thi
 
 ## Its limits
 
+The figures here and under the rules are for a room at 21°, unless they say otherwise.
+
+- **A trial can't compare rooms.** A side has no room of its own.
+- **In a hot room the motor may hardly rest.** At 30°, with the door shut, Weekly shop uses 62 Wh in its first two hours and 52 in the third.
+- **The cat only feels how cold her bed is.** With the room at 15° and the dial at 7, the air from Crammed isn't cold enough to move her. If the slider is turned down and straight back up while the clock runs, the draft from the house may move her too.
 - **The motor can run for nothing** while the frost guard has the coil covered, above all with the dial at 3 and below. In their second three hours with the door shut, Bottles use 115 Wh at 3, and about 30 at 4.
 - **With the dial at 4, one food in the wrong place can keep the motor running, or leave a shelf warm.** Add a jar of jam to Bottles, at the very back of Bottom's floor, and the motor runs for 115 minutes of a trial's two hours with the door shut. Add a lettuce to Weekly shop, on the pickles and as far back as it goes, and Top is never cold again after ten minutes open.
 - **"Cold again" doesn't mean that it stayed cold.** The verdict's warning goes by "Cold again in", which stops at the first five cold minutes. With that lettuce on the pickles and a peek of 15 seconds, the fridge is cold again at once and earns no such warning, though Top's air ends at 8.6°. "Warmest food" shows it. There's no warning of a shelf that's warm at the end, since one can end just over the line in an ordinary cycle, as one of Crammed's does.
-- **A fooled thermostat may freeze food,** which is the lesson of moving the sensor. With it at the top by the door, and 19 seconds open in every 169, a lone lettuce on the Lower shelf reached −0.4° with the dial at 4.
+- **A fooled thermostat may freeze food,** which is the lesson of moving the sensor. With it at the top by the door, and 19 seconds open in every 169, a lone lettuce on the Lower shelf reached −0.4° with the dial at 4. With the room at 30°, the dial at 3 and the sensor low by the door, a lone cheese reached −0.1°.
 - **"Frozen" goes by a food's mean,** which is the figure that the page shows. A cell at the edge can be 5° below zero for a while. With the dial at 1 or 2, whole foods may freeze even with the door shut, and they still may after it's turned up, until they've warmed.
 - **Air can be below zero.** Crammed's top air goes there while the motor runs.
 - **A shelf has warmed once its air has risen 3°.** So the one that warms first or last is the first or last to do that.
@@ -48,7 +54,7 @@ Heat is kept in whole millijoules, in a ledger that other code can only change t
 
 **The thermostat switches only on its sensor's reading.**
 - Proved: in each step it turns on if the sensor reads more than 1.5° above the dial, turns off if it reads more than 1.5° below, and otherwise stays as it was. The motor runs in just those steps when it's on. The reading is the temperature of the very cell at the sensor's place, whether that's air, a fitting or part of a food that stands there.
-- Proved: no control switches it, be that the door, the dial, the sensor, a draft or moving food, and the compiler checks that nothing but a step gives it a reading. Only choosing a packing or watching a side gives the picture a new kitchen, whose thermostat starts afresh.
+- Proved: no control switches it, be that the door, the dial, the room, the sensor, a draft or moving food, and the compiler checks that nothing but a step gives it a reading. Only choosing a packing or watching a side gives the picture a new kitchen, whose thermostat starts afresh.
 - Only tested: that the pointer puts the sensor where it points.
 
 **Food never moves heat faster than its material allows.**
@@ -57,12 +63,14 @@ Heat is kept in whole millijoules, in a ledger that other code can only change t
 - Only tested: that the contacts are just the cells that are side by side, with none listed twice. They're compared with a plain search, with the door shut, ajar and open, the coil covered and bare, and food moved, removed and held.
 
 **Moving the room's slider changes the temperature of nothing in the kitchen until the clock moves.** With it left at 21°, every figure is as it was before there was a slider.
+- Proved: it changes nothing in the kitchen but the house's warmth, and ends no timed opening or routine. In each step, the air that comes in is as warm as that. Starting again keeps the setting, and only the slider and "Watch" change it. Water, pickles and jam are stocked at it when they leave the rack.
+- Only tested: that a fresh room is already that warm, how soon the air follows, the other foods' temperatures, the rack's labels, the mist, the cat, the chart, and the figures at 15°, 21° and 30°.
 
 **An open door never makes the fridge a freezer.** From a fresh start, no shelf's air falls more than a degree while the door stays open. In a later opening it may dip, but with the dial kept at 3 or above and the sensor in its usual place, no rhythm of opening that's been tried takes a food's temperature to 0°.
 - Proved: a covered coil touches nothing. It's covered while the door is open, and with the dial at 3 or above, while any food in the fridge is at 0° or below, unless that food has yet to warm from 1 or 2 and the door has been shut for five minutes. With the door shut, it's only covered while a food has a part that's colder than the dial. That the frost guard acts soon enough is only tested.
-- Only tested: in each packing, two hours wide open or ajar warm the shelves from the top down, going by when each has risen 3° with the dial at 4. With dials, angles and sensors drawn at random, and in repeated openings, nothing but the covered coil gets colder than the coldest thing was when the door opened.
-- Only tested: repeated openings. The tests have ten rhythms. slow/repeated_openings.stet has 400 more for the four packings and 200 for one light food by itself, of two hours each. With the sensor in its usual place, the coldest food in them stays 0.8° above freezing with the dial at 4 or above, and 0.2° at 3. At 2 and 1, they allow −2° and −3°.
-- The dip was measured, and isn't proved. In Crammed with the dial at 4, open the door for ten minutes, shut it for 800 seconds and open it again: Bottom's air falls from 7.1° to −0.5° in four minutes, and then warms. The deepest dip found is 9.9°, from 9.5° to −0.4°, in the seventh such opening with the dial at 7. The tests fail at 10°. A packing of your own may differ.
+- Only tested: in each packing, two hours wide open or ajar warm the shelves from the top down, going by when each has risen 3° with the dial at 4. With the room at 15° or 30° and the door wide open, Bottom may warm before Lower. With dials, angles and sensors drawn at random, and in repeated openings, nothing but the covered coil gets colder than the coldest thing was when the door opened.
+- Only tested: repeated openings. The tests have ten rhythms. slow/repeated_openings.stet has 400 more for the four packings and 200 for one light food by itself, of two hours each. All are tried with the room at 15°, 21° and 30°. With the sensor in its usual place, the coldest food in them stays 0.8° above freezing with the dial at 4 or above, or 0.4° in those other rooms, and 0.2° at 3 in all three. At 2 and 1, they allow −2° and −3°.
+- The dip was measured, and isn't proved. In Crammed with the dial at 4, open the door for ten minutes, shut it for 800 seconds and open it again: Bottom's air falls from 7.1° to −0.5° in four minutes, and then warms. The deepest dip found is 9.9°, from 9.5° to −0.4°, in the seventh such opening with the dial at 7. The tests fail at 10°. With the room at 30° the deepest found is 11.2°, and the slow script fails at 11.5°. A packing of your own may differ.
 
 **In a fridge that has been shut for five minutes, turning the dial up never by itself covers the coil.**
 - Proved: if the coil was bare before the turn, it's bare just after it. The guard only lags behind the dial for a food once the dial has been turned up, and only until that food is half a degree clear of the dial's limits. Meanwhile it covers the coil whenever the old setting would have for that food, wherever in the fridge the food is moved to. For five minutes after an opening, it covers it for any food that's under the dial's own limits.
@@ -78,7 +86,7 @@ Heat is kept in whole millijoules, in a ledger that other code can only change t
 
 **A side's results depend only on its own settings, and are just what the kitchen does when that side is watched untouched.**
 - Checked by the compiler: each play runs in a worker that's given only its side, and can't read the page's state, a clock or anything else.
-- Proved: a routine is accepted just when it's within the limits. It has the door wide open during each of its openings, and otherwise shut. In a trial, each step has the door where the routine does, or shut for the fridge that's left shut. "Watch" makes a new kitchen from the side's packing and dial, and each step then moves the door by the same rule. Starting again ends that.
+- Proved: a routine is accepted just when it's within the limits. It has the door wide open during each of its openings, and otherwise shut. In a trial, each step has the door where the routine does, or shut for the fridge that's left shut. A trial starts with the house at 21°. "Watch" makes a new kitchen from the side's packing and dial, with the house at 21° too, and each step then moves the door by the same rule. Starting again ends that.
 - Proved: from the two plays' totals, the door's cost and the cost in all are as they're given above, to within a millijoule.
 - Only tested: that a trial's figures are those of watching it. For one side, they're compared with a plain record of two hours in a kitchen that had been meddled with. Other tests check how the typed fields are read, which heat counts as inside and as gained, that taking over the door ends a routine, and the page's figures for seventeen sides. The tests' browser has no real workers, so those were only tried by hand.
 
@@ -109,7 +117,7 @@ It's all in site/src.
 
 | | |
 |-|-|
-| rules/ | The ledger, the materials, the thermostat, the frost guard, the floor plan, the stacking, the packings and the routines, all in whole numbers. Start with ledger.stet. |
+| rules/ | The ledger, the materials, the thermostat, the house, the frost guard, the floor plan, the stacking, the packings and the routines, all in whole numbers. Start with ledger.stet. |
 | sim/ | The wind, the layout, and kitchen.stet, which steps everything and has the claims about a step and the controls. It runs as Wasm. |
 | world.stet | The kitchen with the hand, the journal of openings and the cat. It takes inputs and gives snapshots. |
 | trial.stet | Plays a side in a kitchen of its own. ui/argument.stet runs it in workers, and ui/verdict.stet compares the two. |
