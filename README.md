@@ -26,7 +26,7 @@ It's a toy. It's a flat slice, and its sizes and materials are tuned so that thi
 
 ## Its limits
 
-The figures here and under the rules are for a room at 21°, unless they say otherwise.
+The measured figures here and under the rules are for a room at 21°, unless they say otherwise. The proofs hold for any room.
 
 - **A trial can't compare rooms.** A side has no room of its own.
 - **In a hot room the motor may hardly rest.** At 30°, with the door shut, Weekly shop uses 62 Wh in its first two hours and 52 in the third.
