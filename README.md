@@ -12,7 +12,7 @@ A cutaway kitchen in the browser, written in Stet and drawn by WebGPU. Open the 
 - **Settle the argument** between two sides, each with a packing, a dial and a routine: 1 to 20 wide openings of 5 seconds to 30 minutes, with 5 seconds to 30 minutes shut between, all within the first hour. "Run" plays each for two kitchen hours from a fresh start, out of sight, and says which cost less. "Watch" plays a side in the picture, until you take over the door or start again. Both have the room at 21°, wherever its slider is, so "Watch" puts the slider back there.
 - **Read the verdict.** If the packings or the dials differ, it goes by the cost in all. If both are alike, it goes by the door's cost. The figure that it goes by stands out in the table, and none does while there's no verdict. Costs that are under 3.0 Wh apart, as they're shown, are about the same. It says which settings differ, and warns when more than one does. It then warns of each side that wasn't cold again by the end, even the winner, and of each side whose motor runs for more than 90 minutes of the two hours with the door left shut. That motor hardly rests, so its door's cost says little.
 - **Read a side's results.** "The door's cost" is the motor's work beyond that of the same fridge left shut, plus half of the extra heat within its walls at the end. "Cost in all" is all of the motor's work, plus half of the heat gained within the walls since the start, or less half of the heat lost. Neither is ever less than nothing. "First to warm" is the first shelf whose air gets 3° above the dial at any time in the two hours, even with the door shut. "Cold again in" counts from the last shutting, and its five cold minutes have to end within the two hours. "Longest time above 8°C" is the most that any one food spent there in all, as its halo counts it. A food that reaches past a shelf is on the level that its middle is in, and a tie for the warmest goes to the higher. A single opening has no time shut between, so that field is off and doesn't count as a difference. Results stay until their side is changed, even through a run that's stopped.
-- **Look back at the latest openings.** A table records which shelf warmed first, how long the recovery took, and what the motor used. The fridge has recovered once every shelf has stayed no more than 2° above the dial for five minutes on end, with the door shut. "Cold again in" and "Motor used" count up to the start of those five minutes. Until they have passed, the row's time ends in "…", and opening the door or repacking cuts it short.
+- **Look back at the latest openings.** A table records which shelf warmed first, how long the recovery took, and what the motor used. The fridge has recovered once every shelf has stayed no more than 2° above the dial for five minutes on end, with the door shut. "Cold again in" and "Motor used" count up to the start of those five minutes. Until they have passed, the row's time ends in "…", and opening the door or starting again cuts it short.
 - **Fool the thermostat** by dragging its round sensor into the milk, or beside the soup.
 - **Switch to the heat view** to watch warmth creep through each food's cells. Drag the air to stir it, and keep an eye on the cat.
 - **Use the keyboard** for any of that. Tab to the picture, and the arrows move a ring, faster with Shift. Space or Enter takes hold and lets go.
@@ -34,6 +34,7 @@ The measured figures here and under the rules are for a room at 21°, unless the
 - **The motor can run for nothing** while the frost guard has the coil covered, above all with the dial at 3 and below. In their second three hours with the door shut, Bottles use 115 Wh at 3, and about 30 at 4.
 - **With the dial at 4, one food in the wrong place can keep the motor running, or leave a shelf warm.** Add a jar of jam to Bottles, at the very back of Bottom's floor, and the motor runs for 115 minutes of a trial's two hours with the door shut. Add a lettuce to Weekly shop, on the pickles and as far back as it goes, and Top is never cold again after ten minutes open.
 - **"Cold again" doesn't mean that it stayed cold.** The verdict's warning goes by "Cold again in", which stops at the first five cold minutes. With that lettuce on the pickles and a peek of 15 seconds, the fridge is cold again at once and earns no such warning, though Top's air ends at 8.6°. "Warmest food" shows it. There's no warning of a shelf that's warm at the end, since one can end just over the line in an ordinary cycle, as one of Crammed's does.
+- **The frost guard can act too late for a packing of your own.** With the dial at 3 or 4 and the sensor in its usual place, a food has reached −0.5°. REVIEWS.md has the cases.
 - **A fooled thermostat may freeze food,** which is the lesson of moving the sensor. With it at the top by the door, and 19 seconds open in every 169, a lone lettuce on the Lower shelf reached −0.4° with the dial at 4. With the room at 30°, the dial at 3 and the sensor low by the door, a lone cheese reached −0.1°.
 - **"Frozen" goes by a food's mean,** which is the figure that the page shows. A cell at the edge can be 5° below zero for a while. With the dial at 1 or 2, whole foods may freeze even with the door shut, and they still may after it's turned up, until they've warmed.
 - **Air can be below zero.** Crammed's top air goes there while the motor runs.
@@ -44,13 +45,13 @@ The measured figures here and under the rules are for a room at 21°, unless the
 
 ## Its rules
 
-Heat is kept in whole millijoules, in a ledger that other code can only change through a few methods. The proofs are about calls that return, so they don't rule out a panic, and they stop short of what the page draws.
+Heat is kept in whole millijoules, in a ledger that other code can only change through a few methods. The proofs don't rule out a panic, and they stop short of the page: that its controls do what they say, and that it shows the right figures, is only tested. So is working out a food's temperature, which is the mean of its cells, and finding its coldest cell. The frost guard and the halos rely on those.
 
 **Every unit of heat taken from inside comes out at the rear coil, along with the motor's own.**
 - Proved: in a step with the thermostat on, the motor does 88 joules of work. Whatever the cooling coil loses to it, the rear coil gains exactly that and the work, the running totals grow by just those amounts, and no other cell changes. Heat is then conducted once, and after that only air changes. One coil is inside the fridge and the other behind it, and the rest of the house takes no heat straight from the fridge.
 - Proved: the heat in all the cells always equals what things brought in with them, less what they took away, plus the motor's work, less what went to the rest of the house.
 - Proved: the balance's three figures add up as they're rounded, and none falls while the true totals grow.
-- Only tested: that the motor takes enough to keep the fridge cold, and that the page shows those figures.
+- Only tested: that the motor takes enough to keep the fridge cold.
 
 **The thermostat switches only on its sensor's reading.**
 - Proved: in each step it turns on if the sensor reads more than 1.5° above the dial, turns off if it reads more than 1.5° below, and otherwise stays as it was. The motor runs in just those steps when it's on. The reading is the temperature of the very cell at the sensor's place, whether that's air, a fitting or part of a food that stands there.
@@ -63,21 +64,24 @@ Heat is kept in whole millijoules, in a ledger that other code can only change t
 - Only tested: that the contacts are just the cells that are side by side, with none listed twice. They're compared with a plain search, with the door shut, ajar and open, the coil covered and bare, and food moved, removed and held.
 
 **Moving the room's slider changes the temperature of nothing in the kitchen until the clock moves.** With it left at 21°, every figure is as it was before there was a slider.
-- Proved: it changes nothing in the kitchen but the house's warmth, and ends no timed opening or routine. In each step, the air that comes in is as warm as that. Starting again keeps the setting, and only the slider and "Watch" change it. Water, pickles and jam are stocked at it when they leave the rack.
-- Only tested: that a fresh room is already that warm, how soon the air follows, the other foods' temperatures, the rack's labels, the mist, the cat, the chart, and the figures at 15°, 21° and 30°.
+- Proved: it changes nothing in the kitchen but the house's warmth, and ends no timed opening or routine. In each step, the air that comes in is as warm as that. Starting again keeps the setting, and only the slider and "Watch" change it.
+- Only tested: that a fresh room is already that warm, how soon the air follows, how warm each food is when it leaves the rack, the rack's labels, the mist, the cat, the chart, and the figures at 15°, 21° and 30°.
 
-**An open door never makes the fridge a freezer.** From a fresh start, no shelf's air falls more than a degree while the door stays open. In a later opening it may dip, but with the dial kept at 3 or above and the sensor in its usual place, no rhythm of opening that's been tried takes a food's temperature to 0°.
-- Proved: a covered coil touches nothing. It's covered while the door is open, and with the dial at 3 or above, while any food in the fridge is at 0° or below, unless that food has yet to warm from 1 or 2 and the door has been shut for five minutes. With the door shut, it's only covered while a food has a part that's colder than the dial. That the frost guard acts soon enough is only tested.
+**An open door never makes the fridge a freezer.** From a fresh start, no shelf's air falls more than a degree while the door stays open. In a later opening it may dip, but with the dial kept at 3 or above and the sensor in its usual place, no food should reach 0°. That has held for the four ready-made packings in every rhythm that's been tried. It fails for some packings of your own, as the limits above say.
+- Proved: a covered coil touches nothing, and it's covered while the door is open. With the door shut, it's only covered while some part of a food is colder than the dial.
+- Proved: with the dial at 3 or above, the coil is covered while any food in the fridge is at 0° or below. The exception is a food that's still cold from a setting of 1 or 2, once the door has been shut for five minutes. None of this proves that the cover shuts soon enough to keep a food from freezing.
 - Only tested: in each packing, two hours wide open or ajar warm the shelves from the top down, going by when each has risen 3° with the dial at 4. With the room at 15° or 30° and the door wide open, Bottom may warm before Lower. With dials, angles and sensors drawn at random, and in repeated openings, nothing but the covered coil gets colder than the coldest thing was when the door opened.
 - Only tested: repeated openings. The tests have ten rhythms. slow/repeated_openings.stet has 400 more for the four packings and 200 for one light food by itself, of two hours each. All are tried with the room at 15°, 21° and 30°. With the sensor in its usual place, the coldest food in them stays 0.8° above freezing with the dial at 4 or above, or 0.4° in those other rooms, and 0.2° at 3 in all three. At 2 and 1, they allow −2° and −3°.
 - The dip was measured, and isn't proved. In Crammed with the dial at 4, open the door for ten minutes, shut it for 800 seconds and open it again: Bottom's air falls from 7.1° to −0.5° in four minutes, and then warms. The deepest dip found is 9.9°, from 9.5° to −0.4°, in the seventh such opening with the dial at 7. The tests fail at 10°. With the room at 30° the deepest found is 11.2°, and the slow script fails at 11.5°. A packing of your own may differ.
 
 **In a fridge that has been shut for five minutes, turning the dial up never by itself covers the coil.**
-- Proved: if the coil was bare before the turn, it's bare just after it. The guard only lags behind the dial for a food once the dial has been turned up, and only until that food is half a degree clear of the dial's limits. Meanwhile it covers the coil whenever the old setting would have for that food, wherever in the fridge the food is moved to. For five minutes after an opening, it covers it for any food that's under the dial's own limits.
-- Only tested: that the coil then stays bare beside a food that's left to warm, and what the next three hours cost. From 3 to 4, Bottles use at most 45 Wh and Weekly shop 50, and no food freezes. From 1 to 4, Bare uses at most 45 Wh, and from 1 to 2, Bottles use at most 60. No halo grows in Bare from 1 to 4, or in Weekly shop from 2 to 4.
+- Proved: if the coil was bare before the turn, it's bare just after it.
+- Proved: the guard keeps an old setting's limits for a food only after the dial has been turned up, and only until that food is half a degree clear of the new limits. Meanwhile it protects that food at least as the old setting did, wherever in the fridge it's moved to.
+- Proved: an open door starts five minutes in which every food has the new limits. That no control cuts those minutes short isn't proved.
+- Only tested: that the coil stays bare beside a food that's left to warm, and what the next three hours cost. From 3 to 4, Bottles use at most 45 Wh and Weekly shop 50, and no food freezes. From 1 to 4, Bare uses at most 45 Wh, and from 1 to 2, Bottles use at most 60. No halo grows in Bare from 1 to 4, or in Weekly shop from 2 to 4.
 
-**The table never calls the fridge cold again at a moment after which a shelf goes over the line within five minutes.**
-- Proved: the journal gets one reading of the kitchen after each step, with the kitchen's own door, dial and motor's work. A row counts from the start of the first step for which the door is open. A row that's still under way is marked as recovered just when the readings since the door shut have five minutes on end with every shelf under the line or on it. Its time and its motor's work are those at the start of the first such spell, and it never changes again. Repacking before then cuts it short, and so does a step with the door open. Opening and shutting it while paused takes no time, and leaves no mark.
+**The table never calls the fridge cold again if a shelf gets more than 2° above the dial in the next five minutes.**
+- Proved: the table gets one reading of the kitchen after each step, with the kitchen's own door, dial and motor's work. A row counts from the start of the first step for which the door is open. It's marked as recovered just when the door has shut and every shelf has then stayed no more than 2° above the dial for five minutes on end. Its time and its motor's work are those at the start of those minutes, and it never changes again. Starting again before then cuts it short, and so does a step with the door open. Opening and shutting it while paused takes no time, and leaves no mark.
 - Only tested: that a shelf's reading is the mean of its air, which shelf warmed first, how long the door was open, and that the table shows a recovery's time to the second, and an opening's too if it's under an hour.
 
 **An interrupted gesture never loses a food that was in the kitchen.**
@@ -105,9 +109,13 @@ Heat is kept in whole millijoules, in a ledger that other code can only change t
 **No packing, however it was stored, starts with food overlapping anything or outside the fridge.**
 - Proved: in every new kitchen, each food is inside the fridge, and overlaps no shelf, no panel, no other food and no part of the coil's duct. A kept packing's type can't hold anything else.
 - Proved: a packing is refused just when its trimmed name is empty or too long, its name or its arrangement is in use, or six are kept already. A refusal changes nothing, and deleting one loses no other.
-- Only tested: that whatever a hand leaves standing in the fridge counts as a packing, that one with floating food doesn't, that it starts at the dial's temperature, and that packings are saved and read back, with only the unsound ones left out.
+- Only tested: that a new kitchen has all of its packing's foods, in their places and at the dial's temperature. That goes for a trial and for "Watch" too.
+- Only tested: telling whether two arrangements are the same, that whatever a hand leaves standing in the fridge counts as a packing, that one with floating food doesn't, and that packings are saved and read back, with only the unsound ones left out.
 
-Some smaller things are proved. In each step, each food's halo counts a second if that food's own temperature is above 8°C, and no control changes a halo. No two standing foods overlap. A landing place that's found for a food overlaps nothing and has something under its middle. Taking a food out loses no other, and sends none upward or out of the fridge. That a food's temperature is the mean of its cells, that its halo is drawn in the right color, that a tap moves nothing, and that a falling food passes through no shelf and isn't left floating, are only tested. So is that a food that's let go finds a landing place. If the whole kitchen had none, it would go back to the rack.
+**Some smaller things.**
+- Proved: in each step, a food's halo counts a second if that food is above 8°C, and no control changes a halo. No two standing foods overlap. Taking a food out loses no other, and sends none upward or out of the fridge.
+- Only tested: that a halo is drawn in the right color, that a tap moves nothing, and that a falling food passes through no shelf and isn't left floating.
+- Only tested: that a food that's let go finds a place to land, clear of the fittings and with something under its middle. If the whole kitchen had none, it would go back to the rack.
 
 Of how the air moves, it's only proved that the wind carries heat just between places that share a side, and that it's told are open air. Tests check that cold air sinks, that it doesn't pass through walls or round the room's edges, that the wind makes no new extremes of temperature, that the shelves warm from the top down, and that the four packings recover in certain times. Other tests look in the picture for the fridge, both mists, the motes, food, halos, coils, the sensor, the heat view and the cat, and read the page's figures. They check that each 20-second stretch of the chart is marked just if the door was open, or the motor ran, at some time in it. They also check that each food in each packing shows its own halo on all four sides in both views, that the shelves' labels cover no food, that the frost guard's words show just when it has the coil covered and move nothing, and that a paused heat view shows the kitchen as it is. They use a software GPU, and it hasn't been run on a real one.
 
