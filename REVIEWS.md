@@ -37,3 +37,35 @@ Each was seen on the page, unless it says otherwise.
 ### What's called proved
 
 These six slips, made together in a scratch copy, left all 244 claims proved. README.md now says that they aren't covered. A food is stocked 5° too warm. A new kitchen has only its packing's first three foods. Any two packings with as many foods count as alike. A food counts as supported by anything that's level with its foot. A food's coldest cell is taken to be its last. Moving the sensor ends the frost guard's five wary minutes.
+
+## 2027-01-09, of 375de40
+
+The code is as it was in the last review, so its bugs stand. This one looked at longer runs, touch screens and failures.
+
+**Tried:** the four packings left shut for 12 to 37 kitchen hours, which is as many minutes at 1×, with the dial or the room changed partway. 450 trial sides, in which more or longer openings never cost 3 Wh less. Hard stirring and a slammed door, which never upset the air. In Chromium: touch on six sizes of phone, two tabs, storage that's full or blocked, a trial with no connection or no Wasm, and many stopped runs. Nothing panicked, no kept packing was lost, and no proved rule failed. The phones were emulated, and the GPU was in software.
+
+### Bugs, worst first
+
+Each was seen on the built page. In the first two, the door is never opened and the sensor is in its usual place. Times are on the kitchen's clock.
+
+**1. After the dial is turned up, food can stay frozen and the motor never rests.** README.md says that the fridge "drifts to the warmer setting", and that a cold food "warms in its own time". The ticket "a warmer dial shouldn't cost more" was about this, but its cases turn the dial after three hours at 21°.
+- Set the room to 30° and the dial to 1, and start again with Bottles. After three hours, turn the dial to 4. The water at the back of Top reads −1.5° then, and still reads **−1.5° a day later**. The motor runs for all 24 hours.
+- With the room at 21° and the dial at 3, start again with Bottles. After eight hours, turn the dial to 4. The motor uses **264 Wh in each three hours**, which is all that it can, for the nine that I watched. That water stays under 1°. A fridge that was at 4 all along uses 31 Wh in the first three of them. Off the page, it's the same a day later, though a turn after seven hours does settle.
+- Off the page, at 21°, turning from 2 to 3 after six hours leaves food that still goes below zero a day later: −0.8° in Weekly shop, and −0.5° in Bottles.
+
+**2. With the dial at 4, a ready-made packing can come to waste most of its power.** A shut fridge should settle to about what it used at first. README.md has the guard act "now and then in an ordinary cycle". At 4, it only warns of a motor that hardly rests for a misplaced food or a hot room.
+- Start again with Weekly shop, with everything as the page loads. In each four hours, the motor uses 62, 49, **129 and 151 Wh**. In the last four, the frost guard's words show for 206 minutes of the 240. Off the page it goes on to 170 Wh, where the dial at 5 uses 47.
+- Set the room to 22°, and start again with Bottles. From the ninth hour to the twelfth, the motor uses **264 Wh**. At 21° it uses about 35.
+- Set the room to 30°, start again with Bottles, and put the room back to 21° after six hours. The motor still uses 264 Wh in each three hours, nine hours after the heatwave.
+
+**3. On a phone that's held sideways, "Watch" leaves no way to scroll.** At 844 × 390, press "Watch A". The picture is 572 pixels tall and fills the screen, with the Top shelf and the top of the rack out of sight. No swipe moves the page, up or down, even at its edges. So the controls and the results can't be reached without turning the phone or reloading. The ticket for the trial asks that it work on a phone. It's the same at 667 × 375 and 800 × 360, and fine at 932 × 430.
+
+**4. On a phone, a tap that slips by three pixels is a drag.** At 390 × 844, pause and start again with Weekly shop. Touch the door, move 3 pixels down, and let go. It should open, as it does after 2 pixels, and it stays shut. Touch the pizza near its right end, move 3 pixels right, and let go. "A tap only shows its label", but the jam falls off, the pizza ends up four cells along, and the packing is no longer Weekly shop. A real phone's browser may hide so small a slip from the page, so try it on one.
+
+The last review's bug 4 is in the thermostat's slider too. Three right arrows at once took it from 4° to 5°.
+
+### For the owner to decide
+
+- **At 21° and dial 4, Crammed lets a food get warm with the door never opened.** The lettuce on Bottom passes 8° after about 11 hours, and stays there. At 16 hours it reads "4 h 03 spent warm". The last review saw this only in a hot room, since it stopped at six hours.
+- **The door lets out air from hours ago.** Start again at 30°, set the room to 15°, and open the door four hours later. A door-sized slab of 30° air appears, and rises in red through the heat view of a 15° kitchen. Off the page, Bottles then warms first on Upper, and on Top if the room was always at 15°. README.md says that covered air waits, but it shows more now that the room can change.
+- **Food that's let go in the room can jump through the shut door.** In Bare, let go of a jam level with Top and two cells clear of the door. It lands on Top, and not on the floor.
