@@ -1420,3 +1420,43 @@ test "the chart has space for shelves in a hot room, and keeps it until the kitc
   wait(1s)
   expect tab.texts(css(".chart text")) == ["0°", "10°", "20°"]
 }
+
+// ## On a phone
+
+// Drags a finger down the screen by this much, from a point on it.
+fn swipe(tab: BrowserTab, x: F64, y: F64, down: F64) {
+  page = tab.bounding_box(css("main"))
+  tab.finger_down(css("main"), x - page.x, y - page.y)
+  tab.finger_move(css("main"), x - page.x, y + down - page.y)
+  tab.finger_up()
+  wait(200ms)
+}
+
+fn is_in_sight(tab: BrowserTab, target: Str, height: Int) -> Bool {
+  box = tab.bounding_box(target)
+  box.y > -1 and box.y + box.height < F64(height) + 1
+}
+
+fn watching_on(width: Int, height: Int) -> BrowserTab {
+  tab = paused_without_picture(:bare)
+  tab.resize(width, height)
+  tab.click("Watch A")
+  wait(300ms)
+  tab
+}
+
+test "on a phone held sideways, Watch shows the whole picture, and a swipe beside it scrolls on" {
+  set_time_limit(20m)
+  (width, height) = each((844, 390), (667, 375), (800, 360))
+  tab = watching_on(width, height)
+  expect is_in_sight(tab, css("canvas"), height)
+
+  for target in ["Shut the door", css(".figures tr:last-child td:first-child")] {
+    expect not is_in_sight(tab, target, height)
+    for _ in 0..20 {
+      if not is_in_sight(tab, target, height) { swipe(tab, 20, 250, -150) }
+    }
+
+    expect is_in_sight(tab, target, height)
+  }
+}
