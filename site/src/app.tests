@@ -1460,3 +1460,24 @@ test "on a phone held sideways, Watch shows the whole picture, and a swipe besid
     expect is_in_sight(tab, target, height)
   }
 }
+
+test "on any screen, Watch shows the whole picture, and leaves a finger's width to scroll by" {
+  set_time_limit(20m)
+  tab = watching_on(390, 844)
+  for width in [320, 390, 480, 568, 640, 740, 900, 901, 1024, 1400] {
+    for height in [280, 320, 390, 480, 560, 610, 680, 844] {
+      tab.resize(width, height)
+      tab.click("Watch A")
+      wait(100ms)
+      picture = tab.bounding_box(css("canvas"))
+      expect is_in_sight(tab, css("canvas"), height)
+      expect picture.x >= 0 and picture.x + picture.width <= F64(width)
+
+      beside = max(picture.x, F64(width) - picture.x - picture.width)
+      expect beside >= 40 or F64(height) - picture.height >= 40
+
+      // A phone that's held upright gives it the whole width.
+      if width <= min(height, 900) { expect picture.width == F64(width) }
+    }
+  }
+}
