@@ -124,3 +124,8 @@ h2 { margin: 0 0 0.4rem; font: 600 0.9rem var(--font-sans); }
 @media (max-width: 900px) {
   main { grid-template: "title" "kitchen" "aside" "argument" / minmax(0, 1fr); padding: 0; }
 }
+
+/* A swipe on the picture doesn't scroll, so it mustn't fill a phone that's held sideways. */
+@media (max-width: 900px) and (min-aspect-ratio: 5 / 4) {
+  .stage { width: min(100% - 6rem, (100svh - 0.5rem) * 124 / 84); margin-inline: auto; }
+}
