@@ -1481,3 +1481,51 @@ test "on any screen, Watch shows the whole picture, and leaves a finger's width 
     }
   }
 }
+
+// It has a GPU that draws nothing, so that no notice is in a finger's way.
+fn paused_on(width: Int, height: Int) -> BrowserTab {
+  tab = open_blank_tab()
+  tab.add_gpu()
+  tab.set_gpu_drawing(false)
+  tab.add_touch_screen()
+  tab.resize(width, height)
+  tab.set_frame_rate(10)
+  tab.visit("/")
+  wait(300ms)
+  for button in ["Pause", "Weekly shop"] { tab.click(button) }
+  wait(200ms)
+  tab
+}
+
+// Puts a finger down on a spot, takes it to each of these offsets in pixels, and lifts it.
+fn slip(tab: BrowserTab, spot: Spot, offsets: [(F64, F64)], pause: Duration = 100ms) {
+  (x, y) = pixel_for(tab, F64(spot.x) + 0.5, F64(spot.y) + 0.5)
+  tab.finger_down(css("canvas"), x, y)
+  for (across, down) in offsets {
+    tab.finger_move(css("canvas"), x + across, y + down)
+    if pause > 0ms { wait(pause) }
+  }
+
+  tab.finger_up()
+  wait(200ms)
+}
+
+const on_pizzas_end = Spot { x: 31, y: 51 }
+const on_weekly_milk = Spot { x: 38, y: 48 }
+
+test "a tap that slips by a few pixels opens the door, and leaves the pizza be" {
+  set_time_limit(20m)
+  (tab, pixels) = (paused_on(390, 844), each(3.0, 8.0))
+  slip(tab, on_door, [(0.0, pixels)])
+  expect tab.is_visible("Shut the door")
+  slip(tab, on_pizzas_end, [(pixels, 0.0)])
+  expect is_marked(tab, "Weekly shop")
+}
+
+test "a finger that has gone far is still dragging when it comes back" {
+  set_time_limit(20m)
+  tab = paused_on(390, 844)
+  slip(tab, on_weekly_milk, [(-30.0, 0.0), (-6.0, 0.0)])
+  expect [33, 34, 38, 39].map(x => names_at(tab, Spot { x, y: 46 }).size) == [0, 1, 1, 0]
+  expect names_at(tab, Spot { x: 34, y: 52 }) == ["Milk, 4.0°"]
+}
