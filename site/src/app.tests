@@ -1529,3 +1529,59 @@ test "a finger that has gone far is still dragging when it comes back" {
   expect [33, 34, 38, 39].map(x => names_at(tab, Spot { x, y: 46 }).size) == [0, 1, 1, 0]
   expect names_at(tab, Spot { x: 34, y: 52 }) == ["Milk, 4.0°"]
 }
+
+// Offsets of this many pixels, in five directions.
+fn all_around(pixels: F64) -> List<(F64, F64)> {
+  [(1.0, 0.0), (0.6, 0.8), (-0.8, 0.6), (-0.6, -0.8), (0.0, -1.0)].map(
+    ((across, down)) => (across * pixels, down * pixels)
+  )
+}
+
+test "on any screen, a finger that stays within 10 pixels taps whatever it came down on" {
+  set_time_limit(20m)
+  (width, height) = each((320, 700), (844, 390), (2600, 1700))
+  tab = paused_on(width, height)
+  for offset in all_around(9.8) {
+    for (spot, label) in [
+      (on_pizzas_end, "Pizza, 4.0°"),
+      (Spot { x: 18, y: 45 }, "Jam, 4.0°"),
+      (plan.usual_sensor, "Sensor, 4.0°"),
+      (Spot { x: 114, y: 36 }, "Eggs, 4.0°"),
+    ] {
+      slip(tab, spot, [offset])
+      expect tab.texts(css(".tag strong")) == [label] and is_marked(tab, "Weekly shop")
+    }
+
+    was_open = tab.is_visible("Shut the door")
+    slip(tab, on_door, [offset])
+    expect tab.is_visible("Shut the door") != was_open
+  }
+
+  // The sensor hasn't moved, and no eggs have fallen from the rack.
+  expect names_at(tab, Spot { x: 46, y: 47 }) == ["Sensor, 4.0°"]
+  expect names_at(tab, Spot { x: 44, y: 45 }) == ["Sensor, 4.0°"]
+  expect [55, 79].flat_map(y => names_at(tab, Spot { x: 111, y })) == []
+}
+
+test "on any screen, a finger that has gone past 10 pixels is no tap, however soon it's back" {
+  set_time_limit(20m)
+  (width, height) = each((320, 700), (2600, 1700))
+  tab = paused_on(width, height)
+  for offset in all_around(10.2) {
+    for pause in [100ms, 0ms] {
+      slip(tab, on_door, [offset, (0.0, 0.0)], pause: pause)
+      expect tab.is_visible("Open the door")
+    }
+  }
+}
+
+test "a mouse needs no 10 pixels to drag, even after a finger's tap" {
+  set_time_limit(20m)
+  tab = paused_on(390, 844)
+  slip(tab, on_weekly_milk, [])
+  point(tab, 38.5, 48.5)
+  tab.pointer_down()
+  point(tab, 37.5, 48.5)
+  tab.pointer_up()
+  expect names_at(tab, Spot { x: 35, y: 48 }) == ["Milk, 4.0°"]
+}
