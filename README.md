@@ -16,6 +16,7 @@ A cutaway kitchen in the browser, written in Stet and drawn by WebGPU. Open the 
 - **Fool the thermostat** by dragging its round sensor into the milk, or beside the soup.
 - **Switch to the heat view** to watch warmth creep through each food's cells. Drag the air to stir it, and keep an eye on the cat.
 - **Use the keyboard** for any of that. Tab to the picture, and the arrows move a ring, faster with Shift. Space or Enter takes hold and lets go.
+- **A finger that stays within 10 pixels** of where it came down is a tap. Once it has gone further, it's a drag until it lifts, even if it comes back. A mouse or a pen drags once it has moved by most of a cell.
 - **On a phone that's held sideways,** the whole picture fits on the screen. A swipe on it is a gesture in the kitchen, so there's room beside it to scroll by.
 - **An interrupted gesture is never a tap.** That's when the browser cancels a touch, or when the keyboard has hold and the picture loses the focus or is pressed. A food is put down from where it was picked up, with its heat and its halo, so it lands elsewhere if others have fallen into its place. One that's just been taken from the rack goes back there. A dragged door or sensor stays where it has got to.
 

@@ -76,6 +76,9 @@ pub fn Hand.press(edit self, edit kitchen: Kitchen, at: Vec2) {
   }
 }
 
+// Makes the gesture a drag, however near to its start the next move is.
+pub fn Hand.start_drag(edit self) { @has_dragged = true }
+
 pub fn Hand.move_to(edit self, edit kitchen: Kitchen, at: Vec2) {
   if (at - @pressed_at).length() > 0.8 { @has_dragged = true }
   if @has_dragged and @grip is :touched(slot, offset, home) {

@@ -16,6 +16,7 @@ import ./sim/readings { Field, FoodReading, Gauges }
 // What a person can do. The pointer's places are in the kitchen's cells.
 pub type Input =
   | press(Vec2)
+  | start_drag
   | move_to(Vec2)
   | release
   | interrupt
@@ -208,6 +209,7 @@ pub fn World.apply(edit self, input: Input) {
 fn World.carry_out(edit self, input: Input) {
   match input {
     :press(at) => @hand.press(edit @kitchen, at)
+    :start_drag => @hand.start_drag()
     :move_to(at) => @hand.move_to(edit @kitchen, at)
     :release => @hand.release(edit @kitchen)
     :interrupt => @hand.interrupt(edit @kitchen)

@@ -18,6 +18,13 @@ type Presser = pointer(id: Int) | keyboard
 // There's one hand, so while a pointer is down, the keys and any other finger are ignored.
 var pressing: Presser? = none
 
+// A finger that stays within this many pixels of where it came down is a tap.
+const tap_reach: F32 = 10
+
+// Where on the screen the pressing finger came down, for as long as it's a tap. The hand hears of
+// no move until then, since it goes by cells, which are tiny on a phone.
+var tap_start: Vec2? = none
+
 // Where the keyboard's hand is, in the kitchen's cells.
 var ring = vec2(60.5, 40.5)
 
@@ -51,10 +58,28 @@ fn place_of(event: PointerEvent) -> Vec2 {
   scene.camera.top_left + uv * scene.camera.size
 }
 
+fn pixel_of(event: PointerEvent) -> Vec2 { vec2(F32(event.client_x), F32(event.client_y)) }
+
 fn press(event: PointerEvent) {
   if event.button != 0 { return }
   end_gesture(:keyboard, :interrupt)
+  if event.touch and @pressing is none { @tap_start = pixel_of(event) }
   grab(:pointer(event.id), place_of(event))
+}
+
+fn move(event: PointerEvent) {
+  if @tap_start is some(start) and @pressing == Presser.pointer(event.id) {
+    if (pixel_of(event) - start).length() <= tap_reach { return }
+    @tap_start = none
+    state.send(:start_drag)
+  }
+
+  follow(:pointer(event.id), place_of(event))
+}
+
+// A finger leaves as it lifts, and the label stays with what it tapped.
+fn leave(event: PointerEvent) {
+  if not event.touch { move(event) }
 }
 
 fn grab(presser: Presser, at: Vec2) {
@@ -69,7 +94,7 @@ fn follow(presser: Presser, at: Vec2) {
 
 fn end_gesture(presser: Presser, ending: Input) {
   if @pressing != presser { return }
-  @pressing = none
+  (@pressing, @tap_start) = (none, none)
   state.send(ending)
 }
 
@@ -106,8 +131,8 @@ pub view Stage() {
       on.mount={@screen = element}
       class.can-grab={state.snapshot is some(now) and now.target is not :air}
       on.pointerdown={press(event)}
-      on.pointermove={follow(:pointer(event.id), place_of(event))}
-      on.pointerleave={follow(:pointer(event.id), place_of(event))}
+      on.pointermove={move(event)}
+      on.pointerleave={leave(event)}
       on.pointerup={end_gesture(:pointer(event.id), :release)}
       on.pointercancel={end_gesture(:pointer(event.id), :interrupt)}
       on.keydown={take_key(event)}
