@@ -681,3 +681,17 @@ test "in the coldest room and the warmest, a door that's opened again and again 
     hold_door(edit kitchen, 0, habit.shut)
   }
 }
+
+// ## Left shut for hours
+// slow/left_shut.stet has more of these, for a day each.
+
+test "a fridge that's never opened goes on using about what it did at first, and keeps food cold" {
+  set_time_limit(30m)
+  (packing, room, hours) = each((Packing.weekly, 21, 16), (Packing.bottles, 22, 12))
+  var kitchen = packed(packing, 4, room)
+  for _ in 0..hours by 4 {
+    before = watt_hours(kitchen)
+    hold_door(edit kitchen, 0, 4 * 3600)
+    expect watt_hours(kitchen) - before <= 90 and total_warm_seconds(kitchen) == 0
+  }
+}
