@@ -126,6 +126,11 @@ export fn Kitchen.step(edit self) {
   claim @thermostat.is_on == thermostat.calls_for_cold(old @thermostat, old @sensor_reading())
   claim fittings.run_motor.calls.size == (if @thermostat.is_on { 1 } else { 0 })
 
+  // A shut fridge spends nothing on a coil that can't chill it.
+  claim if old @swing == 0 and old @is_coil_covered() {
+    @ledger.motor_work == old @ledger.motor_work
+  }
+
   // First the motor pumps, if it's on. Then heat is conducted, once. After that only air changes.
   spec work = if thermostat.calls_for_cold(old @thermostat, old @sensor_reading()) {
     88_000
