@@ -3,7 +3,7 @@
 A cutaway kitchen in the browser, written in Stet and drawn by WebGPU. Open the fridge, and its cold air pours over the sill and across the floor while warm air curls in above. Each second is a minute on the kitchen's clock.
 
 - **Swing the door** by tapping or dragging it. It can be left ajar. While it's open, the fan stops and a cover shuts around the cooling coil. The motor still obeys the thermostat, but chills only the coil, so from a fresh start every shelf warms. If the motor has been running, the cold air that's already around the coil drains out first, and a shelf's air can dip by nearly 10° before it warms, or 11° with the room at 30°.
-- **Keep opening it,** and the sensor stays warm, so the motor never rests. A frost guard then shuts the coil's cover, for as long as a food in the fridge is below its limit, or has a cell 1.5° below that. With the dial at 4 or above the limit is 1.5°, and 2.5° for five minutes after the door has been open. rules/frost.stet has the lower limits for the colder settings. The guard also acts now and then in an ordinary cycle. While it has the coil covered and the door is shut, a line under the picture says so. It never touches the thermostat or the motor.
+- **Keep opening it,** and the sensor stays warm, so the thermostat stays on. A frost guard then shuts the coil's cover, for as long as a food in the fridge is below its limit, or has a cell 1.5° below that. With the dial at 4 or above the limit is 1.5°, and 2.5° for five minutes after the door has been open. rules/frost.stet has the lower limits for the colder settings. The guard also acts in an ordinary cycle, and for most of the time in a well-stocked fridge that has been shut for hours. While it has the coil covered and the door is shut, the motor rests, and a line under the picture says that the coil is covered. It never touches the thermostat, so the sensor's lamp can be lit while the motor's is dark.
 - **Turn the dial up,** and a shut fridge drifts to the warmer setting. A food that the old setting left cold, even frozen, warms in its own time and may stand beside a bare coil. The guard keeps the old setting's limit for that food, and takes on each warmer setting's once the food is half a degree clear of it. For five minutes after the door has been open, every food has the new setting's limit.
 - **Set the room** from 15° to 30°. That's how warm the rest of the house is, and it's 21° whenever the page loads. The kitchen's air follows over an hour or two. Moving the slider doesn't start afresh, or end a timed opening or a watched routine. "Start again with" keeps the setting, and starts with the room already that warm. Water, pickles and jam come off the rack at the slider's temperature. The chart reaches 5° above the warmest setting since the last fresh start, and never less than 26°.
 - **The mist and the cat go by the room's warmth,** and not straight by the slider. While the room settles, its warmer air shows orange and its colder air blue, and then it's clear again. The cat leaves when her bed is 6° colder than she's used to, and comes back when it's within 2°. She's used to the warmest that it has been, up to the slider's setting, so the old air of a room that's warming doesn't disturb her. The mist inside the fridge, the coils and the heat view go by the temperature alone.
@@ -33,8 +33,7 @@ The measured figures here and under the rules are for a room at 21°, unless the
 - **A trial can't compare rooms.** A side has no room of its own.
 - **In a hot room the motor may hardly rest.** At 30°, with the door shut, Weekly shop uses 62 Wh in its first two hours and 52 in the third.
 - **The cat only feels how cold her bed is.** With the room at 15° and the dial at 7, the air from Crammed isn't cold enough to move her. If the slider is turned down and straight back up while the clock runs, the draft from the house may move her too.
-- **The motor can run for nothing** while the frost guard has the coil covered, above all with the dial at 3 and below. In their second three hours with the door shut, Bottles use 115 Wh at 3, and about 30 at 4.
-- **With the dial at 4, one food in the wrong place can keep the motor running, or leave a shelf warm.** Add a jar of jam to Bottles, at the very back of Bottom's floor, and the motor runs for 115 minutes of a trial's two hours with the door shut. Add a lettuce to Weekly shop, on the pickles and as far back as it goes, and Top is never cold again after ten minutes open.
+- **With the dial at 4, one food in the wrong place can keep the motor running, or leave a shelf warm.** A lone cheese that plugs the gap between the Lower shelf and the door keeps the cold from the sensor, and the motor runs for 118 minutes of a trial's two hours with the door shut. Add a lettuce to Weekly shop, on the pickles and as far back as it goes, and Top is never cold again after ten minutes open.
 - **"Cold again" doesn't mean that it stayed cold.** The verdict's warning goes by "Cold again in", which stops at the first five cold minutes. With that lettuce on the pickles and a peek of 15 seconds, the fridge is cold again at once and earns no such warning, though Top's air ends at 8.6°. "Warmest food" shows it. There's no warning of a shelf that's warm at the end, since one can end just over the line in an ordinary cycle, as one of Crammed's does.
 - **The frost guard can act too late for a packing of your own.** With the dial at 3 or 4 and the sensor in its usual place, a food has reached −0.5°. REVIEWS.md has the cases.
 - **A fooled thermostat may freeze food,** which is the lesson of moving the sensor. With it at the top by the door, and 19 seconds open in every 169, a lone lettuce on the Lower shelf reached −0.4° with the dial at 4. With the room at 30°, the dial at 3 and the sensor low by the door, a lone cheese reached −0.1°.
@@ -50,13 +49,13 @@ The measured figures here and under the rules are for a room at 21°, unless the
 Heat is kept in whole millijoules, in a ledger that other code can only change through a few methods. The proofs don't rule out a panic, and they stop short of the page: that its controls do what they say, and that it shows the right figures, is only tested. So is working out a food's temperature, which is the mean of its cells, and finding its coldest cell. The frost guard and the halos rely on those.
 
 **Every unit of heat taken from inside comes out at the rear coil, along with the motor's own.**
-- Proved: in a step with the thermostat on, the motor does 88 joules of work. Whatever the cooling coil loses to it, the rear coil gains exactly that and the work, the running totals grow by just those amounts, and no other cell changes. Heat is then conducted once, and after that only air changes. One coil is inside the fridge and the other behind it, and the rest of the house takes no heat straight from the fridge.
+- Proved: in a step in which it runs, the motor does 88 joules of work. Whatever the cooling coil loses to it, the rear coil gains exactly that and the work, the running totals grow by just those amounts, and no other cell changes. Heat is then conducted once, and after that only air changes. One coil is inside the fridge and the other behind it, and the rest of the house takes no heat straight from the fridge.
 - Proved: the heat in all the cells always equals what things brought in with them, less what they took away, plus the motor's work, less what went to the rest of the house.
 - Proved: the balance's three figures add up as they're rounded, and none falls while the true totals grow.
 - Only tested: that the motor takes enough to keep the fridge cold.
 
 **The thermostat switches only on its sensor's reading.**
-- Proved: in each step it turns on if the sensor reads more than 1.5° above the dial, turns off if it reads more than 1.5° below, and otherwise stays as it was. The motor runs in just those steps when it's on. The reading is the temperature of the very cell at the sensor's place, whether that's air, a fitting or part of a food that stands there.
+- Proved: in each step it turns on if the sensor reads more than 1.5° above the dial, turns off if it reads more than 1.5° below, and otherwise stays as it was. The motor runs in just those steps when it's on, apart from any in which the door is shut and the coil is covered. The reading is the temperature of the very cell at the sensor's place, whether that's air, a fitting or part of a food that stands there.
 - Proved: no control switches it, be that the door, the dial, the room, the sensor, a draft or moving food, and the compiler checks that nothing but a step gives it a reading. Only choosing a packing or watching a side gives the picture a new kitchen, whose thermostat starts afresh.
 - Only tested: that the pointer puts the sensor where it points.
 

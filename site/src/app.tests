@@ -920,35 +920,19 @@ fn results(tab: BrowserTab, party: Str) -> List<Text> {
 fn verdicts(tab: BrowserTab) -> List<Text> { tab.texts(css(".verdict")) }
 fn standing_out(tab: BrowserTab) -> List<Text> { tab.texts(css(".figures strong")) }
 
-const no_results: List<Text> = List.filled(8, "–")
+const no_results: List<Text> = List.filled(7, "–")
 
-fn expect_long_look_to_win(tab: BrowserTab) {
-  expect results(tab, "A") == [
-    "24.6 Wh",
-    "51.5 Wh",
-    "56.1 Wh",
-    "0.0 Wh",
-    "Top",
-    "13 min 22 s",
-    "Cheese on Top, 6.9°",
-    "None",
-  ]
-  expect results(tab, "B") == [
-    "58.6 Wh",
-    "85.6 Wh",
-    "97.2 Wh",
-    "37.4 Wh",
-    "Top",
-    "6 min 18 s",
-    "Lettuce on Bottom, 6.9°",
-    "None",
-  ]
-  expect verdicts(tab) == ["A's door cost 34.0 Wh less, and only the routine differs."]
+fn expect_looks_to_tie(tab: BrowserTab) {
+  expect results(tab, "A")
+    == ["24.6 Wh", "51.5 Wh", "56.1 Wh", "Top", "13 min 22 s", "Cheese on Top, 6.9°", "None"]
+  expect results(tab, "B")
+    == ["22.1 Wh", "49.0 Wh", "60.6 Wh", "Top", "5 min 58 s", "Lettuce on Bottom, 6.9°", "None"]
+  expect verdicts(tab) == ["The two doors cost about the same, and only the routine differs."]
   expect tab.count(css(".verdict.warning")) == 0
-  expect standing_out(tab) == ["24.6 Wh", "58.6 Wh"]
+  expect standing_out(tab) == ["24.6 Wh", "22.1 Wh"]
 }
 
-test "a trial finds that one long look beats ten short ones, and leaves a paused kitchen be" {
+test "a trial finds that one long look and ten short ones tie, and leaves a paused kitchen be" {
   set_time_limit(30m)
   tab = paused_for_trial()
   for button in ["Open the door", "1×"] { tab.click(button) }
@@ -961,7 +945,6 @@ test "a trial finds that one long look beats ten short ones, and leaves a paused
     "The door's cost",
     "Cost in all",
     "Motor used",
-    "…of it behind the frost guard",
     "First to warm",
     "Cold again in",
     "Warmest food",
@@ -969,7 +952,7 @@ test "a trial finds that one long look beats ten short ones, and leaves a paused
   ]
 
   run_trial(tab)
-  expect_long_look_to_win(tab)
+  expect_looks_to_tie(tab)
   expect kitchen_as_shown(tab) == before
 }
 
@@ -1023,7 +1006,7 @@ test "a trial gives the same results while the kitchen is meddled with" {
 
   tab.click("Shut the door")
   wait_for_trial(tab)
-  expect_long_look_to_win(tab)
+  expect_looks_to_tie(tab)
   expect tab.is_visible("Thermostat, 1°C") and not is_marked(tab, "Weekly shop")
 }
 
@@ -1081,7 +1064,7 @@ test "a door can cost more though its motor used less, and a peek can cost nothi
   expect results(tab, "A") == before and results(tab, "B") == no_results
   run_trial(tab)
   expect results(tab, "A") == before
-  expect (results(tab, "B")[0], results(tab, "B")[4]) == ("0.0 Wh", "None")
+  expect (results(tab, "B")[0], results(tab, "B")[3]) == ("0.0 Wh", "None")
 }
 
 test "two packings cost about the same, and a changed dial clears its side and earns a warning" {
@@ -1100,7 +1083,7 @@ test "two packings cost about the same, and a changed dial clears its side and e
   expect standing_out(tab) == []
   run_trial(tab)
   weekly = results(tab, "A")
-  expect weekly[..2] == ["20.8 Wh", "44.1 Wh"] and weekly[6..] == ["Cheese on Top, 8.5°", "7 min"]
+  expect weekly[..2] == ["20.8 Wh", "44.1 Wh"] and weekly[5..] == ["Cheese on Top, 8.5°", "7 min"]
   expect results(tab, "B") == bottles
   expect tab.texts(css(".verdict.warning")) == [
     "A cost 9.9 Wh less in all, but both the packing and the dial differ, so this isn't a fair test of any one of them.",
@@ -1126,9 +1109,9 @@ test "a kept packing is tried against Crammed, and recovers in just that time wh
   set_side(tab, "B", "Crammed", 1, 600)
   run_trial(tab)
   (own, crammed) = (results(tab, "A"), results(tab, "B"))
-  expect (own[0], own[5], own[7]) == ("25.5 Wh", "15 min 39 s", "None")
-  expect crammed[0] == "28.3 Wh"
-  expect crammed[5..] == ["19 min 40 s", "Lettuce on Top, 9.1°", "14 min 6 s"]
+  expect (own[0], own[4], own[6]) == ("25.5 Wh", "15 min 39 s", "None")
+  expect crammed[0] == "23.9 Wh"
+  expect crammed[4..] == ["19 min 40 s", "Lettuce on Top, 9.1°", "14 min 6 s"]
 
   for button in ["Watch A", "5×"] { tab.click(button) }
   wait(17s)
@@ -1144,8 +1127,8 @@ test "an empty fridge has no warmest food, an hour open isn't cold by the end, a
   set_side(tab, "B", "Bare", 2, 1795, 10)
   run_trial(tab)
   bare = results(tab, "B")
-  expect results(tab, "A")[5..] == ["20 min 27 s", "No food", "None"]
-  expect (bare[0], bare[5]) == ("116.0 Wh", "Not by the end")
+  expect results(tab, "A")[4..] == ["20 min 27 s", "No food", "None"]
+  expect (bare[0], bare[4]) == ("116.0 Wh", "Not by the end")
   expect verdicts(tab)[1..] == ["B wasn't cold again by the end."]
 
   tab.click("Run")
@@ -1154,26 +1137,40 @@ test "an empty fridge has no warmest food, an hour open isn't cold by the end, a
   expect results(tab, "A") == no_results and results(tab, "B") == bare and verdicts(tab) == []
 }
 
-// Keeps a ready-made packing with one more food in it, under the name "One more".
-fn keep_one_more(tab: BrowserTab, packing: Packing, kind: Kind, left: Int, bottom: Int) {
+// Keeps these foods and one more as a packing, under the name "One more".
+fn keep_one_more(tab: BrowserTab, others: [Packed], kind: Kind, left: Int, bottom: Int) {
   added = Packed { kind, space: kind.standing(left, bottom) }
-  contents = Contents.of(packing.contents() + [added]) else panic("it can't stand there")
+  contents = Contents.of(others + [added]) else panic("it can't stand there")
   var stored = ""
   saving.change(edit stored, it => it.keep("One more", contents))
   tab.store(:local, "packings", stored)
 }
 
-test "a jar of jam that keeps the motor running loses, though its door costs less" {
+test "a jar of jam that keeps the frost guard acting rests the motor, and earns no warning of it" {
   set_time_limit(30m)
   tab = paused_for_trial()
-  keep_one_more(tab, :bottles, :jam, 17, 68)
+  keep_one_more(tab, Packing.bottles.contents(), :jam, 17, 68)
   set_side(tab, "A", "One more", 1, 600)
   set_side(tab, "B", "Bottles", 1, 600)
   run_trial(tab)
-  expect results(tab, "A")[..3] == ["17.8 Wh", "189.1 Wh", "174.8 Wh"]
+  expect results(tab, "A")[..3] == ["14.1 Wh", "37.5 Wh", "22.2 Wh"]
+  expect verdicts(tab)[1..] == ["A wasn't cold again by the end."]
+}
+
+// A lone cheese between the Lower shelf and the door keeps the cold air from the sensor.
+fn keep_plug(tab: BrowserTab) { keep_one_more(tab, [], :cheese, 41, 53) }
+
+test "a cheese that keeps the motor running loses, though its door costs less" {
+  set_time_limit(30m)
+  tab = paused_for_trial()
+  keep_plug(tab)
+  set_side(tab, "A", "One more", 1, 600)
+  set_side(tab, "B", "Bottles", 1, 600)
+  run_trial(tab)
+  expect results(tab, "A")[..3] == ["12.0 Wh", "167.5 Wh", "171.4 Wh"]
   expect results(tab, "B")[..3] == ["26.5 Wh", "54.0 Wh", "59.3 Wh"]
   expect verdicts(tab) == [
-    "B cost 135.1 Wh less in all, and only the packing differs.",
+    "B cost 113.5 Wh less in all, and only the packing differs.",
     "A wasn't cold again by the end.",
     "A's motor hardly rests even with the door shut, so its door's cost says little.",
   ]
@@ -1182,12 +1179,12 @@ test "a jar of jam that keeps the motor running loses, though its door costs les
 test "a lettuce that leaves a shelf warm costs less in all, but earns a warning" {
   set_time_limit(30m)
   tab = paused_for_trial()
-  keep_one_more(tab, :weekly, :lettuce, 17, 15)
+  keep_one_more(tab, Packing.weekly.contents(), :lettuce, 17, 15)
   set_side(tab, "A", "One more", 1, 600)
   set_side(tab, "B", "Weekly shop", 1, 600)
   run_trial(tab)
   expect standing_out(tab) == ["44.9 Wh", "51.5 Wh"]
-  expect results(tab, "A")[5..7] == ["Not by the end", "Lettuce on Top, 11.9°"]
+  expect results(tab, "A")[4..6] == ["Not by the end", "Lettuce on Top, 11.9°"]
   expect verdicts(tab) == [
     "A cost 6.6 Wh less in all, and only the packing differs.",
     "A wasn't cold again by the end.",
@@ -1197,15 +1194,15 @@ test "a lettuce that leaves a shelf warm costs less in all, but earns a warning"
 test "a side that's cold again can still have a motor that hardly rests" {
   set_time_limit(30m)
   tab = paused_for_trial()
-  keep_one_more(tab, :weekly, :lettuce, 19, 61)
-  set_side(tab, "A", "One more", 1, 600)
+  keep_plug(tab)
+  set_side(tab, "A", "One more", 1, 15)
   set_side(tab, "B", "Weekly shop", 1, 600)
   run_trial(tab)
   (own, weekly) = (results(tab, "A"), results(tab, "B"))
-  expect own[..2] == ["4.3 Wh", "156.1 Wh"] and own[5] == "24 min 42 s"
+  expect own[..2] == ["0.4 Wh", "155.9 Wh"] and own[4] == "1 s"
   expect weekly[..2] == ["24.6 Wh", "51.5 Wh"]
   expect verdicts(tab) == [
-    "B cost 104.6 Wh less in all, and only the packing differs.",
+    "B cost 104.4 Wh less in all, but both the packing and the routine differ, so this isn't a fair test of any one of them.",
     "A's motor hardly rests even with the door shut, so its door's cost says little.",
   ]
 }
@@ -1225,13 +1222,13 @@ test "on a phone, a verdict that warns of both sides and both motors fits the sc
   set_time_limit(30m)
   tab = paused_without_picture(:bare)
   tab.resize(320, 700)
-  keep_one_more(tab, :bottles, :jam, 17, 68)
+  keep_plug(tab)
   set_side(tab, "A", "One more", 1, 600)
   set_side(tab, "B", "One more", 10, 60, 300)
   run_trial(tab)
-  expect standing_out(tab) == ["17.8 Wh", "13.9 Wh"]
+  expect standing_out(tab) == ["12.0 Wh", "6.8 Wh"]
   expect verdicts(tab) == [
-    "B's door cost 3.9 Wh less, and only the routine differs.",
+    "B's door cost 5.2 Wh less, and only the routine differs.",
     "Neither side was cold again by the end.",
     "Both motors hardly rest even with the door shut, so their doors' costs say little.",
   ]
@@ -1316,7 +1313,7 @@ test "a trial has the room at 21 wherever the slider is, and watching a side put
   tab = paused_without_picture(:bare)
   set_room(tab, 30)
   run_trial(tab)
-  expect_long_look_to_win(tab)
+  expect_looks_to_tie(tab)
   expect tab.is_visible("Room, 30°C") and tab.has_text(css("#argument"), "and the room at 21°C.")
 
   for button in ["Watch A", "5×"] { tab.click(button) }

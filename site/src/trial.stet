@@ -16,12 +16,10 @@ pub type Door = used | left_shut
 
 pub data Peak { kind: Kind, level: Level, temperature: Int }
 
-// What happened in one play. `guarded_work` is the part of the motor's that was done behind the
-// frost guard's cover, with the door shut. `heat_gained` counts from the start, and is below zero
-// if the fridge is colder than it was.
+// What happened in one play. `heat_gained` counts from the start, and is below zero if the fridge
+// is colder than it was.
 pub data Tally {
   motor_work: Int = 0,
-  guarded_work: Int = 0,
   running_seconds: Int = 0,
   heat_inside: Int = 0,
   heat_gained: Int = 0,
@@ -78,9 +76,6 @@ fn Play.step(edit self) {
   end = @kitchen.gauges()
   @journal.record(start, end, () => none)
   if end.is_running { @so_far.running_seconds += end.seconds - start.seconds }
-  if start.is_coil_covered and start.swing == 0 {
-    @so_far.guarded_work += end.motor_work - start.motor_work
-  }
 
   // In a fresh kitchen, each shelf's air is at the dial's temperature.
   if @so_far.first_to_warm is none { @so_far.first_to_warm = journal.warmed_level(@fresh, end) }

@@ -30,6 +30,10 @@ fn watch(side: Side, seconds: Int) -> Tally {
     if now.foods.map(it => it.item).max_by(it => it.temperature) is some(item) { items.push(item) }
   }
 
+  // The frost guard rests the motor at some time, so a count that went by the thermostat would
+  // differ.
+  expect seen.any(it => it.is_thermostat_on and not it.is_running)
+
   is_warm = seen.map(it => it.levels.map(air => air >= (side.dial + 3) * 1000))
   is_cold = seen.map(it => it.levels.all(air => air <= (side.dial + 2) * 1000))
   shut_at = (seen.find_last_where(it => it.swing > 0) else panic("it never opened")) + 1
@@ -38,8 +42,6 @@ fn watch(side: Side, seconds: Int) -> Tally {
     steps.first_where(k => shut_at < k <= seconds - 300 and not is_cold[k..k + 301].has(false))
   Tally {
     motor_work: 88_000 * steps.count(k => seen[k + 1].is_running),
-    guarded_work: 88_000
-      * steps.count(k => seen[k + 1].is_running and seen[k].is_coil_covered and seen[k].swing == 0),
     running_seconds: steps.count(k => seen[k + 1].is_running),
     first_to_warm: is_warm.filter_map(levels => levels.find(true)).first().map(k => Level.all[k]),
     recovery_seconds: cold_at.map(second => second - shut_at),
@@ -59,9 +61,7 @@ test "a side's figures are just those of watching it for two hours, whatever was
   while play.advance(777) < trial_seconds {}
   seen = watch(side, 7200)
   expect Tally { ..play.tally(), heat_inside: 0, heat_gained: 0 } == seen
-  expect seen.guarded_work > 0
-    and seen.longest_warm_seconds > 0
-    and seen.recovery_seconds is not none
+  expect seen.longest_warm_seconds > 0 and seen.recovery_seconds is not none
 }
 
 fn played(contents: [Packed], door: Door, strides: [Size]) -> Tally {

@@ -70,8 +70,8 @@ fn beads_along(pipe: [Vec2], radius: F32, minutes: F32) -> List<Shape> {
   beads
 }
 
-fn lamp_color(is_running: Bool) -> u32 {
-  if is_running { 0xffb040 } else { 0x39445c }
+fn lamp_color(is_lit: Bool) -> u32 {
+  if is_lit { 0xffb040 } else { 0x39445c }
 }
 
 fn motor(is_running: Bool, minutes: F32) -> List<Shape> {
@@ -98,11 +98,11 @@ fn fan(angle: F32) -> List<Shape> {
     + [disc(hub.x, hub.y, 0.45, 0x39445c)]
 }
 
-// Its lamp is lit while the thermostat calls for cold.
-pub fn sensor(spot: Spot, is_running: Bool) -> List<Shape> {
+// Its lamp is lit while the thermostat calls for cold, even if the motor is resting.
+pub fn sensor(spot: Spot, is_thermostat_on: Bool) -> List<Shape> {
   [
     disc(0, 0, 1.7, 0x0a1020).blurred(0.5).faded(0.6),
     disc(0, 0, 1.45, 0xffffff).shaded(0xc0cad8),
-    disc(0, 0, 0.8, lamp_color(is_running)),
+    disc(0, 0, 0.8, lamp_color(is_thermostat_on)),
   ].map(shape => shape.moved(vec2(F32(spot.x), F32(spot.y)) + 0.5))
 }

@@ -60,7 +60,7 @@ fn in_the_slice(now: Snapshot, lens: Lens) -> List<Shape> {
     + fridge.cut_edges(now.door_angle)
     + standing.flat_map(shown => picture(shown, lens))
     + machinery.parts(now.gauges, now.field)
-    + machinery.sensor(now.gauges.sensor, now.gauges.is_running)
+    + machinery.sensor(now.gauges.sensor, now.gauges.is_thermostat_on)
 }
 
 // The held food, and a ghost of it where it would land.

@@ -41,3 +41,14 @@ test "the coil's cover is drawn whenever it's shut, even if the door is too" {
   (seen, foam) = (shapes.color_of_pile(in_the_slice(now, :kitchen), vec2(15.3, 47)), srgb(0xf2dfae))
   expect (abs(seen.r - foam.r) + abs(seen.b - foam.b) < 0.01) == now.gauges.is_coil_covered
 }
+
+test "the motor's lamp goes by whether it runs, and the sensor's by the thermostat" {
+  var now = World().snapshot()
+  (is_on, is_running) = each((false, false), (true, false), (true, true))
+  (now.gauges.is_thermostat_on, now.gauges.is_running) = (is_on, is_running)
+  lamps = [vec2(45.5, 46.5), vec2(23.5, 75)].map(at => {
+    shapes.color_of_pile(in_the_slice(now, :kitchen), at)
+  })
+
+  expect lamps.map(seen => seen.r > 0.9) == [is_on, is_running]
+}

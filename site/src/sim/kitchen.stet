@@ -27,7 +27,12 @@ pub unique type Kitchen {
   sensor: Spot = plan.usual_sensor,
   seconds: Int = 0,
   wary_until: Int = 0,
+  is_running: Bool = false,
 }
+  // `is_running` says whether the motor ran in the last step. It never does with the thermostat
+  // off.
+  claim if @is_running { @thermostat.is_on }
+
   claim food.are_in_order(@foods)
   claim every item in @foods { is_stocked(item, @ledger.cells) }
   claim every item in @foods { item.lags_behind(@thermostat.dial) }
@@ -38,9 +43,11 @@ pub unique type Kitchen {
   claim layout.are_found(@layout.occupants, @swing, @foods)
   claim @layout.suits(@ledger.cells)
 
-  // No control switches the thermostat, or moves the clock.
+  // No control switches the thermostat or the motor, or moves the clock.
   claim every method except [step] {
-    @thermostat.is_on == old @thermostat.is_on and @seconds == old @seconds
+    @thermostat.is_on == old @thermostat.is_on
+      and @is_running == old @is_running
+      and @seconds == old @seconds
   }
   claim every method except [turn_dial] { @thermostat.dial == old @thermostat.dial }
   claim every method except [set_house] { @house_warmth == old @house_warmth }
@@ -124,20 +131,19 @@ export fn packed(
 
 export fn Kitchen.step(edit self) {
   claim @thermostat.is_on == thermostat.calls_for_cold(old @thermostat, old @sensor_reading())
-  claim fittings.run_motor.calls.size == (if @thermostat.is_on { 1 } else { 0 })
+
+  // The motor obeys the thermostat, but rests while the door is shut and the coil is covered.
+  spec is_due = thermostat.calls_for_cold(old @thermostat, old @sensor_reading())
+    and not (old @swing == 0 and old @is_coil_covered())
+  claim @is_running == is_due and fittings.run_motor.calls.size == (if is_due { 1 } else { 0 })
 
   // A shut fridge spends nothing on a coil that can't chill it.
   claim if old @swing == 0 and old @is_coil_covered() {
     @ledger.motor_work == old @ledger.motor_work
   }
 
-  // First the motor pumps, if it's on. Then heat is conducted, once. After that only air changes.
-  spec work = if thermostat.calls_for_cold(old @thermostat, old @sensor_reading()) {
-    88_000
-  } else {
-    0
-  }
-
+  // First the motor pumps, if it runs. Then heat is conducted, once. After that only air changes.
+  spec work = if is_due { 88_000 } else { 0 }
   claim before Ledger.conduct(pumped, _) { fittings.has_pumped(old @ledger, pumped, work) }
   claim Ledger.conduct.calls.size == 1
   claim every Ledger.conduct(conducted, _) returned _ {
@@ -180,7 +186,8 @@ export fn Kitchen.step(edit self) {
 
   is_covered = @is_coil_covered()
   @thermostat.sense(@sensor_reading())
-  if @thermostat.is_on { fittings.run_motor(edit @ledger) }
+  @is_running = @thermostat.is_on and (@swing > 0 or not is_covered)
+  if @is_running { fittings.run_motor(edit @ledger) }
   @ledger.conduct(@layout.contacts(is_covered))
   @wind.step(drafts.air_degrees(@ledger), is_fan_on: @swing == 0)
   drafts.blow(edit @ledger, @wind, @layout.is_air)
@@ -421,7 +428,8 @@ fn Kitchen.rearrange(edit self, swing: Swing, take items: List<Food>) {
 export fn Kitchen.gauges(self) -> Gauges {
   // The journal and the page go by these, so each has to be the kitchen's own.
   claim result.seconds == @seconds and result.swing == @swing and result.dial == @thermostat.dial
-  claim result.is_running == @thermostat.is_on and result.sensor == @sensor
+  claim result.is_thermostat_on == @thermostat.is_on and result.sensor == @sensor
+  claim result.is_running == @is_running
   claim result.motor_work == @ledger.motor_work
     and result.given_at_rear == @ledger.taken_from_inside + @ledger.motor_work
   claim result.house_warmth == @house_warmth and result.levels.size == 4
@@ -431,7 +439,8 @@ export fn Kitchen.gauges(self) -> Gauges {
     swing: @swing,
     dial: @thermostat.dial,
     house_warmth: @house_warmth,
-    is_running: @thermostat.is_on,
+    is_thermostat_on: @thermostat.is_on,
+    is_running: @is_running,
     is_coil_covered: @is_coil_covered(),
     sensor: @sensor,
     sensor_reading: @sensor_reading(),

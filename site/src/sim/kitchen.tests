@@ -209,7 +209,7 @@ test "a second opening chills the bottom shelf's air for a while, and freezes no
   expect coldest_food(kitchen) > 3 * degree
 }
 
-test "the frost guard covers the coil for a food in the fridge, and leaves the thermostat alone" {
+test "the frost guard covers the coil for a food in the fridge, and rests just the motor" {
   var kitchen = packed(:bare, 1)
   kitchen.step()
   expect not kitchen.gauges().is_coil_covered
@@ -222,8 +222,14 @@ test "the frost guard covers the coil for a food in the fridge, and leaves the t
   add_food(edit kitchen, :soup, 25, 26)
   kitchen.move_sensor(Spot { x: 29, y: 34 })
   run_for(edit kitchen, 1)
-  expect kitchen.gauges().is_coil_covered and kitchen.gauges().is_running
-  expect kitchen.air_temperature(plan.cooling_coil) == -3000
+  expect kitchen.gauges().is_coil_covered and kitchen.gauges().is_thermostat_on
+  expect not kitchen.gauges().is_running and kitchen.gauges().motor_work == 0
+  expect kitchen.air_temperature(plan.cooling_coil) == 1000
+
+  // With the door open, the motor obeys the thermostat, and chills the covered coil.
+  hold_door(edit kitchen, 90, 60)
+  expect kitchen.gauges().is_running and kitchen.air_temperature(plan.cooling_coil) == -3000
+  kitchen.swing_door(0)
 
   for slot in 0..3 {
     kitchen.lift(slot)
@@ -637,7 +643,7 @@ test "a shut fridge works harder in a warmer room" {
 
 test "a house that's made warmer changes nothing at once, and the room follows within two hours" {
   set_time_limit(10m)
-  (from, to, used) = each((21, 21, "37.6"), (21, 30, "49.0"), (30, 30, "61.9"))
+  (from, to, used) = each((21, 21, "37.6"), (21, 30, "49.0"), (30, 30, "55.0"))
   var kitchen = packed(:weekly, 4, from)
   before = (kitchen.field(), kitchen.food_readings())
   kitchen.set_house(to)

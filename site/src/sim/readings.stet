@@ -5,12 +5,14 @@ import ../rules/plan { Rect, Spot, Swing }
 import ../rules/thermostat { Dial }
 import ./food { Slot }
 
-// `levels` has the air's temperature on each shelf, from the top down.
+// `levels` has the air's temperature on each shelf, from the top down. `is_running` says whether
+// the motor ran in the last step.
 pub data Gauges {
   seconds: Int,
   swing: Swing,
   dial: Dial,
   house_warmth: Warmth,
+  is_thermostat_on: Bool,
   is_running: Bool,
   is_coil_covered: Bool,
   sensor: Spot,

@@ -12,7 +12,6 @@ table Figure    | label: Str {
   door_cost     | "The door's cost"
   cost_in_all   | "Cost in all"
   motor         | "Motor used"
-  guarded       | "…of it behind the frost guard"
   first_to_warm | "First to warm"
   recovery      | "Cold again in"
   warmest       | "Warmest food"
@@ -25,7 +24,6 @@ fn Figure.text_for(self, outcome: Outcome) -> Text {
     :door_cost => words.energy(outcome.door_cost)
     :cost_in_all => words.energy(tally.cost_in_all())
     :motor => words.energy(tally.motor_work)
-    :guarded => words.energy(tally.guarded_work)
     :first_to_warm => tally.first_to_warm?.label else "None"
     :recovery => tally.recovery_seconds.map(words.exact_span) else "Not by the end"
     :warmest => tally.warmest.map(describe) else "No food"
