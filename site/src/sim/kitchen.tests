@@ -701,3 +701,66 @@ test "a fridge that's never opened goes on using about what it did at first, and
     expect watt_hours(kitchen) - before <= 90 and total_warm_seconds(kitchen) == 0
   }
 }
+
+// ## Packings of one's own
+
+// Each food is given by its left and its bottom, as a kept packing has them.
+fn own_packing(others: [packings.Packed], places: [(Kind, Int, Int)]) -> Packing {
+  added = places.map(((kind, x, y)) => packings.Packed { kind, space: kind.standing(x, y) })
+  contents = packings.Contents.of(others + added) else panic("it can't stand")
+  :kept(packings.Kept { name: "Mine", contents })
+}
+
+// Opens the door wide at once, and again in this rhythm until two hours or the openings are over.
+fn keep_opening(edit kitchen: Kitchen, open: Int, shut: Int, most_openings: Int = 999) {
+  for second in 0..7200 {
+    is_open = second % (open + shut) < open and second / (open + shut) < most_openings
+    hold_door(edit kitchen, if is_open { 90 } else { 0 }, 1)
+  }
+}
+
+test "a lettuce on a jar at the back of Bottom isn't frozen by what drains from the duct" {
+  set_time_limit(10m)
+  packing = own_packing(
+    [],
+    [
+      (:pizza, 33, 53), (:jam, 21, 68), (:lettuce, 21, 53), (:lettuce, 19, 63), (:jam, 26, 68),
+      (:leftovers, 25, 63),
+    ],
+  )
+
+  var kitchen = packed(packing, 3)
+  keep_opening(edit kitchen, 242, 1134)
+}
+
+test "with the dial at 4, a cheese on a pot of soup at the back of Bottom isn't frozen" {
+  set_time_limit(10m)
+  packing = own_packing(
+    [],
+    [
+      (:milk, 40, 53), (:soup, 19, 68), (:cheese, 19, 61), (:cheese, 41, 43), (:water, 33, 68),
+      (:pizza, 26, 53), (:lettuce, 37, 68), (:soup, 37, 62),
+    ],
+  )
+
+  var kitchen = packed(packing, 4)
+  keep_opening(edit kitchen, 204, 756)
+}
+
+test "with the dial at 3, five peeks don't freeze a jam at the back of Bare's floor" {
+  set_time_limit(10m)
+  var kitchen = packed(own_packing(Packing.bare.contents(), [(:jam, 17, 68)]), 3)
+  keep_opening(edit kitchen, 15, 840, most_openings: 5)
+}
+
+test "with the dial at 3, openings in a cool room don't freeze Bare's cheese" {
+  set_time_limit(10m)
+  var kitchen = packed(:bare, 3, 15)
+  keep_opening(edit kitchen, 105, 1210)
+}
+
+test "with the dial at 3, a shut fridge in a hot room doesn't freeze a lettuce on Top's cheese" {
+  set_time_limit(10m)
+  var kitchen = packed(own_packing(Packing.weekly.contents(), [(:lettuce, 38, 19)]), 3, 30)
+  hold_door(edit kitchen, 0, 3 * 3600)
+}
