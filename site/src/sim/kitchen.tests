@@ -764,3 +764,42 @@ test "with the dial at 3, a shut fridge in a hot room doesn't freeze a lettuce o
   var kitchen = packed(own_packing(Packing.weekly.contents(), [(:lettuce, 38, 19)]), 3, 30)
   hold_door(edit kitchen, 0, 3 * 3600)
 }
+
+// One food plugs the gap between the Lower shelf and the door, which stalls the fan's draft. A
+// light one is heaped at the back of Bottom, where the duct drains, and a few more are anywhere.
+fn awkward_packing(edit rng: random.Rng) -> Packing {
+  plug = [Kind.pizza, :leftovers, :eggs, :soup][rng.below(4)]
+  var drops: List<(Kind, Spot)> = [
+    (plug, Spot { x: 47 - plug.width, y: 53 - plug.height }),
+    ([Kind.jam, :leftovers][rng.below(2)], Spot { x: 19 + rng.below(3), y: 63 }),
+    ([Kind.lettuce, :cheese][rng.below(2)], Spot { x: 18 + rng.below(3), y: 57 }),
+  ]
+
+  for _ in 0..rng.below(6) {
+    drops.push((Kind.all[rng.below(Kind.all.size)], random_spot(edit rng, plan.interior)))
+  }
+
+  var contents = List<packings.Packed>()
+  for (kind, corner) in drops {
+    space = stacking.landing(kind.held_at(corner), contents.map(it => it.space)) else continue
+    if plan.interior.holds(space) { contents.push(packings.Packed { kind, space }) }
+  }
+
+  own_packing(contents, [])
+}
+
+test "whatever the packing and the room, no food freezes when the door opens at the worst time" {
+  set_time_limit(10m)
+  var rng = random.new(u64(each(0..12)))
+  var kitchen = packed(awkward_packing(edit rng), 3 + rng.below(2), 15 + rng.below(16))
+  while kitchen.seconds < 7200 {
+    hold_door(edit kitchen, 90, 120 + rng.below(200))
+
+    // That's just as the guard acts, when the motor has run for as long as it can.
+    hold_door(edit kitchen, 0, 310 + rng.below(500))
+    for _ in 0..900 {
+      if kitchen.is_coil_covered() { break }
+      hold_door(edit kitchen, 0, 1)
+    }
+  }
+}
