@@ -922,17 +922,17 @@ fn standing_out(tab: BrowserTab) -> List<Text> { tab.texts(css(".figures strong"
 
 const no_results: List<Text> = List.filled(7, "–")
 
-fn expect_looks_to_tie(tab: BrowserTab) {
+fn expect_short_looks_to_win(tab: BrowserTab) {
   expect results(tab, "A")
-    == ["24.6 Wh", "51.5 Wh", "56.1 Wh", "Top", "13 min 22 s", "Cheese on Top, 6.9°", "None"]
+    == ["25.3 Wh", "51.5 Wh", "56.1 Wh", "Top", "13 min 22 s", "Cheese on Top, 6.9°", "None"]
   expect results(tab, "B")
-    == ["22.1 Wh", "49.0 Wh", "60.6 Wh", "Top", "5 min 58 s", "Lettuce on Bottom, 6.9°", "None"]
-  expect verdicts(tab) == ["The two doors cost about the same, and only the routine differs."]
+    == ["19.5 Wh", "45.7 Wh", "56.6 Wh", "Top", "9 min 40 s", "Lettuce on Bottom, 7.4°", "None"]
+  expect verdicts(tab) == ["B's door cost 5.8 Wh less, and only the routine differs."]
   expect tab.count(css(".verdict.warning")) == 0
-  expect standing_out(tab) == ["24.6 Wh", "22.1 Wh"]
+  expect standing_out(tab) == ["25.3 Wh", "19.5 Wh"]
 }
 
-test "a trial finds that one long look and ten short ones tie, and leaves a paused kitchen be" {
+test "a trial finds that ten short looks beat one long one, and leaves a paused kitchen be" {
   set_time_limit(30m)
   tab = paused_for_trial()
   for button in ["Open the door", "1×"] { tab.click(button) }
@@ -952,7 +952,7 @@ test "a trial finds that one long look and ten short ones tie, and leaves a paus
   ]
 
   run_trial(tab)
-  expect_looks_to_tie(tab)
+  expect_short_looks_to_win(tab)
   expect kitchen_as_shown(tab) == before
 }
 
@@ -1006,7 +1006,7 @@ test "a trial gives the same results while the kitchen is meddled with" {
 
   tab.click("Shut the door")
   wait_for_trial(tab)
-  expect_looks_to_tie(tab)
+  expect_short_looks_to_win(tab)
   expect tab.is_visible("Thermostat, 1°C") and not is_marked(tab, "Weekly shop")
 }
 
@@ -1073,7 +1073,7 @@ test "two packings cost about the same, and a changed dial clears its side and e
   set_side(tab, "B", "Bottles", 1, 600)
   run_trial(tab)
   bottles = results(tab, "B")
-  expect results(tab, "A")[..2] == ["24.6 Wh", "51.5 Wh"] and bottles[..2] == ["26.5 Wh", "54.0 Wh"]
+  expect results(tab, "A")[..2] == ["25.3 Wh", "51.5 Wh"] and bottles[..2] == ["26.5 Wh", "54.0 Wh"]
   expect verdicts(tab)
     == ["The two sides cost about the same in all, and only the packing differs."]
   expect standing_out(tab) == ["51.5 Wh", "54.0 Wh"]
@@ -1094,11 +1094,11 @@ test "a colder dial costs more in all, though the two doors cost about the same"
   set_time_limit(30m)
   tab = paused_for_trial()
   for party in ["A", "B"] { set_side(tab, party, "Bottles", 1, 600) }
-  tab.type("Dial for A", "3")
+  tab.type("Dial for B", "5")
   run_trial(tab)
-  expect results(tab, "A")[..2] == ["28.1 Wh", "57.5 Wh"]
-  expect results(tab, "B")[..2] == ["26.5 Wh", "54.0 Wh"]
-  expect verdicts(tab) == ["B cost 3.5 Wh less in all, and only the dial differs."]
+  expect results(tab, "A")[..2] == ["26.5 Wh", "54.0 Wh"]
+  expect results(tab, "B")[..2] == ["25.2 Wh", "50.7 Wh"]
+  expect verdicts(tab) == ["B cost 3.3 Wh less in all, and only the dial differs."]
 }
 
 test "a kept packing is tried against Crammed, and recovers in just that time when it's watched" {
@@ -1110,7 +1110,7 @@ test "a kept packing is tried against Crammed, and recovers in just that time wh
   run_trial(tab)
   (own, crammed) = (results(tab, "A"), results(tab, "B"))
   expect (own[0], own[4], own[6]) == ("25.5 Wh", "15 min 39 s", "None")
-  expect crammed[0] == "23.9 Wh"
+  expect crammed[0] == "26.7 Wh"
   expect crammed[4..] == ["19 min 40 s", "Lettuce on Top, 9.1°", "14 min 6 s"]
 
   for button in ["Watch A", "5×"] { tab.click(button) }
@@ -1153,7 +1153,7 @@ test "a jar of jam that keeps the frost guard acting rests the motor, and earns 
   set_side(tab, "A", "One more", 1, 600)
   set_side(tab, "B", "Bottles", 1, 600)
   run_trial(tab)
-  expect results(tab, "A")[..3] == ["14.1 Wh", "37.5 Wh", "22.2 Wh"]
+  expect results(tab, "A")[..3] == ["13.7 Wh", "36.6 Wh", "19.4 Wh"]
   expect verdicts(tab)[1..] == ["A wasn't cold again by the end."]
 }
 
@@ -1183,10 +1183,10 @@ test "a lettuce that leaves a shelf warm costs less in all, but earns a warning"
   set_side(tab, "A", "One more", 1, 600)
   set_side(tab, "B", "Weekly shop", 1, 600)
   run_trial(tab)
-  expect standing_out(tab) == ["44.9 Wh", "51.5 Wh"]
-  expect results(tab, "A")[4..6] == ["Not by the end", "Lettuce on Top, 11.9°"]
+  expect standing_out(tab) == ["43.5 Wh", "51.5 Wh"]
+  expect results(tab, "A")[4..6] == ["Not by the end", "Lettuce on Top, 12.2°"]
   expect verdicts(tab) == [
-    "A cost 6.6 Wh less in all, and only the packing differs.",
+    "A cost 8.0 Wh less in all, and only the packing differs.",
     "A wasn't cold again by the end.",
   ]
 }
@@ -1200,7 +1200,7 @@ test "a side that's cold again can still have a motor that hardly rests" {
   run_trial(tab)
   (own, weekly) = (results(tab, "A"), results(tab, "B"))
   expect own[..2] == ["0.4 Wh", "155.9 Wh"] and own[4] == "1 s"
-  expect weekly[..2] == ["24.6 Wh", "51.5 Wh"]
+  expect weekly[..2] == ["25.3 Wh", "51.5 Wh"]
   expect verdicts(tab) == [
     "B cost 104.4 Wh less in all, but both the packing and the routine differ, so this isn't a fair test of any one of them.",
     "A's motor hardly rests even with the door shut, so its door's cost says little.",
@@ -1313,7 +1313,7 @@ test "a trial has the room at 21 wherever the slider is, and watching a side put
   tab = paused_without_picture(:bare)
   set_room(tab, 30)
   run_trial(tab)
-  expect_looks_to_tie(tab)
+  expect_short_looks_to_win(tab)
   expect tab.is_visible("Room, 30°C") and tab.has_text(css("#argument"), "and the room at 21°C.")
 
   for button in ["Watch A", "5×"] { tab.click(button) }

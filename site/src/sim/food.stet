@@ -49,11 +49,18 @@ pub fn Food.coldest_part(self, cells: [Cell]) -> Int {
 }
 
 // Its lagging dial, once that has followed the real one from `was` to `dial` as far as it can.
-pub fn Food.next_lagging_dial(self, was: Dial, dial: Dial, cells: [Cell]) -> Dial? {
+pub fn Food.next_lagging_dial(
+  self,
+  was: Dial,
+  dial: Dial,
+  cells: [Cell],
+  air_frost: Size,
+) -> Dial? {
   // It only starts to lag when the dial goes up, and never goes by a colder setting than it did.
   claim if result is some(setting) { (@lagging_dial else was) <= setting < dial }
 
-  frost.lagging_dial(@lagging_dial else was, dial, @temperature(cells), @coldest_part(cells))
+  chill = frost.chill(air_frost, @kind)
+  frost.lagging_dial(@lagging_dial else was, dial, @temperature(cells), @coldest_part(cells), chill)
 }
 
 // Whether its lagging dial, if it has one, is colder than this.

@@ -27,6 +27,7 @@ pub unique type Kitchen {
   sensor: Spot = plan.usual_sensor,
   seconds: Int = 0,
   wary_until: Int = 0,
+  air_frost: Size = 0,
   is_running: Bool = false,
 }
   // `is_running` says whether the motor ran in the last step. It never does with the thermostat
@@ -49,6 +50,7 @@ pub unique type Kitchen {
       and @is_running == old @is_running
       and @seconds == old @seconds
   }
+  claim every method except [step] { @air_frost == old @air_frost }
   claim every method except [turn_dial] { @thermostat.dial == old @thermostat.dial }
   claim every method except [set_house] { @house_warmth == old @house_warmth }
 
@@ -176,10 +178,14 @@ export fn Kitchen.step(edit self) {
   claim every k, was in old @foods {
     now = @foods[k]
     is_warm = was.temperature(@ledger.cells) > 8000
-    lagging_dial = was.next_lagging_dial(@thermostat.dial, @thermostat.dial, @ledger.cells)
+    lagging_dial =
+      was.next_lagging_dial(@thermostat.dial, @thermostat.dial, @ledger.cells, @air_frost)
     now == Food { ..was, halo: now.halo, lagging_dial }
       and now.halo.warm_seconds == was.halo.warm_seconds + (if is_warm { 1 } else { 0 })
   }
+
+  // The frost guard reckons with all the frost that's loose.
+  claim @air_frost >= @loose_frost()
 
   // Each step with the door open makes the frost guard wary for five minutes more.
   claim @wary_until == (if @swing > 0 { @seconds + 300 } else { old @wary_until })
@@ -192,13 +198,29 @@ export fn Kitchen.step(edit self) {
   @wind.step(drafts.air_degrees(@ledger), is_fan_on: @swing == 0)
   drafts.blow(edit @ledger, @wind, @layout.is_air)
   fittings.air_the_room(edit @ledger, @house_warmth)
+  @air_frost = frost.remembered(@air_frost, @loose_frost())
   for edit item in @foods {
     item.halo.pass_step(item.temperature(@ledger.cells))
-    item.lagging_dial = item.next_lagging_dial(@thermostat.dial, @thermostat.dial, @ledger.cells)
+    item.lagging_dial =
+      item.next_lagging_dial(@thermostat.dial, @thermostat.dial, @ledger.cells, @air_frost)
   }
 
   @seconds += step_seconds
   if @swing > 0 { @wary_until = @seconds + frost.wary_seconds }
+}
+
+// Air that's high in the duct is no threat to food yet. At its foot, it drains onto the bottom
+// shelf as soon as the door opens.
+const near_food: List<Size> = plan.rect(16, 9, 31, 59).places() + plan.rect(11, 53, 5, 15).places()
+
+// The frost in the air that's near the food.
+fn Kitchen.loose_frost(self) -> Size {
+  var total: Size = 0
+  for place in near_food {
+    if @layout.is_air[place] { total += max(-@ledger.cells[place].heat, 0) }
+  }
+
+  total
 }
 
 // A cover shuts around the cooling coil while the door is open. The fan is off then, so air that
@@ -218,8 +240,9 @@ fn Kitchen.is_coil_covered(self) -> Bool {
   // Even then, the colder setting's limits hold. Just after an opening, the dial's own always do.
   claim every item in @foods {
     (mean, coldest) = (item.temperature(@ledger.cells), item.coldest_part(@ledger.cells))
-    is_too_cold = frost.is_at_risk(item.lagging_dial else @thermostat.dial, false, mean, coldest)
-      or (@seconds < @wary_until and frost.is_at_risk(@thermostat.dial, true, mean, coldest))
+    (dial, chill) = (@thermostat.dial, frost.chill(@air_frost, item.kind))
+    is_too_cold = frost.is_at_risk(item.lagging_dial else dial, false, mean, coldest, chill)
+      or (@seconds < @wary_until and frost.is_at_risk(dial, true, mean, coldest, chill))
     if plan.interior.holds(item.space) and is_too_cold { result }
   }
 
@@ -237,7 +260,8 @@ fn Kitchen.is_coil_covered(self) -> Bool {
 fn Kitchen.is_at_risk(self, item: Food) -> Bool {
   (cells, is_wary) = (@ledger.cells, @seconds < @wary_until)
   dial = if is_wary { @thermostat.dial } else { item.lagging_dial else @thermostat.dial }
-  frost.is_at_risk(dial, is_wary, item.temperature(cells), item.coldest_part(cells))
+  chill = frost.chill(@air_frost, item.kind)
+  frost.is_at_risk(dial, is_wary, item.temperature(cells), item.coldest_part(cells), chill)
 }
 
 // ## Controls
@@ -263,13 +287,13 @@ export fn Kitchen.turn_dial(edit self, dial: Dial) {
   // It changes nothing about a food but the setting that the frost guard goes by.
   claim @foods.size == old @foods.size
   claim every k, was in old @foods {
-    lagging_dial = was.next_lagging_dial(old @thermostat.dial, dial, @ledger.cells)
+    lagging_dial = was.next_lagging_dial(old @thermostat.dial, dial, @ledger.cells, @air_frost)
     @foods[k] == Food { ..was, lagging_dial }
   }
 
   @foods = @foods.map(item => Food {
     ..item,
-    lagging_dial: item.next_lagging_dial(@thermostat.dial, dial, @ledger.cells),
+    lagging_dial: item.next_lagging_dial(@thermostat.dial, dial, @ledger.cells, @air_frost),
   })
 
   @thermostat.turn(dial)

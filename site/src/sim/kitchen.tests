@@ -313,7 +313,7 @@ fn thawing() -> Kitchen {
 test "a frozen food keeps its old limit after the dial goes up, and takes on each that it outgrows" {
   var kitchen = thawing()
   expect not kitchen.gauges().is_coil_covered
-  for (limit, warmed) in [(-1500, 100), (-500, 1350), (750, 2100), (1500, 4000)] {
+  for (limit, warmed) in [(-1500, 100), (-500, 1850), (1250, 2100), (1500, 4000)] {
     expect not is_covered_at(edit kitchen, 1, limit + 50)
     expect is_covered_at(edit kitchen, 1, limit - 50)
     expect not is_covered_at(edit kitchen, 1, warmed)
@@ -643,7 +643,7 @@ test "a shut fridge works harder in a warmer room" {
 
 test "a house that's made warmer changes nothing at once, and the room follows within two hours" {
   set_time_limit(10m)
-  (from, to, used) = each((21, 21, "37.6"), (21, 30, "49.0"), (30, 30, "55.0"))
+  (from, to, used) = each((21, 21, "37.6"), (21, 30, "44.7"), (30, 30, "49.4"))
   var kitchen = packed(:weekly, 4, from)
   before = (kitchen.field(), kitchen.food_readings())
   kitchen.set_house(to)
