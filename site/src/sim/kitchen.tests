@@ -702,6 +702,18 @@ test "a fridge that's never opened goes on using about what it did at first, and
   }
 }
 
+test "six hours after the dial is turned up to 3 or more, no food is frozen" {
+  set_time_limit(30m)
+  (packing, room, from, hours, to) =
+    each((Packing.weekly, 21, 2, 6, 3), (Packing.bottles, 30, 1, 3, 4))
+  var kitchen = packed(packing, from, room)
+  run_for(edit kitchen, 60 * hours)
+  expect coldest_food(kitchen) < 0
+  kitchen.turn_dial(to)
+  run_for(edit kitchen, 6 * 60)
+  hold_door(edit kitchen, 0, 2 * 3600)
+}
+
 // ## Packings of one's own
 
 // Each food is given by its left and its bottom, as a kept packing has them.
