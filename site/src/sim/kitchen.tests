@@ -353,6 +353,25 @@ test "a food that's left to warm covers the coil for just five minutes after an 
   expect not kitchen.gauges().is_coil_covered and coldest_food(kitchen) < 0
 }
 
+// The clock is put forward by hand, so that the milk stays as cold as it was.
+test "three hours after the dial goes up, however it's turned since, the guard is as if it never was" {
+  set_time_limit(5m)
+  var rng = random.new(u64(each(0..20)))
+  var turned = packed(:bare, 1 + rng.below(3))
+  set_temperature(edit turned, 1, rng.below(2500) - 1500)
+  for _ in 0..6 {
+    turned.turn_dial(turned.thermostat.dial + rng.below(8 - turned.thermostat.dial))
+    turned.turn_dial(4 + rng.below(4))
+    turned.seconds += 1799
+    turned.step()
+  }
+
+  var steady = packed(:bare, turned.thermostat.dial)
+  for temperature in -1450..3000 by 100 {
+    expect is_covered_at(edit turned, 1, temperature) == is_covered_at(edit steady, 1, temperature)
+  }
+}
+
 fn add_food(edit kitchen: Kitchen, kind: Kind, x: Int, y: Int) {
   expect kitchen.fetch(kind, Spot { x, y })
   kitchen.put_down()
