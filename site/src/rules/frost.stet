@@ -95,6 +95,9 @@ test is_at_risk {
 // just above them is still giving up heat to the cold around it, and would dip under them again.
 const warming_margin = 500
 
+// A food in the path of the cold air never warms that far, so the guard waits only this long.
+pub const lenient_seconds = 3 * 3600
+
 // When the dial is turned up, the guard follows it only as each food warms. Given the setting that
 // it went by for a food, this is the one to go by now, or none if it has caught up with the dial.
 pub fn lagging_dial(last: Dial, dial: Dial, mean: Int, coldest: Int, chill: Size) -> Dial? {

@@ -63,8 +63,21 @@ pub fn Food.next_lagging_dial(
   frost.lagging_dial(@lagging_dial else was, dial, @temperature(cells), @coldest_part(cells), chill)
 }
 
-// Whether its lagging dial, if it has one, is colder than this.
-pub spec fn Food.lags_behind(self, dial: Dial) -> Bool { (@lagging_dial else 0) < dial }
+// Its lagging dial after a step. It has none once the guard has stopped being lenient.
+pub fn Food.stepped_dial(
+  self,
+  dial: Dial,
+  is_lenient: Bool,
+  cells: [Cell],
+  air_frost: Size,
+) -> Dial? {
+  if is_lenient { @next_lagging_dial(dial, dial, cells, air_frost) } else { none }
+}
+
+// Whether it only has a lagging dial if the guard is lenient, and then one that's colder than this.
+pub spec fn Food.lags_behind(self, dial: Dial, is_lenient: Bool) -> Bool {
+  if @lagging_dial is some(setting) { setting < dial and is_lenient }
+}
 
 // Each food has a slot of its own and its true shape. None stands in another, or against a coil.
 pub spec fn are_in_order(all: [Food]) -> Bool {
@@ -88,6 +101,21 @@ pub spec fn Food.is_one_of(self, all: [Food]) -> Bool {
       and item.kind == @kind
       and item.halo == @halo
       and item.lagging_dial == @lagging_dial
+  }
+}
+
+// Brings each food's halo and lagging dial up to date with its cells.
+pub fn pass_step(edit all: [Food], dial: Dial, is_lenient: Bool, cells: [Cell], air_frost: Size) {
+  claim every k, was in old all {
+    is_warm = was.temperature(cells) > 8000
+    lagging_dial = was.stepped_dial(dial, is_lenient, cells, air_frost)
+    all[k] == Food { ..was, halo: all[k].halo, lagging_dial }
+      and all[k].halo.warm_seconds == was.halo.warm_seconds + (if is_warm { 1 } else { 0 })
+  }
+
+  for edit item in all {
+    item.lagging_dial = item.stepped_dial(dial, is_lenient, cells, air_frost)
+    item.halo.pass_step(item.temperature(cells))
   }
 }
 

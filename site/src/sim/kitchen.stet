@@ -27,6 +27,7 @@ pub unique type Kitchen {
   sensor: Spot = plan.usual_sensor,
   seconds: Int = 0,
   wary_until: Int = 0,
+  lenient_until: Int = 0,
   air_frost: Size = 0,
   is_running: Bool = false,
 }
@@ -36,7 +37,12 @@ pub unique type Kitchen {
 
   claim food.are_in_order(@foods)
   claim every item in @foods { is_stocked(item, @ledger.cells) }
-  claim every item in @foods { item.lags_behind(@thermostat.dial) }
+
+  // No food has an old setting's limits for more than three hours.
+  claim @lenient_until <= @seconds + 3 * 3600
+  claim every item in @foods {
+    item.lags_behind(@thermostat.dial, @seconds < @lenient_until)
+  }
 
   claim plan.interior.has(@sensor)
 
@@ -51,7 +57,9 @@ pub unique type Kitchen {
       and @seconds == old @seconds
   }
   claim every method except [step] { @air_frost == old @air_frost }
-  claim every method except [turn_dial] { @thermostat.dial == old @thermostat.dial }
+  claim every method except [turn_dial] {
+    @thermostat.dial == old @thermostat.dial and @lenient_until == old @lenient_until
+  }
   claim every method except [set_house] { @house_warmth == old @house_warmth }
 
   // Nor does one change any heat, unless it brings in a new food.
@@ -179,7 +187,7 @@ export fn Kitchen.step(edit self) {
     now = @foods[k]
     is_warm = was.temperature(@ledger.cells) > 8000
     lagging_dial =
-      was.next_lagging_dial(@thermostat.dial, @thermostat.dial, @ledger.cells, @air_frost)
+      was.stepped_dial(@thermostat.dial, @seconds < @lenient_until, @ledger.cells, @air_frost)
     now == Food { ..was, halo: now.halo, lagging_dial }
       and now.halo.warm_seconds == was.halo.warm_seconds + (if is_warm { 1 } else { 0 })
   }
@@ -199,13 +207,14 @@ export fn Kitchen.step(edit self) {
   drafts.blow(edit @ledger, @wind, @layout.is_air)
   fittings.air_the_room(edit @ledger, @house_warmth)
   @air_frost = frost.remembered(@air_frost, @loose_frost())
-  for edit item in @foods {
-    item.halo.pass_step(item.temperature(@ledger.cells))
-    item.lagging_dial =
-      item.next_lagging_dial(@thermostat.dial, @thermostat.dial, @ledger.cells, @air_frost)
-  }
-
   @seconds += step_seconds
+  food.pass_step(
+    edit @foods,
+    @thermostat.dial,
+    @seconds < @lenient_until,
+    @ledger.cells,
+    @air_frost,
+  )
   if @swing > 0 { @wary_until = @seconds + frost.wary_seconds }
 }
 
@@ -284,11 +293,23 @@ export fn Kitchen.turn_dial(edit self, dial: Dial) {
     dial < old @thermostat.dial or @seconds < @wary_until
   }
 
+  // Turning it again gives a food that's already left to warm no longer.
+  claim @lenient_until
+    == if (any was in old @foods { was.lagging_dial is not none }) {
+      old @lenient_until
+    } else {
+      @seconds + 3 * 3600
+    }
+
   // It changes nothing about a food but the setting that the frost guard goes by.
   claim @foods.size == old @foods.size
   claim every k, was in old @foods {
     lagging_dial = was.next_lagging_dial(old @thermostat.dial, dial, @ledger.cells, @air_frost)
     @foods[k] == Food { ..was, lagging_dial }
+  }
+
+  if @foods.all(item => item.lagging_dial is none) {
+    @lenient_until = @seconds + frost.lenient_seconds
   }
 
   @foods = @foods.map(item => Food {
@@ -437,7 +458,8 @@ fn stock(edit heat: Ledger, item: Food, temperature: Int) {
 // The door and the food only move by way of this, so that the layout and the wind keep up.
 fn Kitchen.rearrange(edit self, swing: Swing, take items: List<Food>) {
   proved require food.are_in_order(items) and every item in items {
-    is_stocked(item, @ledger.cells) and item.lags_behind(@thermostat.dial)
+    is_stocked(item, @ledger.cells)
+      and item.lags_behind(@thermostat.dial, @seconds < @lenient_until)
   }
 
   claim @swing == swing and @foods == items

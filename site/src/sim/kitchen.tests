@@ -358,7 +358,10 @@ test "three hours after the dial goes up, however it's turned since, the guard i
   set_time_limit(5m)
   var rng = random.new(u64(each(0..20)))
   var turned = packed(:bare, 1 + rng.below(3))
-  set_temperature(edit turned, 1, rng.below(2500) - 1500)
+  for which, temperature in [4000, rng.below(2500) - 1500, 4000] {
+    set_temperature(edit turned, which, temperature)
+  }
+
   for _ in 0..6 {
     turned.turn_dial(turned.thermostat.dial + rng.below(8 - turned.thermostat.dial))
     turned.turn_dial(4 + rng.below(4))
@@ -369,6 +372,15 @@ test "three hours after the dial goes up, however it's turned since, the guard i
   var steady = packed(:bare, turned.thermostat.dial)
   for temperature in -1450..3000 by 100 {
     expect is_covered_at(edit turned, 1, temperature) == is_covered_at(edit steady, 1, temperature)
+  }
+}
+
+test "a frozen food is left to warm for three hours, and a later turn of the dial gets three more" {
+  var kitchen = thawing()
+  for _ in 0..2 {
+    kitchen.seconds += 3 * 3600 - 2
+    expect not is_covered_at(edit kitchen, 1, -1000) and is_covered_at(edit kitchen, 1, -1000)
+    for dial in [1, 4] { kitchen.turn_dial(dial) }
   }
 }
 
