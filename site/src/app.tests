@@ -924,12 +924,12 @@ const no_results: List<Text> = List.filled(7, "–")
 
 fn expect_short_looks_to_win(tab: BrowserTab) {
   expect results(tab, "A")
-    == ["25.3 Wh", "51.5 Wh", "56.1 Wh", "Top", "13 min 22 s", "Cheese on Top, 6.9°", "None"]
+    == ["25.2 Wh", "51.5 Wh", "56.1 Wh", "Top", "13 min 22 s", "Cheese on Top, 6.9°", "None"]
   expect results(tab, "B")
-    == ["19.5 Wh", "45.7 Wh", "56.6 Wh", "Top", "9 min 40 s", "Lettuce on Bottom, 7.4°", "None"]
-  expect verdicts(tab) == ["B's door cost 5.8 Wh less, and only the routine differs."]
+    == ["19.6 Wh", "45.9 Wh", "58.6 Wh", "Top", "13 min 0 s", "Lettuce on Bottom, 7.5°", "None"]
+  expect verdicts(tab) == ["B's door cost 5.6 Wh less, and only the routine differs."]
   expect tab.count(css(".verdict.warning")) == 0
-  expect standing_out(tab) == ["25.3 Wh", "19.5 Wh"]
+  expect standing_out(tab) == ["25.2 Wh", "19.6 Wh"]
 }
 
 test "a trial finds that ten short looks beat one long one, and leaves a paused kitchen be" {
@@ -1073,7 +1073,7 @@ test "two packings cost about the same, and a changed dial clears its side and e
   set_side(tab, "B", "Bottles", 1, 600)
   run_trial(tab)
   bottles = results(tab, "B")
-  expect results(tab, "A")[..2] == ["25.3 Wh", "51.5 Wh"] and bottles[..2] == ["26.5 Wh", "54.0 Wh"]
+  expect results(tab, "A")[..2] == ["25.2 Wh", "51.5 Wh"] and bottles[..2] == ["26.5 Wh", "54.0 Wh"]
   expect verdicts(tab)
     == ["The two sides cost about the same in all, and only the packing differs."]
   expect standing_out(tab) == ["51.5 Wh", "54.0 Wh"]
@@ -1110,7 +1110,7 @@ test "a kept packing is tried against Crammed, and recovers in just that time wh
   run_trial(tab)
   (own, crammed) = (results(tab, "A"), results(tab, "B"))
   expect (own[0], own[4], own[6]) == ("25.5 Wh", "15 min 39 s", "None")
-  expect crammed[0] == "26.7 Wh"
+  expect crammed[0] == "24.8 Wh"
   expect crammed[4..] == ["19 min 40 s", "Lettuce on Top, 9.1°", "14 min 6 s"]
 
   for button in ["Watch A", "5×"] { tab.click(button) }
@@ -1153,24 +1153,24 @@ test "a jar of jam that keeps the frost guard acting rests the motor, and earns 
   set_side(tab, "A", "One more", 1, 600)
   set_side(tab, "B", "Bottles", 1, 600)
   run_trial(tab)
-  expect results(tab, "A")[..3] == ["13.7 Wh", "36.6 Wh", "19.4 Wh"]
+  expect results(tab, "A")[..3] == ["13.7 Wh", "36.7 Wh", "19.8 Wh"]
   expect verdicts(tab)[1..] == ["A wasn't cold again by the end."]
 }
 
-// A lone cheese between the Lower shelf and the door keeps the cold air from the sensor.
-fn keep_plug(tab: BrowserTab) { keep_one_more(tab, [], :cheese, 41, 53) }
+// A lone box of leftovers between the Lower shelf and the door keeps the cold air from the sensor.
+fn keep_plug(tab: BrowserTab) { keep_one_more(tab, [], :leftovers, 39, 53) }
 
-test "a cheese that keeps the motor running loses, though its door costs less" {
+test "a box that keeps the motor running loses, though its door costs less" {
   set_time_limit(30m)
   tab = paused_for_trial()
   keep_plug(tab)
   set_side(tab, "A", "One more", 1, 600)
   set_side(tab, "B", "Bottles", 1, 600)
   run_trial(tab)
-  expect results(tab, "A")[..3] == ["12.0 Wh", "167.5 Wh", "171.4 Wh"]
+  expect results(tab, "A")[..3] == ["25.6 Wh", "167.7 Wh", "171.0 Wh"]
   expect results(tab, "B")[..3] == ["26.5 Wh", "54.0 Wh", "59.3 Wh"]
   expect verdicts(tab) == [
-    "B cost 113.5 Wh less in all, and only the packing differs.",
+    "B cost 113.7 Wh less in all, and only the packing differs.",
     "A wasn't cold again by the end.",
     "A's motor hardly rests even with the door shut, so its door's cost says little.",
   ]
@@ -1183,10 +1183,10 @@ test "a lettuce that leaves a shelf warm costs less in all, but earns a warning"
   set_side(tab, "A", "One more", 1, 600)
   set_side(tab, "B", "Weekly shop", 1, 600)
   run_trial(tab)
-  expect standing_out(tab) == ["43.5 Wh", "51.5 Wh"]
+  expect standing_out(tab) == ["44.4 Wh", "51.5 Wh"]
   expect results(tab, "A")[4..6] == ["Not by the end", "Lettuce on Top, 12.2°"]
   expect verdicts(tab) == [
-    "A cost 8.0 Wh less in all, and only the packing differs.",
+    "A cost 7.1 Wh less in all, and only the packing differs.",
     "A wasn't cold again by the end.",
   ]
 }
@@ -1199,10 +1199,10 @@ test "a side that's cold again can still have a motor that hardly rests" {
   set_side(tab, "B", "Weekly shop", 1, 600)
   run_trial(tab)
   (own, weekly) = (results(tab, "A"), results(tab, "B"))
-  expect own[..2] == ["0.4 Wh", "155.9 Wh"] and own[4] == "1 s"
-  expect weekly[..2] == ["25.3 Wh", "51.5 Wh"]
+  expect own[..2] == ["12.9 Wh", "155.0 Wh"] and own[4] == "1 s"
+  expect weekly[..2] == ["25.2 Wh", "51.5 Wh"]
   expect verdicts(tab) == [
-    "B cost 104.4 Wh less in all, but both the packing and the routine differ, so this isn't a fair test of any one of them.",
+    "B cost 103.5 Wh less in all, but both the packing and the routine differ, so this isn't a fair test of any one of them.",
     "A's motor hardly rests even with the door shut, so its door's cost says little.",
   ]
 }
@@ -1226,7 +1226,7 @@ test "on a phone, a verdict that warns of both sides and both motors fits the sc
   set_side(tab, "A", "One more", 1, 600)
   set_side(tab, "B", "One more", 10, 60, 300)
   run_trial(tab)
-  expect standing_out(tab) == ["12.0 Wh", "6.8 Wh"]
+  expect standing_out(tab) == ["25.6 Wh", "20.4 Wh"]
   expect verdicts(tab) == [
     "B's door cost 5.2 Wh less, and only the routine differs.",
     "Neither side was cold again by the end.",

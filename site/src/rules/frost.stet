@@ -2,7 +2,6 @@
 // A door that keeps opening keeps the sensor warm, so the thermostat never rests the motor, and it
 // can't know that the back of the fridge is already too cold.
 import ./foods { Kind }
-import ./materials { degree }
 import ./thermostat { Dial }
 
 // Cold air keeps coming for a while after the cover shuts. Much more does if the door opens, since
@@ -26,14 +25,14 @@ table least_mean(dial: Dial, is_wary: Bool) -> Int {
 const cell_leeway = 1500
 
 // Frost is the heat that it would take to bring freezing air up to zero. Shutting the cover doesn't
-// call back what's already loose, and one food may get half of it. This is how far that would chill
+// call back what's already loose, and one food may get 45% of it. This is how far that would chill
 // a food, which is furthest for a light one.
 pub fn chill(frost: Size, kind: Kind) -> Size {
-  frost / (2 * kind.cell_count() * kind.material.capacity)
+  frost * 45 / (100 * kind.cell_count() * kind.material.capacity)
 }
 
 // A lettuce takes 1,440 joules a degree, and a bottle of water 7,040.
-expect chill(2_880_000, :lettuce) == 1000 and chill(2_880_000, :water) == 204
+expect chill(3_200_000, :lettuce) == 1000 and chill(3_200_000, :water) == 204
 
 // Frost dwindles as soon as the cover shuts, so a guard that went by each reading would flap. It
 // adds a kilojoule to a new peak, and then forgets two joules in each step.
@@ -53,17 +52,17 @@ pub fn is_at_risk(dial: Dial, is_wary: Bool, mean: Int, coldest: Int, chill: Siz
   // From 3 up it acts before a food freezes, and two degrees before if the door has just been open.
   claim if dial >= 3 and mean <= (if is_wary { 2000 } else { 500 }) { result }
 
-  // Once the cold has touched a food, it acts a degree before the frost could freeze that food.
-  claim if dial >= 3 and coldest < dial * 1000 and mean - chill <= 1000 { result }
+  // It also acts a degree before the frost could freeze a food, however warm that food is now.
+  claim if dial >= 3 and mean - chill <= 1000 { result }
 
-  // It never holds back the cold from a food that's no colder than the dial asks.
-  claim if min(mean, coldest) >= dial * 1000 { not result }
+  // It never holds back the cold from a food that's no colder than the dial asks, unless the frost
+  // could take it below 1.5 degrees.
+  claim if min(mean, coldest) >= dial * 1000 and (dial < 3 or mean - chill >= 1500) { not result }
 
   least = least_mean(dial, is_wary)
-  is_in_reach = dial >= 3 and coldest < dial * degree
   mean < least
     or coldest < least - cell_leeway
-    or (is_in_reach and mean - chill < least_mean(dial, false))
+    or (dial >= 3 and mean - chill < least_mean(dial, false))
 }
 
 test is_at_risk {
@@ -86,7 +85,7 @@ test is_at_risk {
   4, false, 4500, 3999, 3000 => false
   4, false, 4499, 3999, 3000 => true
   4, true, 4500, 3999, 3000  => false
-  4, false, 4000, 4000, 3000 => false
+  4, false, 4000, 4000, 3000 => true
   3, false, 2249, 2000, 1000 => true
   2, false, 0, 0, 3000       => false
 }

@@ -255,11 +255,13 @@ fn Kitchen.is_coil_covered(self) -> Bool {
     if plan.interior.holds(item.space) and is_too_cold { result }
   }
 
-  // Nothing else covers it, so a shut fridge that has no food colder than the dial is cooled.
+  // Nothing else covers it, so a shut fridge is cooled if no food is colder than the dial, or could
+  // be taken below 1.5 degrees by the frost.
   claim if result and @swing == 0 {
     any item in @foods {
       coldest = min(item.temperature(@ledger.cells), item.coldest_part(@ledger.cells))
-      plan.interior.holds(item.space) and coldest < @thermostat.dial * 1000
+      chilled = item.temperature(@ledger.cells) - frost.chill(@air_frost, item.kind)
+      plan.interior.holds(item.space) and (coldest < @thermostat.dial * 1000 or chilled < 1500)
     }
   }
 

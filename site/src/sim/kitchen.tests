@@ -674,7 +674,7 @@ test "a shut fridge works harder in a warmer room" {
 
 test "a house that's made warmer changes nothing at once, and the room follows within two hours" {
   set_time_limit(10m)
-  (from, to, used) = each((21, 21, "37.6"), (21, 30, "44.7"), (30, 30, "49.4"))
+  (from, to, used) = each((21, 21, "37.6"), (21, 30, "45.0"), (30, 30, "52.2"))
   var kitchen = packed(:weekly, 4, from)
   before = (kitchen.field(), kitchen.food_readings())
   kitchen.set_house(to)
@@ -844,5 +844,53 @@ test "whatever the packing and the room, no food freezes when the door opens at 
       if kitchen.is_coil_covered() { break }
       hold_door(edit kitchen, 0, 1)
     }
+  }
+}
+
+// A search found these three. Each freezes under a guard that overlooks some of the loose frost.
+test "a lettuce isn't frozen by the frost of a duct that has been stalled for half an hour" {
+  set_time_limit(10m)
+  packing = own_packing(
+    [],
+    [
+      (:pizza, 33, 53), (:jam, 21, 68), (:lettuce, 21, 53), (:lettuce, 19, 63), (:jam, 26, 68),
+      (:cheese, 20, 47), (:cheese, 34, 68), (:cheese, 36, 38), (:eggs, 28, 63), (:pizza, 20, 38),
+      (:eggs, 38, 23), (:lettuce, 41, 68), (:water, 21, 23), (:cheese, 21, 35), (:cheese, 31, 59),
+    ],
+  )
+
+  var kitchen = packed(packing, 4, 15)
+  keep_opening(edit kitchen, 159, 1800)
+}
+
+test "a lettuce isn't frozen by frost that lies still on its shelf in a shut fridge" {
+  set_time_limit(10m)
+  packing = own_packing(
+    [],
+    [
+      (:lettuce, 18, 53), (:jam, 21, 68), (:pizza, 20, 63), (:jam, 17, 18), (:lettuce, 41, 23),
+      (:jam, 19, 23), (:jam, 33, 68), (:jam, 38, 38), (:lettuce, 31, 38), (:jam, 41, 68),
+      (:eggs, 38, 17),
+    ],
+  )
+
+  var kitchen = packed(packing, 3, 22)
+  hold_door(edit kitchen, 0, 2 * 3600)
+}
+
+test "a jam isn't frozen by frost that gathers while no food is colder than the dial" {
+  set_time_limit(10m)
+  packing = own_packing(
+    [],
+    [
+      (:pizza, 33, 53), (:water, 22, 23), (:lettuce, 22, 53), (:jam, 17, 35), (:jam, 26, 68),
+      (:cheese, 20, 47), (:jam, 41, 64), (:cheese, 38, 19), (:lettuce, 28, 50), (:pizza, 20, 38),
+      (:eggs, 35, 23), (:cheese, 41, 68),
+    ],
+  )
+
+  var kitchen = packed(packing, 3, 15)
+  for (swing, seconds) in [(0, 900), (31, 797), (0, 576), (90, 126), (0, 1312), (31, 797)] {
+    hold_door(edit kitchen, swing, seconds)
   }
 }
