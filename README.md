@@ -3,8 +3,8 @@
 A cutaway kitchen in the browser, written in Stet and drawn by WebGPU. Open the fridge, and its cold air pours over the sill and across the floor while warm air curls in above. Each second is a minute on the kitchen's clock.
 
 - **Swing the door** by tapping or dragging it. It can be left ajar. While it's open, the fan stops and a cover shuts around the cooling coil. The motor still obeys the thermostat, but chills only the coil, so from a fresh start every shelf warms. If the motor has been running, the cold air that's already around the coil drains out first, and a shelf's air can dip by nearly 10° before it warms, or 11° with the room at 30°.
-- **Keep opening it,** and the sensor stays warm, so the thermostat stays on. A frost guard then shuts the coil's cover, for as long as a food in the fridge is below its limit, or has a cell 1.5° below that. With the dial at 4 or above the limit is 1.5°, and 2.5° for five minutes after the door has been open. rules/frost.stet has the lower limits for the colder settings. The guard also acts in an ordinary cycle, and for most of the time in a well-stocked fridge that has been shut for hours. While it has the coil covered and the door is shut, the motor rests, and a line under the picture says that the coil is covered. It never touches the thermostat, so the sensor's lamp can be lit while the motor's is dark.
-- **Turn the dial up,** and a shut fridge drifts to the warmer setting. A food that the old setting left cold, even frozen, warms in its own time and may stand beside a bare coil. The guard keeps the old setting's limit for that food, and takes on each warmer setting's once the food is half a degree clear of it. For five minutes after the door has been open, every food has the new setting's limit.
+- **Keep opening it,** and the sensor stays warm, so the thermostat stays on. A frost guard then shuts the coil's cover, for as long as a food in the fridge is below its limit, or has a cell 1.5° below that. The limit is 1.5° with the dial at 4 or above, and 1.25° at 3. For five minutes after the door has been open, it's 2.5° at both. rules/frost.stet has the lower limits for 1 and 2. From 3 up, the guard also acts if the frost that's already loose could take a food below 1.5°, or 1.25° at 3. That's the freezing air on the shelves and at the foot of the duct, and a light food needs more room for it than a heavy one. The guard also acts in an ordinary cycle, and for most of the time in a well-stocked fridge that has been shut for hours. While it has the coil covered and the door is shut, the motor rests, and a line under the picture says that the coil is covered. It never touches the thermostat, so the sensor's lamp can be lit while the motor's is dark.
+- **Turn the dial up,** and a shut fridge drifts to the warmer setting. A food that the old setting left cold, even frozen, warms in its own time and may stand beside a bare coil. The guard keeps the old setting's limit for that food, and takes on each warmer setting's once the food is half a degree clear of it. It gives up the old limits three hours after the turn, even if the dial has gone up again since, and a food that's still cold then keeps the coil covered until it has warmed. For five minutes after the door has been open, every food has the new setting's limit.
 - **Set the room** from 15° to 30°. That's how warm the rest of the house is, and it's 21° whenever the page loads. The kitchen's air follows over an hour or two. Moving the slider doesn't start afresh, or end a timed opening or a watched routine. "Start again with" keeps the setting, and starts with the room already that warm. Water, pickles and jam come off the rack at the slider's temperature. The chart reaches 5° above the warmest setting since the last fresh start, and never less than 26°.
 - **The mist and the cat go by the room's warmth,** and not straight by the slider. While the room settles, its warmer air shows orange and its colder air blue, and then it's clear again. The cat leaves when her bed is 6° colder than she's used to, and comes back when it's within 2°. She's used to the warmest that it has been, up to the slider's setting, so the old air of a room that's warming doesn't disturb her. The mist inside the fridge, the coils and the heat view go by the temperature alone.
 - **Drag food** from the rack onto the shelves, the table or the floor, and back to the rack to be rid of it. A tap only shows its label. Whatever stood on it falls or slides, and may stay wedged by one end. The soup comes hot. Each item's halo goes from green through yellow and red to violet, with its time spent above 8°C.
@@ -30,18 +30,21 @@ It's a toy. It's a flat slice, and its sizes and materials are tuned so that thi
 
 The measured figures here and under the rules are for a room at 21°, unless they say otherwise. The proofs hold for any room.
 
-- **A trial can't compare rooms.** A side has no room of its own.
-- **In a hot room the motor may hardly rest.** At 30°, with the door shut, Weekly shop uses 62 Wh in its first two hours and 52 in the third.
-- **The cat only feels how cold her bed is.** With the room at 15° and the dial at 7, the air from Crammed isn't cold enough to move her. If the slider is turned down and straight back up while the clock runs, the draft from the house may move her too.
-- **With the dial at 4, one food in the wrong place can keep the motor running, or leave a shelf warm.** A lone cheese that plugs the gap between the Lower shelf and the door keeps the cold from the sensor, and the motor runs for 118 minutes of a trial's two hours with the door shut. Add a lettuce to Weekly shop, on the pickles and as far back as it goes, and Top is never cold again after ten minutes open.
-- **"Cold again" doesn't mean that it stayed cold.** The verdict's warning goes by "Cold again in", which stops at the first five cold minutes. With that lettuce on the pickles and a peek of 15 seconds, the fridge is cold again at once and earns no such warning, though Top's air ends at 8.6°. "Warmest food" shows it. There's no warning of a shelf that's warm at the end, since one can end just over the line in an ordinary cycle, as one of Crammed's does.
-- **The frost guard can act too late for a packing of your own.** With the dial at 3 or 4 and the sensor in its usual place, a food has reached −0.5°. REVIEWS.md has the cases.
-- **A fooled thermostat may freeze food,** which is the lesson of moving the sensor. With it at the top by the door, and 19 seconds open in every 169, a lone lettuce on the Lower shelf reached −0.4° with the dial at 4. With the room at 30°, the dial at 3 and the sensor low by the door, a lone cheese reached −0.1°.
+- **A trial can't compare rooms.** A side has no room of its own, so trials stay at 21° and "Watch" puts the slider back.
+- **A shut fridge may let food get warm** in a hot room, or in Crammed after some hours. With the dial at 4, Crammed's lettuce on Bottom passes 8° after about nine hours.
+- **The cat only feels how cold her bed is.** With the room at 15° and the dial at 7, the air from Crammed isn't cold enough to move her. If the slider is turned down and straight back up while the clock runs, the draft from the house may move her too. She may miss an opening just after the room is turned down.
+- **With the dial at 4, one food in the wrong place can keep the motor running, or leave a shelf warm.** A lone box of leftovers that plugs the gap between the Lower shelf and the door keeps the cold from the sensor, and the motor runs for 108 minutes of a trial's two hours with the door shut. Add a lettuce to Weekly shop, on the pickles and as far back as it goes, and Top is never cold again after ten minutes open.
+- **"Cold again" doesn't mean that it stayed cold.** The verdict's warning goes by "Cold again in", which stops at the first five cold minutes. With that lettuce on the pickles and a peek of 15 seconds, the fridge is cold again at once and earns no such warning, though Top's air ends at 8.6°. "Warmest food" shows it. There's no warning of a shelf that's warm at the end, since one can end just over the line in an ordinary cycle.
+- **With the dial at 3, a well-stocked fridge ends up little colder than at 4,** since after some hours it's the frost guard that sets the pace.
+- **Nothing is promised of a fooled thermostat.** The frost guard doesn't go by the sensor, but moved sensors have had far less trying than the usual one.
 - **"Frozen" goes by a food's mean,** which is the figure that the page shows. A cell at the edge can be 5° below zero for a while. With the dial at 1 or 2, whole foods may freeze even with the door shut, and they still may after it's turned up, until they've warmed.
+- **Air behind the door waits as warm as it was,** even for hours after the room has changed, and comes out when the door opens.
+- **Food that's let go just outside the shut door may land inside.**
+- **A packing may be named "Your own",** which is also what "Latest openings" calls one with no name.
 - **Air can be below zero.** Crammed's top air goes there while the motor runs.
 - **A shelf has warmed once its air has risen 3°.** So the one that warms first or last is the first or last to do that.
 - **A trial takes a while.** It plays four kitchens at once, since each side is also played with its door shut. That took 17 to 23 seconds in Chromium on four cores, and it hasn't been timed on a phone.
-- **"Latest openings" isn't a fair comparison,** as its note says. A row names the packing that was there when the door opened, and doesn't show the dial, the room, later changes to the food, or how long the fridge had run. Turning the dial from 4 to 7 as the door shuts takes Weekly shop's 13 minutes to 9. Bottles recover before Weekly shop from a fresh start, and just after it once each has run for two hours.
+- **"Latest openings" isn't a fair comparison,** as its note says. A row names the packing that was there when the door opened, and doesn't show the dial, the room, later changes to the food, or how long the fridge had run. Turning the dial from 4 to 7 as the door shuts takes Weekly shop's 13 minutes to 9. Bottles recover before Weekly shop from a fresh start, and at about the same time once each has run for two hours.
 - **Only kept packings are saved.** A reload or a fresh start discards any other without asking, and a reload discards the table, the two sides and their results too.
 
 ## Its rules
@@ -64,22 +67,28 @@ Heat is kept in whole millijoules, in a ledger that other code can only change t
 - Proved: no control changes the heat in any cell, except that fetching a food fills a slot that no other food has. A food that's moved keeps its own cells. The compiler checks that nothing but a step moves heat.
 - Only tested: that the contacts are just the cells that are side by side, with none listed twice. They're compared with a plain search, with the door shut, ajar and open, the coil covered and bare, and food moved, removed and held.
 
-**Moving the room's slider changes the temperature of nothing in the kitchen until the clock moves.** With it left at 21°, every figure is as it was before there was a slider.
+**Moving the room's slider changes the temperature of nothing in the kitchen until the clock moves.**
 - Proved: it changes nothing in the kitchen but the house's warmth, and ends no timed opening or routine. In each step, the air that comes in is as warm as that. Starting again keeps the setting, and only the slider and "Watch" change it.
 - Only tested: that a fresh room is already that warm, how soon the air follows, how warm each food is when it leaves the rack, the rack's labels, the mist, the cat, the chart, and the figures at 15°, 21° and 30°.
 
-**An open door never makes the fridge a freezer.** From a fresh start, no shelf's air falls more than a degree while the door stays open. In a later opening it may dip, but with the dial kept at 3 or above and the sensor in its usual place, no food should reach 0°. That has held for the four ready-made packings in every rhythm that's been tried. It fails for some packings of your own, as the limits above say.
-- Proved: a covered coil touches nothing, and it's covered while the door is open. With the door shut, it's only covered while some part of a food is colder than the dial.
-- Proved: with the dial at 3 or above, the coil is covered while any food in the fridge is at 0° or below. The exception is a food that's still cold from a setting of 1 or 2, once the door has been shut for five minutes. None of this proves that the cover shuts soon enough to keep a food from freezing.
+**An open door never makes the fridge a freezer.** From a fresh start, no shelf's air falls more than a degree while the door stays open. In a later opening it may dip, but with the dial kept at 3 or above and the sensor in its usual place, no food should reach 0°. That has held in every packing, room and rhythm that's been tried, and isn't proved.
+- Proved: a covered coil touches nothing, and it's covered while the door is open. With the door shut, it's only covered while some part of a food is colder than the dial, or the frost that the guard reckons with could take a food below 1.5°.
+- Proved: with the dial at 3 or above, the coil is covered while any food in the fridge is at 0° or below. The exception is a food that's still cold from a setting of 1 or 2, once the door has been shut for five minutes. It's covered too while that frost could take a food to 1°, with the same exception. Measuring the frost, and how far it could take a food, is only tested. None of this proves that the cover shuts soon enough to keep a food from freezing.
 - Only tested: in each packing, two hours wide open or ajar warm the shelves from the top down, going by when each has risen 3° with the dial at 4. With the room at 15° or 30° and the door wide open, Bottom may warm before Lower. With dials, angles and sensors drawn at random, and in repeated openings, nothing but the covered coil gets colder than the coldest thing was when the door opened.
+- Only tested: packings of your own. slow/own_packings.stet draws 240 of 1 to 15 foods, half with a gap by the door plugged. Each has its own rhythm for two hours, a dial from 3 to 7 and a room at 15°, 21° or 30°. The coldest food in them stays 1.3° above freezing, and the script fails under 1°. The tests have twelve awkward packings whose door opens just as the guard acts, and eight hard cases. A search of about 1,200 runs on a quicker copy of the simulation, which isn't kept, worked toward the coldest food and got to 0.9°. Food that's put in while the fridge runs wasn't part of any of these.
 - Only tested: repeated openings. The tests have ten rhythms. slow/repeated_openings.stet has 400 more for the four packings and 200 for one light food by itself, of two hours each. All are tried with the room at 15°, 21° and 30°. With the sensor in its usual place, the coldest food in them stays 0.8° above freezing with the dial at 4 or above, or 0.4° in those other rooms, and 0.2° at 3 in all three. At 2 and 1, they allow −2° and −3°.
 - The dip was measured, and isn't proved. In Crammed with the dial at 4, open the door for ten minutes, shut it for 800 seconds and open it again: Bottom's air falls from 7.1° to −0.5° in four minutes, and then warms. The deepest dip found is 9.9°, from 9.5° to −0.4°, in the seventh such opening with the dial at 7. The tests fail at 10°. With the room at 30° the deepest found is 11.2°, and the slow script fails at 11.5°. A packing of your own may differ.
 
+**A shut fridge settles to about the power that it used at first.**
+- Proved: with the door shut, the motor does no work while the coil is covered.
+- Only tested: what it then uses. slow/left_shut.stet leaves each ready-made packing shut for a day. With the dial at 3 or 4, it uses at most 75 Wh in each four hours, and no halo grows in Bare, Weekly shop or Bottles. With the dial at 4, it uses at most 80 Wh with the room at 22°, and 95 at 30°. Bottles settle too after a heatwave, or a turn from 3 to 4. The script fails above 90 Wh, or 120 at 30°. A packing of your own may differ, as the limits above say.
+
 **In a fridge that has been shut for five minutes, turning the dial up never by itself covers the coil.**
 - Proved: if the coil was bare before the turn, it's bare just after it.
-- Proved: the guard keeps an old setting's limits for a food only after the dial has been turned up, and only until that food is half a degree clear of the new limits. Meanwhile it protects that food at least as the old setting did, wherever in the fridge it's moved to.
+- Proved: the guard keeps an old setting's limits for a food only after the dial has been turned up, and only until that food is half a degree clear of the new limits, or for three hours if that's sooner. Turning the dial again meanwhile doesn't put that off. Until then it protects that food at least as the old setting did, wherever in the fridge it's moved to.
 - Proved: an open door starts five minutes in which every food has the new limits. That no control cuts those minutes short isn't proved.
 - Only tested: that the coil stays bare beside a food that's left to warm, and what the next three hours cost. From 3 to 4, Bottles use at most 45 Wh and Weekly shop 50, and no food freezes. From 1 to 4, Bare uses at most 45 Wh, and from 1 to 2, Bottles use at most 60. No halo grows in Bare from 1 to 4, or in Weekly shop from 2 to 4.
+- Only tested: that frozen food then thaws. From six hours after the turn until a day after it, every food is above 1.4° in Weekly shop turned from 2 to 3, and above 0.8° in Bottles turned from 1 to 4 in a room at 30°.
 
 **The table never calls the fridge cold again if a shelf gets more than 2° above the dial in the next five minutes.**
 - Proved: the table gets one reading of the kitchen after each step, with the kitchen's own door, dial and motor's work. A row counts from the start of the first step for which the door is open. It's marked as recovered just when the door has shut and every shelf has then stayed no more than 2° above the dial for five minutes on end. Its time and its motor's work are those at the start of those minutes, and it never changes again. Starting again before then cuts it short, and so does a step with the door open. Opening and shutting it while paused takes no time, and leaves no mark.
@@ -93,7 +102,7 @@ Heat is kept in whole millijoules, in a ledger that other code can only change t
 - Checked by the compiler: each play runs in a worker that's given only its side, and can't read the page's state, a clock or anything else.
 - Proved: a routine is accepted just when it's within the limits. It has the door wide open during each of its openings, and otherwise shut. In a trial, each step has the door where the routine does, or shut for the fridge that's left shut. A trial starts with the house at 21°. "Watch" makes a new kitchen from the side's packing and dial, with the house at 21° too, and each step then moves the door by the same rule. Starting again ends that.
 - Proved: from the two plays' totals, the door's cost and the cost in all are as they're given above, to within a millijoule.
-- Only tested: that a trial's figures are those of watching it. For one side, they're compared with a plain record of two hours in a kitchen that had been meddled with. Other tests check how the typed fields are read, which heat counts as inside and as gained, that taking over the door ends a routine, and the page's figures for seventeen sides. The tests' browser has no real workers, so those were only tried by hand.
+- Only tested: that a trial's figures are those of watching it. For one side, they're compared with a plain record of two hours in a kitchen that had been meddled with. Other tests check how the typed fields are read, which heat counts as inside and as gained, that taking over the door ends a routine, and the page's figures for eighteen sides. The tests' browser has no real workers, so those were only tried by hand.
 
 **Between different packings or dials, the verdict never favors the side that cost more in all.**
 - Proved: it goes by the door's cost just when both the packings and the dials are alike. It names a side just when that side's figure is at least 3.0 Wh less, as it's rounded. Between different packings or dials, the side that it names cost less in all, even before rounding.
@@ -115,7 +124,7 @@ Heat is kept in whole millijoules, in a ledger that other code can only change t
 
 **Some smaller things.**
 - Proved: in each step, a food's halo counts a second if that food is above 8°C, and no control changes a halo. No two standing foods overlap. Taking a food out loses no other, and sends none upward or out of the fridge.
-- Only tested: that a halo is drawn in the right color, that a tap moves nothing, and that a falling food passes through no shelf and isn't left floating.
+- Only tested: that a halo is drawn in the right color, that a tap moves nothing, even if a finger slips, that the picture fits a screen with room to scroll by, and that a falling food passes through no shelf and isn't left floating.
 - Only tested: that a food that's let go finds a place to land, clear of the fittings and with something under its middle. If the whole kitchen had none, it would go back to the rack.
 
 Of how the air moves, it's only proved that the wind carries heat just between places that share a side, and that it's told are open air. Tests check that cold air sinks, that it doesn't pass through walls or round the room's edges, that the wind makes no new extremes of temperature, that the shelves warm from the top down, and that the four packings recover in certain times. Other tests look in the picture for the fridge, both mists, the motes, food, halos, coils, the sensor, the heat view and the cat, and read the page's figures. They check that each 20-second stretch of the chart is marked just if the door was open, or the motor ran, at some time in it. They also check that each food in each packing shows its own halo on all four sides in both views, that the shelves' labels cover no food, that the frost guard's words show just when it has the coil covered and move nothing, and that a paused heat view shows the kitchen as it is. They use a software GPU, and it hasn't been run on a real one.
