@@ -84,11 +84,9 @@ fn kitchen_for(trial: Trial) -> Kitchen {
   }
 }
 
-// The two coldest settings freeze food even with the door shut. A fooled thermostat may too, and in
-// the warmest room one of these rhythms just does.
+// The two coldest settings freeze food even with the door shut.
 fn coldest_allowed(trial: Trial) -> Int {
-  if trial.dial < 3 { return (trial.dial - 4) * degree }
-  if trial.room == 30 and trial.dial == 3 and trial.sensor != plan.usual_sensor { -100 } else { 0 }
+  if trial.dial < 3 { (trial.dial - 4) * degree } else { 0 }
 }
 
 // A warmer room leaves a shelf's air further to fall.
