@@ -76,7 +76,7 @@ Heat is kept in whole millijoules, in a ledger that other code can only change t
 - Proved: with the dial at 3 or above, the coil is covered while any food in the fridge is at 0° or below. The exception is a food that's still cold from a setting of 1 or 2, once the door has been shut for five minutes. It's covered too while that frost could take a food to 1°, with the same exception. Measuring the frost, and how far it could take a food, is only tested. None of this proves that the cover shuts soon enough to keep a food from freezing.
 - Only tested: in each packing, two hours wide open or ajar warm the shelves from the top down, going by when each has risen 3° with the dial at 4. With the room at 15° or 30° and the door wide open, Bottom may warm before Lower. With dials, angles and sensors drawn at random, and in repeated openings, nothing but the covered coil gets colder than the coldest thing was when the door opened.
 - Only tested: packings of your own. slow/own_packings.stet draws 240 of 1 to 15 foods, half with a gap by the door plugged. Each has its own rhythm for two hours, a dial from 3 to 7 and a room at 15°, 21° or 30°. The coldest food in them stays 1.3° above freezing, and the script fails under 1°. The tests have twelve awkward packings whose door opens just as the guard acts, and eight hard cases. A search of about 1,200 runs on a quicker copy of the simulation, which isn't kept, worked toward the coldest food and got to 0.9°. Food that's put in while the fridge runs wasn't part of any of these.
-- Only tested: repeated openings. The tests have ten rhythms. slow/repeated_openings.stet has 400 more for the four packings and 200 for one light food by itself, of two hours each. All are tried with the room at 15°, 21° and 30°. With the dial at 3 or above, the coldest food in them stays 1.6° above freezing. At 2 and 1, they allow −2° and −3°.
+- Only tested: repeated openings. The tests have ten rhythms. slow/repeated_openings.stet has 400 more for the four packings and 200 for one light food by itself, of two hours each. All are tried with the room at 15°, 21° and 30°. With the dial at 3 or above, the coldest food in them stays 1.6° above freezing, or 1.4° with the room at 15°. At 2 and 1, they allow −2° and −3°.
 - The dip was measured, and isn't proved. In Crammed with the dial at 4, open the door for ten minutes, shut it for 800 seconds and open it again: Bottom's air falls from 7.1° to −0.5° in four minutes, and then warms. The deepest dip in the slow script is 9.6°, from 8.8° to −0.8°, in Crammed with the dial at 6. The tests fail at 10°. With the room at 30° its deepest is 10.7°, and it fails at 11.5°. A packing of your own may differ.
 
 **A shut fridge settles to about the power that it used at first.**
