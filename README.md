@@ -40,7 +40,13 @@ The measured figures here and under the rules are for a room at 21°, unless the
 - **"Frozen" goes by a food's mean,** which is the figure that the page shows. A cell at the edge can be 5° below zero for a while. With the dial at 1 or 2, whole foods may freeze even with the door shut, and they still may after it's turned up, until they've warmed.
 - **Air behind the door waits as warm as it was,** even for hours after the room has changed, and comes out when the door opens.
 - **Food that's let go just outside the shut door may land inside.**
-- **A packing may be named "Your own",** which is also what "Latest openings" calls one with no name.
+- **A packing may be named "Your own",** which is also what "Latest openings" calls one with no name. A name of one zero-width space is accepted too.
+- **A packing that blocks the air can win a trial just by staying warm,** and only the warning says so. Of 38 that were made by hand, 14 weren't cold again after ten minutes open, and all 14 cost less in all than Weekly shop.
+- **The room's slider can send the cat back to bed in the fridge's cold air.** If it's turned down and back up while she's on the stool, she jumps down and stays down, though no air has changed.
+- **A pot of soup can keep the cat out of bed for about two hours.** That happens if it stands on her bed for a minute while the room is warming from 21° to 30°.
+- **Both sliders drop arrow keys that come within one frame.** Seven presses at once took the room from 21° to 23°. Presses that were 150 ms apart all counted.
+- **The chart's top can forget a fresh start's warm room.** Pause, start again at 30° and set the room to 21°, and the chart reaches 26° and not 35°.
+- **A very wide name overflows a narrow screen.** A packing that's named with twenty 🥬 makes the page 379 pixels wide on a screen of 320.
 - **Air can be below zero.** Crammed's top air goes there while the motor runs.
 - **A shelf has warmed once its air has risen 3°.** So the one that warms first or last is the first or last to do that.
 - **A trial takes a while.** It plays four kitchens at once, since each side is also played with its door shut. That took 17 to 23 seconds in Chromium on four cores, and it hasn't been timed on a phone.
