@@ -1582,3 +1582,76 @@ test "a mouse needs no 10 pixels to drag, even after a finger's tap" {
   tab.pointer_up()
   expect names_at(tab, Spot { x: 35, y: 48 }) == ["Milk, 4.0°"]
 }
+
+// ## More cases
+
+test "a dial at 3 costs less in all than one at 1, though its food gets warmer" {
+  set_time_limit(30m)
+  tab = paused_for_trial()
+  set_side(tab, "B", "Weekly shop", 1, 600)
+  tab.type("Dial for A", "3")
+  tab.type("Dial for B", "1")
+  run_trial(tab)
+  expect results(tab, "A")
+    == ["28.2 Wh", "54.6 Wh", "59.8 Wh", "Top", "14 min 17 s", "Cheese on Top, 6.1°", "None"]
+  expect results(tab, "B")
+    == ["31.0 Wh", "62.5 Wh", "63.9 Wh", "Top", "16 min 18 s", "Cheese on Top, 4.6°", "None"]
+  expect verdicts(tab) == ["A cost 7.9 Wh less in all, and only the dial differs."]
+  expect tab.count(css(".verdict.warning")) == 0
+}
+
+test "a food's time above 8 degrees is given to the second, even when it's over an hour" {
+  set_time_limit(30m)
+  tab = paused_for_trial()
+  set_side(tab, "A", "Crammed", 1, 1800)
+  set_side(tab, "B", "Crammed", 20, 90, 90)
+  for party in ["A", "B"] { tab.type("Dial for {party}", "7") }
+  run_trial(tab)
+  expect (results(tab, "A")[6], results(tab, "B")[6]) == ("90 min 27 s", "103 min 23 s")
+  expect verdicts(tab)[0] == "B's door cost 7.2 Wh less, and only the routine differs."
+}
+
+test "a timed opening that's asked for again goes on for ten minutes more, in the same row" {
+  set_time_limit(20m)
+  tab = paused_without_picture(:weekly)
+  for button in ["Open for 10 min", "1×"] { tab.click(button) }
+  wait(4s)
+  for button in ["Open for 10 min", "5×"] { tab.click(button) }
+
+  // At this frame rate, that's an hour.
+  wait(30s)
+  expect tab.texts(css(".openings td"))
+    == ["Weekly shop", "14 min", "Top", "14 min 14 s", "38.0 Wh"]
+}
+
+test "the chart fills up for an hour, and then drops its oldest stretches" {
+  set_time_limit(20m)
+  tab = paused_without_picture(:bare)
+  for button in ["Open for 10 min", "5×"] { tab.click(button) }
+  for (points, door_marks) in [(120, 30), (180, 0), (180, 0)] {
+    // At this frame rate, that's 40 minutes.
+    wait(20s)
+    line = tab.attribute(css("polyline.level-top"), "points") else panic("there's no line")
+    marks = tab.attribute(css(".chart .door"), "d") else panic("there's no path")
+    expect line.split(' ').list().size == points
+      and marks.bytes.count(it => it == 'M') == door_marks
+  }
+}
+
+test "a side whose packing is deleted in another tab goes back to Weekly shop" {
+  set_time_limit(20m)
+  (first, second) = (paused_without_picture(:bare), paused_without_picture(:bare))
+  drag(first, on_milk, over_rack)
+  expect keep_as(first, "Cheeses") is none
+  second.type("Packing for A", "Cheeses")
+  expect second.value("Packing for A") == "Cheeses"
+  delete(first, "Cheeses")
+  expect second.value("Packing for A") == "Weekly shop" and starts(second) == ready_names
+}
+
+test "a packing may be called what the table calls one with no name" {
+  set_time_limit(20m)
+  tab = paused_without_picture(:bare)
+  drag(tab, on_milk, over_rack)
+  expect keep_as(tab, "Your own") is none and starts(tab) == ready_names + ["Your own"]
+}
