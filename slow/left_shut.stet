@@ -4,12 +4,12 @@
 //
 //     stet build slow/left_shut.stet && tmp/left_shut
 import parallel
-import ../site/src/rules/house { Warmth }
+import ../site/src/rules/house { RoomSetting }
 import ../site/src/rules/packings { Packing }
 import ../site/src/rules/thermostat { Dial }
 import ../site/src/sim/kitchen
 
-data Settings { dial: Dial, room: Warmth }
+data Settings { dial: Dial, room_setting: RoomSetting }
 
 // The settings go from `first` to `then` at `change_hour`. `most_watt_hours` is for each four hours
 // from `thrifty_hour` on, and no food may be frozen from `thawed_hour` on.
@@ -33,20 +33,26 @@ data Outcome {
   warm_seconds: Int = 0,
 }
 
-fn at(dial: Dial, room: Warmth = 21) -> Settings { Settings { dial, room } }
+fn at(dial: Dial, room_setting: RoomSetting = 21) -> Settings { Settings { dial, room_setting } }
 
 fn untouched(packing: Packing) -> List<Stay> {
-  [at(3), at(4), at(4, room: 22), at(4, room: 30)].map(settings => Stay {
+  [at(3), at(4), at(4, room_setting: 22), at(4, room_setting: 30)].map(settings => Stay {
     packing,
     first: settings,
     then: settings,
-    most_watt_hours: if settings.room == 30 { 120 } else { 90 },
-    may_get_warm: packing == :crammed or settings.room != 21,
+    most_watt_hours: if settings.room_setting == 30 { 120 } else { 90 },
+    may_get_warm: packing == :crammed or settings.room_setting != 21,
   })
 }
 
 const changed: List<Stay> = [
-  Stay { packing: :bottles, first: at(4, room: 30), then: at(4), change_hour: 8, thrifty_hour: 12 },
+  Stay {
+    packing: :bottles,
+    first: at(4, room_setting: 30),
+    then: at(4),
+    change_hour: 8,
+    thrifty_hour: 12,
+  },
   Stay { packing: :bottles, first: at(3), then: at(4), change_hour: 8, thrifty_hour: 8 },
   Stay {
     packing: :weekly,
@@ -60,8 +66,8 @@ const changed: List<Stay> = [
   },
   Stay {
     packing: :bottles,
-    first: at(1, room: 30),
-    then: at(4, room: 30),
+    first: at(1, room_setting: 30),
+    then: at(4, room_setting: 30),
     change_hour: 3,
     hours: 27,
     most_watt_hours: 120,
@@ -71,12 +77,12 @@ const changed: List<Stay> = [
 ]
 
 fn run(stay: Stay) -> Outcome {
-  var fridge = kitchen.packed(stay.packing, stay.first.dial, stay.first.room)
+  var fridge = kitchen.packed(stay.packing, stay.first.dial, stay.first.room_setting)
   var outcome = Outcome { stay }, counted = 0
   for hour in 0..stay.hours {
     if hour == stay.change_hour {
       fridge.turn_dial(stay.then.dial)
-      fridge.set_house(stay.then.room)
+      fridge.set_room(stay.then.room_setting)
     }
 
     for _ in 0..3600 {
@@ -103,7 +109,7 @@ fn Outcome.has_held(self) -> Bool {
     and (@stay.may_get_warm or @warm_seconds == 0)
 }
 
-fn Settings.describe(self) -> Text { "dial {@dial} at {@room}°" }
+fn Settings.describe(self) -> Text { "dial {@dial} at {@room_setting}°" }
 
 fn Outcome.describe(self) -> Text {
   used = @work.map(work => (F64(work) / 3_600_000).to_fixed(0)).join(", ")

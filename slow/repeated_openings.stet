@@ -6,7 +6,7 @@
 import parallel
 import random
 import ../site/src/rules/foods { Kind }
-import ../site/src/rules/house { Warmth }
+import ../site/src/rules/house { RoomSetting }
 import ../site/src/rules/materials { degree }
 import ../site/src/rules/packings { Packing }
 import ../site/src/rules/plan { Spot, Swing }
@@ -15,7 +15,7 @@ import ../site/src/sim/kitchen { Kitchen }
 
 const packed_count = 400
 const lone_count = 200
-const rooms: List<Warmth> = [15, 21, 30]
+const room_settings: List<RoomSetting> = [15, 21, 30]
 
 // A light food by itself chills the fastest, since nothing else takes any of the cold.
 type Contents = packed(Packing) | lone(Kind, Spot)
@@ -27,7 +27,7 @@ data Trial {
   open: Int,
   shut: Int,
   sensor: Spot = plan.usual_sensor,
-  room: Warmth = house.usual_warmth,
+  room_setting: RoomSetting = house.usual_room_setting,
 }
 
 // `margin` is how far the coldest food stayed above what `coldest_allowed` gives. `dip` is the most
@@ -69,9 +69,9 @@ fn lone_trial(number: Int) -> Trial {
 
 fn kitchen_for(trial: Trial) -> Kitchen {
   match trial.contents {
-    :packed(packing) => kitchen.packed(packing, trial.dial, trial.room)
+    :packed(packing) => kitchen.packed(packing, trial.dial, trial.room_setting)
     :lone(kind, spot) => {
-      var fridge = kitchen.packed(:bare, trial.dial, trial.room)
+      var fridge = kitchen.packed(:bare, trial.dial, trial.room_setting)
       for item in fridge.food_readings() {
         fridge.lift(item.slot)
         fridge.put_away()
@@ -90,8 +90,8 @@ fn coldest_allowed(trial: Trial) -> Int {
 }
 
 // A warmer room leaves a shelf's air further to fall.
-fn deepest_dip(room: Warmth) -> Int {
-  if room == 30 { 11_500 } else { 10_000 }
+fn deepest_dip(room_setting: RoomSetting) -> Int {
+  if room_setting == 30 { 11_500 } else { 10_000 }
 }
 
 fn run(trial: Trial) -> Outcome {
@@ -118,23 +118,25 @@ fn run(trial: Trial) -> Outcome {
 }
 
 fn Outcome.describe(self) -> Text {
-  Trial { contents, dial, swing, open, shut, sensor, room } = @trial
+  Trial { contents, dial, swing, open, shut, sensor, room_setting } = @trial
   inside = match contents {
     :packed(packing) => "{packing.label()}"
     :lone(kind, spot) => "{kind.name} let go at {spot.x},{spot.y}"
   }
 
   habit = "dial {dial}, sensor at {sensor.x},{sensor.y}, {swing}° for {open} s, shut for {shut} s"
-  "Room {room}, {inside}, {habit}: food's margin {@margin}, air dips by {@dip} to {@dipped_to}"
+  "Room {room_setting}, {inside}, {habit}: food's margin {@margin}, air dips by {@dip} to {@dipped_to}"
 }
 
 fn main() -> u8 {
   rhythms = List.filled_by(packed_count, packed_trial) + List.filled_by(lone_count, lone_trial)
-  trials = rooms.flat_map(room => rhythms.map(rhythm => Trial { ..rhythm, room }))
+  trials =
+    room_settings.flat_map(room_setting => rhythms.map(rhythm => Trial { ..rhythm, room_setting }))
   outcomes = parallel.map(trials, run)
   for outcome in outcomes { Console.print(outcome.describe()) }
-  failures =
-    outcomes.filter(outcome => outcome.margin <= 0 or outcome.dip > deepest_dip(outcome.trial.room))
+  failures = outcomes.filter(
+    outcome => outcome.margin <= 0 or outcome.dip > deepest_dip(outcome.trial.room_setting)
+  )
   for failure in failures { Log.line("FAILED: {failure.describe()}") }
   if failures.is_empty() { 0 } else { 1 }
 }

@@ -35,7 +35,7 @@ view Page() {
           is_open={now.gauges.swing > 0}
           packing={now.packing}
           dial={now.gauges.dial}
-          house_warmth={now.gauges.house_warmth}
+          room_setting={now.gauges.room_setting}
         />
       }
     </div>
@@ -55,7 +55,7 @@ view Argument() {
       <h2>"Settle the argument"</h2>
       <p>
         "Each side gets two kitchen hours from a fresh start, with the sensor in its usual place "
-        "and the room at {house.usual_warmth}°C."
+        "and the room at {house.usual_room_setting}°C."
       </p>
     </hgroup>
     <div class="parties">
@@ -68,7 +68,7 @@ view Argument() {
 view Instruments(now: Snapshot) {
   <section>
     <h2>"The air on each shelf, over an hour"</h2>
-    <Chart samples={now.history} warmest_house={now.warmest_house}/>
+    <Chart samples={now.history} warmest_setting={now.warmest_setting}/>
   </section>
   <section>
     <h2>"Where the heat goes"</h2>

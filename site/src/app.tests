@@ -1241,14 +1241,14 @@ test "on a phone, a verdict that warns of both sides and both motors fits the sc
 
 // ## The room's warmth
 
-fn set_room(tab: BrowserTab, warmth: Int) {
-  tab.type("Room", "{warmth}")
+fn set_room(tab: BrowserTab, room_setting: Int) {
+  tab.type("Room", "{room_setting}")
   wait(200ms)
 }
 
 test "starting again keeps the room's warmth, and the same opening costs more in a warmer room" {
   set_time_limit(20m)
-  (warmth, recovery, used) = each(
+  (room_setting, recovery, used) = each(
     (21, "13 min 22 s", "30.5 Wh"),
     (30, "23 min 20 s", "47.0 Wh"),
     (15, "8 min 31 s", "25.4 Wh"),
@@ -1256,10 +1256,10 @@ test "starting again keeps the room's warmth, and the same opening costs more in
 
   tab = paused_without_picture(:bare)
   expect tab.is_visible("Room, 21°C")
-  if warmth != 21 { set_room(tab, warmth) }
+  if room_setting != 21 { set_room(tab, room_setting) }
   for button in ["Weekly shop", "Open for 10 min", "5×"] { tab.click(button) }
   wait(20s)
-  expect tab.is_visible("Room, {warmth}°C") and tab.value("Room") == "{warmth}"
+  expect tab.is_visible("Room, {room_setting}°C") and tab.value("Room") == "{room_setting}"
   expect tab.texts(css(".openings td")) == ["Weekly shop", "10 min", "Top", recovery, used]
   expect tab.has_text(css("aside"), "each depends on the dial, the room, the motor's cycle and")
 }
@@ -1282,12 +1282,12 @@ test "the arrows move the room's slider by a degree from 15 to 30, and a reload 
   set_time_limit(20m)
   tab = paused_without_picture(:bare)
   tab.focus("Room")
-  for (key, presses, warmth) in [
+  for (key, presses, room_setting) in [
     ("right", 1, 22), ("up", 3, 25), ("right", 9, 30), ("left", 1, 29), ("down", 20, 15),
   ] {
     for _ in 0..presses { tab.press(key) }
     wait(200ms)
-    expect tab.is_visible("Room, {warmth}°C") and tab.value("Room") == "{warmth}"
+    expect tab.is_visible("Room, {room_setting}°C") and tab.value("Room") == "{room_setting}"
   }
 
   reload_paused(tab)

@@ -1,5 +1,5 @@
 // The last hour of readings, for the chart.
-import ./rules/house { Warmth }
+import ./rules/house { RoomSetting }
 import ./sim/readings { Gauges }
 
 const sample_seconds = 20
@@ -9,11 +9,11 @@ pub const most_samples = 3600 / sample_seconds
 // ran at any time in it.
 pub data Sample { levels: List<Int>, is_open: Bool, is_running: Bool }
 
-// `has_opened` and `has_run` are about the stretch that's under way. `warmest_house` is the most
-// that the house has been set to in any step, or the usual if that's more.
+// `has_opened` and `has_run` are about the stretch that's under way. `warmest_setting` is the most
+// that the room has been set to in any step, or the usual if that's more.
 pub type History {
   pub readonly samples: List<Sample> = [],
-  pub readonly warmest_house: Warmth = house.usual_warmth,
+  pub readonly warmest_setting: RoomSetting = house.usual_room_setting,
   has_opened: Bool = false,
   has_run: Bool = false,
 }
@@ -22,9 +22,9 @@ pub fn History.new() -> History { History {} }
 
 // Call this after each step.
 pub fn History.record(edit self, gauges: Gauges) {
-  claim @warmest_house == max(old @warmest_house, gauges.house_warmth)
+  claim @warmest_setting == max(old @warmest_setting, gauges.room_setting)
 
-  @warmest_house = max(@warmest_house, gauges.house_warmth)
+  @warmest_setting = max(@warmest_setting, gauges.room_setting)
   if gauges.swing > 0 { @has_opened = true }
   if gauges.is_running { @has_run = true }
   if gauges.seconds % sample_seconds != 0 { return }

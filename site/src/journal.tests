@@ -6,7 +6,7 @@ fn gauges_at(seconds: Int, swing: Int, dial: Dial, levels: [Int]) -> Gauges {
     seconds,
     swing,
     dial,
-    house_warmth: 21,
+    room_setting: 21,
     is_thermostat_on: true,
     is_running: true,
     is_coil_covered: swing > 0,

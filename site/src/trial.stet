@@ -47,7 +47,7 @@ pub type Play {
 }
 
 pub fn Play.new(side: Side, door: Door) -> Play {
-  claim result.kitchen.gauges().house_warmth == 21
+  claim result.kitchen.gauges().room_setting == 21
 
   packed = kitchen.packed(side.packing, side.dial)
   Play { side, door, fresh: packed.gauges(), fresh_heat: packed.heat_inside(), kitchen: packed }

@@ -12,7 +12,7 @@ fn used_world() -> World {
     for input in [Input.press(start), :move_to(end), :release] { meddled.apply(input) }
   }
 
-  for input in [Input.turn_dial(1), :set_house(30), :toggle_door] { meddled.apply(input) }
+  for input in [Input.turn_dial(1), :set_room(30), :toggle_door] { meddled.apply(input) }
   for _ in 0..60 { meddled.step() }
   meddled
 }

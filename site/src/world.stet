@@ -5,7 +5,7 @@ import ./cat { Cat }
 import ./hand { Hand, Target }
 import ./history { History, Sample }
 import ./journal { Journal, Opening }
-import ./rules/house { Warmth }
+import ./rules/house { RoomSetting }
 import ./rules/packings { Contents, Packed, Packing }
 import ./rules/plan { Rect }
 import ./rules/routine { Routine, Side }
@@ -25,7 +25,7 @@ pub type Input =
   | repack(Packing)
   | watch(Side)
   | turn_dial(Dial)
-  | set_house(Warmth)
+  | set_room(RoomSetting)
 
 // A food jumps from cell to cell, and the `corner` of its picture glides after it.
 pub data ShownFood { item: FoodReading, corner: Vec2 }
@@ -34,7 +34,7 @@ pub data ShownFood { item: FoodReading, corner: Vec2 }
 pub data Snapshot {
   gauges: Gauges,
   field: Field,
-  room_degrees: F32,
+  ambient_degrees: F32,
   foods: List<ShownFood>,
   door_angle: F32,
   cat: Cat,
@@ -42,7 +42,7 @@ pub data Snapshot {
   landing: Rect?,
   packing: Packing?,
   history: List<Sample>,
-  warmest_house: Warmth,
+  warmest_setting: RoomSetting,
   openings: List<Opening>,
 }
 
@@ -52,14 +52,14 @@ type Timer = off | opens_at(Int) | shuts_at(Int) | follows(Routine)
 const timed_opening_seconds = 600
 
 // The room's air closes about this share of its gap to the house's in each step, as measured.
-const room_settling: F32 = 0.0008
+const ambient_settling: F32 = 0.0008
 
 // The door opens soon after the page does, to show what it's about, unless someone gets in first.
-// `room_degrees` is about how warm the room has got, apart from the fridge's doing. The mist goes
-// by it, since the slider's own figure would fill the room with mist as soon as it was moved.
+// `ambient_degrees` is about how warm the room has got, apart from the fridge's doing. The mist
+// goes by it, since the slider's own figure would fill the room with mist as soon as it was moved.
 pub type World {
   kitchen: Kitchen,
-  room_degrees: F32 = F32(house.usual_warmth),
+  ambient_degrees: F32 = F32(house.usual_room_setting),
   hand: Hand = Hand(),
   foods: List<ShownFood> = [],
   door_angle: F32 = 0,
@@ -99,7 +99,7 @@ pub fn World.step(edit self) {
   start = @kitchen.gauges()
   @kitchen.step()
   gauges = @kitchen.gauges()
-  @room_degrees += (F32(gauges.house_warmth) - @room_degrees) * room_settling
+  @ambient_degrees += (F32(gauges.room_setting) - @ambient_degrees) * ambient_settling
   @history.record(gauges)
   @journal.record(start, gauges, () => packing_of(@kitchen, @known))
   match @timer {
@@ -113,7 +113,7 @@ pub fn World.step(edit self) {
 // Moves whatever goes by the viewer's clock, however fast the kitchen's is running.
 pub fn World.animate(edit self, seconds: F32) {
   @door_angle = mix(F32(@kitchen.gauges().swing), @door_angle, exp(-9 * seconds))
-  @cat.animate(seconds, @kitchen.field(), @kitchen.gauges().house_warmth)
+  @cat.animate(seconds, @kitchen.field(), @kitchen.gauges().room_setting)
   @foods = @kitchen.food_readings().map(item => ShownFood { item, corner: @glide(item, seconds) })
 }
 
@@ -128,7 +128,7 @@ pub fn World.snapshot(self) -> Snapshot {
   Snapshot {
     gauges: @kitchen.gauges(),
     field: @kitchen.field(),
-    room_degrees: @room_degrees,
+    ambient_degrees: @ambient_degrees,
     foods: @foods,
     door_angle: @door_angle,
     cat: @cat,
@@ -136,7 +136,7 @@ pub fn World.snapshot(self) -> Snapshot {
     landing: if @hand.is_over_rack() { none } else { @kitchen.landing() },
     packing: packing_of(@kitchen, @known),
     history: @history.samples,
-    warmest_house: max(@history.warmest_house, @kitchen.gauges().house_warmth),
+    warmest_setting: max(@history.warmest_setting, @kitchen.gauges().room_setting),
     openings: @journal.openings,
   }
 }
@@ -175,18 +175,18 @@ pub fn World.apply(edit self, input: Input) {
 
   claim if input is :repack(_) { @timer is :off }
 
-  // Only the slider and a side set the house's warmth, so starting again keeps it.
-  claim @kitchen.gauges().house_warmth == match input {
-    :set_house(warmth) => warmth
+  // Only the slider and a side change the room's setting, so starting again keeps it.
+  claim @kitchen.gauges().room_setting == match input {
+    :set_room(room_setting) => room_setting
     :watch(_) => 21
-    else => old @kitchen.gauges().house_warmth
+    else => old @kitchen.gauges().room_setting
   }
 
   // The slider changes nothing else in the kitchen.
-  claim if input is :set_house(_) { @kitchen.differs_only_in_house(old @kitchen) }
+  claim if input is :set_room(_) { @kitchen.differs_only_in_room_setting(old @kitchen) }
 
   // Nor does it end a timed opening or a routine.
-  claim if input is :set_house(_) and old @timer is :shuts_at(_) | :follows(_) {
+  claim if input is :set_room(_) and old @timer is :shuts_at(_) | :follows(_) {
     @timer == old @timer
   }
 
@@ -216,19 +216,19 @@ fn World.carry_out(edit self, input: Input) {
     :toggle_door => @kitchen.toggle_door()
     :open_for_a_while => @kitchen.swing_door(plan.wide_open)
     :turn_dial(dial) => @kitchen.turn_dial(dial)
-    :set_house(warmth) => @kitchen.set_house(warmth)
-    :repack(packing) => @repack(packing, @kitchen.gauges().dial, @kitchen.gauges().house_warmth)
+    :set_room(room_setting) => @kitchen.set_room(room_setting)
+    :repack(packing) => @repack(packing, @kitchen.gauges().dial, @kitchen.gauges().room_setting)
     :watch(side) => {
-      @repack(side.packing, side.dial, house.usual_warmth)
+      @repack(side.packing, side.dial, house.usual_room_setting)
       @kitchen.swing_door(side.routine.swing_at(0))
     }
   }
 }
 
 // The whole kitchen starts afresh, so that one packing can be fairly compared with another.
-fn World.repack(edit self, packing: Packing, dial: Dial, house_warmth: Warmth) {
-  @kitchen = kitchen.packed(packing, dial, house_warmth)
-  @room_degrees = F32(house_warmth)
+fn World.repack(edit self, packing: Packing, dial: Dial, room_setting: RoomSetting) {
+  @kitchen = kitchen.packed(packing, dial, room_setting)
+  @ambient_degrees = F32(room_setting)
   (@hand, @foods, @history) = (Hand(), [], History())
   @journal.cut_short()
 }

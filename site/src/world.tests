@@ -366,19 +366,19 @@ test "the room's slider neither starts afresh, nor ends a timed opening or a rou
   set_time_limit(2m)
   var world = watching()
   expect door_marks(edit world, 7) == "OOOOO--"
-  world.apply(:set_house(30))
+  world.apply(:set_room(30))
   expect door_marks(edit world, 11) == "----OOOOO--"
 
   world.apply(:open_for_a_while)
   run_for(edit world, 10)
-  world.apply(:set_house(15))
+  world.apply(:set_room(15))
   run_for(edit world, 589)
   expect door_marks(edit world, 2) == "O-" and world.snapshot().gauges.seconds == 619
 }
 
-fn started_at(warmth: Warmth) -> World {
+fn started_at(room_setting: RoomSetting) -> World {
   var world = World()
-  for input in [Input.set_house(warmth), :repack(:weekly)] { world.apply(input) }
+  for input in [Input.set_room(room_setting), :repack(:weekly)] { world.apply(input) }
   world
 }
 
@@ -399,7 +399,7 @@ test "in any room, only the fridge's air gets the cat out of bed, and she's back
   (from, to) = each((15, 15), (30, 30), (15, 30), (30, 15))
   var world = started_at(from)
   expect not cat_leaves(edit world, 1)
-  world.apply(:set_house(to))
+  world.apply(:set_room(to))
   expect not cat_leaves(edit world, if from == to { 1 } else { 120 })
 
   world.apply(:open_for_a_while)

@@ -8,7 +8,7 @@ import ../sim/readings { Field }
 
 pub const room_size = vec2(F32(plan.columns), F32(plan.rows))
 
-const usual_degrees = F32(house.usual_warmth)
+const usual_degrees = F32(house.usual_room_setting)
 
 // The mist has this many pixels along each side of a cell.
 const detail = 6
@@ -16,13 +16,13 @@ const detail = 6
 // Each pixel of `cells` has the wind in its red and green, and the temperature in its blue. Each of
 // `mist`'s has a finer temperature in its red, the thickness of the wisps in its green, and the
 // real temperature that it last saw in its blue.
-pub type Air { cells: Texture, mist: Texture, room_degrees: F32 }
+pub type Air { cells: Texture, mist: Texture, ambient_degrees: F32 }
 
 // `steps` is how many the kitchen has taken since the last frame.
 pub fn Air.new(
   edit frame: Frame,
   field: Field,
-  room_degrees: F32,
+  ambient_degrees: F32,
   steps: F32,
   seconds: Int,
 ) -> Air {
@@ -37,7 +37,7 @@ pub fn Air.new(
       pixel => blown_mist(pixel.uv, cells, before, steps, drift),
     ),
   )
-  Air { cells, mist, room_degrees }
+  Air { cells, mist, ambient_degrees }
 }
 
 fn upload(edit frame: Frame, field: Field) -> Texture {
@@ -85,7 +85,7 @@ pub fn Air.degrees(self, at: Vec2) -> F32 { @mist.sample(at / room_size).r }
 // The colors are chosen for the usual room. In another, the air outside the fridge looks as it
 // would there if it were as much colder or warmer than the room.
 pub fn Air.seeming_degrees(self, at: Vec2) -> F32 {
-  @degrees(at) - (@room_degrees - usual_degrees) * (1 - indoors(at))
+  @degrees(at) - (@ambient_degrees - usual_degrees) * (1 - indoors(at))
 }
 
 pub fn Air.draw_mist(self, edit pass: RenderPass) {

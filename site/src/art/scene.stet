@@ -35,7 +35,7 @@ pub fn Scene.draw(edit self, canvas: HTMLCanvasElement, now: Snapshot, lens: Len
 
   var frame = Frame.new(canvas)
   grain = camera.size.y / F32(frame.height)
-  air = Air(edit frame, now.field, now.room_degrees, steps, @seconds)
+  air = Air(edit frame, now.field, now.ambient_degrees, steps, @seconds)
   @motes.drift(air, steps)
   frame.render_to_screen(black, (edit pass) => {
     pass.camera = camera

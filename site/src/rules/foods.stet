@@ -1,5 +1,5 @@
 // The things that can be put in the fridge, and the count of each one's time spent warm.
-import ./house { Warmth }
+import ./house { RoomSetting }
 import ./materials { Material, degree, step_seconds }
 import ./plan { Rect, Spot }
 
@@ -18,10 +18,10 @@ pub table Kind | label: Str  | width: Int | height: Int | material: Material | o
   pizza        | "Pizza"     | 14         | 3           | :dough             | 45
 }
 
-pub fn Kind.fresh_temperature(self, house_warmth: Warmth) -> Int {
-  claim if self is :water | :pickles | :jam { result == house_warmth * 1000 }
+pub fn Kind.fresh_temperature(self, room_setting: RoomSetting) -> Int {
+  claim if self is :water | :pickles | :jam { result == room_setting * 1000 }
 
-  (@own_degrees else house_warmth) * degree
+  (@own_degrees else room_setting) * degree
 }
 
 pub const most_cells = 64

@@ -1,6 +1,7 @@
 // The rest of the house, whose air comes into the kitchen.
 
-// How warm it is, in whole degrees.
-pub type Warmth = Int where 15 <= it <= 30
+// Where the "Room" slider stands, in whole degrees. The house's air is that warm, and the kitchen's
+// own follows it over an hour or two.
+pub type RoomSetting = Int where 15 <= it <= 30
 
-pub const usual_warmth: Warmth = 21
+pub const usual_room_setting: RoomSetting = 21

@@ -1,6 +1,6 @@
 // The parts of the kitchen that never move: the fridge's body, its motor, and the way to the house.
 import ../rules/foods
-import ../rules/house { Warmth }
+import ../rules/house { RoomSetting }
 import ../rules/ledger { Ledger, differs_only_in_air, is_made_alike }
 import ../rules/materials { Cell, Material, degree, step_seconds }
 import ../rules/plan { Rect, rect }
@@ -71,7 +71,7 @@ pub fn run_motor(edit ledger: Ledger) {
   }
 }
 
-pub fn air_the_room(edit ledger: Ledger, warmth: Warmth) {
+pub fn air_the_room(edit ledger: Ledger, room_setting: RoomSetting) {
   claim differs_only_in_air(old ledger, ledger)
 
   // The house takes no heat straight from the fridge.
@@ -80,6 +80,6 @@ pub fn air_the_room(edit ledger: Ledger, warmth: Warmth) {
   }
 
   prove every vent in doorway { not plan.cabinet.has_place(vent) }
-  ledger.air_out(doorway, 8, warmth * degree)
-  ledger.air_out(ceiling, 2, warmth * degree)
+  ledger.air_out(doorway, 8, room_setting * degree)
+  ledger.air_out(ceiling, 2, room_setting * degree)
 }

@@ -2,7 +2,7 @@
 import shading
 import ../rules/foods { Kind }
 import ../rules/frost
-import ../rules/house { Warmth }
+import ../rules/house { RoomSetting }
 import ../rules/ledger { Ledger }
 import ../rules/materials { Cell, degree, step_seconds }
 import ../rules/packings { Packing }
@@ -21,7 +21,7 @@ pub unique type Kitchen {
   thermostat: Thermostat,
   layout: Layout,
   wind: Wind,
-  house_warmth: Warmth,
+  room_setting: RoomSetting,
   foods: List<Food> = [],
   swing: Swing = 0,
   sensor: Spot = plan.usual_sensor,
@@ -60,7 +60,7 @@ pub unique type Kitchen {
   claim every method except [turn_dial] {
     @thermostat.dial == old @thermostat.dial and @lenient_until == old @lenient_until
   }
-  claim every method except [set_house] { @house_warmth == old @house_warmth }
+  claim every method except [set_room] { @room_setting == old @room_setting }
 
   // Nor does one change any heat, unless it brings in a new food.
   claim every method except [step, fetch] { identical(@ledger, old @ledger) }
@@ -109,11 +109,11 @@ claim never uses ledger.Ledger.restock except [packed, Kitchen.fetch]
 export fn packed(
   packing: Packing,
   dial: Dial,
-  house_warmth: Warmth = house.usual_warmth,
+  room_setting: RoomSetting = house.usual_room_setting,
 ) -> Kitchen {
   claim every item in result.foods { item.lagging_dial is none }
   claim result.seconds == 0 and result.swing == 0 and result.sensor == plan.usual_sensor
-  claim result.thermostat.dial == dial and result.house_warmth == house_warmth
+  claim result.thermostat.dial == dial and result.room_setting == room_setting
 
   // Whatever the packing, each food stands in the fridge, and overlaps no fitting and no other
   // food.
@@ -122,7 +122,7 @@ export fn packed(
       and every earlier in result.foods[..k] { stacking.are_apart(earlier.space, item.space) }
   }
 
-  var heat = Ledger(fittings.cells(dial * degree, house_warmth * degree)), items = List<Food>()
+  var heat = Ledger(fittings.cells(dial * degree, room_setting * degree)), items = List<Food>()
   for slot, item in packing.contents() {
     items.push(Food { slot, kind: item.kind, space: item.space })
     stock(edit heat, items[slot], dial * degree)
@@ -134,7 +134,7 @@ export fn packed(
     layout,
     ledger: heat,
     thermostat: Thermostat(dial),
-    house_warmth,
+    room_setting,
     foods: items,
   }
 }
@@ -160,8 +160,8 @@ export fn Kitchen.step(edit self) {
     ledger.differs_only_in_air(conducted, @ledger)
   }
 
-  // The air that comes in is as warm as the house is set to be.
-  claim before Ledger.air_out(_, _, _, temperature) { temperature == old @house_warmth * 1000 }
+  // The air that comes in is as warm as the room is set to be.
+  claim before Ledger.air_out(_, _, _, temperature) { temperature == old @room_setting * 1000 }
 
   // A covered coil chills nothing but itself.
   claim before Ledger.conduct(_, touching) {
@@ -205,7 +205,7 @@ export fn Kitchen.step(edit self) {
   @ledger.conduct(@layout.contacts(is_covered))
   @wind.step(drafts.air_degrees(@ledger), is_fan_on: @swing == 0)
   drafts.blow(edit @ledger, @wind, @layout.is_air)
-  fittings.air_the_room(edit @ledger, @house_warmth)
+  fittings.air_the_room(edit @ledger, @room_setting)
   @air_frost = frost.remembered(@air_frost, @loose_frost())
   @seconds += step_seconds
   food.pass_step(
@@ -327,15 +327,15 @@ export fn Kitchen.turn_dial(edit self, dial: Dial) {
   }
 }
 
-export fn Kitchen.set_house(edit self, warmth: Warmth) {
+export fn Kitchen.set_room(edit self, room_setting: RoomSetting) {
   // Nothing in the kitchen changes until a step lets the house's air in.
-  claim @house_warmth == warmth and @differs_only_in_house(old self)
+  claim @room_setting == room_setting and @differs_only_in_room_setting(old self)
 
-  @house_warmth = warmth
+  @room_setting = room_setting
 }
 
-pub spec fn Kitchen.differs_only_in_house(self, was: Kitchen) -> Bool {
-  identical(self, Kitchen { ..was, house_warmth: @house_warmth })
+pub spec fn Kitchen.differs_only_in_room_setting(self, was: Kitchen) -> Bool {
+  identical(self, Kitchen { ..was, room_setting: @room_setting })
 }
 
 export fn Kitchen.waft(edit self, spot: Spot, across: F32, down: F32) {
@@ -367,11 +367,11 @@ export fn Kitchen.fetch(edit self, kind: Kind, corner: Spot) -> Bool {
   }
 
   // The new one is as warm as its label on the rack says.
-  claim before stock(_, _, temperature) { temperature == kind.fresh_temperature(old @house_warmth) }
+  claim before stock(_, _, temperature) { temperature == kind.fresh_temperature(old @room_setting) }
 
   slot = food.free_slot(@foods) else return false
   item = Food { slot, kind, space: kind.held_at(corner), is_held: true }
-  stock(edit @ledger, item, kind.fresh_temperature(@house_warmth))
+  stock(edit @ledger, item, kind.fresh_temperature(@room_setting))
   @rearrange(@swing, @foods + [item])
   true
 }
@@ -480,13 +480,13 @@ export fn Kitchen.gauges(self) -> Gauges {
   claim result.is_running == @is_running
   claim result.motor_work == @ledger.motor_work
     and result.given_at_rear == @ledger.taken_from_inside + @ledger.motor_work
-  claim result.house_warmth == @house_warmth and result.levels.size == 4
+  claim result.room_setting == @room_setting and result.levels.size == 4
 
   Gauges {
     seconds: @seconds,
     swing: @swing,
     dial: @thermostat.dial,
-    house_warmth: @house_warmth,
+    room_setting: @room_setting,
     is_thermostat_on: @thermostat.is_on,
     is_running: @is_running,
     is_coil_covered: @is_coil_covered(),

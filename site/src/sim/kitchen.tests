@@ -68,8 +68,12 @@ test "with the door left open, the cheese at the front of the top shelf is the f
 
 // On the way, it expects no shelf's air to fall below 3 degrees. It also gives the shelves in the
 // order that they reached 7.
-fn open_for_two_hours(packing: Packing, swing: Swing, room: Warmth = 21) -> (Kitchen, List<Level>) {
-  var kitchen = packed(packing, 4, room), warmed = List<Level>()
+fn open_for_two_hours(
+  packing: Packing,
+  swing: Swing,
+  room_setting: RoomSetting = 21,
+) -> (Kitchen, List<Level>) {
+  var kitchen = packed(packing, 4, room_setting), warmed = List<Level>()
   kitchen.swing_door(swing)
   for _ in 0..7200 / step_seconds {
     kitchen.step()
@@ -650,24 +654,24 @@ test "each shelf's figure is the mean of its own air, and each food's that of it
 fn watt_hours(kitchen: Kitchen) -> F64 { F64(kitchen.ledger.motor_work) / 3_600_000 }
 
 test "a fresh kitchen has its room as warm as the house, and its fridge at the dial" {
-  warmth = each(15..=30)
-  kitchen = packed(:weekly, 4, warmth)
+  room_setting = each(15..=30)
+  kitchen = packed(:weekly, 4, room_setting)
   for spot in plan.room.spots() {
     found = kitchen.temperature_at(spot.place())
     if plan.interior.has(spot) {
       expect found == 4000
     } else if plan.cabinet.has(spot) or plan.door.has(spot) {
-      expect found == (warmth + 4) * 500
+      expect found == (room_setting + 4) * 500
     } else {
-      expect found == warmth * 1000
+      expect found == room_setting * 1000
     }
   }
 }
 
 test "a shut fridge works harder in a warmer room" {
   set_time_limit(10m)
-  (warmth, used) = each((15, "18.0"), (21, "27.8"), (30, "39.2"))
-  var kitchen = packed(:bare, 4, warmth)
+  (room_setting, used) = each((15, "18.0"), (21, "27.8"), (30, "39.2"))
+  var kitchen = packed(:bare, 4, room_setting)
   run_for(edit kitchen, 120)
   expect watt_hours(kitchen).to_fixed(1) == used
 }
@@ -677,7 +681,7 @@ test "a house that's made warmer changes nothing at once, and the room follows w
   (from, to, used) = each((21, 21, "37.6"), (21, 30, "45.0"), (30, 30, "52.2"))
   var kitchen = packed(:weekly, 4, from)
   before = (kitchen.field(), kitchen.food_readings())
-  kitchen.set_house(to)
+  kitchen.set_room(to)
   expect (kitchen.field(), kitchen.food_readings()) == before
 
   run_for(edit kitchen, 120)
@@ -686,21 +690,21 @@ test "a house that's made warmer changes nothing at once, and the room follows w
 }
 
 test "water, pickles and jam come off the rack as warm as the house, and the rest as they always do" {
-  warmth = each(15, 21, 30)
+  room_setting = each(15, 21, 30)
   var kitchen = packed(:bare, 4)
-  kitchen.set_house(warmth)
+  kitchen.set_room(room_setting)
   for kind in Kind.all { add_food(edit kitchen, kind, 80, 70) }
   expect kitchen.food_readings()[3..].map(item => item.temperature)
-    == [4, warmth, warmth, warmth, 4, 4, 4, 35, 70, 45].map(it => it * 1000)
+    == [4, room_setting, room_setting, room_setting, 4, 4, 4, 35, 70, 45].map(it => it * 1000)
 }
 
 test "in the coldest room and the warmest, two hours wide open chill nothing and warm every shelf" {
   set_time_limit(30m)
-  (packing, room) = (each(packings.ready_made), each(15, 30))
-  (kitchen, warmed) = open_for_two_hours(packing, 90, room)
+  (packing, room_setting) = (each(packings.ready_made), each(15, 30))
+  (kitchen, warmed) = open_for_two_hours(packing, 90, room_setting)
 
   // Away from the usual room, the two lowest shelves can change places.
-  if (packing, room) is (:weekly, 15) | (:crammed, 15) | (:bare, 30) {
+  if (packing, room_setting) is (:weekly, 15) | (:crammed, 15) | (:bare, 30) {
     expect warmed == [:top, :upper, :bottom, :lower]
   } else {
     expect warmed == [:top, :upper, :lower, :bottom]
@@ -724,8 +728,8 @@ test "in the coldest room and the warmest, a door that's opened again and again 
 
 test "a fridge that's never opened goes on using about what it did at first, and keeps food cold" {
   set_time_limit(30m)
-  (packing, room, hours) = each((Packing.weekly, 21, 16), (Packing.bottles, 22, 12))
-  var kitchen = packed(packing, 4, room)
+  (packing, room_setting, hours) = each((Packing.weekly, 21, 16), (Packing.bottles, 22, 12))
+  var kitchen = packed(packing, 4, room_setting)
   for _ in 0..hours by 4 {
     before = watt_hours(kitchen)
     hold_door(edit kitchen, 0, 4 * 3600)
@@ -735,9 +739,9 @@ test "a fridge that's never opened goes on using about what it did at first, and
 
 test "six hours after the dial is turned up to 3 or more, no food is frozen" {
   set_time_limit(30m)
-  (packing, room, from, hours, to) =
+  (packing, room_setting, from, hours, to) =
     each((Packing.weekly, 21, 2, 6, 3), (Packing.bottles, 30, 1, 3, 4))
-  var kitchen = packed(packing, from, room)
+  var kitchen = packed(packing, from, room_setting)
   run_for(edit kitchen, 60 * hours)
   expect coldest_food(kitchen) < 0
   kitchen.turn_dial(to)

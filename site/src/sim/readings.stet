@@ -1,6 +1,6 @@
 // What the rest of the page gets to know about the kitchen.
 import ../rules/foods { Kind }
-import ../rules/house { Warmth }
+import ../rules/house { RoomSetting }
 import ../rules/plan { Rect, Spot, Swing }
 import ../rules/thermostat { Dial }
 import ./food { Slot }
@@ -11,7 +11,7 @@ pub data Gauges {
   seconds: Int,
   swing: Swing,
   dial: Dial,
-  house_warmth: Warmth,
+  room_setting: RoomSetting,
   is_thermostat_on: Bool,
   is_running: Bool,
   is_coil_covered: Bool,

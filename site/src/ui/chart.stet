@@ -1,7 +1,7 @@
 // The last hour of each shelf's air, with the times when the door was open and the motor ran.
 import ../history { Sample, most_samples }
 import ../rules/foods
-import ../rules/house { Warmth }
+import ../rules/house { RoomSetting }
 import ../rules/materials { degree }
 import ../rules/plan { Level }
 
@@ -11,17 +11,17 @@ const top = 4.0
 const bottom = 112.0
 const sample_width = (right - left) / F64(most_samples)
 
-// The chart runs from ten degrees of frost to five above the warmest that the house has been, and
+// The chart runs from ten degrees of frost to five above the room's warmest setting, and
 // anything beyond that stays at its edge.
-fn y_for(temperature: Int, warmest_house: Warmth) -> F64 {
-  span = F64(10 + warmest_house + 5)
+fn y_for(temperature: Int, warmest_setting: RoomSetting) -> F64 {
+  span = F64(10 + warmest_setting + 5)
   bottom - ((F64(temperature) / degree + 10) / span).clamp(0, 1) * (bottom - top)
 }
 
 fn x_for(index: Int) -> F64 { left + F64(index) * sample_width }
 
-fn points(samples: [Sample], level: Level, warmest_house: Warmth) -> Text {
-  heights = samples.map(sample => y_for(sample.levels[Int(level)], warmest_house))
+fn points(samples: [Sample], level: Level, warmest_setting: RoomSetting) -> Text {
+  heights = samples.map(sample => y_for(sample.levels[Int(level)], warmest_setting))
   List.filled_by(samples.size, k => "{x_for(k).to_fixed(1)},{heights[k].to_fixed(1)}").join(" ")
 }
 
@@ -37,8 +37,8 @@ fn dashes(samples: [Sample], y: F64, passes: fn(Sample) -> Bool) -> Text {
   path
 }
 
-pub view Chart(samples: List<Sample>, warmest_house: Warmth) {
-  warm_y = y_for(foods.warm_degrees * degree, warmest_house)
+pub view Chart(samples: List<Sample>, warmest_setting: RoomSetting) {
+  warm_y = y_for(foods.warm_degrees * degree, warmest_setting)
 
   <svg
     class="chart"
@@ -52,7 +52,7 @@ pub view Chart(samples: List<Sample>, warmest_house: Warmth) {
       d={dashes(samples, (top + bottom) / 2, sample => sample.is_open)}
     />
     for degrees in [0, 10, 20, 30] {
-      y = y_for(degrees * degree, warmest_house)
+      y = y_for(degrees * degree, warmest_setting)
       if y <= top { continue }
       <line x1={left} x2={right} y1={y} y2={y}/>
       <text x={left - 4} y={y + 3}>"{degrees}°"</text>
@@ -64,7 +64,7 @@ pub view Chart(samples: List<Sample>, warmest_house: Warmth) {
       d={dashes(samples, bottom + 6, sample => sample.is_running)}
     />
     for level in Level.all {
-      <polyline class="level-{level.name}" points={points(samples, level, warmest_house)}/>
+      <polyline class="level-{level.name}" points={points(samples, level, warmest_setting)}/>
     }
   </svg>
   <ul class="legend">
@@ -87,6 +87,6 @@ test "a shelf's line is higher where it's warmer, and stays on the chart" {
 }
 
 test "a shelf that's as warm as the room is well clear of the top" {
-  warmth = each(15..=30)
-  expect y_for(warmth * degree, warmth) > top + 10
+  room_setting = each(15..=30)
+  expect y_for(room_setting * degree, room_setting) > top + 10
 }

@@ -1,14 +1,14 @@
 // The buttons and the sliders.
 import icons { Icon }
 import ../art/scene { Lens }
-import ../rules/house { Warmth }
+import ../rules/house { RoomSetting }
 import ../rules/packings { Packing }
 import ../rules/thermostat { Dial }
 import ./kept
 import ./keeping { DeleteButton, KeepButton }
 import ./state { Speed }
 
-pub view Controls(is_open: Bool, packing: Packing?, dial: Dial, house_warmth: Warmth) {
+pub view Controls(is_open: Bool, packing: Packing?, dial: Dial, room_setting: RoomSetting) {
   <div class="controls">
     <Group label="Door">
       <button class="primary" on.click={state.send(:toggle_door)}>
@@ -29,14 +29,14 @@ pub view Controls(is_open: Bool, packing: Packing?, dial: Dial, house_warmth: Wa
           on.input={state.send(:turn_dial(value))}
         />
       </Group>
-      <Group label="Room, {house_warmth}°C">
+      <Group label="Room, {room_setting}°C">
         <input
           type="range"
           aria-label="Room"
           min="15"
           max="30"
-          value={house_warmth}
-          on.input={state.send(:set_house(value))}
+          value={room_setting}
+          on.input={state.send(:set_room(value))}
         />
       </Group>
     </div>

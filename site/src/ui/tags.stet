@@ -53,7 +53,7 @@ pub view TargetTag(target: Target, gauges: Gauges, is_full: Bool) {
     :rack(kind) => <Tag
       space={rack.space_of(kind)}
       name={kind.label}
-      temperature={kind.fresh_temperature(gauges.house_warmth)}
+      temperature={kind.fresh_temperature(gauges.room_setting)}
       remark={if is_full { "Put something back first" } else { "Drag it onto a shelf" }}
     />
     :sensor => <Tag
