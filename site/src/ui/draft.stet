@@ -45,7 +45,8 @@ fn whole_number(typed: Str) -> Int? {
 }
 
 fn reason_for(refusal: Refusal) -> Text {
-  lengths = "{words.span(routine.shortest_seconds)} to {words.span(routine.longest_seconds)}"
+  lengths =
+    "{words.rough_span(routine.shortest_seconds)} to {words.rough_span(routine.longest_seconds)}"
   match refusal {
     :openings => "There must be 1 to {routine.most_openings} openings."
     :open_length => "Each opening must last {lengths}, in whole numbers."

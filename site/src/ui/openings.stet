@@ -11,7 +11,7 @@ fn row_for(opening: Opening) -> Row {
   Row {
     id: "{opening.number}",
     packing: opening.packing?.label() else "Your own",
-    open: words.fine_span(opening.open_seconds),
+    open: words.opening_span(opening.open_seconds),
     first: opening.first_to_warm?.label else "None",
     recovery: recovery_of(opening),
     motor: words.energy(opening.motor_work),
@@ -21,7 +21,7 @@ fn row_for(opening: Opening) -> Row {
 fn recovery_of(opening: Opening) -> Text {
   match opening.stage {
     :open => "…"
-    :recovering => "{words.span(opening.recovery_seconds)}…"
+    :recovering => "{words.rough_span(opening.recovery_seconds)}…"
     :recovered => words.exact_span(opening.recovery_seconds)
     :cut_short => "Cut short"
   }

@@ -27,17 +27,13 @@ fn Figure.text_for(self, outcome: Outcome) -> Text {
     :first_to_warm => tally.first_to_warm?.label else "None"
     :recovery => tally.recovery_seconds.map(words.exact_span) else "Not by the end"
     :warmest => tally.warmest.map(describe) else "No food"
-    :longest_warm => time_warm(tally.longest_warm_seconds)
+    :longest_warm if tally.longest_warm_seconds == 0 => "None"
+    :longest_warm => words.total_span(tally.longest_warm_seconds)
   }
 }
 
 fn describe(peak: Peak) -> Text {
   "{peak.kind.label} on {peak.level.label}, {words.degrees(peak.temperature)}"
-}
-
-fn time_warm(seconds: Int) -> Text {
-  if seconds == 0 { return "None" }
-  if seconds < 3600 { words.fine_span(seconds) } else { words.exact_span(seconds) }
 }
 
 table figure_for(basis: Basis) -> Figure {

@@ -48,7 +48,7 @@ pub view TargetTag(target: Target, gauges: Gauges, is_full: Bool) {
       space={item.space}
       name={item.kind.label}
       temperature={item.temperature}
-      remark={time_warm(item.warm_seconds)}
+      remark={halo_remark(item.warm_seconds)}
     />
     :rack(kind) => <Tag
       space={rack.space_of(kind)}
@@ -66,6 +66,6 @@ pub view TargetTag(target: Target, gauges: Gauges, is_full: Bool) {
   }
 }
 
-fn time_warm(seconds: Int) -> Text {
-  if seconds == 0 { "Never been warm" } else { "{words.span(seconds)} spent warm" }
+fn halo_remark(warm_seconds: Int) -> Text {
+  if warm_seconds == 0 { "Never been warm" } else { "{words.rough_span(warm_seconds)} spent warm" }
 }
