@@ -5,6 +5,7 @@
 //     stet build slow/left_shut.stet && tmp/left_shut
 import parallel
 import ../site/src/rules/house { RoomSetting }
+import ../site/src/rules/materials { watt_hour }
 import ../site/src/rules/packings { Packing }
 import ../site/src/rules/thermostat { Dial }
 import ../site/src/sim/kitchen
@@ -104,7 +105,7 @@ fn run(stay: Stay) -> Outcome {
 }
 
 fn Outcome.has_held(self) -> Bool {
-  @work[@stay.thrifty_hour / 4..].all(work => work <= @stay.most_watt_hours * 3_600_000)
+  @work[@stay.thrifty_hour / 4..].all(work => work <= @stay.most_watt_hours * watt_hour)
     and @coldest > 0
     and (@stay.may_get_warm or @warm_seconds == 0)
 }
@@ -112,7 +113,7 @@ fn Outcome.has_held(self) -> Bool {
 fn Settings.describe(self) -> Text { "dial {@dial} at {@room_setting}°" }
 
 fn Outcome.describe(self) -> Text {
-  used = @work.map(work => (F64(work) / 3_600_000).to_fixed(0)).join(", ")
+  used = @work.map(work => (F64(work) / watt_hour).to_fixed(0)).join(", ")
   settings = "{@stay.first.describe()}, then {@stay.then.describe()}"
   "{@stay.packing.label()}, {settings}: {used} Wh, coldest {@coldest}, warm for {@warm_seconds} s"
 }

@@ -24,6 +24,9 @@ pub fn Kind.fresh_temperature(self, room_setting: RoomSetting) -> Int {
   (@own_degrees else room_setting) * degree
 }
 
+// The kitchen has room for this many foods, so a packing can't have more.
+pub const most_foods = 48
+
 pub const most_cells = 64
 
 pub fn Kind.cell_count(self) -> Int { @width * @height }

@@ -3,6 +3,7 @@
 // degree Celsius.
 
 pub const degree = 1000
+pub const watt_hour = 3_600_000
 
 // Each step of the simulation is this long on the kitchen's clock.
 pub const step_seconds = 1

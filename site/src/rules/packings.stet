@@ -1,5 +1,5 @@
 // Ways to fill the fridge, for comparing one with another.
-import ./foods { Kind }
+import ./foods { Kind, most_foods }
 import ./plan { Level, Rect }
 import ./stacking
 
@@ -12,8 +12,6 @@ pub data Packed { kind: Kind, space: Rect }
 // A packing of someone's own.
 pub data Kept { name: Text, contents: Contents }
 pub type Contents = List<Packed> where can_stand(it)
-
-const most_foods = 48
 
 pub fn Packing.label(self) -> Str {
   match self {

@@ -36,7 +36,7 @@ pub fn cells(chilled: Int, room: Int) -> List<Cell> {
   all.grow_by(food.first_food_cell - food.first_door_cell, foam)
 
   // A slot that has no food touches nothing, so it doesn't matter what's in it.
-  all.grow_by(food.slot_count * foods.most_cells, Cell.at(:liquid, 0))
+  all.grow_by(foods.most_foods * foods.most_cells, Cell.at(:liquid, 0))
   all
 }
 

@@ -10,9 +10,8 @@ import ../rules/thermostat { Dial }
 // a food keeps its own cells wherever it goes, and the air that it covers waits until it has left.
 pub const first_door_cell = plan.places
 pub const first_food_cell = first_door_cell + plan.door.width() * plan.door.height()
-pub const slot_count = 48
 
-pub type Slot = Int where 0 <= it < slot_count
+pub type Slot = Int where 0 <= it < foods.most_foods
 
 // A food that's held is in front of the slice, so it's in nothing's way. One that's still cold
 // from before the dial was turned up has a `lagging_dial`, which the frost guard goes by.
@@ -124,7 +123,7 @@ pub fn free_slot(all: [Food]) -> Slot? {
     every item in all { item.slot != slot }
   }
 
-  for slot in 0..slot_count {
+  for slot in 0..foods.most_foods {
     if not all.any(item => item.slot == slot) { return slot }
   }
 

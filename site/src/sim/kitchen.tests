@@ -261,7 +261,7 @@ fn drift(packing: Packing, from: Dial, to: Dial) -> Drift {
   }
 
   Drift {
-    watt_hours: F64(kitchen.ledger.motor_work - work) / 3_600_000,
+    watt_hours: F64(kitchen.ledger.motor_work - work) / materials.watt_hour,
     warm_seconds: total_warm_seconds(kitchen) - warm_seconds,
     coldest,
   }
@@ -651,7 +651,7 @@ test "each shelf's figure is the mean of its own air, and each food's that of it
 
 // ## The room's warmth
 
-fn watt_hours(kitchen: Kitchen) -> F64 { F64(kitchen.ledger.motor_work) / 3_600_000 }
+fn watt_hours(kitchen: Kitchen) -> F64 { F64(kitchen.ledger.motor_work) / materials.watt_hour }
 
 test "a fresh kitchen has its room as warm as the house, and its fridge at the dial" {
   room_setting = each(15..=30)

@@ -5,7 +5,7 @@ import graphics
 import shading { Vec2, vec2 }
 import ../art/air
 import ../art/scene { Scene }
-import ../sim/food
+import ../rules/foods { most_foods }
 import ../world { Input }
 import ./state
 import ./tags { Pin, ShelfTags, TargetTag }
@@ -148,11 +148,7 @@ pub view Stage() {
     </div>
     if state.snapshot is some(now) {
       <ShelfTags levels={now.gauges.levels} foods={now.foods.map(shown => shown.item.space)}/>
-      <TargetTag
-        target={now.target}
-        gauges={now.gauges}
-        is_full={now.foods.size == food.slot_count}
-      />
+      <TargetTag target={now.target} gauges={now.gauges} is_full={now.foods.size == most_foods}/>
     }
     if @has_gpu == false {
       <p class="alert">"This page needs a browser that has WebGPU."</p>

@@ -1,9 +1,9 @@
 // Says which side cost less, how fair the comparison was, and what else to beware of.
+import ../rules/materials { watt_hour }
 import ../rules/routine { Side }
 import ../trial { Outcome }
 import ./words
 
-const watt_hour = 3_600_000
 const least_telling_gap = 3 * watt_hour
 
 // The figure that a verdict goes by.

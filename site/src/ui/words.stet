@@ -1,5 +1,5 @@
 // How the page writes its numbers.
-import ../rules/materials { degree }
+import ../rules/materials { degree, watt_hour }
 
 pub fn degrees(temperature: Int) -> Text {
   tenths = (temperature * 10 + degree / 2).floor_div(degree)
@@ -28,7 +28,7 @@ pub fn opening_span(seconds: Int) -> Text {
   if seconds < 3600 { total_span(seconds) } else { rough_span(seconds) }
 }
 
-const tenth_of_watt_hour = 360_000
+const tenth_of_watt_hour = watt_hour / 10
 
 // The nearest amount of heat that `energy` writes exactly.
 pub fn rounded(heat: Int) -> Int {
