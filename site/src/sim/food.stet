@@ -1,10 +1,8 @@
 // One item of food in the kitchen.
 import ../rules/foods { Halo, Kind }
-import ../rules/frost
 import ../rules/materials { Cell }
 import ../rules/plan { Rect }
 import ../rules/stacking
-import ../rules/thermostat { Dial }
 
 // The ledger has a cell for each place, then the door's cells, and then a slot for each food's. So
 // a food keeps its own cells wherever it goes, and the air that it covers waits until it has left.
@@ -13,16 +11,8 @@ pub const first_food_cell = first_door_cell + plan.door.width() * plan.door.heig
 
 pub type Slot = Int where 0 <= it < foods.most_foods
 
-// A food that's held is in front of the slice, so it's in nothing's way. One that's still cold
-// from before the dial was turned up has a `lagging_dial`, which the frost guard goes by.
-pub data Food {
-  slot: Slot,
-  kind: Kind,
-  space: Rect,
-  is_held: Bool = false,
-  halo: Halo = Halo(),
-  lagging_dial: Dial? = none,
-}
+// A food that's held is in front of the slice, so it's in nothing's way.
+pub data Food { slot: Slot, kind: Kind, space: Rect, is_held: Bool = false, halo: Halo = Halo() }
 
 // Its cells follow this one in the ledger, row by row.
 pub fn Food.first_cell(self) -> Size { first_food_cell + @slot * foods.most_cells }
@@ -47,37 +37,6 @@ pub fn Food.coldest_part(self, cells: [Cell]) -> Int {
   coldest
 }
 
-// Its lagging dial, once that has followed the real one from `was` to `dial` as far as it can.
-pub fn Food.next_lagging_dial(
-  self,
-  was: Dial,
-  dial: Dial,
-  cells: [Cell],
-  air_frost: Size,
-) -> Dial? {
-  // It only starts to lag when the dial goes up, and never goes by a colder setting than it did.
-  claim if result is some(setting) { (@lagging_dial else was) <= setting < dial }
-
-  chill = frost.chill(air_frost, @kind)
-  frost.lagging_dial(@lagging_dial else was, dial, @temperature(cells), @coldest_part(cells), chill)
-}
-
-// Its lagging dial after a step. It has none once the guard has stopped being lenient.
-pub fn Food.stepped_dial(
-  self,
-  dial: Dial,
-  is_lenient: Bool,
-  cells: [Cell],
-  air_frost: Size,
-) -> Dial? {
-  if is_lenient { @next_lagging_dial(dial, dial, cells, air_frost) } else { none }
-}
-
-// Whether it only has a lagging dial if the guard is lenient, and then one that's colder than this.
-pub spec fn Food.lags_behind(self, dial: Dial, is_lenient: Bool) -> Bool {
-  if @lagging_dial is some(setting) { setting < dial and is_lenient }
-}
-
 // Each food has a slot of its own and its true shape. None stands in another, or against a coil.
 pub spec fn are_in_order(all: [Food]) -> Bool {
   (every item in all { item.is_in_order() }) and every j in 0..all.size {
@@ -93,29 +52,22 @@ pub spec fn can_be_together(a: Food, b: Food) -> Bool {
   a.slot != b.slot and (a.is_held or b.is_held or stacking.are_apart(a.space, b.space))
 }
 
-// Whether it's one of these, with the same cells, halo and frost guard, wherever it is now.
+// Whether it's one of these, with the same cells and halo, wherever it is now.
 pub spec fn Food.is_one_of(self, all: [Food]) -> Bool {
   any item in all {
-    item.slot == @slot
-      and item.kind == @kind
-      and item.halo == @halo
-      and item.lagging_dial == @lagging_dial
+    item.slot == @slot and item.kind == @kind and item.halo == @halo
   }
 }
 
-// Brings each food's halo and lagging dial up to date with its cells.
-pub fn pass_step(edit all: [Food], dial: Dial, is_lenient: Bool, cells: [Cell], air_frost: Size) {
+// Brings each food's halo up to date with its cells.
+pub fn pass_step(edit all: [Food], cells: [Cell]) {
   claim every k, was in old all {
     is_warm = was.temperature(cells) > 8000
-    lagging_dial = was.stepped_dial(dial, is_lenient, cells, air_frost)
-    all[k] == Food { ..was, halo: all[k].halo, lagging_dial }
+    all[k] == Food { ..was, halo: all[k].halo }
       and all[k].halo.warm_seconds == was.halo.warm_seconds + (if is_warm { 1 } else { 0 })
   }
 
-  for edit item in all {
-    item.lagging_dial = item.stepped_dial(dial, is_lenient, cells, air_frost)
-    item.halo.pass_step(item.temperature(cells))
-  }
+  for edit item in all { item.halo.pass_step(item.temperature(cells)) }
 }
 
 pub fn free_slot(all: [Food]) -> Slot? {

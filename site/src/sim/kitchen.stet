@@ -1,7 +1,6 @@
-// The whole simulation: the heat, the wind, the thermostat, the door and the food.
+// The whole simulation: the heat, the wind, the thermostat, the frost guard, the door and the food.
 import shading
 import ../rules/foods { Kind }
-import ../rules/frost
 import ../rules/house { RoomSetting }
 import ../rules/ledger { Ledger }
 import ../rules/materials { Cell, degree, step_seconds }
@@ -12,6 +11,7 @@ import ../rules/thermostat { Dial, Thermostat }
 import ./drafts
 import ./fittings
 import ./food { Food, Slot }
+import ./frost_guard { FrostGuard }
 import ./layout { Layout }
 import ./readings { Field, FoodReading, Gauges }
 import ./wind { Wind }
@@ -26,9 +26,7 @@ pub unique type Kitchen {
   swing: Swing = 0,
   sensor: Spot = plan.usual_sensor,
   seconds: Int = 0,
-  wary_until: Int = 0,
-  lenient_until: Int = 0,
-  air_frost: Size = 0,
+  frost_guard: FrostGuard = FrostGuard(),
   is_running: Bool = false,
 }
   // `is_running` says whether the motor ran in the last step. It never does with the thermostat
@@ -39,10 +37,8 @@ pub unique type Kitchen {
   claim every item in @foods { is_stocked(item, @ledger.cells) }
 
   // No food has an old setting's limits for more than three hours.
-  claim @lenient_until <= @seconds + 3 * 3600
-  claim every item in @foods {
-    item.lags_behind(@thermostat.dial, @seconds < @lenient_until)
-  }
+  claim @frost_guard.old_settings_until <= @seconds + 3 * 3600
+  claim @frost_guard.suits(@seconds, @thermostat.dial, @foods)
 
   claim plan.interior.has(@sensor)
 
@@ -56,33 +52,30 @@ pub unique type Kitchen {
       and @is_running == old @is_running
       and @seconds == old @seconds
   }
-  claim every method except [step] { @air_frost == old @air_frost }
+  claim every method except [step] {
+    @frost_guard.frost == old @frost_guard.frost
+      and @frost_guard.wary_until == old @frost_guard.wary_until
+  }
   claim every method except [turn_dial] {
-    @thermostat.dial == old @thermostat.dial and @lenient_until == old @lenient_until
+    @thermostat.dial == old @thermostat.dial
+      and @frost_guard.old_settings_until == old @frost_guard.old_settings_until
   }
   claim every method except [set_room] { @room_setting == old @room_setting }
 
   // Nor does one change any heat, unless it brings in a new food.
   claim every method except [step, fetch] { identical(@ledger, old @ledger) }
 
-  // Only the hand moves food or the sensor. A step and the dial claim that for themselves.
-  claim every method except [
-    step,
-    turn_dial,
-    fetch,
-    lift,
-    carry_to,
-    put_down,
-    put_back,
-    put_away,
-    rearrange,
-  ] { @foods == old @foods }
+  // Only the hand moves food or the sensor. A step claims that for itself.
+  claim every method except [step, fetch, lift, carry_to, put_down, put_back, put_away, rearrange] {
+    @foods == old @foods
+  }
   claim every method except [move_sensor] { @sensor == old @sensor }
 
-  // A food that's moved keeps its own cells, its halo and its frost guard.
-  claim every method except [step, turn_dial, fetch, rearrange] {
+  // A food that's moved keeps its own cells, its halo and any old setting.
+  claim every method except [step, fetch, rearrange] {
     every item in @foods { item.is_one_of(old @foods) }
   }
+  claim every method except [step, turn_dial, fetch] { @frost_guard == old @frost_guard }
 
 // Whether a food's cells are made of what it is.
 spec fn is_stocked(item: Food, cells: [Cell]) -> Bool {
@@ -111,7 +104,7 @@ export fn packed(
   dial: Dial,
   room_setting: RoomSetting = house.usual_room_setting,
 ) -> Kitchen {
-  claim every item in result.foods { item.lagging_dial is none }
+  claim every item in result.foods { result.frost_guard.old_setting(item) is none }
   claim result.seconds == 0 and result.swing == 0 and result.sensor == plan.usual_sensor
   claim result.thermostat.dial == dial and result.room_setting == room_setting
 
@@ -180,23 +173,27 @@ export fn Kitchen.step(edit self) {
     }
   }
 
-  // Each halo goes by its own food's temperature, and so does the frost guard as it catches up with
-  // the dial. Nothing else about a food changes.
+  // Each halo goes by its own food's temperature. Nothing else about a food changes.
   claim @foods.size == old @foods.size
   claim every k, was in old @foods {
     now = @foods[k]
     is_warm = was.temperature(@ledger.cells) > 8000
-    lagging_dial =
-      was.stepped_dial(@thermostat.dial, @seconds < @lenient_until, @ledger.cells, @air_frost)
-    now == Food { ..was, halo: now.halo, lagging_dial }
+    now == Food { ..was, halo: now.halo }
       and now.halo.warm_seconds == was.halo.warm_seconds + (if is_warm { 1 } else { 0 })
   }
 
   // The frost guard reckons with all the frost that's loose.
-  claim @air_frost >= @loose_frost()
+  claim @frost_guard.frost >= frost_guard.loose_frost(@ledger.cells, @layout.is_air)
 
-  // Each step with the door open makes the frost guard wary for five minutes more.
-  claim @wary_until == (if @swing > 0 { @seconds + 300 } else { old @wary_until })
+  // Each step with the door open makes it wary for five minutes more.
+  claim @frost_guard.wary_until
+    == (if @swing > 0 { @seconds + 300 } else { old @frost_guard.wary_until })
+
+  // While a food may still have an old setting, it gives that up just as it warms.
+  claim if @seconds < @frost_guard.old_settings_until {
+    dial = @thermostat.dial
+    @frost_guard.has_caught_up(old @frost_guard, dial, dial, @foods, @ledger.cells)
+  }
 
   is_covered = @is_coil_covered()
   @thermostat.sense(@sensor_reading())
@@ -206,30 +203,16 @@ export fn Kitchen.step(edit self) {
   @wind.step(drafts.air_degrees(@ledger), is_fan_on: @swing == 0)
   drafts.blow(edit @ledger, @wind, @layout.is_air)
   fittings.air_the_room(edit @ledger, @room_setting)
-  @air_frost = frost.remembered(@air_frost, @loose_frost())
   @seconds += step_seconds
-  food.pass_step(
-    edit @foods,
+  food.pass_step(edit @foods, @ledger.cells)
+  @frost_guard.pass_step(
+    @seconds,
     @thermostat.dial,
-    @seconds < @lenient_until,
+    @swing > 0,
+    @foods,
     @ledger.cells,
-    @air_frost,
+    @layout.is_air,
   )
-  if @swing > 0 { @wary_until = @seconds + frost.wary_seconds }
-}
-
-// Air that's high in the duct is no threat to food yet. At its foot, it drains onto the bottom
-// shelf as soon as the door opens.
-const near_food: List<Size> = plan.rect(16, 9, 31, 59).places() + plan.rect(11, 53, 5, 15).places()
-
-// The frost in the air that's near the food.
-fn Kitchen.loose_frost(self) -> Size {
-  var total: Size = 0
-  for place in near_food {
-    if @layout.is_air[place] { total += max(-@ledger.cells[place].heat, 0) }
-  }
-
-  total
 }
 
 // A cover shuts around the cooling coil while the door is open. The fan is off then, so air that
@@ -238,41 +221,12 @@ fn Kitchen.loose_frost(self) -> Size {
 fn Kitchen.is_coil_covered(self) -> Bool {
   claim if @swing > 0 { result }
 
-  // From 3 on the dial up, a frozen food covers it, unless that food has yet to warm from 1 or 2
-  // and the door has been shut for five minutes.
-  claim every item in @foods {
-    is_frozen = plan.interior.holds(item.space) and item.temperature(@ledger.cells) <= 0
-    is_left_to_warm = item.lagging_dial is some(1 | 2) and @seconds >= @wary_until
-    if is_frozen and @thermostat.dial >= 3 and not is_left_to_warm { result }
+  // With the door shut, it's up to the frost guard, which goes by this very kitchen.
+  claim if @swing == 0 {
+    result == @frost_guard.is_acting(@seconds, @thermostat.dial, @foods, @ledger.cells)
   }
 
-  // Even then, the colder setting's limits hold. Just after an opening, the dial's own always do.
-  claim every item in @foods {
-    (mean, coldest) = (item.temperature(@ledger.cells), item.coldest_part(@ledger.cells))
-    (dial, chill) = (@thermostat.dial, frost.chill(@air_frost, item.kind))
-    is_too_cold = frost.is_at_risk(item.lagging_dial else dial, false, mean, coldest, chill)
-      or (@seconds < @wary_until and frost.is_at_risk(dial, true, mean, coldest, chill))
-    if plan.interior.holds(item.space) and is_too_cold { result }
-  }
-
-  // Nothing else covers it, so a shut fridge is cooled if no food is colder than the dial, or could
-  // be taken below 1.5 degrees by the frost.
-  claim if result and @swing == 0 {
-    any item in @foods {
-      coldest = min(item.temperature(@ledger.cells), item.coldest_part(@ledger.cells))
-      chilled = item.temperature(@ledger.cells) - frost.chill(@air_frost, item.kind)
-      plan.interior.holds(item.space) and (coldest < @thermostat.dial * 1000 or chilled < 1500)
-    }
-  }
-
-  @swing > 0 or @foods.any(item => plan.interior.holds(item.space) and @is_at_risk(item))
-}
-
-fn Kitchen.is_at_risk(self, item: Food) -> Bool {
-  (cells, is_wary) = (@ledger.cells, @seconds < @wary_until)
-  dial = if is_wary { @thermostat.dial } else { item.lagging_dial else @thermostat.dial }
-  chill = frost.chill(@air_frost, item.kind)
-  frost.is_at_risk(dial, is_wary, item.temperature(cells), item.coldest_part(cells), chill)
+  @swing > 0 or @frost_guard.is_acting(@seconds, @thermostat.dial, @foods, @ledger.cells)
 }
 
 // ## Controls
@@ -292,39 +246,26 @@ export fn Kitchen.turn_dial(edit self, dial: Dial) {
 
   // Once the door has been shut for five minutes, asking for less cold never covers the coil.
   claim if (old self).is_coil_covered() returns false and @is_coil_covered() returns true {
-    dial < old @thermostat.dial or @seconds < @wary_until
+    dial < old @thermostat.dial or @seconds < @frost_guard.wary_until
   }
 
-  // Turning it again gives a food that's already left to warm no longer.
-  claim @lenient_until
-    == if (any was in old @foods { was.lagging_dial is not none }) {
-      old @lenient_until
+  // A food that's still cold keeps its old setting, and a second turn gives it no longer.
+  claim @frost_guard.has_caught_up(
+    old @frost_guard,
+    old @thermostat.dial,
+    dial,
+    @foods,
+    @ledger.cells,
+  )
+  claim @frost_guard.old_settings_until
+    == if (any item in @foods { (old @frost_guard).old_setting(item) is not none }) {
+      old @frost_guard.old_settings_until
     } else {
       @seconds + 3 * 3600
     }
 
-  // It changes nothing about a food but the setting that the frost guard goes by.
-  claim @foods.size == old @foods.size
-  claim every k, was in old @foods {
-    lagging_dial = was.next_lagging_dial(old @thermostat.dial, dial, @ledger.cells, @air_frost)
-    @foods[k] == Food { ..was, lagging_dial }
-  }
-
-  if @foods.all(item => item.lagging_dial is none) {
-    @lenient_until = @seconds + frost.lenient_seconds
-  }
-
-  @foods = @foods.map(item => Food {
-    ..item,
-    lagging_dial: item.next_lagging_dial(@thermostat.dial, dial, @ledger.cells, @air_frost),
-  })
-
+  @frost_guard.follow_dial(@seconds, @thermostat.dial, dial, @foods, @ledger.cells)
   @thermostat.turn(dial)
-  prove if dial >= old @thermostat.dial and @seconds >= @wary_until {
-    every k, was in old @foods {
-      @foods[k].space == was.space and (if @is_at_risk(@foods[k]) { (old self).is_at_risk(was) })
-    }
-  }
 }
 
 export fn Kitchen.set_room(edit self, room_setting: RoomSetting) {
@@ -357,7 +298,6 @@ export fn Kitchen.fetch(edit self, kind: Kind, corner: Spot) -> Bool {
   // The foods that were here keep their heat, and so does everything else.
   claim @foods.size == old @foods.size + (if result { 1 } else { 0 })
   claim @foods[..old @foods.size] == old @foods
-  claim if result { @foods[old @foods.size].lagging_dial is none }
   claim ledger.has_same_totals(@ledger, old @ledger)
     and @ledger.cells.size == old @ledger.cells.size
   claim every i, cell in old @ledger.cells {
@@ -366,12 +306,20 @@ export fn Kitchen.fetch(edit self, kind: Kind, corner: Spot) -> Bool {
     }
   }
 
+  // They keep any old setting too, and the new one has none.
+  claim every item in old @foods {
+    @frost_guard.old_setting(item) == (old @frost_guard).old_setting(item)
+  }
+
+  claim if result { @frost_guard.old_setting(@foods[old @foods.size]) is none }
+
   // The new one is as warm as its label on the rack says.
   claim before stock(_, _, temperature) { temperature == kind.fresh_temperature(old @room_setting) }
 
   slot = food.free_slot(@foods) else return false
   item = Food { slot, kind, space: kind.held_at(corner), is_held: true }
   stock(edit @ledger, item, kind.fresh_temperature(@room_setting))
+  @frost_guard.forget(slot)
   @rearrange(@swing, @foods + [item])
   true
 }
@@ -459,10 +407,9 @@ fn stock(edit heat: Ledger, item: Food, temperature: Int) {
 
 // The door and the food only move by way of this, so that the layout and the wind keep up.
 fn Kitchen.rearrange(edit self, swing: Swing, take items: List<Food>) {
-  proved require food.are_in_order(items) and every item in items {
-    is_stocked(item, @ledger.cells)
-      and item.lags_behind(@thermostat.dial, @seconds < @lenient_until)
-  }
+  proved require food.are_in_order(items)
+    and every item in items { is_stocked(item, @ledger.cells) }
+  proved require @frost_guard.suits(@seconds, @thermostat.dial, items)
 
   claim @swing == swing and @foods == items
 
