@@ -9,9 +9,10 @@ import ../site/src/rules/foods { Kind }
 import ../site/src/rules/house { RoomSetting }
 import ../site/src/rules/materials { degree }
 import ../site/src/rules/packings { Packing }
-import ../site/src/rules/plan { Spot, Swing }
+import ../site/src/rules/plan { Spot }
 import ../site/src/rules/thermostat { Dial }
 import ../site/src/sim/kitchen { Kitchen }
+import ../site/src/sim/test_setups { Rhythm }
 
 const packed_count = 400
 const lone_count = 200
@@ -23,9 +24,7 @@ type Contents = packed(Packing) | lone(Kind, Spot)
 data Trial {
   contents: Contents,
   dial: Dial,
-  swing: Swing,
-  open: Int,
-  shut: Int,
+  rhythm: Rhythm,
   sensor: Spot = plan.usual_sensor,
   room_setting: RoomSetting = house.usual_room_setting,
 }
@@ -45,9 +44,11 @@ fn packed_trial(number: Int) -> Trial {
   Trial {
     contents: :packed(packings.ready_made[number % packings.ready_made.size]),
     dial: if rng.below(2) == 0 { 4 } else { 1 + rng.below(7) },
-    swing: if rng.below(2) == 0 { 90 } else { 1 + rng.below(20) },
-    open: random_seconds(edit rng),
-    shut: random_seconds(edit rng),
+    rhythm: Rhythm {
+      swing: if rng.below(2) == 0 { 90 } else { 1 + rng.below(20) },
+      open: random_seconds(edit rng),
+      shut: random_seconds(edit rng),
+    },
   }
 }
 
@@ -60,9 +61,11 @@ fn lone_trial(number: Int) -> Trial {
   Trial {
     contents: :lone(kind, spot),
     dial: 3 + rng.below(2),
-    swing: if rng.below(2) == 0 { 90 } else { 1 + rng.below(20) },
-    open: if is_brief { 10 + rng.below(50) } else { random_seconds(edit rng) },
-    shut: if is_brief { 3 + rng.below(15) } else { random_seconds(edit rng) },
+    rhythm: Rhythm {
+      swing: if rng.below(2) == 0 { 90 } else { 1 + rng.below(20) },
+      open: if is_brief { 10 + rng.below(50) } else { random_seconds(edit rng) },
+      shut: if is_brief { 3 + rng.below(15) } else { random_seconds(edit rng) },
+    },
     sensor: if rng.below(4) > 0 { plan.usual_sensor } else { Spot { x: 46, y: 9 + rng.below(59) } },
   }
 }
@@ -97,17 +100,18 @@ fn deepest_dip(room_setting: RoomSetting) -> Int {
 fn run(trial: Trial) -> Outcome {
   var fridge = kitchen_for(trial), outcome = Outcome { trial }
   fridge.move_sensor(trial.sensor)
-  var at_opening = fridge.gauges().levels
+  var at_opening = fridge.gauges().levels, was_open = false
   for second in 0..7200 {
-    phase = second % (trial.open + trial.shut)
-    if phase == 0 { at_opening = fridge.gauges().levels }
-    fridge.swing_door(if phase < trial.open { trial.swing } else { 0 })
+    swing = trial.rhythm.swing_at(second)
+    if swing > 0 and not was_open { at_opening = fridge.gauges().levels }
+    was_open = swing > 0
+    fridge.swing_door(swing)
     fridge.step()
     for item in fridge.food_readings() {
       outcome.margin = min(outcome.margin, item.temperature - coldest_allowed(trial))
     }
 
-    if phase >= trial.open { continue }
+    if swing == 0 { continue }
     for k, air in fridge.gauges().levels {
       fall = at_opening[k] - air
       if fall > outcome.dip { (outcome.dip, outcome.dipped_to) = (fall, air) }
@@ -118,7 +122,8 @@ fn run(trial: Trial) -> Outcome {
 }
 
 fn Outcome.describe(self) -> Text {
-  Trial { contents, dial, swing, open, shut, sensor, room_setting } = @trial
+  Trial { contents, dial, rhythm, sensor, room_setting } = @trial
+  Rhythm { swing, open, shut, .. } = rhythm
   inside = match contents {
     :packed(packing) => "{packing.label()}"
     :lone(kind, spot) => "{kind.name} let go at {spot.x},{spot.y}"

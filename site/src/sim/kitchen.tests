@@ -1,4 +1,5 @@
 import random
+import ./test_setups { Rhythm, awkward_packing, own_packing, random_spot, standing }
 
 fn run_for(edit kitchen: Kitchen, minutes: Int) {
   for _ in 0..minutes * 60 / step_seconds { kitchen.step() }
@@ -106,10 +107,6 @@ test "two hours ajar chill nothing, and warm every shelf from the top down" {
 fn coldest_thing(kitchen: Kitchen) -> Int {
   spots = plan.room.spots().filter(spot => not plan.cooling_coil.has(spot))
   spots.map(spot => kitchen.temperature_at(spot.place())).min() else panic("the room is empty")
-}
-
-fn random_spot(edit rng: random.Rng, space: Rect) -> Spot {
-  Spot { x: space.left + rng.below(space.width()), y: space.top + rng.below(space.height()) }
 }
 
 test "whenever and however the door is open, the coldest thing in the kitchen gets no colder" {
@@ -518,8 +515,7 @@ test "whatever a hand leaves standing in the fridge can be a packing, and starts
     perform(edit kitchen, random_deed(edit rng))
     inside = kitchen.foods.filter(item => plan.interior.holds(item.space))
     found = inside.map(item => packings.Packed { kind: item.kind, space: item.space })
-    contents = packings.Contents.of(found) else panic("it can't stand")
-    fresh = packed(:kept(packings.Kept { name: "Mine", contents }), 6)
+    fresh = packed(own_packing(found), 6)
     expect fresh.food_readings().map(it => (it.kind, it.space, it.temperature))
       == inside.map(it => (it.kind, it.space, 6000))
   }
@@ -751,88 +747,101 @@ test "six hours after the dial is turned up to 3 or more, no food is frozen" {
 
 // ## Packings of one's own
 
-// Each food is given by its left and its bottom, as a kept packing has them.
-fn own_packing(others: [packings.Packed], places: [(Kind, Int, Int)]) -> Packing {
-  added = places.map(((kind, x, y)) => packings.Packed { kind, space: kind.standing(x, y) })
-  contents = packings.Contents.of(others + added) else panic("it can't stand")
-  :kept(packings.Kept { name: "Mine", contents })
+// A rhythm goes on for two hours. Each stretch is a swing and its seconds.
+type DoorUse = rhythm(Rhythm) | stretches(List<(Swing, Int)>)
+
+// The `story` says which food an earlier or a weaker frost guard would freeze.
+data HardCase {
+  story: Text,
+  foods: List<packings.Packed>,
+  dial: Dial,
+  room_setting: RoomSetting = 21,
+  door: DoorUse,
 }
 
-// Opens the door wide at once, and again in this rhythm until two hours or the openings are over.
-fn keep_opening(edit kitchen: Kitchen, open: Int, shut: Int, most_openings: Int = 999) {
-  for second in 0..7200 {
-    is_open = second % (open + shut) < open and second / (open + shut) < most_openings
-    hold_door(edit kitchen, if is_open { 90 } else { 0 }, 1)
-  }
-}
-
-test "a lettuce on a jar at the back of Bottom isn't frozen by what drains from the duct" {
-  set_time_limit(10m)
-  packing = own_packing(
-    [],
-    [
+const hard_cases: List<HardCase> = [
+  HardCase {
+    story: "a lettuce on a jar at the back of Bottom, in what drains from the duct",
+    foods: standing([
       (:pizza, 33, 53), (:jam, 21, 68), (:lettuce, 21, 53), (:lettuce, 19, 63), (:jam, 26, 68),
       (:leftovers, 25, 63),
-    ],
-  )
-
-  var kitchen = packed(packing, 3)
-  keep_opening(edit kitchen, 242, 1134)
-}
-
-test "with the dial at 4, a cheese on a pot of soup at the back of Bottom isn't frozen" {
-  set_time_limit(10m)
-  packing = own_packing(
-    [],
-    [
+    ]),
+    dial: 3,
+    door: :rhythm(Rhythm { open: 242, shut: 1134 }),
+  },
+  HardCase {
+    story: "a cheese on a pot of soup at the back of Bottom",
+    foods: standing([
       (:milk, 40, 53), (:soup, 19, 68), (:cheese, 19, 61), (:cheese, 41, 43), (:water, 33, 68),
       (:pizza, 26, 53), (:lettuce, 37, 68), (:soup, 37, 62),
-    ],
-  )
+    ]),
+    dial: 4,
+    door: :rhythm(Rhythm { open: 204, shut: 756 }),
+  },
+  HardCase {
+    story: "a jam at the back of Bare's floor, after five peeks",
+    foods: Packing.bare.contents() + standing([(:jam, 17, 68)]),
+    dial: 3,
+    door: :rhythm(Rhythm { open: 15, shut: 840, most_openings: 5 }),
+  },
+  HardCase {
+    story: "Bare's cheese, after openings in a cool room",
+    foods: Packing.bare.contents(),
+    dial: 3,
+    room_setting: 15,
+    door: :rhythm(Rhythm { open: 105, shut: 1210 }),
+  },
+  HardCase {
+    story: "a lettuce on Top's cheese, in a shut fridge in a hot room",
+    foods: Packing.weekly.contents() + standing([(:lettuce, 38, 19)]),
+    dial: 3,
+    room_setting: 30,
+    door: :stretches([(0, 3 * 3600)]),
+  },
+  // A search found these three. Each freezes under a guard that overlooks some of the loose frost.
+  HardCase {
+    story: "a lettuce, in the frost of a duct that has been stalled for half an hour",
+    foods: standing([
+      (:pizza, 33, 53), (:jam, 21, 68), (:lettuce, 21, 53), (:lettuce, 19, 63), (:jam, 26, 68),
+      (:cheese, 20, 47), (:cheese, 34, 68), (:cheese, 36, 38), (:eggs, 28, 63), (:pizza, 20, 38),
+      (:eggs, 38, 23), (:lettuce, 41, 68), (:water, 21, 23), (:cheese, 21, 35), (:cheese, 31, 59),
+    ]),
+    dial: 4,
+    room_setting: 15,
+    door: :rhythm(Rhythm { open: 159, shut: 1800 }),
+  },
+  HardCase {
+    story: "a lettuce, in frost that lies still on its shelf in a shut fridge",
+    foods: standing([
+      (:lettuce, 18, 53), (:jam, 21, 68), (:pizza, 20, 63), (:jam, 17, 18), (:lettuce, 41, 23),
+      (:jam, 19, 23), (:jam, 33, 68), (:jam, 38, 38), (:lettuce, 31, 38), (:jam, 41, 68),
+      (:eggs, 38, 17),
+    ]),
+    dial: 3,
+    room_setting: 22,
+    door: :stretches([(0, 2 * 3600)]),
+  },
+  HardCase {
+    story: "a jam, in frost that gathers while no food is colder than the dial",
+    foods: standing([
+      (:pizza, 33, 53), (:water, 22, 23), (:lettuce, 22, 53), (:jam, 17, 35), (:jam, 26, 68),
+      (:cheese, 20, 47), (:jam, 41, 64), (:cheese, 38, 19), (:lettuce, 28, 50), (:pizza, 20, 38),
+      (:eggs, 35, 23), (:cheese, 41, 68),
+    ]),
+    dial: 3,
+    room_setting: 15,
+    door: :stretches([(0, 900), (31, 797), (0, 576), (90, 126), (0, 1312), (31, 797)]),
+  },
+]
 
-  var kitchen = packed(packing, 4)
-  keep_opening(edit kitchen, 204, 756)
-}
-
-test "with the dial at 3, five peeks don't freeze a jam at the back of Bare's floor" {
-  set_time_limit(10m)
-  var kitchen = packed(own_packing(Packing.bare.contents(), [(:jam, 17, 68)]), 3)
-  keep_opening(edit kitchen, 15, 840, most_openings: 5)
-}
-
-test "with the dial at 3, openings in a cool room don't freeze Bare's cheese" {
-  set_time_limit(10m)
-  var kitchen = packed(:bare, 3, 15)
-  keep_opening(edit kitchen, 105, 1210)
-}
-
-test "with the dial at 3, a shut fridge in a hot room doesn't freeze a lettuce on Top's cheese" {
-  set_time_limit(10m)
-  var kitchen = packed(own_packing(Packing.weekly.contents(), [(:lettuce, 38, 19)]), 3, 30)
-  hold_door(edit kitchen, 0, 3 * 3600)
-}
-
-// One food plugs the gap between the Lower shelf and the door, which stalls the fan's draft. A
-// light one is heaped at the back of Bottom, where the duct drains, and a few more are anywhere.
-fn awkward_packing(edit rng: random.Rng) -> Packing {
-  plug = [Kind.pizza, :leftovers, :eggs, :soup][rng.below(4)]
-  var drops: List<(Kind, Spot)> = [
-    (plug, Spot { x: 47 - plug.width, y: 53 - plug.height }),
-    ([Kind.jam, :leftovers][rng.below(2)], Spot { x: 19 + rng.below(3), y: 63 }),
-    ([Kind.lettuce, :cheese][rng.below(2)], Spot { x: 18 + rng.below(3), y: 57 }),
-  ]
-
-  for _ in 0..rng.below(6) {
-    drops.push((Kind.all[rng.below(Kind.all.size)], random_spot(edit rng, plan.interior)))
+test "no food freezes in any of the hard cases" {
+  set_time_limit(30m)
+  hard = each(hard_cases)
+  var kitchen = packed(own_packing(hard.foods), hard.dial, hard.room_setting)
+  match hard.door {
+    :rhythm(rhythm) => for second in 0..7200 { hold_door(edit kitchen, rhythm.swing_at(second), 1) }
+    :stretches(all) => for (swing, seconds) in all { hold_door(edit kitchen, swing, seconds) }
   }
-
-  var contents = List<packings.Packed>()
-  for (kind, corner) in drops {
-    space = stacking.landing(kind.held_at(corner), contents.map(it => it.space)) else continue
-    if plan.interior.holds(space) { contents.push(packings.Packed { kind, space }) }
-  }
-
-  own_packing(contents, [])
 }
 
 test "whatever the packing and the room, no food freezes when the door opens at the worst time" {
@@ -848,53 +857,5 @@ test "whatever the packing and the room, no food freezes when the door opens at 
       if kitchen.is_coil_covered() { break }
       hold_door(edit kitchen, 0, 1)
     }
-  }
-}
-
-// A search found these three. Each freezes under a guard that overlooks some of the loose frost.
-test "a lettuce isn't frozen by the frost of a duct that has been stalled for half an hour" {
-  set_time_limit(10m)
-  packing = own_packing(
-    [],
-    [
-      (:pizza, 33, 53), (:jam, 21, 68), (:lettuce, 21, 53), (:lettuce, 19, 63), (:jam, 26, 68),
-      (:cheese, 20, 47), (:cheese, 34, 68), (:cheese, 36, 38), (:eggs, 28, 63), (:pizza, 20, 38),
-      (:eggs, 38, 23), (:lettuce, 41, 68), (:water, 21, 23), (:cheese, 21, 35), (:cheese, 31, 59),
-    ],
-  )
-
-  var kitchen = packed(packing, 4, 15)
-  keep_opening(edit kitchen, 159, 1800)
-}
-
-test "a lettuce isn't frozen by frost that lies still on its shelf in a shut fridge" {
-  set_time_limit(10m)
-  packing = own_packing(
-    [],
-    [
-      (:lettuce, 18, 53), (:jam, 21, 68), (:pizza, 20, 63), (:jam, 17, 18), (:lettuce, 41, 23),
-      (:jam, 19, 23), (:jam, 33, 68), (:jam, 38, 38), (:lettuce, 31, 38), (:jam, 41, 68),
-      (:eggs, 38, 17),
-    ],
-  )
-
-  var kitchen = packed(packing, 3, 22)
-  hold_door(edit kitchen, 0, 2 * 3600)
-}
-
-test "a jam isn't frozen by frost that gathers while no food is colder than the dial" {
-  set_time_limit(10m)
-  packing = own_packing(
-    [],
-    [
-      (:pizza, 33, 53), (:water, 22, 23), (:lettuce, 22, 53), (:jam, 17, 35), (:jam, 26, 68),
-      (:cheese, 20, 47), (:jam, 41, 64), (:cheese, 38, 19), (:lettuce, 28, 50), (:pizza, 20, 38),
-      (:eggs, 35, 23), (:cheese, 41, 68),
-    ],
-  )
-
-  var kitchen = packed(packing, 3, 15)
-  for (swing, seconds) in [(0, 900), (31, 797), (0, 576), (90, 126), (0, 1312), (31, 797)] {
-    hold_door(edit kitchen, swing, seconds)
   }
 }
