@@ -52,8 +52,8 @@ test "a second press takes nothing more while the hand is full" {
   expect world.kitchen.food_readings().filter(it => it.is_held).map(it => it.kind) == [:soup]
 }
 
-fn run_for(edit world: World, seconds: Int) {
-  for _ in 0..seconds { world.step() }
+fn run_for(edit world: World, time: Duration) {
+  for _ in 0..time.ms() / 1000 { world.step() }
 }
 
 fn is_open(world: World) -> Bool { world.snapshot().gauges.swing > 0 }
@@ -62,12 +62,12 @@ test "left alone, the door opens by itself and shuts ten minutes later" {
   set_time_limit(2m)
   var world = World()
   world.apply(:move_to(vec2(80, 40)))
-  run_for(edit world, 75)
+  run_for(edit world, 75s)
   expect is_open(world)
   drag(edit world, vec2(28, 51), vec2(100, 50))
-  run_for(edit world, 599)
+  run_for(edit world, 599s)
   expect is_open(world)
-  run_for(edit world, 1)
+  run_for(edit world, 1s)
   expect not is_open(world) and world.timer is :off
 }
 
@@ -84,7 +84,7 @@ test "the timer leaves the door to someone who has taken over" {
 fn watching() -> World {
   var world = World()
   drag(edit world, vec2(45, 46), vec2(20, 12))
-  run_for(edit world, 3)
+  run_for(edit world, 3s)
   world.apply(:watch(Side { packing: :bottles, dial: 6, routine: Routine(3, 5, 6) }))
   world
 }
@@ -116,7 +116,7 @@ test "a side that's watched starts afresh, and its routine outlasts all that lea
 test "taking over the door or starting again ends a routine, whether the door is open or shut" {
   (seconds, way) = (each(2, 7), each(0..4))
   var world = watching()
-  run_for(edit world, seconds)
+  run_for(edit world, 1s * seconds)
   match way {
     0 => world.apply(:toggle_door)
     1 => world.apply(:open_for_a_while)
@@ -179,11 +179,11 @@ test "cold bottles speed the recovery, and a fridge that's crammed or bare is sl
   expect times == [727, 802, 1180, 1845]
 }
 
-fn opened_for(packing: Packing, seconds: Int) -> World {
+fn opened_for(packing: Packing, time: Duration) -> World {
   var world = World()
   world.apply(:repack(packing))
   world.apply(:toggle_door)
-  run_for(edit world, seconds)
+  run_for(edit world, time)
   world
 }
 
@@ -191,7 +191,7 @@ fn is_cold(world: World) -> Bool { world.kitchen.gauges().levels.all(air => air 
 
 test "bottles are cold again when they first stay cold, and not when they first dip" {
   set_time_limit(5m)
-  var world = opened_for(:bottles, 90)
+  var world = opened_for(:bottles, 90s)
   world.apply(:toggle_door)
   var was_cold: List<Bool> = [is_cold(world)]
   for _ in 0..900 {
@@ -208,21 +208,21 @@ test "bottles are cold again when they first stay cold, and not when they first 
 
 test "hot soup that's slipped in keeps the recovery under way" {
   set_time_limit(5m)
-  var world = opened_for(:weekly, 20)
+  var world = opened_for(:weekly, 20s)
   drag(edit world, vec2(92, 25), vec2(37, 29))
   expect Level.upper.space.holds(all_of(world, :soup)[1].space)
-  run_for(edit world, 10)
+  run_for(edit world, 10s)
   world.apply(:toggle_door)
-  run_for(edit world, 1800)
+  run_for(edit world, 1800s)
   expect world.journal.openings[0].stage == Stage.recovering
 }
 
 test "opening the door or repacking cuts a recovery short, even after two cold minutes" {
   set_time_limit(5m)
-  var world = opened_for(:weekly, 600)
+  var world = opened_for(:weekly, 600s)
   world.apply(:toggle_door)
   while not is_cold(world) { world.step() }
-  run_for(edit world, 120)
+  run_for(edit world, 120s)
   world.apply(each(Input.toggle_door, Input.repack(:bare)))
   world.step()
   expect world.journal.openings.last()?.stage == Stage.cut_short
@@ -241,7 +241,7 @@ test "the table counts all the motor's work, from the moment that the door opens
   var world = World()
   world.apply(:turn_dial(1))
   world.apply(:toggle_door)
-  run_for(edit world, 10)
+  run_for(edit world, 10s)
 
   // On the lowest setting the motor starts at once, and does 88 joules a second.
   expect (world.journal.openings[0].open_seconds, world.journal.openings[0].motor_work)
@@ -261,13 +261,13 @@ test "however the door is opened, its row spans the very seconds and the work th
   for seconds in [1, 7, 30] {
     for input in way { world.apply(input) }
     at_opening = world.kitchen.gauges()
-    run_for(edit world, seconds)
+    run_for(edit world, 1s * seconds)
     (row, now) = (world.journal.openings[0], world.kitchen.gauges())
     expect row.start == at_opening and row.open_seconds == seconds
     expect row.motor_work == now.motor_work - at_opening.motor_work
 
     world.apply(if seconds == 1 { Input.toggle_door } else { Input.repack(:bare) })
-    run_for(edit world, 5)
+    run_for(edit world, 5s)
   }
 }
 
@@ -321,7 +321,7 @@ test "whichever food's drag is interrupted, and wherever, every food keeps its h
   var world = World(), rng = random.new(1)
   world.apply(:repack(each(packings.ready_made)))
   for _ in 0..3 { drag(edit world, vec2(96, 17), vec2(100, 43)) }
-  run_for(edit world, 30)
+  run_for(edit world, 30s)
   before = contents(world)
   expect before.any(it => it.warm_seconds == 30)
   for k, slot in before.map(it => it.slot) {
@@ -338,7 +338,7 @@ test "each stretch of the chart is marked just if the door was open or the motor
 
   // What happened in the last kitchen leaves no mark on the new one's chart.
   for input in [Input.toggle_door, :turn_dial(1)] { world.apply(input) }
-  run_for(edit world, 7)
+  run_for(edit world, 7s)
   for input in [Input.turn_dial(4), :repack(:bare)] { world.apply(input) }
 
   // The motor runs with the dial at 1, and rests with it at 7.
@@ -370,9 +370,9 @@ test "the room's slider neither starts afresh, nor ends a timed opening or a rou
   expect door_marks(edit world, 11) == "----OOOOO--"
 
   world.apply(:open_for_a_while)
-  run_for(edit world, 10)
+  run_for(edit world, 10s)
   world.apply(:set_room(15))
-  run_for(edit world, 589)
+  run_for(edit world, 589s)
   expect door_marks(edit world, 2) == "O-" and world.snapshot().gauges.seconds == 619
 }
 
@@ -382,13 +382,13 @@ fn started_at(room_setting: RoomSetting) -> World {
   world
 }
 
-// Whether the cat was out of her bed at any time in these minutes.
-fn cat_leaves(edit world: World, minutes: Int) -> Bool {
+// Whether the cat was out of her bed at any moment of this time.
+fn cat_leaves(edit world: World, time: Duration) -> Bool {
   var has_left = false
-  for _ in 0..minutes * 10 {
+  for _ in 0..time.ms() / 6000 {
     world.animate(0.1)
     has_left = has_left or world.cat.leap > 0
-    run_for(edit world, 6)
+    run_for(edit world, 6s)
   }
 
   has_left
@@ -398,12 +398,12 @@ test "in any room, only the fridge's air gets the cat out of bed, and she's back
   set_time_limit(20m)
   (from, to) = each((15, 15), (30, 30), (15, 30), (30, 15))
   var world = started_at(from)
-  expect not cat_leaves(edit world, 1)
+  expect not cat_leaves(edit world, 1m)
   world.apply(:set_room(to))
-  expect not cat_leaves(edit world, if from == to { 1 } else { 120 })
+  expect not cat_leaves(edit world, if from == to { 1m } else { 2h })
 
   world.apply(:open_for_a_while)
-  expect cat_leaves(edit world, 15) and world.cat.leap == 1
-  _ = cat_leaves(edit world, 105)
-  expect not cat_leaves(edit world, 10)
+  expect cat_leaves(edit world, 15m) and world.cat.leap == 1
+  _ = cat_leaves(edit world, 105m)
+  expect not cat_leaves(edit world, 10m)
 }

@@ -1,14 +1,14 @@
 import random
 import ./test_setups { Rhythm, awkward_packing, own_packing, random_spot, standing }
 
-fn run_for(edit kitchen: Kitchen, minutes: Int) {
-  for _ in 0..minutes * 60 / step_seconds { kitchen.step() }
+fn run_for(edit kitchen: Kitchen, time: Duration) {
+  for _ in 0..time.ms() / 1000 / step_seconds { kitchen.step() }
 }
 
-fn opened_for(packing: Packing, swing: Swing, minutes: Int) -> Kitchen {
+fn opened_for(packing: Packing, swing: Swing, time: Duration) -> Kitchen {
   var kitchen = packed(packing, 4)
   kitchen.swing_door(swing)
-  run_for(edit kitchen, minutes)
+  run_for(edit kitchen, time)
   kitchen
 }
 
@@ -19,7 +19,7 @@ fn number_of(packing: Packing) -> Int {
 const floor_by_table = plan.rect(70, 77, 10, 3)
 
 test "an open door spills cold air along the floor, and the shelves warm from the top down" {
-  kitchen = opened_for(:weekly, 90, 6)
+  kitchen = opened_for(:weekly, 90, 6m)
   expect kitchen.air_temperature(floor_by_table) < 12 * degree
   expect kitchen.air_temperature(plan.rect(70, 20, 10, 20)) > 20 * degree
   levels = kitchen.gauges().levels
@@ -27,18 +27,19 @@ test "an open door spills cold air along the floor, and the shelves warm from th
 }
 
 test "a shut door spills nothing, and one that's ajar spills less than one that's wide" {
-  (shut, ajar, wide) = (opened_for(:bare, 0, 3), opened_for(:bare, 6, 3), opened_for(:bare, 90, 3))
+  (shut, ajar, wide) =
+    (opened_for(:bare, 0, 3m), opened_for(:bare, 6, 3m), opened_for(:bare, 90, 3m))
   expect shut.air_temperature(floor_by_table) > 20_900
   expect shut.air_temperature(plan.interior) + 500 < ajar.air_temperature(plan.interior)
   expect ajar.air_temperature(plan.interior) + 500 < wide.air_temperature(plan.interior)
 }
 
 test "the motor waits for warm air to reach the sensor, and then parts the coils' temperatures" {
-  var kitchen = opened_for(:weekly, 90, 0)
+  var kitchen = opened_for(:weekly, 90, 0m)
   kitchen.move_sensor(Spot { x: 42, y: 42 })
-  run_for(edit kitchen, 1)
+  run_for(edit kitchen, 1m)
   expect not kitchen.gauges().is_running and kitchen.gauges().motor_work == 0
-  run_for(edit kitchen, 6)
+  run_for(edit kitchen, 6m)
   expect kitchen.gauges().motor_work > 0
   expect kitchen.air_temperature(plan.cooling_coil) < 0
   expect kitchen.air_temperature(plan.rear_coil) > 28 * degree
@@ -53,7 +54,7 @@ test "a shut fridge cycles its motor, and keeps the food from ever getting warm"
   var kitchen = packed(:weekly, 4), switches = 0
   for _ in 0..150 {
     was_running = kitchen.gauges().is_running
-    run_for(edit kitchen, 1)
+    run_for(edit kitchen, 1m)
     if kitchen.gauges().is_running != was_running { switches += 1 }
   }
 
@@ -63,7 +64,7 @@ test "a shut fridge cycles its motor, and keeps the food from ever getting warm"
 
 test "with the door left open, the cheese at the front of the top shelf is the first to be warm" {
   set_time_limit(2m)
-  warm = opened_for(:weekly, 90, 28).food_readings().filter(item => item.warm_seconds > 0)
+  warm = opened_for(:weekly, 90, 28m).food_readings().filter(item => item.warm_seconds > 0)
   expect warm.map(item => item.kind) == [:cheese]
 }
 
@@ -115,7 +116,7 @@ test "whenever and however the door is open, the coldest thing in the kitchen ge
   var rng = random.new(u64(100 * number_of(packing) + minutes_shut))
   var kitchen = packed(packing, 1 + rng.below(7))
   kitchen.move_sensor(random_spot(edit rng, plan.interior))
-  run_for(edit kitchen, minutes_shut)
+  run_for(edit kitchen, 1m * minutes_shut)
   coldest = coldest_thing(kitchen)
   for _ in 0..5 {
     kitchen.swing_door(1 + rng.below(90))
@@ -136,7 +137,8 @@ fn coldest_food(kitchen: Kitchen) -> Int {
   temperatures.min() else panic("there's no food")
 }
 
-fn hold_door(edit kitchen: Kitchen, swing: Swing, seconds: Int) {
+// Holds the door at this swing, and looks at every food after each step.
+fn expect_no_freezing(edit kitchen: Kitchen, swing: Swing, seconds: Int) {
   kitchen.swing_door(swing)
   for _ in 0..seconds / step_seconds {
     kitchen.step()
@@ -162,7 +164,7 @@ table Habit | packing: Packing | dial: Dial | swing: Swing | open: Int | shut: I
 fn watch_opening(edit kitchen: Kitchen, swing: Swing, seconds: Int) {
   (levels, coldest) = (kitchen.gauges().levels, coldest_thing(kitchen))
   for done in 0..seconds by 10 {
-    hold_door(edit kitchen, swing, min(10, seconds - done))
+    expect_no_freezing(edit kitchen, swing, min(10, seconds - done))
     for k, air in kitchen.gauges().levels { expect air > levels[k] - 10 * degree }
     expect coldest_thing(kitchen) > coldest - 10
   }
@@ -174,7 +176,7 @@ test "a door that's opened again and again freezes no food, and only spreads col
   var kitchen = packed(habit.packing, habit.dial)
   for _ in 0..habit.times {
     watch_opening(edit kitchen, habit.swing, habit.open)
-    hold_door(edit kitchen, 0, habit.shut)
+    expect_no_freezing(edit kitchen, 0, habit.shut)
   }
 }
 
@@ -188,19 +190,19 @@ test "a lettuce that has the fridge to itself isn't frozen by a door that's hard
 
   add_food(edit kitchen, :lettuce, 40, 60)
   for _ in 0..200 {
-    hold_door(edit kitchen, 90, 20)
-    hold_door(edit kitchen, 0, 6)
+    expect_no_freezing(edit kitchen, 90, 20)
+    expect_no_freezing(edit kitchen, 0, 6)
   }
 }
 
 test "a second opening chills the bottom shelf's air for a while, and freezes no food" {
   set_time_limit(5m)
   var kitchen = packed(:crammed, 4)
-  hold_door(edit kitchen, 90, 600)
-  hold_door(edit kitchen, 0, 800)
+  expect_no_freezing(edit kitchen, 90, 600)
+  expect_no_freezing(edit kitchen, 0, 800)
   var bottom: List<Int> = [kitchen.gauges().levels[3]]
   for _ in 0..900 {
-    hold_door(edit kitchen, 90, 1)
+    expect_no_freezing(edit kitchen, 90, 1)
     bottom.push(kitchen.gauges().levels[3])
   }
 
@@ -217,18 +219,18 @@ test "the frost guard covers the coil for a food in the fridge, and rests just t
 
   // Just after an opening, food at one degree is too cold for the usual dial. The sensor goes into
   // hot soup.
-  hold_door(edit kitchen, 90, 1)
+  expect_no_freezing(edit kitchen, 90, 1)
   kitchen.swing_door(0)
   kitchen.turn_dial(4)
   add_food(edit kitchen, :soup, 25, 26)
   kitchen.move_sensor(Spot { x: 29, y: 34 })
-  run_for(edit kitchen, 1)
+  run_for(edit kitchen, 1m)
   expect kitchen.gauges().is_coil_covered and kitchen.gauges().is_thermostat_on
   expect not kitchen.gauges().is_running and kitchen.gauges().motor_work == 0
   expect kitchen.air_temperature(plan.cooling_coil) == 1000
 
   // With the door open, the motor obeys the thermostat, and chills the covered coil.
-  hold_door(edit kitchen, 90, 60)
+  expect_no_freezing(edit kitchen, 90, 60)
   expect kitchen.gauges().is_running and kitchen.air_temperature(plan.cooling_coil) == -3000
   kitchen.swing_door(0)
 
@@ -248,8 +250,8 @@ fn total_warm_seconds(kitchen: Kitchen) -> Int { kitchen.foods.sum(item => item.
 // Runs a shut fridge for three hours at one setting, and then watches three more at another.
 fn drift(packing: Packing, from: Dial, to: Dial) -> Drift {
   var kitchen = packed(packing, from)
-  run_for(edit kitchen, 180)
-  (work, warm_seconds) = (kitchen.ledger.motor_work, total_warm_seconds(kitchen))
+  run_for(edit kitchen, 3h)
+  (used, warm_seconds) = (watt_hours(kitchen), total_warm_seconds(kitchen))
   kitchen.turn_dial(to)
   var coldest = coldest_food(kitchen)
   for _ in 0..3 * 3600 / step_seconds {
@@ -258,7 +260,7 @@ fn drift(packing: Packing, from: Dial, to: Dial) -> Drift {
   }
 
   Drift {
-    watt_hours: F64(kitchen.ledger.motor_work - work) / materials.watt_hour,
+    watt_hours: watt_hours(kitchen) - used,
     warm_seconds: total_warm_seconds(kitchen) - warm_seconds,
     coldest,
   }
@@ -395,7 +397,7 @@ fn last_food(kitchen: Kitchen) -> Food { kitchen.foods.last() else panic("there'
 test "hot soup cools from the outside in, and keeps its cells and its halo when it's moved" {
   var kitchen = packed(:bare, 4)
   add_food(edit kitchen, :soup, 25, 26)
-  run_for(edit kitchen, 5)
+  run_for(edit kitchen, 5m)
   soup = last_food(kitchen)
   before = soup.own_cells(kitchen.ledger.cells).map(cell => cell.temperature())
   (corner, middle) = (before[0], before[3 * 9 + 4])
@@ -428,7 +430,7 @@ test "a sensor that's buried in the milk doesn't notice the open door" {
   var kitchen = packed(:bare, 4)
   kitchen.move_sensor(Spot { x: 28, y: 48 })
   kitchen.swing_door(90)
-  run_for(edit kitchen, 6)
+  run_for(edit kitchen, 6m)
   expect kitchen.gauges().levels[0] > 12 * degree and kitchen.gauges().motor_work == 0
 }
 
@@ -608,7 +610,7 @@ test "however the door and the food are moved, cells touch just once, and only s
 
 test "a held food touches only itself and air, even over the coil, the door or other food" {
   set_time_limit(10m)
-  var kitchen = opened_for(:crammed, each(0, 10), 0)
+  var kitchen = opened_for(:crammed, each(0, 10), 0m)
   expect kitchen.fetch(:soup, Spot { x: 90, y: 20 })
   for (x, y) in [(90, 20), (0, 0), (200, 200), (10, 45), (14, 60), (44, 8), (25, 35)] {
     kitchen.carry_to(Spot { x, y })
@@ -624,10 +626,10 @@ fn plain_mean(kitchen: Kitchen, cells: [Int]) -> Int {
 // The claims about halos, the frost guard and the journal all take these figures on trust.
 test "each shelf's figure is the mean of its own air, and each food's that of its own cells" {
   set_time_limit(5m)
-  var kitchen = opened_for(each(packings.ready_made), 90, 1)
+  var kitchen = opened_for(each(packings.ready_made), 90, 1m)
   add_food(edit kitchen, :soup, 25, 26)
   expect kitchen.fetch(:pizza, Spot { x: 20, y: 10 })
-  run_for(edit kitchen, 2)
+  run_for(edit kitchen, 2m)
 
   occupants = plain_occupants(kitchen)
   for shelf, top in [9, 24, 39, 54] {
@@ -668,7 +670,7 @@ test "a shut fridge works harder in a warmer room" {
   set_time_limit(10m)
   (room_setting, used) = each((15, "18.0"), (21, "27.8"), (30, "39.2"))
   var kitchen = packed(:bare, 4, room_setting)
-  run_for(edit kitchen, 120)
+  run_for(edit kitchen, 2h)
   expect watt_hours(kitchen).to_fixed(1) == used
 }
 
@@ -680,7 +682,7 @@ test "a house that's made warmer changes nothing at once, and the room follows w
   kitchen.set_room(to)
   expect (kitchen.field(), kitchen.food_readings()) == before
 
-  run_for(edit kitchen, 120)
+  run_for(edit kitchen, 2h)
   expect watt_hours(kitchen).to_fixed(1) == used
   expect (kitchen.air_temperature(plan.rect(52, 0, 68, 80)) - to * degree).abs() < degree
 }
@@ -714,8 +716,8 @@ test "in the coldest room and the warmest, a door that's opened again and again 
   habit = each(Habit.all)
   var kitchen = packed(habit.packing, habit.dial, each(15, 30))
   for _ in 0..habit.times {
-    hold_door(edit kitchen, habit.swing, habit.open)
-    hold_door(edit kitchen, 0, habit.shut)
+    expect_no_freezing(edit kitchen, habit.swing, habit.open)
+    expect_no_freezing(edit kitchen, 0, habit.shut)
   }
 }
 
@@ -728,7 +730,7 @@ test "a fridge that's never opened goes on using about what it did at first, and
   var kitchen = packed(packing, 4, room_setting)
   for _ in 0..hours by 4 {
     before = watt_hours(kitchen)
-    hold_door(edit kitchen, 0, 4 * 3600)
+    expect_no_freezing(edit kitchen, 0, 4 * 3600)
     expect watt_hours(kitchen) - before <= 90 and total_warm_seconds(kitchen) == 0
   }
 }
@@ -738,11 +740,11 @@ test "six hours after the dial is turned up to 3 or more, no food is frozen" {
   (packing, room_setting, from, hours, to) =
     each((Packing.weekly, 21, 2, 6, 3), (Packing.bottles, 30, 1, 3, 4))
   var kitchen = packed(packing, from, room_setting)
-  run_for(edit kitchen, 60 * hours)
+  run_for(edit kitchen, 1h * hours)
   expect coldest_food(kitchen) < 0
   kitchen.turn_dial(to)
-  run_for(edit kitchen, 6 * 60)
-  hold_door(edit kitchen, 0, 2 * 3600)
+  run_for(edit kitchen, 6h)
+  expect_no_freezing(edit kitchen, 0, 2 * 3600)
 }
 
 // ## Packings of one's own
@@ -839,8 +841,12 @@ test "no food freezes in any of the hard cases" {
   hard = each(hard_cases)
   var kitchen = packed(own_packing(hard.foods), hard.dial, hard.room_setting)
   match hard.door {
-    :rhythm(rhythm) => for second in 0..7200 { hold_door(edit kitchen, rhythm.swing_at(second), 1) }
-    :stretches(all) => for (swing, seconds) in all { hold_door(edit kitchen, swing, seconds) }
+    :rhythm(rhythm) => for second in 0..7200 {
+      expect_no_freezing(edit kitchen, rhythm.swing_at(second), 1)
+    }
+    :stretches(all) => for (swing, seconds) in all {
+      expect_no_freezing(edit kitchen, swing, seconds)
+    }
   }
 }
 
@@ -849,13 +855,13 @@ test "whatever the packing and the room, no food freezes when the door opens at 
   var rng = random.new(u64(each(0..12)))
   var kitchen = packed(awkward_packing(edit rng), 3 + rng.below(2), 15 + rng.below(16))
   while kitchen.seconds < 7200 {
-    hold_door(edit kitchen, 90, 120 + rng.below(200))
+    expect_no_freezing(edit kitchen, 90, 120 + rng.below(200))
 
     // That's just as the guard acts, when the motor has run for as long as it can.
-    hold_door(edit kitchen, 0, 310 + rng.below(500))
+    expect_no_freezing(edit kitchen, 0, 310 + rng.below(500))
     for _ in 0..900 {
       if kitchen.is_coil_covered() { break }
-      hold_door(edit kitchen, 0, 1)
+      expect_no_freezing(edit kitchen, 0, 1)
     }
   }
 }
