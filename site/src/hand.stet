@@ -22,12 +22,7 @@ type Grip =
   | touched(slot: Slot, offset: Vec2, home: Spot)
   | food(offset: Vec2, home: Spot?)
 
-pub type Hand {
-  at: Vec2 = Vec2.zero(),
-  pressed_at: Vec2 = Vec2.zero(),
-  has_dragged: Bool = false,
-  grip: Grip = :empty,
-}
+pub type Hand { at: Vec2 = Vec2.zero(), has_dragged: Bool = false, grip: Grip = :empty }
 
 pub fn Hand.new() -> Hand { Hand {} }
 
@@ -60,7 +55,7 @@ pub fn Hand.is_over_rack(self) -> Bool { rack.area.has(spot_at(@at)) }
 
 pub fn Hand.press(edit self, edit kitchen: Kitchen, at: Vec2) {
   if @grip is not :empty { return }
-  (@at, @pressed_at, @has_dragged) = (at, at, false)
+  (@at, @has_dragged) = (at, false)
   match @target(kitchen) {
     :air => @grip = :air
     :door => @grip = :door(at.x - fridge.door_edge(F32(kitchen.gauges().swing)))
@@ -76,16 +71,18 @@ pub fn Hand.press(edit self, edit kitchen: Kitchen, at: Vec2) {
   }
 }
 
-// Makes the gesture a drag, however near to its start the next move is.
-pub fn Hand.start_drag(edit self) { @has_dragged = true }
-
-pub fn Hand.move_to(edit self, edit kitchen: Kitchen, at: Vec2) {
-  if (at - @pressed_at).length() > 0.8 { @has_dragged = true }
-  if @has_dragged and @grip is :touched(slot, offset, home) {
+// From now until it's let go, this is no tap.
+pub fn Hand.drag_to(edit self, edit kitchen: Kitchen, at: Vec2) {
+  @has_dragged = true
+  if @grip is :touched(slot, offset, home) {
     kitchen.lift(slot)
     @grip = :food(offset, home)
   }
 
+  @move_to(edit kitchen, at)
+}
+
+pub fn Hand.move_to(edit self, edit kitchen: Kitchen, at: Vec2) {
   match @grip {
     :empty | :touched(_, _, _) => {}
     :air => kitchen.waft(spot_at(at), at.x - @at.x, at.y - @at.y)

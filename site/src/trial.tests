@@ -9,7 +9,7 @@ fn used_world() -> World {
   var meddled = World()
   for (from, to) in [((45, 46), (20, 12)), ((92, 25), (28, 44)), ((66, 50), (70, 50))] {
     (start, end) = (vec2(F32(from.0), F32(from.1)), vec2(F32(to.0), F32(to.1)))
-    for input in [Input.press(start), :move_to(end), :release] { meddled.apply(input) }
+    for input in [Input.press(start), :drag_to(end), :release] { meddled.apply(input) }
   }
 
   for input in [Input.turn_dial(1), :set_room(30), :toggle_door] { meddled.apply(input) }

@@ -13,11 +13,12 @@ import ./rules/thermostat { Dial }
 import ./sim/kitchen { Kitchen }
 import ./sim/readings { Field, FoodReading, Gauges }
 
-// What a person can do. The pointer's places are in the kitchen's cells.
+// What a person can do. The pointer's places are in the kitchen's cells. `drag_to` is a move that
+// has gone too far for a tap, as gesture.stet decides.
 pub type Input =
   | press(Vec2)
-  | start_drag
   | move_to(Vec2)
+  | drag_to(Vec2)
   | release
   | interrupt
   | toggle_door
@@ -209,8 +210,8 @@ pub fn World.apply(edit self, input: Input) {
 fn World.carry_out(edit self, input: Input) {
   match input {
     :press(at) => @hand.press(edit @kitchen, at)
-    :start_drag => @hand.start_drag()
     :move_to(at) => @hand.move_to(edit @kitchen, at)
+    :drag_to(at) => @hand.drag_to(edit @kitchen, at)
     :release => @hand.release(edit @kitchen)
     :interrupt => @hand.interrupt(edit @kitchen)
     :toggle_door => @kitchen.toggle_door()

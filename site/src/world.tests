@@ -1,12 +1,13 @@
 import random
 import shading { vec2 }
 import ./art/rack
+import ./gesture { mouse_inputs }
 import ./journal { Stage }
 import ./rules/foods { Kind }
 import ./rules/plan { Level, Spot, rect }
 
 fn drag(edit world: World, from: Vec2, to: Vec2) {
-  for input in [Input.press(from), :move_to(to), :release] { world.apply(input) }
+  for input in mouse_inputs(from, to) { world.apply(input) }
 }
 
 fn all_of(world: World, kind: Kind) -> List<FoodReading> {
@@ -143,7 +144,7 @@ test "a packing keeps its name until the food inside is changed" {
 test "a kept packing has no food that's in the hand, and names the rows opened while it's known" {
   var world = World()
   world.apply(:repack(:bare))
-  for input in [Input.press(vec2(28, 48)), :move_to(vec2(28, 33))] { world.apply(input) }
+  for input in [Input.press(vec2(28, 48)), :drag_to(vec2(28, 33))] { world.apply(input) }
   world.animate(1)
   contents = world.snapshot().contents()
   expect contents.map(item => item.kind) == [:cheese, :cheese]
@@ -250,11 +251,8 @@ test "the table counts all the motor's work, from the moment that the door opens
 
 test "however the door is opened, its row spans the very seconds and the work that followed" {
   set_time_limit(5m)
-  way: List<Input> = each(
-    [:toggle_door],
-    [:open_for_a_while],
-    [:press(vec2(52, 35)), :move_to(vec2(55, 35)), :release],
-  )
+  way: List<Input> =
+    each([:toggle_door], [:open_for_a_while], mouse_inputs(vec2(52, 35), vec2(55, 35)))
 
   var world = World()
   world.apply(:turn_dial(1))
@@ -300,7 +298,7 @@ test "a tap anywhere, even a shaky one, leaves every food just where it was" {
 }
 
 fn drag_and_interrupt(edit world: World, from: Vec2, to: Vec2) {
-  for input in [Input.press(from), :move_to(to), :interrupt] { world.apply(input) }
+  for input in mouse_inputs(from, to, ending: :interrupt) { world.apply(input) }
 }
 
 test "a box whose drag is interrupted is put down by its old place, where a jar has fallen" {

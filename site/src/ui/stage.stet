@@ -5,6 +5,7 @@ import graphics
 import shading { Vec2, vec2 }
 import ../art/air
 import ../art/scene { Scene }
+import ../gesture { Gesture, Point, Presser }
 import ../rules/foods { most_foods }
 import ../world { Input }
 import ./state
@@ -13,17 +14,8 @@ import ./tags { Pin, ShelfTags, TargetTag }
 var screen: HTMLCanvasElement? = none
 var has_gpu: Bool? = none
 
-type Presser = pointer(id: Int) | keyboard
-
 // There's one hand, so while a pointer is down, the keys and any other finger are ignored.
-var pressing: Presser? = none
-
-// A finger that stays within this many pixels of where it came down is a tap.
-const tap_reach: F32 = 10
-
-// Where on the screen the pressing finger came down, for as long as it's a tap. The hand hears of
-// no move until then, since it goes by cells, which are tiny on a phone.
-var tap_start: Vec2? = none
+var under_way: Gesture? = none
 
 // Where the keyboard's hand is, in the kitchen's cells.
 var ring = vec2(60.5, 40.5)
@@ -52,49 +44,44 @@ task paint {
   }
 }
 
-// The pointer's place in the kitchen's cells.
-fn place_of(event: PointerEvent) -> Vec2 {
+fn point_of(event: PointerEvent) -> Point {
   uv = vec2(F32(event.x / max(event.width, 1)), F32(event.y / max(event.height, 1)))
-  scene.camera.top_left + uv * scene.camera.size
+  Point {
+    place: scene.camera.top_left + uv * scene.camera.size,
+    finger_pixel: if event.touch { vec2(F32(event.client_x), F32(event.client_y)) } else { none },
+  }
 }
-
-fn pixel_of(event: PointerEvent) -> Vec2 { vec2(F32(event.client_x), F32(event.client_y)) }
 
 fn press(event: PointerEvent) {
   if event.button != 0 { return }
   end_gesture(:keyboard, :interrupt)
-  if event.touch and @pressing is none { @tap_start = pixel_of(event) }
-  grab(:pointer(event.id), place_of(event))
+  start_gesture(:pointer(event.id), point_of(event))
 }
 
-fn move(event: PointerEvent) {
-  if @tap_start is some(start) and @pressing == Presser.pointer(event.id) {
-    if (pixel_of(event) - start).length() <= tap_reach { return }
-    @tap_start = none
-    state.send(:start_drag)
-  }
-
-  follow(:pointer(event.id), place_of(event))
-}
+fn move(event: PointerEvent) { follow(:pointer(event.id), point_of(event)) }
 
 // A finger leaves as it lifts, and the label stays with what it tapped.
 fn leave(event: PointerEvent) {
   if not event.touch { move(event) }
 }
 
-fn grab(presser: Presser, at: Vec2) {
-  if @pressing is not none { return }
-  @pressing = presser
-  state.send(:press(at))
+fn start_gesture(presser: Presser, point: Point) {
+  if @under_way is not none { return }
+  @under_way = Gesture(presser, point)
+  state.send(:press(point.place))
 }
 
-fn follow(presser: Presser, at: Vec2) {
-  if @pressing is none or @pressing == presser { state.send(:move_to(at)) }
+fn follow(presser: Presser, point: Point) {
+  if edit @under_way is some(pressed) {
+    if pressed.presser == presser and pressed.follow(point) is some(input) { state.send(input) }
+  } else {
+    state.send(:move_to(point.place))
+  }
 }
 
 fn end_gesture(presser: Presser, ending: Input) {
-  if @pressing != presser { return }
-  (@pressing, @tap_start) = (none, none)
+  if @under_way?.presser != presser { return }
+  @under_way = none
   state.send(ending)
 }
 
@@ -108,7 +95,11 @@ fn take_key(event: KeyEvent) {
     "ArrowUp" => steer(vec2(0, -stride))
     "ArrowDown" => steer(vec2(0, stride))
     " " | "Enter" => if not event.repeat {
-      if @pressing is none { grab(:keyboard, @ring) } else { end_gesture(:keyboard, :release) }
+      if @under_way is none {
+        start_gesture(:keyboard, Point { place: @ring })
+      } else {
+        end_gesture(:keyboard, :release)
+      }
     }
     else => return
   }
@@ -118,7 +109,7 @@ fn take_key(event: KeyEvent) {
 
 fn steer(by: Vec2) {
   @ring = (@ring + by).max(vec2(0.5, 0.5)).min(air.room_size - 0.5)
-  follow(:keyboard, @ring)
+  follow(:keyboard, Point { place: @ring })
 }
 
 pub view Stage() {
@@ -140,7 +131,7 @@ pub view Stage() {
     ></canvas>
     <div class="keyed">
       <Pin x={@ring.x} y={@ring.y}>
-        <span class="ring" class.holding={@pressing == Presser.keyboard}></span>
+        <span class="ring" class.holding={@under_way?.presser == Presser.keyboard}></span>
       </Pin>
       <small id="keys">
         "The arrows move the ring, faster with Shift. Space takes hold and lets go."

@@ -21,9 +21,11 @@ var inputs: List<Input> = []
 
 // A mouse can report many moves in one frame, and only the last of them matters.
 pub fn send(input: Input) {
-  if input is :move_to(_) and @inputs.last() is some(:move_to(_)) { _ = @inputs.pop() }
+  if is_move(input) and @inputs.last() is some(last) and is_move(last) { _ = @inputs.pop() }
   @inputs.push(input)
 }
+
+fn is_move(input: Input) -> Bool { input is :move_to(_) | :drag_to(_) }
 
 pub fn set_speed(chosen: Speed) { @speed = chosen }
 pub fn set_lens(chosen: Lens) { @lens = chosen }
