@@ -2,13 +2,14 @@
 import shading { Vec2, exp, mix }
 import ./art/shapes { corner_of }
 import ./cat { Cat }
+import ./door_timer { DoorTimer }
 import ./hand { Hand, Target }
 import ./history { History, Sample }
 import ./journal { Journal, Opening }
 import ./rules/house { RoomSetting }
 import ./rules/packings { Contents, Packed, Packing }
 import ./rules/plan { Rect }
-import ./rules/routine { Routine, Side }
+import ./rules/routine { Side }
 import ./rules/thermostat { Dial }
 import ./sim/kitchen { Kitchen }
 import ./sim/readings { Field, FoodReading, Gauges }
@@ -47,15 +48,9 @@ pub data Snapshot {
   openings: List<Opening>,
 }
 
-// What the door will do by itself, and when, by the kitchen's clock.
-type Timer = off | opens_at(Int) | shuts_at(Int) | follows(Routine)
-
-const timed_opening_seconds = 600
-
 // The room's air closes about this share of its gap to the house's in each step, as measured.
 const ambient_settling: F32 = 0.0008
 
-// The door opens soon after the page does, to show what it's about, unless someone gets in first.
 // `ambient_degrees` is about how warm the room has got, apart from the fridge's doing. The mist
 // goes by it, since the slider's own figure would fill the room with mist as soon as it was moved.
 pub type World {
@@ -67,7 +62,7 @@ pub type World {
   cat: Cat = Cat {},
   history: History = History(),
   journal: Journal = Journal(),
-  timer: Timer = :opens_at(75),
+  timer: DoorTimer = door_timer.at_page_load,
   known: List<Packing> = packings.ready_made,
 }
   // No input makes the kitchen take a step, or the journal take a reading.
@@ -103,12 +98,7 @@ pub fn World.step(edit self) {
   @ambient_degrees += (F32(gauges.room_setting) - @ambient_degrees) * ambient_settling
   @history.record(gauges)
   @journal.record(start, gauges, () => packing_of(@kitchen, @known))
-  match @timer {
-    :opens_at(time) if gauges.seconds >= time => @apply(:open_for_a_while)
-    :shuts_at(time) if gauges.seconds >= time => @apply(:toggle_door)
-    :follows(habit) => @kitchen.swing_door(habit.swing_at(gauges.seconds))
-    else => {}
-  }
+  @timer.work_door(edit @kitchen, gauges.seconds)
 }
 
 // Moves whatever goes by the viewer's clock, however fast the kitchen's is running.
@@ -177,10 +167,12 @@ pub fn World.apply(edit self, input: Input) {
   claim if input is :repack(_) { @timer is :off }
 
   // Only the slider and a side change the room's setting, so starting again keeps it.
-  claim @kitchen.gauges().room_setting == match input {
-    :set_room(room_setting) => room_setting
-    :watch(_) => 21
-    else => old @kitchen.gauges().room_setting
+  claim if @kitchen.gauges() returns now {
+    now.room_setting == match input {
+      :set_room(room_setting) => room_setting
+      :watch(_) => 21
+      else => old @kitchen.gauges().room_setting
+    }
   }
 
   // The slider changes nothing else in the kitchen.
@@ -193,20 +185,10 @@ pub fn World.apply(edit self, input: Input) {
 
   swing = @kitchen.gauges().swing
   @carry_out(input)
-
-  // A timed opening or a routine goes on while food is moved, and ends if someone takes over the
-  // door or starts again.
-  gauges = @kitchen.gauges()
-  match input {
-    :open_for_a_while => @timer = :shuts_at(gauges.seconds + timed_opening_seconds)
-    :watch(side) => @timer = :follows(side.routine)
-    :repack(_) => @timer = :off
-    else => if gauges.swing != swing or (@timer is :opens_at(_) and input is not :move_to(_)) {
-      @timer = :off
-    }
-  }
+  @timer.hear(edit @kitchen, input, swing)
 }
 
+// Does all of an input but what's up to the door's timer.
 fn World.carry_out(edit self, input: Input) {
   match input {
     :press(at) => @hand.press(edit @kitchen, at)
@@ -215,14 +197,11 @@ fn World.carry_out(edit self, input: Input) {
     :release => @hand.release(edit @kitchen)
     :interrupt => @hand.interrupt(edit @kitchen)
     :toggle_door => @kitchen.toggle_door()
-    :open_for_a_while => @kitchen.swing_door(plan.wide_open)
+    :open_for_a_while => {}
     :turn_dial(dial) => @kitchen.turn_dial(dial)
     :set_room(room_setting) => @kitchen.set_room(room_setting)
     :repack(packing) => @repack(packing, @kitchen.gauges().dial, @kitchen.gauges().room_setting)
-    :watch(side) => {
-      @repack(side.packing, side.dial, house.usual_room_setting)
-      @kitchen.swing_door(side.routine.swing_at(0))
-    }
+    :watch(side) => @repack(side.packing, side.dial, house.usual_room_setting)
   }
 }
 

@@ -5,6 +5,7 @@ import ./gesture { mouse_inputs }
 import ./journal { Stage }
 import ./rules/foods { Kind }
 import ./rules/plan { Level, Spot, rect }
+import ./rules/routine { Routine }
 
 fn drag(edit world: World, from: Vec2, to: Vec2) {
   for input in mouse_inputs(from, to) { world.apply(input) }
