@@ -127,7 +127,7 @@ pub fn World.snapshot(self) -> Snapshot {
     landing: if @hand.is_over_rack() { none } else { @kitchen.landing() },
     packing: packing_of(@kitchen, @known),
     history: @history.samples,
-    warmest_setting: max(@history.warmest_setting, @kitchen.gauges().room_setting),
+    warmest_setting: @history.warmest_with(@kitchen.gauges().room_setting),
     openings: @journal.openings,
   }
 }
