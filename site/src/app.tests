@@ -8,17 +8,48 @@ import ./sim/kitchen
 
 with test_tabs
 
-// Drawing in software is slow, so the tab has few frames, and only draws when a test looks.
-fn open_kitchen(width: Int = 1000, height: Int = 600) -> BrowserTab {
-  tab = open_blank_tab()
-  tab.add_gpu()
-  tab.resize(width, height)
+// Drawing in software is slow, so a tab has few frames. Each is six steps at 1×, and twelve at 5×.
+fn load_page(tab: BrowserTab) {
   tab.set_frame_rate(10)
   tab.visit("/")
-  look(tab)
+  wait(300ms)
+}
+
+// For a test that looks at the picture. The clock is running, and the door will open by itself.
+fn open_kitchen() -> BrowserTab {
+  tab = open_blank_tab()
+  tab.add_gpu()
+  tab.resize(1000, 600)
+  load_page(tab)
   tab
 }
 
+// `no_layout` is the simulated browser, which is the quickest. The others are Chromium with a touch
+// screen. `no_gpu` has a notice across the middle of the picture, and a `screen` of any size has a
+// GPU that draws nothing, so that no notice is in a finger's way.
+type Device = no_layout | no_gpu | screen(width: Int, height: Int)
+
+// For a test that doesn't look at the picture. It's paused at a fresh start with this packing.
+fn open_paused(packing: Packing, on: Device = :no_gpu) -> BrowserTab {
+  tab = open_blank_tab()
+  if on is not :no_layout { tab.add_touch_screen() }
+  match on {
+    :no_layout => {}
+    :no_gpu => tab.resize(1000, 600)
+    :screen(width, height) => {
+      tab.add_gpu()
+      tab.set_gpu_drawing(false)
+      tab.resize(width, height)
+    }
+  }
+
+  load_page(tab)
+  tab.click("Pause")
+  start_with(tab, packing.label())
+  tab
+}
+
+// Lets the picture be drawn, which `pass_minutes` skips to save time.
 fn look(tab: BrowserTab) {
   tab.set_gpu_drawing(true)
   wait(300ms)
@@ -35,6 +66,11 @@ fn pass_minutes(tab: BrowserTab, minutes: Int) {
 fn pixel_for(tab: BrowserTab, x: F64, y: F64) -> (F64, F64) {
   bounds = tab.bounding_box(css("canvas"))
   ((x + 2) / 124 * bounds.width, (y + 2) / 84 * bounds.height)
+}
+
+// The canvas's pixel for the middle of a cell.
+fn pixel_of(tab: BrowserTab, spot: Spot) -> (F64, F64) {
+  pixel_for(tab, F64(spot.x) + 0.5, F64(spot.y) + 0.5)
 }
 
 fn color(tab: BrowserTab, x: F64, y: F64) -> TestColor {
@@ -69,22 +105,9 @@ test "the cooling coil is covered while the door is open, and uncovered when it 
 
 const frost_words = "Frost guard: the coil is covered so that food won't freeze"
 
-// It has no GPU, which only the picture needs. A frame is six steps at 1×, and twelve at 5×.
-fn paused_without_picture(packing: Packing) -> BrowserTab {
-  tab = open_blank_tab()
-  tab.add_touch_screen()
-  tab.resize(1000, 600)
-  tab.set_frame_rate(10)
-  tab.visit("/")
-  wait(300ms)
-  for button in ["Pause", packing.label()] { tab.click(button) }
-  wait(200ms)
-  tab
-}
-
 test "for six hours with the door shut, the frost guard's words show just when the coil is covered" {
   set_time_limit(30m)
-  tab = paused_without_picture(:weekly)
+  tab = open_paused(:weekly)
   var twin = kitchen.packed(:weekly, 4), frames_covered = 0
   tab.click("5×")
   for _ in 0..6 * 3600 / 12 {
@@ -104,7 +127,7 @@ fn boxes_of_page(tab: BrowserTab) -> List<test_tabs.BoundingBox> {
 
 test "the frost guard's words wait for the door to shut, and neither cover nor move anything" {
   set_time_limit(20m)
-  tab = paused_without_picture(:bare)
+  tab = open_paused(:bare)
 
   // Just after an opening, food at one degree is too cold for the usual dial.
   tab.type("Thermostat", "1")
@@ -221,8 +244,14 @@ test "once the sensor is warm, the lamps light, one coil frosts and the other gl
   expect List.filled_by(8, k => color(tab, 6 + F64(k) * 0.4, 76.4)).any(is_lit)
 }
 
+// Moves the mouse to a place in the kitchen.
 fn point(tab: BrowserTab, x: F64, y: F64) {
   (across, down) = pixel_for(tab, x, y)
+  tab.point_at(css("canvas"), across, down)
+}
+
+fn point_at(tab: BrowserTab, spot: Spot) {
+  (across, down) = pixel_of(tab, spot)
   tab.point_at(css("canvas"), across, down)
 }
 
@@ -260,7 +289,8 @@ fn steer(tab: BrowserTab, across: Int, down: Int) {
   wait(200ms)
 }
 
-fn paused_with_keys() -> BrowserTab {
+// The picture has the focus, and Bare is paused in it.
+fn open_for_keys() -> BrowserTab {
   tab = open_kitchen()
   tab.set_gpu_drawing(false)
   for button in ["Pause", "Bare"] { tab.click(button) }
@@ -270,7 +300,7 @@ fn paused_with_keys() -> BrowserTab {
 
 test "the keyboard alone puts soup on a shelf" {
   set_time_limit(20m)
-  tab = paused_with_keys()
+  tab = open_for_keys()
   steer(tab, 32, -15)
   tab.press("space")
   steer(tab, -62, 9)
@@ -283,7 +313,7 @@ test "the keyboard alone puts soup on a shelf" {
 
 test "the keyboard does all else that a pointer does, and is interrupted when the focus leaves" {
   set_time_limit(20m)
-  tab = paused_with_keys()
+  tab = open_for_keys()
 
   // The sensor goes from its usual place to the top shelf.
   steer(tab, -15, 6)
@@ -302,7 +332,7 @@ test "the keyboard does all else that a pointer does, and is interrupted when th
   wait(200ms)
   tab.focus(css("canvas"))
   steer(tab, -72, 40)
-  expect is_bare(tab) and tab.texts(css(".tag strong")) == ["Milk, 4.0°"]
+  expect is_marked(tab, "Bare") and tab.texts(css(".tag strong")) == ["Milk, 4.0°"]
 
   // Letting go of it there throws it away.
   tab.press("space")
@@ -330,7 +360,7 @@ test "the keyboard does all else that a pointer does, and is interrupted when th
 // Puts a finger down on the first spot, and drags it through the rest.
 fn touch(tab: BrowserTab, path: [Spot]) {
   for k, spot in path {
-    (x, y) = pixel_for(tab, F64(spot.x) + 0.5, F64(spot.y) + 0.5)
+    (x, y) = pixel_of(tab, spot)
     if k == 0 { tab.finger_down(css("canvas"), x, y) } else { tab.finger_move(css("canvas"), x, y) }
     wait(200ms)
   }
@@ -343,13 +373,10 @@ fn cancel_touch(tab: BrowserTab) {
 
 // The name of whatever is at a spot, if anything is.
 fn names_at(tab: BrowserTab, spot: Spot) -> List<Text> {
-  point(tab, F64(spot.x) + 0.5, F64(spot.y) + 0.5)
+  point_at(tab, spot)
   wait(200ms)
   tab.texts(css(".tag strong"))
 }
-
-// A packing is only marked while each of its foods is in its very place, and there are no others.
-fn is_bare(tab: BrowserTab) -> Bool { tab.attribute("Bare", "aria-pressed") == "true" }
 
 // These keep clear of the notice across the middle of a page that has no GPU.
 const on_door = Spot { x: 48, y: 20 }
@@ -360,7 +387,7 @@ const over_shelf = Spot { x: 25, y: 20 }
 
 test "an interrupted touch on the door leaves it shut" {
   set_time_limit(20m)
-  tab = paused_without_picture(:bare)
+  tab = open_paused(:bare)
   touch(tab, [on_door])
   cancel_touch(tab)
   expect tab.is_visible("Open the door")
@@ -373,16 +400,16 @@ test "an interrupted touch on the door leaves it shut" {
 
 test "an interrupted touch puts the milk back on its shelf, and soup back on the rack" {
   set_time_limit(20m)
-  tab = paused_without_picture(:bare)
+  tab = open_paused(:bare)
   touch(tab, [on_milk, over_rack])
-  expect not is_bare(tab)
+  expect not is_marked(tab, "Bare")
   cancel_touch(tab)
-  expect is_bare(tab) and names_at(tab, on_milk) == ["Milk, 4.0°"]
+  expect is_marked(tab, "Bare") and names_at(tab, on_milk) == ["Milk, 4.0°"]
 
   touch(tab, [on_rack_soup, over_shelf])
   expect tab.texts(css(".tag strong")) == ["Soup, 70.0°"]
   cancel_touch(tab)
-  expect is_bare(tab) and names_at(tab, over_shelf) == []
+  expect is_marked(tab, "Bare") and names_at(tab, over_shelf) == []
 }
 
 // The ways that a gesture can end without being let go of.
@@ -414,12 +441,12 @@ fn interrupt(tab: BrowserTab, from: Spot, to: Spot, interruption: Interruption) 
 
 test "however and wherever it's interrupted, a gesture taps nothing, and loses and adds no food" {
   set_time_limit(20m)
-  (tab, interruption) = (paused_without_picture(:bare), each(Interruption.all))
+  (tab, interruption) = (open_paused(:bare), each(Interruption.all))
   over_floor = Spot { x: 70, y: 77 }
   for from in [on_milk, on_rack_soup] {
     for to in [from, over_rack, over_shelf, over_floor] {
       interrupt(tab, from, to, interruption)
-      expect is_bare(tab) and names_at(tab, over_floor) == []
+      expect is_marked(tab, "Bare") and names_at(tab, over_floor) == []
     }
   }
 
@@ -451,6 +478,12 @@ test "the controls repack the fridge, turn the dial and pause the air" {
   expect is_cold_mist(color(tab, 62, 78))
 }
 
+// Each is written as "x,y".
+fn chart_points(tab: BrowserTab, level: Level) -> List<Text> {
+  line = tab.attribute(css("polyline.level-{level.name}"), "points") else panic("there's no line")
+  line.split(' ').list().map(it => Text(it))
+}
+
 // The numbers that the matching elements show, without their unit.
 fn figures(tab: BrowserTab, selector: Str, unit: Str) -> List<F64> {
   tab.texts(css(selector)).map(text => text.replace(unit, "").to_float() else panic("not a number"))
@@ -473,7 +506,7 @@ test "the instruments show each shelf's air, and a heat balance that adds up" {
 
   shelves = figures(tab, ".shelf", "°")
   expect shelves[0] > shelves[1] > shelves[2] > shelves[3]
-  expect (tab.attribute(css("polyline.level-top"), "points") else "").split(' ').list().size == 18
+  expect chart_points(tab, :top).size == 18
 }
 
 test "the heat taken from inside never counts down, even when the coil can get no colder" {
@@ -510,7 +543,7 @@ test "the first opening is written down, and stays there after the fridge is rep
 
 test "an opening of 15 seconds gets a mark on the chart" {
   set_time_limit(20m)
-  tab = paused_without_picture(:bare)
+  tab = open_paused(:bare)
 
   // At this rate, each frame is one of the kitchen's seconds.
   tab.set_frame_rate(60)
@@ -595,12 +628,21 @@ test "while paused, the heat view shows the kitchen as it is, whatever was there
 
 fn is_fur(seen: TestColor) -> Bool { seen.r > 180 and seen.r > seen.g + 40 and seen.g > seen.b }
 
+type Perch = bed | stool
+
+// Each place where the cat is drawn.
+fn cat_perches(tab: BrowserTab) -> List<Perch> {
+  Perch.all.filter(
+    perch => is_fur(if perch is :bed { color(tab, 104, 75.5) } else { color(tab, 81.6, 54.2) })
+  )
+}
+
 test "the cat leaves her cushion for the stool when the cold reaches her" {
   set_time_limit(20m)
   tab = open_kitchen()
-  expect is_fur(color(tab, 104, 75.5)) and not is_fur(color(tab, 81.6, 54.2))
+  expect cat_perches(tab) == [:bed]
   pass_minutes(tab, 10)
-  expect is_fur(color(tab, 81.6, 54.2)) and not is_fur(color(tab, 104, 75.5))
+  expect cat_perches(tab) == [:stool]
 }
 
 test "the rack says how warm its food is, and when the kitchen can take no more" {
@@ -659,6 +701,7 @@ test "a browser without a GPU is told what it lacks" {
 
 // ## Keeping a packing
 
+// Drags a finger from one spot to another, and lifts it.
 fn drag(tab: BrowserTab, from: Spot, to: Spot) {
   touch(tab, [from, to])
   tab.finger_up()
@@ -670,6 +713,7 @@ fn start_with(tab: BrowserTab, name: Str) {
   wait(200ms)
 }
 
+// A packing is only marked while each of its foods is in its very place, and there are no others.
 fn is_marked(tab: BrowserTab, name: Str) -> Bool {
   tab.attribute(role(:button, name), "aria-pressed") == "true"
 }
@@ -705,7 +749,7 @@ fn starts(tab: BrowserTab) -> List<Text> {
 
 // It takes both lettuces off Crammed's top shelf.
 fn keep_no_salad() -> BrowserTab {
-  tab = paused_without_picture(:crammed)
+  tab = open_paused(:crammed)
   for _ in 0..2 { drag(tab, Spot { x: 42, y: 20 }, over_rack) }
   expect keep_as(tab, " No salad ") is none
   tab
@@ -754,7 +798,7 @@ test "each packing that can't be kept is told why" {
 
 test "kept soup starts again at the dial's temperature, and milk on the table isn't kept" {
   set_time_limit(20m)
-  tab = paused_without_picture(:bare)
+  tab = open_paused(:bare)
   on_table = Spot { x: 100, y: 50 }
   drag(tab, on_rack_soup, over_shelf)
   drag(tab, on_milk, on_table)
@@ -794,7 +838,7 @@ test "a stored packing whose foods overlap is left out with a notice, and so is 
 
 test "if the browser won't save, the page says so, and has the packing until a reload" {
   set_time_limit(20m)
-  tab = paused_without_picture(:bare)
+  tab = open_paused(:bare)
   tab.set_storage_full(true)
   drag(tab, on_milk, over_rack)
   expect keep_as(tab, "Cheeses") is none and starts(tab) == ready_names + ["Cheeses"]
@@ -810,7 +854,7 @@ test "if the browser won't save, the page says so, and has the packing until a r
 
 test "two tabs that are both naming a packing lose neither, and can't share a name" {
   set_time_limit(20m)
-  (first, second) = (paused_without_picture(:bare), paused_without_picture(:bottles))
+  (first, second) = (open_paused(:bare), open_paused(:bottles))
   drag(first, on_milk, over_rack)
   drag(second, Spot { x: 23, y: 18 }, over_rack)
   for tab in [first, second] {
@@ -853,7 +897,7 @@ fn settings_of(tab: BrowserTab, party: Str) -> List<Text> {
 
 test "the sides start as one long look against ten short ones, and refuse what's out of bounds" {
   set_time_limit(20m)
-  tab = paused_without_picture(:bare)
+  tab = open_paused(:bare)
   expect settings_of(tab, "A") == ["Weekly shop", "4", "1", "10", "0", "5", "0"]
   expect settings_of(tab, "B") == ["Weekly shop", "4", "10", "1", "0", "5", "0"]
   expect tab.is_disabled("Shut between for A, minutes")
@@ -876,7 +920,7 @@ test "the sides start as one long look against ten short ones, and refuse what's
 
 test "watching a side takes its packing and its dial, and plays its routine at the chosen speed" {
   set_time_limit(20m)
-  tab = paused_without_picture(:bare)
+  tab = open_paused(:bare)
   set_side(tab, "B", "Bottles", 2, 40, 20)
   tab.type("Dial for B", "6")
   tab.click("Watch B")
@@ -890,16 +934,6 @@ test "watching a side takes its packing and its dial, and plays its routine at t
   expect cells.size == 10 and cells[..2] == ["Bottles", "40 s"] and cells[5..7] == cells[..2]
   expect tab.is_visible("Open the door") and tab.is_visible("Latest openings")
   expect tab.has_text(css("aside"), "These rows aren't a fair comparison")
-}
-
-// It has no layout, which makes it quicker.
-fn paused_for_trial() -> BrowserTab {
-  tab = open_blank_tab()
-  tab.set_frame_rate(10)
-  tab.visit("/")
-  wait(300ms)
-  tab.click("Pause")
-  tab
 }
 
 fn wait_for_trial(tab: BrowserTab) {
@@ -934,7 +968,7 @@ fn expect_short_looks_to_win(tab: BrowserTab) {
 
 test "a trial finds that ten short looks beat one long one, and leaves a paused kitchen be" {
   set_time_limit(30m)
-  tab = paused_for_trial()
+  tab = open_paused(:weekly, on: :no_layout)
   for button in ["Open the door", "1×"] { tab.click(button) }
   wait(2s)
   tab.click("Pause")
@@ -957,13 +991,12 @@ test "a trial finds that ten short looks beat one long one, and leaves a paused 
 }
 
 fn kitchen_as_shown(tab: BrowserTab) -> List<Text> {
-  chart = tab.attribute(css("polyline.level-top"), "points") else panic("there's no chart")
-  tab.texts(css(".kitchen, aside, [aria-pressed=true]")) + [chart]
+  tab.texts(css(".kitchen, aside, [aria-pressed=true]")) + chart_points(tab, :top)
 }
 
 test "on a phone, the title is first, the sides are level, and six long names fit" {
   set_time_limit(20m)
-  tab = paused_without_picture(:bare)
+  tab = open_paused(:bare)
   names = List.filled_by(6, k => "{"W".repeat(19)}{k}")
   lines = List.filled_by(
     6,
@@ -987,7 +1020,7 @@ test "on a phone, the title is first, the sides are level, and six long names fi
 
 test "a trial gives the same results while the kitchen is meddled with" {
   set_time_limit(30m)
-  tab = paused_without_picture(:weekly)
+  tab = open_paused(:weekly)
   for button in ["1×", "Run"] { tab.click(button) }
   tab.type("Thermostat", "1")
   tab.click("Open the door")
@@ -995,9 +1028,9 @@ test "a trial gives the same results while the kitchen is meddled with" {
     (plan.usual_sensor, Spot { x: 45, y: 12 }),
     (on_rack_soup, Spot { x: 28, y: 28 }),
   ] {
-    point(tab, F64(from.x) + 0.5, F64(from.y) + 0.5)
+    point_at(tab, from)
     tab.pointer_down()
-    point(tab, F64(to.x) + 0.5, F64(to.y) + 0.5)
+    point_at(tab, to)
     wait(100ms)
     expect tab.texts(css(".tag strong"))[0]
       .starts_with(if from == on_rack_soup { "Soup" } else { "Sensor" })
@@ -1019,7 +1052,7 @@ fn progress(tab: BrowserTab) -> F64 {
 
 test "a run shows its progress, and ends at Stop or at any change to a side" {
   set_time_limit(20m)
-  tab = paused_for_trial()
+  tab = open_paused(:weekly, on: :no_layout)
   tab.focus("Run")
   tab.press("enter")
   wait(50ms)
@@ -1050,7 +1083,7 @@ test "a run shows its progress, and ends at Stop or at any change to a side" {
 
 test "a door can cost more though its motor used less, and a peek can cost nothing" {
   set_time_limit(30m)
-  tab = paused_for_trial()
+  tab = open_paused(:weekly, on: :no_layout)
   set_side(tab, "A", "Bottles", 1, 120)
   set_side(tab, "B", "Bottles", 1, 60)
   run_trial(tab)
@@ -1069,7 +1102,7 @@ test "a door can cost more though its motor used less, and a peek can cost nothi
 
 test "two packings cost about the same, and a changed dial clears its side and earns a warning" {
   set_time_limit(30m)
-  tab = paused_for_trial()
+  tab = open_paused(:weekly, on: :no_layout)
   set_side(tab, "B", "Bottles", 1, 600)
   run_trial(tab)
   bottles = results(tab, "B")
@@ -1092,7 +1125,7 @@ test "two packings cost about the same, and a changed dial clears its side and e
 
 test "a colder dial costs more in all, though the two doors cost about the same" {
   set_time_limit(30m)
-  tab = paused_for_trial()
+  tab = open_paused(:weekly, on: :no_layout)
   for party in ["A", "B"] { set_side(tab, party, "Bottles", 1, 600) }
   tab.type("Dial for B", "5")
   run_trial(tab)
@@ -1120,7 +1153,7 @@ test "a kept packing is tried against Crammed, and recovers in just that time wh
 
 test "an empty fridge has no warmest food, an hour open isn't cold by the end, and a side outlives its packing" {
   set_time_limit(30m)
-  tab = paused_without_picture(:bare)
+  tab = open_paused(:bare)
   for spot in [Spot { x: 36, y: 20 }, on_milk, Spot { x: 36, y: 66 }] { drag(tab, spot, over_rack) }
   expect keep_as(tab, "Empty") is none
   set_side(tab, "A", "Empty", 1, 600)
@@ -1148,7 +1181,7 @@ fn keep_one_more(tab: BrowserTab, others: [Packed], kind: Kind, left: Int, botto
 
 test "a jar of jam that keeps the frost guard acting rests the motor, and earns no warning of it" {
   set_time_limit(30m)
-  tab = paused_for_trial()
+  tab = open_paused(:weekly, on: :no_layout)
   keep_one_more(tab, Packing.bottles.contents(), :jam, 17, 68)
   set_side(tab, "A", "One more", 1, 600)
   set_side(tab, "B", "Bottles", 1, 600)
@@ -1162,7 +1195,7 @@ fn keep_plug(tab: BrowserTab) { keep_one_more(tab, [], :leftovers, 39, 53) }
 
 test "a box that keeps the motor running loses, though its door costs less" {
   set_time_limit(30m)
-  tab = paused_for_trial()
+  tab = open_paused(:weekly, on: :no_layout)
   keep_plug(tab)
   set_side(tab, "A", "One more", 1, 600)
   set_side(tab, "B", "Bottles", 1, 600)
@@ -1178,7 +1211,7 @@ test "a box that keeps the motor running loses, though its door costs less" {
 
 test "a lettuce that leaves a shelf warm costs less in all, but earns a warning" {
   set_time_limit(30m)
-  tab = paused_for_trial()
+  tab = open_paused(:weekly, on: :no_layout)
   keep_one_more(tab, Packing.weekly.contents(), :lettuce, 17, 15)
   set_side(tab, "A", "One more", 1, 600)
   set_side(tab, "B", "Weekly shop", 1, 600)
@@ -1193,7 +1226,7 @@ test "a lettuce that leaves a shelf warm costs less in all, but earns a warning"
 
 test "a side that's cold again can still have a motor that hardly rests" {
   set_time_limit(30m)
-  tab = paused_for_trial()
+  tab = open_paused(:weekly, on: :no_layout)
   keep_plug(tab)
   set_side(tab, "A", "One more", 1, 15)
   set_side(tab, "B", "Weekly shop", 1, 600)
@@ -1209,7 +1242,7 @@ test "a side that's cold again can still have a motor that hardly rests" {
 
 test "a motor that only the door keeps running earns no warning" {
   set_time_limit(30m)
-  tab = paused_for_trial()
+  tab = open_paused(:weekly, on: :no_layout)
   set_side(tab, "B", "Bottles", 2, 1795, 10)
   run_trial(tab)
 
@@ -1220,7 +1253,7 @@ test "a motor that only the door keeps running earns no warning" {
 
 test "on a phone, a verdict that warns of both sides and both motors fits the screen" {
   set_time_limit(30m)
-  tab = paused_without_picture(:bare)
+  tab = open_paused(:bare)
   tab.resize(320, 700)
   keep_plug(tab)
   set_side(tab, "A", "One more", 1, 600)
@@ -1254,7 +1287,7 @@ test "starting again keeps the room's warmth, and the same opening costs more in
     (15, "8 min 31 s", "25.4 Wh"),
   )
 
-  tab = paused_without_picture(:bare)
+  tab = open_paused(:bare)
   expect tab.is_visible("Room, 21°C")
   if room_setting != 21 { set_room(tab, room_setting) }
   for button in ["Weekly shop", "Open for 10 min", "5×"] { tab.click(button) }
@@ -1266,7 +1299,7 @@ test "starting again keeps the room's warmth, and the same opening costs more in
 
 test "moving the room's slider while paused leaves every shelf and food as it was" {
   set_time_limit(20m)
-  tab = paused_without_picture(:weekly)
+  tab = open_paused(:weekly)
   set_room(tab, 30)
   expect tab.is_visible("Room, 30°C") and tab.texts(css(".shelf")) == List.filled(4, "4.0°")
   tab.focus(css("canvas"))
@@ -1280,7 +1313,7 @@ test "moving the room's slider while paused leaves every shelf and food as it wa
 
 test "the arrows move the room's slider by a degree from 15 to 30, and a reload puts it back" {
   set_time_limit(20m)
-  tab = paused_without_picture(:bare)
+  tab = open_paused(:bare)
   tab.focus("Room")
   for (key, presses, room_setting) in [
     ("right", 1, 22), ("up", 3, 25), ("right", 9, 30), ("left", 1, 29), ("down", 20, 15),
@@ -1296,7 +1329,7 @@ test "the arrows move the room's slider by a degree from 15 to 30, and a reload 
 
 test "on any screen, the two sliders are side by side with their labels" {
   set_time_limit(20m)
-  tab = paused_without_picture(:bare)
+  tab = open_paused(:bare)
   for width in [320, 360, 390, 430, 600, 1000, 1400] {
     tab.resize(width, 700)
     wait(200ms)
@@ -1310,7 +1343,7 @@ test "on any screen, the two sliders are side by side with their labels" {
 
 test "a trial has the room at 21 wherever the slider is, and watching a side puts it back there" {
   set_time_limit(30m)
-  tab = paused_without_picture(:bare)
+  tab = open_paused(:bare)
   set_room(tab, 30)
   run_trial(tab)
   expect_short_looks_to_win(tab)
@@ -1324,7 +1357,7 @@ test "a trial has the room at 21 wherever the slider is, and watching a side put
 
 test "the rack's water follows the room's slider, and one that has left the rack doesn't" {
   set_time_limit(20m)
-  tab = paused_without_picture(:bare)
+  tab = open_paused(:bare)
   set_room(tab, 28)
   on_rack = [96, 101, 107, 89].map(x => Spot { x, y: 15 }) + [on_rack_soup]
   expect on_rack.flat_map(spot => names_at(tab, spot))
@@ -1343,30 +1376,26 @@ fn room_picture(tab: BrowserTab) -> List<TestColor> {
   List.filled_by(32, k => color(tab, 57.3 + F64(k % 4) * 6.4, 1.3 + F64(k / 4) * 11))
 }
 
-fn is_cat_in_bed(tab: BrowserTab) -> Bool {
-  is_fur(color(tab, 104, 75.5)) and not is_fur(color(tab, 81.6, 54.2))
-}
-
 test "a cold or a hot room is as clear as the usual one, until the fridge's air chases the cat" {
   set_time_limit(30m)
   tab = open_kitchen()
   for button in ["Pause", "Weekly shop"] { tab.click(button) }
   usual = room_picture(tab)
   set_room(tab, each(15, 30))
-  expect look_alike(room_picture(tab), usual) and is_cat_in_bed(tab)
+  expect look_alike(room_picture(tab), usual) and cat_perches(tab) == [:bed]
   tab.click("Weekly shop")
-  expect look_alike(room_picture(tab), usual) and is_cat_in_bed(tab)
+  expect look_alike(room_picture(tab), usual) and cat_perches(tab) == [:bed]
 
   for button in ["Open for 10 min", "1×"] { tab.click(button) }
   pass_minutes(tab, 7)
   expect is_cold_mist(color(tab, 62, 78)) and is_cold_mist(color(tab, 72, 78))
   pass_minutes(tab, 3)
-  expect is_fur(color(tab, 81.6, 54.2)) and not is_fur(color(tab, 104, 75.5))
+  expect cat_perches(tab) == [:stool]
 
   // At this frame rate, that's two hours.
   tab.click("5×")
   pass_minutes(tab, 60)
-  expect is_cat_in_bed(tab) and not is_cold_mist(color(tab, 72, 78))
+  expect cat_perches(tab) == [:bed] and not is_cold_mist(color(tab, 72, 78))
 }
 
 // Nothing behind these places changes with the time of day.
@@ -1390,16 +1419,14 @@ test "the house's air shows as mist while it comes in, and the room is clear onc
 
 // The highest point of any shelf's line. The chart's top is at 4.
 fn chart_peak(tab: BrowserTab) -> F64 {
-  points = Level.all.map(
-    it => tab.attribute(css("polyline.level-{it.name}"), "points") else panic("there's no line")
-  )
-  heights = points.join(" ").split(' ').list().filter_map(point => point.cut(',').1?.to_float())
+  points = Level.all.flat_map(level => chart_points(tab, level))
+  heights = points.filter_map(it => it.cut(',').1?.to_float())
   heights.min() else panic("there are no points")
 }
 
 test "the chart has space for shelves in a hot room, and keeps it until the kitchen starts afresh" {
   set_time_limit(20m)
-  tab = paused_without_picture(:bare)
+  tab = open_paused(:bare)
   expect tab.texts(css(".chart text")) == ["0°", "10°", "20°"]
   set_room(tab, 30)
   expect tab.texts(css(".chart text")).last() == "30°"
@@ -1435,7 +1462,7 @@ fn is_in_sight(tab: BrowserTab, target: Str, height: Int) -> Bool {
 }
 
 fn watching_on(width: Int, height: Int) -> BrowserTab {
-  tab = paused_without_picture(:bare)
+  tab = open_paused(:bare)
   tab.resize(width, height)
   tab.click("Watch A")
   wait(300ms)
@@ -1479,24 +1506,9 @@ test "on any screen, Watch shows the whole picture, and leaves a finger's width 
   }
 }
 
-// It has a GPU that draws nothing, so that no notice is in a finger's way.
-fn paused_on(width: Int, height: Int) -> BrowserTab {
-  tab = open_blank_tab()
-  tab.add_gpu()
-  tab.set_gpu_drawing(false)
-  tab.add_touch_screen()
-  tab.resize(width, height)
-  tab.set_frame_rate(10)
-  tab.visit("/")
-  wait(300ms)
-  for button in ["Pause", "Weekly shop"] { tab.click(button) }
-  wait(200ms)
-  tab
-}
-
 // Puts a finger down on a spot, takes it to each of these offsets in pixels, and lifts it.
 fn slip(tab: BrowserTab, spot: Spot, offsets: [(F64, F64)], pause: Duration = 100ms) {
-  (x, y) = pixel_for(tab, F64(spot.x) + 0.5, F64(spot.y) + 0.5)
+  (x, y) = pixel_of(tab, spot)
   tab.finger_down(css("canvas"), x, y)
   for (across, down) in offsets {
     tab.finger_move(css("canvas"), x + across, y + down)
@@ -1512,7 +1524,7 @@ const on_weekly_milk = Spot { x: 38, y: 48 }
 
 test "a tap that slips by a few pixels opens the door, and leaves the pizza be" {
   set_time_limit(20m)
-  (tab, pixels) = (paused_on(390, 844), each(3.0, 8.0))
+  (tab, pixels) = (open_paused(:weekly, on: :screen(390, 844)), each(3.0, 8.0))
   slip(tab, on_door, [(0.0, pixels)])
   expect tab.is_visible("Shut the door")
   slip(tab, on_pizzas_end, [(pixels, 0.0)])
@@ -1521,7 +1533,7 @@ test "a tap that slips by a few pixels opens the door, and leaves the pizza be" 
 
 test "a finger that has gone far is still dragging when it comes back" {
   set_time_limit(20m)
-  tab = paused_on(390, 844)
+  tab = open_paused(:weekly, on: :screen(390, 844))
   slip(tab, on_weekly_milk, [(-30.0, 0.0), (-6.0, 0.0)])
   expect [33, 34, 38, 39].map(x => names_at(tab, Spot { x, y: 46 }).size) == [0, 1, 1, 0]
   expect names_at(tab, Spot { x: 34, y: 52 }) == ["Milk, 4.0°"]
@@ -1537,7 +1549,7 @@ fn all_around(pixels: F64) -> List<(F64, F64)> {
 test "on any screen, a finger that stays within 10 pixels taps whatever it came down on" {
   set_time_limit(20m)
   (width, height) = each((320, 700), (844, 390), (2600, 1700))
-  tab = paused_on(width, height)
+  tab = open_paused(:weekly, on: :screen(width, height))
   for offset in all_around(9.8) {
     for (spot, label) in [
       (on_pizzas_end, "Pizza, 4.0°"),
@@ -1563,7 +1575,7 @@ test "on any screen, a finger that stays within 10 pixels taps whatever it came 
 test "on any screen, a finger that has gone past 10 pixels is no tap, however soon it's back" {
   set_time_limit(20m)
   (width, height) = each((320, 700), (2600, 1700))
-  tab = paused_on(width, height)
+  tab = open_paused(:weekly, on: :screen(width, height))
   for offset in all_around(10.2) {
     for pause in [100ms, 0ms] {
       slip(tab, on_door, [offset, (0.0, 0.0)], pause: pause)
@@ -1574,11 +1586,11 @@ test "on any screen, a finger that has gone past 10 pixels is no tap, however so
 
 test "a mouse needs no 10 pixels to drag, even after a finger's tap" {
   set_time_limit(20m)
-  tab = paused_on(390, 844)
+  tab = open_paused(:weekly, on: :screen(390, 844))
   slip(tab, on_weekly_milk, [])
-  point(tab, 38.5, 48.5)
+  point_at(tab, on_weekly_milk)
   tab.pointer_down()
-  point(tab, 37.5, 48.5)
+  point_at(tab, Spot { x: 37, y: 48 })
   tab.pointer_up()
   expect names_at(tab, Spot { x: 35, y: 48 }) == ["Milk, 4.0°"]
 }
@@ -1587,7 +1599,7 @@ test "a mouse needs no 10 pixels to drag, even after a finger's tap" {
 
 test "a dial at 3 costs less in all than one at 1, though its food gets warmer" {
   set_time_limit(30m)
-  tab = paused_for_trial()
+  tab = open_paused(:weekly, on: :no_layout)
   set_side(tab, "B", "Weekly shop", 1, 600)
   tab.type("Dial for A", "3")
   tab.type("Dial for B", "1")
@@ -1602,7 +1614,7 @@ test "a dial at 3 costs less in all than one at 1, though its food gets warmer" 
 
 test "a food's time above 8 degrees is given to the second, even when it's over an hour" {
   set_time_limit(30m)
-  tab = paused_for_trial()
+  tab = open_paused(:weekly, on: :no_layout)
   set_side(tab, "A", "Crammed", 1, 1800)
   set_side(tab, "B", "Crammed", 20, 90, 90)
   for party in ["A", "B"] { tab.type("Dial for {party}", "7") }
@@ -1613,7 +1625,7 @@ test "a food's time above 8 degrees is given to the second, even when it's over 
 
 test "a timed opening that's asked for again goes on for ten minutes more, in the same row" {
   set_time_limit(20m)
-  tab = paused_without_picture(:weekly)
+  tab = open_paused(:weekly)
   for button in ["Open for 10 min", "1×"] { tab.click(button) }
   wait(4s)
   for button in ["Open for 10 min", "5×"] { tab.click(button) }
@@ -1626,21 +1638,20 @@ test "a timed opening that's asked for again goes on for ten minutes more, in th
 
 test "the chart fills up for an hour, and then drops its oldest stretches" {
   set_time_limit(20m)
-  tab = paused_without_picture(:bare)
+  tab = open_paused(:bare)
   for button in ["Open for 10 min", "5×"] { tab.click(button) }
   for (points, door_marks) in [(120, 30), (180, 0), (180, 0)] {
     // At this frame rate, that's 40 minutes.
     wait(20s)
-    line = tab.attribute(css("polyline.level-top"), "points") else panic("there's no line")
     marks = tab.attribute(css(".chart .door"), "d") else panic("there's no path")
-    expect line.split(' ').list().size == points
+    expect chart_points(tab, :top).size == points
       and marks.bytes.count(it => it == 'M') == door_marks
   }
 }
 
 test "a side whose packing is deleted in another tab goes back to Weekly shop" {
   set_time_limit(20m)
-  (first, second) = (paused_without_picture(:bare), paused_without_picture(:bare))
+  (first, second) = (open_paused(:bare), open_paused(:bare))
   drag(first, on_milk, over_rack)
   expect keep_as(first, "Cheeses") is none
   second.type("Packing for A", "Cheeses")
@@ -1651,7 +1662,7 @@ test "a side whose packing is deleted in another tab goes back to Weekly shop" {
 
 test "a packing may be called what the table calls one with no name" {
   set_time_limit(20m)
-  tab = paused_without_picture(:bare)
+  tab = open_paused(:bare)
   drag(tab, on_milk, over_rack)
   expect keep_as(tab, "Your own") is none and starts(tab) == ready_names + ["Your own"]
 }
